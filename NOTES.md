@@ -1,0 +1,19 @@
+# Notes
+
+## Open questions about the spec
+- **Which unit is an angle in?** The spec doesn't say. The caller chooses degrees, turns or radians,
+  for the angle and for the tolerance separately, and gives each as an exact fraction.
+- **What does a tolerance of zero mean?** Only whole quarter turns can meet it, so they succeed and
+  any other angle is refused.
+- **What is the size budget measured in?** In bits of a rotation's largest integer, which is its
+  denominator.
+- **Does shortening apply to points too?** No. Rounding points would change their distances, so only
+  a rotation is shortened, and the caller applies it to the original points.
+
+## Rules that must always hold
+1. A rotation never stretches my drawing: squared distances are exactly the same afterwards.
+2. The inverse puts every point back exactly where it was.
+3. The rotation that I get is within my tolerance of the angle that I asked for.
+4. Composing two rotations moves points exactly as applying one and then the other does. Nothing is
+   rounded unless I ask to shorten.
+5. A shortened rotation fits my budget, and its angle has changed by no more than is reported.
