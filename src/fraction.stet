@@ -1,0 +1,76 @@
+// Exact fractions, for angles, tolerances, coordinates and distances.
+
+import big { Integer }
+import ./integers { divide_exactly, gcd, one }
+
+// A fraction is kept in lowest terms, so `==` compares values.
+pub type Fraction { pub readonly numerator: Integer, pub readonly denominator: Integer }
+  claim @denominator.value() > 0
+
+pub Fraction is Equal
+
+pub Fraction is Shown {
+  fn text(self) -> Text {
+    if @denominator == one() { "{@numerator}" } else { "{@numerator}/{@denominator}" }
+  }
+}
+
+// Whether this fraction has the same value as `numerator / denominator`.
+pub spec fn Fraction.is_ratio(self, numerator: Int, denominator: Int) -> Bool {
+  @numerator.value() * denominator == numerator * @denominator.value()
+}
+
+pub fn Fraction.new(numerator: Int, denominator: Int = 1) -> Fraction {
+  require denominator != 0
+  claim result.is_ratio(numerator, denominator)
+
+  Fraction.from_integers(Integer.from_int(numerator), Integer.from_int(denominator))
+}
+
+pub fn Fraction.from_integers(numerator: Integer, denominator: Integer) -> Fraction {
+  require not denominator.is_zero()
+  claim result.is_ratio(numerator.value(), denominator.value())
+
+  common = gcd(numerator, denominator)
+  factor = if denominator.negative { common.neg() } else { common }
+  Fraction {
+    numerator: divide_exactly(numerator, factor),
+    denominator: divide_exactly(denominator, factor),
+  }
+}
+
+// Returns 10^exponent, as for a tolerance of 10^-30.
+pub fn Fraction.power_of_ten(exponent: i32) -> Fraction {
+  power = Integer.from_int(10).pow(Int(exponent).abs())
+  if exponent < 0 {
+    Fraction.from_integers(one(), power)
+  } else {
+    Fraction.from_integers(power, one())
+  }
+}
+
+// Returns the float's exact value, so 0.1 isn't quite 1/10. An infinity or a NaN gives none.
+pub fn Fraction.from_float(x: F64) -> Fraction? {
+  (mantissa, exponent) = x.frexp()
+  digits = try Integer.from_float(mantissa * F64(1 << 53))
+  shift = exponent - 53
+  Fraction.from_integers(digits.shl(max(shift, 0)), one().shl(max(-shift, 0)))
+}
+
+// Returns the nearest float, or none if the fraction is too large for one.
+pub fn Fraction.to_float(self) -> F64? { @numerator.divide_to_float(@denominator) }
+
+// Returns -1, 0 or 1, as this fraction is negative, zero or positive.
+pub fn Fraction.sign(self) -> Int { @numerator.sign() }
+
+// Returns -1, 0 or 1, as this fraction is less than, equal to or greater than `other`.
+pub fn Fraction.compare(self, other: Fraction) -> Int {
+  @numerator.mul(other.denominator).compare(other.numerator.mul(@denominator))
+}
+
+pub fn Fraction.add(self, other: Fraction) -> Fraction {
+  Fraction.from_integers(
+    @numerator.mul(other.denominator).add(other.numerator.mul(@denominator)),
+    @denominator.mul(other.denominator),
+  )
+}
