@@ -4,5 +4,7 @@
 pub module
 
 import ./src/fraction
+import ./src/rotation
 
 pub type Fraction = fraction.Fraction
+pub type Rotation = rotation.Rotation

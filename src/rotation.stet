@@ -1,0 +1,137 @@
+// Rotations about the origin, held as three integers.
+
+import big { Integer }
+import ./fraction { Fraction }
+import ./integers { divide_exactly, gcd, is_one, one, sum_of_squares, zero }
+
+// A rotation whose cosine is `x / denominator` and whose sine is `y / denominator`, so that's where
+// it takes the point (1, 0). It's kept in lowest terms, so `==` compares values.
+pub type Rotation {
+  pub readonly x: Integer,
+  pub readonly y: Integer,
+  pub readonly denominator: Integer,
+}
+  claim @denominator.value() > 0
+  // cos² + sin² is exactly 1.
+  claim is_on_circle(@x.value(), @y.value(), @denominator.value())
+
+pub Rotation is Equal
+
+pub Rotation is Shown {
+  fn text(self) -> Text { "cos {@cos()}, sin {@sin()}" }
+}
+
+pub spec fn is_on_circle(x: Int, y: Int, radius: Int) -> Bool { x * x + y * y == radius * radius }
+
+// Whether the cosine is `x / denominator` and the sine is `y / denominator`.
+pub spec fn Rotation.is_ratio(self, x: Int, y: Int, denominator: Int) -> Bool {
+  @x.value() * denominator == x * @denominator.value()
+    and @y.value() * denominator == y * @denominator.value()
+}
+
+pub fn Rotation.identity() -> Rotation {
+  claim result.is_ratio(1, 0, 1)
+
+  Rotation { x: one(), y: zero(), denominator: one() }
+}
+
+// Returns the rotation by `count` right angles, counterclockwise if the y axis points up.
+pub fn Rotation.quarter_turns(count: Int) -> Rotation {
+  (x, y) = match count.floor_mod(4) {
+    0 => (1, 0)
+    1 => (0, 1)
+    2 => (-1, 0)
+    else => (0, -1)
+  }
+
+  Rotation { x: Integer.from_int(x), y: Integer.from_int(y), denominator: one() }
+}
+
+// Returns the rotation with these fields, as when reading one that was saved. It's none unless the
+// denominator is positive and x² + y² is its square.
+pub fn Rotation.from_integers(x: Integer, y: Integer, denominator: Integer) -> Rotation? {
+  claim (result is not none)
+    == (denominator.value() > 0 and is_on_circle(x.value(), y.value(), denominator.value()))
+  claim if result is some(found) { found.is_ratio(x.value(), y.value(), denominator.value()) }
+
+  if denominator.sign() <= 0 { return none }
+  if sum_of_squares(x, y).compare(denominator.mul(denominator)) != 0 { return none }
+  cancel(x, y, denominator, gcd(x, y))
+}
+
+// Returns the rotation by the angle `a` for which tan(a / 2) is `tangent`.
+pub fn Rotation.from_half_tangent(tangent: Fraction) -> Rotation {
+  spec p = tangent.numerator.value()
+  spec q = tangent.denominator.value()
+  claim result.is_ratio(q * q - p * p, 2 * p * q, q * q + p * p)
+
+  (rise, run) = (tangent.numerator, tangent.denominator)
+  (rise_squared, run_squared) = (rise.mul(rise), run.mul(run))
+
+  // The tangent is in lowest terms, so 2 is the only factor that the three integers can share.
+  common = Integer.from_int(if rise.magnitude.is_odd() and run.magnitude.is_odd() { 2 } else { 1 })
+  cancel(
+    run_squared.sub(rise_squared),
+    rise.mul(run).mul_int(2),
+    run_squared.add(rise_squared),
+    common,
+  )
+}
+
+pub fn Rotation.cos(self) -> Fraction { Fraction.from_integers(@x, @denominator) }
+
+pub fn Rotation.sin(self) -> Fraction { Fraction.from_integers(@y, @denominator) }
+
+// Returns the angle from -π to π. It's rounded, so it's only for display.
+pub fn Rotation.to_radians(self) -> F64 {
+  cos = @x.divide_to_float(@denominator) else panic("a cosine is from -1 to 1")
+  sin = @y.divide_to_float(@denominator) else panic("a sine is from -1 to 1")
+  sin.atan2(cos)
+}
+
+// Returns the size of the largest of the three integers, which is the denominator.
+pub fn Rotation.bits(self) -> Int { @denominator.magnitude.bit_length() }
+
+pub fn Rotation.inverse(self) -> Rotation {
+  claim result.x == @x and result.y.value() == -@y.value() and result.denominator == @denominator
+
+  Rotation { ..self, y: @y.neg() }
+}
+
+// Returns the rotation by the sum of the two angles. Nothing is rounded, so its size can be the sum
+// of their sizes.
+pub fn Rotation.then(self, next: Rotation) -> Rotation {
+  claim result.is_ratio(
+    @x.value() * next.x.value() - @y.value() * next.y.value(),
+    @x.value() * next.y.value() + @y.value() * next.x.value(),
+    @denominator.value() * next.denominator.value(),
+  )
+
+  x = @x.mul(next.x).sub(@y.mul(next.y))
+  y = @x.mul(next.y).add(@y.mul(next.x))
+
+  // Whatever x and y have in common divides the square of what the denominators have in common.
+  // Starting from that keeps the gcds short when a long chain gets one more small rotation.
+  overlap = gcd(@denominator, next.denominator)
+  cancel(x, y, @denominator.mul(next.denominator), gcd(gcd(overlap.mul(overlap), x), y))
+}
+
+// Builds a rotation from three integers whose greatest common divisor is `common`.
+fn cancel(
+  take x: Integer,
+  take y: Integer,
+  take denominator: Integer,
+  common: Integer,
+) -> Rotation {
+  proved require denominator.value() > 0, common.value() >= 0
+  proved require is_on_circle(x.value(), y.value(), denominator.value())
+  claim result.is_ratio(x.value(), y.value(), denominator.value())
+  claim result.denominator.value() <= denominator.value()
+
+  if is_one(common) { return Rotation { x, y, denominator } }
+  Rotation {
+    x: divide_exactly(x, common),
+    y: divide_exactly(y, common),
+    denominator: divide_exactly(denominator, common),
+  }
+}
