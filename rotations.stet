@@ -4,7 +4,9 @@
 pub module
 
 import ./src/fraction
+import ./src/point
 import ./src/rotation
 
 pub type Fraction = fraction.Fraction
 pub type Rotation = rotation.Rotation
+pub type Point = point.Point

@@ -2,6 +2,7 @@
 
 import big { Integer }
 import ./fraction { Fraction }
+import ./point { Point }
 import ./rotation { Rotation }
 
 // Small tangents make rotations whose denominators often share factors.
@@ -21,4 +22,11 @@ pub fn chain(turns: [Turn]) -> Rotation {
 pub fn triple(x: Int, y: Int, denominator: Int) -> Rotation {
   Rotation.from_integers(Integer.from_int(x), Integer.from_int(y), Integer.from_int(denominator))
     else panic("the sample isn't a rotation")
+}
+
+pub data Spot { x: Int, y: Int, extra_parts: u8 }
+
+pub fn Spot.point(self) -> Point {
+  parts = Integer.from_int(Int(@extra_parts) + 1)
+  Point.from_integers(Integer.from_int(@x), Integer.from_int(@y), parts)
 }

@@ -1,0 +1,91 @@
+// Single points, with the arithmetic written plainly so that it can be proved.
+
+import big { Integer }
+import ./fraction { Fraction }
+import ./integers { divide_exactly, gcd, one, sum_of_squares }
+import ./rotation { Rotation }
+
+// The point (x / denominator, y / denominator). It's kept in lowest terms, so `==` compares values.
+pub type Point {
+  pub readonly x: Integer,
+  pub readonly y: Integer,
+  pub readonly denominator: Integer,
+}
+  claim @denominator.value() > 0
+
+pub Point is Equal
+
+pub Point is Shown {
+  fn text(self) -> Text {
+    (x, y) = @coordinates()
+    "({x}, {y})"
+  }
+}
+
+// Whether this is the point (x / denominator, y / denominator).
+pub spec fn Point.is_ratio(self, x: Int, y: Int, denominator: Int) -> Bool {
+  @x.value() * denominator == x * @denominator.value()
+    and @y.value() * denominator == y * @denominator.value()
+}
+
+pub fn Point.new(x: Int, y: Int) -> Point {
+  claim result.is_ratio(x, y, 1)
+
+  Point { x: Integer.from_int(x), y: Integer.from_int(y), denominator: one() }
+}
+
+pub fn Point.from_integers(x: Integer, y: Integer, denominator: Integer) -> Point {
+  require denominator.sign() > 0
+  claim result.is_ratio(x.value(), y.value(), denominator.value())
+
+  common = gcd(gcd(denominator, x), y)
+  Point {
+    x: divide_exactly(x, common),
+    y: divide_exactly(y, common),
+    denominator: divide_exactly(denominator, common),
+  }
+}
+
+pub fn Point.from_fractions(x: Fraction, y: Fraction) -> Point {
+  Point.from_integers(
+    x.numerator.mul(y.denominator),
+    y.numerator.mul(x.denominator),
+    x.denominator.mul(y.denominator),
+  )
+}
+
+pub fn Point.coordinates(self) -> (Fraction, Fraction) {
+  (Fraction.from_integers(@x, @denominator), Fraction.from_integers(@y, @denominator))
+}
+
+// Returns the nearest floats, for display, or none if a coordinate is too large for one.
+pub fn Point.to_floats(self) -> (F64, F64)? {
+  (try @x.divide_to_float(@denominator), try @y.divide_to_float(@denominator))
+}
+
+// Rotates the point about the origin.
+pub fn Point.rotated(self, rotation: Rotation) -> Point {
+  claim result.is_ratio(
+    rotation.x.value() * @x.value() - rotation.y.value() * @y.value(),
+    rotation.y.value() * @x.value() + rotation.x.value() * @y.value(),
+    rotation.denominator.value() * @denominator.value(),
+  )
+
+  Point.from_integers(
+    rotation.x.mul(@x).sub(rotation.y.mul(@y)),
+    rotation.y.mul(@x).add(rotation.x.mul(@y)),
+    rotation.denominator.mul(@denominator),
+  )
+}
+
+pub fn Point.squared_distance(self, other: Point) -> Fraction {
+  spec across = @x.value() * other.denominator.value() - other.x.value() * @denominator.value()
+  spec up = @y.value() * other.denominator.value() - other.y.value() * @denominator.value()
+  spec unit = @denominator.value() * other.denominator.value()
+  claim result.is_ratio(across * across + up * up, unit * unit)
+
+  dx = @x.mul(other.denominator).sub(other.x.mul(@denominator))
+  dy = @y.mul(other.denominator).sub(other.y.mul(@denominator))
+  denominator = @denominator.mul(other.denominator)
+  Fraction.from_integers(sum_of_squares(dx, dy), denominator.mul(denominator))
+}
