@@ -3,6 +3,7 @@
 
 pub module
 
+import ./src/angle
 import ./src/fraction
 import ./src/point
 import ./src/rotation
@@ -10,3 +11,4 @@ import ./src/rotation
 pub type Fraction = fraction.Fraction
 pub type Rotation = rotation.Rotation
 pub type Point = point.Point
+pub type Angle = angle.Angle
