@@ -1,0 +1,74 @@
+// Searches for simple fractions, by descending the Stern-Brocot tree.
+//
+// A search keeps one fraction below its target and one above, starting from 0/1 and 1/0. Adding
+// their rises and their runs gives their *mediant*, which has the least rise and the least run of
+// any fraction between them, and it replaces one of the two. All the moves in a row on one side are
+// made with a single division, as in Euclid's algorithm.
+
+import big { Integer }
+import ./integers { divide, one, zero }
+
+// The fraction rise / run. Unlike a Fraction, it's never reduced, and it may be 1/0.
+internal data Slope { rise: Integer, run: Integer }
+
+// This is positive if `a` is less than `b`, and zero if they're equal.
+internal spec fn gap(a: Slope, b: Slope) -> Int {
+  b.rise.value() * a.run.value() - a.rise.value() * b.run.value()
+}
+
+internal fn Slope.is_at_most(self, other: Slope) -> Bool {
+  claim result == (gap(self, other) >= 0)
+
+  @rise.mul(other.run).compare(other.rise.mul(@run)) <= 0
+}
+
+// Returns the fraction that comes of taking the mediant with `other`, `steps` times over.
+fn Slope.toward(self, other: Slope, steps: Integer) -> Slope {
+  Slope { rise: @rise.add(other.rise.mul(steps)), run: @run.add(other.run.mul(steps)) }
+}
+
+// A target's gaps to the fractions below and above it. The mediant is on the side of the larger
+// one.
+data Gaps { below: Integer, above: Integer }
+
+spec fn Gaps.locate(self, below: Slope, target: Slope, above: Slope) -> Bool {
+  @below.value() == gap(below, target) and @above.value() == gap(target, above)
+}
+
+fn Gaps.at_start(target: Slope) -> Gaps { Gaps { below: target.rise, above: target.run } }
+
+fn Gaps.raise_below(edit self, steps: Integer) { @below = @below.sub(@above.mul(steps)) }
+
+fn Gaps.lower_above(edit self, steps: Integer) { @above = @above.sub(@below.mul(steps)) }
+
+// Returns the fraction from `low` to `high` that has the least rise and the least run.
+internal fn simplest_between(low: Slope, high: Slope) -> Slope {
+  require low.run.sign() > 0, high.run.sign() > 0, high.rise.sign() >= 0, low.is_at_most(high)
+  claim result.rise.value() >= 0 and result.run.value() > 0
+  claim gap(low, result) >= 0 and gap(result, high) >= 0
+
+  var below = Slope { rise: zero(), run: one() }, above = Slope { rise: one(), run: zero() }
+  if low.rise.sign() <= 0 { return below }
+
+  var low_gaps = Gaps.at_start(low), high_gaps = Gaps.at_start(high)
+  loop {
+    invariant low_gaps.locate(below, low, above) and high_gaps.locate(below, high, above)
+    invariant below.rise.value() >= 0 and below.run.value() > 0
+    invariant above.rise.value() >= 0 and above.run.value() >= 0
+
+    // Each side stops just short of the range, so a mediant that lands on an end of it is returned.
+    if low_gaps.below.compare(low_gaps.above) > 0 {
+      steps = divide(low_gaps.below.sub_int(1), low_gaps.above, :floor)
+      below = below.toward(above, steps)
+      low_gaps.raise_below(steps)
+      high_gaps.raise_below(steps)
+    } else if high_gaps.above.compare(high_gaps.below) > 0 {
+      steps = divide(high_gaps.above.sub_int(1), high_gaps.below, :floor)
+      above = above.toward(below, steps)
+      low_gaps.lower_above(steps)
+      high_gaps.lower_above(steps)
+    } else {
+      return below.toward(above, one())
+    }
+  }
+}
