@@ -4,11 +4,30 @@
 pub module
 
 import ./src/angle
+import ./src/approximate as approximation
 import ./src/fraction
 import ./src/point
 import ./src/rotation
+import ./src/shorten as shortening
 
 pub type Fraction = fraction.Fraction
 pub type Rotation = rotation.Rotation
 pub type Point = point.Point
 pub type Angle = angle.Angle
+pub type ToleranceError = approximation.ToleranceError
+pub type Budget = shortening.Budget
+pub type Shortened = shortening.Shortened
+
+// Returns a rotation whose angle is within `tolerance` of `angle`, give or take whole turns. No
+// rotation with a smaller denominator is, except perhaps in the last billionth of the tolerance.
+//
+// Any positive tolerance can be met. One of zero can only be met by a multiple of 90°.
+pub fn approximate(angle: Angle, tolerance: Angle) -> Rotation fails ToleranceError {
+  approximation.approximate(angle, tolerance)
+}
+
+// Returns the nearest rotation whose `bits()` is at most `max_bits`, with a bound on how much the
+// angle changed. A rotation that already fits comes back as it is, with a bound of zero.
+pub fn shorten(rotation: Rotation, max_bits: Budget) -> Shortened {
+  shortening.shorten(rotation, max_bits)
+}

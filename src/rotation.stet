@@ -98,6 +98,9 @@ pub fn Rotation.inverse(self) -> Rotation {
   Rotation { ..self, y: @y.neg() }
 }
 
+// Returns the rotation by 90° minus this one's angle.
+internal fn Rotation.complement(self) -> Rotation { Rotation { ..self, x: @y, y: @x } }
+
 // Returns the rotation by the sum of the two angles. Nothing is rounded, so its size can be the sum
 // of their sizes.
 pub fn Rotation.then(self, next: Rotation) -> Rotation {

@@ -30,3 +30,21 @@ pub fn Spot.point(self) -> Point {
   parts = Integer.from_int(Int(@extra_parts) + 1)
   Point.from_integers(Integer.from_int(@x), Integer.from_int(@y), parts)
 }
+
+// Every rotation with a denominator up to `limit`, found by trial, with the least denominators
+// first.
+pub fn all_rotations(limit: Int) -> List<Rotation> {
+  var found = List<Rotation>()
+  for denominator in 1..=limit {
+    for x in 1..=denominator {
+      y = (denominator * denominator - x * x).isqrt()
+      if x * x + y * y != denominator * denominator or x.gcd(y) != 1 { continue }
+      for (a, b) in [(x, y), (-y, x), (-x, -y), (y, -x)] { found.push(triple(a, b, denominator)) }
+    }
+  }
+
+  found
+}
+
+// How far apart two angles in radians are, going the short way around.
+pub fn apart(a: F64, b: F64) -> F64 { (a - b).sin().atan2((a - b).cos()).abs() }

@@ -6,7 +6,9 @@
 // made with a single division, as in Euclid's algorithm.
 
 import big { Integer }
-import ./integers { divide, one, zero }
+import ./fraction { Fraction }
+import ./integers { divide, one, sum_of_squares, zero }
+import ./rotation { Rotation }
 
 // The fraction rise / run. Unlike a Fraction, it's never reduced, and it may be 1/0.
 internal data Slope { rise: Integer, run: Integer }
@@ -20,6 +22,17 @@ internal fn Slope.is_at_most(self, other: Slope) -> Bool {
   claim result == (gap(self, other) >= 0)
 
   @rise.mul(other.run).compare(other.rise.mul(@run)) <= 0
+}
+
+// Turns the half-angle tangent of an angle into that of 90° minus the angle.
+internal fn Slope.complement(self) -> Slope {
+  Slope { rise: @run.sub(@rise), run: @run.add(@rise) }
+}
+
+// Returns the rotation that has this half-angle tangent.
+internal fn Slope.to_rotation(self) -> Rotation {
+  if @run.is_zero() { return Rotation.quarter_turns(2) }
+  Rotation.from_half_tangent(Fraction.from_integers(@rise, @run))
 }
 
 // Returns the fraction that comes of taking the mediant with `other`, `steps` times over.
@@ -71,4 +84,40 @@ internal fn simplest_between(low: Slope, high: Slope) -> Slope {
       return below.toward(above, one())
     }
   }
+}
+
+// Returns the nearest fractions below and above `target` for which rise² + run² is at most `limit`.
+// The target itself, in lowest terms, has to be over the limit.
+internal fn neighbors(target: Slope, limit: Integer) -> (Slope, Slope) {
+  require target.rise.sign() > 0, target.run.sign() > 0, limit.sign() > 0
+
+  var below = Slope { rise: zero(), run: one() }, above = Slope { rise: one(), run: zero() }
+  var gaps = Gaps.at_start(target)
+  loop {
+    if gaps.below.compare(gaps.above) >= 0 {
+      steps = divide(gaps.below, gaps.above, :floor)
+      next = below.toward(above, steps)
+      if not next.fits(limit) { return (below.as_far_as_fits(above, limit), above) }
+      below = next
+      gaps.raise_below(steps)
+    } else {
+      steps = divide(gaps.above, gaps.below, :floor)
+      next = above.toward(below, steps)
+      if not next.fits(limit) { return (below, above.as_far_as_fits(below, limit)) }
+      above = next
+      gaps.lower_above(steps)
+    }
+  }
+}
+
+fn Slope.norm(self) -> Integer { sum_of_squares(@rise, @run) }
+
+fn Slope.fits(self, limit: Integer) -> Bool { @norm().compare(limit) <= 0 }
+
+// Takes as many steps toward `other` as the limit allows. After k steps the norm is a k² + 2 b k +
+// c, so the quadratic formula says how many.
+fn Slope.as_far_as_fits(self, other: Slope, limit: Integer) -> Slope {
+  (a, b, c) = (other.norm(), @rise.mul(other.rise).add(@run.mul(other.run)), @norm())
+  root = b.mul(b).add(a.mul(limit.sub(c))).magnitude.sqrt().to_integer()
+  @toward(other, divide(root.sub(b), a, :floor))
 }
