@@ -48,3 +48,21 @@ pub fn all_rotations(limit: Int) -> List<Rotation> {
 
 // How far apart two angles in radians are, going the short way around.
 pub fn apart(a: F64, b: F64) -> F64 { (a - b).sin().atan2((a - b).cos()).abs() }
+
+// Words that make carries ripple, and put numbers at the very edge of their width.
+pub type Word = zero | one | below_top_bit | top_bit | all_ones | other(u64)
+
+pub data Wide { negative: Bool, words: List<Word> }
+
+pub fn Wide.integer(self) -> Integer {
+  limbs: List<u64> = @words.first_items(5).map(word => match word {
+    :zero => u64(0)
+    :one => 1
+    :below_top_bit => (1 << 63) - 1
+    :top_bit => 1 << 63
+    :all_ones => u64.max_value()
+    :other(n) => n
+  })
+
+  Integer.from_sign_and_magnitude(@negative, big.Nat.from_limbs(limbs))
+}

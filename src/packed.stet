@@ -1,0 +1,195 @@
+// Pairs of integers in one flat list of words, so that a whole drawing can be multiplied without
+// allocating for each point.
+//
+// Every integer has the same number of words, the lowest first, and is stored with a *bias* added:
+// half of what those words can hold. So the stored numbers are unsigned, flipping all of the bits
+// of n gives -n - 1, and the inner loop needs no branch on any sign.
+
+import big { Integer, Nat }
+import ./integers { one }
+
+const top_bit: u64 = 1 << 63
+
+// `bits` is the least b for which every integer is from -2^b to 2^b - 1, and it sets the width. So
+// the same pairs always have the same words.
+internal type Pairs { words: List<u64>, bits: Size }
+
+// The number of words that hold `bits` bits and a sign.
+fn width_for(bits: Size) -> Size { bits / 64 + 1 }
+
+fn bias(width: Size) -> Integer { one().shl(64 * width - 1) }
+
+// Returns n modulo 2^(64 width).
+fn low_words(n: Integer, width: Size) -> List<u64> {
+  n.sub(n.shr(64 * width).shl(64 * width)).magnitude.low_limbs(width)
+}
+
+internal fn Pairs.new(pairs: [(Integer, Integer)]) -> Pairs {
+  var bits = 0
+  for (x, y) in pairs {
+    bits = max(bits, max(x.magnitude.bit_length(), y.magnitude.bit_length()))
+  }
+
+  width = width_for(bits)
+  offset = bias(width)
+  var words = List<u64>()
+  for (x, y) in pairs {
+    words.extend(x.add(offset).magnitude.low_limbs(width))
+    words.extend(y.add(offset).magnitude.low_limbs(width))
+  }
+
+  trimmed(words, width)
+}
+
+internal fn Pairs.from_ints(pairs: [(Int, Int)]) -> Pairs {
+  var words = List<u64>.filled(2 * pairs.size, 0)
+  for i, (x, y) in pairs {
+    words[2 * i] = u64.wrap(x) ^ top_bit
+    words[2 * i + 1] = u64.wrap(y) ^ top_bit
+  }
+
+  trimmed(words, 1)
+}
+
+internal fn Pairs.size(self) -> Size { @words.size / (2 * width_for(@bits)) }
+
+internal fn Pairs.at(self, index: Int) -> (Integer, Integer) {
+  require 0 <= index < @size()
+
+  width = width_for(@bits)
+  pair = @words[2 * width * index..][..2 * width]
+  offset = bias(width)
+  (
+    Nat.from_limbs(pair[..width]).to_integer().sub(offset),
+    Nat.from_limbs(pair[width..]).to_integer().sub(offset),
+  )
+}
+
+// Multiplies each pair, as a complex number, by a + bi. So (x, y) becomes (ax - by, bx + ay).
+internal fn Pairs.times(self, a: Integer, b: Integer) -> Pairs {
+  @wrapping_times(a, b, width_for(@bits + a.magnitude.add(b.magnitude).bit_length()))
+}
+
+// The same, but a result that doesn't fit in `out_width` words wraps around.
+fn Pairs.wrapping_times(self, a: Integer, b: Integer, out_width: Size) -> Pairs {
+  width = width_for(@bits)
+  multiplier = Multiplier(a, b, width, out_width)
+  var out = List<u64>.filled(2 * out_width * @size(), 0)
+  multiplier.apply(@words, edit out, width, multiplier.a.size, out_width)
+  trimmed(out, out_width)
+}
+
+// A complex factor, ready for the inner loop. `a` and `b` are magnitudes of the same width. To
+// multiply by a negative one, the loop flips the other number's bits, with a mask of all ones. The
+// biases and the flips make each result wrong by a constant, which its offset cancels.
+type Multiplier {
+  a: List<u64>,
+  b: List<u64>,
+  a_flip: u64,
+  b_flip: u64,
+  x_offset: List<u64>,
+  y_offset: List<u64>,
+}
+
+fn Multiplier.new(a: Integer, b: Integer, width: Size, out_width: Size) -> Multiplier {
+  factor_width = max(a.magnitude.limbs.size, b.magnitude.limbs.size)
+  shared_offset = bias(out_width).sub(excess(a, a.negative, width))
+  Multiplier {
+    a: a.magnitude.low_limbs(factor_width),
+    b: b.magnitude.low_limbs(factor_width),
+    a_flip: if a.negative { u64.max_value() } else { 0 },
+    b_flip: if b.negative { u64.max_value() } else { 0 },
+    x_offset: low_words(shared_offset.sub(excess(b, not b.negative, width)), out_width),
+    y_offset: low_words(shared_offset.sub(excess(b, b.negative, width)), out_width),
+  }
+}
+
+// How much too large the product of a factor's magnitude and a stored number is.
+fn excess(factor: Integer, is_flipped: Bool, width: Size) -> Integer {
+  factor.abs().mul(bias(width).sub_int(Int(is_flipped)))
+}
+
+// Works out both results a column of partial products at a time, so each word is written only once.
+inline fn Multiplier.apply(
+  self,
+  words: [u64],
+  edit out: [u64],
+  width: Size,
+  factor_width: Size,
+  out_width: Size,
+) {
+  (a, b) = (@a[..factor_width], @b[..factor_width])
+  (x_offset, y_offset) = (@x_offset[..out_width], @y_offset[..out_width])
+  for index in 0..words.size / (2 * width) {
+    pair = words[2 * width * index..][..2 * width]
+    edit product = out[2 * out_width * index..][..2 * out_width]
+    var x_sum = Column {}, y_sum = Column {}
+    for column in 0..out_width {
+      x_sum.add(0, x_offset[column])
+      y_sum.add(0, y_offset[column])
+      for i in max(column + 1 - factor_width, 0)..min(column + 1, width) {
+        (x, y) = (pair[i], pair[width + i])
+        x_sum.add_product(a[column - i], x ^ @a_flip)
+        x_sum.add_product(b[column - i], y ^ ~@b_flip)
+        y_sum.add_product(b[column - i], x ^ @b_flip)
+        y_sum.add_product(a[column - i], y ^ @a_flip)
+      }
+
+      product[column] = x_sum.take_word()
+      product[out_width + column] = y_sum.take_word()
+    }
+  }
+}
+
+// The running total of a column. Three words hold the sum of more products than memory could.
+type Column { low: u64 = 0, middle: u64 = 0, high: u64 = 0 }
+
+inline fn Column.add_product(edit self, a: u64, b: u64) { @add(a.mul_high(b), a *% b) }
+
+// The high word of a product is at most 2^64 - 2, so it has room for the low word's carry.
+inline fn Column.add(edit self, high: u64, low: u64) {
+  @low = @low +% low
+  carried = high +% u64(@low < low)
+  @middle = @middle +% carried
+  @high = @high +% u64(@middle < carried)
+}
+
+// Returns the column's own word, and keeps the rest as the carry into the next column.
+inline fn Column.take_word(edit self) -> u64 {
+  word = @low
+  self = Column { low: @middle, middle: @high }
+  word
+}
+
+// Builds Pairs from numbers of `width` words, without the top words that none of them needs.
+fn trimmed(take words: List<u64>, width: Size) -> Pairs {
+  bits = bits_needed(words, width)
+  kept = width_for(bits)
+  if kept < width {
+    count = words.size / width
+    for index in 0..count {
+      for i in 0..kept { words[kept * index + i] = words[width * index + i] }
+      words[kept * index + kept - 1] ^= top_bit  // This adds the narrower bias.
+    }
+
+    words.truncate(kept * count)
+  }
+
+  Pairs { words, bits }
+}
+
+// Finds the highest bit that differs from its number's sign.
+fn bits_needed(words: [u64], width: Size) -> Size {
+  for place in reverse 0..width {
+    bias_bit = if place == width - 1 { top_bit } else { 0 }
+    var used: u64 = 0
+    for start in 0..words.size by width {
+      sign_fill = (words[start + width - 1] >> 63) -% 1
+      used |= words[start + place] ^ bias_bit ^ sign_fill
+    }
+
+    if used != 0 { return 64 * place + used.bit_width() }
+  }
+
+  0
+}

@@ -1,0 +1,47 @@
+import ./samples { Wide }
+
+fn integers(pairs: [(Wide, Wide)]) -> List<(Integer, Integer)> {
+  pairs.map(((x, y)) => (x.integer(), y.integer()))
+}
+
+fn Pairs.list(self) -> List<(Integer, Integer)> { List.filled_by(@size(), i => @at(i)) }
+
+fn multiplies_plainly(pairs: [(Integer, Integer)], a: Integer, b: Integer) -> Bool {
+  plain = pairs.map(((x, y)) => (a.mul(x).sub(b.mul(y)), b.mul(x).add(a.mul(y))))
+  product = Pairs(pairs).times(a, b)
+  product.list() == plain and product == Pairs(plain)
+}
+
+// The numbers on each side of 2^bits and of -2^bits.
+fn edges(bits: Size) -> List<Integer> {
+  power = one().shl(bits)
+  [power.sub_int(1), power, power.neg(), power.neg().sub_int(1)]
+}
+
+test "pairs read back as they were packed" (pairs: List<(Wide, Wide)>) {
+  expect Pairs(integers(pairs)).list() == integers(pairs)
+}
+
+test "Ints are packed as big integers are" (pairs: List<(Int, Int)>) {
+  expect Pairs.from_ints(pairs)
+    == Pairs(pairs.map(((x, y)) => (Integer.from_int(x), Integer.from_int(y))))
+}
+
+test "a number takes no more words than it needs" {
+  width = each(1..=3)
+  expect edges(64 * width - 1).map(n => Pairs([(n, one())]).words.size / 2)
+    == [width, width + 1, width, width + 1]
+}
+
+test "multiplying agrees with big integers" (pairs: List<(Wide, Wide)>, a: Wide, b: Wide) {
+  expect multiplies_plainly(integers(pairs), a.integer(), b.integer())
+}
+
+test "the largest products of each width don't overflow" {
+  (bits, factor_bits) = (each(0, 31, 62, 63, 64, 126, 127, 191), each(0, 1, 31, 32, 63, 64, 128))
+  for x in edges(bits) {
+    for a in edges(factor_bits) {
+      for b in edges(factor_bits) { expect multiplies_plainly([(x, x), (x, x.bit_not())], a, b) }
+    }
+  }
+}
