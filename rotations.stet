@@ -5,6 +5,7 @@ pub module
 
 import ./src/angle
 import ./src/approximate as approximation
+import ./src/drawing
 import ./src/fraction
 import ./src/point
 import ./src/rotation
@@ -13,6 +14,7 @@ import ./src/shorten as shortening
 pub type Fraction = fraction.Fraction
 pub type Rotation = rotation.Rotation
 pub type Point = point.Point
+pub type Drawing = drawing.Drawing
 pub type Angle = angle.Angle
 pub type ToleranceError = approximation.ToleranceError
 pub type Budget = shortening.Budget

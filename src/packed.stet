@@ -6,13 +6,15 @@
 // of n gives -n - 1, and the inner loop needs no branch on any sign.
 
 import big { Integer, Nat }
-import ./integers { one }
+import ./integers { divide_exactly, gcd, is_one, one }
 
 const top_bit: u64 = 1 << 63
 
 // `bits` is the least b for which every integer is from -2^b to 2^b - 1, and it sets the width. So
 // the same pairs always have the same words.
 internal type Pairs { words: List<u64>, bits: Size }
+
+pub Pairs is Equal
 
 // The number of words that hold `bits` bits and a sign.
 fn width_for(bits: Size) -> Size { bits / 64 + 1 }
@@ -70,7 +72,32 @@ internal fn Pairs.times(self, a: Integer, b: Integer) -> Pairs {
   @wrapping_times(a, b, width_for(@bits + a.magnitude.add(b.magnitude).bit_length()))
 }
 
-// The same, but a result that doesn't fit in `out_width` words wraps around.
+// Divides all the integers by the greatest factor that they share with `multiple`, and returns it.
+internal fn Pairs.cancel(edit self, multiple: Integer) -> Integer {
+  require multiple.magnitude.is_odd(), not multiple.negative
+
+  common = @common_factor(multiple)
+  if is_one(common) { return common }
+  self = Pairs(List.filled_by(@size(), index => {
+    (x, y) = @at(index)
+    (divide_exactly(x, common), divide_exactly(y, common))
+  }))
+
+  common
+}
+
+fn Pairs.common_factor(self, multiple: Integer) -> Integer {
+  var common = multiple
+  for index in 0..@size() {
+    if is_one(common) { break }
+    (x, y) = @at(index)
+    common = gcd(gcd(common, x), y)
+  }
+
+  common
+}
+
+// Like `times`, but a result that doesn't fit in `out_width` words wraps around.
 fn Pairs.wrapping_times(self, a: Integer, b: Integer, out_width: Size) -> Pairs {
   width = width_for(@bits)
   multiplier = Multiplier(a, b, width, out_width)

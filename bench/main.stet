@@ -1,0 +1,83 @@
+// Times the package at real sizes, and checks that each large result is still exact.
+
+import random
+import rotations { Angle, Drawing, Fraction, Rotation, approximate, shorten }
+
+const point_count = 1_000_000
+
+// Prints how long the work took for each of its `count` items.
+fn timed<T: Owned, E>(name: Str, count: Int, work: fn() -> T fails E) -> T fails E {
+  start = Clock.monotonic()
+  answer = work()
+  nanoseconds = (Clock.monotonic() - start).float_seconds() * 1e9 / F64(count)
+  Console.print("{name.pad_end(64)}{nanoseconds.to_fixed(1).pad_start(14)} ns")
+  answer
+}
+
+fn degrees(n: Int) -> Angle { :degrees(Fraction(n, 7)) }
+
+fn digits(count: i32) -> Angle { :radians(Fraction.power_of_ten(-count)) }
+
+fn time_angles() {
+  for (precision, count) in [(9, 10_000), (30, 10_000), (1000, 20), (10_000, 1)] {
+    tolerance = digits(i32(precision))
+    _ = timed("approximate to 1e-{precision} radians", count, () => {
+      var bits = 0
+      for i in 1..=count { bits += approximate(degrees(100 * i), tolerance).bits() }
+      bits
+    })
+  }
+}
+
+fn time_chain() {
+  var links = List<Rotation>()
+  for i in 1..=10_000 {
+    links.push(approximate(:radians(Fraction(i, 999)), digits(9)))
+  }
+
+  chain = timed("add a link to a chain of 10,000", links.size, () => {
+    var total = Rotation.identity()
+    for link in links { total = total.then(link) }
+    total
+  })
+
+  for budget in [64, 4096] {
+    short = timed("shorten {chain.bits()} bits to {budget}", 1, () => shorten(chain, budget))
+    if short.rotation.bits() > budget { panic("the budget wasn't met") }
+  }
+
+  undone = timed("compose that chain with its inverse", 1, () => chain.then(chain.inverse()))
+  if undone != Rotation.identity() { panic("the chain wasn't undone") }
+}
+
+fn time_drawing(precision: i32) {
+  var rng = random.new(1)
+  corners = List.filled_by(
+    point_count,
+    _ => (rng.below(1 << 30) - (1 << 29), rng.below(1 << 30) - (1 << 29)),
+  )
+  drawing = Drawing.from_ints(corners, 1000)
+  rotation = approximate(degrees(200), digits(precision))
+
+  name = "a point of a million, with a rotation of {rotation.bits()} bits"
+  turned = timed("{name}: rotate", point_count, () => drawing.rotated(rotation))
+  back = timed("{name}: undo", point_count, () => turned.rotated(rotation.inverse()))
+  _ = timed("{name}: to floats", point_count, () => turned.to_floats())
+  if back != drawing { panic("the drawing wasn't restored") }
+
+  sample = Drawing.from_ints(corners[..10_000], 1000).points()
+  plain = timed(
+    "the same for a Point on its own: rotate",
+    sample.size,
+    () => sample.map(point => point.rotated(rotation)),
+  )
+  for index, point in plain {
+    if turned.get(index) != point { panic("a point went astray") }
+  }
+}
+
+fn main() {
+  time_angles()
+  time_chain()
+  for precision in [9, 15, 30, 75] { time_drawing(i32(precision)) }
+}

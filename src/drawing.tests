@@ -1,0 +1,62 @@
+import ./samples { Spot, Turn, chain, triple }
+
+test "a drawing's points share one denominator" {
+  drawing = Drawing.from_ints([(0, 0), (10, 0), (4, 6)], 4).rotated(triple(3, 4, 5))
+  expect drawing.denominator == Integer.from_int(10)
+  expect drawing.numerators(1) == (Integer.from_int(15), Integer.from_int(20))
+  expect drawing.points().map(point => "{point}") == ["(0, 0)", "(3/2, 2)", "(-3/5, 17/10)"]
+  expect drawing.to_floats() == [(0.0, 0.0), (1.5, 2.0), (-0.6, 1.7)]
+  expect drawing.get(each(-1, 3)) is none
+}
+
+test "a drawing with no points, or only the origin, stays as it is" {
+  drawing = Drawing.from_ints(List.filled(each(0, 3), (0, 0)), 7)
+  expect drawing.denominator == one()
+  expect drawing.rotated(triple(3, 4, 5)) == drawing
+}
+
+test "a coordinate that no float can hold gives no floats" {
+  expect Drawing([Point.from_integers(one(), one().shl(1024), one())]).to_floats() is none
+}
+
+test "Ints make the same drawing as points do" (pairs: List<(Int, Int)>, parts: u32) {
+  denominator = Integer.from_int(Int(parts) + 1)
+  points = pairs.map(
+    ((x, y)) => Point.from_integers(Integer.from_int(x), Integer.from_int(y), denominator)
+  )
+  expect Drawing.from_ints(pairs, Int(parts) + 1) == Drawing(points)
+  expect Drawing(points).points() == points
+}
+
+type Step = turn(Turn) | turn_by_chain(List<Turn>) | undo
+
+// Point.rotated is the plain version, and it's proved to be rigid.
+test "a drawing moves as its points do, and undoing restores it" (
+  spots: List<Spot>,
+  steps: List<Step>,
+) {
+  var points = spots.first_items(12).map(spot => spot.point())
+  var drawing = Drawing(points), history = List<(Drawing, Rotation)>()
+  for step in steps.first_items(10) {
+    rotation = match step {
+      :turn(turn) => turn.rotation()
+      :turn_by_chain(turns) => chain(turns)
+      :undo => (history.last() else continue).1.inverse()
+    }
+
+    next = drawing.rotated(rotation)
+    points = points.map(point => point.rotated(rotation))
+    expect next.points() == points and next == Drawing(points)
+    if step is :undo { expect history.pop()?.0 == next } else { history.push((drawing, rotation)) }
+
+    drawing = next
+  }
+}
+
+test "a factor is only canceled if the very last point has it too" {
+  last = each((25, 50), (5, 10), (2, -1), (1, 0))
+  drawing = Drawing.from_ints(List.filled(100, (75, -25)) + [last])
+  rotation = triple(-7, 24, 25)
+  expect drawing.rotated(rotation)
+    == Drawing(drawing.points().map(point => point.rotated(rotation)))
+}
