@@ -6,7 +6,8 @@
 // of n gives -n - 1, and the inner loop needs no branch on any sign.
 
 import big { Integer, Nat }
-import ./integers { divide_exactly, gcd, is_one, one }
+import big/limbs
+import ./integers { gcd, is_one, one }
 
 const top_bit: u64 = 1 << 63
 
@@ -69,26 +70,39 @@ internal fn Pairs.at(self, index: Int) -> (Integer, Integer) {
 
 // Multiplies each pair, as a complex number, by a + bi. So (x, y) becomes (ax - by, bx + ay).
 internal fn Pairs.times(self, a: Integer, b: Integer) -> Pairs {
-  @wrapping_times(a, b, width_for(@bits + a.magnitude.add(b.magnitude).bit_length()))
+  width = width_for(@bits)
+  out_width = width_for(@bits + a.magnitude.add(b.magnitude).bit_length())
+  multiplier = Multiplier(a, b, width, out_width)
+  var out = List<u64>.filled(2 * out_width * @size(), 0)
+
+  // Each of the commonest sizes gets its own copy of the loop, which the compiler unrolls.
+  match (width, multiplier.a.size, out_width) {
+    (1, 1, 1) => multiplier.apply(@words, edit out, 1, 1, 1)
+    (1, 1, 2) => multiplier.apply(@words, edit out, 1, 1, 2)
+    (2, 1, 2) => multiplier.apply(@words, edit out, 2, 1, 2)
+    (2, 2, 2) => multiplier.apply(@words, edit out, 2, 2, 2)
+    else => multiplier.apply(@words, edit out, width, multiplier.a.size, out_width)
+  }
+
+  trimmed(out, out_width)
 }
 
 // Divides all the integers by the greatest factor that they share with `multiple`, and returns it.
 internal fn Pairs.cancel(edit self, multiple: Integer) -> Integer {
   require multiple.magnitude.is_odd(), not multiple.negative
 
-  common = @common_factor(multiple)
-  if is_one(common) { return common }
-  self = Pairs(List.filled_by(@size(), index => {
-    (x, y) = @at(index)
-    (divide_exactly(x, common), divide_exactly(y, common))
-  }))
-
+  // The first few pairs nearly always settle it, and dividing shows whether they did.
+  guess = @common_factor(multiple, min(@size(), 16))
+  if @try_divide(guess) { return guess }
+  common = @common_factor(guess, @size())
+  if not @try_divide(common) { panic("a common factor leaves no remainder") }
   common
 }
 
-fn Pairs.common_factor(self, multiple: Integer) -> Integer {
+// Returns the greatest factor that the first `count` pairs share with `multiple`.
+fn Pairs.common_factor(self, multiple: Integer, count: Size) -> Integer {
   var common = multiple
-  for index in 0..@size() {
+  for index in 0..count {
     if is_one(common) { break }
     (x, y) = @at(index)
     common = gcd(gcd(common, x), y)
@@ -97,13 +111,21 @@ fn Pairs.common_factor(self, multiple: Integer) -> Integer {
   common
 }
 
-// Like `times`, but a result that doesn't fit in `out_width` words wraps around.
-fn Pairs.wrapping_times(self, a: Integer, b: Integer, out_width: Size) -> Pairs {
-  width = width_for(@bits)
-  multiplier = Multiplier(a, b, width, out_width)
-  var out = List<u64>.filled(2 * out_width * @size(), 0)
-  multiplier.apply(@words, edit out, width, multiplier.a.size, out_width)
-  trimmed(out, out_width)
+// Divides every integer by an odd divisor, or returns false and changes nothing if one of them
+// isn't a multiple of it.
+fn Pairs.try_divide(edit self, divisor: Integer) -> Bool {
+  if is_one(divisor) { return true }
+
+  (width, odd) = (width_for(@bits), OddDivisor(divisor.magnitude))
+  var out = List<u64>.filled(@words.size, 0)
+  is_exact = match (width, odd.words.size) {
+    (2, 1) => odd.apply(@words, edit out, 2, 1)
+    (3, 2) => odd.apply(@words, edit out, 3, 2)
+    else => odd.apply(@words, edit out, width, odd.words.size)
+  }
+
+  if is_exact { self = trimmed(out, width) }
+  is_exact
 }
 
 // A complex factor, ready for the inner loop. `a` and `b` are magnitudes of the same width. To
@@ -168,6 +190,56 @@ inline fn Multiplier.apply(
   }
 }
 
+// A divisor, ready for the inner loop. `inverse` times its lowest word is 1 modulo 2^64, and `half`
+// is half of it, rounded down.
+type OddDivisor { words: List<u64>, inverse: u64, half: List<u64> }
+
+fn OddDivisor.new(divisor: Nat) -> OddDivisor {
+  require divisor.is_odd()
+
+  OddDivisor {
+    words: divisor.limbs,
+    inverse: 0 -% limbs.montgomery_inverse(divisor.limbs[0]),
+    half: divisor.shr(1).low_limbs(divisor.limbs.size),
+  }
+}
+
+// Divides from the lowest word up, with no division instruction, and returns whether it was exact.
+//
+// Each word of the quotient q is chosen so that q × divisor + ~n has all ones in that column. Then
+// q × divisor - n is whatever lies above those columns. As q and n are both stored with the bias,
+// they divide exactly if that's the bias times (divisor - 1), whose words there are `half`.
+inline fn OddDivisor.apply(
+  self,
+  words: [u64],
+  edit out: [u64],
+  width: Size,
+  divisor_width: Size,
+) -> Bool {
+  (divisor, half) = (@words[..divisor_width], @half[..divisor_width])
+  for index in 0..words.size / width {
+    number = words[width * index..][..width]
+    edit quotient = out[width * index..][..width]
+    var sum = Column {}
+    for column in 0..width + divisor_width {
+      for i in max(column + 1 - divisor_width, 0)..min(column, width) {
+        sum.add_product(quotient[i], divisor[column - i])
+      }
+
+      if column < width {
+        sum.add(0, ~number[column])
+        quotient[column] = ~sum.low *% @inverse
+        sum.add_product(quotient[column], divisor[0])
+        _ = sum.take_word()
+      } else if sum.take_word() != half[column - width] {
+        return false
+      }
+    }
+  }
+
+  true
+}
+
 // The running total of a column. Three words hold the sum of more products than memory could.
 type Column { low: u64 = 0, middle: u64 = 0, high: u64 = 0 }
 
@@ -207,16 +279,18 @@ fn trimmed(take words: List<u64>, width: Size) -> Pairs {
 
 // Finds the highest bit that differs from its number's sign.
 fn bits_needed(words: [u64], width: Size) -> Size {
-  for place in reverse 0..width {
-    bias_bit = if place == width - 1 { top_bit } else { 0 }
-    var used: u64 = 0
-    for start in 0..words.size by width {
-      sign_fill = (words[start + width - 1] >> 63) -% 1
-      used |= words[start + place] ^ bias_bit ^ sign_fill
+  var highest = 0, used: u64 = 0  // The highest word that's used so far, and which of its bits are.
+  for start in 0..words.size by width {
+    top = words[start + width - 1]
+    sign_fill = (top >> 63) -% 1
+    var place = width - 1, word = top ^ top_bit ^ sign_fill
+    while place > highest and word == 0 {
+      place -= 1
+      word = words[start + place] ^ sign_fill
     }
 
-    if used != 0 { return 64 * place + used.bit_width() }
+    (highest, used) = (place, if place > highest { word } else { used | word })
   }
 
-  0
+  64 * highest + used.bit_width()
 }

@@ -1,3 +1,4 @@
+import ./integers { zero }
 import ./samples { Wide }
 
 fn integers(pairs: [(Wide, Wide)]) -> List<(Integer, Integer)> {
@@ -42,6 +43,48 @@ test "the largest products of each width don't overflow" {
   for x in edges(bits) {
     for a in edges(factor_bits) {
       for b in edges(factor_bits) { expect multiplies_plainly([(x, x), (x, x.bit_not())], a, b) }
+    }
+  }
+}
+
+fn divides_plainly(pairs: [(Integer, Integer)], divisor: Integer) -> Bool {
+  plain = pairs.filter_map(((x, y)) => {
+    (p, q) = (try x.div_rem_floor(divisor), try y.div_rem_floor(divisor))
+    if p.remainder.is_zero() and q.remainder.is_zero() {
+      some((p.quotient, q.quotient))
+    } else {
+      none
+    }
+  })
+
+  var packed = Pairs(pairs)
+  is_exact = plain.size == pairs.size
+  packed.try_divide(divisor) == is_exact
+    and packed == if is_exact { Pairs(plain) } else { Pairs(pairs) }
+}
+
+test "dividing agrees with big integers" (pairs: List<(Wide, Wide)>, n: Wide, stray: Wide) {
+  divisor = n.integer().abs().bit_or(one())
+  multiples = integers(pairs).map(((x, y)) => (x.mul(divisor), y.mul(divisor)))
+  expect divides_plainly(multiples, divisor)
+  expect divides_plainly(multiples + [(zero(), stray.integer())], divisor)
+}
+
+// The low words of these look just like a multiple's.
+test "a number that's only a multiple after wrapping isn't divided" {
+  (divisor_bits, step) = (each(2, 3, 61, 62, 63, 64, 65, 127), each(-1, 1))
+  divisor = one().shl(divisor_bits).add_int(step)
+  for quotient_bits in 0..70 {
+    for quotient in edges(quotient_bits) {
+      for wrap in [
+        zero(),
+        one().shl(64),
+        one().shl(64).neg(),
+        one().shl(128),
+        one().shl(128).neg(),
+      ] {
+        expect divides_plainly([(quotient.mul(divisor).add(wrap), zero())], divisor)
+      }
     }
   }
 }
