@@ -63,7 +63,52 @@ fn working_bits(tolerance: Fraction) -> Size {
 // simplest tangent doesn't always win. But when they're both odd, the complement's tangent has an
 // even one, so the winner is the simplest either of the tangents or of the complements' tangents.
 fn simplest_rotation(low: Slope, high: Slope) -> Rotation {
-  direct = simplest_between(low, high).to_rotation()
-  mirrored = simplest_between(high.complement(), low.complement()).to_rotation().complement()
+  claim has_half_tangent_between(result, low, high)
+
+  slope = simplest_between(low, high)
+  other = simplest_between(high.complement(), low.complement())
+  (direct, complement) = (slope.to_rotation(), other.to_rotation())
+  mirrored = complement.complement()
+
+  spec p = other.rise.value()
+  spec q = other.run.value()
+  proof half_tangent_is_kept(direct, slope.rise.value(), slope.run.value(), low, high)
+  proof half_tangent_of_complement(complement, mirrored, p, q)
+  proof half_tangent_is_kept(mirrored, q - p, q + p, low, high)
   if direct.denominator.compare(mirrored.denominator) <= 0 { direct } else { mirrored }
+}
+
+// Whether rise / run is from `low` to `high`.
+spec fn is_between(rise: Int, run: Int, low: Slope, high: Slope) -> Bool {
+  run > 0
+    and low.rise.value() * run <= rise * low.run.value()
+    and rise * high.run.value() <= high.rise.value() * run
+}
+
+spec fn has_half_tangent_between(rotation: Rotation, low: Slope, high: Slope) -> Bool {
+  is_between(rotation.y.value(), rotation.denominator.value() + rotation.x.value(), low, high)
+}
+
+proof fn half_tangent_is_kept(rotation: Rotation, p: Int, q: Int, low: Slope, high: Slope) {
+  require rotation.has_half_tangent(p, q), is_between(p, q, low, high)
+  claim has_half_tangent_between(rotation, low, high)
+
+  (rise, run) = (rotation.y.value(), rotation.denominator.value() + rotation.x.value())
+  prove (rise * low.run.value() - low.rise.value() * run) * q
+    == (p * low.run.value() - low.rise.value() * q) * run
+  prove (high.rise.value() * run - rise * high.run.value()) * q
+    == (high.rise.value() * q - p * high.run.value()) * run
+}
+
+proof fn half_tangent_of_complement(rotation: Rotation, mirrored: Rotation, p: Int, q: Int) {
+  require p >= 0, q > 0, rotation.has_half_tangent(p, q)
+  require mirrored.x == rotation.y,
+    mirrored.y == rotation.x,
+    mirrored.denominator == rotation.denominator
+  claim mirrored.has_half_tangent(q - p, q + p)
+
+  (x, y, d) = (rotation.x.value(), rotation.y.value(), rotation.denominator.value())
+  prove (d - x) * q * (d + x) == p * y * (d + x)
+  prove (d - x) * q == p * y
+  prove y >= 0
 }

@@ -61,8 +61,8 @@ test "huge angles and tiny tolerances are met too" {
   }
 }
 
-// A simple rotation just outside the range is the likeliest wrong answer, and a slip of one unit in
-// any rounding could let it in. Ordinary inputs would almost never show that.
+// A simple rotation just outside the range is the likeliest wrong answer, and rounding the wrong
+// way could let it in. Ordinary inputs would almost never show that.
 test "a simple rotation that misses by a hair isn't chosen, and one just inside is" {
   protractor = Protractor(400)
   unit = one().shl(400)

@@ -29,6 +29,12 @@ pub spec fn Rotation.is_ratio(self, x: Int, y: Int, denominator: Int) -> Bool {
     and @y.value() * denominator == y * @denominator.value()
 }
 
+// Whether tan(a/2), which is sin a / (1 + cos a), is rise / run.
+pub spec fn Rotation.has_half_tangent(self, rise: Int, run: Int) -> Bool {
+  @denominator.value() + @x.value() > 0
+    and @y.value() * run == rise * (@denominator.value() + @x.value())
+}
+
 pub fn Rotation.identity() -> Rotation {
   claim result.is_ratio(1, 0, 1)
 

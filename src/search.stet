@@ -31,8 +31,35 @@ internal fn Slope.complement(self) -> Slope {
 
 // Returns the rotation that has this half-angle tangent.
 internal fn Slope.to_rotation(self) -> Rotation {
+  claim if @run.value() != 0 { result.has_half_tangent(@rise.value(), @run.value()) }
+
   if @run.is_zero() { return Rotation.quarter_turns(2) }
-  Rotation.from_half_tangent(Fraction.from_integers(@rise, @run))
+  tangent = Fraction.from_integers(@rise, @run)
+  rotation = Rotation.from_half_tangent(tangent)
+  proof half_tangent_of_triple(
+    rotation,
+    tangent.numerator.value(),
+    tangent.denominator.value(),
+    @rise.value(),
+    @run.value(),
+  )
+  rotation
+}
+
+proof fn half_tangent_of_triple(rotation: Rotation, p: Int, q: Int, rise: Int, run: Int) {
+  require q > 0, p * run == rise * q, rotation.is_ratio(q * q - p * p, 2 * p * q, q * q + p * p)
+  claim rotation.has_half_tangent(rise, run)
+
+  (x, y, d) = (rotation.x.value(), rotation.y.value(), rotation.denominator.value())
+  norm = q * q + p * p
+  prove norm > 0
+  prove (d + x) * norm == 2 * q * q * d
+  prove d + x > 0
+  multiply_both_sides(y * norm, 2 * p * q * d, q)
+  multiply_both_sides((d + x) * norm, 2 * q * q * d, p)
+  prove (y * q - p * (d + x)) * norm == 0
+  prove y * q == p * (d + x)
+  prove (y * run - rise * (d + x)) * q == 0
 }
 
 // Returns the fraction that comes of taking the mediant with `other`, `steps` times over.
