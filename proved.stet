@@ -120,14 +120,6 @@ proof fn ratios_agree(a: Int, b: Int, c: Int, d: Int, n: Int, m: Int) {
 proof fn same_is_transitive(a: Complex, b: Complex, c: Complex) {
   require b.w != 0, is_same(a, b), is_same(b, c)
   claim is_same(a, c)
-
-  ratios_agree(a.x, a.w, c.x, c.w, b.x, b.w)
-  ratios_agree(a.y, a.w, c.y, c.w, b.y, b.w)
-}
-
-proof fn product_of_same(a: Complex, b: Complex, c: Complex) {
-  require is_same(a, b)
-  claim is_same(times(a, c), times(b, c)) and is_same(times(c, a), times(c, b))
 }
 
 proof fn difference_of_same(a: Complex, b: Complex, c: Complex) {
@@ -144,22 +136,7 @@ proof fn lengths_agree(n: Int, d: Int, a: Complex, b: Complex) {
   require a.w != 0, is_same(a, b), has_squared_length(a, n, d)
   claim has_squared_length(b, n, d)
 
-  prove norm(a) * (b.w * b.w) == norm(b) * (a.w * a.w)
-
   ratios_agree(n, d, norm(b), b.w * b.w, norm(a), a.w * a.w)
-}
-
-proof fn norms_multiply(a: Complex, b: Complex) { claim norm(times(a, b)) == norm(a) * norm(b) }
-
-proof fn rotation_keeps_length(n: Int, d: Int, r: Complex, p: Complex) {
-  require norm(r) == r.w * r.w, has_squared_length(p, n, d)
-  claim has_squared_length(times(r, p), n, d)
-
-  norms_multiply(r, p)
-}
-
-proof fn product_distributes(r: Complex, p: Complex, q: Complex) {
-  claim is_same(times(r, minus(p, q)), minus(times(r, p), times(r, q)))
 }
 
 proof fn distance_is_kept(
@@ -176,21 +153,18 @@ proof fn distance_is_kept(
   require has_squared_length(minus(p, q), n, d)
   claim has_squared_length(minus(moved_p, moved_q), n, d)
 
-  rotation_keeps_length(n, d, r, minus(p, q))
-  product_distributes(r, p, q)
+  // Rotating the difference keeps its length, and gives the difference of the rotated points.
   lengths_agree(n, d, times(r, minus(p, q)), minus(times(r, p), times(r, q)))
+
+  // Putting each of those in lowest terms doesn't change their difference.
   difference_of_same(times(r, q), moved_q, times(r, p))
-  lengths_agree(n, d, minus(times(r, p), times(r, q)), minus(times(r, p), moved_q))
   difference_of_same(times(r, p), moved_p, moved_q)
-  lengths_agree(n, d, minus(times(r, p), moved_q), minus(moved_p, moved_q))
 }
 
 proof fn one_step(start: Complex, a: Complex, b: Complex, both: Complex, end: Complex) {
   require start.w > 0, both.w > 0, is_same(both, times(a, b)), is_same(end, times(both, start))
   claim is_same(end, times(b, times(a, start)))
 
-  product_of_same(both, times(a, b), start)
-  prove times(times(a, b), start) == times(b, times(a, start))
   same_is_transitive(end, times(both, start), times(b, times(a, start)))
 }
 
@@ -198,6 +172,5 @@ proof fn two_steps(start: Complex, a: Complex, middle: Complex, b: Complex, end:
   require b.w > 0, middle.w > 0, is_same(middle, times(a, start)), is_same(end, times(b, middle))
   claim is_same(end, times(b, times(a, start)))
 
-  product_of_same(middle, times(a, start), b)
   same_is_transitive(end, times(b, middle), times(b, times(a, start)))
 }

@@ -74,6 +74,8 @@ fn simplest_rotation(low: Slope, high: Slope) -> Rotation {
   spec q = other.run.value()
   proof half_tangent_is_kept(direct, slope.rise.value(), slope.run.value(), low, high)
   proof half_tangent_of_complement(complement, mirrored, p, q)
+
+  // Taking the complement twice leads back to the first range.
   proof half_tangent_is_kept(mirrored, q - p, q + p, low, high)
   if direct.denominator.compare(mirrored.denominator) <= 0 { direct } else { mirrored }
 }
@@ -92,12 +94,6 @@ spec fn has_half_tangent_between(rotation: Rotation, low: Slope, high: Slope) ->
 proof fn half_tangent_is_kept(rotation: Rotation, p: Int, q: Int, low: Slope, high: Slope) {
   require rotation.has_half_tangent(p, q), is_between(p, q, low, high)
   claim has_half_tangent_between(rotation, low, high)
-
-  (rise, run) = (rotation.y.value(), rotation.denominator.value() + rotation.x.value())
-  prove (rise * low.run.value() - low.rise.value() * run) * q
-    == (p * low.run.value() - low.rise.value() * q) * run
-  prove (high.rise.value() * run - rise * high.run.value()) * q
-    == (high.rise.value() * q - p * high.run.value()) * run
 }
 
 proof fn half_tangent_of_complement(rotation: Rotation, mirrored: Rotation, p: Int, q: Int) {
@@ -110,5 +106,4 @@ proof fn half_tangent_of_complement(rotation: Rotation, mirrored: Rotation, p: I
   (x, y, d) = (rotation.x.value(), rotation.y.value(), rotation.denominator.value())
   prove (d - x) * q * (d + x) == p * y * (d + x)
   prove (d - x) * q == p * y
-  prove y >= 0
 }

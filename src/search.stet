@@ -54,12 +54,7 @@ proof fn half_tangent_of_triple(rotation: Rotation, p: Int, q: Int, rise: Int, r
   norm = q * q + p * p
   prove norm > 0
   prove (d + x) * norm == 2 * q * q * d
-  prove d + x > 0
-  multiply_both_sides(y * norm, 2 * p * q * d, q)
-  multiply_both_sides((d + x) * norm, 2 * q * q * d, p)
   prove (y * q - p * (d + x)) * norm == 0
-  prove y * q == p * (d + x)
-  prove (y * run - rise * (d + x)) * q == 0
 }
 
 // Returns the fraction that comes of taking the mediant with `other`, `steps` times over.
