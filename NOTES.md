@@ -17,3 +17,13 @@
 4. Composing two rotations moves points exactly as applying one and then the other does. Nothing is
    rounded unless I ask to shorten.
 5. A shortened rotation fits my budget, and its angle has changed by no more than is reported.
+
+## Other rules
+- "The least denominator" may overlook a rotation in the last billionth of the tolerance, even one
+  that's exactly on its edge. Rounding only ever narrows the range.
+- A multiple of 90° always gives that exact rotation, however wide the tolerance is.
+- At one tolerance, the opposite angle gives the inverse rotation, and angles in degrees or turns
+  that differ by whole turns give the same rotation.
+- The bound from `shorten` is at most 6% over the true change, and is much closer for a small change.
+- A zero denominator, a negative one for a Point or a Drawing, or a budget under one bit is the
+  caller's mistake, and panics.
