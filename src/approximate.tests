@@ -111,3 +111,9 @@ test "one direction gives one rotation, even where two are equally good" {
   expect approximate(:turns(Fraction(n - 720, 360)), tolerance) == rotation
   expect approximate(degrees(-n), tolerance) == rotation.inverse()
 }
+
+test "a refusal says what's wrong" {
+  expect "{ToleranceError.negative_tolerance}" == "a tolerance can't be negative"
+  expect "{ToleranceError.no_exact_rotation}"
+    == "only a multiple of 90° can have a tolerance of zero"
+}

@@ -80,7 +80,6 @@ internal fn Pairs.times(self, a: Integer, b: Integer) -> Pairs {
     (1, 1, 1) => multiplier.apply(@words, edit out, 1, 1, 1)
     (1, 1, 2) => multiplier.apply(@words, edit out, 1, 1, 2)
     (2, 1, 2) => multiplier.apply(@words, edit out, 2, 1, 2)
-    (2, 2, 2) => multiplier.apply(@words, edit out, 2, 2, 2)
     else => multiplier.apply(@words, edit out, width, multiplier.a.size, out_width)
   }
 

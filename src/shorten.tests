@@ -61,3 +61,9 @@ test "a tiny angle can be shortened to none at all" {
   expect shorten(each(tiny, tiny.inverse()), 64).rotation == Rotation.identity()
   expect is_reported_truly(tiny, each(64, 664))
 }
+
+// The search would panic on a right angle, so it matters that none can be built with larger
+// integers.
+test "a right angle fits any budget, however it was given" {
+  expect shorten(triple(0, 80, 80), 1).rotation == Rotation.quarter_turns(1)
+}
