@@ -25,11 +25,21 @@ pub type Shortened = shortening.Shortened
 //
 // Any positive tolerance can be met. One of zero can only be met by a multiple of 90°.
 pub fn approximate(angle: Angle, tolerance: Angle) -> Rotation fails ToleranceError {
+  claim same as approximation.approximate
+
   approximation.approximate(angle, tolerance)
 }
 
 // Returns the nearest rotation whose `bits()` is at most `max_bits`, with a bound on how much the
 // angle changed. A rotation that already fits comes back as it is, with a bound of zero.
 pub fn shorten(rotation: Rotation, max_bits: Budget) -> Shortened {
+  claim same as shortening.shorten
+  claim result.rotation.bits() <= max_bits
+  claim if rotation.bits() <= max_bits {
+    result.rotation == rotation and result.max_change_radians.is_ratio(0, 1)
+  }
+
+  claim shortening.is_change_bounded(rotation, result.rotation, result.max_change_radians)
+
   shortening.shorten(rotation, max_bits)
 }

@@ -1,0 +1,59 @@
+// These call the package as its users do. Each module's own tests go deeper.
+
+import big { Integer }
+import ./src/reference { Protractor }
+import ./src/samples { Turn, chain, triple }
+
+fn in_every_unit(amount: Fraction) -> List<Angle> {
+  [:degrees(amount), :turns(amount), :radians(amount)]
+}
+
+// The expected rotations are from trying every triple in turn.
+test "the angle and the tolerance are each read in their own unit" {
+  (angles, tolerances) = (in_every_unit(Fraction(7, 10)), in_every_unit(Fraction(1, 100)))
+  expect angles.map(angle => approximate(angle, :degrees(Fraction(1))))
+    == [triple(1, 0, 1), triple(-12, -35, 37), triple(105, 88, 137)]
+  expect tolerances.map(tolerance => approximate(:degrees(Fraction(40)), tolerance))
+    == [triple(20_424, 17_143, 26_665), triple(4, 3, 5), triple(105, 88, 137)]
+}
+
+test "the angle is within the tolerance, in any two units" (n: i32, parts: u8, fineness: u32) {
+  protractor = Protractor(200)
+  for angle in in_every_unit(Fraction(n, Int(parts) + 1)) {
+    for tolerance in in_every_unit(Fraction(1, Int(fineness) + 1)) {
+      chosen = protractor.of_rotation(approximate(angle, tolerance))
+      error = protractor.between(chosen, protractor.of_angle(angle))
+      expect error.compare(protractor.of_angle(tolerance)) <= 0
+    }
+  }
+}
+
+test "a tolerance that can't be met is refused, in any unit" {
+  angle = Angle.degrees(Fraction(30))
+  for tolerance in in_every_unit(Fraction(-1, 1000)) {
+    expect approximate(angle, tolerance) fails :negative_tolerance
+  }
+
+  for tolerance in in_every_unit(Fraction(0)) {
+    expect approximate(angle, tolerance) fails :no_exact_rotation
+    expect approximate(:degrees(Fraction(90)), tolerance) == triple(0, 1, 1)
+  }
+}
+
+test "each bit of a small budget is kept to, and used" {
+  rotation = approximate(:degrees(Fraction(30)), :degrees(Fraction(1, 1000)))
+  denominators = [1, 2, 3, 4, 5, 6, 7, 8].map(bits => shorten(rotation, bits).rotation.denominator)
+  expect denominators == [1, 1, 5, 5, 17, 53, 65, 241].map(n => Integer.from_int(n))
+}
+
+test "a chain is shortened to its budget, by no more than is reported" (turns: List<Turn>) {
+  rotation = chain(turns.first_items(8))
+  protractor = Protractor(400)
+  for max_bits in 1..=12 {
+    short = shorten(rotation, max_bits)
+    change =
+      protractor.between(protractor.of_rotation(rotation), protractor.of_rotation(short.rotation))
+    expect short.rotation.denominator.compare(Integer.from_int(1 << max_bits)) < 0
+    expect change.compare(protractor.of_angle(:radians(short.max_change_radians))) <= 0
+  }
+}
