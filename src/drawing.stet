@@ -1,7 +1,8 @@
 // Many points over one shared denominator.
 
 import big { Integer }
-import ./integers { divide_exactly, gcd, one }
+import ./gcd { gcd }
+import ./integers { divide_exactly, one }
 import ./packed { Pairs }
 import ./point { Point }
 import ./rotation { Rotation }

@@ -1,7 +1,8 @@
 // Exact fractions, for angles, tolerances, coordinates and distances.
 
 import big { Integer }
-import ./integers { divide_exactly, gcd, one }
+import ./gcd { gcd }
+import ./integers { divide_exactly, one }
 
 // A fraction is kept in lowest terms, so `==` compares values.
 pub type Fraction { pub readonly numerator: Integer, pub readonly denominator: Integer }

@@ -8,24 +8,17 @@ internal fn one() -> Integer { Integer.from_int(1) }
 
 internal fn is_one(n: Integer) -> Bool { not n.negative and n.magnitude.to_u64() == 1 }
 
-// Returns the greatest common divisor, which is 0 only if both numbers are.
-internal fn gcd(a: Integer, b: Integer) -> Integer {
-  claim result.value() >= 0
-
-  a.magnitude.gcd(b.magnitude).to_integer()
-}
-
 internal fn sum_of_squares(a: Integer, b: Integer) -> Integer {
   claim result.value() == a.value() * a.value() + b.value() * b.value()
 
   a.mul(a).add(b.mul(b))
 }
 
-// Divides `n` by one of its factors. `big` doesn't prove its gcd, so the remainder is checked, and
-// no proof here has to trust that a factor really is one.
+// Divides `n` by one of its factors.
 internal fn divide_exactly(n: Integer, factor: Integer) -> Integer {
   claim factor.value() != 0 and result.value() * factor.value() == n.value()
 
+  if is_one(factor) { return n }
   division = n.div_rem_floor(factor) else panic("a common factor is never zero")
   if not division.remainder.is_zero() { panic("a common factor leaves no remainder") }
   division.quotient

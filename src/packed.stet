@@ -7,7 +7,8 @@
 
 import big { Integer, Nat }
 import big/limbs
-import ./integers { gcd, is_one, one }
+import ./gcd { gcd }
+import ./integers { is_one, one }
 
 const top_bit: u64 = 1 << 63
 

@@ -2,7 +2,8 @@
 
 import big { Integer }
 import ./fraction { Fraction }
-import ./integers { divide_exactly, gcd, one, sum_of_squares }
+import ./gcd { gcd }
+import ./integers { divide_exactly, one, sum_of_squares }
 import ./rotation { Rotation }
 
 // The point (x / denominator, y / denominator). It's kept in lowest terms, so `==` compares values.

@@ -2,7 +2,8 @@
 
 import big { Integer }
 import ./fraction { Fraction }
-import ./integers { divide_exactly, gcd, is_one, one, sum_of_squares, zero }
+import ./gcd { gcd }
+import ./integers { divide_exactly, is_one, one, sum_of_squares, zero }
 
 // A rotation whose cosine is `x / denominator` and whose sine is `y / denominator`, so that's where
 // it takes the point (1, 0). It's kept in lowest terms, so `==` compares values.
