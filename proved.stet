@@ -1,12 +1,14 @@
 // Laws about several calls. This file is only here for its proofs, so users can't import it.
 
 import ./src/fraction { Fraction }
+import ./src/divisors { gcd_of, gcd_scales }
+import ./src/lowest_terms { lowest_terms_are_unique }
 import ./src/point { Point }
 import ./src/rotation { Rotation }
 
 // Two points are exactly as far apart after a rotation as before it.
 pub fn distances(a: Point, b: Point, rotation: Rotation) -> (Fraction, Fraction) {
-  claim result.0.is_ratio(result.1.numerator.value(), result.1.denominator.value())
+  claim result.0 == result.1
 
   (moved_a, moved_b) = (a.rotated(rotation), b.rotated(rotation))
   (before, after) = (a.squared_distance(b), moved_a.squared_distance(moved_b))
@@ -31,12 +33,13 @@ pub fn distances(a: Point, b: Point, rotation: Rotation) -> (Fraction, Fraction)
     norm(gap),
     gap.w * gap.w,
   )
+  proof equal_fractions(before, after)
   (before, after)
 }
 
 // The inverse puts a point back.
 pub fn there_and_back(point: Point, rotation: Rotation) -> Point {
-  claim is_same(of_point(result), of_point(point))
+  claim result == point
 
   inverse = rotation.inverse()
   there = point.rotated(rotation)
@@ -52,12 +55,13 @@ pub fn there_and_back(point: Point, rotation: Rotation) -> Point {
   )
   proof conjugate_cancels(of_rotation(rotation), of_rotation(inverse), of_point(point))
   proof same_is_transitive(of_point(back), exact, of_point(point))
+  proof equal_points(back, point)
   back
 }
 
 // A composed rotation moves a point just as its two parts do in turn.
 pub fn at_once_and_in_steps(point: Point, first: Rotation, second: Rotation) -> (Point, Point) {
-  claim is_same(of_point(result.0), of_point(result.1))
+  claim result.0 == result.1
 
   both = first.then(second)
   at_once = point.rotated(both)
@@ -80,7 +84,44 @@ pub fn at_once_and_in_steps(point: Point, first: Rotation, second: Rotation) -> 
     of_point(in_steps),
   )
   proof same_is_transitive(of_point(at_once), exact, of_point(in_steps))
+  proof equal_points(at_once, in_steps)
   (at_once, in_steps)
+}
+
+// `==` compares values, as each is kept in lowest terms.
+pub proof fn equal_fractions(a: Fraction, b: Fraction) {
+  claim (a == b) == a.is_ratio(b.numerator.value(), b.denominator.value())
+
+  (p, q, r, s) =
+    (a.numerator.value(), a.denominator.value(), b.numerator.value(), b.denominator.value())
+  if p * s == r * q {
+    gcd_scales(s, p, q)
+    gcd_scales(q, r, s)
+    prove gcd_of(s * p, s * q) == gcd_of(q * r, q * s)
+    prove q == s and p == r
+    a.numerator.equals_by_value(b.numerator)
+    a.denominator.equals_by_value(b.denominator)
+  }
+}
+
+pub proof fn equal_points(a: Point, b: Point) {
+  claim (a == b) == is_same(of_point(a), of_point(b))
+
+  (p, q) = (of_point(a), of_point(b))
+  if is_same(p, q) { lowest_terms_are_unique(p.x, p.y, p.w, q.x, q.y, q.w) }
+  a.x.equals_by_value(b.x)
+  a.y.equals_by_value(b.y)
+  a.denominator.equals_by_value(b.denominator)
+}
+
+pub proof fn equal_rotations(a: Rotation, b: Rotation) {
+  claim (a == b) == is_same(of_rotation(a), of_rotation(b))
+
+  (p, q) = (of_rotation(a), of_rotation(b))
+  if is_same(p, q) { lowest_terms_are_unique(p.x, p.y, p.w, q.x, q.y, q.w) }
+  a.x.equals_by_value(b.x)
+  a.y.equals_by_value(b.y)
+  a.denominator.equals_by_value(b.denominator)
 }
 
 // The complex number (x + iy) / w, which needn't be in lowest terms. Points and rotations are both

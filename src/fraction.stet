@@ -1,12 +1,14 @@
 // Exact fractions, for angles, tolerances, coordinates and distances.
 
 import big { Integer }
+import ./divisors { gcd_divides, gcd_ignores_signs, gcd_of, gcd_scales }
 import ./gcd { gcd }
 import ./integers { divide_exactly, one }
 
 // A fraction is kept in lowest terms, so `==` compares values.
 pub type Fraction { pub readonly numerator: Integer, pub readonly denominator: Integer }
   claim @denominator.value() > 0
+  claim gcd_of(@numerator.value(), @denominator.value()) == 1
 
 pub Fraction is Equal
 
@@ -34,10 +36,25 @@ pub fn Fraction.from_integers(numerator: Integer, denominator: Integer) -> Fract
 
   common = gcd(numerator, denominator)
   factor = if denominator.negative { common.neg() } else { common }
-  Fraction {
-    numerator: divide_exactly(numerator, factor),
-    denominator: divide_exactly(denominator, factor),
-  }
+  (top, bottom) = (divide_exactly(numerator, factor), divide_exactly(denominator, factor))
+  proof fraction_is_canceled(
+    numerator.value(),
+    denominator.value(),
+    factor.value(),
+    top.value(),
+    bottom.value(),
+  )
+  Fraction { numerator: top, denominator: bottom }
+}
+
+proof fn fraction_is_canceled(n: Int, d: Int, factor: Int, top: Int, bottom: Int) {
+  require factor != 0, max(factor, -factor) == gcd_of(n, d), top * factor == n, bottom * factor == d
+  claim gcd_of(top, bottom) == 1
+
+  gcd_scales(gcd_of(n, d), top, bottom)
+  gcd_ignores_signs(n, d)
+  gcd_ignores_signs(-n, -d)
+  prove gcd_of(gcd_of(n, d) * top, gcd_of(n, d) * bottom) == gcd_of(n, d) by { cases factor > 0 }
 }
 
 // Returns 10^exponent, as for a tolerance of 10^-30.

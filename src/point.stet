@@ -4,6 +4,7 @@ import big { Integer }
 import ./fraction { Fraction }
 import ./gcd { gcd }
 import ./integers { divide_exactly, one, sum_of_squares }
+import ./lowest_terms { canceling_is_complete, common_factor, common_factor_of_one }
 import ./rotation { Rotation }
 
 // The point (x / denominator, y / denominator). It's kept in lowest terms, so `==` compares values.
@@ -13,6 +14,7 @@ pub type Point {
   pub readonly denominator: Integer,
 }
   claim @denominator.value() > 0
+  claim common_factor(@x.value(), @y.value(), @denominator.value()) == 1
 
 pub Point is Equal
 
@@ -32,6 +34,7 @@ pub spec fn Point.is_ratio(self, x: Int, y: Int, denominator: Int) -> Bool {
 pub fn Point.new(x: Int, y: Int) -> Point {
   claim result.is_ratio(x, y, 1)
 
+  proof common_factor_of_one(x, y)
   Point { x: Integer.from_int(x), y: Integer.from_int(y), denominator: one() }
 }
 
@@ -40,14 +43,16 @@ pub fn Point.from_integers(x: Integer, y: Integer, denominator: Integer) -> Poin
   claim result.is_ratio(x.value(), y.value(), denominator.value())
 
   common = gcd(gcd(denominator, x), y)
-  Point {
-    x: divide_exactly(x, common),
-    y: divide_exactly(y, common),
-    denominator: divide_exactly(denominator, common),
-  }
+  (u, v) = (divide_exactly(x, common), divide_exactly(y, common))
+  parts = divide_exactly(denominator, common)
+  proof canceling_is_complete(common.value(), u.value(), v.value(), parts.value())
+  Point { x: u, y: v, denominator: parts }
 }
 
 pub fn Point.from_fractions(x: Fraction, y: Fraction) -> Point {
+  claim x.is_ratio(result.x.value(), result.denominator.value())
+  claim y.is_ratio(result.y.value(), result.denominator.value())
+
   Point.from_integers(
     x.numerator.mul(y.denominator),
     y.numerator.mul(x.denominator),

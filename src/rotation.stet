@@ -1,9 +1,19 @@
 // Rotations about the origin, held as three integers.
 
+part proofs/rotation
+
 import big { Integer }
+import ./divisors {
+  bezout, cofactor, divide_each_other, divides, divides_gcd, divides_in_turn, divides_sum,
+  divisor_is_smaller, gcd_divides, gcd_of, is_multiple,
+}
 import ./fraction { Fraction }
 import ./gcd { gcd }
 import ./integers { divide_exactly, is_one, one, sum_of_squares, zero }
+import ./lowest_terms {
+  canceling_is_complete, common_factor, common_factor_divides, common_factor_of_one,
+  divides_common_factor, divides_multiplier, mirroring_keeps_lowest_terms,
+}
 
 // A rotation whose cosine is `x / denominator` and whose sine is `y / denominator`, so that's where
 // it takes the point (1, 0). It's kept in lowest terms, so `==` compares values.
@@ -15,6 +25,7 @@ pub type Rotation {
   claim @denominator.value() > 0
   // cos² + sin² is exactly 1.
   claim is_on_circle(@x.value(), @y.value(), @denominator.value())
+  claim common_factor(@x.value(), @y.value(), @denominator.value()) == 1
 
 pub Rotation is Equal
 
@@ -39,6 +50,7 @@ pub spec fn Rotation.has_half_tangent(self, rise: Int, run: Int) -> Bool {
 pub fn Rotation.identity() -> Rotation {
   claim result.is_ratio(1, 0, 1)
 
+  proof common_factor_of_one(1, 0)
   Rotation { x: one(), y: zero(), denominator: one() }
 }
 
@@ -51,6 +63,7 @@ pub fn Rotation.quarter_turns(count: Int) -> Rotation {
     else => (0, -1)
   }
 
+  proof common_factor_of_one(x, y)
   Rotation { x: Integer.from_int(x), y: Integer.from_int(y), denominator: one() }
 }
 
@@ -63,6 +76,7 @@ pub fn Rotation.from_integers(x: Integer, y: Integer, denominator: Integer) -> R
 
   if denominator.sign() <= 0 { return none }
   if sum_of_squares(x, y).compare(denominator.mul(denominator)) != 0 { return none }
+  proof factor_on_circle(x.value(), y.value(), denominator.value())
   cancel(x, y, denominator, gcd(x, y))
 }
 
@@ -77,6 +91,7 @@ pub fn Rotation.from_half_tangent(tangent: Fraction) -> Rotation {
 
   // The tangent is in lowest terms, so 2 is the only factor that the three integers can share.
   common = Integer.from_int(if rise.magnitude.is_odd() and run.magnitude.is_odd() { 2 } else { 1 })
+  proof factor_of_triple(p, q)
   cancel(
     run_squared.sub(rise_squared),
     rise.mul(run).mul_int(2),
@@ -102,11 +117,29 @@ pub fn Rotation.bits(self) -> Int { @denominator.magnitude.bit_length() }
 pub fn Rotation.inverse(self) -> Rotation {
   claim result.x == @x and result.y.value() == -@y.value() and result.denominator == @denominator
 
+  proof mirroring_keeps_lowest_terms(
+    @x.value(),
+    @y.value(),
+    @denominator.value(),
+    @x.value(),
+    -@y.value(),
+  )
   Rotation { ..self, y: @y.neg() }
 }
 
 // Returns the rotation by 90° minus this one's angle.
-internal fn Rotation.complement(self) -> Rotation { Rotation { ..self, x: @y, y: @x } }
+internal fn Rotation.complement(self) -> Rotation {
+  claim result.x == @y and result.y == @x and result.denominator == @denominator
+
+  proof mirroring_keeps_lowest_terms(
+    @x.value(),
+    @y.value(),
+    @denominator.value(),
+    @y.value(),
+    @x.value(),
+  )
+  Rotation { ..self, x: @y, y: @x }
+}
 
 // Returns the rotation by the sum of the two angles. Nothing is rounded, so its size can be the sum
 // of their sizes.
@@ -123,6 +156,14 @@ pub fn Rotation.then(self, next: Rotation) -> Rotation {
   // Whatever x and y have in common divides the square of what the denominators have in common.
   // Starting from that keeps the gcds short when a long chain gets one more small rotation.
   overlap = gcd(@denominator, next.denominator)
+  proof factor_of_product(
+    @x.value(),
+    @y.value(),
+    @denominator.value(),
+    next.x.value(),
+    next.y.value(),
+    next.denominator.value(),
+  )
   cancel(x, y, @denominator.mul(next.denominator), gcd(gcd(overlap.mul(overlap), x), y))
 }
 
@@ -133,15 +174,15 @@ fn cancel(
   take denominator: Integer,
   common: Integer,
 ) -> Rotation {
-  proved require denominator.value() > 0, common.value() >= 0
+  proved require denominator.value() > 0
+  proved require common.value() == common_factor(x.value(), y.value(), denominator.value())
   proved require is_on_circle(x.value(), y.value(), denominator.value())
   claim result.is_ratio(x.value(), y.value(), denominator.value())
   claim result.denominator.value() <= denominator.value()
 
   if is_one(common) { return Rotation { x, y, denominator } }
-  Rotation {
-    x: divide_exactly(x, common),
-    y: divide_exactly(y, common),
-    denominator: divide_exactly(denominator, common),
-  }
+  (u, v) = (divide_exactly(x, common), divide_exactly(y, common))
+  parts = divide_exactly(denominator, common)
+  proof canceling_is_complete(common.value(), u.value(), v.value(), parts.value())
+  Rotation { x: u, y: v, denominator: parts }
 }

@@ -1,0 +1,129 @@
+// Why each of the shortcuts in rotation.stet finds the whole common factor.
+
+part of rotation
+
+// On a circle, whatever x and y have in common divides the radius too.
+proof fn factor_on_circle(x: Int, y: Int, d: Int) {
+  require d > 0, is_on_circle(x, y, d)
+  claim gcd_of(x, y) == common_factor(x, y, d)
+
+  (g, common) = (gcd_of(x, y), common_factor(x, y, d))
+  gcd_divides(x, y)
+  (p, q) = (cofactor(x, g), cofactor(y, g))
+  prove p * g == x and q * g == y
+  prove g > 0
+
+  // With h as the gcd of g and d, g² divides h², so g is no larger than h.
+  h = gcd_of(g, d)
+  (u, v) = bezout(g, d)
+  gcd_divides(g, d)
+  prove d * d == (p * p + q * q) * g * g
+  prove h * h == (u * u * g + 2 * u * v * d + v * v * (p * p + q * q) * g) * g
+  is_multiple(
+    g * h,
+    u * u * cofactor(g, h) + 2 * u * v * cofactor(d, h) + v * v * (p * p + q * q) * cofactor(g, h),
+    h * h,
+  )
+  divisor_is_smaller(g * h, h * h)
+  divisor_is_smaller(h, g)
+  prove h == g
+
+  divides_common_factor(g, x, y, d)
+  common_factor_divides(x, y, d)
+  divides_gcd(common, x, y)
+  divide_each_other(g, common)
+}
+
+proof fn factor_of_triple(p: Int, q: Int) {
+  require q > 0, gcd_of(p, q) == 1
+  claim common_factor(q * q - p * p, 2 * p * q, q * q + p * p)
+    == if p % 2 != 0 and q % 2 != 0 { 2 } else { 1 }
+
+  (x, y, d) = (q * q - p * p, 2 * p * q, q * q + p * p)
+  common = common_factor(x, y, d)
+  (u, v) = bezout(p, q)
+  common_factor_divides(x, y, d)
+
+  // It divides 2 (up + vq)², which is 2.
+  divides_sum(common, v * v - u * u, x, v * v + u * u, d)
+  divides_sum(common, 1, (v * v - u * u) * x + (v * v + u * u) * d, 2 * u * v, y)
+  prove (v * v - u * u) * x + (v * v + u * u) * d + 2 * u * v * y
+    == 2 * (u * p + v * q) * (u * p + v * q)
+  prove divides(common, 2)
+  divisor_is_smaller(common, 2)
+
+  square_keeps_parity(p)
+  square_keeps_parity(q)
+  if p % 2 != 0 and q % 2 != 0 {
+    is_multiple(2, x / 2, x)
+    is_multiple(2, p * q, y)
+    is_multiple(2, d / 2, d)
+    divides_common_factor(2, x, y, d)
+    divisor_is_smaller(2, common)
+  } else {
+    if p % 2 == 0 and q % 2 == 0 {
+      is_multiple(2, p / 2, p)
+      is_multiple(2, q / 2, q)
+      divides_gcd(2, p, q)
+      divisor_is_smaller(2, 1)
+    }
+
+    prove d % 2 != 0
+    prove not divides(2, d)
+  }
+}
+
+proof fn square_keeps_parity(n: Int) {
+  claim (n * n % 2 == 0) == (n % 2 == 0)
+
+  prove n * n == 4 * (n / 2) * (n / 2) + 4 * (n / 2) * (n % 2) + (n % 2) * (n % 2)
+
+  cases n % 2 == 0, n % 2 == 1
+}
+
+// Rotating back multiplies (x, y) by d², so a divisor of the rotated pair divides that.
+pub proof fn divisor_of_rotated(divisor: Int, a: Int, b: Int, d: Int, x: Int, y: Int) {
+  require is_on_circle(a, b, d), divides(divisor, a * x - b * y), divides(divisor, b * x + a * y)
+  claim divides(divisor, d * d * x) and divides(divisor, d * d * y)
+
+  divides_sum(divisor, a, a * x - b * y, b, b * x + a * y)
+  divides_sum(divisor, -b, a * x - b * y, a, b * x + a * y)
+  prove a * (a * x - b * y) + b * (b * x + a * y) == d * d * x
+  prove -b * (a * x - b * y) + a * (b * x + a * y) == d * d * y
+}
+
+proof fn factor_divides_square(common: Int, a: Int, b: Int, d: Int, x: Int, y: Int, e: Int) {
+  require is_on_circle(a, b, d), common_factor(x, y, e) == 1
+  require divides(common, a * x - b * y), divides(common, b * x + a * y), divides(common, d * e)
+  claim divides(common, d * d)
+
+  divisor_of_rotated(common, a, b, d, x, y)
+  divides_sum(common, d, d * e, 0, d * e)
+  divides_multiplier(common, d * d, x, y, e)
+}
+
+proof fn factor_of_product(a: Int, b: Int, d: Int, p: Int, q: Int, e: Int) {
+  require d > 0, is_on_circle(a, b, d), common_factor(a, b, d) == 1
+  require e > 0, is_on_circle(p, q, e), common_factor(p, q, e) == 1
+  claim common_factor(a * p - b * q, a * q + b * p, gcd_of(d, e) * gcd_of(d, e))
+    == common_factor(a * p - b * q, a * q + b * p, d * e)
+
+  (x, y, overlap) = (a * p - b * q, a * q + b * p, gcd_of(d, e))
+  (found, common) = (common_factor(x, y, overlap * overlap), common_factor(x, y, d * e))
+  common_factor_divides(x, y, overlap * overlap)
+  gcd_divides(d, e)
+  is_multiple(overlap * overlap, cofactor(d, overlap) * cofactor(e, overlap), d * e)
+  divides_in_turn(found, overlap * overlap, d * e)
+  divides_common_factor(found, x, y, d * e)
+
+  // The overlap is ud + ve, and the common factor divides each term of its square.
+  (u, v) = bezout(d, e)
+  common_factor_divides(x, y, d * e)
+  factor_divides_square(common, a, b, d, p, q, e)
+  factor_divides_square(common, p, q, e, a, b, d)
+  divides_sum(common, u * u, d * d, v * v, e * e)
+  divides_sum(common, 1, u * u * (d * d) + v * v * (e * e), 2 * u * v, d * e)
+  prove overlap * overlap == u * u * (d * d) + v * v * (e * e) + 2 * u * v * (d * e)
+  divides_common_factor(common, x, y, overlap * overlap)
+  divide_each_other(found, common)
+}
