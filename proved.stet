@@ -1,7 +1,7 @@
 // Laws about several calls. This file is only here for its proofs, so users can't import it.
 
-import ./src/fraction { Fraction }
 import ./src/divisors { gcd_of, gcd_scales }
+import ./src/fraction { Fraction }
 import ./src/lowest_terms { lowest_terms_are_unique }
 import ./src/point { Point }
 import ./src/rotation { Rotation }

@@ -1,6 +1,9 @@
 // Many points over one shared denominator.
 
 import big { Integer }
+import ./divisors {
+  cofactor, divides, divides_in_turn, divides_sum, gcd_divides, gcd_of, is_multiple,
+}
 import ./gcd { gcd }
 import ./integers { divide_exactly, one }
 import ./packed { Pairs }
@@ -10,23 +13,43 @@ import ./rotation { Rotation }
 // A list of points that rotates much faster than a List<Point>. Its denominator is the least that
 // serves them all, so `==` compares the points.
 pub type Drawing { pairs: Pairs, pub readonly denominator: Integer }
+  claim @denominator.value() > 0
 
 pub Drawing is Equal
 
 // The denominator is the least common multiple of the points' own, so it's large if many differ.
 pub fn Drawing.new(points: [Point]) -> Drawing {
-  var denominator = one()
+  denominator = shared_denominator(points)
+  var pairs = List<(Integer, Integer)>()
   for point in points {
-    missing = divide_exactly(point.denominator, gcd(denominator, point.denominator))
-    denominator = denominator.mul(missing)
+    scale = divide_exactly(denominator, point.denominator)
+    pairs.push((point.x.mul(scale), point.y.mul(scale)))
   }
 
-  pairs = points.map(point => {
-    scale = divide_exactly(denominator, point.denominator)
-    (point.x.mul(scale), point.y.mul(scale))
-  })
-
   Drawing { pairs: Pairs(pairs), denominator }
+}
+
+fn shared_denominator(points: [Point]) -> Integer {
+  claim result.value() > 0
+  claim every point in points { divides(point.denominator.value(), result.value()) }
+
+  var denominator = one()
+  for done, point in points {
+    invariant denominator.value() > 0
+    invariant every i in 0..done { divides(points[i].denominator.value(), denominator.value()) }
+
+    spec before = denominator.value()
+    spec own = point.denominator.value()
+    proof gcd_divides(before, own)
+    missing = divide_exactly(point.denominator, gcd(denominator, point.denominator))
+    denominator = denominator.mul(missing)
+    proof is_multiple(own, cofactor(before, gcd_of(before, own)), denominator.value())
+    prove every i in 0..done { divides(points[i].denominator.value(), denominator.value()) } by {
+      divides_sum(points[i].denominator.value(), missing.value(), before, 0, before)
+    }
+  }
+
+  denominator
 }
 
 // Returns the points (x / denominator, y / denominator).
@@ -83,5 +106,10 @@ pub fn Drawing.rotated(self, rotation: Rotation) -> Drawing {
   // those have nothing in common with the old denominator. So whatever cancels divides
   // d gcd(d, denominator), and that's odd, as d is in any rotation that's in lowest terms.
   common = pairs.cancel(rotation.denominator.mul(gcd(rotation.denominator, @denominator)))
+  spec d = rotation.denominator.value()
+  spec overlap = gcd_of(d, @denominator.value())
+  proof gcd_divides(d, @denominator.value())
+  proof is_multiple(d * overlap, cofactor(@denominator.value(), overlap), @denominator.value() * d)
+  proof divides_in_turn(common.value(), d * overlap, @denominator.value() * d)
   Drawing { pairs, denominator: divide_exactly(@denominator.mul(rotation.denominator), common) }
 }

@@ -1,7 +1,9 @@
 // Exact fractions, for angles, tolerances, coordinates and distances.
 
 import big { Integer }
-import ./divisors { gcd_divides, gcd_ignores_signs, gcd_of, gcd_scales }
+import ./divisors {
+  divides, divides_in_turn, gcd_divides, gcd_ignores_signs, gcd_of, gcd_scales, is_multiple,
+}
 import ./gcd { gcd }
 import ./integers { divide_exactly, one }
 
@@ -33,9 +35,11 @@ pub fn Fraction.new(numerator: Int, denominator: Int = 1) -> Fraction {
 pub fn Fraction.from_integers(numerator: Integer, denominator: Integer) -> Fraction {
   require not denominator.is_zero()
   claim result.is_ratio(numerator.value(), denominator.value())
+  claim never panics except ["deep recursion"]
 
   common = gcd(numerator, denominator)
   factor = if denominator.negative { common.neg() } else { common }
+  proof signed_gcd_divides(numerator.value(), denominator.value(), factor.value())
   (top, bottom) = (divide_exactly(numerator, factor), divide_exactly(denominator, factor))
   proof fraction_is_canceled(
     numerator.value(),
@@ -45,6 +49,16 @@ pub fn Fraction.from_integers(numerator: Integer, denominator: Integer) -> Fract
     bottom.value(),
   )
   Fraction { numerator: top, denominator: bottom }
+}
+
+proof fn signed_gcd_divides(n: Int, d: Int, factor: Int) {
+  require max(factor, -factor) == gcd_of(n, d)
+  claim divides(factor, n) and divides(factor, d)
+
+  gcd_divides(n, d)
+  is_multiple(factor, if factor < 0 { -1 } else { 1 }, gcd_of(n, d))
+  divides_in_turn(factor, gcd_of(n, d), n)
+  divides_in_turn(factor, gcd_of(n, d), d)
 }
 
 proof fn fraction_is_canceled(n: Int, d: Int, factor: Int, top: Int, bottom: Int) {

@@ -3,8 +3,8 @@
 
 import big { Integer }
 import ./divisors {
-  cofactor, divide_each_other, divides, divides_gcd, divisor_is_smaller, gcd_divides,
-  gcd_ignores_signs, gcd_of, gcd_survives, is_multiple,
+  divide_each_other, divides_gcd, divisor_is_smaller, gcd_divides, gcd_ignores_signs, gcd_of,
+  gcd_survives, is_multiple,
 }
 import ./integers { is_one }
 

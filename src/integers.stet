@@ -1,6 +1,7 @@
 // The few things that this package needs of big integers, beyond what `big` has.
 
 import big { Integer }
+import ./divisors { cofactor, divides }
 
 internal fn zero() -> Integer { Integer.from_int(0) }
 
@@ -16,12 +17,62 @@ internal fn sum_of_squares(a: Integer, b: Integer) -> Integer {
 
 // Divides `n` by one of its factors.
 internal fn divide_exactly(n: Integer, factor: Integer) -> Integer {
-  claim factor.value() != 0 and result.value() * factor.value() == n.value()
+  proved require factor.value() != 0, divides(factor.value(), n.value())
+  claim result.value() * factor.value() == n.value()
 
   if is_one(factor) { return n }
   division = n.div_rem_floor(factor) else panic("a common factor is never zero")
-  if not division.remainder.is_zero() { panic("a common factor leaves no remainder") }
+  proof no_remainder(
+    n.value(),
+    factor.value(),
+    division.quotient.value(),
+    division.remainder.value(),
+  )
   division.quotient
+}
+
+proof fn no_remainder(n: Int, factor: Int, quotient: Int, remainder: Int) {
+  require divides(factor, n), n == quotient * factor + remainder
+  require 0 <= remainder < factor or factor < remainder <= 0
+  claim remainder == 0
+
+  prove (cofactor(n, factor) - quotient) * factor == remainder
+}
+
+// Returns the square root, rounded down. `big` doesn't prove its own, so that's only a first guess.
+internal fn square_root(n: Integer) -> Integer {
+  require n.sign() >= 0
+  claim result.value() >= 0
+  claim result.value() * result.value() <= n.value() < (result.value() + 1) * (result.value() + 1)
+
+  corrected_root(n, n.magnitude.sqrt().to_integer())
+}
+
+fn corrected_root(n: Integer, take guess: Integer) -> Integer {
+  require n.sign() >= 0, guess.sign() >= 0
+  claim result.value() >= 0
+  claim result.value() * result.value() <= n.value() < (result.value() + 1) * (result.value() + 1)
+  claim terminates
+
+  var root = guess, rest = n.sub(root.mul(root))
+  while rest.negative {
+    invariant root.value() >= 0 and rest.value() == n.value() - root.value() * root.value()
+    decreases root.value()
+
+    prove root.value() != 0
+    (root, rest) = (root.sub_int(1), rest.add(root.mul_int(2)).sub_int(1))
+  }
+
+  while rest.compare(root.mul_int(2)) > 0 {
+    invariant root.value() >= 0
+      and rest.value() >= 0
+      and rest.value() == n.value() - root.value() * root.value()
+    decreases rest.value()
+
+    (root, rest) = (root.add_int(1), rest.sub(root.mul_int(2)).sub_int(1))
+  }
+
+  root
 }
 
 internal fn divide(n: Integer, divisor: Integer, rounding: Round) -> Integer {

@@ -1,8 +1,8 @@
 // What proofs need to know about lowest terms. Nothing here is compiled.
 
 import ./divisors {
-  bezout, cofactor, divide_each_other, divides, divides_gcd, divides_in_turn, divides_sum,
-  divisor_is_smaller, gcd_divides, gcd_ignores_signs, gcd_of, gcd_scales, is_multiple,
+  divides, divides_gcd, divides_in_turn, divides_sum, divisor_is_smaller, gcd_divides, gcd_of,
+  gcd_scales,
 }
 
 // The greatest factor that would cancel from (x / denominator, y / denominator). That's in lowest

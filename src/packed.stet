@@ -7,8 +7,10 @@
 
 import big { Integer, Nat }
 import big/limbs
+import ./divisors { divides, divides_in_turn, is_multiple }
 import ./gcd { gcd }
 import ./integers { is_one, one }
+import ./lowest_terms { common_factor, common_factor_divides }
 
 const top_bit: u64 = 1 << 63
 
@@ -90,21 +92,35 @@ internal fn Pairs.times(self, a: Integer, b: Integer) -> Pairs {
 // Divides all the integers by the greatest factor that they share with `multiple`, and returns it.
 internal fn Pairs.cancel(edit self, multiple: Integer) -> Integer {
   require multiple.magnitude.is_odd(), not multiple.negative
+  claim result.value() > 0 and divides(result.value(), multiple.value())
 
   // The first few pairs nearly always settle it, and dividing shows whether they did.
   guess = @common_factor(multiple, min(@size(), 16))
   if @try_divide(guess) { return guess }
   common = @common_factor(guess, @size())
+  proof divides_in_turn(common.value(), guess.value(), multiple.value())
   if not @try_divide(common) { panic("a common factor leaves no remainder") }
   common
 }
 
 // Returns the greatest factor that the first `count` pairs share with `multiple`.
 fn Pairs.common_factor(self, multiple: Integer, count: Size) -> Integer {
+  proved require multiple.value() > 0
+  claim result.value() > 0 and divides(result.value(), multiple.value())
+
   var common = multiple
+  proof is_multiple(multiple.value(), 1, multiple.value())
   for index in 0..count {
+    invariant common.value() > 0 and divides(common.value(), multiple.value())
+
     if is_one(common) { break }
     (x, y) = @at(index)
+    proof common_factor_divides(x.value(), y.value(), common.value())
+    proof divides_in_turn(
+      common_factor(x.value(), y.value(), common.value()),
+      common.value(),
+      multiple.value(),
+    )
     common = gcd(gcd(common, x), y)
   }
 

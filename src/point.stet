@@ -4,7 +4,9 @@ import big { Integer }
 import ./fraction { Fraction }
 import ./gcd { gcd }
 import ./integers { divide_exactly, one, sum_of_squares }
-import ./lowest_terms { canceling_is_complete, common_factor, common_factor_of_one }
+import ./lowest_terms {
+  canceling_is_complete, common_factor, common_factor_divides, common_factor_of_one,
+}
 import ./rotation { Rotation }
 
 // The point (x / denominator, y / denominator). It's kept in lowest terms, so `==` compares values.
@@ -43,6 +45,7 @@ pub fn Point.from_integers(x: Integer, y: Integer, denominator: Integer) -> Poin
   claim result.is_ratio(x.value(), y.value(), denominator.value())
 
   common = gcd(gcd(denominator, x), y)
+  proof common_factor_divides(x.value(), y.value(), denominator.value())
   (u, v) = (divide_exactly(x, common), divide_exactly(y, common))
   parts = divide_exactly(denominator, common)
   proof canceling_is_complete(common.value(), u.value(), v.value(), parts.value())

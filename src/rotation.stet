@@ -179,8 +179,10 @@ fn cancel(
   proved require is_on_circle(x.value(), y.value(), denominator.value())
   claim result.is_ratio(x.value(), y.value(), denominator.value())
   claim result.denominator.value() <= denominator.value()
+  claim never panics except ["deep recursion"]
 
   if is_one(common) { return Rotation { x, y, denominator } }
+  proof common_factor_divides(x.value(), y.value(), denominator.value())
   (u, v) = (divide_exactly(x, common), divide_exactly(y, common))
   parts = divide_exactly(denominator, common)
   proof canceling_is_complete(common.value(), u.value(), v.value(), parts.value())

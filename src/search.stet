@@ -7,7 +7,7 @@
 
 import big { Integer }
 import ./fraction { Fraction }
-import ./integers { divide, one, sum_of_squares, zero }
+import ./integers { divide, one, square_root, sum_of_squares, zero }
 import ./rotation { Rotation }
 
 // The fraction rise / run. Unlike a Fraction, it's never reduced, and it may be 1/0.
@@ -140,6 +140,6 @@ fn Slope.fits(self, limit: Integer) -> Bool { @norm().compare(limit) <= 0 }
 // c, so the quadratic formula says how many.
 fn Slope.as_far_as_fits(self, other: Slope, limit: Integer) -> Slope {
   (a, b, c) = (other.norm(), @rise.mul(other.rise).add(@run.mul(other.run)), @norm())
-  root = b.mul(b).add(a.mul(limit.sub(c))).magnitude.sqrt().to_integer()
+  root = square_root(b.mul(b).add(a.mul(limit.sub(c))))
   @toward(other, divide(root.sub(b), a, :floor))
 }
