@@ -40,6 +40,8 @@ pub fn shorten(rotation: Rotation, max_bits: Budget) -> Shortened {
   }
 
   claim shortening.is_change_bounded(rotation, result.rotation, result.max_change_radians)
+  claim terminates
+  claim never panics except ["deep recursion"]
 
   shortening.shorten(rotation, max_bits)
 }

@@ -9,6 +9,13 @@ internal fn one() -> Integer { Integer.from_int(1) }
 
 internal fn is_one(n: Integer) -> Bool { not n.negative and n.magnitude.to_u64() == 1 }
 
+// Zero is never negative.
+internal proof fn sign_follows_value(n: Integer) {
+  claim n.negative == (n.value() < 0)
+
+  n.equals_by_value(zero())
+}
+
 internal fn sum_of_squares(a: Integer, b: Integer) -> Integer {
   claim result.value() == a.value() * a.value() + b.value() * b.value()
 
@@ -41,7 +48,7 @@ proof fn no_remainder(n: Int, factor: Int, quotient: Int, remainder: Int) {
 
 // Returns the square root, rounded down. `big` doesn't prove its own, so that's only a first guess.
 internal fn square_root(n: Integer) -> Integer {
-  require n.sign() >= 0
+  proved require n.value() >= 0
   claim result.value() >= 0
   claim result.value() * result.value() <= n.value() < (result.value() + 1) * (result.value() + 1)
 
@@ -49,7 +56,7 @@ internal fn square_root(n: Integer) -> Integer {
 }
 
 fn corrected_root(n: Integer, take guess: Integer) -> Integer {
-  require n.sign() >= 0, guess.sign() >= 0
+  proved require n.value() >= 0, guess.value() >= 0
   claim result.value() >= 0
   claim result.value() * result.value() <= n.value() < (result.value() + 1) * (result.value() + 1)
   claim terminates
@@ -59,7 +66,7 @@ fn corrected_root(n: Integer, take guess: Integer) -> Integer {
     invariant root.value() >= 0 and rest.value() == n.value() - root.value() * root.value()
     decreases root.value()
 
-    prove root.value() != 0
+    proof sign_follows_value(rest)
     (root, rest) = (root.sub_int(1), rest.add(root.mul_int(2)).sub_int(1))
   }
 

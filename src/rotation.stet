@@ -47,6 +47,16 @@ pub spec fn Rotation.has_half_tangent(self, rise: Int, run: Int) -> Bool {
     and @y.value() * run == rise * (@denominator.value() + @x.value())
 }
 
+// Where `count` right angles take the point (x, y).
+pub spec fn quarter_turned(x: Int, y: Int, count: Int) -> (Int, Int) {
+  match (count % 4 + 4) % 4 {
+    0 => (x, y)
+    1 => (-y, x)
+    2 => (-x, -y)
+    else => (y, -x)
+  }
+}
+
 pub fn Rotation.identity() -> Rotation {
   claim result.is_ratio(1, 0, 1)
 
@@ -56,6 +66,9 @@ pub fn Rotation.identity() -> Rotation {
 
 // Returns the rotation by `count` right angles, counterclockwise if the y axis points up.
 pub fn Rotation.quarter_turns(count: Int) -> Rotation {
+  claim result.denominator.value() == 1
+  claim (result.x.value(), result.y.value()) == quarter_turned(1, 0, count)
+
   (x, y) = match count.floor_mod(4) {
     0 => (1, 0)
     1 => (0, 1)
@@ -85,6 +98,7 @@ pub fn Rotation.from_half_tangent(tangent: Fraction) -> Rotation {
   spec p = tangent.numerator.value()
   spec q = tangent.denominator.value()
   claim result.is_ratio(q * q - p * p, 2 * p * q, q * q + p * p)
+  claim never panics except ["deep recursion"]
 
   (rise, run) = (tangent.numerator, tangent.denominator)
   (rise_squared, run_squared) = (rise.mul(rise), run.mul(run))
@@ -149,6 +163,7 @@ pub fn Rotation.then(self, next: Rotation) -> Rotation {
     @x.value() * next.y.value() + @y.value() * next.x.value(),
     @denominator.value() * next.denominator.value(),
   )
+  claim never panics except ["deep recursion"]
 
   x = @x.mul(next.x).sub(@y.mul(next.y))
   y = @x.mul(next.y).add(@y.mul(next.x))
@@ -165,6 +180,19 @@ pub fn Rotation.then(self, next: Rotation) -> Rotation {
     next.denominator.value(),
   )
   cancel(x, y, @denominator.mul(next.denominator), gcd(gcd(overlap.mul(overlap), x), y))
+}
+
+// The same as composing with `count` right angles.
+internal fn Rotation.turned(self, count: Int) -> Rotation {
+  claim result.denominator == @denominator
+  claim (result.x.value(), result.y.value()) == quarter_turned(@x.value(), @y.value(), count)
+
+  match count.floor_mod(4) {
+    0 => self
+    1 => @inverse().complement()
+    2 => @inverse().complement().inverse().complement()
+    else => @complement().inverse()
+  }
 }
 
 // Builds a rotation from three integers whose greatest common divisor is `common`.

@@ -5,9 +5,13 @@
 // any fraction between them, and it replaces one of the two. All the moves in a row on one side are
 // made with a single division, as in Euclid's algorithm.
 
+part proofs/search
+
 import big { Integer }
+import ./divisors { divisor_is_smaller, is_multiple }
 import ./fraction { Fraction }
 import ./integers { divide, one, square_root, sum_of_squares, zero }
+import ./lowest_terms { divides_multiplier }
 import ./rotation { Rotation }
 
 // The fraction rise / run. Unlike a Fraction, it's never reduced, and it may be 1/0.
@@ -16,6 +20,17 @@ internal data Slope { rise: Integer, run: Integer }
 // This is positive if `a` is less than `b`, and zero if they're equal.
 internal spec fn gap(a: Slope, b: Slope) -> Int {
   b.rise.value() * a.run.value() - a.rise.value() * b.run.value()
+}
+
+internal spec fn Slope.norm_value(self) -> Int {
+  @rise.value() * @rise.value() + @run.value() * @run.value()
+}
+
+// Whether every way of writing this fraction has a rise² + run² that's over the limit.
+internal spec fn Slope.is_beyond(self, limit: Int) -> Bool {
+  every other: Slope {
+    if other.run.value() > 0 and gap(other, self) == 0 { other.norm_value() > limit }
+  }
 }
 
 internal fn Slope.is_at_most(self, other: Slope) -> Bool {
@@ -32,6 +47,8 @@ internal fn Slope.complement(self) -> Slope {
 // Returns the rotation that has this half-angle tangent.
 internal fn Slope.to_rotation(self) -> Rotation {
   claim if @run.value() != 0 { result.has_half_tangent(@rise.value(), @run.value()) }
+  claim if @norm_value() > 0 { result.denominator.value() <= @norm_value() }
+  claim never panics except ["deep recursion"]
 
   if @run.is_zero() { return Rotation.quarter_turns(2) }
   tangent = Fraction.from_integers(@rise, @run)
@@ -43,18 +60,8 @@ internal fn Slope.to_rotation(self) -> Rotation {
     @rise.value(),
     @run.value(),
   )
+  proof denominator_is_within_norm(rotation, self)
   rotation
-}
-
-proof fn half_tangent_of_triple(rotation: Rotation, p: Int, q: Int, rise: Int, run: Int) {
-  require q > 0, p * run == rise * q, rotation.is_ratio(q * q - p * p, 2 * p * q, q * q + p * p)
-  claim rotation.has_half_tangent(rise, run)
-
-  (x, y, d) = (rotation.x.value(), rotation.y.value(), rotation.denominator.value())
-  norm = q * q + p * p
-  prove norm > 0
-  prove (d + x) * norm == 2 * q * q * d
-  prove (y * q - p * (d + x)) * norm == 0
 }
 
 // Returns the fraction that comes of taking the mediant with `other`, `steps` times over.
@@ -81,6 +88,8 @@ internal fn simplest_between(low: Slope, high: Slope) -> Slope {
   require low.run.sign() > 0, high.run.sign() > 0, high.rise.sign() >= 0, low.is_at_most(high)
   claim result.rise.value() >= 0 and result.run.value() > 0
   claim gap(low, result) >= 0 and gap(result, high) >= 0
+  claim terminates
+  claim never panics except ["deep recursion"]
 
   var below = Slope { rise: zero(), run: one() }, above = Slope { rise: one(), run: zero() }
   if low.rise.sign() <= 0 { return below }
@@ -90,6 +99,10 @@ internal fn simplest_between(low: Slope, high: Slope) -> Slope {
     invariant low_gaps.locate(below, low, above) and high_gaps.locate(below, high, above)
     invariant below.rise.value() >= 0 and below.run.value() > 0
     invariant above.rise.value() >= 0 and above.run.value() >= 0
+    invariant low_gaps.below.value() > 0 and high_gaps.above.value() > 0
+    decreases low_gaps.below.value() + high_gaps.above.value()
+
+    proof range_is_inside(below, low, high, above)
 
     // Each side stops just short of the range, so a mediant that lands on an end of it is returned.
     if low_gaps.below.compare(low_gaps.above) > 0 {
@@ -112,20 +125,39 @@ internal fn simplest_between(low: Slope, high: Slope) -> Slope {
 // The target itself, in lowest terms, has to be over the limit.
 internal fn neighbors(target: Slope, limit: Integer) -> (Slope, Slope) {
   require target.rise.sign() > 0, target.run.sign() > 0, limit.sign() > 0
+  proved require target.is_beyond(limit.value())
+  claim result.0.rise.value() >= 0 and result.0.run.value() > 0
+  claim result.0.norm_value() <= limit.value() and 0 < result.1.norm_value() <= limit.value()
+  claim terminates
+  claim never panics except ["deep recursion"]
 
   var below = Slope { rise: zero(), run: one() }, above = Slope { rise: one(), run: zero() }
   var gaps = Gaps.at_start(target)
   loop {
+    invariant gaps.locate(below, target, above)
+      and gaps.below.value() > 0
+      and gaps.above.value() > 0
+    invariant below.rise.value() >= 0 and below.run.value() > 0
+    invariant above.rise.value() > 0 and above.run.value() >= 0
+    invariant below.norm_value() <= limit.value() and above.norm_value() <= limit.value()
+    decreases gaps.below.value() + gaps.above.value()
+
     if gaps.below.compare(gaps.above) >= 0 {
       steps = divide(gaps.below, gaps.above, :floor)
       next = below.toward(above, steps)
       if not next.fits(limit) { return (below.as_far_as_fits(above, limit), above) }
+      prove steps.value() >= 1 and next.run.value() > 0
+      prove gap(next, target) == gaps.below.value() - steps.value() * gaps.above.value()
+      prove gap(next, target) != 0
       below = next
       gaps.raise_below(steps)
     } else {
       steps = divide(gaps.above, gaps.below, :floor)
       next = above.toward(below, steps)
       if not next.fits(limit) { return (below, above.as_far_as_fits(below, limit)) }
+      prove steps.value() >= 1 and next.run.value() > 0
+      prove gap(target, next) == gaps.above.value() - steps.value() * gaps.below.value()
+      prove gap(next, target) != 0
       above = next
       gaps.lower_above(steps)
     }
@@ -139,7 +171,16 @@ fn Slope.fits(self, limit: Integer) -> Bool { @norm().compare(limit) <= 0 }
 // Takes as many steps toward `other` as the limit allows. After k steps the norm is a k² + 2 b k +
 // c, so the quadratic formula says how many.
 fn Slope.as_far_as_fits(self, other: Slope, limit: Integer) -> Slope {
+  proved require @rise.value() >= 0, @run.value() >= 0, @norm_value() <= limit.value()
+  proved require other.rise.value() >= 0, other.run.value() >= 0, other.norm_value() > 0
+  claim result.rise.value() >= @rise.value() and result.run.value() >= @run.value()
+  claim result.norm_value() <= limit.value()
+  claim never panics except ["deep recursion"]
+
   (a, b, c) = (other.norm(), @rise.mul(other.rise).add(@run.mul(other.run)), @norm())
+  prove a.value() * (limit.value() - c.value()) >= 0 and b.value() * b.value() >= 0
   root = square_root(b.mul(b).add(a.mul(limit.sub(c))))
-  @toward(other, divide(root.sub(b), a, :floor))
+  steps = divide(root.sub(b), a, :floor)
+  proof steps_fit(a.value(), b.value(), limit.value() - c.value(), root.value(), steps.value())
+  @toward(other, steps)
 }

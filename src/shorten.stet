@@ -1,10 +1,14 @@
 // Replaces a rotation that has grown too large with a nearby smaller one.
 
+part proofs/shorten
+
 import big { Integer }
+import ./divisors { divisor_is_smaller, is_multiple }
 import ./fraction { Fraction }
 import ./integers { divide, one }
-import ./rotation { Rotation }
-import ./search { Slope, neighbors }
+import ./lowest_terms { divides_common_factor }
+import ./rotation { Rotation, is_on_circle }
+import ./search { Slope, denominator_is_within_norm, gap, neighbors }
 
 // A limit on `Rotation.bits`. The smallest rotations, which are the right angles, take one bit.
 pub type Budget = Int where it >= 1
@@ -19,13 +23,17 @@ pub fn shorten(rotation: Rotation, max_bits: Budget) -> Shortened {
   }
 
   claim is_change_bounded(rotation, result.rotation, result.max_change_radians)
+  claim terminates
+  claim never panics except ["deep recursion"]
 
   if rotation.bits() <= max_bits {
     return Shortened { rotation, max_change_radians: Fraction(0) }
   }
 
+  proof big.power_of_two_is_monotonic(1, max_bits)
+  proof big.power_of_two_is_monotonic(max_bits, rotation.bits() - 1)
   nearest = nearest_within(rotation, one().shl(max_bits).sub_int(1))
-  if nearest.bits() > max_bits { panic("the search keeps to its limit") }
+  proof big.bit_size_at_most(nearest.denominator.value(), max_bits)
   Shortened { rotation: nearest, max_change_radians: bound_change(rotation, nearest) }
 }
 
@@ -39,8 +47,21 @@ pub spec fn is_change_bounded(from: Rotation, to: Rotation, bound: Fraction) -> 
     and bound.numerator.value() * (one + cos) >= 2 * max(sin, -sin) * bound.denominator.value()
 }
 
+// Whether the cosine of the angle between two rotations is over -1.
+spec fn is_short_of_opposite(a: Rotation, b: Rotation) -> Bool {
+  a.denominator.value() * b.denominator.value()
+      + a.x.value() * b.x.value()
+      + a.y.value() * b.y.value()
+    > 0
+}
+
 // Returns the nearest rotation whose denominator is at most `limit`, which this one's isn't.
 fn nearest_within(rotation: Rotation, limit: Integer) -> Rotation {
+  proved require 0 < limit.value() < rotation.denominator.value()
+  claim result.denominator.value() <= limit.value()
+  claim is_short_of_opposite(rotation, result)
+  claim never panics except ["deep recursion"]
+
   // The search is in the first quadrant. The rotation isn't a right angle, so it's on no axis.
   quadrant = if rotation.y.negative {
     if rotation.x.negative { 2 } else { 3 }
@@ -48,20 +69,30 @@ fn nearest_within(rotation: Rotation, limit: Integer) -> Rotation {
     if rotation.x.negative { 1 } else { 0 }
   }
 
-  part = rotation.then(Rotation.quarter_turns(-quadrant))
+  part = rotation.turned(-quadrant)
+  proof is_off_the_axes(rotation)
+  prove part.x.value() > 0 and part.y.value() > 0
   half_tangent = Slope { rise: part.y, run: part.denominator.add(part.x) }
 
   // A rotation's denominator is rise² + run² of either its own half-angle tangent or its
   // complement's, so between them the two searches miss none that fits.
+  proof tangent_of_complement(part.x.value(), part.y.value(), part.denominator.value())
+  proof tangent_is_beyond(part, half_tangent, limit.value())
+  proof tangent_is_beyond(part.complement(), half_tangent.complement(), limit.value())
   (a, b) = neighbors(half_tangent, limit)
   (c, d) = neighbors(half_tangent.complement(), limit)
+  proof first_quadrant_is_near(part, a.to_rotation())
   direct = nearer(part, a.to_rotation(), b.to_rotation())
   mirrored = nearer(part, c.to_rotation().complement(), d.to_rotation().complement())
-  nearer(part, direct, mirrored).then(Rotation.quarter_turns(quadrant))
+  nearest = nearer(part, direct, mirrored)
+  nearest.turned(quadrant)
 }
 
 // The nearer one is that whose angle from the target has the greater cosine.
 fn nearer(target: Rotation, take a: Rotation, take b: Rotation) -> Rotation {
+  claim result == a or result == b
+  claim if is_short_of_opposite(target, a) { is_short_of_opposite(target, result) }
+
   if dot(target, a).mul(b.denominator).compare(dot(target, b).mul(a.denominator)) >= 0 {
     a
   } else {
@@ -75,7 +106,9 @@ fn dot(a: Rotation, b: Rotation) -> Integer { a.x.mul(b.x).add(a.y.mul(b.y)) }
 const significant_bits = 32
 
 fn bound_change(from: Rotation, to: Rotation) -> Fraction {
+  proved require is_short_of_opposite(from, to)
   claim is_change_bounded(from, to, result)
+  claim never panics except ["deep recursion"]
 
   rise = from.x.mul(to.y).sub(from.y.mul(to.x)).abs().mul_int(2)
   run = from.denominator.mul(to.denominator).add(dot(from, to))
