@@ -1,0 +1,201 @@
+// What claims mean by π, a sine and a cosine. Nothing here is compiled.
+//
+// The prover has no real numbers, so each is the limit of a series. A claim about one is made of
+// all the partial sums from some point on, and so it's true of the limit too.
+
+import big { power }
+import ./ratio {
+  Range, Ratio, has_between, has_in_wider, has_multiple, has_sum, order_is_transitive, range, ratio,
+}
+
+// An alternating series, whose first term is added.
+pub spec type Series = arctangent_of_inverse(Int) | sine(Ratio) | cosine(Ratio)
+
+// x^k / k!
+pub spec fn taylor_term(x: Ratio, k: Int) -> Ratio {
+  opaque
+  if k <= 0 { ratio(1, 1) } else { taylor_term(x, k - 1).times(x).times(ratio(1, k)) }
+}
+
+pub spec fn Series.term(self, j: Int) -> Ratio {
+  match self {
+    :arctangent_of_inverse(n) => ratio(1, max((2 * j + 1) * power(n, 2 * j + 1), 1))
+    :sine(x) => taylor_term(x, 2 * j + 1)
+    :cosine(x) => taylor_term(x, 2 * j)
+  }
+}
+
+// The sum of the first `count` terms.
+pub spec fn Series.sum(self, count: Int) -> Ratio {
+  opaque
+
+  decreases count
+
+  if count <= 0 { return ratio(0, 1) }
+  if count % 2 == 1 {
+    @sum(count - 1).plus(@term(count - 1))
+  } else {
+    @sum(count - 1).minus(@term(count - 1))
+  }
+}
+
+// Any number of terms, with no upper limit, that's more than a program could count to.
+pub spec data Far { terms: Int } where terms >= 1 << 64
+
+pub spec fn Far.sin(self, x: Ratio) -> Ratio { Series.sine(x).sum(@terms) }
+
+pub spec fn Far.cos(self, x: Ratio) -> Ratio { Series.cosine(x).sum(@terms) }
+
+pub spec fn Far.atan_of_inverse(self, n: Int) -> Ratio {
+  Series.arctangent_of_inverse(n).sum(@terms)
+}
+
+// Machin's formula.
+pub spec fn Far.pi(self) -> Ratio {
+  opaque
+  @atan_of_inverse(5).times(ratio(16, 1)).minus(@atan_of_inverse(239).times(ratio(4, 1)))
+}
+
+// Whether the series is one whose terms never grow or change sign.
+pub spec fn Series.shrinks(self) -> Bool {
+  match self {
+    :arctangent_of_inverse(n) => n >= 1
+    :sine(x) | :cosine(x) => 0 <= x.top <= x.bottom
+  }
+}
+
+pub proof fn taylor_terms_shrink(x: Ratio, k: Int) {
+  require 0 <= x.top <= x.bottom, k >= 0
+  claim taylor_term(x, k).top >= 0 and taylor_term(x, k + 1).top >= 0
+  claim taylor_term(x, k + 1).is_at_most(taylor_term(x, k))
+
+  unfold taylor_term(x, k + 1)
+  if k > 0 { taylor_terms_shrink(x, k - 1) }
+  t = taylor_term(x, k)
+  prove t.top >= 0
+  prove x.top <= x.bottom * (k + 1)
+  prove t.top * t.bottom * x.top <= t.top * t.bottom * (x.bottom * (k + 1))
+}
+
+proof fn terms_shrink(series: Series, j: Int) {
+  require series.shrinks(), j >= 0
+  claim series.term(j + 1).top >= 0 and series.term(j + 1).is_at_most(series.term(j))
+
+  if series is :arctangent_of_inverse(n) {
+    prove power(n, 2 * j + 3) == n * n * power(n, 2 * j + 1)
+    prove power(n, 2 * j + 3) >= power(n, 2 * j + 1)
+    prove (2 * j + 3) * power(n, 2 * j + 3) >= (2 * j + 1) * power(n, 2 * j + 1)
+  }
+
+  if series is :sine(x) {
+    taylor_terms_shrink(x, 2 * j + 1)
+    taylor_terms_shrink(x, 2 * j + 2)
+    order_is_transitive(series.term(j + 1), taylor_term(x, 2 * j + 2), series.term(j))
+  }
+
+  if series is :cosine(x) {
+    taylor_terms_shrink(x, 2 * j)
+    taylor_terms_shrink(x, 2 * j + 1)
+    order_is_transitive(series.term(j + 1), taylor_term(x, 2 * j + 1), series.term(j))
+  }
+}
+
+// A step back that's no longer than the step before it lands between that one's ends.
+pub proof fn step_back_stays(r: Range, start: Ratio, step: Ratio, back: Ratio) {
+  require r.has(start), back.top >= 0, back.is_at_most(step)
+  claim if r.has(start.plus(step)) { r.has(start.plus(step).minus(back)) }
+  claim if r.has(start.minus(step)) { r.has(start.minus(step).plus(back)) }
+
+  (up, down, square) = (start.plus(step), start.minus(step), start.bottom * start.bottom)
+  prove back.top * step.bottom * square <= step.top * back.bottom * square
+  prove back.top * (up.bottom * up.bottom) >= 0
+  if r.has(up) { has_between(r, start, up.minus(back), up) }
+  if r.has(down) { has_between(r, down, down.plus(back), start) }
+}
+
+// A range that has two sums in a row has all the later ones.
+pub proof fn later_sums_stay(series: Series, r: Range, count: Int, later: Int) {
+  require series.shrinks(),
+    0 <= count <= later,
+    r.has(series.sum(count)),
+    r.has(series.sum(count + 1))
+  decreases later - count
+  claim r.has(series.sum(later))
+
+  if count < later {
+    unfold series.sum(count + 1)
+    unfold series.sum(count + 2)
+    terms_shrink(series, count)
+    step_back_stays(r, series.sum(count), series.term(count), series.term(count + 1))
+    later_sums_stay(series, r, count + 1, later)
+  }
+}
+
+pub proof fn has_next_sum(series: Series, count: Int, sum: Range, term: Range) {
+  require count >= 0,
+    sum.has(series.sum(count)),
+    term.has(series.term(count)),
+    sum.unit == term.unit
+  claim if count % 2 == 0 {
+    range(sum.low + term.low, sum.high + term.high, sum.unit).has(series.sum(count + 1))
+  } else {
+    range(sum.low - term.high, sum.high - term.low, sum.unit).has(series.sum(count + 1))
+  }
+
+  unfold series.sum(count + 1)
+  has_sum(sum, series.sum(count), term, series.term(count))
+}
+
+// The terms that are left out move a sum by no more than the first of them.
+pub proof fn has_far_sum(series: Series, count: Int, sum: Range, next: Int, far: Far) {
+  require series.shrinks(), 0 <= count <= far.terms, next >= 0
+  require sum.has(series.sum(count)), range(0, next, sum.unit).has(series.term(count))
+  claim range(sum.low - next, sum.high + next, sum.unit).has(series.sum(far.terms))
+
+  wider = range(sum.low - next, sum.high + next, sum.unit)
+  has_next_sum(series, count, sum, range(0, next, sum.unit))
+  has_in_wider(sum, wider, series.sum(count))
+  has_in_wider(
+    if count % 2 == 0 {
+      Range { ..sum, high: wider.high }
+    } else {
+      Range { ..sum, low: wider.low }
+    },
+    wider,
+    series.sum(count + 1),
+  )
+  later_sums_stay(series, wider, count, far.terms)
+}
+
+// This also guards against a slip in the definitions above.
+pub proof fn pi_is_about_right(far: Far) {
+  claim range(314, 315, 100).has(far.pi())
+
+  (fifth, other) = (Series.arctangent_of_inverse(5), Series.arctangent_of_inverse(239))
+  (first, second) = (range(19_733, 19_740, 100_000), range(418, 419, 100_000))
+  prove power(5, 1) == 5 and power(5, 3) == 125 and power(5, 5) == 3125
+  prove power(239, 1) == 239 and power(239, 3) == 13_651_919
+  unfold fifth.sum(3) 4
+  unfold other.sum(2) 3
+  later_sums_stay(fifth, first, 2, far.terms)
+  later_sums_stay(other, second, 1, far.terms)
+  machin_encloses(far, first, second)
+  has_multiple(range(314_052, 314_168, 100_000), far.pi(), range(314, 315, 100), far.pi(), 1, 1000)
+}
+
+pub proof fn machin_encloses(far: Far, first: Range, second: Range) {
+  require first.has(far.atan_of_inverse(5)),
+    second.has(far.atan_of_inverse(239)),
+    first.unit == second.unit
+  claim range(16 * first.low - 4 * second.high, 16 * first.high - 4 * second.low, first.unit)
+    .has(far.pi())
+
+  (a, b) = (far.atan_of_inverse(5), far.atan_of_inverse(239))
+  (r, s) = (
+    range(16 * first.low, 16 * first.high, first.unit),
+    range(4 * second.low, 4 * second.high, first.unit),
+  )
+  prove r.has(a.times(ratio(16, 1))) and s.has(b.times(ratio(4, 1)))
+  has_sum(r, a.times(ratio(16, 1)), s, b.times(ratio(4, 1)))
+  unfold far.pi()
+}
