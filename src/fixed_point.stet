@@ -3,10 +3,27 @@
 // With `bits` fractional bits, the integer n stands for n / 2^bits, and a *unit* is 1 / 2^bits.
 // Every rounding goes outward, so the real number is always between its bounds.
 
-import big { Integer }
-import ./integers { divide, one, zero }
+part proofs/fixed_point
+
+import big { Integer, power }
+import ./integers { divide, one, sign_follows_value, zero }
+import ./ratio { Range, Ratio, has_in_wider, has_multiple, range, ranges_meet }
+import ./series { Far, Series, has_far_sum, has_next_sum, machin_encloses }
 
 internal data Bounds { low: Integer, high: Integer }
+
+// The numbers that these bounds stand for.
+internal spec fn Bounds.at(self, bits: Int) -> Range {
+  range(@low.value(), @high.value(), power(2, bits))
+}
+
+internal spec fn Bounds.width(self) -> Int { @high.value() - @low.value() }
+
+// Whether these are the other bounds divided by `divisor`, each rounded outward by under a unit.
+internal spec fn Bounds.is_quotient(self, other: Bounds, divisor: Int) -> Bool {
+  @low.value() * divisor <= other.low.value() < (@low.value() + 1) * divisor
+    and (@high.value() - 1) * divisor < other.high.value() <= @high.value() * divisor
+}
 
 fn Bounds.around(middle: Integer, slack: Int) -> Bounds {
   Bounds { low: middle.sub_int(slack), high: middle.add_int(slack) }
@@ -19,55 +36,106 @@ internal fn Bounds.sub(self, other: Bounds) -> Bounds {
 }
 
 internal fn Bounds.mul(self, factor: Integer) -> Bounds {
+  spec p = @low.value() * factor.value()
+  spec q = @high.value() * factor.value()
+  claim if @width() >= 0 {
+    result.low.value() == min(p, q) and result.high.value() == max(p, q)
+  }
+
   (a, b) = (@low.mul(factor), @high.mul(factor))
   if factor.negative { Bounds { low: b, high: a } } else { Bounds { low: a, high: b } }
 }
 
 internal fn Bounds.div(self, divisor: Integer) -> Bounds {
   require divisor.sign() > 0
+  claim result.is_quotient(self, divisor.value())
 
   Bounds { low: divide(@low, divisor, :floor), high: divide(@high, divisor, :ceiling) }
 }
 
 // Drops the lowest `count` fractional bits.
 internal fn Bounds.shr(self, count: Size) -> Bounds {
+  claim result.is_quotient(self, power(2, count))
+
   Bounds { low: @low.shr(count), high: @high.neg().shr(count).neg() }
 }
 
 // The build works out this much of π, which serves tolerances down to about 10^-570.
 const stored_bits = 2048
-const stored_pi: Bounds = compute_pi(stored_bits)
+const stored_pi: StoredPi = StoredPi()
 
-// Returns bounds on π that are at most two units apart.
+type StoredPi { bounds: Bounds }
+  claim @bounds.is_pi(stored_bits)
+
+fn StoredPi.new() -> StoredPi { StoredPi { bounds: compute_pi(stored_bits) } }
+
+// Whether these are bounds on π, at most two units apart.
+internal spec fn Bounds.is_pi(self, bits: Int) -> Bool {
+  opaque
+  0 <= @width() <= 2 and every far: Far { @at(bits).has(far.pi()) }
+}
+
 internal fn pi(bits: Size) -> Bounds {
-  if bits <= stored_bits { stored_pi.shr(stored_bits - bits) } else { compute_pi(bits) }
+  claim result.is_pi(bits)
+
+  if bits > stored_bits { return compute_pi(bits) }
+  bounds = stored_pi.bounds.shr(stored_bits - bits)
+  proof shorter_pi(stored_pi.bounds, bounds, bits, stored_bits - bits)
+  bounds
 }
 
 // Machin's formula says that π = 16 atan(1/5) - 4 atan(1/239).
 fn compute_pi(bits: Size) -> Bounds {
+  claim result.is_pi(bits)
+
   // The series' errors add up to about 8 units for each bit, and the guard bits absorb those.
   guard = u64(bits).bit_width() + 8
-  first = arctangent_of_inverse(5, bits + guard).mul(Integer.from_int(16))
-  second = arctangent_of_inverse(239, bits + guard).mul(Integer.from_int(4))
-  first.sub(second).shr(guard)
+  (first, second) =
+    (arctangent_of_inverse(5, bits + guard), arctangent_of_inverse(239, bits + guard))
+  long = first.mul(Integer.from_int(16)).sub(second.mul(Integer.from_int(4)))
+  bounds = long.shr(guard)
+
+  prove every far: Far { long.at(bits + guard).has(far.pi()) } by {
+    machin_encloses(far, first.at(bits + guard), second.at(bits + guard))
+  }
+
+  proof guard_absorbs_errors(bits, guard - 8)
+  proof pi_from_longer(long, bounds, bits, guard)
+  bounds
 }
 
 // atan(1/n) = 1/n - 1/(3 n³) + 1/(5 n⁵) - …
 fn arctangent_of_inverse(n: u8, bits: Size) -> Bounds {
   require n >= 2
+  claim every far: Far { result.at(bits).has(far.atan_of_inverse(n)) }
+  claim 0 <= result.width() <= bits + 3
+  claim terminates
+  claim never panics except ["deep recursion"]
 
   square = Integer.from_int(Int(n) * n)
-  var power = divide(one().shl(bits), Integer.from_int(n), :floor), sum = zero(), count = 0
-  while not power.is_zero() {
-    term = divide(power, Integer.from_int(2 * count + 1), :floor)
+  var part = divide(one().shl(bits), Integer.from_int(n), :floor), sum = zero(), count = 0
+  proof arctangent_starts(n, bits, part.value())
+  while not part.is_zero() {
+    invariant 0 <= 2 * count <= bits + 1
+    invariant is_arctangent_after(n, bits, count, part.value(), sum.value())
+    decreases bits + 1 - count
+
+    spec before = (part.value(), sum.value())
+    term = divide(part, Integer.from_int(2 * count + 1), :floor)
     sum = if count % 2 == 0 { sum.add(term) } else { sum.sub(term) }
-    power = divide(power, square, :floor)
+    part = divide(part, square, :floor)
+    proof arctangent_steps(n, bits, count, before.0, before.1, term.value(), part.value())
     count += 1
   }
 
   // Rounding down at each division is the same as rounding down once, so a term is off by less than
   // a unit. The terms that were left out alternate and shrink, and the first is under a unit too.
-  Bounds.around(sum, count + 1)
+  bounds = Bounds.around(sum, count + 1)
+  prove every far: Far { bounds.at(bits).has(far.atan_of_inverse(n)) } by {
+    arctangent_ends(n, bits, count, sum.value(), far)
+  }
+
+  bounds
 }
 
 // Returns bounds on tan(x), for an x from 0 to 1.

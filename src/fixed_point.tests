@@ -26,7 +26,7 @@ fn Bounds.hold_float(self, x: F64) -> Bool {
   (@low.to_float() is some(low) and low <= x) and (@high.to_float() is some(high) and x <= high)
 }
 
-fn Bounds.width(self) -> Int {
+fn Bounds.spread(self) -> Int {
   @high.sub(@low).to_int() else panic("the bounds are far apart")
 }
 
@@ -47,7 +47,7 @@ test "π is bounded tightly, whether it's stored or computed" {
   for bits in 0..=2300 {
     if 200 < bits < 2040 or 2060 < bits < 2290 { continue }
     for found in [pi(bits), compute_pi(bits)] {
-      expect found.hold(digits.shr(2300 - bits)) and found.width() <= 2
+      expect found.hold(digits.shr(2300 - bits)) and found.spread() <= 2
     }
   }
 }
@@ -72,6 +72,6 @@ test "a tangent of many words is bounded tightly" {
   digits = from_hex(tangent_digits)
   for bits in 8..=760 by 8 {
     found = tangent(Integer.from_int(3).shl(bits - 2), bits)
-    expect found.hold(digits.shr(760 - bits)) and found.width() <= 10 * bits
+    expect found.hold(digits.shr(760 - bits)) and found.spread() <= 10 * bits
   }
 }
