@@ -3,12 +3,17 @@
 // With `bits` fractional bits, the integer n stands for n / 2^bits, and a *unit* is 1 / 2^bits.
 // Every rounding goes outward, so the real number is always between its bounds.
 
-part proofs/fixed_point
+part proofs/fixed_point, proofs/tangent
 
 import big { Integer, power }
 import ./integers { divide, one, sign_follows_value, zero }
-import ./ratio { Range, Ratio, has_in_wider, has_multiple, range, ranges_meet }
-import ./series { Far, Series, has_far_sum, has_next_sum, machin_encloses }
+import ./ratio {
+  Range, Ratio, has_in_wider, has_multiple, order_is_transitive, range, ranges_meet, ratio,
+  scaling_keeps_order, sign_of_factor,
+}
+import ./series {
+  Far, Series, has_far_sum, has_next_sum, machin_encloses, sine_and_cosine_sizes, taylor_term,
+}
 
 internal data Bounds { low: Integer, high: Integer }
 
@@ -138,24 +143,62 @@ fn arctangent_of_inverse(n: u8, bits: Size) -> Bounds {
   bounds
 }
 
+internal spec fn Bounds.is_around_tangent(self, x: Int, bits: Int, far: Far) -> Bool {
+  unit = power(2, bits)
+  far.tan_is_at_least(ratio(x, unit), ratio(@low.value(), unit))
+    and far.tan_is_at_most(ratio(x, unit), ratio(@high.value(), unit))
+}
+
 // Returns bounds on tan(x), for an x from 0 to 1.
 internal fn tangent(x: Integer, bits: Size) -> Bounds {
   require bits >= 8, not x.negative, x.compare(one().shl(bits)) <= 0
+  claim every far: Far { result.is_around_tangent(x.value(), bits, far) }
+  claim terminates
+  claim never panics except ["deep recursion"]
 
   (sin, cos) = sine_and_cosine(x, bits)
+  proof sizes_of_bounds(x.value(), bits, sin, cos)
 
   // The cosine is over a half. If the sine's lower bound is negative, so is the tangent's, which is
   // still right.
-  Bounds {
+  bounds = Bounds {
     low: divide(sin.low.shl(bits), cos.high, :floor),
     high: divide(sin.high.shl(bits), cos.low, :ceiling),
+  }
+
+  prove every far: Far { bounds.is_around_tangent(x.value(), bits, far) } by {
+    quotient_encloses_tangent(x.value(), bits, sin, cos, bounds, far)
+  }
+
+  bounds
+}
+
+spec fn are_sine_and_cosine(sin: Bounds, cos: Bounds, x: Int, bits: Int) -> Bool {
+  opaque
+  angle = ratio(x, power(2, bits))
+  sin.width() <= 4 * (bits + 2) and cos.width() <= 4 * (bits + 2) and every far: Far {
+    sin.at(bits).has(far.sin(angle)) and cos.at(bits).has(far.cos(angle))
   }
 }
 
 // Sums both Taylor series at once, as they take turns at the terms x^k / k!.
 fn sine_and_cosine(x: Integer, bits: Size) -> (Bounds, Bounds) {
+  proved require 0 <= x.value() <= power(2, bits)
+  claim are_sine_and_cosine(result.0, result.1, x.value(), bits)
+  claim terminates
+  claim never panics except ["deep recursion"]
+
+  spec angle = ratio(x.value(), power(2, bits))
+  proof taylor_starts(angle)
+  prove 2 * power(2, bits) == power(2, bits + 1) and power(2, bits) < power(2, bits + 2)
   var term = one().shl(bits), sin = zero(), cos = zero(), k = 0
   while not term.is_zero() {
+    invariant 0 <= k <= bits + 2 and 0 <= term.value() < power(2, bits + 2 - k)
+    invariant is_taylor_after(angle, k, term.value(), sin.value(), cos.value())
+    decreases bits + 2 - k
+
+    spec before = (term.value(), sin.value(), cos.value())
+    proof taylor_sums_step(angle, k, before.0, before.1, before.2)
     match k % 4 {
       0 => cos = cos.add(term)
       1 => sin = sin.add(term)
@@ -164,11 +207,21 @@ fn sine_and_cosine(x: Integer, bits: Size) -> (Bounds, Bounds) {
     }
 
     k += 1
-    term = divide(term.mul(x).shr(bits), Integer.from_int(k), :floor)
+    product = term.mul(x).shr(bits)
+    term = divide(product, Integer.from_int(k), :floor)
+    proof floors_combine(before.0 * x.value(), angle.bottom, product.value(), k, term.value())
+    proof taylor_term_step(angle, k - 1, before.0, term.value())
   }
 
   // As x is at most 1, a term inherits at most 1/k of the error before it, and its rounding adds
   // under a unit, so it's off by less than 2. That goes for the term that came out as zero too, and
   // the rest of an alternating series is smaller than its first term.
-  (Bounds.around(sin, 2 * k), Bounds.around(cos, 2 * k))
+  bounds = (Bounds.around(sin, 2 * k), Bounds.around(cos, 2 * k))
+  prove every far: Far {
+    bounds.0.at(bits).has(far.sin(angle)) and bounds.1.at(bits).has(far.cos(angle))
+  } by {
+    taylor_ends(angle, k, sin.value(), cos.value(), far)
+  }
+
+  bounds
 }

@@ -107,6 +107,13 @@ pub proof fn order_is_transitive(a: Ratio, b: Ratio, c: Ratio) {
   sign_of_factor(c.top * a.bottom - a.top * c.bottom, b.bottom)
 }
 
+pub proof fn scaling_keeps_order(factor: Ratio, a: Ratio, b: Ratio) {
+  require factor.top >= 0, a.is_at_most(b)
+  claim factor.times(a).is_at_most(factor.times(b)) and a.times(factor).is_at_most(b.times(factor))
+
+  prove (b.top * a.bottom - a.top * b.bottom) * (factor.top * factor.bottom) >= 0
+}
+
 pub proof fn sign_of_factor(n: Int, positive: Int) {
   require positive > 0, n * positive >= 0
   claim n >= 0

@@ -56,6 +56,17 @@ pub spec fn Far.pi(self) -> Ratio {
   @atan_of_inverse(5).times(ratio(16, 1)).minus(@atan_of_inverse(239).times(ratio(4, 1)))
 }
 
+// These compare tan x with a slope, for an x from -1 to 1, where the cosine is positive.
+pub spec fn Far.tan_is_at_most(self, x: Ratio, slope: Ratio) -> Bool {
+  opaque
+  @sin(x).is_at_most(slope.times(@cos(x)))
+}
+
+pub spec fn Far.tan_is_at_least(self, x: Ratio, slope: Ratio) -> Bool {
+  opaque
+  slope.times(@cos(x)).is_at_most(@sin(x))
+}
+
 // Whether the series is one whose terms never grow or change sign.
 pub spec fn Series.shrinks(self) -> Bool {
   match self {
@@ -198,4 +209,24 @@ pub proof fn machin_encloses(far: Far, first: Range, second: Range) {
   prove r.has(a.times(ratio(16, 1))) and s.has(b.times(ratio(4, 1)))
   has_sum(r, a.times(ratio(16, 1)), s, b.times(ratio(4, 1)))
   unfold far.pi()
+}
+
+// The sine is from 0 to x, and the cosine is from 1 - x/2 to 1.
+pub proof fn sine_and_cosine_sizes(x: Ratio, far: Far) {
+  require 0 <= x.top <= x.bottom
+
+  spec sines = range(0, x.top, x.bottom)
+  spec cosines = range(2 * x.bottom - x.top, 2 * x.bottom, 2 * x.bottom)
+  claim sines.has(far.sin(x)) and cosines.has(far.cos(x))
+  claim far.sin(x).top >= 0 and far.cos(x).top > 0
+
+  unfold taylor_term(x, 2) 3
+  unfold Series.sine(x).sum(1) 2
+  unfold Series.cosine(x).sum(2) 3
+  prove Series.sine(x).sum(1) == x
+  prove Series.cosine(x).sum(2)
+    == ratio(2 * x.bottom * x.bottom - x.top * x.top, 2 * x.bottom * x.bottom)
+  prove x.top * x.top * x.bottom <= x.top * x.bottom * x.bottom
+  later_sums_stay(Series.sine(x), sines, 0, far.terms)
+  later_sums_stay(Series.cosine(x), cosines, 1, far.terms)
 }

@@ -1,0 +1,175 @@
+part of fixed_point
+
+// Whether `term` is x^k / k!, in units of x's bottom. Only the first is exact.
+spec fn is_taylor_term(x: Ratio, k: Int, term: Int) -> Bool {
+  range(term, term + if k == 0 { 0 } else { 2 }, x.bottom).has(taylor_term(x, k))
+    and (k > 0 or term == x.bottom)
+}
+
+// Whether these are the sums of the terms before the kth.
+spec fn are_taylor_sums(x: Ratio, k: Int, sin: Int, cos: Int) -> Bool {
+  opaque
+  error = max(2 * k - 2, 0)
+  range(sin - error, sin + error, x.bottom).has(Series.sine(x).sum(k / 2))
+    and range(cos - error, cos + error, x.bottom).has(Series.cosine(x).sum((k + 1) / 2))
+}
+
+spec fn is_taylor_after(x: Ratio, k: Int, term: Int, sin: Int, cos: Int) -> Bool {
+  is_taylor_term(x, k, term) and are_taylor_sums(x, k, sin, cos)
+}
+
+proof fn taylor_starts(x: Ratio) {
+  claim is_taylor_after(x, 0, x.bottom, 0, 0)
+
+  unfold taylor_term(x, 0)
+  unfold Series.sine(x).sum(0)
+  unfold Series.cosine(x).sum(0)
+}
+
+proof fn taylor_term_step(x: Ratio, k: Int, term: Int, next: Int) {
+  require 0 <= x.top <= x.bottom, k >= 0, term >= 0, is_taylor_term(x, k, term)
+  require next * ((k + 1) * x.bottom) <= term * x.top < (next + 1) * ((k + 1) * x.bottom)
+  claim is_taylor_term(x, k + 1, next)
+  claim 0 <= next <= term and (k == 0 or 2 * next <= term)
+
+  (divisor, error) = ((k + 1) * x.bottom, if k == 0 { 0 } else { 2 })
+  unfold taylor_term(x, k + 1)
+  prove error * x.top <= divisor
+  has_multiple(
+    range(term, term + error, x.bottom),
+    taylor_term(x, k),
+    range(next, next + 2, x.bottom),
+    taylor_term(x, k + 1),
+    x.top,
+    divisor,
+  )
+  prove next >= 0
+  sign_of_factor(term - next * (k + 1), x.bottom)
+}
+
+proof fn has_next_rounded_sum(series: Series, count: Int, sum: Int, error: Int, term: Range) {
+  require count >= 0, term.low <= term.high, term.has(series.term(count))
+  require range(sum - error, sum + error, term.unit).has(series.sum(count))
+
+  spec total = if count % 2 == 0 { sum + term.low } else { sum - term.low }
+  spec slack = error + term.high - term.low
+  claim range(total - slack, total + slack, term.unit).has(series.sum(count + 1))
+
+  has_next_sum(series, count, range(sum - error, sum + error, term.unit), term)
+  low = if count % 2 == 0 { total - error } else { total - slack }
+  has_in_wider(
+    range(low, low + error + slack, term.unit),
+    range(total - slack, total + slack, term.unit),
+    series.sum(count + 1),
+  )
+}
+
+proof fn taylor_sums_step(x: Ratio, k: Int, term: Int, sin: Int, cos: Int) {
+  require k >= 0, is_taylor_after(x, k, term, sin, cos)
+
+  spec signed = if k % 4 < 2 { term } else { -term }
+  claim if k % 2 == 0 {
+    are_taylor_sums(x, k + 1, sin, cos + signed)
+  } else {
+    are_taylor_sums(x, k + 1, sin + signed, cos)
+  }
+
+  (error, unit) = (max(2 * k - 2, 0), x.bottom)
+  terms = range(term, term + 2 * k - error, unit)
+  unfold are_taylor_sums(x, k, sin, cos)
+  if k % 2 == 0 {
+    has_next_rounded_sum(Series.cosine(x), k / 2, cos, error, terms)
+    has_in_wider(
+      range(sin - error, sin + error, unit),
+      range(sin - 2 * k, sin + 2 * k, unit),
+      Series.sine(x).sum(k / 2),
+    )
+    unfold are_taylor_sums(x, k + 1, sin, cos + signed)
+  } else {
+    has_next_rounded_sum(Series.sine(x), k / 2, sin, error, terms)
+    has_in_wider(
+      range(cos - error, cos + error, unit),
+      range(cos - 2 * k, cos + 2 * k, unit),
+      Series.cosine(x).sum((k + 1) / 2),
+    )
+    unfold are_taylor_sums(x, k + 1, sin + signed, cos)
+  }
+}
+
+proof fn taylor_ends(x: Ratio, k: Int, sin: Int, cos: Int, far: Far) {
+  require 0 <= x.top <= x.bottom, 0 <= k <= far.terms, is_taylor_after(x, k, 0, sin, cos)
+  claim range(sin - 2 * k, sin + 2 * k, x.bottom).has(far.sin(x))
+  claim range(cos - 2 * k, cos + 2 * k, x.bottom).has(far.cos(x))
+
+  error = 2 * k - 2
+  unfold are_taylor_sums(x, k, sin, cos)
+  taylor_term_step(x, k, 0, 0)
+  has_far_sum(Series.sine(x), k / 2, range(sin - error, sin + error, x.bottom), 2, far)
+  has_far_sum(Series.cosine(x), (k + 1) / 2, range(cos - error, cos + error, x.bottom), 2, far)
+}
+
+internal proof fn unit_outgrows_errors(bits: Int) {
+  require bits >= 8
+  claim 16 * (bits + 2) <= power(2, bits) and (bits == 8 or 32 * (bits + 2) <= power(2, bits))
+
+  if bits > 8 { unit_outgrows_errors(bits - 1) } else { big.power_of_two_is_shift(8) }
+}
+
+proof fn sizes_of_bounds(x: Int, bits: Int, sin: Bounds, cos: Bounds) {
+  require bits >= 8, 0 <= x <= power(2, bits), are_sine_and_cosine(sin, cos, x, bits)
+
+  spec unit = power(2, bits)
+  spec error = 4 * (bits + 2)
+  claim 0 <= sin.width() <= error and 0 <= cos.width() <= error and 4 * error <= unit
+  claim sin.high.value() >= 0 and sin.low.value() <= x
+  claim 2 * cos.high.value() >= 2 * unit - x and cos.low.value() <= unit
+
+  (angle, far) = (ratio(x, unit), Far { terms: 1 << 64 })
+  unfold are_sine_and_cosine(sin, cos, x, bits)
+  unit_outgrows_errors(bits)
+  sine_and_cosine_sizes(angle, far)
+  ranges_meet(sin.at(bits), sin.at(bits), far.sin(angle))
+  ranges_meet(cos.at(bits), cos.at(bits), far.cos(angle))
+  ranges_meet(sin.at(bits), range(0, x, unit), far.sin(angle))
+  ranges_meet(cos.at(bits), range(2 * unit - x, 2 * unit, 2 * unit), far.cos(angle))
+  sign_of_factor(2 * cos.high.value() - 2 * unit + x, unit)
+}
+
+proof fn quotient_encloses_tangent(
+  x: Int,
+  bits: Int,
+  sin: Bounds,
+  cos: Bounds,
+  tan: Bounds,
+  far: Far,
+) {
+  require 0 <= x <= power(2, bits), are_sine_and_cosine(sin, cos, x, bits)
+  require cos.low.value() > 0, sin.high.value() >= 0
+  require tan.low.value() * cos.high.value() <= sin.low.value() * power(2, bits)
+  require tan.high.value() * cos.low.value() >= sin.high.value() * power(2, bits)
+  claim tan.is_around_tangent(x, bits, far)
+
+  unit = power(2, bits)
+  angle = ratio(x, unit)
+  (s, c) = (far.sin(angle), far.cos(angle))
+  (low, high) = (ratio(tan.low.value(), unit), ratio(tan.high.value(), unit))
+  unfold are_sine_and_cosine(sin, cos, x, bits)
+  unfold sin.at(bits).has(s)
+  unfold cos.at(bits).has(c)
+  sine_and_cosine_sizes(angle, far)
+
+  prove high.top >= 0
+  scaling_keeps_order(high, ratio(cos.low.value(), unit), c)
+  order_is_transitive(s, ratio(sin.high.value(), unit), high.times(ratio(cos.low.value(), unit)))
+  order_is_transitive(s, high.times(ratio(cos.low.value(), unit)), high.times(c))
+  if low.top >= 0 {
+    scaling_keeps_order(low, c, ratio(cos.high.value(), unit))
+    order_is_transitive(low.times(ratio(cos.high.value(), unit)), ratio(sin.low.value(), unit), s)
+    order_is_transitive(low.times(c), low.times(ratio(cos.high.value(), unit)), s)
+  } else {
+    order_is_transitive(low.times(c), ratio(0, 1), s)
+  }
+
+  unfold far.tan_is_at_least(angle, low)
+  unfold far.tan_is_at_most(angle, high)
+}
