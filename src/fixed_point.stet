@@ -6,9 +6,10 @@
 part proofs/fixed_point, proofs/tangent
 
 import big { Integer, power }
+import ./growth { sine_grows }
 import ./integers { divide, one, sign_follows_value, zero }
 import ./ratio {
-  Range, Ratio, has_in_wider, has_multiple, order_is_transitive, range, ranges_meet, ratio,
+  Range, Ratio, has_in_wider, has_multiple, has_sum, order_is_transitive, range, ranges_meet, ratio,
   scaling_keeps_order, sign_of_factor,
 }
 import ./series {
@@ -147,6 +148,39 @@ internal spec fn Bounds.is_around_tangent(self, x: Int, bits: Int, far: Far) -> 
   unit = power(2, bits)
   far.tan_is_at_least(ratio(x, unit), ratio(@low.value(), unit))
     and far.tan_is_at_most(ratio(x, unit), ratio(@high.value(), unit))
+}
+
+// Returns a range of tangents that's inside the one from tan(least) to tan(most). The angles have
+// to be far enough apart that rounding inward leaves something of it.
+internal fn tangents_between(least: Integer, most: Integer, bits: Size) -> Bounds {
+  spec unit = power(2, bits)
+  proved require bits > 8, 0 <= 2 * least.value() <= unit
+  proved require least.value() + 256 * (bits + 2) <= most.value() <= unit
+  claim 0 <= result.low.value() <= min(result.high.value(), unit)
+  claim every far: Far {
+    far.tan_is_at_most(ratio(least.value(), unit), ratio(result.low.value(), unit))
+      and far.tan_is_at_least(ratio(most.value(), unit), ratio(result.high.value(), unit))
+  }
+
+  claim terminates
+  claim never panics except ["deep recursion"]
+
+  proof sign_follows_value(least)
+  proof sign_follows_value(most)
+  bounds = Bounds { low: tangent(least, bits).high, high: tangent(most, bits).low }
+  spec first = sine_and_cosine(least, bits)
+  spec last = sine_and_cosine(most, bits)
+  proof tangents_are_in_order(
+    least.value(),
+    most.value(),
+    bits,
+    first.0,
+    first.1,
+    last.0,
+    last.1,
+    bounds,
+  )
+  bounds
 }
 
 // Returns bounds on tan(x), for an x from 0 to 1.

@@ -75,3 +75,11 @@ test "a tangent of many words is bounded tightly" {
     expect found.hold(digits.shr(760 - bits)) and found.spread() <= 10 * bits
   }
 }
+
+test "a range of tangents is rounded inward" {
+  (least, most) = (Integer.from_int(1 << 18), Integer.from_int(3 << 18))
+  found = tangents_between(least, most, 20)
+  expect not found.hold_float((0.25).tan() * F64(1 << 20))
+  expect not found.hold_float((0.75).tan() * F64(1 << 20))
+  expect found.hold_float(0.2554 * F64(1 << 20)) and found.hold_float(0.9315 * F64(1 << 20))
+}

@@ -173,3 +173,99 @@ proof fn quotient_encloses_tangent(
   unfold far.tan_is_at_least(angle, low)
   unfold far.tan_is_at_most(angle, high)
 }
+
+proof fn sines_are_apart(
+  a: Int,
+  b: Int,
+  bits: Int,
+  sin_a: Bounds,
+  cos_a: Bounds,
+  sin_b: Bounds,
+  cos_b: Bounds,
+) {
+  require 0 <= a <= b <= power(2, bits)
+  require are_sine_and_cosine(sin_a, cos_a, a, bits), are_sine_and_cosine(sin_b, cos_b, b, bits)
+  claim 3 * (sin_b.high.value() - sin_a.low.value()) >= b - a
+  claim cos_b.low.value() <= cos_a.high.value()
+
+  (unit, far) = (power(2, bits), Far { terms: 1 << 64 })
+  (from, to) = (ratio(a, unit), ratio(b, unit))
+  unfold are_sine_and_cosine(sin_a, cos_a, a, bits)
+  unfold are_sine_and_cosine(sin_b, cos_b, b, bits)
+  sine_grows(a, b, unit, far)
+  has_sum(sin_b.at(bits), far.sin(to), sin_a.at(bits), far.sin(from))
+  has_sum(cos_b.at(bits), far.cos(to), cos_a.at(bits), far.cos(from))
+  sines =
+    range(sin_b.low.value() - sin_a.high.value(), sin_b.high.value() - sin_a.low.value(), unit)
+  cosines =
+    range(cos_b.low.value() - cos_a.high.value(), cos_b.high.value() - cos_a.low.value(), unit)
+  ranges_meet(sines, range(b - a, 3 * (b - a), 3 * unit), far.sin(to).minus(far.sin(from)))
+  ranges_meet(cosines, range(a - b, 0, unit), far.cos(to).minus(far.cos(from)))
+  sign_of_factor(3 * sines.high - b + a, unit)
+}
+
+// Two quotients that are at least 1 apart stay in order when they're rounded toward each other.
+proof fn quotients_are_in_order(
+  unit: Int,
+  error: Int,
+  s: Int,
+  c: Int,
+  t: Int,
+  d: Int,
+  low: Int,
+  high: Int,
+) {
+  require error > 0,
+    0 <= s <= c <= unit,
+    c > 0,
+    0 < d <= min(2 * unit, c + 2 * error),
+    t >= s + 4 * error
+  require (low - 1) * c < s * unit <= low * c, t * unit < (high + 1) * d
+  claim 0 <= low <= min(high, unit)
+
+  prove s * d <= s * c + 2 * error * c
+  prove t * c - s * d >= 2 * c
+  prove (t * c - s * d) * unit >= c * d
+  prove (low - 1) * c * d < s * unit * d
+  prove t * unit * c < (high + 1) * d * c
+  prove (high + 1 - low) * (c * d) > 0
+  prove low <= high
+  prove (low - 1) * c < c * unit
+}
+
+proof fn tangents_are_in_order(
+  a: Int,
+  b: Int,
+  bits: Int,
+  sin_a: Bounds,
+  cos_a: Bounds,
+  sin_b: Bounds,
+  cos_b: Bounds,
+  tan: Bounds,
+) {
+  spec unit = power(2, bits)
+
+  require bits > 8, 0 <= 2 * a <= unit, a + 256 * (bits + 2) <= b <= unit
+  require are_sine_and_cosine(sin_a, cos_a, a, bits), are_sine_and_cosine(sin_b, cos_b, b, bits)
+  require (tan.low.value() - 1) * cos_a.low.value()
+    < sin_a.high.value() * unit
+    <= tan.low.value() * cos_a.low.value()
+  require sin_b.low.value() * unit < (tan.high.value() + 1) * cos_b.high.value()
+
+  claim 0 <= tan.low.value() <= min(tan.high.value(), unit)
+
+  unit_outgrows_errors(bits)
+  sizes_of_bounds(a, bits, sin_a, cos_a)
+  sizes_of_bounds(b, bits, sin_b, cos_b)
+  sines_are_apart(a, b, bits, sin_a, cos_a, sin_b, cos_b)
+  quotients_are_in_order(
+    unit,
+    4 * (bits + 2),
+    sin_a.high.value(),
+    cos_a.low.value(),
+    sin_b.low.value(),
+    cos_b.high.value(),
+    tan.low.value(),
+    tan.high.value(),
+  )
+}
