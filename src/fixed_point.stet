@@ -25,6 +25,15 @@ internal spec fn Bounds.at(self, bits: Int) -> Range {
 
 internal spec fn Bounds.width(self) -> Int { @high.value() - @low.value() }
 
+internal spec fn Bounds.is_within_one(self, bits: Int) -> Bool {
+  -power(2, bits) <= @low.value() and @high.value() <= power(2, bits)
+}
+
+internal spec fn Bounds.is_product(self, other: Bounds, factor: Int) -> Bool {
+  (p, q) = (other.low.value() * factor, other.high.value() * factor)
+  @low.value() == min(p, q) and @high.value() == max(p, q)
+}
+
 // Whether these are the other bounds divided by `divisor`, each rounded outward by under a unit.
 internal spec fn Bounds.is_quotient(self, other: Bounds, divisor: Int) -> Bool {
   @low.value() * divisor <= other.low.value() < (@low.value() + 1) * divisor
@@ -42,11 +51,7 @@ internal fn Bounds.sub(self, other: Bounds) -> Bounds {
 }
 
 internal fn Bounds.mul(self, factor: Integer) -> Bounds {
-  spec p = @low.value() * factor.value()
-  spec q = @high.value() * factor.value()
-  claim if @width() >= 0 {
-    result.low.value() == min(p, q) and result.high.value() == max(p, q)
-  }
+  claim if @width() >= 0 { result.is_product(self, factor.value()) }
 
   (a, b) = (@low.mul(factor), @high.mul(factor))
   if factor.negative { Bounds { low: b, high: a } } else { Bounds { low: a, high: b } }

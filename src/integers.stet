@@ -16,6 +16,18 @@ internal proof fn sign_follows_value(n: Integer) {
   n.equals_by_value(zero())
 }
 
+internal proof fn bit_lengths_bound_ratio(n: Int, d: Int) {
+  require n >= 0, d > 0
+
+  spec bits = max(big.bit_size(n) - big.bit_size(d) + 1, 0)
+  claim n < big.power(2, bits) * d
+
+  big.bit_size_upper_bound(n)
+  big.bit_size_lower_bound(d)
+  big.exponents_add(2, bits, big.bit_size(d) - 1)
+  big.power_of_two_is_monotonic(big.bit_size(n), bits + big.bit_size(d) - 1)
+}
+
 internal fn sum_of_squares(a: Integer, b: Integer) -> Integer {
   claim result.value() == a.value() * a.value() + b.value() * b.value()
 
