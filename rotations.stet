@@ -10,6 +10,7 @@ import ./src/fraction
 import ./src/point
 import ./src/rotation
 import ./src/shorten as shortening
+import ./src/tolerance { is_within }
 
 pub type Fraction = fraction.Fraction
 pub type Rotation = rotation.Rotation
@@ -25,7 +26,12 @@ pub type Shortened = shortening.Shortened
 //
 // Any positive tolerance can be met. One of zero can only be met by a multiple of 90°.
 pub fn approximate(angle: Angle, tolerance: Angle) -> Rotation fails ToleranceError {
+  claim if succeeds { is_within(result, angle, tolerance) }
+  claim succeeds == (approximation.refusal(angle, tolerance) is none)
+  claim if fails error { approximation.refusal(angle, tolerance) == error }
   claim same as approximation.approximate
+  claim terminates
+  claim never panics except ["deep recursion"]
 
   approximation.approximate(angle, tolerance)
 }

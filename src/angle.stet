@@ -91,8 +91,10 @@ internal fn Angle.exact_quarter_turns(self) -> Int? {
 
 // Returns bounds on the angle in radians, at most four units apart.
 internal fn Angle.radian_bounds(self, bits: Size) -> Bounds {
+  proved require bits <= 10 << 52
   claim every far: Far { result.at(bits).has(@in_radians(far.pi())) }
   claim 0 <= result.width() <= 4
+  claim never panics except ["deep recursion"]
 
   if @quarters() is some(quarters) {
     bounds = quarters.radian_bounds(bits)
@@ -114,9 +116,11 @@ internal fn Angle.radian_bounds(self, bits: Size) -> Bounds {
 // Takes out the nearest whole number of right angles. The rest's bounds are at most four units
 // apart.
 internal fn Angle.split(self, bits: Size) -> Split {
+  proved require bits <= 5 << 52
   claim any count: Count { result.is_of(self, count, bits) }
   claim 0 <= result.quarter_turns < 4 and 0 <= result.rest.width() <= 4
   claim if bits >= 8 { result.rest.is_within_one(bits) }
+  claim never panics except ["deep recursion"]
 
   if @quarters() is some(quarters) {
     (whole, rest) = quarters.round()
@@ -162,8 +166,10 @@ spec fn Quarters.in_radians(self, pi: Ratio) -> Ratio {
 }
 
 fn Quarters.radian_bounds(self, bits: Size) -> Bounds {
+  proved require bits <= 10 << 52
   claim every far: Far { result.at(bits).has(@in_radians(far.pi())) }
   claim 0 <= result.width() <= 4
+  claim never panics except ["deep recursion"]
 
   extra = whole_bits(@numerator, @denominator)
   half_turn = pi(bits + extra)

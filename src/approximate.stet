@@ -1,12 +1,20 @@
 // Chooses a rotation for an angle and a tolerance.
 
-import big { Integer }
-import ./angle { Angle }
-import ./fixed_point { tangent }
+part proofs/approximate
+
+import big { Integer, power }
+import ./angle { Angle, Count, Split }
+import ./fixed_point { Bounds, powers_outgrow, tangents_between }
 import ./fraction { Fraction }
-import ./integers { one }
-import ./rotation { Rotation }
+import ./integers { bit_lengths_bound_ratio, one, sign_follows_value }
+import ./ratio {
+  Range, Ratio, has_multiple, has_sum, order_is_transitive, range, ranges_meet, ratio,
+  sign_of_factor,
+}
+import ./rotation { Rotation, quarter_turned }
 import ./search { Slope, simplest_between }
+import ./series { Far, pi_is_about_right, slopes_are_ordered, tangent_mirrors, tangent_of_zero }
+import ./tolerance { Arc, is_inside, is_within }
 
 pub type ToleranceError = negative_tolerance | no_exact_rotation
 
@@ -19,34 +27,90 @@ pub ToleranceError is Shown {
   }
 }
 
+// Why a request can't be met, or none if it can.
+pub spec fn refusal(angle: Angle, tolerance: Angle) -> ToleranceError? {
+  if tolerance.sign() < 0 { return :negative_tolerance }
+  if tolerance.sign() == 0 and angle.right_angles() is none { :no_exact_rotation } else { none }
+}
+
 pub fn approximate(angle: Angle, tolerance: Angle) -> Rotation fails ToleranceError {
+  claim if succeeds { is_within(result, angle, tolerance) }
+  claim succeeds == (refusal(angle, tolerance) is none)
+  claim if fails error { refusal(angle, tolerance) == error }
+  claim terminates
+  claim never panics except ["deep recursion"]
+
+  proof sign_follows_value(tolerance.amount().numerator)
   if tolerance.amount().sign() < 0 { fail :negative_tolerance }
-  if angle.exact_quarter_turns() is some(count) { return Rotation.quarter_turns(count) }
+  if angle.exact_quarter_turns() is some(count) {
+    exact = Rotation.quarter_turns(count)
+    proof right_angle_is_within(exact, count, angle, tolerance)
+    return exact
+  }
+
   if tolerance.amount().sign() == 0 { fail :no_exact_rotation }
 
   bits = working_bits(tolerance.amount())
-  split = angle.split(bits)
-  is_clockwise = split.rest.high.negative
-  rest = if is_clockwise { split.rest.neg() } else { split.rest }
+  (split, allowed) = (angle.split(bits), tolerance.radian_bounds(bits))
+  proof tolerance_is_many_units(tolerance, allowed, bits)
+  part = rotation_near(split.rest, allowed.low, bits)
+  rotation = part.turned(split.quarter_turns)
+  proof whole_is_within(rotation, part, angle, tolerance, split, allowed, bits)
+  rotation
+}
 
-  // From here on, every rounding narrows the range. Wherever the true angle is in its bounds, all
-  // the angles from `least` to `most` are within the tolerance of it.
-  allowed = tolerance.radian_bounds(bits).low
-  (least, most) = (rest.high.sub(allowed), rest.low.add(allowed))
-  whole = Rotation.quarter_turns(split.quarter_turns)
-  if least.sign() <= 0 { return whole }
+// Returns a rotation that's within `allowed` of all the angles in `rest`, wherever the true one is.
+fn rotation_near(rest: Bounds, allowed: Integer, bits: Size) -> Rotation {
+  proved require 8 <= bits <= 1 << 55, rest.is_within_one(bits), 0 <= rest.width() <= 4
+  proved require allowed.value() >= 256 * (bits + 3)
+  claim is_half_between(
+    result,
+    rest.high.value() - allowed.value(),
+    rest.low.value() + allowed.value(),
+    bits + 1,
+  )
+  claim terminates
+  claim never panics except ["deep recursion"]
+
+  is_clockwise = rest.high.negative
+  size = if is_clockwise { rest.neg() } else { rest }
+
+  // From here on, every rounding narrows the range.
+  (least, most) = (size.high.sub(allowed), size.low.add(allowed))
+  proof sign_follows_value(rest.high)
+  proof sign_follows_value(least)
+  if least.sign() <= 0 {
+    identity = Rotation.identity()
+    proof identity_is_between(
+      identity,
+      rest.high.value() - allowed.value(),
+      rest.low.value() + allowed.value(),
+      bits + 1,
+    )
+    return identity
+  }
 
   // Reading an angle with one more fractional bit halves it. The tolerance is less than the rest
   // here, so the half is at most about π/4.
   unit = one().shl(bits + 1)
-  low = Slope { rise: tangent(least, bits + 1).high, run: unit }
-  high = Slope { rise: tangent(most, bits + 1).low, run: unit }
+  prove power(2, bits + 1) == 2 * power(2, bits)
+  tangents = tangents_between(least, most, bits + 1)
+  (low, high) = (Slope { rise: tangents.low, run: unit }, Slope { rise: tangents.high, run: unit })
   part = simplest_rotation(low, high)
-  whole.then(if is_clockwise { part.inverse() } else { part })
+  proof tangent_gives_angle(part, low, high, least.value(), most.value(), bits + 1)
+  proof inverse_is_between(part, part.inverse(), least.value(), most.value(), bits + 1)
+  if is_clockwise { part.inverse() } else { part }
 }
 
 // Returns enough fractional bits that rounding uses up less than a billionth of the tolerance.
 fn working_bits(tolerance: Fraction) -> Size {
+  proved require tolerance.numerator.value() > 0
+  claim 8 <= result <= 5 << 52
+
+  // Even a sixtieth of this many radians is far more than rounding takes.
+  claim tolerance.numerator.value() * power(2, result)
+    >= 60 * 512 * (result + 3) * tolerance.denominator.value()
+
   leading_zeros = max(
     tolerance.denominator.magnitude.bit_length() - tolerance.numerator.magnitude.bit_length(),
     0,
@@ -54,7 +118,14 @@ fn working_bits(tolerance: Fraction) -> Size {
 
   // Of the 56, a billionth takes 30 and a degree's size takes 7. The others cover the errors of a
   // tangent's series, together with the last part, as those grow with its number of terms.
-  leading_zeros + 56 + u64(leading_zeros).bit_width()
+  spare = u64(leading_zeros).bit_width()
+  proof bits_are_enough(
+    tolerance.numerator.value(),
+    tolerance.denominator.value(),
+    leading_zeros,
+    spare,
+  )
+  leading_zeros + 56 + spare
 }
 
 // Returns the rotation with the least denominator whose half-angle tangent is from `low` to `high`.
@@ -63,8 +134,14 @@ fn working_bits(tolerance: Fraction) -> Size {
 // simplest tangent doesn't always win. But when they're both odd, the complement's tangent has an
 // even one, so the winner is the simplest either of the tangents or of the complements' tangents.
 fn simplest_rotation(low: Slope, high: Slope) -> Rotation {
+  proved require low.run.value() > 0, low.run == high.run
+  proved require 0 <= low.rise.value() <= min(high.rise.value(), low.run.value())
   claim has_half_tangent_between(result, low, high)
+  claim terminates
+  claim never panics except ["deep recursion"]
 
+  proof sign_follows_value(high.rise)
+  proof sign_follows_value(low.complement().rise)
   slope = simplest_between(low, high)
   other = simplest_between(high.complement(), low.complement())
   (direct, complement) = (slope.to_rotation(), other.to_rotation())
@@ -89,21 +166,4 @@ spec fn is_between(rise: Int, run: Int, low: Slope, high: Slope) -> Bool {
 
 spec fn has_half_tangent_between(rotation: Rotation, low: Slope, high: Slope) -> Bool {
   is_between(rotation.y.value(), rotation.denominator.value() + rotation.x.value(), low, high)
-}
-
-proof fn half_tangent_is_kept(rotation: Rotation, p: Int, q: Int, low: Slope, high: Slope) {
-  require rotation.has_half_tangent(p, q), is_between(p, q, low, high)
-  claim has_half_tangent_between(rotation, low, high)
-}
-
-proof fn half_tangent_of_complement(rotation: Rotation, mirrored: Rotation, p: Int, q: Int) {
-  require p >= 0, q > 0, rotation.has_half_tangent(p, q)
-  require mirrored.x == rotation.y,
-    mirrored.y == rotation.x,
-    mirrored.denominator == rotation.denominator
-  claim mirrored.has_half_tangent(q - p, q + p)
-
-  (x, y, d) = (rotation.x.value(), rotation.y.value(), rotation.denominator.value())
-  prove (d - x) * q * (d + x) == p * y * (d + x)
-  prove (d - x) * q == p * y
 }

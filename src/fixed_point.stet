@@ -86,8 +86,12 @@ internal spec fn Bounds.is_pi(self, bits: Int) -> Bool {
   0 <= @width() <= 2 and every far: Far { @at(bits).has(far.pi()) }
 }
 
+// The limits on `bits`, here and in the callers, only leave room for extra bits in a Size. No
+// number that fits in memory comes near them.
 internal fn pi(bits: Size) -> Bounds {
+  proved require bits <= 15 << 52
   claim result.is_pi(bits)
+  claim never panics except ["deep recursion"]
 
   if bits > stored_bits { return compute_pi(bits) }
   bounds = stored_pi.bounds.shr(stored_bits - bits)
@@ -97,7 +101,9 @@ internal fn pi(bits: Size) -> Bounds {
 
 // Machin's formula says that π = 16 atan(1/5) - 4 atan(1/239).
 fn compute_pi(bits: Size) -> Bounds {
+  proved require bits <= 15 << 52
   claim result.is_pi(bits)
+  claim never panics except ["deep recursion"]
 
   // The series' errors add up to about 8 units for each bit, and the guard bits absorb those.
   guard = u64(bits).bit_width() + 8

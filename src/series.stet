@@ -6,6 +6,7 @@
 import big { power }
 import ./ratio {
   Range, Ratio, has_between, has_in_wider, has_multiple, has_sum, order_is_transitive, range, ratio,
+  scaling_keeps_order,
 }
 
 // An alternating series, whose first term is added.
@@ -229,4 +230,65 @@ pub proof fn sine_and_cosine_sizes(x: Ratio, far: Far) {
   prove x.top * x.top * x.bottom <= x.top * x.bottom * x.bottom
   later_sums_stay(Series.sine(x), sines, 0, far.terms)
   later_sums_stay(Series.cosine(x), cosines, 1, far.terms)
+}
+
+proof fn taylor_terms_mirror(x: Ratio, k: Int) {
+  require k >= 0
+  claim taylor_term(x.neg(), k)
+    == if k % 2 == 0 { taylor_term(x, k) } else { taylor_term(x, k).neg() }
+
+  unfold taylor_term(x, k)
+  unfold taylor_term(x.neg(), k)
+  if k > 0 { taylor_terms_mirror(x, k - 1) }
+}
+
+proof fn sums_mirror(x: Ratio, count: Int) {
+  require count >= 0
+  claim Series.sine(x.neg()).sum(count) == Series.sine(x).sum(count).neg()
+  claim Series.cosine(x.neg()).sum(count) == Series.cosine(x).sum(count)
+
+  unfold Series.sine(x).sum(count)
+  unfold Series.sine(x.neg()).sum(count)
+  unfold Series.cosine(x).sum(count)
+  unfold Series.cosine(x.neg()).sum(count)
+  if count > 0 {
+    sums_mirror(x, count - 1)
+    taylor_terms_mirror(x, 2 * count - 2)
+    taylor_terms_mirror(x, 2 * count - 1)
+  }
+}
+
+// tan(-x) is -tan(x).
+pub proof fn tangent_mirrors(x: Ratio, slope: Ratio, far: Far) {
+  claim far.tan_is_at_most(x.neg(), slope.neg()) == far.tan_is_at_least(x, slope)
+  claim far.tan_is_at_least(x.neg(), slope.neg()) == far.tan_is_at_most(x, slope)
+
+  sums_mirror(x, far.terms)
+}
+
+pub proof fn tangent_of_zero(unit: Int, run: Int, far: Far) {
+  require unit > 0, run > 0
+  claim far.tan_is_at_most(ratio(0, unit), ratio(0, run))
+    and far.tan_is_at_least(ratio(0, unit), ratio(0, run))
+
+  sine_and_cosine_sizes(ratio(0, unit), far)
+  unfold range(0, 0, unit).has(far.sin(ratio(0, unit)))
+  prove far.sin(ratio(0, unit)).top == 0
+}
+
+pub proof fn slopes_are_ordered(x: Ratio, lower: Ratio, higher: Ratio, far: Far) {
+  require 0 <= x.top <= x.bottom, lower.is_at_most(higher)
+  claim if far.tan_is_at_most(x, lower) { far.tan_is_at_most(x, higher) }
+  claim if far.tan_is_at_least(x, higher) { far.tan_is_at_least(x, lower) }
+
+  (sin, cos) = (far.sin(x), far.cos(x))
+  sine_and_cosine_sizes(x, far)
+  scaling_keeps_order(cos, lower, higher)
+  if far.tan_is_at_most(x, lower) {
+    order_is_transitive(sin, lower.times(cos), higher.times(cos))
+  }
+
+  if far.tan_is_at_least(x, higher) {
+    order_is_transitive(lower.times(cos), higher.times(cos), sin)
+  }
 }
