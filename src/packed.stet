@@ -5,25 +5,56 @@
 // half of what those words can hold. So the stored numbers are unsigned, flipping all of the bits
 // of n gives -n - 1, and the inner loop needs no branch on any sign.
 
-import big { Integer, Nat }
+part proofs/packing
+
+import big { Integer, Nat, bit_size, limbs_value, power }
 import big/limbs
 import ./divisors { divides, divides_in_turn, is_multiple }
 import ./gcd { gcd }
 import ./integers { is_one, one }
 import ./lowest_terms { common_factor, common_factor_divides }
+import ./words {
+  bias_is_half, bias_of, bits_fit, congruent_numbers_agree, count_numbers, fits_in, flipped,
+  most_bits, next_place, number_at, one_more_number, packing_is_unique, place, signed_bits,
+  unbiased, unbiased_fits, unpacked, value_of_flipped,
+}
 
 const top_bit: u64 = 1 << 63
 
 // `bits` is the least b for which every integer is from -2^b to 2^b - 1, and it sets the width. So
 // the same pairs always have the same words.
 internal type Pairs { words: List<u64>, bits: Size }
+  claim is_packed(@words, width_for(@bits))
+  claim @bits == most_bits(unpacked(@words, width_for(@bits)))
 
 pub Pairs is Equal
+
+// Whether the words make a whole number of pairs.
+spec fn is_packed(words: [u64], width: Int) -> Bool {
+  width > 0
+    and words.size == width * unpacked(words, width).size
+    and unpacked(words, width).size % 2 == 0
+}
+
+// Each pair's x and then its y.
+internal spec fn Pairs.numbers(self) -> [Int] { unpacked(@words, width_for(@bits)) }
+
+internal proof fn equal_pairs(a: Pairs, b: Pairs) {
+  require a.numbers() == b.numbers()
+  claim a == b
+
+  packing_is_unique(a.words, b.words, width_for(a.bits), a.numbers().size)
+}
 
 // The number of words that hold `bits` bits and a sign.
 fn width_for(bits: Size) -> Size { bits / 64 + 1 }
 
-fn bias(width: Size) -> Integer { one().shl(64 * width - 1) }
+fn bias(width: Size) -> Integer {
+  claim result.value() == bias_of(width)
+
+  proof if width > 0 { bias_is_half(width) }
+  one().shl(64 * width - 1)
+}
 
 // Returns n modulo 2^(64 width).
 fn low_words(n: Integer, width: Size) -> List<u64> {
@@ -31,40 +62,97 @@ fn low_words(n: Integer, width: Size) -> List<u64> {
 }
 
 internal fn Pairs.new(pairs: [(Integer, Integer)]) -> Pairs {
+  claim result.numbers().size == 2 * pairs.size
+  claim every i in 0..pairs.size {
+    result.numbers()[2 * i] == pairs[i].0.value()
+      and result.numbers()[2 * i + 1] == pairs[i].1.value()
+  }
+
   var bits = 0
-  for (x, y) in pairs {
+  for done, (x, y) in pairs {
+    invariant bits >= 0 and every i in 0..done {
+      max(bit_size(pairs[i].0.magnitude.value()), bit_size(pairs[i].1.magnitude.value())) <= bits
+    }
+
     bits = max(bits, max(x.magnitude.bit_length(), y.magnitude.bit_length()))
   }
 
   width = width_for(bits)
   offset = bias(width)
   var words = List<u64>()
-  for (x, y) in pairs {
-    words.extend(x.add(offset).magnitude.low_limbs(width))
-    words.extend(y.add(offset).magnitude.low_limbs(width))
+  for done, (x, y) in pairs {
+    spec numbers = unpacked(words, width)
+
+    invariant words.size == width * 2 * done and numbers.size == 2 * done
+    invariant every i in 0..done {
+      numbers[2 * i] == pairs[i].0.value() and numbers[2 * i + 1] == pairs[i].1.value()
+    }
+
+    push_number(edit words, x, offset, width)
+    push_number(edit words, y, offset, width)
   }
 
   trimmed(words, width)
 }
 
+fn push_number(edit words: List<u64>, n: Integer, offset: Integer, width: Size) {
+  proved require bit_size(n.magnitude.value()) < 64 * width, offset.value() == bias_of(width)
+  claim words.size == old words.size + width
+  claim unpacked(words, width) == unpacked(old words, width) + [n.value()]
+
+  number = n.add(offset).magnitude.low_limbs(width)
+  proof stored_number(n.value(), width, number)
+  proof numbers_append(words, number)
+  words.extend(number)
+}
+
 internal fn Pairs.from_ints(pairs: [(Int, Int)]) -> Pairs {
+  claim result.numbers().size == 2 * pairs.size
+  claim every i in 0..pairs.size {
+    result.numbers()[2 * i] == pairs[i].0 and result.numbers()[2 * i + 1] == pairs[i].1
+  }
+
   var words = List<u64>.filled(2 * pairs.size, 0)
   for i, (x, y) in pairs {
-    words[2 * i] = u64.wrap(x) ^ top_bit
-    words[2 * i + 1] = u64.wrap(y) ^ top_bit
+    invariant every j in 0..i {
+      words[2 * j] == pairs[j].0 + top_bit and words[2 * j + 1] == pairs[j].1 + top_bit
+    }
+
+    words[2 * i] = biased(x)
+    words[2 * i + 1] = biased(y)
+  }
+
+  prove every i in 0..pairs.size {
+    unpacked(words, 1)[2 * i] == pairs[i].0 and unpacked(words, 1)[2 * i + 1] == pairs[i].1
+  } by {
+    stored_int(words, 2 * i, pairs[i].0)
+    stored_int(words, 2 * i + 1, pairs[i].1)
   }
 
   trimmed(words, 1)
 }
 
-internal fn Pairs.size(self) -> Size { @words.size / (2 * width_for(@bits)) }
+inline fn biased(n: Int) -> u64 {
+  claim result == n + top_bit
+
+  u64.wrap(n) ^ top_bit
+}
+
+internal fn Pairs.size(self) -> Size {
+  claim 2 * result == @numbers().size
+
+  proof division_is_unique(@words.size, 2 * width_for(@bits), @numbers().size / 2, 0)
+  @words.size / (2 * width_for(@bits))
+}
 
 internal fn Pairs.at(self, index: Int) -> (Integer, Integer) {
   require 0 <= index < @size()
+  claim result.0.value() == @numbers()[2 * index] and result.1.value() == @numbers()[2 * index + 1]
 
   width = width_for(@bits)
   pair = @words[2 * width * index..][..2 * width]
   offset = bias(width)
+  proof pair_at(@words, width, index, pair)
   (
     Nat.from_limbs(pair[..width]).to_integer().sub(offset),
     Nat.from_limbs(pair[width..]).to_integer().sub(offset),
@@ -86,6 +174,7 @@ internal fn Pairs.times(self, a: Integer, b: Integer) -> Pairs {
     else => multiplier.apply(@words, edit out, width, multiplier.a.size, out_width)
   }
 
+  proof count_numbers(out, out_width, 2 * @size())
   trimmed(out, out_width)
 }
 
@@ -140,6 +229,7 @@ fn Pairs.try_divide(edit self, divisor: Integer) -> Bool {
     else => odd.apply(@words, edit out, width, odd.words.size)
   }
 
+  proof count_numbers(out, width, @numbers().size)
   if is_exact { self = trimmed(out, width) }
   is_exact
 }
@@ -278,13 +368,30 @@ inline fn Column.take_word(edit self) -> u64 {
 
 // Builds Pairs from numbers of `width` words, without the top words that none of them needs.
 fn trimmed(take words: List<u64>, width: Size) -> Pairs {
+  proved require is_packed(words, width)
+  claim result.numbers() == unpacked(words, width)
+
+  spec original = words
+  spec numbers = unpacked(words, width)
   bits = bits_needed(words, width)
   kept = width_for(bits)
+  proof numbers_fit_their_words(words, width)
   if kept < width {
     count = words.size / width
+    proof division_is_unique(words.size, width, numbers.size, 0)
     for index in 0..count {
-      for i in 0..kept { words[kept * index + i] = words[width * index + i] }
-      words[kept * index + kept - 1] ^= top_bit  // This adds the narrower bias.
+      invariant words.size == original.size and 0 <= kept * index <= width * index <= words.size
+      invariant words[width * index..] == original[width * index..]
+      invariant unpacked(words[..kept * index], kept) == numbers[..index]
+
+      spec number = original[width * index..width * index + width]
+      proof number_at(original, width, count, index)
+      proof bits_fit(numbers[index], kept)
+      proof narrowing_keeps_number(number, kept)
+      prove words[width * index..width * index + kept] == number[..kept]
+      move_narrower(edit words, width * index, kept * index, kept)
+      proof one_more_number(words, kept, kept * index)
+      prove numbers[..index + 1] == numbers[..index] + [numbers[index]]
     }
 
     words.truncate(kept * count)
@@ -293,20 +400,69 @@ fn trimmed(take words: List<u64>, width: Size) -> Pairs {
   Pairs { words, bits }
 }
 
-// Finds the highest bit that differs from its number's sign.
-fn bits_needed(words: [u64], width: Size) -> Size {
-  var highest = 0, used: u64 = 0  // The highest word that's used so far, and which of its bits are.
-  for start in 0..words.size by width {
-    top = words[start + width - 1]
-    sign_fill = (top >> 63) -% 1
-    var place = width - 1, word = top ^ top_bit ^ sign_fill
-    while place > highest and word == 0 {
-      place -= 1
-      word = words[start + place] ^ sign_fill
+// Moves the lowest `kept` words of a number down the list.
+inline fn move_narrower(edit words: [u64], from: Int, to: Int, kept: Size) {
+  proved require kept > 0, 0 <= to <= from <= words.size - kept
+  claim words[..to] == (old words)[..to] and words[from + kept..] == (old words)[from + kept..]
+  claim words[to..to + kept] == with_top_flipped((old words)[from..from + kept])
+
+  for i in 0..kept {
+    invariant every j in 0..words.size {
+      words[j] == if to <= j < to + i { (old words)[from + j - to] } else { (old words)[j] }
     }
 
-    (highest, used) = (place, if place > highest { word } else { used | word })
+    words[to + i] = words[from + i]
+  }
+
+  words[to + kept - 1] ^= top_bit  // This adds the narrower bias.
+}
+
+// Finds the highest bit that differs from its number's sign.
+fn bits_needed(words: [u64], width: Size) -> Size {
+  proved require is_packed(words, width)
+  claim result == most_bits(unpacked(words, width))
+
+  var highest = 0, used: u64 = 0  // The highest word that's used so far, and which of its bits are.
+  proof division_is_unique(words.size, width, unpacked(words, width).size, 0)
+  for index in 0..words.size / width {
+    invariant 0 <= highest < width
+      and (highest == 0 or used != 0)
+      and 0 <= width * index <= words.size
+    invariant 64 * highest + used.bit_width() == most_bits(unpacked(words[..width * index], width))
+
+    number = words[width * index..][..width]
+    (at, word) = leading_word(number, highest)
+    prove number == words[width * index..width * index + width]
+    proof one_more_number(words, width, width * index)
+    proof most_bits_append(unpacked(words[..width * index], width), unbiased(number))
+    prove (used | word).bit_width() == max(used.bit_width(), word.bit_width())
+    (highest, used) = (at, if at > highest { word } else { used | word })
   }
 
   64 * highest + used.bit_width()
+}
+
+// Returns the place of the highest word that differs from the number's sign, and the bits that do.
+// It looks no lower than `lowest`.
+inline fn leading_word(number: [u64], lowest: Int) -> (Int, u64) {
+  proved require 0 <= lowest < number.size
+  claim lowest <= result.0 < number.size and (result.0 == lowest or result.1 != 0)
+  claim signed_bits(unbiased(number)) <= 64 * result.0 + result.1.bit_width()
+  claim result.1 == 0 or signed_bits(unbiased(number)) == 64 * result.0 + result.1.bit_width()
+
+  top = number[number.size - 1]
+  sign_fill = (top >> 63) -% 1
+  prove sign_fill == if top < top_bit { u64.max_value() } else { 0 }
+  var at = number.size - 1, word = top ^ top_bit ^ sign_fill
+  while at > lowest and word == 0 {
+    invariant lowest <= at < number.size and word == size_words(number)[at]
+    invariant every i in at + 1..number.size { size_words(number)[i] == 0 }
+
+    at -= 1
+    word = number[at] ^ sign_fill
+  }
+
+  proof value_of_size_words(number)
+  proof bits_from_leading_word(size_words(number), at)
+  (at, word)
 }
