@@ -5,17 +5,21 @@
 // half of what those words can hold. So the stored numbers are unsigned, flipping all of the bits
 // of n gives -n - 1, and the inner loop needs no branch on any sign.
 
-part proofs/packing
+part proofs/packing, proofs/multiplying
 
 import big { Integer, Nat, bit_size, limbs_value, power }
 import big/limbs
-import ./divisors { divides, divides_in_turn, is_multiple }
+import ./columns {
+  column_ends, column_grows, column_starts, columns_make_product, digit, from_column, in_column,
+  next_column, shift_once_more, shifted,
+}
+import ./divisors { cofactor, divides, divides_in_turn, is_multiple }
 import ./gcd { gcd }
-import ./integers { is_one, one }
+import ./integers { is_one, one, sign_follows_value }
 import ./lowest_terms { common_factor, common_factor_divides }
 import ./words {
   bias_is_half, bias_of, bits_fit, congruent_numbers_agree, count_numbers, fits_in, flipped,
-  most_bits, next_place, number_at, one_more_number, packing_is_unique, place, signed_bits,
+  is_mask, most_bits, next_place, number_at, one_more_number, packing_is_unique, place, signed_bits,
   unbiased, unbiased_fits, unpacked, value_of_flipped,
 }
 
@@ -58,7 +62,22 @@ fn bias(width: Size) -> Integer {
 
 // Returns n modulo 2^(64 width).
 fn low_words(n: Integer, width: Size) -> List<u64> {
-  n.sub(n.shr(64 * width).shl(64 * width)).magnitude.low_limbs(width)
+  claim result.size == width and divides(place(width), limbs_value(result) - n.value())
+
+  above = n.shr(64 * width)
+  words = n.sub(above.shl(64 * width)).magnitude.low_limbs(width)
+  proof low_words_are_congruent(n.value(), above.value(), width, words)
+  words
+}
+
+// Returns the same number, with zeros on top.
+fn padded(n: Nat, width: Size) -> List<u64> {
+  proved require n.limbs.size <= width
+  claim result.size == width and limbs_value(result) == n.value()
+
+  proof big.value_upper_bound(n.limbs)
+  proof padding_keeps_value(n.value(), n.limbs.size, width)
+  n.low_limbs(width)
 }
 
 internal fn Pairs.new(pairs: [(Integer, Integer)]) -> Pairs {
@@ -159,8 +178,19 @@ internal fn Pairs.at(self, index: Int) -> (Integer, Integer) {
   )
 }
 
+// Whether each pair in `products` is the one in `numbers` times a + bi.
+internal spec fn are_products(products: [Int], numbers: [Int], a: Int, b: Int) -> Bool {
+  products.size <= numbers.size and every i in 0..products.size / 2 {
+    products[2 * i] == a * numbers[2 * i] - b * numbers[2 * i + 1]
+      and products[2 * i + 1] == b * numbers[2 * i] + a * numbers[2 * i + 1]
+  }
+}
+
 // Multiplies each pair, as a complex number, by a + bi. So (x, y) becomes (ax - by, bx + ay).
 internal fn Pairs.times(self, a: Integer, b: Integer) -> Pairs {
+  claim result.numbers().size == @numbers().size
+  claim are_products(result.numbers(), @numbers(), a.value(), b.value())
+
   width = width_for(@bits)
   out_width = width_for(@bits + a.magnitude.add(b.magnitude).bit_length())
   multiplier = Multiplier(a, b, width, out_width)
@@ -174,7 +204,6 @@ internal fn Pairs.times(self, a: Integer, b: Integer) -> Pairs {
     else => multiplier.apply(@words, edit out, width, multiplier.a.size, out_width)
   }
 
-  proof count_numbers(out, out_width, 2 * @size())
   trimmed(out, out_width)
 }
 
@@ -246,12 +275,37 @@ type Multiplier {
   y_offset: List<u64>,
 }
 
+spec fn Multiplier.real(self) -> Int { signed(@a, @a_flip) }
+
+spec fn Multiplier.imaginary(self) -> Int { signed(@b, @b_flip) }
+
+spec fn Multiplier.is_for(self, width: Int, factor_width: Int, out_width: Int) -> Bool {
+  shared = excess_of(@a, @a_flip, width)
+  width > 0
+    and out_width > 0
+    and @a.size == factor_width
+    and @b.size == factor_width
+    and is_mask(@a_flip)
+    and is_mask(@b_flip)
+    and is_offset(@x_offset, shared + excess_of(@b, ~@b_flip, width), out_width)
+    and is_offset(@y_offset, shared + excess_of(@b, @b_flip, width), out_width)
+}
+
+// Whether `out_width` words hold the products of any numbers of that many bits.
+spec fn Multiplier.has_room(self, bits: Int, out_width: Int) -> Bool {
+  bits + bit_size(limbs_value(@a) + limbs_value(@b)) < 64 * out_width
+}
+
 fn Multiplier.new(a: Integer, b: Integer, width: Size, out_width: Size) -> Multiplier {
+  proved require width > 0, out_width > 0
+  claim result.real() == a.value() and result.imaginary() == b.value()
+  claim result.is_for(width, result.a.size, out_width)
+
   factor_width = max(a.magnitude.limbs.size, b.magnitude.limbs.size)
   shared_offset = bias(out_width).sub(excess(a, a.negative, width))
   Multiplier {
-    a: a.magnitude.low_limbs(factor_width),
-    b: b.magnitude.low_limbs(factor_width),
+    a: padded(a.magnitude, factor_width),
+    b: padded(b.magnitude, factor_width),
     a_flip: if a.negative { u64.max_value() } else { 0 },
     b_flip: if b.negative { u64.max_value() } else { 0 },
     x_offset: low_words(shared_offset.sub(excess(b, not b.negative, width)), out_width),
@@ -261,10 +315,11 @@ fn Multiplier.new(a: Integer, b: Integer, width: Size, out_width: Size) -> Multi
 
 // How much too large the product of a factor's magnitude and a stored number is.
 fn excess(factor: Integer, is_flipped: Bool, width: Size) -> Integer {
+  claim result.value() == factor.magnitude.value() * (bias_of(width) - Int(is_flipped))
+
   factor.abs().mul(bias(width).sub_int(Int(is_flipped)))
 }
 
-// Works out both results a column of partial products at a time, so each word is written only once.
 inline fn Multiplier.apply(
   self,
   words: [u64],
@@ -273,26 +328,146 @@ inline fn Multiplier.apply(
   factor_width: Size,
   out_width: Size,
 ) {
-  (a, b) = (@a[..factor_width], @b[..factor_width])
-  (x_offset, y_offset) = (@x_offset[..out_width], @y_offset[..out_width])
-  for index in 0..words.size / (2 * width) {
-    pair = words[2 * width * index..][..2 * width]
-    edit product = out[2 * out_width * index..][..2 * out_width]
-    var x_sum = Column {}, y_sum = Column {}
-    for column in 0..out_width {
-      x_sum.add(0, x_offset[column])
-      y_sum.add(0, y_offset[column])
-      for i in max(column + 1 - factor_width, 0)..min(column + 1, width) {
-        (x, y) = (pair[i], pair[width + i])
-        x_sum.add_product(a[column - i], x ^ @a_flip)
-        x_sum.add_product(b[column - i], y ^ ~@b_flip)
-        y_sum.add_product(b[column - i], x ^ @b_flip)
-        y_sum.add_product(a[column - i], y ^ @a_flip)
-      }
+  spec numbers = unpacked(words, width)
+  proved require @is_for(width, factor_width, out_width), @has_room(most_bits(numbers), out_width)
+  proved require is_packed(words, width), out.size == out_width * numbers.size
+  claim unpacked(out, out_width).size == numbers.size
+  claim are_products(unpacked(out, out_width), numbers, @real(), @imaginary())
 
-      product[column] = x_sum.take_word()
-      product[out_width + column] = y_sum.take_word()
-    }
+  proof division_is_unique(words.size, 2 * width, numbers.size / 2, 0)
+  for index in 0..words.size / (2 * width) {
+    spec done = unpacked(out[..2 * out_width * index], out_width)
+
+    invariant 0 <= 2 * out_width * index <= out.size
+    invariant done.size == 2 * index and are_products(done, numbers, @real(), @imaginary())
+
+    spec before = out
+    pair = words[2 * width * index..][..2 * width]
+    proof pair_at(words, width, index, pair)
+    proof product_fits(
+      @real(),
+      @imaginary(),
+      numbers[2 * index],
+      numbers[2 * index + 1],
+      most_bits(numbers),
+      out_width,
+    )
+    @multiply(
+      pair,
+      edit out[2 * out_width * index..][..2 * out_width],
+      width,
+      factor_width,
+      out_width,
+    )
+    proof one_more_pair(before, out, out_width, 2 * out_width * index)
+  }
+
+  prove out[..2 * out_width * (numbers.size / 2)] == out
+}
+
+// Works out both results a column of partial products at a time, so each word is written only once.
+inline fn Multiplier.multiply(
+  self,
+  pair: [u64],
+  edit product: [u64],
+  width: Size,
+  factor_width: Size,
+  out_width: Size,
+) {
+  spec new_x = @real() * unbiased(pair[..width]) - @imaginary() * unbiased(pair[width..])
+  spec new_y = @imaginary() * unbiased(pair[..width]) + @real() * unbiased(pair[width..])
+  proved require @is_for(width, factor_width, out_width),
+    pair.size == 2 * width,
+    product.size == 2 * out_width
+  proved require fits_in(new_x, out_width), fits_in(new_y, out_width)
+  claim unbiased(product[..out_width]) == new_x and unbiased(product[out_width..]) == new_y
+
+  spec xs = @x_sum(pair)
+  spec ys = @y_sum(pair)
+  proof sum_starts(xs)
+  proof sum_starts(ys)
+  (x_offset, y_offset) = (@x_offset[..out_width], @y_offset[..out_width])
+  var x_sum = Column {}, y_sum = Column {}
+  for column in 0..out_width {
+    invariant x_sum.high == 0 and y_sum.high == 0
+    invariant xs.begins_with(product[..column], x_sum.value())
+    invariant ys.begins_with(product[out_width..out_width + column], y_sum.value())
+
+    spec before = product
+    spec carries = (x_sum.value(), y_sum.value())
+    x_sum.add(0, x_offset[column])
+    y_sum.add(0, y_offset[column])
+    @add_column(pair, column, edit x_sum, edit y_sum, width, factor_width)
+    product[column] = x_sum.take_word()
+    product[out_width + column] = y_sum.take_word()
+
+    proof sum_steps(xs, before[..column], carries.0, product[column], x_sum.value())
+    proof sum_steps(
+      ys,
+      before[out_width..out_width + column],
+      carries.1,
+      product[out_width + column],
+      y_sum.value(),
+    )
+    prove product[..column + 1] == before[..column] + [product[column]]
+    prove product[out_width..out_width + column + 1]
+      == before[out_width..out_width + column] + [product[out_width + column]]
+  }
+
+  prove product[out_width..out_width + out_width] == product[out_width..]
+  proof sum_ends(
+    xs,
+    pair[..width],
+    @a_flip,
+    pair[width..],
+    ~@b_flip,
+    product[..out_width],
+    x_sum.value(),
+  )
+  proof sum_ends(
+    ys,
+    pair[..width],
+    @b_flip,
+    pair[width..],
+    @a_flip,
+    product[out_width..],
+    y_sum.value(),
+  )
+}
+
+inline fn Multiplier.add_column(
+  self,
+  pair: [u64],
+  column: Size,
+  edit x_sum: Column,
+  edit y_sum: Column,
+  width: Size,
+  factor_width: Size,
+) {
+  spec xs = @x_sum(pair)
+  spec ys = @y_sum(pair)
+  proved require pair.size == 2 * width, @a.size == factor_width, @b.size == factor_width
+  proved require x_sum.high <= 1, y_sum.high <= 1
+  claim x_sum.value() == (old x_sum).value() + xs.products(column, width)
+  claim y_sum.value() == (old y_sum).value() + ys.products(column, width)
+
+  proof sum_column_bounds(xs, column)
+  proof sum_column_bounds(ys, column)
+  (a, b) = (@a[..factor_width], @b[..factor_width])
+  for i in max(column + 1 - factor_width, 0)..min(column + 1, width) {
+    invariant x_sum.high <= 1 + 2 * i and y_sum.high <= 1 + 2 * i
+    invariant x_sum.value() == (old x_sum).value() + xs.products(column, i)
+    invariant y_sum.value() == (old y_sum).value() + ys.products(column, i)
+
+    (x, y) = (pair[i], pair[width + i])
+    proof sum_column_grows(xs, column, i)
+    proof sum_column_grows(ys, column, i)
+    prove xs.u[i] == x ^ @a_flip and xs.v[i] == y ^ ~@b_flip
+    prove ys.u[i] == x ^ @b_flip and ys.v[i] == y ^ @a_flip
+    x_sum.add_product(a[column - i], x ^ @a_flip)
+    x_sum.add_product(b[column - i], y ^ ~@b_flip)
+    y_sum.add_product(b[column - i], x ^ @b_flip)
+    y_sum.add_product(a[column - i], y ^ @a_flip)
   }
 }
 
@@ -328,7 +503,11 @@ inline fn OddDivisor.apply(
     edit quotient = out[width * index..][..width]
     var sum = Column {}
     for column in 0..width + divisor_width {
+      invariant sum.high == 0
+
       for i in max(column + 1 - divisor_width, 0)..min(column, width) {
+        invariant sum.high <= i
+
         sum.add_product(quotient[i], divisor[column - i])
       }
 
@@ -349,10 +528,24 @@ inline fn OddDivisor.apply(
 // The running total of a column. Three words hold the sum of more products than memory could.
 type Column { low: u64 = 0, middle: u64 = 0, high: u64 = 0 }
 
-inline fn Column.add_product(edit self, a: u64, b: u64) { @add(a.mul_high(b), a *% b) }
+spec fn Column.value(self) -> Int {
+  Int(@low) + (1 << 64) * Int(@middle) + (1 << 64) * (1 << 64) * Int(@high)
+}
+
+inline fn Column.add_product(edit self, a: u64, b: u64) {
+  proved require @high < u64.max_value()
+  claim @value() == (old self).value() + a * b and @high <= old @high + 1
+
+  proof big.word_product_splits(a, b)
+  prove pow256(8) == 1 << 64
+  @add(a.mul_high(b), a *% b)
+}
 
 // The high word of a product is at most 2^64 - 2, so it has room for the low word's carry.
 inline fn Column.add(edit self, high: u64, low: u64) {
+  proved require high < u64.max_value(), @high < u64.max_value()
+  claim @value() == (old self).value() + (1 << 64) * Int(high) + low and @high <= old @high + 1
+
   @low = @low +% low
   carried = high +% u64(@low < low)
   @middle = @middle +% carried
@@ -361,6 +554,8 @@ inline fn Column.add(edit self, high: u64, low: u64) {
 
 // Returns the column's own word, and keeps the rest as the carry into the next column.
 inline fn Column.take_word(edit self) -> u64 {
+  claim result == old @low and result + (1 << 64) * @value() == (old self).value() and @high == 0
+
   word = @low
   self = Column { low: @middle, middle: @high }
   word
