@@ -102,3 +102,13 @@ pub proof fn column_grows(a: [u64], x: [u64], column: Int, i: Int) {
 
   unfold in_column(a, x, column, i + 1)
 }
+
+pub proof fn later_words_are_ignored(a: [u64], x: [u64], other: [u64], column: Int, count: Int) {
+  require 0 <= count <= min(x.size, other.size), every i in 0..count { x[i] == other[i] }
+  decreases count
+  claim from_column(a, x, column, count) == from_column(a, other, column, count)
+
+  unfold from_column(a, x, column, count)
+  unfold from_column(a, other, column, count)
+  if count > 0 { later_words_are_ignored(a, x, other, column, count - 1) }
+}

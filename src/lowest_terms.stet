@@ -1,8 +1,8 @@
 // What proofs need to know about lowest terms. Nothing here is compiled.
 
 import ./divisors {
-  divides, divides_gcd, divides_in_turn, divides_sum, divisor_is_smaller, gcd_divides, gcd_of,
-  gcd_scales,
+  divide_each_other, divides, divides_gcd, divides_in_turn, divides_sum, divisor_is_smaller,
+  gcd_divides, gcd_of, gcd_scales, is_multiple,
 }
 
 // The greatest factor that would cancel from (x / denominator, y / denominator). That's in lowest
@@ -84,4 +84,120 @@ pub proof fn mirroring_keeps_lowest_terms(x: Int, y: Int, d: Int, u: Int, v: Int
   divides_sum(common, -1, v, 0, v)
   divides_common_factor(common, x, y, d)
   divisor_is_smaller(common, 1)
+}
+
+// The same for many numbers over one denominator.
+pub spec fn shared_factor(numbers: [Int], denominator: Int) -> Int {
+  opaque
+
+  claim denominator <= 0 or result > 0
+
+  last = numbers.last() else return denominator
+  gcd_of(shared_factor(numbers[..numbers.size - 1], denominator), last)
+}
+
+pub spec fn divides_all(divisor: Int, numbers: [Int]) -> Bool {
+  every i in 0..numbers.size { divides(divisor, numbers[i]) }
+}
+
+// Whether `numbers` are `factor` times `parts`.
+pub spec fn are_multiples(numbers: [Int], factor: Int, parts: [Int]) -> Bool {
+  parts.size == numbers.size and every i in 0..parts.size { parts[i] * factor == numbers[i] }
+}
+
+pub proof fn divisors_divide_all(divisor: Int, multiple: Int, numbers: [Int]) {
+  require divides(divisor, multiple), divides_all(multiple, numbers)
+  claim divides_all(divisor, numbers)
+
+  prove every i in 0..numbers.size { divides(divisor, numbers[i]) } by {
+    divides_in_turn(divisor, multiple, numbers[i])
+  }
+}
+
+pub proof fn one_divides_all(numbers: [Int]) {
+  claim divides_all(1, numbers)
+
+  prove every i in 0..numbers.size { divides(1, numbers[i]) } by {
+    is_multiple(1, numbers[i], numbers[i])
+  }
+}
+
+pub proof fn shared_factor_divides(numbers: [Int], d: Int) {
+  spec common = shared_factor(numbers, d)
+
+  decreases numbers.size
+
+  claim divides(common, d) and divides_all(common, numbers)
+
+  unfold shared_factor(numbers, d)
+  is_multiple(d, 1, d)
+  if numbers.size > 0 {
+    before = numbers[..numbers.size - 1]
+    shared_factor_divides(before, d)
+    gcd_divides(shared_factor(before, d), numbers[numbers.size - 1])
+    divides_in_turn(common, shared_factor(before, d), d)
+    divisors_divide_all(common, shared_factor(before, d), before)
+    prove every i in 0..before.size { divides(common, before[i]) and numbers[i] == before[i] }
+  }
+}
+
+// Whatever divides a multiple of each number divides that multiple of their shared factor.
+pub proof fn divides_scaled_factor(divisor: Int, scale: Int, numbers: [Int], d: Int) {
+  require scale >= 0,
+    divides(divisor, scale * d),
+    every i in 0..numbers.size { divides(divisor, scale * numbers[i]) }
+  decreases numbers.size
+  claim divides(divisor, scale * shared_factor(numbers, d))
+
+  unfold shared_factor(numbers, d)
+  if numbers.size > 0 {
+    (before, last) = (numbers[..numbers.size - 1], numbers[numbers.size - 1])
+    divides_scaled_factor(divisor, scale, before, d)
+    divides_gcd(divisor, scale * shared_factor(before, d), scale * last)
+    gcd_scales(scale, shared_factor(before, d), last)
+  }
+}
+
+pub proof fn shared_factors_scale(f: Int, a: [Int], d: Int, g: Int, b: [Int], e: Int) {
+  require f >= 0,
+    g >= 0,
+    a.size == b.size,
+    f * d == g * e,
+    every i in 0..a.size { f * a[i] == g * b[i] }
+  decreases a.size
+  claim f * shared_factor(a, d) == g * shared_factor(b, e)
+
+  unfold shared_factor(a, d)
+  unfold shared_factor(b, e)
+  if a.size > 0 {
+    last = a.size - 1
+    shared_factors_scale(f, a[..last], d, g, b[..last], e)
+    gcd_scales(f, shared_factor(a[..last], d), a[last])
+    gcd_scales(g, shared_factor(b[..last], e), b[last])
+    prove f * a[last] == g * b[last]
+  }
+}
+
+// A divisor of the denominator can stand in for it, if it still has the whole shared factor.
+pub proof fn smaller_denominator_serves(numbers: [Int], d: Int, smaller: Int) {
+  require d > 0, smaller > 0, divides(smaller, d), divides(shared_factor(numbers, d), smaller)
+  claim shared_factor(numbers, smaller) == shared_factor(numbers, d)
+
+  (found, common) = (shared_factor(numbers, smaller), shared_factor(numbers, d))
+  shared_factor_divides(numbers, d)
+  shared_factor_divides(numbers, smaller)
+  divides_in_turn(found, smaller, d)
+  divides_scaled_factor(found, 1, numbers, d)
+  divides_scaled_factor(common, 1, numbers, smaller)
+  divide_each_other(found, common)
+}
+
+pub proof fn is_shared_factor(common: Int, numbers: [Int], d: Int) {
+  require d > 0, common > 0, divides(common, d), divides(shared_factor(numbers, d), common)
+  claim if divides_all(common, numbers) { common == shared_factor(numbers, d) }
+
+  if divides_all(common, numbers) {
+    divides_scaled_factor(common, 1, numbers, d)
+    divide_each_other(common, shared_factor(numbers, d))
+  }
 }

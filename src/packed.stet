@@ -5,22 +5,26 @@
 // half of what those words can hold. So the stored numbers are unsigned, flipping all of the bits
 // of n gives -n - 1, and the inner loop needs no branch on any sign.
 
-part proofs/packing, proofs/multiplying
+part proofs/packing, proofs/multiplying, proofs/dividing
 
 import big { Integer, Nat, bit_size, limbs_value, power }
 import big/limbs
 import ./columns {
   column_ends, column_grows, column_starts, columns_make_product, digit, from_column, in_column,
-  next_column, shift_once_more, shifted,
+  later_words_are_ignored, next_column, shift_once_more, shifted,
 }
 import ./divisors { cofactor, divides, divides_in_turn, is_multiple }
 import ./gcd { gcd }
 import ./integers { is_one, one, sign_follows_value }
-import ./lowest_terms { common_factor, common_factor_divides }
+import ./lowest_terms {
+  are_multiples, common_factor, common_factor_divides, divides_all, divides_common_factor,
+  is_shared_factor, one_divides_all, shared_factor, shared_factor_divides,
+  smaller_denominator_serves,
+}
 import ./words {
-  bias_is_half, bias_of, bits_fit, congruent_numbers_agree, count_numbers, fits_in, flipped,
-  is_mask, most_bits, next_place, number_at, one_more_number, packing_is_unique, place, signed_bits,
-  unbiased, unbiased_fits, unpacked, value_of_flipped,
+  bias_is_half, bias_of, bits_fit, congruent_numbers_agree, fits_in, flipped, is_mask, most_bits,
+  next_place, number_at, one_more_number, packing_is_unique, place, signed_bits, unbiased,
+  unbiased_fits, unpacked, value_of_flipped,
 }
 
 const top_bit: u64 = 1 << 63
@@ -210,36 +214,54 @@ internal fn Pairs.times(self, a: Integer, b: Integer) -> Pairs {
 // Divides all the integers by the greatest factor that they share with `multiple`, and returns it.
 internal fn Pairs.cancel(edit self, multiple: Integer) -> Integer {
   require multiple.magnitude.is_odd(), not multiple.negative
+  spec numbers = (old self).numbers()
+  claim result.value() == shared_factor(numbers, multiple.value())
+  claim are_multiples(numbers, result.value(), @numbers())
   claim result.value() > 0 and divides(result.value(), multiple.value())
 
   // The first few pairs nearly always settle it, and dividing shows whether they did.
   guess = @common_factor(multiple, min(@size(), 16))
+  proof is_shared_factor(guess.value(), numbers, multiple.value())
   if @try_divide(guess) { return guess }
   common = @common_factor(guess, @size())
-  proof divides_in_turn(common.value(), guess.value(), multiple.value())
-  if not @try_divide(common) { panic("a common factor leaves no remainder") }
+  proof smaller_denominator_serves(numbers, multiple.value(), guess.value())
+  proof is_shared_factor(common.value(), numbers, guess.value())
+  proof shared_factor_divides(numbers, multiple.value())
+  if not @try_divide(common) { never }
   common
 }
 
 // Returns the greatest factor that the first `count` pairs share with `multiple`.
 fn Pairs.common_factor(self, multiple: Integer, count: Size) -> Integer {
-  proved require multiple.value() > 0
-  claim result.value() > 0 and divides(result.value(), multiple.value())
+  spec numbers = @numbers()
+  spec shared = shared_factor(numbers, multiple.value())
+  proved require multiple.value() > 0, 2 * count <= numbers.size
+  claim result.value() > 0
+    and divides(result.value(), multiple.value())
+    and divides(shared, result.value())
+  claim if 2 * count == numbers.size { divides_all(result.value(), numbers) }
 
   var common = multiple
   proof is_multiple(multiple.value(), 1, multiple.value())
+  proof shared_factor_divides(numbers, multiple.value())
+  proof one_divides_all(numbers)
   for index in 0..count {
-    invariant common.value() > 0 and divides(common.value(), multiple.value())
+    invariant common.value() > 0
+      and divides(common.value(), multiple.value())
+      and divides(shared, common.value())
+    invariant every i in 0..2 * index { divides(common.value(), numbers[i]) }
 
     if is_one(common) { break }
     (x, y) = @at(index)
-    proof common_factor_divides(x.value(), y.value(), common.value())
-    proof divides_in_turn(
-      common_factor(x.value(), y.value(), common.value()),
-      common.value(),
-      multiple.value(),
-    )
+    spec before = common.value()
     common = gcd(gcd(common, x), y)
+
+    proof common_factor_divides(x.value(), y.value(), before)
+    proof divides_common_factor(shared, x.value(), y.value(), before)
+    proof divides_in_turn(common.value(), before, multiple.value())
+    prove every i in 0..2 * index { divides(common.value(), numbers[i]) } by {
+      divides_in_turn(common.value(), before, numbers[i])
+    }
   }
 
   common
@@ -248,6 +270,12 @@ fn Pairs.common_factor(self, multiple: Integer, count: Size) -> Integer {
 // Divides every integer by an odd divisor, or returns false and changes nothing if one of them
 // isn't a multiple of it.
 fn Pairs.try_divide(edit self, divisor: Integer) -> Bool {
+  spec numbers = (old self).numbers()
+  proved require divisor.value() > 0
+  claim result == divides_all(divisor.value(), numbers)
+  claim if result { are_multiples(numbers, divisor.value(), @numbers()) } else { self == old self }
+
+  proof one_divides_all(numbers)
   if is_one(divisor) { return true }
 
   (width, odd) = (width_for(@bits), OddDivisor(divisor.magnitude))
@@ -258,7 +286,6 @@ fn Pairs.try_divide(edit self, divisor: Integer) -> Bool {
     else => odd.apply(@words, edit out, width, odd.words.size)
   }
 
-  proof count_numbers(out, width, @numbers().size)
   if is_exact { self = trimmed(out, width) }
   is_exact
 }
@@ -474,22 +501,27 @@ inline fn Multiplier.add_column(
 // A divisor, ready for the inner loop. `inverse` times its lowest word is 1 modulo 2^64, and `half`
 // is half of it, rounded down.
 type OddDivisor { words: List<u64>, inverse: u64, half: List<u64> }
+  claim @words.size > 0 and (@words[0] * @inverse) % (1 << 64) == 1
+  claim @half.size == @words.size and limbs_value(@words) == 2 * limbs_value(@half) + 1
 
 fn OddDivisor.new(divisor: Nat) -> OddDivisor {
   require divisor.is_odd()
+  claim limbs_value(result.words) == divisor.value()
 
+  negated = limbs.montgomery_inverse(divisor.limbs[0])
+  half = divisor.shr(1)
+  prove divisor.limbs[0] % 2 == 1 and power(2, 1) == 2
+  proof inverse_by_negation(divisor.limbs[0], negated)
+  proof big.value_upper_bound(divisor.limbs)
+  proof padding_keeps_value(half.value(), divisor.limbs.size, divisor.limbs.size)
   OddDivisor {
     words: divisor.limbs,
-    inverse: 0 -% limbs.montgomery_inverse(divisor.limbs[0]),
-    half: divisor.shr(1).low_limbs(divisor.limbs.size),
+    inverse: 0 -% negated,
+    half: half.low_limbs(divisor.limbs.size),
   }
 }
 
-// Divides from the lowest word up, with no division instruction, and returns whether it was exact.
-//
-// Each word of the quotient q is chosen so that q × divisor + ~n has all ones in that column. Then
-// q × divisor - n is whatever lies above those columns. As q and n are both stored with the bias,
-// they divide exactly if that's the bias times (divisor - 1), whose words there are `half`.
+// Returns whether every number was a multiple of the divisor.
 inline fn OddDivisor.apply(
   self,
   words: [u64],
@@ -497,31 +529,99 @@ inline fn OddDivisor.apply(
   width: Size,
   divisor_width: Size,
 ) -> Bool {
-  (divisor, half) = (@words[..divisor_width], @half[..divisor_width])
+  spec numbers = unpacked(words, width)
+  spec divisor = limbs_value(@words)
+  proved require is_packed(words, width), out.size == words.size, divisor_width == @words.size
+  claim result == divides_all(divisor, numbers)
+  claim if result { are_multiples(numbers, divisor, unpacked(out, width)) }
+
+  proof division_is_unique(words.size, width, numbers.size, 0)
   for index in 0..words.size / width {
+    spec done = unpacked(out[..width * index], width)
+
+    invariant 0 <= width * index <= out.size and done.size == index
+    invariant every i in 0..index {
+      done[i] * divisor == numbers[i] and divides(divisor, numbers[i])
+    }
+
+    spec before = out
     number = words[width * index..][..width]
-    edit quotient = out[width * index..][..width]
-    var sum = Column {}
-    for column in 0..width + divisor_width {
-      invariant sum.high == 0
+    proof number_at(words, width, numbers.size, index)
+    prove number == words[width * index..width * index + width]
+    if not @divide(number, edit out[width * index..][..width], width, divisor_width) {
+      return false
+    }
 
-      for i in max(column + 1 - divisor_width, 0)..min(column, width) {
-        invariant sum.high <= i
+    prove out[..width * index] == before[..width * index]
+    prove out[width * index..][..width] == out[width * index..width * index + width]
+    proof one_more_number(out, width, width * index)
+    proof is_multiple(divisor, unbiased(out[width * index..][..width]), numbers[index])
+  }
 
-        sum.add_product(quotient[i], divisor[column - i])
-      }
+  prove out[..width * numbers.size] == out
+  true
+}
 
-      if column < width {
-        sum.add(0, ~number[column])
-        quotient[column] = ~sum.low *% @inverse
-        sum.add_product(quotient[column], divisor[0])
-        _ = sum.take_word()
-      } else if sum.take_word() != half[column - width] {
+// Divides from the lowest word up, with no division instruction, and returns whether it was exact.
+//
+// Each word of the quotient q is chosen so that q × divisor + ~n has all ones in that column. Then
+// q × divisor - n is whatever lies above those columns. As q and n are both stored with the bias,
+// they divide exactly if that's the bias times (divisor - 1), whose words there are `half`.
+inline fn OddDivisor.divide(
+  self,
+  number: [u64],
+  edit quotient: [u64],
+  width: Size,
+  divisor_width: Size,
+) -> Bool {
+  proved require width > 0,
+    number.size == width,
+    quotient.size == width,
+    divisor_width == @words.size
+  claim if result { unbiased(quotient) * limbs_value(@words) == unbiased(number) }
+  claim result or not divides(limbs_value(@words), unbiased(number))
+
+  spec target = number + @half
+  proof dividing_starts(@words, quotient, target)
+  (divisor, half) = (@words[..divisor_width], @half[..divisor_width])
+  var sum = Column {}
+  for column in 0..width + divisor_width {
+    invariant sum.high == 0 and is_dividing(@words, quotient, target, column, sum.value())
+    invariant column <= width or is_low_multiple(@words, quotient, number)
+
+    spec before = quotient
+    spec carry = sum.value()
+    spec start = max(column + 1 - divisor_width, 0)
+    proof column_starts(@words, quotient, column, start)
+    proof column_starts(@words, quotient, column, min(start, min(column, width)))
+    for i in max(column + 1 - divisor_width, 0)..min(column, width) {
+      invariant sum.high <= i and sum.value() == carry + in_column(@words, quotient, column, i)
+
+      proof column_grows(@words, quotient, column, i)
+      sum.add_product(quotient[i], divisor[column - i])
+    }
+
+    prove sum.value() == carry + in_column(@words, quotient, column, min(column, width))
+    if column < width {
+      sum.add(0, ~number[column])
+      proof quotient_word_fills_column(sum.low, @inverse, divisor[0])
+      quotient[column] = ~sum.low *% @inverse
+      sum.add_product(quotient[column], divisor[0])
+      prove sum.low == u64.max_value()
+      _ = sum.take_word()
+      proof low_column_steps(@words, before, quotient, target, column, carry, sum.value())
+    } else {
+      word = sum.take_word()
+      proof if column == width { low_columns_end(@words, quotient, number, @half, carry) }
+      proof high_column_steps(@words, quotient, target, column, carry, word, sum.value())
+      if word != half[column - width] {
+        proof dividing_fails(@words, quotient, number, @half)
         return false
       }
     }
   }
 
+  proof dividing_ends(@words, quotient, number, @half, sum.value())
   true
 }
 
