@@ -1,52 +1,102 @@
 // Many points over one shared denominator.
 
+part proofs/drawing
+
 import big { Integer }
 import ./divisors {
-  cofactor, divides, divides_in_turn, divides_sum, gcd_divides, gcd_of, is_multiple,
+  bezout, cofactor, divides, divides_gcd, divides_in_turn, divides_sum, divisor_is_smaller,
+  gcd_divides, gcd_of, gcd_scales, gcd_survives, is_multiple,
 }
-import ./gcd { gcd }
+import ./gcd { gcd, small_gcd }
 import ./integers { divide_exactly, one }
-import ./packed { Pairs }
+import ./lowest_terms {
+  are_multiples, common_factor_of_one, divides_multiplier, divides_scaled_factor, shared_factor,
+  shared_factor_divides, shared_factors_scale, smaller_denominator_serves,
+}
+import ./packed { Pairs, are_products, equal_pairs }
 import ./point { Point }
-import ./rotation { Rotation }
+import ./rotation { Rotation, divisor_of_rotated, is_on_circle }
 
 // A list of points that rotates much faster than a List<Point>. Its denominator is the least that
 // serves them all, so `==` compares the points.
 pub type Drawing { pairs: Pairs, pub readonly denominator: Integer }
   claim @denominator.value() > 0
+  claim shared_factor(@pairs.numbers(), @denominator.value()) == 1
 
 pub Drawing is Equal
 
+pub spec fn Drawing.count(self) -> Int { @pairs.numbers().size / 2 }
+
+// A point's coordinates, times the shared denominator.
+pub spec fn Drawing.x(self, index: Int) -> Int { @pairs.numbers().get(2 * index) else 0 }
+
+pub spec fn Drawing.y(self, index: Int) -> Int { @pairs.numbers().get(2 * index + 1) else 0 }
+
+// Whether the point at this index is (x / denominator, y / denominator).
+pub spec fn Drawing.has_ratio(self, index: Int, x: Int, y: Int, denominator: Int) -> Bool {
+  @x(index) * denominator == x * @denominator.value()
+    and @y(index) * denominator == y * @denominator.value()
+}
+
+pub spec fn Drawing.has_point(self, index: Int, point: Point) -> Bool {
+  @has_ratio(index, point.x.value(), point.y.value(), point.denominator.value())
+}
+
+// Drawings of the same points are `==`.
+pub proof fn equal_drawings(a: Drawing, b: Drawing) {
+  claim (a == b)
+    == (a.count() == b.count()
+      and every i in 0..a.count() { a.has_ratio(i, b.x(i), b.y(i), b.denominator.value()) })
+
+  (p, q, d, e) =
+    (a.pairs.numbers(), b.pairs.numbers(), a.denominator.value(), b.denominator.value())
+  if a.count() == b.count() and every i in 0..a.count() { a.has_ratio(i, b.x(i), b.y(i), e) } {
+    prove every i in 0..p.size { e * p[i] == d * q[i] } by {
+      prove a.has_ratio(i / 2, b.x(i / 2), b.y(i / 2), e)
+    }
+
+    shared_factors_scale(e, p, d, d, q, e)
+    prove every i in 0..p.size { p[i] == q[i] } by { prove e * p[i] == d * q[i] }
+    equal_pairs(a.pairs, b.pairs)
+    a.denominator.equals_by_value(b.denominator)
+  }
+}
+
 // The denominator is the least common multiple of the points' own, so it's large if many differ.
 pub fn Drawing.new(points: [Point]) -> Drawing {
+  claim result.count() == points.size
+  claim every i in 0..points.size { result.has_point(i, points[i]) }
+
   denominator = shared_denominator(points)
-  var pairs = List<(Integer, Integer)>()
-  for point in points {
+  proof unfold is_least_to_serve(denominator.value(), points)
+  var scaled = List<(Integer, Integer)>()
+  for done, point in points {
+    invariant scaled.size == done
+    invariant every i in 0..done {
+      points[i].is_ratio(scaled[i].0.value(), scaled[i].1.value(), denominator.value())
+    }
+
     scale = divide_exactly(denominator, point.denominator)
-    pairs.push((point.x.mul(scale), point.y.mul(scale)))
+    scaled.push((point.x.mul(scale), point.y.mul(scale)))
   }
 
-  Drawing { pairs: Pairs(pairs), denominator }
+  pairs = Pairs(scaled)
+  proof least_denominator_is_lowest(points, pairs.numbers(), denominator.value())
+  Drawing { pairs, denominator }
 }
 
 fn shared_denominator(points: [Point]) -> Integer {
-  claim result.value() > 0
-  claim every point in points { divides(point.denominator.value(), result.value()) }
+  claim result.value() > 0 and is_least_to_serve(result.value(), points)
 
   var denominator = one()
+  proof one_serves_none(points[..0])
   for done, point in points {
-    invariant denominator.value() > 0
-    invariant every i in 0..done { divides(points[i].denominator.value(), denominator.value()) }
+    invariant denominator.value() > 0 and is_least_to_serve(denominator.value(), points[..done])
 
-    spec before = denominator.value()
-    spec own = point.denominator.value()
-    proof gcd_divides(before, own)
+    proof gcd_divides(denominator.value(), point.denominator.value())
     missing = divide_exactly(point.denominator, gcd(denominator, point.denominator))
+    proof serve_one_more(points, done, denominator.value(), missing.value())
     denominator = denominator.mul(missing)
-    proof is_multiple(own, cofactor(before, gcd_of(before, own)), denominator.value())
-    prove every i in 0..done { divides(points[i].denominator.value(), denominator.value()) } by {
-      divides_sum(points[i].denominator.value(), missing.value(), before, 0, before)
-    }
   }
 
   denominator
@@ -55,35 +105,63 @@ fn shared_denominator(points: [Point]) -> Integer {
 // Returns the points (x / denominator, y / denominator).
 pub fn Drawing.from_ints(points: [(Int, Int)], denominator: Int = 1) -> Drawing {
   require denominator > 0
+  claim result.count() == points.size
+  claim every i in 0..points.size { result.has_ratio(i, points[i].0, points[i].1, denominator) }
 
-  var common = denominator
-  for (x, y) in points {
-    if common == 1 { break }
-    common = common.gcd(x % common).gcd(y % common)
-  }
-
+  common = factor_of_ints(points, denominator)
   pairs = if common == 1 {
     Pairs.from_ints(points)
   } else {
     Pairs.from_ints(points.map(((x, y)) => (x / common, y / common)))
   }
 
+  proof ints_are_canceled(points, denominator, pairs.numbers())
   Drawing { pairs, denominator: Integer.from_int(denominator / common) }
 }
 
-pub fn Drawing.size(self) -> Size { @pairs.size() }
+fn factor_of_ints(points: [(Int, Int)], denominator: Int) -> Int {
+  require denominator > 0
+  claim result > 0 and result == shared_factor(flattened(points), denominator)
+
+  var common = denominator
+  for done, (x, y) in points {
+    invariant common > 0 and common == shared_factor(flattened(points[..done]), denominator)
+
+    proof if common == 1 { nothing_more_is_shared(points, done, denominator) }
+    if common == 1 { return 1 }
+    proof share_one_more(points, done, denominator)
+    common = small_gcd(small_gcd(common, x % common), y % common)
+  }
+
+  common
+}
+
+pub fn Drawing.size(self) -> Size {
+  claim result == @count()
+
+  @pairs.size()
+}
 
 // Returns a point's x and y over the shared denominator, or none if there's no such point.
 pub fn Drawing.numerators(self, index: Int) -> (Integer, Integer)? {
+  claim (result is not none) == (0 <= index < @count())
+  claim if result is some((x, y)) { x.value() == @x(index) and y.value() == @y(index) }
+
   if 0 <= index < @size() { @pairs.at(index) } else { none }
 }
 
 pub fn Drawing.get(self, index: Int) -> Point? {
+  claim (result is not none) == (0 <= index < @count())
+  claim if result is some(point) { @has_point(index, point) }
+
   (x, y) = try @numerators(index)
   Point.from_integers(x, y, @denominator)
 }
 
 pub fn Drawing.points(self) -> List<Point> {
+  claim result.size == @count()
+  claim every i in 0..result.size { @has_point(i, result[i]) }
+
   List.filled_by(@size(), index => @get(index) else panic("the index is in range"))
 }
 
@@ -100,16 +178,47 @@ pub fn Drawing.to_floats(self) -> List<(F64, F64)>? {
 
 // Rotates every point about the origin.
 pub fn Drawing.rotated(self, rotation: Rotation) -> Drawing {
+  spec a = rotation.x.value()
+  spec b = rotation.y.value()
+  spec d = rotation.denominator.value()
+  claim result.count() == @count()
+  claim every i in 0..@count() {
+    result.has_ratio(i, a * @x(i) - b * @y(i), b * @x(i) + a * @y(i), d * @denominator.value())
+  }
+
   var pairs = @pairs.times(rotation.x, rotation.y)
+  spec products = pairs.numbers()
 
   // With d as the rotation's denominator, rotating back multiplies the old numerators by d², and
   // those have nothing in common with the old denominator. So whatever cancels divides
   // d gcd(d, denominator), and that's odd, as d is in any rotation that's in lowest terms.
+  proof factor_after_rotating(products, @pairs.numbers(), @denominator.value(), a, b, d)
   common = pairs.cancel(rotation.denominator.mul(gcd(rotation.denominator, @denominator)))
-  spec d = rotation.denominator.value()
-  spec overlap = gcd_of(d, @denominator.value())
-  proof gcd_divides(d, @denominator.value())
-  proof is_multiple(d * overlap, cofactor(@denominator.value(), overlap), @denominator.value() * d)
-  proof divides_in_turn(common.value(), d * overlap, @denominator.value() * d)
-  Drawing { pairs, denominator: divide_exactly(@denominator.mul(rotation.denominator), common) }
+  proof shared_factor_divides(products, @denominator.value() * d)
+  denominator = divide_exactly(@denominator.mul(rotation.denominator), common)
+
+  proof canceled_drawing_is_lowest(
+    products,
+    @denominator.value() * d,
+    pairs.numbers(),
+    denominator.value(),
+  )
+  turned = Drawing { pairs, denominator }
+  prove every i in 0..@count() {
+    turned.has_ratio(i, a * @x(i) - b * @y(i), b * @x(i) + a * @y(i), d * @denominator.value())
+  } by {
+    prove turned.x(i) * common.value() == products[2 * i]
+      and turned.y(i) * common.value() == products[2 * i + 1]
+    prove products[2 * i] == a * @x(i) - b * @y(i) and products[2 * i + 1] == b * @x(i) + a * @y(i)
+    canceling_keeps_point(
+      turned,
+      i,
+      products[2 * i],
+      products[2 * i + 1],
+      d * @denominator.value(),
+      common.value(),
+    )
+  }
+
+  turned
 }

@@ -217,7 +217,6 @@ internal fn Pairs.cancel(edit self, multiple: Integer) -> Integer {
   spec numbers = (old self).numbers()
   claim result.value() == shared_factor(numbers, multiple.value())
   claim are_multiples(numbers, result.value(), @numbers())
-  claim result.value() > 0 and divides(result.value(), multiple.value())
 
   // The first few pairs nearly always settle it, and dividing shows whether they did.
   guess = @common_factor(multiple, min(@size(), 16))
