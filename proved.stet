@@ -1,6 +1,7 @@
 // Laws about several calls. This file is only here for its proofs, so users can't import it.
 
 import ./src/divisors { gcd_of, gcd_scales }
+import ./src/drawing { Drawing, equal_drawings }
 import ./src/fraction { Fraction }
 import ./src/lowest_terms { lowest_terms_are_unique }
 import ./src/point { Point }
@@ -12,28 +13,7 @@ pub fn distances(a: Point, b: Point, rotation: Rotation) -> (Fraction, Fraction)
 
   (moved_a, moved_b) = (a.rotated(rotation), b.rotated(rotation))
   (before, after) = (a.squared_distance(b), moved_a.squared_distance(moved_b))
-
-  spec n = before.numerator.value()
-  spec d = before.denominator.value()
-  spec gap = minus(of_point(moved_a), of_point(moved_b))
-  proof distance_is_kept(
-    n,
-    d,
-    of_rotation(rotation),
-    of_point(a),
-    of_point(b),
-    of_point(moved_a),
-    of_point(moved_b),
-  )
-  proof ratios_agree(
-    n,
-    d,
-    after.numerator.value(),
-    after.denominator.value(),
-    norm(gap),
-    gap.w * gap.w,
-  )
-  proof equal_fractions(before, after)
+  proof distances_agree(rotation, a, b, moved_a, moved_b, before, after)
   (before, after)
 }
 
@@ -88,6 +68,108 @@ pub fn at_once_and_in_steps(point: Point, first: Rotation, second: Rotation) -> 
   (at_once, in_steps)
 }
 
+// A drawing gives back the points that it was made from.
+pub fn stored_and_read(points: [Point]) -> List<Point> {
+  claim result == points
+
+  drawing = Drawing(points)
+  found = drawing.points()
+  prove every i in 0..points.size { found[i] == points[i] } by {
+    has_one_point(drawing, i, found[i], points[i])
+  }
+
+  found
+}
+
+// Each point of a drawing moves just as it would on its own.
+pub fn together_and_alone(drawing: Drawing, rotation: Rotation, index: Int) -> (Point, Point)? {
+  claim (result is not none) == (0 <= index < drawing.count())
+  claim if result is some((together, alone)) { together == alone }
+
+  turned = drawing.rotated(rotation)
+  (start, together) = (try drawing.get(index), try turned.get(index))
+  alone = start.rotated(rotation)
+  proof moves_with_drawing(drawing, turned, rotation, index, start, together)
+  proof same_is_transitive(
+    of_point(alone),
+    times(of_rotation(rotation), of_point(start)),
+    of_point(together),
+  )
+  proof equal_points(together, alone)
+  (together, alone)
+}
+
+// Any two points of a drawing are exactly as far apart after a rotation as before it.
+pub fn distances_in_drawing(
+  drawing: Drawing,
+  rotation: Rotation,
+  i: Int,
+  j: Int,
+) -> (Fraction, Fraction)? {
+  claim (result is not none) == (0 <= i < drawing.count() and 0 <= j < drawing.count())
+  claim if result is some((before, after)) { before == after }
+
+  turned = drawing.rotated(rotation)
+  (a, b) = (try drawing.get(i), try drawing.get(j))
+  (moved_a, moved_b) = (try turned.get(i), try turned.get(j))
+  (before, after) = (a.squared_distance(b), moved_a.squared_distance(moved_b))
+  proof moves_with_drawing(drawing, turned, rotation, i, a, moved_a)
+  proof moves_with_drawing(drawing, turned, rotation, j, b, moved_b)
+  proof distances_agree(rotation, a, b, moved_a, moved_b, before, after)
+  (before, after)
+}
+
+// The inverse puts a whole drawing back.
+pub fn drawing_there_and_back(drawing: Drawing, rotation: Rotation) -> Drawing {
+  claim result == drawing
+
+  inverse = rotation.inverse()
+  there = drawing.rotated(rotation)
+  back = there.rotated(inverse)
+  prove every i in 0..drawing.count() {
+    back.has_ratio(i, drawing.x(i), drawing.y(i), drawing.denominator.value())
+  } by {
+    (start, r, s) = (in_drawing(drawing, i), of_rotation(rotation), of_rotation(inverse))
+    has_turned(drawing, there, rotation, i)
+    has_turned(there, back, inverse, i)
+    two_steps(start, r, in_drawing(there, i), s, in_drawing(back, i))
+    conjugate_cancels(r, s, start)
+    same_is_transitive(in_drawing(back, i), times(s, times(r, start)), start)
+  }
+
+  proof equal_drawings(back, drawing)
+  back
+}
+
+// A composed rotation moves a drawing just as its two parts do in turn.
+pub fn drawing_at_once_and_in_steps(
+  drawing: Drawing,
+  first: Rotation,
+  second: Rotation,
+) -> (Drawing, Drawing) {
+  claim result.0 == result.1
+
+  both = first.then(second)
+  prove is_same(of_rotation(both), times(of_rotation(first), of_rotation(second)))
+  at_once = drawing.rotated(both)
+  halfway = drawing.rotated(first)
+  in_steps = halfway.rotated(second)
+  prove every i in 0..drawing.count() {
+    at_once.has_ratio(i, in_steps.x(i), in_steps.y(i), in_steps.denominator.value())
+  } by {
+    (start, r, s) = (in_drawing(drawing, i), of_rotation(first), of_rotation(second))
+    has_turned(drawing, at_once, both, i)
+    has_turned(drawing, halfway, first, i)
+    has_turned(halfway, in_steps, second, i)
+    one_step(start, r, s, of_rotation(both), in_drawing(at_once, i))
+    two_steps(start, r, in_drawing(halfway, i), s, in_drawing(in_steps, i))
+    same_is_transitive(in_drawing(at_once, i), times(s, times(r, start)), in_drawing(in_steps, i))
+  }
+
+  proof equal_drawings(at_once, in_steps)
+  (at_once, in_steps)
+}
+
 // `==` compares values, as each is kept in lowest terms.
 pub proof fn equal_fractions(a: Fraction, b: Fraction) {
   claim (a == b) == a.is_ratio(b.numerator.value(), b.denominator.value())
@@ -134,6 +216,10 @@ spec fn of_point(p: Point) -> Complex {
 
 spec fn of_rotation(r: Rotation) -> Complex {
   Complex { x: r.x.value(), y: r.y.value(), w: r.denominator.value() }
+}
+
+spec fn in_drawing(drawing: Drawing, index: Int) -> Complex {
+  Complex { x: drawing.x(index), y: drawing.y(index), w: drawing.denominator.value() }
 }
 
 spec fn is_same(a: Complex, b: Complex) -> Bool {
@@ -214,4 +300,69 @@ proof fn two_steps(start: Complex, a: Complex, middle: Complex, b: Complex, end:
   claim is_same(end, times(b, times(a, start)))
 
   same_is_transitive(end, times(b, middle), times(b, times(a, start)))
+}
+
+spec fn is_squared_distance(distance: Fraction, a: Point, b: Point) -> Bool {
+  has_squared_length(
+    minus(of_point(a), of_point(b)),
+    distance.numerator.value(),
+    distance.denominator.value(),
+  )
+}
+
+proof fn distances_agree(
+  rotation: Rotation,
+  a: Point,
+  b: Point,
+  moved_a: Point,
+  moved_b: Point,
+  before: Fraction,
+  after: Fraction,
+) {
+  spec r = of_rotation(rotation)
+
+  require is_same(of_point(moved_a), times(r, of_point(a))),
+    is_same(of_point(moved_b), times(r, of_point(b)))
+  require is_squared_distance(before, a, b), is_squared_distance(after, moved_a, moved_b)
+
+  claim before == after
+
+  (n, d) = (before.numerator.value(), before.denominator.value())
+  gap = minus(of_point(moved_a), of_point(moved_b))
+  distance_is_kept(n, d, r, of_point(a), of_point(b), of_point(moved_a), of_point(moved_b))
+  ratios_agree(n, d, after.numerator.value(), after.denominator.value(), norm(gap), gap.w * gap.w)
+  equal_fractions(before, after)
+}
+
+proof fn has_one_point(drawing: Drawing, index: Int, a: Point, b: Point) {
+  require drawing.has_point(index, a), drawing.has_point(index, b)
+  claim a == b
+
+  same_is_transitive(of_point(a), in_drawing(drawing, index), of_point(b))
+  equal_points(a, b)
+}
+
+proof fn moves_with_drawing(
+  drawing: Drawing,
+  turned: Drawing,
+  rotation: Rotation,
+  index: Int,
+  start: Point,
+  end: Point,
+) {
+  spec r = of_rotation(rotation)
+
+  require 0 <= index < drawing.count(), turned.is_rotation_of(drawing, rotation)
+  require drawing.has_point(index, start), turned.has_point(index, end)
+
+  claim is_same(of_point(end), times(r, of_point(start)))
+
+  has_turned(drawing, turned, rotation, index)
+  same_is_transitive(of_point(end), in_drawing(turned, index), times(r, in_drawing(drawing, index)))
+  same_is_transitive(of_point(end), times(r, in_drawing(drawing, index)), times(r, of_point(start)))
+}
+
+proof fn has_turned(drawing: Drawing, turned: Drawing, rotation: Rotation, index: Int) {
+  require 0 <= index < drawing.count(), turned.is_rotation_of(drawing, rotation)
+  claim is_same(in_drawing(turned, index), times(of_rotation(rotation), in_drawing(drawing, index)))
 }

@@ -176,16 +176,22 @@ pub fn Drawing.to_floats(self) -> List<(F64, F64)>? {
   floats
 }
 
+pub spec fn Drawing.is_rotation_of(self, start: Drawing, rotation: Rotation) -> Bool {
+  opaque
+  (a, b) = (rotation.x.value(), rotation.y.value())
+  denominator = rotation.denominator.value() * start.denominator.value()
+  every i in 0..start.count() {
+    @has_ratio(i, a * start.x(i) - b * start.y(i), b * start.x(i) + a * start.y(i), denominator)
+  }
+}
+
 // Rotates every point about the origin.
 pub fn Drawing.rotated(self, rotation: Rotation) -> Drawing {
+  claim result.count() == @count() and result.is_rotation_of(self, rotation)
+
   spec a = rotation.x.value()
   spec b = rotation.y.value()
   spec d = rotation.denominator.value()
-  claim result.count() == @count()
-  claim every i in 0..@count() {
-    result.has_ratio(i, a * @x(i) - b * @y(i), b * @x(i) + a * @y(i), d * @denominator.value())
-  }
-
   var pairs = @pairs.times(rotation.x, rotation.y)
   spec products = pairs.numbers()
 
@@ -220,5 +226,6 @@ pub fn Drawing.rotated(self, rotation: Rotation) -> Drawing {
     )
   }
 
+  proof unfold turned.is_rotation_of(self, rotation)
   turned
 }
