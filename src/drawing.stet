@@ -10,12 +10,12 @@ import ./divisors {
 import ./gcd { gcd, small_gcd }
 import ./integers { divide_exactly, one }
 import ./lowest_terms {
-  are_multiples, common_factor_of_one, divides_multiplier, divides_scaled_factor, shared_factor,
-  shared_factor_divides, shared_factors_scale, smaller_denominator_serves,
+  are_multiples, common_factor, common_factor_of_one, divides_multiplier, divides_scaled_factor,
+  shared_factor, shared_factor_divides, shared_factors_scale, smaller_denominator_serves,
 }
 import ./packed { Pairs, are_products, equal_pairs }
 import ./point { Point }
-import ./rotation { Rotation, divisor_of_rotated, is_on_circle }
+import ./rotation { Rotation, denominator_is_odd, divisor_of_rotated, is_on_circle }
 
 // A list of points that rotates much faster than a List<Point>. Its denominator is the least that
 // serves them all, so `==` compares the points.
@@ -188,6 +188,7 @@ pub spec fn Drawing.is_rotation_of(self, start: Drawing, rotation: Rotation) -> 
 // Rotates every point about the origin.
 pub fn Drawing.rotated(self, rotation: Rotation) -> Drawing {
   claim result.count() == @count() and result.is_rotation_of(self, rotation)
+  claim terminates
 
   spec a = rotation.x.value()
   spec b = rotation.y.value()
@@ -199,6 +200,7 @@ pub fn Drawing.rotated(self, rotation: Rotation) -> Drawing {
   // those have nothing in common with the old denominator. So whatever cancels divides
   // d gcd(d, denominator), and that's odd, as d is in any rotation that's in lowest terms.
   proof factor_after_rotating(products, @pairs.numbers(), @denominator.value(), a, b, d)
+  proof limit_is_odd(a, b, d, @denominator.value())
   common = pairs.cancel(rotation.denominator.mul(gcd(rotation.denominator, @denominator)))
   proof shared_factor_divides(products, @denominator.value() * d)
   denominator = divide_exactly(@denominator.mul(rotation.denominator), common)

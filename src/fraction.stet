@@ -73,6 +73,8 @@ proof fn fraction_is_canceled(n: Int, d: Int, factor: Int, top: Int, bottom: Int
 
 // Returns 10^exponent, as for a tolerance of 10^-30.
 pub fn Fraction.power_of_ten(exponent: i32) -> Fraction {
+  claim result.is_ratio(big.power(10, exponent), big.power(10, -exponent))
+
   power = Integer.from_int(10).pow(Int(exponent).abs())
   if exponent < 0 {
     Fraction.from_integers(one(), power)
@@ -97,10 +99,19 @@ pub fn Fraction.sign(self) -> Int { @numerator.sign() }
 
 // Returns -1, 0 or 1, as this fraction is less than, equal to or greater than `other`.
 pub fn Fraction.compare(self, other: Fraction) -> Int {
+  spec gap =
+    @numerator.value() * other.denominator.value() - other.numerator.value() * @denominator.value()
+  claim result == max(min(gap, 1), -1)
+
   @numerator.mul(other.denominator).compare(other.numerator.mul(@denominator))
 }
 
 pub fn Fraction.add(self, other: Fraction) -> Fraction {
+  claim result.is_ratio(
+    @numerator.value() * other.denominator.value() + other.numerator.value() * @denominator.value(),
+    @denominator.value() * other.denominator.value(),
+  )
+
   Fraction.from_integers(
     @numerator.mul(other.denominator).add(other.numerator.mul(@denominator)),
     @denominator.mul(other.denominator),

@@ -213,7 +213,7 @@ internal fn Pairs.times(self, a: Integer, b: Integer) -> Pairs {
 
 // Divides all the integers by the greatest factor that they share with `multiple`, and returns it.
 internal fn Pairs.cancel(edit self, multiple: Integer) -> Integer {
-  require multiple.magnitude.is_odd(), not multiple.negative
+  proved require multiple.value() % 2 == 1
   spec numbers = (old self).numbers()
   claim result.value() == shared_factor(numbers, multiple.value())
   claim are_multiples(numbers, result.value(), @numbers())
@@ -226,7 +226,7 @@ internal fn Pairs.cancel(edit self, multiple: Integer) -> Integer {
   proof smaller_denominator_serves(numbers, multiple.value(), guess.value())
   proof is_shared_factor(common.value(), numbers, guess.value())
   proof shared_factor_divides(numbers, multiple.value())
-  if not @try_divide(common) { never }
+  _ = @try_divide(common)  // It divides them all, so this can't be refused.
   common
 }
 

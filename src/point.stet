@@ -43,6 +43,7 @@ pub fn Point.new(x: Int, y: Int) -> Point {
 pub fn Point.from_integers(x: Integer, y: Integer, denominator: Integer) -> Point {
   require denominator.sign() > 0
   claim result.is_ratio(x.value(), y.value(), denominator.value())
+  claim never panics except ["deep recursion"]
 
   common = gcd(gcd(denominator, x), y)
   proof common_factor_divides(x.value(), y.value(), denominator.value())
@@ -64,6 +65,9 @@ pub fn Point.from_fractions(x: Fraction, y: Fraction) -> Point {
 }
 
 pub fn Point.coordinates(self) -> (Fraction, Fraction) {
+  claim result.0.is_ratio(@x.value(), @denominator.value())
+  claim result.1.is_ratio(@y.value(), @denominator.value())
+
   (Fraction.from_integers(@x, @denominator), Fraction.from_integers(@y, @denominator))
 }
 
@@ -79,6 +83,8 @@ pub fn Point.rotated(self, rotation: Rotation) -> Point {
     rotation.y.value() * @x.value() + rotation.x.value() * @y.value(),
     rotation.denominator.value() * @denominator.value(),
   )
+  claim terminates
+  claim never panics except ["deep recursion"]
 
   Point.from_integers(
     rotation.x.mul(@x).sub(rotation.y.mul(@y)),
@@ -92,6 +98,8 @@ pub fn Point.squared_distance(self, other: Point) -> Fraction {
   spec up = @y.value() * other.denominator.value() - other.y.value() * @denominator.value()
   spec unit = @denominator.value() * other.denominator.value()
   claim result.is_ratio(across * across + up * up, unit * unit)
+  claim terminates
+  claim never panics except ["deep recursion"]
 
   dx = @x.mul(other.denominator).sub(other.x.mul(@denominator))
   dy = @y.mul(other.denominator).sub(other.y.mul(@denominator))

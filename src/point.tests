@@ -14,7 +14,7 @@ test "a point can be made from fractions" {
   expect point.squared_distance(Point(1, 0)) == Fraction(181, 144)
 }
 
-// The laws in proved.stet are about values. These show that `==` sees them too.
+// These are the laws in proved.stet, on the code as it runs.
 test "distances, undoing and composing are exact" (
   a: Spot,
   b: Spot,

@@ -114,9 +114,17 @@ pub fn Rotation.from_half_tangent(tangent: Fraction) -> Rotation {
   )
 }
 
-pub fn Rotation.cos(self) -> Fraction { Fraction.from_integers(@x, @denominator) }
+pub fn Rotation.cos(self) -> Fraction {
+  claim result.is_ratio(@x.value(), @denominator.value())
 
-pub fn Rotation.sin(self) -> Fraction { Fraction.from_integers(@y, @denominator) }
+  Fraction.from_integers(@x, @denominator)
+}
+
+pub fn Rotation.sin(self) -> Fraction {
+  claim result.is_ratio(@y.value(), @denominator.value())
+
+  Fraction.from_integers(@y, @denominator)
+}
 
 // Returns the angle from -π to π. It's rounded, so it's only for display.
 pub fn Rotation.to_radians(self) -> F64 {
@@ -126,7 +134,12 @@ pub fn Rotation.to_radians(self) -> F64 {
 }
 
 // Returns the size of the largest of the three integers, which is the denominator.
-pub fn Rotation.bits(self) -> Int { @denominator.magnitude.bit_length() }
+pub fn Rotation.bits(self) -> Int {
+  claim big.power(2, result - 1) <= @denominator.value() < big.power(2, result)
+  claim result == big.bit_size(@denominator.value()) and result <= 1 << 54
+
+  @denominator.magnitude.bit_length()
+}
 
 pub fn Rotation.inverse(self) -> Rotation {
   claim result.x == @x and result.y.value() == -@y.value() and result.denominator == @denominator
@@ -163,6 +176,7 @@ pub fn Rotation.then(self, next: Rotation) -> Rotation {
     @x.value() * next.y.value() + @y.value() * next.x.value(),
     @denominator.value() * next.denominator.value(),
   )
+  claim terminates
   claim never panics except ["deep recursion"]
 
   x = @x.mul(next.x).sub(@y.mul(next.y))

@@ -238,3 +238,15 @@ proof fn canceling_keeps_point(drawing: Drawing, index: Int, x: Int, y: Int, d: 
     drawing.denominator.value() * common == d
   claim drawing.has_ratio(index, x, y, d)
 }
+
+proof fn limit_is_odd(a: Int, b: Int, d: Int, e: Int) {
+  require d > 0, is_on_circle(a, b, d), common_factor(a, b, d) == 1
+  claim d * gcd_of(d, e) % 2 == 1
+
+  overlap = gcd_of(d, e)
+  denominator_is_odd(a, b, d)
+  gcd_divides(d, e)
+  prove d == 2 * (cofactor(d, overlap) * (overlap / 2)) + cofactor(d, overlap) * (overlap % 2)
+  prove overlap % 2 == 1
+  prove d * overlap == 2 * (d * (overlap / 2)) + d
+}

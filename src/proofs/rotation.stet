@@ -52,8 +52,8 @@ proof fn factor_of_triple(p: Int, q: Int) {
   prove divides(common, 2)
   divisor_is_smaller(common, 2)
 
-  square_keeps_parity(p)
-  square_keeps_parity(q)
+  square_modulo_four(p)
+  square_modulo_four(q)
   if p % 2 != 0 and q % 2 != 0 {
     is_multiple(2, x / 2, x)
     is_multiple(2, p * q, y)
@@ -73,8 +73,8 @@ proof fn factor_of_triple(p: Int, q: Int) {
   }
 }
 
-proof fn square_keeps_parity(n: Int) {
-  claim (n * n % 2 == 0) == (n % 2 == 0)
+proof fn square_modulo_four(n: Int) {
+  claim n * n % 4 == if n % 2 == 0 { 0 } else { 1 }
 
   prove n * n == 4 * (n / 2) * (n / 2) + 4 * (n / 2) * (n % 2) + (n % 2) * (n % 2)
 
@@ -126,4 +126,21 @@ proof fn factor_of_product(a: Int, b: Int, d: Int, p: Int, q: Int, e: Int) {
   prove overlap * overlap == u * u * (d * d) + v * v * (e * e) + 2 * u * v * (d * e)
   divides_common_factor(common, x, y, overlap * overlap)
   divide_each_other(found, common)
+}
+
+pub proof fn denominator_is_odd(x: Int, y: Int, d: Int) {
+  require d > 0, is_on_circle(x, y, d), common_factor(x, y, d) == 1
+  claim d % 2 == 1
+
+  square_modulo_four(x)
+  square_modulo_four(y)
+  square_modulo_four(d)
+  if d % 2 == 0 {
+    prove x % 2 == 0 and y % 2 == 0
+    is_multiple(2, x / 2, x)
+    is_multiple(2, y / 2, y)
+    is_multiple(2, d / 2, d)
+    divides_common_factor(2, x, y, d)
+    divisor_is_smaller(2, 1)
+  }
 }
