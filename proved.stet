@@ -1,6 +1,6 @@
 // Laws about several calls. This file is only here for its proofs, so users can't import it.
 
-import ./src/divisors { gcd_of, gcd_scales }
+import ./src/divisors { gcd_scales }
 import ./src/drawing { Drawing, equal_drawings }
 import ./src/fraction { Fraction }
 import ./src/lowest_terms { lowest_terms_are_unique }
@@ -179,8 +179,6 @@ pub proof fn equal_fractions(a: Fraction, b: Fraction) {
   if p * s == r * q {
     gcd_scales(s, p, q)
     gcd_scales(q, r, s)
-    prove gcd_of(s * p, s * q) == gcd_of(q * r, q * s)
-    prove q == s and p == r
     a.numerator.equals_by_value(b.numerator)
     a.denominator.equals_by_value(b.denominator)
   }
@@ -291,15 +289,11 @@ proof fn distance_is_kept(
 proof fn one_step(start: Complex, a: Complex, b: Complex, both: Complex, end: Complex) {
   require start.w > 0, both.w > 0, is_same(both, times(a, b)), is_same(end, times(both, start))
   claim is_same(end, times(b, times(a, start)))
-
-  same_is_transitive(end, times(both, start), times(b, times(a, start)))
 }
 
 proof fn two_steps(start: Complex, a: Complex, middle: Complex, b: Complex, end: Complex) {
   require b.w > 0, middle.w > 0, is_same(middle, times(a, start)), is_same(end, times(b, middle))
   claim is_same(end, times(b, times(a, start)))
-
-  same_is_transitive(end, times(b, middle), times(b, times(a, start)))
 }
 
 spec fn is_squared_distance(distance: Fraction, a: Point, b: Point) -> Bool {

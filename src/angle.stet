@@ -6,7 +6,7 @@ import big { Integer, power }
 import ./fixed_point { Bounds, pi, quotient_is_narrow, shift_encloses }
 import ./fraction { Fraction }
 import ./integers { bit_lengths_bound_ratio, divide, sign_follows_value }
-import ./ratio { Ratio, has_equal, has_multiple, has_sum, range, ranges_meet, ratio }
+import ./ratio { Ratio, has_multiple, has_sum, range, ranges_meet, ratio }
 import ./series { Far, pi_is_about_right }
 
 // An exact angle of any size. A positive one is counterclockwise if the y axis points up.
@@ -98,9 +98,6 @@ internal fn Angle.radian_bounds(self, bits: Size) -> Bounds {
 
   if @quarters() is some(quarters) {
     bounds = quarters.radian_bounds(bits)
-    prove every far: Far { bounds.at(bits).has(@in_radians(far.pi())) } by {
-      has_equal(bounds.at(bits), quarters.in_radians(far.pi()), @in_radians(far.pi()))
-    }
 
     return bounds
   }
@@ -108,8 +105,6 @@ internal fn Angle.radian_bounds(self, bits: Size) -> Bounds {
   scaled = @amount().numerator.shl(bits)
   exact = Bounds { low: scaled, high: scaled }
   bounds = exact.div(@amount().denominator)
-  proof quotient_is_narrow(exact, bounds, @amount().denominator.value(), 0)
-  prove bounds.at(bits).has(ratio(@amount().numerator.value(), @amount().denominator.value()))
   bounds
 }
 
@@ -193,7 +188,6 @@ fn whole_bits(numerator: Integer, denominator: Integer) -> Size {
 fn modulo_four(n: Integer) -> Int {
   claim 0 <= result < 4 and (n.value() - result) % 4 == 0
 
-  prove power(2, 0) == 1 and power(2, 1) == 2
   low_bits = 2 * Int(n.magnitude.has_bit(1)) + Int(n.magnitude.has_bit(0))
   (if n.negative { -low_bits } else { low_bits }).floor_mod(4)
 }

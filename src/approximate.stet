@@ -4,13 +4,10 @@ part proofs/approximate
 
 import big { Integer, power }
 import ./angle { Angle, Count, Split }
-import ./fixed_point { Bounds, powers_outgrow, tangents_between }
+import ./fixed_point { Bounds, tangents_between }
 import ./fraction { Fraction }
 import ./integers { bit_lengths_bound_ratio, one, sign_follows_value }
-import ./ratio {
-  Range, Ratio, has_multiple, has_sum, order_is_transitive, range, ranges_meet, ratio,
-  sign_of_factor,
-}
+import ./ratio { Range, Ratio, has_multiple, has_sum, range, ranges_meet, ratio, sign_of_factor }
 import ./rotation { Rotation, quarter_turned }
 import ./search { Slope, simplest_between }
 import ./series { Far, pi_is_about_right, slopes_are_ordered, tangent_mirrors, tangent_of_zero }
@@ -93,7 +90,6 @@ fn rotation_near(rest: Bounds, allowed: Integer, bits: Size) -> Rotation {
   // Reading an angle with one more fractional bit halves it. The tolerance is less than the rest
   // here, so the half is at most about π/4.
   unit = one().shl(bits + 1)
-  prove power(2, bits + 1) == 2 * power(2, bits)
   tangents = tangents_between(least, most, bits + 1)
   (low, high) = (Slope { rise: tangents.low, run: unit }, Slope { rise: tangents.high, run: unit })
   part = simplest_rotation(low, high)
@@ -149,7 +145,6 @@ fn simplest_rotation(low: Slope, high: Slope) -> Rotation {
 
   spec p = other.rise.value()
   spec q = other.run.value()
-  proof half_tangent_is_kept(direct, slope.rise.value(), slope.run.value(), low, high)
   proof half_tangent_of_complement(complement, mirrored, p, q)
 
   // Taking the complement twice leads back to the first range.

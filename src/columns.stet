@@ -1,7 +1,7 @@
 // Long multiplication, a column at a time, as claims describe it. Nothing here is compiled.
 
 import big { limbs_value }
-import ./words { next_place, place }
+import ./words { place }
 
 pub spec fn digit(words: [u64], at: Int) -> Int {
   if 0 <= at < words.size { Int(words[at]) } else { 0 }
@@ -38,11 +38,6 @@ pub proof fn shift_once_more(words: [u64], at: Int) {
   claim shifted(words, 0) == limbs_value(words)
 
   unfold shifted(words, at)
-  unfold shifted(words, at + 1)
-  unfold shifted(words, 0)
-  prove words[0..] == words
-  if at < 0 { next_place(-at - 1) }
-  if 0 <= at < words.size { prove words[at..][1..] == words[at + 1..] }
 }
 
 pub proof fn next_column(a: [u64], x: [u64], column: Int, count: Int) {
@@ -50,9 +45,6 @@ pub proof fn next_column(a: [u64], x: [u64], column: Int, count: Int) {
   claim from_column(a, x, column, count)
     == in_column(a, x, column, count) + (1 << 64) * from_column(a, x, column + 1, count)
 
-  unfold from_column(a, x, column, count)
-  unfold from_column(a, x, column + 1, count)
-  unfold in_column(a, x, column, count)
   if count > 0 {
     next_column(a, x, column, count - 1)
     shift_once_more(a, column - count + 1)
@@ -68,8 +60,6 @@ pub proof fn columns_make_product(a: [u64], x: [u64], count: Int) {
   if count > 0 {
     columns_make_product(a, x, count - 1)
     big.prefix_value_step(x, count - 1)
-    shift_once_more(a, 0)
-    prove shifted(a, 1 - count) == place(count - 1) * limbs_value(a)
   }
 }
 
@@ -79,7 +69,6 @@ pub proof fn column_starts(a: [u64], x: [u64], column: Int, count: Int) {
   decreases count
   claim in_column(a, x, column, count) == 0
 
-  unfold in_column(a, x, column, count)
   if count > 0 { column_starts(a, x, column, count - 1) }
 }
 
@@ -92,15 +81,7 @@ pub proof fn column_ends(a: [u64], x: [u64], column: Int, count: Int) {
 
   claim in_column(a, x, column, count) == in_column(a, x, column, end)
 
-  unfold in_column(a, x, column, count)
   if count > end { column_ends(a, x, column, count - 1) }
-}
-
-pub proof fn column_grows(a: [u64], x: [u64], column: Int, i: Int) {
-  require 0 <= i < x.size, 0 <= column - i < a.size
-  claim in_column(a, x, column, i + 1) == in_column(a, x, column, i) + a[column - i] * x[i]
-
-  unfold in_column(a, x, column, i + 1)
 }
 
 pub proof fn later_words_are_ignored(a: [u64], x: [u64], other: [u64], column: Int, count: Int) {
@@ -108,7 +89,5 @@ pub proof fn later_words_are_ignored(a: [u64], x: [u64], other: [u64], column: I
   decreases count
   claim from_column(a, x, column, count) == from_column(a, other, column, count)
 
-  unfold from_column(a, x, column, count)
-  unfold from_column(a, other, column, count)
   if count > 0 { later_words_are_ignored(a, x, other, column, count - 1) }
 }

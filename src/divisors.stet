@@ -39,12 +39,6 @@ pub spec fn bezout(a: Int, b: Int) -> (Int, Int) {
 pub proof fn is_multiple(divisor: Int, factor: Int, n: Int) {
   require n == factor * divisor
   claim divides(divisor, n)
-
-  unfold divides(divisor, n)
-  if divisor != 0 {
-    prove (factor - n / divisor) * divisor == n % divisor
-    prove n / divisor == factor
-  }
 }
 
 pub proof fn divides_sum(divisor: Int, u: Int, a: Int, v: Int, b: Int) {
@@ -57,8 +51,6 @@ pub proof fn divides_sum(divisor: Int, u: Int, a: Int, v: Int, b: Int) {
 pub proof fn divides_in_turn(a: Int, b: Int, c: Int) {
   require divides(a, b), divides(b, c)
   claim divides(a, c)
-
-  is_multiple(a, cofactor(c, b) * cofactor(b, a), c)
 }
 
 pub proof fn divisor_is_smaller(divisor: Int, n: Int) {
@@ -69,20 +61,13 @@ pub proof fn divisor_is_smaller(divisor: Int, n: Int) {
 pub proof fn divide_each_other(a: Int, b: Int) {
   require a >= 0, b >= 0, divides(a, b), divides(b, a)
   claim a == b
-
-  if a > 0 { divisor_is_smaller(b, a) }
-  if b > 0 { divisor_is_smaller(a, b) }
 }
 
 pub proof fn gcd_divides(a: Int, b: Int) {
   decreases max(b, -b)
   claim divides(gcd_of(a, b), a) and divides(gcd_of(a, b), b)
 
-  unfold gcd_of(a, b)
-  if b == 0 {
-    is_multiple(gcd_of(a, b), if a < 0 { -1 } else { 1 }, a)
-    is_multiple(gcd_of(a, b), 0, b)
-  } else {
+  if b != 0 {
     gcd_divides(b, a % b)
     divides_sum(gcd_of(a, b), a / b, b, 1, a % b)
   }
@@ -103,12 +88,9 @@ pub proof fn gcd_scales(factor: Int, a: Int, b: Int) {
   (small, large) = (gcd_of(a, b), gcd_of(factor * a, factor * b))
   (u, v) = bezout(a, b)
   gcd_divides(a, b)
-  is_multiple(factor * small, cofactor(a, small), factor * a)
   is_multiple(factor * small, cofactor(b, small), factor * b)
   divides_gcd(factor * small, factor * a, factor * b)
-  gcd_divides(factor * a, factor * b)
   divides_sum(large, u, factor * a, v, factor * b)
-  prove u * (factor * a) + v * (factor * b) == factor * small
   divide_each_other(large, factor * small)
 }
 
@@ -121,13 +103,9 @@ pub proof fn gcd_survives(x: Int, y: Int, a: Int, b: Int, c: Int, d: Int) {
   gcd_divides(x, y)
   divides_sum(gcd_of(x, y), a, x, b, y)
   divides_sum(gcd_of(x, y), c, x, d, y)
-  divides_gcd(gcd_of(x, y), p, q)
-  gcd_divides(p, q)
   divides_sum(gcd_of(p, q), sign * d, p, -sign * b, q)
   divides_sum(gcd_of(p, q), -sign * c, p, sign * a, q)
   prove sign * sign == 1
-  prove sign * d * p + -sign * b * q == sign * sign * x
-  prove -sign * c * p + sign * a * q == sign * sign * y
   divides_gcd(gcd_of(p, q), x, y)
   divide_each_other(gcd_of(p, q), gcd_of(x, y))
 }

@@ -4,14 +4,14 @@ part proofs/drawing
 
 import big { Integer }
 import ./divisors {
-  bezout, cofactor, divides, divides_gcd, divides_in_turn, divides_sum, divisor_is_smaller,
-  gcd_divides, gcd_of, gcd_scales, gcd_survives, is_multiple,
+  bezout, cofactor, divides, divides_gcd, divides_in_turn, divides_sum, gcd_divides, gcd_of,
+  gcd_scales, gcd_survives, is_multiple,
 }
 import ./gcd { gcd, small_gcd }
 import ./integers { divide_exactly, one }
 import ./lowest_terms {
-  are_multiples, common_factor, common_factor_of_one, divides_multiplier, divides_scaled_factor,
-  shared_factor, shared_factor_divides, shared_factors_scale, smaller_denominator_serves,
+  are_multiples, common_factor, divides_multiplier, divides_scaled_factor, shared_factor,
+  shared_factor_divides, shared_factors_scale, smaller_denominator_serves,
 }
 import ./packed { Pairs, are_products, equal_pairs }
 import ./point { Point }
@@ -56,7 +56,6 @@ pub proof fn equal_drawings(a: Drawing, b: Drawing) {
     }
 
     shared_factors_scale(e, p, d, d, q, e)
-    prove every i in 0..p.size { p[i] == q[i] } by { prove e * p[i] == d * q[i] }
     equal_pairs(a.pairs, b.pairs)
     a.denominator.equals_by_value(b.denominator)
   }
@@ -68,7 +67,6 @@ pub fn Drawing.new(points: [Point]) -> Drawing {
   claim every i in 0..points.size { result.has_point(i, points[i]) }
 
   denominator = shared_denominator(points)
-  proof unfold is_least_to_serve(denominator.value(), points)
   var scaled = List<(Integer, Integer)>()
   for done, point in points {
     invariant scaled.size == done
@@ -89,7 +87,6 @@ fn shared_denominator(points: [Point]) -> Integer {
   claim result.value() > 0 and is_least_to_serve(result.value(), points)
 
   var denominator = one()
-  proof one_serves_none(points[..0])
   for done, point in points {
     invariant denominator.value() > 0 and is_least_to_serve(denominator.value(), points[..done])
 
@@ -125,8 +122,6 @@ fn factor_of_ints(points: [(Int, Int)], denominator: Int) -> Int {
 
   var common = denominator
   for done, (x, y) in points {
-    invariant common > 0 and common == shared_factor(flattened(points[..done]), denominator)
-
     proof if common == 1 { nothing_more_is_shared(points, done, denominator) }
     if common == 1 { return 1 }
     proof share_one_more(points, done, denominator)
@@ -218,16 +213,7 @@ pub fn Drawing.rotated(self, rotation: Rotation) -> Drawing {
     prove turned.x(i) * common.value() == products[2 * i]
       and turned.y(i) * common.value() == products[2 * i + 1]
     prove products[2 * i] == a * @x(i) - b * @y(i) and products[2 * i + 1] == b * @x(i) + a * @y(i)
-    canceling_keeps_point(
-      turned,
-      i,
-      products[2 * i],
-      products[2 * i + 1],
-      d * @denominator.value(),
-      common.value(),
-    )
   }
 
-  proof unfold turned.is_rotation_of(self, rotation)
   turned
 }

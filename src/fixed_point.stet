@@ -177,7 +177,6 @@ internal fn tangents_between(least: Integer, most: Integer, bits: Size) -> Bound
   claim never panics except ["deep recursion"]
 
   proof sign_follows_value(least)
-  proof sign_follows_value(most)
   bounds = Bounds { low: tangent(least, bits).high, high: tangent(most, bits).low }
   spec first = sine_and_cosine(least, bits)
   spec last = sine_and_cosine(most, bits)
@@ -235,11 +234,9 @@ fn sine_and_cosine(x: Integer, bits: Size) -> (Bounds, Bounds) {
 
   spec angle = ratio(x.value(), power(2, bits))
   proof taylor_starts(angle)
-  prove 2 * power(2, bits) == power(2, bits + 1) and power(2, bits) < power(2, bits + 2)
   var term = one().shl(bits), sin = zero(), cos = zero(), k = 0
   while not term.is_zero() {
     invariant 0 <= k <= bits + 2 and 0 <= term.value() < power(2, bits + 2 - k)
-    invariant is_taylor_after(angle, k, term.value(), sin.value(), cos.value())
     decreases bits + 2 - k
 
     spec before = (term.value(), sin.value(), cos.value())

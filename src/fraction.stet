@@ -1,9 +1,7 @@
 // Exact fractions, for angles, tolerances, coordinates and distances.
 
 import big { Integer }
-import ./divisors {
-  divides, divides_in_turn, gcd_divides, gcd_ignores_signs, gcd_of, gcd_scales, is_multiple,
-}
+import ./divisors { divides, divides_in_turn, gcd_divides, gcd_ignores_signs, gcd_of, gcd_scales }
 import ./gcd { gcd }
 import ./integers { divide_exactly, one }
 
@@ -56,9 +54,7 @@ proof fn signed_gcd_divides(n: Int, d: Int, factor: Int) {
   claim divides(factor, n) and divides(factor, d)
 
   gcd_divides(n, d)
-  is_multiple(factor, if factor < 0 { -1 } else { 1 }, gcd_of(n, d))
   divides_in_turn(factor, gcd_of(n, d), n)
-  divides_in_turn(factor, gcd_of(n, d), d)
 }
 
 proof fn fraction_is_canceled(n: Int, d: Int, factor: Int, top: Int, bottom: Int) {
@@ -66,9 +62,7 @@ proof fn fraction_is_canceled(n: Int, d: Int, factor: Int, top: Int, bottom: Int
   claim gcd_of(top, bottom) == 1
 
   gcd_scales(gcd_of(n, d), top, bottom)
-  gcd_ignores_signs(n, d)
   gcd_ignores_signs(-n, -d)
-  prove gcd_of(gcd_of(n, d) * top, gcd_of(n, d) * bottom) == gcd_of(n, d) by { cases factor > 0 }
 }
 
 // Returns 10^exponent, as for a tolerance of 10^-30.

@@ -2,10 +2,7 @@
 // claim that a value is in lowest terms rests on this.
 
 import big { Integer }
-import ./divisors {
-  divide_each_other, divides_gcd, divisor_is_smaller, gcd_divides, gcd_ignores_signs, gcd_of,
-  gcd_survives, is_multiple,
-}
+import ./divisors { divides_gcd, gcd_divides, gcd_ignores_signs, gcd_of, gcd_survives }
 import ./integers { is_one }
 
 internal fn gcd(a: Integer, b: Integer) -> Integer {
@@ -19,12 +16,10 @@ internal fn gcd(a: Integer, b: Integer) -> Integer {
   }
 
   proof gcd_divides(a.value(), b.value())
-  proof if a.value() == 1 { divisor_is_smaller(gcd_of(1, b.value()), 1) }
   if is_one(a) { return a }
 
   var x = a.abs(), y = b.abs()
   if x.compare(y) < 0 { swap(edit x, edit y) }
-  proof gcd_survives(x.value(), y.value(), 0, 1, 1, 0)
   while not y.is_zero() {
     invariant x.value() >= 0 and y.value() >= 0
     invariant gcd_of(x.value(), y.value()) == gcd_of(a.value(), b.value())
@@ -49,14 +44,7 @@ internal fn small_gcd(a: Int, b: Int) -> Int {
   common = a.gcd(b)
   proof if a != 0 or b != 0 {
     gcd_divides(a, b)
-    is_multiple(common, a / common, a)
-    is_multiple(common, b / common, b)
     divides_gcd(common, a, b)
-    prove a % gcd_of(a, b) == 0 and b % gcd_of(a, b) == 0
-    prove gcd_of(a, b) <= max(max(a, -a), max(b, -b))
-    prove common % gcd_of(a, b) == 0
-    is_multiple(gcd_of(a, b), common / gcd_of(a, b), common)
-    divide_each_other(common, gcd_of(a, b))
   }
 
   common
@@ -102,6 +90,7 @@ fn word_steps(first: i128, second: i128) -> Steps {
   dropped = u64.wrap((first | second) >> 62).bit_width()
   var x = Int.wrap(first >> dropped), y = Int.wrap(second >> dropped), a = 1, b = 0, c = 0, d = 1
   while x >= 0 and y >= 1 << 32 {
+    // Each step can be undone, so it loses no divisor.
     invariant a * d - b * c == 1 or a * d - b * c == -1
     decreases y
 

@@ -20,19 +20,11 @@ proof fn terms_are_in_order(a: Ratio, b: Ratio, k: Int) {
   claim p.bottom == q.bottom and 0 <= p.top <= q.top
   claim (b.top - a.top) * p.top <= (q.top - p.top) * a.bottom
 
-  unfold taylor_term(a, k)
-  unfold taylor_term(b, k)
-  if k > 1 {
-    terms_are_in_order(a, b, k - 1)
-  } else {
-    unfold taylor_term(a, 0)
-    unfold taylor_term(b, 0)
-  }
+  if k > 1 { terms_are_in_order(a, b, k - 1) }
 
   (u, v) = (taylor_term(a, k - 1).top, taylor_term(b, k - 1).top)
   prove 0 <= u <= v and p.top == u * a.top and q.top == v * b.top
   prove q.top - p.top >= (b.top - a.top) * u >= 0
-  prove (b.top - a.top) * u * a.top <= (q.top - p.top) * a.bottom
 }
 
 proof fn same_bottoms(p: Ratio, q: Ratio) {
@@ -50,19 +42,13 @@ proof fn gaps_shrink(a: Ratio, b: Ratio, k: Int) {
   terms_are_in_order(a, b, k)
   terms_are_in_order(a, b, k + 1)
   unfold taylor_term(a, k + 1)
-  unfold taylor_term(b, k + 1)
   (now, next) = (
     ratio(q.top - p.top, p.bottom),
     ratio(q.top * b.top - p.top * a.top, p.bottom * a.bottom * (k + 1)),
   )
-  prove b.top * now.top <= a.bottom * now.top
-  prove next.top <= 2 * a.bottom * now.top
   prove next.top * (p.bottom * (k + 1)) <= 2 * a.bottom * now.top * (p.bottom * (k + 1))
   (gap, factor) = (term_gap(a, b, k), ratio(2, k + 1))
-  same_bottoms(p, q)
   same_bottoms(taylor_term(a, k + 1), taylor_term(b, k + 1))
-  prove next
-    == ratio(taylor_term(b, k + 1).top - taylor_term(a, k + 1).top, taylor_term(a, k + 1).bottom)
   order_is_transitive(term_gap(a, b, k + 1), next, now.times(factor))
   scaling_keeps_order(factor, now, gap)
   order_is_transitive(term_gap(a, b, k + 1), now.times(factor), gap.times(factor))
@@ -92,8 +78,6 @@ proof fn next_sum_gap(a: Ratio, b: Ratio, is_sine: Bool, count: Int) {
     == if count % 2 == 0 { sum.plus(term) } else { sum.minus(term) }
 
   (s, t) = (taylor_series(a, is_sine), taylor_series(b, is_sine))
-  unfold s.sum(count + 1)
-  unfold t.sum(count + 1)
   differences_add(s.sum(count), t.sum(count), s.term(count), t.term(count))
 }
 
@@ -128,8 +112,6 @@ pub proof fn sine_grows(from: Int, to: Int, unit: Int, far: Far) {
 
   step = to - from
   (sines, cosines) = (range(step, 3 * step, 3 * unit), range(-step, 0, unit))
-  unfold taylor_term(a, 1) 2
-  unfold taylor_term(b, 1) 2
   prove term_gap(a, b, 1).equals(ratio(step, unit))
   gaps_shrink(a, b, 1)
   gaps_shrink(a, b, 2)
@@ -155,12 +137,7 @@ pub proof fn sine_grows(from: Int, to: Int, unit: Int, far: Far) {
   next_sum_gap(a, b, true, 1)
   later_gaps_stay(a, b, true, sines, 1, far.terms)
 
-  unfold Series.cosine(a).sum(1) 2
-  unfold Series.cosine(b).sum(1) 2
-  prove range(0, 0, unit).has(sum_gap(a, b, false, 1))
-  prove range(0, step, unit).has(term_gap(a, b, 2))
   has_sum(range(0, 0, unit), sum_gap(a, b, false, 1), range(0, step, unit), term_gap(a, b, 2))
-  has_in_wider(range(0, 0, unit), cosines, sum_gap(a, b, false, 1))
   next_sum_gap(a, b, false, 1)
   later_gaps_stay(a, b, false, cosines, 1, far.terms)
 }

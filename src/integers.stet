@@ -1,7 +1,7 @@
 // The few things that this package needs of big integers, beyond what `big` has.
 
 import big { Integer }
-import ./divisors { cofactor, divides }
+import ./divisors { divides }
 
 internal fn zero() -> Integer { Integer.from_int(0) }
 
@@ -21,11 +21,6 @@ internal proof fn bit_lengths_bound_ratio(n: Int, d: Int) {
 
   spec bits = max(big.bit_size(n) - big.bit_size(d) + 1, 0)
   claim n < big.power(2, bits) * d
-
-  big.bit_size_upper_bound(n)
-  big.bit_size_lower_bound(d)
-  big.exponents_add(2, bits, big.bit_size(d) - 1)
-  big.power_of_two_is_monotonic(big.bit_size(n), bits + big.bit_size(d) - 1)
 }
 
 internal fn sum_of_squares(a: Integer, b: Integer) -> Integer {
@@ -41,21 +36,7 @@ internal fn divide_exactly(n: Integer, factor: Integer) -> Integer {
 
   if is_one(factor) { return n }
   division = n.div_rem_floor(factor) else panic("a common factor is never zero")
-  proof no_remainder(
-    n.value(),
-    factor.value(),
-    division.quotient.value(),
-    division.remainder.value(),
-  )
   division.quotient
-}
-
-proof fn no_remainder(n: Int, factor: Int, quotient: Int, remainder: Int) {
-  require divides(factor, n), n == quotient * factor + remainder
-  require 0 <= remainder < factor or factor < remainder <= 0
-  claim remainder == 0
-
-  prove (cofactor(n, factor) - quotient) * factor == remainder
 }
 
 // Returns the square root, rounded down. `big` doesn't prove its own, so that's only a first guess.

@@ -1,9 +1,6 @@
 // What proofs need to know about lowest terms. Nothing here is compiled.
 
-import ./divisors {
-  divide_each_other, divides, divides_gcd, divides_in_turn, divides_sum, divisor_is_smaller,
-  gcd_divides, gcd_of, gcd_scales, is_multiple,
-}
+import ./divisors { divides, divides_gcd, divides_in_turn, gcd_divides, gcd_of, gcd_scales }
 
 // The greatest factor that would cancel from (x / denominator, y / denominator). That's in lowest
 // terms if this is 1.
@@ -16,9 +13,7 @@ pub proof fn common_factor_divides(x: Int, y: Int, d: Int) {
   claim divides(common, x) and divides(common, y) and divides(common, d)
 
   gcd_divides(d, x)
-  gcd_divides(gcd_of(d, x), y)
   divides_in_turn(common, gcd_of(d, x), x)
-  divides_in_turn(common, gcd_of(d, x), d)
 }
 
 pub proof fn divides_common_factor(divisor: Int, x: Int, y: Int, d: Int) {
@@ -26,14 +21,12 @@ pub proof fn divides_common_factor(divisor: Int, x: Int, y: Int, d: Int) {
   claim divides(divisor, common_factor(x, y, d))
 
   divides_gcd(divisor, d, x)
-  divides_gcd(divisor, gcd_of(d, x), y)
 }
 
 pub proof fn common_factor_scales(factor: Int, x: Int, y: Int, d: Int) {
   require factor >= 0
   claim common_factor(factor * x, factor * y, factor * d) == factor * common_factor(x, y, d)
 
-  gcd_scales(factor, d, x)
   gcd_scales(factor, gcd_of(d, x), y)
 }
 
@@ -53,16 +46,9 @@ pub proof fn lowest_terms_are_unique(x: Int, y: Int, d: Int, u: Int, v: Int, e: 
 
   common_factor_scales(e, x, y, d)
   common_factor_scales(d, u, v, e)
-  prove common_factor(e * x, e * y, e * d) == common_factor(d * u, d * v, d * e)
-  prove d == e
 }
 
-pub proof fn common_factor_of_one(x: Int, y: Int) {
-  claim common_factor(x, y, 1) == 1
-
-  common_factor_divides(x, y, 1)
-  divisor_is_smaller(common_factor(x, y, 1), 1)
-}
+pub proof fn common_factor_of_one(x: Int, y: Int) { claim common_factor(x, y, 1) == 1 }
 
 // Whatever divides a multiple of each of three numbers in lowest terms divides the multiplier.
 pub proof fn divides_multiplier(divisor: Int, factor: Int, x: Int, y: Int, d: Int) {
@@ -81,9 +67,7 @@ pub proof fn mirroring_keeps_lowest_terms(x: Int, y: Int, d: Int, u: Int, v: Int
 
   common = common_factor(u, v, d)
   common_factor_divides(u, v, d)
-  divides_sum(common, -1, v, 0, v)
   divides_common_factor(common, x, y, d)
-  divisor_is_smaller(common, 1)
 }
 
 // The same for many numbers over one denominator.
@@ -105,22 +89,7 @@ pub spec fn are_multiples(numbers: [Int], factor: Int, parts: [Int]) -> Bool {
   parts.size == numbers.size and every i in 0..parts.size { parts[i] * factor == numbers[i] }
 }
 
-pub proof fn divisors_divide_all(divisor: Int, multiple: Int, numbers: [Int]) {
-  require divides(divisor, multiple), divides_all(multiple, numbers)
-  claim divides_all(divisor, numbers)
-
-  prove every i in 0..numbers.size { divides(divisor, numbers[i]) } by {
-    divides_in_turn(divisor, multiple, numbers[i])
-  }
-}
-
-pub proof fn one_divides_all(numbers: [Int]) {
-  claim divides_all(1, numbers)
-
-  prove every i in 0..numbers.size { divides(1, numbers[i]) } by {
-    is_multiple(1, numbers[i], numbers[i])
-  }
-}
+pub proof fn one_divides_all(numbers: [Int]) { claim divides_all(1, numbers) }
 
 pub proof fn shared_factor_divides(numbers: [Int], d: Int) {
   spec common = shared_factor(numbers, d)
@@ -129,15 +98,11 @@ pub proof fn shared_factor_divides(numbers: [Int], d: Int) {
 
   claim divides(common, d) and divides_all(common, numbers)
 
-  unfold shared_factor(numbers, d)
-  is_multiple(d, 1, d)
   if numbers.size > 0 {
     before = numbers[..numbers.size - 1]
     shared_factor_divides(before, d)
     gcd_divides(shared_factor(before, d), numbers[numbers.size - 1])
     divides_in_turn(common, shared_factor(before, d), d)
-    divisors_divide_all(common, shared_factor(before, d), before)
-    prove every i in 0..before.size { divides(common, before[i]) and numbers[i] == before[i] }
   }
 }
 
@@ -149,7 +114,6 @@ pub proof fn divides_scaled_factor(divisor: Int, scale: Int, numbers: [Int], d: 
   decreases numbers.size
   claim divides(divisor, scale * shared_factor(numbers, d))
 
-  unfold shared_factor(numbers, d)
   if numbers.size > 0 {
     (before, last) = (numbers[..numbers.size - 1], numbers[numbers.size - 1])
     divides_scaled_factor(divisor, scale, before, d)
@@ -167,14 +131,11 @@ pub proof fn shared_factors_scale(f: Int, a: [Int], d: Int, g: Int, b: [Int], e:
   decreases a.size
   claim f * shared_factor(a, d) == g * shared_factor(b, e)
 
-  unfold shared_factor(a, d)
-  unfold shared_factor(b, e)
   if a.size > 0 {
     last = a.size - 1
     shared_factors_scale(f, a[..last], d, g, b[..last], e)
     gcd_scales(f, shared_factor(a[..last], d), a[last])
     gcd_scales(g, shared_factor(b[..last], e), b[last])
-    prove f * a[last] == g * b[last]
   }
 }
 
@@ -186,18 +147,13 @@ pub proof fn smaller_denominator_serves(numbers: [Int], d: Int, smaller: Int) {
   (found, common) = (shared_factor(numbers, smaller), shared_factor(numbers, d))
   shared_factor_divides(numbers, d)
   shared_factor_divides(numbers, smaller)
-  divides_in_turn(found, smaller, d)
   divides_scaled_factor(found, 1, numbers, d)
   divides_scaled_factor(common, 1, numbers, smaller)
-  divide_each_other(found, common)
 }
 
 pub proof fn is_shared_factor(common: Int, numbers: [Int], d: Int) {
   require d > 0, common > 0, divides(common, d), divides(shared_factor(numbers, d), common)
   claim if divides_all(common, numbers) { common == shared_factor(numbers, d) }
 
-  if divides_all(common, numbers) {
-    divides_scaled_factor(common, 1, numbers, d)
-    divide_each_other(common, shared_factor(numbers, d))
-  }
+  if divides_all(common, numbers) { divides_scaled_factor(common, 1, numbers, d) }
 }

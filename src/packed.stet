@@ -10,12 +10,12 @@ part proofs/packing, proofs/multiplying, proofs/dividing
 import big { Integer, Nat, bit_size, limbs_value, power }
 import big/limbs
 import ./columns {
-  column_ends, column_grows, column_starts, columns_make_product, digit, from_column, in_column,
+  column_ends, column_starts, columns_make_product, digit, from_column, in_column,
   later_words_are_ignored, next_column, shift_once_more, shifted,
 }
 import ./divisors { cofactor, divides, divides_in_turn, is_multiple }
 import ./gcd { gcd }
-import ./integers { is_one, one, sign_follows_value }
+import ./integers { is_one, one }
 import ./lowest_terms {
   are_multiples, common_factor, common_factor_divides, divides_all, divides_common_factor,
   is_shared_factor, one_divides_all, shared_factor, shared_factor_divides,
@@ -125,7 +125,6 @@ fn push_number(edit words: List<u64>, n: Integer, offset: Integer, width: Size) 
 
   number = n.add(offset).magnitude.low_limbs(width)
   proof stored_number(n.value(), width, number)
-  proof numbers_append(words, number)
   words.extend(number)
 }
 
@@ -147,9 +146,6 @@ internal fn Pairs.from_ints(pairs: [(Int, Int)]) -> Pairs {
 
   prove every i in 0..pairs.size {
     unpacked(words, 1)[2 * i] == pairs[i].0 and unpacked(words, 1)[2 * i + 1] == pairs[i].1
-  } by {
-    stored_int(words, 2 * i, pairs[i].0)
-    stored_int(words, 2 * i + 1, pairs[i].1)
   }
 
   trimmed(words, 1)
@@ -164,7 +160,6 @@ inline fn biased(n: Int) -> u64 {
 internal fn Pairs.size(self) -> Size {
   claim 2 * result == @numbers().size
 
-  proof division_is_unique(@words.size, 2 * width_for(@bits), @numbers().size / 2, 0)
   @words.size / (2 * width_for(@bits))
 }
 
@@ -220,12 +215,13 @@ internal fn Pairs.cancel(edit self, multiple: Integer) -> Integer {
 
   // The first few pairs nearly always settle it, and dividing shows whether they did.
   guess = @common_factor(multiple, min(@size(), 16))
+
+  // The guess has the whole shared factor in it, so if it divides them all, it's that factor.
   proof is_shared_factor(guess.value(), numbers, multiple.value())
   if @try_divide(guess) { return guess }
   common = @common_factor(guess, @size())
   proof smaller_denominator_serves(numbers, multiple.value(), guess.value())
   proof is_shared_factor(common.value(), numbers, guess.value())
-  proof shared_factor_divides(numbers, multiple.value())
   _ = @try_divide(common)  // It divides them all, so this can't be refused.
   common
 }
@@ -241,14 +237,12 @@ fn Pairs.common_factor(self, multiple: Integer, count: Size) -> Integer {
   claim if 2 * count == numbers.size { divides_all(result.value(), numbers) }
 
   var common = multiple
-  proof is_multiple(multiple.value(), 1, multiple.value())
   proof shared_factor_divides(numbers, multiple.value())
   proof one_divides_all(numbers)
   for index in 0..count {
     invariant common.value() > 0
       and divides(common.value(), multiple.value())
       and divides(shared, common.value())
-    invariant every i in 0..2 * index { divides(common.value(), numbers[i]) }
 
     if is_one(common) { break }
     (x, y) = @at(index)
@@ -257,7 +251,6 @@ fn Pairs.common_factor(self, multiple: Integer, count: Size) -> Integer {
 
     proof common_factor_divides(x.value(), y.value(), before)
     proof divides_common_factor(shared, x.value(), y.value(), before)
-    proof divides_in_turn(common.value(), before, multiple.value())
     prove every i in 0..2 * index { divides(common.value(), numbers[i]) } by {
       divides_in_turn(common.value(), before, numbers[i])
     }
@@ -274,7 +267,6 @@ fn Pairs.try_divide(edit self, divisor: Integer) -> Bool {
   claim result == divides_all(divisor.value(), numbers)
   claim if result { are_multiples(numbers, divisor.value(), @numbers()) } else { self == old self }
 
-  proof one_divides_all(numbers)
   if is_one(divisor) { return true }
 
   (width, odd) = (width_for(@bits), OddDivisor(divisor.magnitude))
@@ -364,7 +356,6 @@ inline fn Multiplier.apply(
   for index in 0..words.size / (2 * width) {
     spec done = unpacked(out[..2 * out_width * index], out_width)
 
-    invariant 0 <= 2 * out_width * index <= out.size
     invariant done.size == 2 * index and are_products(done, numbers, @real(), @imaginary())
 
     spec before = out
@@ -387,8 +378,6 @@ inline fn Multiplier.apply(
     )
     proof one_more_pair(before, out, out_width, 2 * out_width * index)
   }
-
-  prove out[..2 * out_width * (numbers.size / 2)] == out
 }
 
 // Works out both results a column of partial products at a time, so each word is written only once.
@@ -417,7 +406,6 @@ inline fn Multiplier.multiply(
   for column in 0..out_width {
     invariant x_sum.high == 0 and y_sum.high == 0
     invariant xs.begins_with(product[..column], x_sum.value())
-    invariant ys.begins_with(product[out_width..out_width + column], y_sum.value())
 
     spec before = product
     spec carries = (x_sum.value(), y_sum.value())
@@ -435,12 +423,8 @@ inline fn Multiplier.multiply(
       product[out_width + column],
       y_sum.value(),
     )
-    prove product[..column + 1] == before[..column] + [product[column]]
-    prove product[out_width..out_width + column + 1]
-      == before[out_width..out_width + column] + [product[out_width + column]]
   }
 
-  prove product[out_width..out_width + out_width] == product[out_width..]
   proof sum_ends(
     xs,
     pair[..width],
@@ -478,18 +462,14 @@ inline fn Multiplier.add_column(
   claim y_sum.value() == (old y_sum).value() + ys.products(column, width)
 
   proof sum_column_bounds(xs, column)
-  proof sum_column_bounds(ys, column)
   (a, b) = (@a[..factor_width], @b[..factor_width])
   for i in max(column + 1 - factor_width, 0)..min(column + 1, width) {
-    invariant x_sum.high <= 1 + 2 * i and y_sum.high <= 1 + 2 * i
     invariant x_sum.value() == (old x_sum).value() + xs.products(column, i)
     invariant y_sum.value() == (old y_sum).value() + ys.products(column, i)
 
     (x, y) = (pair[i], pair[width + i])
     proof sum_column_grows(xs, column, i)
     proof sum_column_grows(ys, column, i)
-    prove xs.u[i] == x ^ @a_flip and xs.v[i] == y ^ ~@b_flip
-    prove ys.u[i] == x ^ @b_flip and ys.v[i] == y ^ @a_flip
     x_sum.add_product(a[column - i], x ^ @a_flip)
     x_sum.add_product(b[column - i], y ^ ~@b_flip)
     y_sum.add_product(b[column - i], x ^ @b_flip)
@@ -509,8 +489,6 @@ fn OddDivisor.new(divisor: Nat) -> OddDivisor {
 
   negated = limbs.montgomery_inverse(divisor.limbs[0])
   half = divisor.shr(1)
-  prove divisor.limbs[0] % 2 == 1 and power(2, 1) == 2
-  proof inverse_by_negation(divisor.limbs[0], negated)
   proof big.value_upper_bound(divisor.limbs)
   proof padding_keeps_value(half.value(), divisor.limbs.size, divisor.limbs.size)
   OddDivisor {
@@ -543,21 +521,16 @@ inline fn OddDivisor.apply(
       done[i] * divisor == numbers[i] and divides(divisor, numbers[i])
     }
 
-    spec before = out
     number = words[width * index..][..width]
     proof number_at(words, width, numbers.size, index)
-    prove number == words[width * index..width * index + width]
     if not @divide(number, edit out[width * index..][..width], width, divisor_width) {
       return false
     }
 
-    prove out[..width * index] == before[..width * index]
-    prove out[width * index..][..width] == out[width * index..width * index + width]
     proof one_more_number(out, width, width * index)
     proof is_multiple(divisor, unbiased(out[width * index..][..width]), numbers[index])
   }
 
-  prove out[..width * numbers.size] == out
   true
 }
 
@@ -585,22 +558,18 @@ inline fn OddDivisor.divide(
   (divisor, half) = (@words[..divisor_width], @half[..divisor_width])
   var sum = Column {}
   for column in 0..width + divisor_width {
-    invariant sum.high == 0 and is_dividing(@words, quotient, target, column, sum.value())
     invariant column <= width or is_low_multiple(@words, quotient, number)
 
     spec before = quotient
     spec carry = sum.value()
     spec start = max(column + 1 - divisor_width, 0)
     proof column_starts(@words, quotient, column, start)
-    proof column_starts(@words, quotient, column, min(start, min(column, width)))
     for i in max(column + 1 - divisor_width, 0)..min(column, width) {
       invariant sum.high <= i and sum.value() == carry + in_column(@words, quotient, column, i)
 
-      proof column_grows(@words, quotient, column, i)
       sum.add_product(quotient[i], divisor[column - i])
     }
 
-    prove sum.value() == carry + in_column(@words, quotient, column, min(column, width))
     if column < width {
       sum.add(0, ~number[column])
       proof quotient_word_fills_column(sum.low, @inverse, divisor[0])
@@ -635,8 +604,6 @@ inline fn Column.add_product(edit self, a: u64, b: u64) {
   proved require @high < u64.max_value()
   claim @value() == (old self).value() + a * b and @high <= old @high + 1
 
-  proof big.word_product_splits(a, b)
-  prove pow256(8) == 1 << 64
   @add(a.mul_high(b), a *% b)
 }
 
@@ -674,7 +641,6 @@ fn trimmed(take words: List<u64>, width: Size) -> Pairs {
     count = words.size / width
     proof division_is_unique(words.size, width, numbers.size, 0)
     for index in 0..count {
-      invariant words.size == original.size and 0 <= kept * index <= width * index <= words.size
       invariant words[width * index..] == original[width * index..]
       invariant unpacked(words[..kept * index], kept) == numbers[..index]
 
@@ -682,10 +648,7 @@ fn trimmed(take words: List<u64>, width: Size) -> Pairs {
       proof number_at(original, width, count, index)
       proof bits_fit(numbers[index], kept)
       proof narrowing_keeps_number(number, kept)
-      prove words[width * index..width * index + kept] == number[..kept]
       move_narrower(edit words, width * index, kept * index, kept)
-      proof one_more_number(words, kept, kept * index)
-      prove numbers[..index + 1] == numbers[..index] + [numbers[index]]
     }
 
     words.truncate(kept * count)
@@ -700,13 +663,7 @@ inline fn move_narrower(edit words: [u64], from: Int, to: Int, kept: Size) {
   claim words[..to] == (old words)[..to] and words[from + kept..] == (old words)[from + kept..]
   claim words[to..to + kept] == with_top_flipped((old words)[from..from + kept])
 
-  for i in 0..kept {
-    invariant every j in 0..words.size {
-      words[j] == if to <= j < to + i { (old words)[from + j - to] } else { (old words)[j] }
-    }
-
-    words[to + i] = words[from + i]
-  }
+  for i in 0..kept { words[to + i] = words[from + i] }
 
   words[to + kept - 1] ^= top_bit  // This adds the narrower bias.
 }
@@ -717,18 +674,11 @@ fn bits_needed(words: [u64], width: Size) -> Size {
   claim result == most_bits(unpacked(words, width))
 
   var highest = 0, used: u64 = 0  // The highest word that's used so far, and which of its bits are.
-  proof division_is_unique(words.size, width, unpacked(words, width).size, 0)
   for index in 0..words.size / width {
-    invariant 0 <= highest < width
-      and (highest == 0 or used != 0)
-      and 0 <= width * index <= words.size
     invariant 64 * highest + used.bit_width() == most_bits(unpacked(words[..width * index], width))
 
     number = words[width * index..][..width]
     (at, word) = leading_word(number, highest)
-    prove number == words[width * index..width * index + width]
-    proof one_more_number(words, width, width * index)
-    proof most_bits_append(unpacked(words[..width * index], width), unbiased(number))
     prove (used | word).bit_width() == max(used.bit_width(), word.bit_width())
     (highest, used) = (at, if at > highest { word } else { used | word })
   }
@@ -750,7 +700,6 @@ inline fn leading_word(number: [u64], lowest: Int) -> (Int, u64) {
   var at = number.size - 1, word = top ^ top_bit ^ sign_fill
   while at > lowest and word == 0 {
     invariant lowest <= at < number.size and word == size_words(number)[at]
-    invariant every i in at + 1..number.size { size_words(number)[i] == 0 }
 
     at -= 1
     word = number[at] ^ sign_fill

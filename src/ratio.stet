@@ -44,7 +44,6 @@ pub proof fn has_sum(r: Range, a: Ratio, s: Range, b: Ratio) {
   claim range(r.low + s.low, r.high + s.high, r.unit).has(a.plus(b))
   claim range(r.low - s.high, r.high - s.low, r.unit).has(a.minus(b))
 
-  prove r.low * a.bottom * b.bottom <= a.top * r.unit * b.bottom <= r.high * a.bottom * b.bottom
   prove s.low * b.bottom * a.bottom <= b.top * r.unit * a.bottom <= s.high * b.bottom * a.bottom
 }
 
@@ -63,55 +62,28 @@ pub proof fn has_multiple(r: Range, a: Ratio, s: Range, b: Ratio, p: Int, q: Int
   (least, most) = (min(r.low * p, r.high * p), max(r.low * p, r.high * p))
   prove least * a.bottom <= a.top * r.unit * p <= most * a.bottom by { cases p >= 0 }
   prove s.low * q * a.bottom <= a.top * r.unit * p <= s.high * q * a.bottom
-  prove s.low * q * a.bottom * b.bottom <= a.top * r.unit * p * b.bottom
   prove a.top * r.unit * p * b.bottom <= s.high * q * a.bottom * b.bottom
-  prove (b.top * s.unit - s.low * b.bottom) * (q * a.bottom) >= 0
-  prove (s.high * b.bottom - b.top * s.unit) * (q * a.bottom) >= 0
-  sign_of_factor(b.top * s.unit - s.low * b.bottom, q * a.bottom)
-  sign_of_factor(s.high * b.bottom - b.top * s.unit, q * a.bottom)
-}
-
-pub proof fn has_equal(r: Range, a: Ratio, b: Ratio) {
-  require r.has(a), a.equals(b)
-  claim r.has(b)
-
-  prove r.low <= r.high
-
-  has_multiple(r, a, r, b, 1, 1)
 }
 
 pub proof fn has_between(r: Range, a: Ratio, b: Ratio, c: Ratio) {
   require r.has(a), r.has(c), a.is_at_most(b), b.is_at_most(c)
   claim r.has(b)
-
-  order_is_transitive(ratio(r.low, r.unit), a, b)
-  order_is_transitive(b, c, ratio(r.high, r.unit))
 }
 
 // Two ranges that have the same number overlap.
 pub proof fn ranges_meet(r: Range, s: Range, a: Ratio) {
   require r.has(a), s.has(a)
   claim r.low * s.unit <= s.high * r.unit and s.low * r.unit <= r.high * s.unit
-
-  order_is_transitive(ratio(r.low, r.unit), a, ratio(s.high, s.unit))
-  order_is_transitive(ratio(s.low, s.unit), a, ratio(r.high, r.unit))
 }
 
 pub proof fn order_is_transitive(a: Ratio, b: Ratio, c: Ratio) {
   require a.is_at_most(b), b.is_at_most(c)
   claim a.is_at_most(c)
-
-  prove a.top * b.bottom * c.bottom <= b.top * a.bottom * c.bottom
-  prove b.top * c.bottom * a.bottom <= c.top * b.bottom * a.bottom
-
-  sign_of_factor(c.top * a.bottom - a.top * c.bottom, b.bottom)
 }
 
 pub proof fn scaling_keeps_order(factor: Ratio, a: Ratio, b: Ratio) {
   require factor.top >= 0, a.is_at_most(b)
   claim factor.times(a).is_at_most(factor.times(b)) and a.times(factor).is_at_most(b.times(factor))
-
-  prove (b.top * a.bottom - a.top * b.bottom) * (factor.top * factor.bottom) >= 0
 }
 
 pub proof fn sign_of_factor(n: Int, positive: Int) {

@@ -4,15 +4,15 @@ part proofs/rotation
 
 import big { Integer }
 import ./divisors {
-  bezout, cofactor, divide_each_other, divides, divides_gcd, divides_in_turn, divides_sum,
-  divisor_is_smaller, gcd_divides, gcd_of, is_multiple,
+  bezout, cofactor, divide_each_other, divides, divides_in_turn, divides_sum, divisor_is_smaller,
+  gcd_divides, gcd_of, is_multiple,
 }
 import ./fraction { Fraction }
 import ./gcd { gcd }
 import ./integers { divide_exactly, is_one, one, sum_of_squares, zero }
 import ./lowest_terms {
-  canceling_is_complete, common_factor, common_factor_divides, common_factor_of_one,
-  divides_common_factor, divides_multiplier, mirroring_keeps_lowest_terms,
+  canceling_is_complete, common_factor, common_factor_divides, divides_common_factor,
+  divides_multiplier, mirroring_keeps_lowest_terms,
 }
 
 // A rotation whose cosine is `x / denominator` and whose sine is `y / denominator`, so that's where
@@ -60,7 +60,6 @@ pub spec fn quarter_turned(x: Int, y: Int, count: Int) -> (Int, Int) {
 pub fn Rotation.identity() -> Rotation {
   claim result.is_ratio(1, 0, 1)
 
-  proof common_factor_of_one(1, 0)
   Rotation { x: one(), y: zero(), denominator: one() }
 }
 
@@ -76,7 +75,6 @@ pub fn Rotation.quarter_turns(count: Int) -> Rotation {
     else => (0, -1)
   }
 
-  proof common_factor_of_one(x, y)
   Rotation { x: Integer.from_int(x), y: Integer.from_int(y), denominator: one() }
 }
 

@@ -4,10 +4,7 @@
 // all the partial sums from some point on, and so it's true of the limit too.
 
 import big { power }
-import ./ratio {
-  Range, Ratio, has_between, has_in_wider, has_multiple, has_sum, order_is_transitive, range, ratio,
-  scaling_keeps_order,
-}
+import ./ratio { Range, Ratio, has_between, has_sum, range, ratio, scaling_keeps_order }
 
 // An alternating series, whose first term is added.
 pub spec type Series = arctangent_of_inverse(Int) | sine(Ratio) | cosine(Ratio)
@@ -81,34 +78,22 @@ pub proof fn taylor_terms_shrink(x: Ratio, k: Int) {
   claim taylor_term(x, k).top >= 0 and taylor_term(x, k + 1).top >= 0
   claim taylor_term(x, k + 1).is_at_most(taylor_term(x, k))
 
-  unfold taylor_term(x, k + 1)
   if k > 0 { taylor_terms_shrink(x, k - 1) }
-  t = taylor_term(x, k)
-  prove t.top >= 0
   prove x.top <= x.bottom * (k + 1)
-  prove t.top * t.bottom * x.top <= t.top * t.bottom * (x.bottom * (k + 1))
 }
 
 proof fn terms_shrink(series: Series, j: Int) {
   require series.shrinks(), j >= 0
   claim series.term(j + 1).top >= 0 and series.term(j + 1).is_at_most(series.term(j))
 
-  if series is :arctangent_of_inverse(n) {
-    prove power(n, 2 * j + 3) == n * n * power(n, 2 * j + 1)
-    prove power(n, 2 * j + 3) >= power(n, 2 * j + 1)
-    prove (2 * j + 3) * power(n, 2 * j + 3) >= (2 * j + 1) * power(n, 2 * j + 1)
-  }
-
   if series is :sine(x) {
     taylor_terms_shrink(x, 2 * j + 1)
     taylor_terms_shrink(x, 2 * j + 2)
-    order_is_transitive(series.term(j + 1), taylor_term(x, 2 * j + 2), series.term(j))
   }
 
   if series is :cosine(x) {
     taylor_terms_shrink(x, 2 * j)
     taylor_terms_shrink(x, 2 * j + 1)
-    order_is_transitive(series.term(j + 1), taylor_term(x, 2 * j + 1), series.term(j))
   }
 }
 
@@ -135,8 +120,6 @@ pub proof fn later_sums_stay(series: Series, r: Range, count: Int, later: Int) {
   claim r.has(series.sum(later))
 
   if count < later {
-    unfold series.sum(count + 1)
-    unfold series.sum(count + 2)
     terms_shrink(series, count)
     step_back_stays(r, series.sum(count), series.term(count), series.term(count + 1))
     later_sums_stay(series, r, count + 1, later)
@@ -154,7 +137,6 @@ pub proof fn has_next_sum(series: Series, count: Int, sum: Range, term: Range) {
     range(sum.low - term.high, sum.high - term.low, sum.unit).has(series.sum(count + 1))
   }
 
-  unfold series.sum(count + 1)
   has_sum(sum, series.sum(count), term, series.term(count))
 }
 
@@ -166,16 +148,6 @@ pub proof fn has_far_sum(series: Series, count: Int, sum: Range, next: Int, far:
 
   wider = range(sum.low - next, sum.high + next, sum.unit)
   has_next_sum(series, count, sum, range(0, next, sum.unit))
-  has_in_wider(sum, wider, series.sum(count))
-  has_in_wider(
-    if count % 2 == 0 {
-      Range { ..sum, high: wider.high }
-    } else {
-      Range { ..sum, low: wider.low }
-    },
-    wider,
-    series.sum(count + 1),
-  )
   later_sums_stay(series, wider, count, far.terms)
 }
 
@@ -185,14 +157,9 @@ pub proof fn pi_is_about_right(far: Far) {
 
   (fifth, other) = (Series.arctangent_of_inverse(5), Series.arctangent_of_inverse(239))
   (first, second) = (range(19_733, 19_740, 100_000), range(418, 419, 100_000))
-  prove power(5, 1) == 5 and power(5, 3) == 125 and power(5, 5) == 3125
-  prove power(239, 1) == 239 and power(239, 3) == 13_651_919
-  unfold fifth.sum(3) 4
-  unfold other.sum(2) 3
   later_sums_stay(fifth, first, 2, far.terms)
   later_sums_stay(other, second, 1, far.terms)
   machin_encloses(far, first, second)
-  has_multiple(range(314_052, 314_168, 100_000), far.pi(), range(314, 315, 100), far.pi(), 1, 1000)
 }
 
 pub proof fn machin_encloses(far: Far, first: Range, second: Range) {
@@ -207,9 +174,7 @@ pub proof fn machin_encloses(far: Far, first: Range, second: Range) {
     range(16 * first.low, 16 * first.high, first.unit),
     range(4 * second.low, 4 * second.high, first.unit),
   )
-  prove r.has(a.times(ratio(16, 1))) and s.has(b.times(ratio(4, 1)))
   has_sum(r, a.times(ratio(16, 1)), s, b.times(ratio(4, 1)))
-  unfold far.pi()
 }
 
 // The sine is from 0 to x, and the cosine is from 1 - x/2 to 1.
@@ -221,10 +186,7 @@ pub proof fn sine_and_cosine_sizes(x: Ratio, far: Far) {
   claim sines.has(far.sin(x)) and cosines.has(far.cos(x))
   claim far.sin(x).top >= 0 and far.cos(x).top > 0
 
-  unfold taylor_term(x, 2) 3
   unfold Series.sine(x).sum(1) 2
-  unfold Series.cosine(x).sum(2) 3
-  prove Series.sine(x).sum(1) == x
   prove Series.cosine(x).sum(2)
     == ratio(2 * x.bottom * x.bottom - x.top * x.top, 2 * x.bottom * x.bottom)
   prove x.top * x.top * x.bottom <= x.top * x.bottom * x.bottom
@@ -237,8 +199,6 @@ proof fn taylor_terms_mirror(x: Ratio, k: Int) {
   claim taylor_term(x.neg(), k)
     == if k % 2 == 0 { taylor_term(x, k) } else { taylor_term(x, k).neg() }
 
-  unfold taylor_term(x, k)
-  unfold taylor_term(x.neg(), k)
   if k > 0 { taylor_terms_mirror(x, k - 1) }
 }
 
@@ -247,13 +207,8 @@ proof fn sums_mirror(x: Ratio, count: Int) {
   claim Series.sine(x.neg()).sum(count) == Series.sine(x).sum(count).neg()
   claim Series.cosine(x.neg()).sum(count) == Series.cosine(x).sum(count)
 
-  unfold Series.sine(x).sum(count)
-  unfold Series.sine(x.neg()).sum(count)
-  unfold Series.cosine(x).sum(count)
-  unfold Series.cosine(x.neg()).sum(count)
   if count > 0 {
     sums_mirror(x, count - 1)
-    taylor_terms_mirror(x, 2 * count - 2)
     taylor_terms_mirror(x, 2 * count - 1)
   }
 }
@@ -272,8 +227,6 @@ pub proof fn tangent_of_zero(unit: Int, run: Int, far: Far) {
     and far.tan_is_at_least(ratio(0, unit), ratio(0, run))
 
   sine_and_cosine_sizes(ratio(0, unit), far)
-  unfold range(0, 0, unit).has(far.sin(ratio(0, unit)))
-  prove far.sin(ratio(0, unit)).top == 0
 }
 
 pub proof fn slopes_are_ordered(x: Ratio, lower: Ratio, higher: Ratio, far: Far) {
@@ -281,14 +234,7 @@ pub proof fn slopes_are_ordered(x: Ratio, lower: Ratio, higher: Ratio, far: Far)
   claim if far.tan_is_at_most(x, lower) { far.tan_is_at_most(x, higher) }
   claim if far.tan_is_at_least(x, higher) { far.tan_is_at_least(x, lower) }
 
-  (sin, cos) = (far.sin(x), far.cos(x))
+  cos = far.cos(x)
   sine_and_cosine_sizes(x, far)
   scaling_keeps_order(cos, lower, higher)
-  if far.tan_is_at_most(x, lower) {
-    order_is_transitive(sin, lower.times(cos), higher.times(cos))
-  }
-
-  if far.tan_is_at_least(x, higher) {
-    order_is_transitive(lower.times(cos), higher.times(cos), sin)
-  }
 }

@@ -3,7 +3,6 @@
 part proofs/shorten
 
 import big { Integer }
-import ./divisors { divisor_is_smaller, is_multiple }
 import ./fraction { Fraction }
 import ./integers { divide, one }
 import ./lowest_terms { divides_common_factor }
@@ -30,7 +29,6 @@ pub fn shorten(rotation: Rotation, max_bits: Budget) -> Shortened {
     return Shortened { rotation, max_change_radians: Fraction(0) }
   }
 
-  proof big.power_of_two_is_monotonic(1, max_bits)
   proof big.power_of_two_is_monotonic(max_bits, rotation.bits() - 1)
   nearest = nearest_within(rotation, one().shl(max_bits).sub_int(1))
   proof big.bit_size_at_most(nearest.denominator.value(), max_bits)
@@ -71,7 +69,6 @@ fn nearest_within(rotation: Rotation, limit: Integer) -> Rotation {
 
   part = rotation.turned(-quadrant)
   proof is_off_the_axes(rotation)
-  prove part.x.value() > 0 and part.y.value() > 0
   half_tangent = Slope { rise: part.y, run: part.denominator.add(part.x) }
 
   // A rotation's denominator is rise² + run² of either its own half-angle tangent or its

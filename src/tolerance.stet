@@ -3,7 +3,7 @@
 import ./angle { Angle }
 import ./fraction { Fraction }
 import ./growth { sine_grows }
-import ./ratio { Ratio, has_multiple, has_sum, order_is_transitive, range, ratio }
+import ./ratio { Ratio, has_multiple, order_is_transitive, range, ratio }
 import ./rotation { Rotation, quarter_turned }
 import ./series { Far, pi_is_about_right, sine_and_cosine_sizes, tangent_mirrors }
 
@@ -45,7 +45,7 @@ pub spec fn is_inside(low: Ratio, high: Ratio, target: Ratio, allowed: Ratio) ->
     and high.times(ratio(2, 1)).is_at_most(target.plus(allowed))
 }
 
-// A definition that any rotation met would make the claims above empty. This one isn't such: the
+// The claims about tolerances would say nothing if every rotation met this definition. But the
 // identity isn't within half a radian of one radian.
 pub proof fn a_miss_is_not_within(identity: Rotation, one: Fraction, half: Fraction) {
   require identity.x.value() == 1, identity.y.value() == 0, identity.denominator.value() == 1
@@ -58,12 +58,8 @@ pub proof fn a_miss_is_not_within(identity: Rotation, one: Fraction, half: Fract
 
   prove every arc: Arc { not (arc.has(identity) and arc.is_near(angle, tolerance)) } by {
     (far, count, low) = (Far { terms: 1 << 64 }, arc.right_angles, arc.low)
-    target = angle.past_right_angles(count, far.pi())
-    unfold arc.has(identity)
     unfold arc.is_near(angle, tolerance)
-    unfold angle.past_right_angles(count, far.pi())
     pi_is_about_right(far)
-    prove is_inside(low, arc.high, target, ratio(1, 2))
     only_two_arcs_are_near(low, arc.high, count, far.pi())
     if count == 0 { tangent_is_positive(low, far) }
     if count == 1 { tangent_is_over_minus_one(low, far) }
@@ -79,7 +75,6 @@ proof fn only_two_arcs_are_near(low: Ratio, high: Ratio, count: Int, pi: Ratio) 
   claim 0 <= count <= 2
   claim (count != 0 or low.top > 0) and (count != 1 or ratio(-3, 5).is_at_most(low))
 
-  unfold range(314, 315, 100).has(pi)
   order_is_transitive(target.minus(ratio(1, 2)), low.times(ratio(2, 1)), ratio(2, 1))
   if count == 1 {
     order_is_transitive(ratio(-6, 5), target.minus(ratio(1, 2)), low.times(ratio(2, 1)))
@@ -96,13 +91,6 @@ proof fn tangent_is_positive(x: Ratio, far: Far) {
   zero = ratio(0, x.bottom)
   sine_and_cosine_sizes(zero, far)
   sine_grows(0, x.top, x.bottom, far)
-  has_sum(
-    range(x.top, 3 * x.top, 3 * x.bottom),
-    far.sin(x).minus(far.sin(zero)),
-    range(0, 0, 3 * x.bottom),
-    far.sin(zero),
-  )
-  prove far.sin(zero).top == 0
   prove far.sin(x).minus(far.sin(zero)).top > 0
   prove far.sin(x).top > 0
 }
@@ -125,9 +113,6 @@ proof fn tangent_is_over_minus_one(x: Ratio, far: Far) {
       5,
       x.bottom,
     )
-    if cos.is_at_most(sin) {
-      order_is_transitive(ratio(7, 10), cos, sin)
-      order_is_transitive(ratio(7, 10), sin, ratio(6, 10))
-    }
+    if cos.is_at_most(sin) { order_is_transitive(ratio(7, 10), sin, ratio(6, 10)) }
   }
 }

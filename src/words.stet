@@ -50,9 +50,7 @@ pub proof fn bias_is_half(width: Int) {
   require width > 0
   claim 2 * bias_of(width) == place(width) and bias_of(width) == power(2, 64 * width - 1)
 
-  next_place(width - 1)
   next_place(width)
-  prove power(2, 64 * width) == 2 * power(2, 64 * width - 1)
 }
 
 pub proof fn bits_fit(n: Int, width: Int) {
@@ -71,33 +69,18 @@ pub proof fn bits_fit(n: Int, width: Int) {
 pub proof fn unbiased_fits(words: [u64]) {
   require words.size > 0
   claim fits_in(unbiased(words), words.size)
-
-  bias_is_half(words.size)
-  big.value_upper_bound(words)
 }
 
 // Two numbers that fit, and that differ by a multiple of what the words can hold, are the same.
 pub proof fn congruent_numbers_agree(a: Int, b: Int, width: Int, factor: Int) {
   require width > 0, fits_in(a, width), fits_in(b, width), a - b == factor * place(width)
   claim a == b
-
-  bias_is_half(width)
-  prove -1 < factor < 1
 }
 
 pub proof fn one_more_number(words: [u64], width: Int, at: Int) {
   require width > 0, 0 <= at <= words.size - width
   claim unpacked(words[..at + width], width)
     == unpacked(words[..at], width) + [unbiased(words[at..at + width])]
-
-  unfold unpacked(words[..at + width], width)
-  prove words[..at + width][..at] == words[..at]
-    and words[..at + width][at..] == words[at..at + width]
-}
-
-pub proof fn count_numbers(words: [u64], width: Int, count: Int) {
-  require width > 0, words.size == width * count
-  claim unpacked(words, width).size == count
 }
 
 pub proof fn number_at(words: [u64], width: Int, count: Int, index: Int) {
@@ -107,16 +90,7 @@ pub proof fn number_at(words: [u64], width: Int, count: Int, index: Int) {
   claim unpacked(words, width)[index] == unbiased(words[width * index..width * index + width])
 
   before = words[..words.size - width]
-  count_numbers(words, width, count)
-  count_numbers(before, width, count - 1)
-  unfold unpacked(words, width)
-  if index < count - 1 {
-    number_at(before, width, count - 1, index)
-    prove before[width * index..width * index + width]
-      == words[width * index..width * index + width]
-  } else {
-    prove words[words.size - width..] == words[width * index..width * index + width]
-  }
+  if index < count - 1 { number_at(before, width, count - 1, index) }
 }
 
 pub proof fn words_are_unique(a: [u64], b: [u64]) {
@@ -124,11 +98,7 @@ pub proof fn words_are_unique(a: [u64], b: [u64]) {
   decreases a.size
   claim a == b
 
-  if a.size > 0 {
-    prove a[0] == b[0] and limbs_value(a[1..]) == limbs_value(b[1..])
-    words_are_unique(a[1..], b[1..])
-    prove a == [a[0]] + a[1..] and b == [b[0]] + b[1..]
-  }
+  if a.size > 0 { words_are_unique(a[1..], b[1..]) }
 }
 
 pub proof fn packing_is_unique(a: [u64], b: [u64], width: Int, count: Int) {
@@ -140,19 +110,9 @@ pub proof fn packing_is_unique(a: [u64], b: [u64], width: Int, count: Int) {
   claim a == b
 
   if a.size > 0 {
-    prove count >= 1
     at = width * (count - 1)
-    unfold unpacked(a, width)
-    unfold unpacked(b, width)
-    count_numbers(a[..at], width, count - 1)
-    count_numbers(b[..at], width, count - 1)
-    prove unpacked(a[..at], width) == unpacked(a, width)[..count - 1]
-    prove unpacked(b[..at], width) == unpacked(b, width)[..count - 1]
     packing_is_unique(a[..at], b[..at], width, count - 1)
-    prove unpacked(a, width)[count - 1] == unbiased(a[at..])
-    prove unpacked(b, width)[count - 1] == unbiased(b[at..])
     words_are_unique(a[at..], b[at..])
-    prove a == a[..at] + a[at..] and b == b[..at] + b[at..]
   }
 }
 
@@ -169,7 +129,6 @@ pub proof fn value_of_flipped(words: [u64], mask: u64) {
 
   if words.size > 0 {
     value_of_flipped(words[1..], mask)
-    next_place(words.size - 1)
     prove flipped(words, mask)[1..] == flipped(words[1..], mask)
     prove flipped(words, mask)[0] == if mask == 0 { words[0] } else { u64.max_value() - words[0] }
   }

@@ -4,10 +4,6 @@ proof fn rounding_finds_whole(top: Int, bottom: Int, whole: Int) {
   require bottom > 0, -bottom <= 2 * (top - whole * bottom) <= bottom
   claim (top % bottom == 0) == (top == whole * bottom)
   claim if top % bottom == 0 { top / bottom == whole }
-
-  prove (top / bottom - whole) * bottom == top - whole * bottom - top % bottom
-
-  if top % bottom == 0 or top == whole * bottom { prove top / bottom == whole }
 }
 
 proof fn sizes_of_pi(bounds: Bounds, bits: Int) {
@@ -17,7 +13,6 @@ proof fn sizes_of_pi(bounds: Bounds, bits: Int) {
     and 100 * bounds.low.value() <= 315 * power(2, bits)
 
   far = Far { terms: 1 << 64 }
-  unfold bounds.is_pi(bits)
   pi_is_about_right(far)
   ranges_meet(bounds.at(bits), range(314, 315, 100), far.pi())
 }
@@ -25,8 +20,6 @@ proof fn sizes_of_pi(bounds: Bounds, bits: Int) {
 proof fn product_width(bounds: Bounds, product: Bounds, factor: Int) {
   require 0 <= bounds.width() <= 2, product.is_product(bounds, factor)
   claim 0 <= product.width() <= 2 * max(factor, -factor)
-
-  prove product.width() == bounds.width() * max(factor, -factor) by { cases factor >= 0 }
 }
 
 proof fn quarters_are_bounded(
@@ -54,7 +47,6 @@ proof fn quarters_are_bounded(
     and power(2, bits + extra + 1) == 2 * power(2, bits + extra)
   product_width(half_turn, product, n)
   quotient_is_narrow(product, long, d, 2 * power(2, extra))
-  quotient_is_narrow(long, short, power(2, extra + 1), 2)
   prove every far: Far { short.at(bits).has(quarters.in_radians(far.pi())) } by {
     has_multiple(
       half_turn.at(bits + extra),
@@ -102,14 +94,8 @@ proof fn quarters_are_split(
     split.rest.at(bits).has(angle.past_right_angles(whole, far.pi()))
   } by {
     rest_of_quarters(angle, all, whole, rest, far.pi())
-    has_equal(
-      split.rest.at(bits),
-      rest.in_radians(far.pi()),
-      angle.past_right_angles(whole, far.pi()),
-    )
   }
 
-  unfold split.is_of(angle, Count { value: whole }, bits)
   some_far = Far { terms: 1 << 64 }
   pi_is_about_right(some_far)
   has_multiple(
@@ -150,7 +136,6 @@ proof fn radians_are_split(
 
   (p, q) = (right_angle.low.value() * whole, right_angle.high.value() * whole)
   taken = range(min(p, q), max(p, q), power(2, bits + extra))
-  unfold right_angle.is_pi(bits + extra - 1)
   prove power(2, bits + extra) == 2 * power(2, bits + extra - 1)
   prove every far: Far {
     split.rest.at(bits).has(angle.past_right_angles(whole, far.pi()))
@@ -169,11 +154,8 @@ proof fn radians_are_split(
       taken,
       far.pi().times(ratio(whole, 2)),
     )
-    unfold angle.past_right_angles(whole, far.pi())
     shift_encloses(long, split.rest, bits, extra, angle.past_right_angles(whole, far.pi()))
   }
-
-  unfold split.is_of(angle, Count { value: whole }, bits)
 }
 
 proof fn rest_is_small(
@@ -215,20 +197,14 @@ proof fn rest_is_small(
   prove (whole - limit - 2) * divisor < 0 and (whole + limit + 2) * divisor > 0
   prove -limit - 1 <= whole <= limit + 1
 
-  prove long.width() == angle.width() + right_angle.width() * max(whole, -whole) by {
-    cases whole >= 0
-  }
+  prove long.width() == angle.width() + right_angle.width() * max(whole, -whole)
 
   prove 0 <= long.width() <= 2 * scale
-  quotient_is_narrow(long, short, scale, 2)
   if bits >= 8 {
-    big.power_of_two_is_shift(8)
     big.power_of_two_is_monotonic(8, bits)
     prove unit >= 256 * scale
     prove long.low.value() + long.high.value()
       == angle.low.value() + angle.high.value() - whole * divisor
     prove -unit <= long.low.value() and long.high.value() <= unit
-    prove (power(2, bits) - short.high.value() + 1) * scale > 0
-    prove (power(2, bits) + short.low.value() + 1) * scale > 0
   }
 }

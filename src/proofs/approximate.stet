@@ -23,12 +23,8 @@ proof fn bits_are_enough(n: Int, d: Int, zeros: Int, spare: Int) {
   claim n * power(2, zeros + 56 + spare) >= 60 * 512 * (zeros + 59 + spare) * d
 
   bit_lengths_bound_ratio(d, n)
-  big.power_of_two_is_monotonic(max(big.bit_size(d) - big.bit_size(n) + 1, 0), zeros + 1)
-  prove d <= power(2, zeros + 1) * n
   big.exponents_add(2, zeros + 1, 55 + spare)
   big.exponents_add(2, 55, spare)
-  big.power_of_two_is_shift(55)
-  prove power(2, 55 + spare) >= 60 * 512 * (zeros + 59 + spare)
   prove power(2, zeros + 1) * n * power(2, 55 + spare) >= d * power(2, 55 + spare)
 }
 
@@ -50,8 +46,6 @@ proof fn size_in_radians(angle: Angle, far: Far) {
   if angle is :turns(_) {
     has_multiple(pi, far.pi(), sizes, angle.in_radians(far.pi()), 6 * n, 5)
   }
-
-  if angle is :radians(_) { prove n * d >= 0 }
 }
 
 proof fn tolerance_is_many_units(tolerance: Angle, allowed: Bounds, bits: Int) {
@@ -88,16 +82,12 @@ proof fn right_angle_has_arc(rotation: Rotation, count: Int, bits: Int) {
     (rotation.x.value(), rotation.y.value()) == quarter_turned(1, 0, count)
   claim arc_of(count, 0, 0, bits).has(rotation)
 
-  prove quarter_turned(rotation.x.value(), rotation.y.value(), -count) == (1, 0)
-  prove range(-1, 1, 1).has(ratio(0, power(2, bits)))
   prove every far: Far {
     far.tan_is_at_most(ratio(0, power(2, bits)), ratio(0, 2))
       and far.tan_is_at_least(ratio(0, power(2, bits)), ratio(0, 2))
   } by {
     tangent_of_zero(power(2, bits), 2, far)
   }
-
-  unfold arc_of(count, 0, 0, bits).has(rotation)
 }
 
 proof fn identity_is_between(identity: Rotation, least: Int, most: Int, bits: Int) {
@@ -127,10 +117,7 @@ proof fn right_angle_is_within(rotation: Rotation, count: Int, angle: Angle, tol
       tolerance.in_radians(far.pi()),
     )
   } by {
-    (n, d) = (tolerance.amount().numerator.value(), tolerance.amount().denominator.value())
     size_in_radians(tolerance, far)
-    unfold range(n, 420 * n, 60 * d).has(tolerance.in_radians(far.pi()))
-    sign_of_factor(tolerance.in_radians(far.pi()).top, 60 * d)
     nothing_is_past(angle, whole, far.pi())
     zero_is_inside(
       arc.low,
@@ -138,16 +125,12 @@ proof fn right_angle_is_within(rotation: Rotation, count: Int, angle: Angle, tol
       tolerance.in_radians(far.pi()),
     )
   }
-
-  prove arc.is_near(angle, tolerance)
-  unfold is_within(rotation, angle, tolerance)
 }
 
 proof fn nothing_is_past(angle: Angle, whole: Int, pi: Ratio) {
   require angle.right_angles() == whole
   claim angle.past_right_angles(whole, pi).top == 0
 
-  unfold angle.past_right_angles(whole, pi)
   if angle is :degrees(n) {
     prove n.numerator.value() == 90 * n.denominator.value() * whole
   }
@@ -188,10 +171,6 @@ proof fn tangent_gives_angle(
     slopes_are_ordered(ratio(least, unit), ratio(low.rise.value(), unit), slope, far)
     slopes_are_ordered(ratio(most, unit), slope, ratio(high.rise.value(), unit), far)
   }
-
-  prove range(-1, 1, 1).has(ratio(least, unit)) and range(-1, 1, 1).has(ratio(most, unit))
-  unfold arc_of(0, least, most, bits).has(part)
-  unfold is_half_between(part, least, most, bits)
 }
 
 proof fn inverse_is_between(part: Rotation, inverse: Rotation, least: Int, most: Int, bits: Int) {
@@ -214,7 +193,6 @@ proof fn inverse_is_between(part: Rotation, inverse: Rotation, least: Int, most:
 
   prove range(-1, 1, 1).has(mirrored.low) and range(-1, 1, 1).has(mirrored.high)
   unfold mirrored.has(inverse)
-  unfold is_half_between(inverse, -most, -least, bits)
 }
 
 proof fn narrowed_range_is_inside(
@@ -229,20 +207,7 @@ proof fn narrowed_range_is_inside(
   require rest.high - room.low <= least, most <= rest.low + room.low
   claim is_inside(ratio(least, 2 * rest.unit), ratio(most, 2 * rest.unit), target, allowed)
 
-  (below, above) = (target.minus(allowed), target.plus(allowed))
   has_sum(rest, target, room, allowed)
-  unfold range(rest.low - room.high, rest.high - room.low, rest.unit).has(below)
-  unfold range(rest.low + room.low, rest.high + room.high, rest.unit).has(above)
-  order_is_transitive(
-    below,
-    ratio(rest.high - room.low, rest.unit),
-    ratio(least, 2 * rest.unit).times(ratio(2, 1)),
-  )
-  order_is_transitive(
-    ratio(most, 2 * rest.unit).times(ratio(2, 1)),
-    ratio(rest.low + room.low, rest.unit),
-    above,
-  )
 }
 
 proof fn arc_turns(arc: Arc, part: Rotation, rotation: Rotation, count: Int, whole: Int) {
@@ -256,9 +221,6 @@ proof fn arc_turns(arc: Arc, part: Rotation, rotation: Rotation, count: Int, who
 
   prove quarter_turned(rotation.x.value(), rotation.y.value(), -whole)
     == (part.x.value(), part.y.value())
-
-  unfold arc.has(part)
-  unfold Arc { ..arc, right_angles: whole }.has(rotation)
 }
 
 proof fn whole_is_within(
@@ -281,14 +243,11 @@ proof fn whole_is_within(
 
   claim is_within(rotation, angle, tolerance)
 
-  unfold is_half_between(part, least, most, bits + 1)
   (low, high) = if arc_of(0, least, most, bits + 1).has(part) { (least, most) } else { (0, 0) }
-  prove power(2, bits + 1) == 2 * power(2, bits)
   prove every count: Count {
     if split.is_of(angle, count, bits) { is_within(rotation, angle, tolerance) }
   } by {
     arc = arc_of(count.value, low, high, bits + 1)
-    unfold split.is_of(angle, count, bits)
     arc_turns(arc_of(0, low, high, bits + 1), part, rotation, split.quarter_turns, count.value)
     prove every far: Far {
       is_inside(
@@ -307,8 +266,5 @@ proof fn whole_is_within(
         high,
       )
     }
-
-    prove arc.has(rotation) and arc.is_near(angle, tolerance)
-    unfold is_within(rotation, angle, tolerance)
   }
 }

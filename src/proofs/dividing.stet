@@ -2,22 +2,9 @@
 
 part of packed
 
-proof fn inverse_by_negation(word: u64, negated: u64) {
-  require (word * negated + 1) % (1 << 64) == 0
-  claim (word * (0 -% negated)) % (1 << 64) == 1
-
-  prove negated != 0
-  prove word * (0 -% negated) == (1 << 64) * (word - (word * negated + 1) / (1 << 64)) + 1
-}
-
 proof fn quotient_word_fills_column(low: u64, inverse: u64, divisor: u64) {
   require (divisor * inverse) % (1 << 64) == 1
   claim (low + (~low *% inverse) * divisor) % (1 << 64) == u64.max_value()
-
-  (gap, word) = (Int(~low), Int(~low *% inverse))
-  (wraps, turns) = (gap * inverse / (1 << 64), divisor * inverse / (1 << 64))
-  prove word == gap * inverse - (1 << 64) * wraps
-  prove word * divisor == gap + (1 << 64) * (gap * turns - wraps * divisor)
 }
 
 // Whether the divisor times the quotient's words so far begins with the first `column` words of
@@ -39,9 +26,6 @@ spec fn is_dividing(
 
 proof fn dividing_starts(divisor: [u64], quotient: [u64], target: [u64]) {
   claim is_dividing(divisor, quotient, target, 0, 0)
-
-  unfold from_column(divisor, quotient, 0, 0)
-  unfold is_dividing(divisor, quotient, target, 0, 0)
 }
 
 proof fn low_column_steps(
@@ -66,13 +50,10 @@ proof fn low_column_steps(
   later_words_are_ignored(divisor, before, after, column + 1, column)
   unfold from_column(divisor, after, column + 1, column + 1)
   shift_once_more(divisor, 0)
-  prove carry + from_column(divisor, before, column, column) + after[column] * limbs_value(divisor)
-    == target[column] + (1 << 64) * (next + from_column(divisor, after, column + 1, column + 1))
   prove after[..column] == before[..column]
   big.prefix_value_step(after, column)
   big.prefix_value_step(target, column)
   next_place(column)
-  unfold is_dividing(divisor, after, target, column + 1, next)
 }
 
 proof fn high_column_steps(
@@ -93,17 +74,12 @@ proof fn high_column_steps(
     limbs_value(divisor) * limbs_value(quotient) != limbs_value(target)
   }
 
-  unfold is_dividing(divisor, quotient, target, column, carry)
   next_column(divisor, quotient, column, quotient.size)
-  prove quotient[..quotient.size] == quotient
   big.prefix_value_step(target, column)
   big.value_split_at_limb(target, column)
   next_place(column)
-  if word == target[column] {
-    unfold is_dividing(divisor, quotient, target, column + 1, next)
-  } else {
+  if word != target[column] {
     left = carry + from_column(divisor, quotient, column, quotient.size)
-    prove left != limbs_value(target[column..])
     prove place(column) * left != place(column) * limbs_value(target[column..])
   }
 }
@@ -118,8 +94,6 @@ proof fn low_columns_end(divisor: [u64], quotient: [u64], number: [u64], half: [
     is_dividing(divisor, quotient, number + half, number.size, carry)
   claim is_low_multiple(divisor, quotient, number)
 
-  unfold is_dividing(divisor, quotient, number + half, number.size, carry)
-  prove (number + half)[..number.size] == number and quotient[..number.size] == quotient
   is_multiple(
     place(number.size),
     carry + from_column(divisor, quotient, number.size, number.size),
@@ -147,9 +121,6 @@ proof fn dividing_ends(divisor: [u64], quotient: [u64], number: [u64], half: [u6
 
   (target, size) = (number + half, number.size + half.size)
   unfold is_dividing(divisor, quotient, target, size, carry)
-  prove target[..size] == target and quotient[..quotient.size] == quotient
-  big.value_upper_bound(divisor)
-  big.value_upper_bound(quotient)
   big.value_upper_bound(target)
   big.place_value_of_sum(2 * number.size, 2 * half.size)
   prove 0 <= limbs_value(divisor) * limbs_value(quotient) < place(size)
@@ -169,7 +140,6 @@ proof fn odd_factor_cancels(half: Int, n: Int, factor: Int, bits: Int) {
 
   if bits > 0 {
     even = factor * power(2, bits - 1) - half * n
-    prove n == 2 * even
     odd_factor_cancels(half, even, factor, bits - 1)
   }
 }
@@ -186,16 +156,10 @@ proof fn dividing_fails(divisor: [u64], quotient: [u64], number: [u64], half: [u
   if divides(d, unbiased(number)) {
     (exact, unit) = (cofactor(unbiased(number), d), place(number.size))
     wraps = cofactor(d * limbs_value(quotient) - limbs_value(number), unit)
-    unfold divides(d, unbiased(number))
     unfold divides(unit, d * limbs_value(quotient) - limbs_value(number))
-    unbiased_fits(number)
     unbiased_fits(quotient)
-    prove fits_in(exact, number.size)
     bias_becomes_half(divisor, quotient, number, half)
-    big.value_of_concat(number, half)
     bias_is_half(number.size)
-    next_place(number.size)
-    prove d * (unbiased(quotient) - exact) == (wraps - limbs_value(half)) * unit
     odd_factor_cancels(
       limbs_value(half),
       unbiased(quotient) - exact,

@@ -16,22 +16,12 @@ spec fn is_least_to_serve(n: Int, points: [Point]) -> Bool {
   }
 }
 
-proof fn one_serves_none(points: [Point]) {
-  require points.size == 0
-  claim is_least_to_serve(1, points)
-
-  prove every other: Candidate { divides(1, other.value) } by {
-    is_multiple(1, other.value, other.value)
-  }
-}
-
 proof fn least_multiple_divides(a: Int, b: Int, missing: Int, n: Int) {
   require a > 0, missing * gcd_of(a, b) == b, divides(a, n), divides(b, n)
   claim divides(a * missing, n)
 
   (u, v) = bezout(a, b)
   factor = u * cofactor(n, b) + v * cofactor(n, a)
-  prove n * a == cofactor(n, b) * b * a and n * b == cofactor(n, a) * a * b
   prove (n - factor * (a * missing)) * gcd_of(a, b) == 0
   is_multiple(a * missing, factor, n)
 }
@@ -46,7 +36,6 @@ proof fn serve_one_more(points: [Point], done: Int, before: Int, missing: Int) {
   unfold is_least_to_serve(before, points[..done])
   gcd_divides(before, own)
   is_multiple(own, cofactor(before, gcd_of(before, own)), after)
-  is_multiple(before, missing, after)
   prove every i in 0..done { divides(points[i].denominator.value(), after) } by {
     divides_in_turn(points[..done][i].denominator.value(), before, after)
   }
@@ -54,12 +43,8 @@ proof fn serve_one_more(points: [Point], done: Int, before: Int, missing: Int) {
   prove every other: Candidate {
     if serves(other.value, points[..done + 1]) { divides(after, other.value) }
   } by {
-    prove serves(other.value, points[..done])
-    prove divides(points[..done + 1][done].denominator.value(), other.value)
     least_multiple_divides(before, own, missing, other.value)
   }
-
-  unfold is_least_to_serve(after, points[..done + 1])
 }
 
 proof fn point_needs_its_denominator(point: Point, x: Int, y: Int, common: Int, smaller: Int) {
@@ -75,7 +60,6 @@ proof fn point_needs_its_denominator(point: Point, x: Int, y: Int, common: Int, 
   prove (smaller * q - cofactor(y, common) * d) * common == 0
   is_multiple(d, cofactor(x, common), smaller * p)
   is_multiple(d, cofactor(y, common), smaller * q)
-  is_multiple(d, smaller, smaller * d)
   divides_multiplier(d, smaller, p, q, d)
 }
 
@@ -87,8 +71,6 @@ proof fn least_denominator_is_lowest(points: [Point], numbers: [Int], d: Int) {
   common = shared_factor(numbers, d)
   smaller = Candidate { value: cofactor(d, common) }
   shared_factor_divides(numbers, d)
-  unfold divides(common, d)
-  prove smaller.value > 0
   prove every i in 0..points.size { divides(points[i].denominator.value(), smaller.value) } by {
     point_needs_its_denominator(
       points[i],
@@ -98,10 +80,6 @@ proof fn least_denominator_is_lowest(points: [Point], numbers: [Int], d: Int) {
       smaller.value,
     )
   }
-
-  unfold is_least_to_serve(d, points)
-  prove serves(smaller.value, points)
-  divisor_is_smaller(d, smaller.value)
 }
 
 proof fn canceled_drawing_is_lowest(numbers: [Int], d: Int, parts: [Int], e: Int) {
@@ -131,7 +109,6 @@ proof fn gcd_with_remainder(a: Int, n: Int, multiple: Int) {
   claim gcd_of(a, n % multiple) == gcd_of(a, n)
 
   factor = n / multiple * cofactor(multiple, a)
-  prove n % multiple == -factor * a + n
   gcd_survives(a, n, 1, 0, -factor, 1)
 }
 
@@ -144,22 +121,15 @@ proof fn share_one_more(points: [(Int, Int)], done: Int, d: Int) {
     == gcd_of(gcd_of(common, points[done].0 % common), points[done].1 % common)
 
   ((x, y), before) = (points[done], flattened(points[..done]))
-  unfold flattened(points[..done + 1])
-  prove points[..done + 1][..done] == points[..done]
   prove flattened(points[..done + 1]) == before + [x] + [y]
   share_with(before, x, d)
   share_with(before + [x], y, d)
-  is_multiple(common, 1, common)
   gcd_with_remainder(common, x, common)
   gcd_divides(common, x)
-  gcd_with_remainder(gcd_of(common, x), y, common)
 }
 
 proof fn share_with(numbers: [Int], n: Int, d: Int) {
   claim shared_factor(numbers + [n], d) == gcd_of(shared_factor(numbers, d), n)
-
-  unfold shared_factor(numbers + [n], d)
-  prove (numbers + [n])[..numbers.size] == numbers
 }
 
 proof fn nothing_more_is_shared(points: [(Int, Int)], done: Int, d: Int) {
@@ -169,10 +139,7 @@ proof fn nothing_more_is_shared(points: [(Int, Int)], done: Int, d: Int) {
 
   if done < points.size {
     share_one_more(points, done, d)
-    common_factor_of_one(0, 0)
     nothing_more_is_shared(points, done + 1, d)
-  } else {
-    prove points[..done] == points
   }
 }
 
@@ -198,7 +165,6 @@ proof fn ints_are_canceled(points: [(Int, Int)], d: Int, parts: [Int]) {
   } by {
     prove numbers[2 * (i / 2)] == points[i / 2].0 and numbers[2 * (i / 2) + 1] == points[i / 2].1
     prove parts[i] == numbers[i] / common
-    unfold divides(common, numbers[i])
   }
 
   canceled_drawing_is_lowest(numbers, d, parts, d / common)
@@ -219,7 +185,6 @@ proof fn factor_after_rotating(products: [Int], numbers: [Int], e: Int, a: Int, 
   shared_factor_divides(products, e * d)
   prove every i in 0..numbers.size { divides(common, d * d * numbers[i]) } by {
     at = 2 * (i / 2)
-    prove divides(common, products[at]) and divides(common, products[at + 1])
     divisor_of_rotated(common, a, b, d, numbers[at], numbers[at + 1])
   }
 
@@ -232,21 +197,10 @@ proof fn factor_after_rotating(products: [Int], numbers: [Int], e: Int, a: Int, 
   smaller_denominator_serves(products, e * d, limit)
 }
 
-proof fn canceling_keeps_point(drawing: Drawing, index: Int, x: Int, y: Int, d: Int, common: Int) {
-  require drawing.x(index) * common == x,
-    drawing.y(index) * common == y,
-    drawing.denominator.value() * common == d
-  claim drawing.has_ratio(index, x, y, d)
-}
-
 proof fn limit_is_odd(a: Int, b: Int, d: Int, e: Int) {
   require d > 0, is_on_circle(a, b, d), common_factor(a, b, d) == 1
   claim d * gcd_of(d, e) % 2 == 1
 
-  overlap = gcd_of(d, e)
   denominator_is_odd(a, b, d)
   gcd_divides(d, e)
-  prove d == 2 * (cofactor(d, overlap) * (overlap / 2)) + cofactor(d, overlap) * (overlap % 2)
-  prove overlap % 2 == 1
-  prove d * overlap == 2 * (d * (overlap / 2)) + d
 }

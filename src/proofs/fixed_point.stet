@@ -9,8 +9,6 @@ internal proof fn shift_encloses(long: Bounds, short: Bounds, bits: Int, count: 
   claim short.at(bits).has(value)
 
   big.exponents_add(2, bits, count)
-  ranges_meet(long.at(bits + count), long.at(bits + count), value)
-  prove long.width() >= 0
   has_multiple(long.at(bits + count), value, short.at(bits), value, 1, power(2, count))
 }
 
@@ -18,9 +16,6 @@ internal proof fn shift_encloses(long: Bounds, short: Bounds, bits: Int, count: 
 internal proof fn quotient_is_narrow(long: Bounds, short: Bounds, divisor: Int, limit: Int) {
   require divisor > 0, short.is_quotient(long, divisor), 0 <= long.width() <= limit * divisor
   claim 0 <= short.width() <= limit + 1
-
-  prove (short.width() - 2) * divisor < limit * divisor
-  prove short.width() * divisor >= 0
 }
 
 proof fn pi_from_longer(long: Bounds, short: Bounds, bits: Int, count: Int) {
@@ -29,7 +24,6 @@ proof fn pi_from_longer(long: Bounds, short: Bounds, bits: Int, count: Int) {
     every far: Far { long.at(bits + count).has(far.pi()) }
   claim short.is_pi(bits)
 
-  quotient_is_narrow(long, short, power(2, count), 1)
   prove every far: Far { short.at(bits).has(far.pi()) } by {
     shift_encloses(long, short, bits, count, far.pi())
   }
@@ -39,13 +33,7 @@ proof fn shorter_pi(long: Bounds, short: Bounds, bits: Int, count: Int) {
   require bits >= 0, count >= 0, short.is_quotient(long, power(2, count)), long.is_pi(bits + count)
   claim short.is_pi(bits)
 
-  unfold long.is_pi(bits + count)
-  if count > 0 {
-    big.power_of_two_is_monotonic(1, count)
-    pi_from_longer(long, short, bits, count)
-  } else {
-    prove short.at(bits) == long.at(bits)
-  }
+  if count > 0 { pi_from_longer(long, short, bits, count) }
 }
 
 internal proof fn powers_outgrow(n: Int) {
@@ -60,8 +48,6 @@ proof fn guard_absorbs_errors(bits: Int, width: Int) {
   claim 20 * (bits + width + 11) <= power(2, width + 8)
 
   powers_outgrow(width)
-  big.exponents_add(2, width, 8)
-  big.power_of_two_is_shift(8)
 }
 
 // After `count` terms, `part` is the next power of 1/n, rounded down, and `sum` is off by at most
@@ -77,19 +63,12 @@ spec fn is_arctangent_after(n: Int, bits: Int, count: Int, part: Int, sum: Int) 
 proof fn arctangent_starts(n: Int, bits: Int, part: Int) {
   require n >= 2, part * n <= power(2, bits) < (part + 1) * n
   claim is_arctangent_after(n, bits, 0, part, 0)
-
-  unfold Series.arctangent_of_inverse(n).sum(0)
-  prove power(n, 1) == n
-  prove 0 <= part < power(2, bits)
 }
 
 // Rounding down at each division is the same as rounding down once.
 proof fn floors_combine(n: Int, a: Int, first: Int, b: Int, second: Int) {
   require a > 0, b > 0, first * a <= n < (first + 1) * a, second * b <= first < (second + 1) * b
   claim second * (b * a) <= n < (second + 1) * (b * a)
-
-  prove second * b * a <= first * a
-  prove (first + 1) * a <= (second + 1) * b * a
 }
 
 proof fn arctangent_term(n: Int, bits: Int, count: Int, part: Int, sum: Int, term: Int) {
@@ -97,9 +76,7 @@ proof fn arctangent_term(n: Int, bits: Int, count: Int, part: Int, sum: Int, ter
   require term * (2 * count + 1) <= part < (term + 1) * (2 * count + 1)
   claim range(term, term + 1, power(2, bits)).has(Series.arctangent_of_inverse(n).term(count))
 
-  unfold is_arctangent_after(n, bits, count, part, sum)
   floors_combine(power(2, bits), power(n, 2 * count + 1), part, 2 * count + 1, term)
-  prove (2 * count + 1) * power(n, 2 * count + 1) >= 1
 }
 
 proof fn arctangent_steps(
@@ -129,20 +106,14 @@ proof fn arctangent_steps(
     series.sum(count + 1),
   )
 
-  prove power(n, 2 * count + 3) == n * n * power(n, 2 * count + 1)
-  prove n * n >= 4
   floors_combine(unit, power(n, 2 * count + 1), part, n * n, next)
   prove 0 <= 4 * next <= part
-  unfold power(2, bits - 2 * count) 3
-  prove next < power(2, bits - 2 * count - 2)
 }
 
 proof fn arctangent_ends(n: Int, bits: Int, count: Int, sum: Int, far: Far) {
   require n >= 2, 0 <= count <= far.terms, is_arctangent_after(n, bits, count, 0, sum)
   claim range(sum - count - 1, sum + count + 1, power(2, bits)).has(far.atan_of_inverse(n))
 
-  unfold is_arctangent_after(n, bits, count, 0, sum)
-  arctangent_term(n, bits, count, 0, sum, 0)
   has_far_sum(
     Series.arctangent_of_inverse(n),
     count,

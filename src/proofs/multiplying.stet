@@ -38,11 +38,7 @@ spec fn Multiplier.y_sum(self, pair: [u64]) -> Sum {
 proof fn sum_starts(sum: Sum) {
   claim sum.begins_with([], 0)
 
-  shift_once_more(sum.offset, 0)
   columns_make_product(sum.a, sum.u, sum.u.size)
-  columns_make_product(sum.b, sum.v, sum.v.size)
-  prove sum.u[..sum.u.size] == sum.u and sum.v[..sum.v.size] == sum.v
-  unfold sum.begins_with([], 0)
 }
 
 proof fn sum_column_bounds(sum: Sum, column: Int) {
@@ -54,12 +50,7 @@ proof fn sum_column_bounds(sum: Sum, column: Int) {
   claim sum.products(column, start) == 0
   claim sum.products(column, max(start, end)) == sum.products(column, sum.u.size)
 
-  column_starts(sum.a, sum.u, column, start)
-  column_starts(sum.b, sum.v, column, start)
   column_ends(sum.a, sum.u, column, max(start, end))
-  column_ends(sum.b, sum.v, column, max(start, end))
-  column_ends(sum.a, sum.u, column, sum.u.size)
-  column_ends(sum.b, sum.v, column, sum.u.size)
 }
 
 proof fn sum_column_grows(sum: Sum, column: Int, i: Int) {
@@ -69,9 +60,6 @@ proof fn sum_column_grows(sum: Sum, column: Int, i: Int) {
     0 <= column - i < sum.a.size
   claim sum.products(column, i + 1)
     == sum.products(column, i) + sum.a[column - i] * sum.u[i] + sum.b[column - i] * sum.v[i]
-
-  column_grows(sum.a, sum.u, column, i)
-  column_grows(sum.b, sum.v, column, i)
 }
 
 proof fn sum_steps(sum: Sum, words: [u64], carry: Int, word: u64, next: Int) {
@@ -81,14 +69,10 @@ proof fn sum_steps(sum: Sum, words: [u64], carry: Int, word: u64, next: Int) {
   claim sum.begins_with(words + [word], next)
 
   column = words.size
-  shift_once_more(sum.offset, column)
   next_column(sum.a, sum.u, column, sum.u.size)
-  next_column(sum.b, sum.v, column, sum.u.size)
   prove carry + sum.left(column) == word + (1 << 64) * (next + sum.left(column + 1))
   big.value_after_push(words, word)
   next_place(column)
-  unfold sum.begins_with(words, carry)
-  unfold sum.begins_with(words + [word], next)
 }
 
 // The factor that a magnitude stands for, when the other number is flipped by this mask.
@@ -135,10 +119,7 @@ proof fn sum_ends(
 
   flipped_product(sum.a, x, x_mask)
   flipped_product(sum.b, y, y_mask)
-  unfold sum.begins_with(words, carry)
   error = limbs_value(sum.offset) - (bias_of(words.size) - excess)
-  unfold divides(place(words.size), error)
-  prove sum.total() == exact + bias_of(words.size) + error
   unbiased_fits(words)
   congruent_numbers_agree(
     unbiased(words),
@@ -163,12 +144,10 @@ proof fn product_fits(a: Int, b: Int, x: Int, y: Int, bits: Int, width: Int) {
   big.power_of_two_is_monotonic(signed_bits(y), bits)
   product_size(a, x, limit)
   product_size(a, y, limit)
-  product_size(b, x, limit)
   product_size(b, y, limit)
   big.exponents_add(2, bit_size(size), bits)
   big.power_of_two_is_monotonic(bit_size(size) + bits, 64 * width - 1)
   bias_is_half(width)
-  prove size * limit < bias_of(width)
 }
 
 proof fn product_size(a: Int, x: Int, limit: Int) {
@@ -186,7 +165,6 @@ proof fn low_words_are_congruent(n: Int, above: Int, width: Int, words: [u64]) {
   claim divides(place(width), limbs_value(words) - n)
 
   next_place(width)
-  big.division_is_unique(rest, place(width), 0, rest)
   is_multiple(place(width), -above, limbs_value(words) - n)
 }
 
@@ -195,9 +173,7 @@ proof fn padding_keeps_value(n: Int, limbs: Int, width: Int) {
   claim n % pow256(8 * width) == n
 
   next_place(limbs)
-  next_place(width)
   big.power_of_two_is_monotonic(64 * limbs, 64 * width)
-  big.division_is_unique(n, place(width), 0, n)
 }
 
 proof fn one_more_pair(before: [u64], after: [u64], width: Int, at: Int) {
@@ -210,9 +186,4 @@ proof fn one_more_pair(before: [u64], after: [u64], width: Int, at: Int) {
 
   claim unpacked(after[..at + 2 * width], width)
     == unpacked(before[..at], width) + [unbiased(pair[..width]), unbiased(pair[width..])]
-
-  one_more_number(after, width, at)
-  one_more_number(after, width, at + width)
-  prove pair[..width] == after[at..at + width]
-    and pair[width..] == after[at + width..at + width + width]
 }

@@ -9,25 +9,7 @@ proof fn stored_number(n: Int, width: Int, words: [u64]) {
 
   big.bit_size_is_monotonic(max(n, -n - 1), max(n, -n))
   bits_fit(n, width)
-  bias_is_half(width)
   next_place(width)
-  big.division_is_unique(n + bias_of(width), place(width), 0, n + bias_of(width))
-}
-
-proof fn numbers_append(words: [u64], more: [u64]) {
-  require more.size > 0
-  claim unpacked(words + more, more.size) == unpacked(words, more.size) + [unbiased(more)]
-
-  unfold unpacked(words + more, more.size)
-  prove (words + more)[..words.size] == words and (words + more)[words.size..] == more
-}
-
-proof fn stored_int(words: [u64], at: Int, n: Int) {
-  require 0 <= at < words.size, words[at] == n + (1 << 63)
-  claim unpacked(words, 1).size == words.size and unpacked(words, 1)[at] == n
-
-  number_at(words, 1, words.size, at)
-  unfold limbs_value(words[at..at + 1]) 2
 }
 
 spec fn with_top_flipped(words: [u64]) -> [u64] {
@@ -48,15 +30,7 @@ proof fn value_with_top_flipped(words: [u64]) {
 
   (last, top) = (words.size - 1, words[words.size - 1])
   prove Int(top ^ top_bit) == if is_set { Int(top) - (1 << 63) } else { Int(top) + (1 << 63) }
-  big.value_after_store(words, last, top ^ top_bit)
-  big.prefix_value_step(words, last)
   big.value_upper_bound(words[..last])
-  prove words[..last + 1] == words
-  prove if is_set {
-    place(last) * top >= bias_of(words.size)
-  } else {
-    place(last) * (top + 1) <= bias_of(words.size)
-  }
 }
 
 proof fn narrowing_keeps_number(number: [u64], kept: Int) {
@@ -65,12 +39,10 @@ proof fn narrowing_keeps_number(number: [u64], kept: Int) {
 
   (low, narrow) = (number[..kept], with_top_flipped(number[..kept]))
   value_with_top_flipped(low)
-  unbiased_fits(narrow)
   bias_is_half(kept)
   big.value_split_at_limb(number, kept)
   big.place_value_of_sum(2 * kept, 2 * (number.size - kept - 1))
   above = limbs_value(number[kept..]) - bias_of(number.size - kept)
-  prove unbiased(number) == limbs_value(low) + above * place(kept)
   congruent_numbers_agree(
     unbiased(number),
     unbiased(narrow),
@@ -91,7 +63,6 @@ proof fn value_of_size_words(number: [u64]) {
 
   value_with_top_flipped(number)
   value_of_flipped(with_top_flipped(number), 0)
-  value_of_flipped(with_top_flipped(number), u64.max_value())
   bias_is_half(number.size)
 }
 
@@ -100,7 +71,6 @@ proof fn width_of_word(word: u64) {
   claim word < power(2, bits) and (word == 0 or power(2, bits - 1) <= word)
 
   big.power_of_two_is_shift(bits)
-  if word != 0 { big.power_of_two_is_shift(bits - 1) }
 }
 
 proof fn bits_from_leading_word(words: [u64], at: Int) {
@@ -113,24 +83,11 @@ proof fn bits_from_leading_word(words: [u64], at: Int) {
   (word, width, value) = (words[at], words[at].bit_width(), limbs_value(words))
   big.value_split_at_limb(words, at)
   big.value_of_zeros(words[at + 1..])
-  prove place(at) * word <= value < place(at) * (word + 1)
   next_place(at)
   width_of_word(word)
   big.exponents_add(2, 64 * at, width)
-  prove place(at) * (word + 1) <= place(at) * power(2, width)
   big.bit_size_at_most(value, bits)
-  if word != 0 {
-    big.exponents_add(2, 64 * at, width - 1)
-    prove place(at) * power(2, width - 1) <= place(at) * word
-    big.bit_size_from_bounds(value, bits)
-  }
-}
-
-proof fn most_bits_append(numbers: [Int], n: Int) {
-  claim most_bits(numbers + [n]) == max(most_bits(numbers), signed_bits(n))
-
-  unfold most_bits(numbers + [n])
-  prove (numbers + [n])[..numbers.size] == numbers
+  if word != 0 { big.bit_size_from_bounds(value, bits) }
 }
 
 proof fn pair_at(words: [u64], width: Int, index: Int, pair: [u64]) {
@@ -143,12 +100,8 @@ proof fn pair_at(words: [u64], width: Int, index: Int, pair: [u64]) {
   claim unbiased(pair[..width]) == numbers[2 * index]
     and unbiased(pair[width..]) == numbers[2 * index + 1]
 
-  at = 2 * width * index
   number_at(words, width, numbers.size, 2 * index)
   number_at(words, width, numbers.size, 2 * index + 1)
-  prove width * (2 * index) == at and width * (2 * index + 1) == at + width
-  prove pair[..width] == words[at..at + width]
-    and pair[width..] == words[at + width..at + width + width]
 }
 
 proof fn numbers_fit_their_words(words: [u64], width: Int) {

@@ -8,7 +8,6 @@ proof fn factor_on_circle(x: Int, y: Int, d: Int) {
   claim gcd_of(x, y) == common_factor(x, y, d)
 
   (g, common) = (gcd_of(x, y), common_factor(x, y, d))
-  gcd_divides(x, y)
   (p, q) = (cofactor(x, g), cofactor(y, g))
   prove p * g == x and q * g == y
   prove g > 0
@@ -17,7 +16,6 @@ proof fn factor_on_circle(x: Int, y: Int, d: Int) {
   h = gcd_of(g, d)
   (u, v) = bezout(g, d)
   gcd_divides(g, d)
-  prove d * d == (p * p + q * q) * g * g
   prove h * h == (u * u * g + 2 * u * v * d + v * v * (p * p + q * q) * g) * g
   is_multiple(
     g * h,
@@ -26,11 +24,9 @@ proof fn factor_on_circle(x: Int, y: Int, d: Int) {
   )
   divisor_is_smaller(g * h, h * h)
   divisor_is_smaller(h, g)
-  prove h == g
 
   divides_common_factor(g, x, y, d)
   common_factor_divides(x, y, d)
-  divides_gcd(common, x, y)
   divide_each_other(g, common)
 }
 
@@ -47,38 +43,14 @@ proof fn factor_of_triple(p: Int, q: Int) {
   // It divides 2 (up + vq)², which is 2.
   divides_sum(common, v * v - u * u, x, v * v + u * u, d)
   divides_sum(common, 1, (v * v - u * u) * x + (v * v + u * u) * d, 2 * u * v, y)
-  prove (v * v - u * u) * x + (v * v + u * u) * d + 2 * u * v * y
-    == 2 * (u * p + v * q) * (u * p + v * q)
-  prove divides(common, 2)
   divisor_is_smaller(common, 2)
 
   square_modulo_four(p)
-  square_modulo_four(q)
-  if p % 2 != 0 and q % 2 != 0 {
-    is_multiple(2, x / 2, x)
-    is_multiple(2, p * q, y)
-    is_multiple(2, d / 2, d)
-    divides_common_factor(2, x, y, d)
-    divisor_is_smaller(2, common)
-  } else {
-    if p % 2 == 0 and q % 2 == 0 {
-      is_multiple(2, p / 2, p)
-      is_multiple(2, q / 2, q)
-      divides_gcd(2, p, q)
-      divisor_is_smaller(2, 1)
-    }
-
-    prove d % 2 != 0
-    prove not divides(2, d)
-  }
+  if p % 2 != 0 and q % 2 != 0 { divides_common_factor(2, x, y, d) } else { prove d % 2 != 0 }
 }
 
 proof fn square_modulo_four(n: Int) {
   claim n * n % 4 == if n % 2 == 0 { 0 } else { 1 }
-
-  prove n * n == 4 * (n / 2) * (n / 2) + 4 * (n / 2) * (n % 2) + (n % 2) * (n % 2)
-
-  cases n % 2 == 0, n % 2 == 1
 }
 
 // Rotating back multiplies (x, y) by d², so a divisor of the rotated pair divides that.
@@ -88,8 +60,6 @@ pub proof fn divisor_of_rotated(divisor: Int, a: Int, b: Int, d: Int, x: Int, y:
 
   divides_sum(divisor, a, a * x - b * y, b, b * x + a * y)
   divides_sum(divisor, -b, a * x - b * y, a, b * x + a * y)
-  prove a * (a * x - b * y) + b * (b * x + a * y) == d * d * x
-  prove -b * (a * x - b * y) + a * (b * x + a * y) == d * d * y
 }
 
 proof fn factor_divides_square(common: Int, a: Int, b: Int, d: Int, x: Int, y: Int, e: Int) {
@@ -118,12 +88,10 @@ proof fn factor_of_product(a: Int, b: Int, d: Int, p: Int, q: Int, e: Int) {
 
   // The overlap is ud + ve, and the common factor divides each term of its square.
   (u, v) = bezout(d, e)
-  common_factor_divides(x, y, d * e)
   factor_divides_square(common, a, b, d, p, q, e)
   factor_divides_square(common, p, q, e, a, b, d)
   divides_sum(common, u * u, d * d, v * v, e * e)
   divides_sum(common, 1, u * u * (d * d) + v * v * (e * e), 2 * u * v, d * e)
-  prove overlap * overlap == u * u * (d * d) + v * v * (e * e) + 2 * u * v * (d * e)
   divides_common_factor(common, x, y, overlap * overlap)
   divide_each_other(found, common)
 }
@@ -134,13 +102,5 @@ pub proof fn denominator_is_odd(x: Int, y: Int, d: Int) {
 
   square_modulo_four(x)
   square_modulo_four(y)
-  square_modulo_four(d)
-  if d % 2 == 0 {
-    prove x % 2 == 0 and y % 2 == 0
-    is_multiple(2, x / 2, x)
-    is_multiple(2, y / 2, y)
-    is_multiple(2, d / 2, d)
-    divides_common_factor(2, x, y, d)
-    divisor_is_smaller(2, 1)
-  }
+  if d % 2 == 0 { divides_common_factor(2, x, y, d) }
 }

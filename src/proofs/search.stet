@@ -6,8 +6,6 @@ proof fn half_tangent_of_triple(rotation: Rotation, p: Int, q: Int, rise: Int, r
 
   (x, y, d) = (rotation.x.value(), rotation.y.value(), rotation.denominator.value())
   norm = q * q + p * p
-  prove norm > 0
-  prove (d + x) * norm == 2 * q * q * d
   prove (y * q - p * (d + x)) * norm == 0
 }
 
@@ -22,7 +20,6 @@ internal proof fn denominator_is_within_norm(rotation: Rotation, slope: Slope) {
   prove (d - x) * q == p * y
   is_multiple(d, q * q - p * p, norm * x)
   is_multiple(d, 2 * p * q, norm * y)
-  is_multiple(d, norm, norm * d)
   divides_multiplier(d, norm, x, y, d)
   divisor_is_smaller(d, norm)
 }
@@ -44,8 +41,5 @@ proof fn steps_fit(a: Int, b: Int, room: Int, root: Int, steps: Int) {
   require steps * a <= root - b < (steps + 1) * a
   claim steps >= 0 and a * steps * steps + 2 * b * steps <= room
 
-  prove root >= b
-  prove steps >= 0
   prove (steps * a + b) * (steps * a + b) <= root * root
-  prove a * (a * steps * steps + 2 * b * steps) <= a * room
 }

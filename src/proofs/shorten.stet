@@ -7,13 +7,8 @@ proof fn is_off_the_axes(rotation: Rotation) {
 
   (x, y, d) = (rotation.x.value(), rotation.y.value(), rotation.denominator.value())
   if x == 0 or y == 0 {
-    prove (x + y - d) * (x + y + d) == 0
     prove x + y == d or x + y == -d
-    is_multiple(d, max(min(x, 1), -1), x)
-    is_multiple(d, max(min(y, 1), -1), y)
-    is_multiple(d, 1, d)
     divides_common_factor(d, x, y, d)
-    divisor_is_smaller(d, 1)
   }
 }
 
@@ -26,7 +21,6 @@ proof fn tangent_is_beyond(rotation: Rotation, tangent: Slope, limit: Int) {
   prove every other: Slope {
     if other.run.value() > 0 and gap(other, tangent) == 0 { other.norm_value() > limit }
   } by {
-    prove rotation.has_half_tangent(other.rise.value(), other.run.value())
     denominator_is_within_norm(rotation, other)
   }
 }

@@ -18,13 +18,7 @@ spec fn is_taylor_after(x: Ratio, k: Int, term: Int, sin: Int, cos: Int) -> Bool
   is_taylor_term(x, k, term) and are_taylor_sums(x, k, sin, cos)
 }
 
-proof fn taylor_starts(x: Ratio) {
-  claim is_taylor_after(x, 0, x.bottom, 0, 0)
-
-  unfold taylor_term(x, 0)
-  unfold Series.sine(x).sum(0)
-  unfold Series.cosine(x).sum(0)
-}
+proof fn taylor_starts(x: Ratio) { claim is_taylor_after(x, 0, x.bottom, 0, 0) }
 
 proof fn taylor_term_step(x: Ratio, k: Int, term: Int, next: Int) {
   require 0 <= x.top <= x.bottom, k >= 0, term >= 0, is_taylor_term(x, k, term)
@@ -33,7 +27,6 @@ proof fn taylor_term_step(x: Ratio, k: Int, term: Int, next: Int) {
   claim 0 <= next <= term and (k == 0 or 2 * next <= term)
 
   (divisor, error) = ((k + 1) * x.bottom, if k == 0 { 0 } else { 2 })
-  unfold taylor_term(x, k + 1)
   prove error * x.top <= divisor
   has_multiple(
     range(term, term + error, x.bottom),
@@ -43,8 +36,6 @@ proof fn taylor_term_step(x: Ratio, k: Int, term: Int, next: Int) {
     x.top,
     divisor,
   )
-  prove next >= 0
-  sign_of_factor(term - next * (k + 1), x.bottom)
 }
 
 proof fn has_next_rounded_sum(series: Series, count: Int, sum: Int, error: Int, term: Range) {
@@ -56,12 +47,6 @@ proof fn has_next_rounded_sum(series: Series, count: Int, sum: Int, error: Int, 
   claim range(total - slack, total + slack, term.unit).has(series.sum(count + 1))
 
   has_next_sum(series, count, range(sum - error, sum + error, term.unit), term)
-  low = if count % 2 == 0 { total - error } else { total - slack }
-  has_in_wider(
-    range(low, low + error + slack, term.unit),
-    range(total - slack, total + slack, term.unit),
-    series.sum(count + 1),
-  )
 }
 
 proof fn taylor_sums_step(x: Ratio, k: Int, term: Int, sin: Int, cos: Int) {
@@ -76,7 +61,6 @@ proof fn taylor_sums_step(x: Ratio, k: Int, term: Int, sin: Int, cos: Int) {
 
   (error, unit) = (max(2 * k - 2, 0), x.bottom)
   terms = range(term, term + 2 * k - error, unit)
-  unfold are_taylor_sums(x, k, sin, cos)
   if k % 2 == 0 {
     has_next_rounded_sum(Series.cosine(x), k / 2, cos, error, terms)
     has_in_wider(
@@ -84,7 +68,6 @@ proof fn taylor_sums_step(x: Ratio, k: Int, term: Int, sin: Int, cos: Int) {
       range(sin - 2 * k, sin + 2 * k, unit),
       Series.sine(x).sum(k / 2),
     )
-    unfold are_taylor_sums(x, k + 1, sin, cos + signed)
   } else {
     has_next_rounded_sum(Series.sine(x), k / 2, sin, error, terms)
     has_in_wider(
@@ -92,7 +75,6 @@ proof fn taylor_sums_step(x: Ratio, k: Int, term: Int, sin: Int, cos: Int) {
       range(cos - 2 * k, cos + 2 * k, unit),
       Series.cosine(x).sum((k + 1) / 2),
     )
-    unfold are_taylor_sums(x, k + 1, sin + signed, cos)
   }
 }
 
@@ -102,7 +84,6 @@ proof fn taylor_ends(x: Ratio, k: Int, sin: Int, cos: Int, far: Far) {
   claim range(cos - 2 * k, cos + 2 * k, x.bottom).has(far.cos(x))
 
   error = 2 * k - 2
-  unfold are_taylor_sums(x, k, sin, cos)
   taylor_term_step(x, k, 0, 0)
   has_far_sum(Series.sine(x), k / 2, range(sin - error, sin + error, x.bottom), 2, far)
   has_far_sum(Series.cosine(x), (k + 1) / 2, range(cos - error, cos + error, x.bottom), 2, far)
@@ -112,7 +93,7 @@ internal proof fn unit_outgrows_errors(bits: Int) {
   require bits >= 8
   claim 16 * (bits + 2) <= power(2, bits) and (bits == 8 or 32 * (bits + 2) <= power(2, bits))
 
-  if bits > 8 { unit_outgrows_errors(bits - 1) } else { big.power_of_two_is_shift(8) }
+  if bits > 8 { unit_outgrows_errors(bits - 1) }
 }
 
 proof fn sizes_of_bounds(x: Int, bits: Int, sin: Bounds, cos: Bounds) {
@@ -125,11 +106,9 @@ proof fn sizes_of_bounds(x: Int, bits: Int, sin: Bounds, cos: Bounds) {
   claim 2 * cos.high.value() >= 2 * unit - x and cos.low.value() <= unit
 
   (angle, far) = (ratio(x, unit), Far { terms: 1 << 64 })
-  unfold are_sine_and_cosine(sin, cos, x, bits)
   unit_outgrows_errors(bits)
   sine_and_cosine_sizes(angle, far)
   ranges_meet(sin.at(bits), sin.at(bits), far.sin(angle))
-  ranges_meet(cos.at(bits), cos.at(bits), far.cos(angle))
   ranges_meet(sin.at(bits), range(0, x, unit), far.sin(angle))
   ranges_meet(cos.at(bits), range(2 * unit - x, 2 * unit, 2 * unit), far.cos(angle))
   sign_of_factor(2 * cos.high.value() - 2 * unit + x, unit)
@@ -155,23 +134,16 @@ proof fn quotient_encloses_tangent(
   (low, high) = (ratio(tan.low.value(), unit), ratio(tan.high.value(), unit))
   unfold are_sine_and_cosine(sin, cos, x, bits)
   unfold sin.at(bits).has(s)
-  unfold cos.at(bits).has(c)
   sine_and_cosine_sizes(angle, far)
 
-  prove high.top >= 0
   scaling_keeps_order(high, ratio(cos.low.value(), unit), c)
   order_is_transitive(s, ratio(sin.high.value(), unit), high.times(ratio(cos.low.value(), unit)))
-  order_is_transitive(s, high.times(ratio(cos.low.value(), unit)), high.times(c))
   if low.top >= 0 {
     scaling_keeps_order(low, c, ratio(cos.high.value(), unit))
     order_is_transitive(low.times(ratio(cos.high.value(), unit)), ratio(sin.low.value(), unit), s)
-    order_is_transitive(low.times(c), low.times(ratio(cos.high.value(), unit)), s)
   } else {
     order_is_transitive(low.times(c), ratio(0, 1), s)
   }
-
-  unfold far.tan_is_at_least(angle, low)
-  unfold far.tan_is_at_most(angle, high)
 }
 
 proof fn sines_are_apart(
@@ -190,8 +162,6 @@ proof fn sines_are_apart(
 
   (unit, far) = (power(2, bits), Far { terms: 1 << 64 })
   (from, to) = (ratio(a, unit), ratio(b, unit))
-  unfold are_sine_and_cosine(sin_a, cos_a, a, bits)
-  unfold are_sine_and_cosine(sin_b, cos_b, b, bits)
   sine_grows(a, b, unit, far)
   has_sum(sin_b.at(bits), far.sin(to), sin_a.at(bits), far.sin(from))
   has_sum(cos_b.at(bits), far.cos(to), cos_a.at(bits), far.cos(from))
@@ -201,7 +171,6 @@ proof fn sines_are_apart(
     range(cos_b.low.value() - cos_a.high.value(), cos_b.high.value() - cos_a.low.value(), unit)
   ranges_meet(sines, range(b - a, 3 * (b - a), 3 * unit), far.sin(to).minus(far.sin(from)))
   ranges_meet(cosines, range(a - b, 0, unit), far.cos(to).minus(far.cos(from)))
-  sign_of_factor(3 * sines.high - b + a, unit)
 }
 
 // Two quotients that are at least 1 apart stay in order when they're rounded toward each other.
@@ -222,15 +191,6 @@ proof fn quotients_are_in_order(
     t >= s + 4 * error
   require (low - 1) * c < s * unit <= low * c, t * unit < (high + 1) * d
   claim 0 <= low <= min(high, unit)
-
-  prove s * d <= s * c + 2 * error * c
-  prove t * c - s * d >= 2 * c
-  prove (t * c - s * d) * unit >= c * d
-  prove (low - 1) * c * d < s * unit * d
-  prove t * unit * c < (high + 1) * d * c
-  prove (high + 1 - low) * (c * d) > 0
-  prove low <= high
-  prove (low - 1) * c < c * unit
 }
 
 proof fn tangents_are_in_order(
@@ -254,7 +214,6 @@ proof fn tangents_are_in_order(
 
   claim 0 <= tan.low.value() <= min(tan.high.value(), unit)
 
-  unit_outgrows_errors(bits)
   sizes_of_bounds(a, bits, sin_a, cos_a)
   sizes_of_bounds(b, bits, sin_b, cos_b)
   sines_are_apart(a, b, bits, sin_a, cos_a, sin_b, cos_b)
