@@ -17,6 +17,8 @@
 4. Composing two rotations moves points exactly as applying one and then the other does. Nothing is
    rounded unless I ask to shorten.
 5. A shortened rotation fits my budget, and its angle has changed by no more than is reported.
+6. Two equal values are always `==`, however I arrived at them.
+7. A tolerance that can be met, or a budget of at least one bit, always gets an answer.
 
 ## Other rules
 - "The least denominator" may overlook a rotation in the last billionth of the tolerance, even one

@@ -45,25 +45,46 @@ the total to the original drawing. Nothing limits the size of an angle or the fi
 tolerance, so limit those that come from strangers.
 
 ## What's proved
-- Every rotation's cos² + sin² is exactly 1.
-- Two Points are the same squared distance apart after any rotation.
-- The inverse takes a Point back to the same place.
-- A composed rotation takes a Point to the same place as its two parts do in turn.
-- The chosen half-angle tangent is within the bounds that the search was given.
-- `shorten` leaves a rotation alone if it fits. Its bound is always at least 2 tan(a/2), where a is
-  the angle changed, and by trigonometry that's at least a.
+The claims on `approximate` and `shorten` are in rotations.stet, and the laws are in proved.stet.
+- **The chosen angle is within the tolerance,** in any two units, give or take whole turns.
+  `approximate` fails only for a negative tolerance, or for a zero one with an angle that isn't a
+  multiple of 90°, and it always fails for those.
+- **Rotations are rigid.** Every rotation's cos² + sin² is exactly 1. Any two Points, or two points of
+  a Drawing, are the same squared distance apart after any rotation.
+- **The inverse restores** a Point or a whole Drawing, and a composed rotation moves either just as
+  its two parts do in turn. The results are `==`.
+- **A Drawing has the points that it was made from,** in order, and each moves as a Point would.
+- **`==` compares values** for Fractions, Rotations, Points and Drawings, as all are in lowest terms.
+- **`shorten` keeps to its budget,** and leaves a rotation alone if it fits. Its bound is at least
+  2 tan(a/2), where a is the angle changed.
+- **These always end and never panic:** `approximate`, `shorten` with a budget of one bit or more,
+  `then`, and a Point's `rotated` and `squared_distance`.
+- Fractions add and compare exactly, and `power_of_ten`, `from_fractions`, `coordinates`, `cos` and
+  `sin` give exact values.
 
-The proofs cover the calls that return. Two things are checked on every call, and would panic: that
-a common factor leaves no remainder, and that a shortened rotation fits its budget.
+### Where the proofs stop
+- The prover has no real numbers. So src/series.stet defines π by Machin's formula, and sines and
+  cosines by their Taylor series, and src/tolerance.stet says what "within" means for all of their
+  long partial sums. The last step is ordinary mathematics, which isn't proved here: those sums
+  tend to the real values, the tangent rises from -1 to 1 radians, a rotation's half-angle tangent
+  is sin / (1 + cos), and 2 tan(a/2) is at least a.
+- "Never panic" leaves out running out of memory, or of stack in `big`'s recursions. It doesn't say
+  how long a call takes.
+- The other claims cover the calls that return. Rotating a Drawing is proved to end, but its indexes,
+  its sizes and that its divisor is odd are checked at run time.
+- The arithmetic of Stet's `big` package is taken as its own claims describe it. Its gcd and its
+  square root have no proofs, so this package has its own gcd, and corrects the root.
 
 ## What's only tested
-- **That the angle is within the tolerance.** Bounding π and the tangent, and taking out whole right
-  angles, aren't proved. The tests measure the result with a different series, and try angles that
-  miss a simple rotation by a hair.
-- **Drawings.** Their packed arithmetic is compared with Points and with plain big integers.
 - That the rotation is the simplest, or for `shorten` the nearest, by comparing with all the small ones.
-- That everything is in lowest terms, so that `==` compares values.
-- Conversions to and from floats, and making Points from Fractions.
+- That the bound from `shorten` is at most 6% over the true change.
+- That a multiple of 90° gives that exact rotation at a wide tolerance too, and that opposite angles
+  and whole turns give matching rotations.
+- Conversions to and from floats, and printing.
+- The example above, which test/readme.sh runs from a project of its own.
+
+The tests also measure chosen angles with a different series, and compare π and a tangent with
+mpmath's digits, so they would notice a slip in the definitions that the proofs use.
 
 ## Speed
 These are rough times on one core, from bench/main.stet. To build it, run
