@@ -1,5 +1,7 @@
 // What proofs need to know about divisors. Nothing here is compiled.
 
+import big { power }
+
 pub spec fn cofactor(n: Int, divisor: Int) -> Int {
   if divisor == 0 { 0 } else { n / divisor }
 }
@@ -114,4 +116,43 @@ pub proof fn gcd_ignores_signs(a: Int, b: Int) {
   claim gcd_of(max(a, -a), max(b, -b)) == gcd_of(a, b)
 
   gcd_survives(a, b, if a < 0 { -1 } else { 1 }, 0, 0, if b < 0 { -1 } else { 1 })
+}
+
+proof fn odd_ignores_twos(odd: Int, n: Int, twos: Int) {
+  require odd % 2 == 1, twos >= 0
+  decreases twos
+  claim gcd_of(odd, power(2, twos) * n) == gcd_of(odd, n)
+
+  if twos > 0 {
+    half = power(2, twos - 1) * n
+    (small, large) = (gcd_of(odd, half), gcd_of(odd, 2 * half))
+    odd_ignores_twos(odd, n, twos - 1)
+    gcd_divides(odd, half)
+    gcd_divides(odd, 2 * half)
+    divides_sum(small, 2, half, 0, odd)
+    divides_gcd(small, odd, 2 * half)
+    divides_sum(large, half, odd, -(odd / 2), 2 * half)
+    prove half * odd + -(odd / 2) * (2 * half) == half
+    divides_gcd(large, odd, half)
+    divide_each_other(small, large)
+    prove power(2, twos) * n == 2 * half
+  }
+}
+
+pub proof fn twos_come_out(x: Int, x_twos: Int, y: Int, y_twos: Int) {
+  require x % 2 == 1, y % 2 == 1, x_twos >= 0, y_twos >= 0
+  claim gcd_of(power(2, x_twos) * x, power(2, y_twos) * y)
+    == power(2, min(x_twos, y_twos)) * gcd_of(x, y)
+
+  if x_twos <= y_twos {
+    big.exponents_add(2, x_twos, y_twos - x_twos)
+    odd_ignores_twos(x, y, y_twos - x_twos)
+    gcd_scales(power(2, x_twos), x, power(2, y_twos - x_twos) * y)
+  } else {
+    big.exponents_add(2, y_twos, x_twos - y_twos)
+    odd_ignores_twos(y, x, x_twos - y_twos)
+    gcd_survives(x, y, 0, 1, 1, 0)
+    gcd_survives(power(2, x_twos - y_twos) * x, y, 0, 1, 1, 0)
+    gcd_scales(power(2, y_twos), power(2, x_twos - y_twos) * x, y)
+  }
 }

@@ -1,8 +1,10 @@
 // Greatest common divisors, by Lehmer's method. `big` has one too, but doesn't prove it, and every
 // claim that a value is in lowest terms rests on this.
 
-import big { Integer }
-import ./divisors { divides_gcd, gcd_divides, gcd_ignores_signs, gcd_of, gcd_survives }
+import big { Integer, power }
+import ./divisors {
+  divisor_is_smaller, gcd_divides, gcd_ignores_signs, gcd_of, gcd_survives, twos_come_out,
+}
 import ./integers { is_one }
 
 internal fn gcd(a: Integer, b: Integer) -> Integer {
@@ -41,13 +43,52 @@ internal fn small_gcd(a: Int, b: Int) -> Int {
   require a > Int.min_value(), b > Int.min_value()
   claim result == gcd_of(a, b)
 
-  common = a.gcd(b)
-  proof if a != 0 or b != 0 {
-    gcd_divides(a, b)
-    divides_gcd(common, a, b)
+  proof gcd_ignores_signs(a, b)
+  proof gcd_divides(a, b)
+
+  // One division first saves many subtractions if the sizes differ.
+  (smaller, larger) = (min(a.abs(), b.abs()), max(a.abs(), b.abs()))
+  proof gcd_survives(larger, smaller, 0, 1, 1, 0)
+  if smaller == 0 { larger } else { Int(word_gcd(u64(smaller), u64(larger % smaller))) }
+}
+
+// Stein's method, which only shifts and subtracts.
+fn word_gcd(a: u64, b: u64) -> u64 {
+  claim result == gcd_of(a, b)
+  claim terminates
+  claim never panics
+
+  proof gcd_survives(a, b, 0, 1, 1, 0)
+  if a == 0 { return b }
+  if b == 0 { return a }
+
+  twos = min(a.trailing_zeros(), b.trailing_zeros())
+  var x = odd_part(a), y = odd_part(b)
+  proof twos_come_out(x, a.trailing_zeros(), y, b.trailing_zeros())
+  while x != y {
+    invariant x % 2 == 1 and y % 2 == 1 and gcd_of(a, b) == power(2, twos) * gcd_of(x, y)
+    decreases x + y
+
+    (smaller, gap) = (min(x, y), max(x, y) - min(x, y))
+    proof gcd_survives(x, y, 1, 0, -1, 1)
+    proof gcd_survives(x, y, 0, 1, 1, -1)
+    (x, y) = (smaller, odd_part(gap))
+    proof twos_come_out(x, 0, y, gap.trailing_zeros())
   }
 
-  common
+  proof gcd_survives(x, 0, 1, 0, 1, 1)
+  proof gcd_divides(a, b)
+  proof divisor_is_smaller(gcd_of(a, b), a)
+  proof big.power_of_two_is_shift(twos)
+  x << twos
+}
+
+inline fn odd_part(n: u64) -> u64 {
+  require n != 0
+  claim result % 2 == 1 and result <= n and n == power(2, n.trailing_zeros()) * result
+
+  proof big.power_of_two_is_shift(n.trailing_zeros())
+  n >> n.trailing_zeros()
 }
 
 // Takes many of Euclid's steps at once, guessing their quotients from the leading bits. A wrong
@@ -61,7 +102,7 @@ fn leap(x: Integer, y: Integer) -> (Integer, Integer)? {
 
   if y.magnitude.limbs.size < 2 { return none }
   dropped = max(max(x.magnitude.bit_length(), y.magnitude.bit_length()) - head_bits, 0)
-  Steps { a, b, c, d } = steps_for(try x.shr(dropped).to_i128(), try y.shr(dropped).to_i128())
+  Steps { a, b, c, d } = steps_for(head(x, dropped), head(y, dropped))
   if c == 0 { return none }
   (p, q) = (x.mul_int(a).add(y.mul_int(b)), x.mul_int(c).add(y.mul_int(d)))
   proof gcd_survives(x.value(), y.value(), a, b, c, d)
@@ -69,6 +110,13 @@ fn leap(x: Integer, y: Integer) -> (Integer, Integer)? {
 
   smaller = q.magnitude.to_integer()
   if smaller.compare(y) < 0 { (p.magnitude.to_integer(), smaller) } else { none }
+}
+
+// Returns the bits of n above the lowest `dropped`, without allocating as a shift would.
+fn head(n: Integer, dropped: Size) -> i128 {
+  (at, shift, limbs) = (dropped / 64, dropped % 64, n.magnitude.limbs[..])
+  above = i128(limbs.get(at + 1) else 0) | (i128(limbs.get(at + 2) else 0) <<% 64)
+  i128((limbs.get(at) else 0) >> shift) | (above <<% (64 - shift))
 }
 
 // Some of Euclid's steps, which take (x, y) to (ax + by, cx + dy).

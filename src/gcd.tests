@@ -15,3 +15,8 @@ test "a leap takes off most of a word" {
   (_, smaller) = leap(x, y) else panic("the leap was refused")
   expect smaller.magnitude.bit_length() <= y.magnitude.bit_length() - 55
 }
+
+test "small gcds agree with Int's, whatever powers of two they have" {
+  (a, b) = (each(0, 1, -6, 45, 3 << 40, 1 << 62, Int.max_value()), each(0, 7, -12, 15 << 30))
+  expect small_gcd(a, b) == a.gcd(b) and small_gcd(b, a) == a.gcd(b)
+}

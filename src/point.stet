@@ -3,7 +3,7 @@
 import big { Integer }
 import ./fraction { Fraction }
 import ./gcd { gcd }
-import ./integers { divide_exactly, one, sum_of_squares }
+import ./integers { divide_exactly, is_one, one, sum_of_squares }
 import ./lowest_terms {
   canceling_is_complete, common_factor, common_factor_divides, common_factor_of_one,
 }
@@ -40,13 +40,14 @@ pub fn Point.new(x: Int, y: Int) -> Point {
   Point { x: Integer.from_int(x), y: Integer.from_int(y), denominator: one() }
 }
 
-pub fn Point.from_integers(x: Integer, y: Integer, denominator: Integer) -> Point {
+pub fn Point.from_integers(take x: Integer, take y: Integer, take denominator: Integer) -> Point {
   require denominator.sign() > 0
   claim result.is_ratio(x.value(), y.value(), denominator.value())
   claim never panics except ["deep recursion"]
 
   common = gcd(gcd(denominator, x), y)
   proof common_factor_divides(x.value(), y.value(), denominator.value())
+  if is_one(common) { return Point { x, y, denominator } }
   (u, v) = (divide_exactly(x, common), divide_exactly(y, common))
   parts = divide_exactly(denominator, common)
   proof canceling_is_complete(common.value(), u.value(), v.value(), parts.value())
