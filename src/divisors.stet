@@ -128,14 +128,10 @@ proof fn odd_ignores_twos(odd: Int, n: Int, twos: Int) {
     (small, large) = (gcd_of(odd, half), gcd_of(odd, 2 * half))
     odd_ignores_twos(odd, n, twos - 1)
     gcd_divides(odd, half)
-    gcd_divides(odd, 2 * half)
     divides_sum(small, 2, half, 0, odd)
     divides_gcd(small, odd, 2 * half)
     divides_sum(large, half, odd, -(odd / 2), 2 * half)
-    prove half * odd + -(odd / 2) * (2 * half) == half
-    divides_gcd(large, odd, half)
     divide_each_other(small, large)
-    prove power(2, twos) * n == 2 * half
   }
 }
 
@@ -146,6 +142,8 @@ pub proof fn twos_come_out(x: Int, x_twos: Int, y: Int, y_twos: Int) {
 
   if x_twos <= y_twos {
     big.exponents_add(2, x_twos, y_twos - x_twos)
+
+    // Once the shared twos are out, x is odd, so y's other twos don't count.
     odd_ignores_twos(x, y, y_twos - x_twos)
     gcd_scales(power(2, x_twos), x, power(2, y_twos - x_twos) * y)
   } else {

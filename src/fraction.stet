@@ -1,7 +1,7 @@
 // Exact fractions, for angles, tolerances, coordinates and distances.
 
 import big { Integer }
-import ./divisors { divides, divides_in_turn, gcd_divides, gcd_ignores_signs, gcd_of, gcd_scales }
+import ./divisors { divides, gcd_divides, gcd_ignores_signs, gcd_of, gcd_scales }
 import ./gcd { gcd }
 import ./integers { divide_exactly, one }
 
@@ -54,7 +54,6 @@ proof fn signed_gcd_divides(n: Int, d: Int, factor: Int) {
   claim divides(factor, n) and divides(factor, d)
 
   gcd_divides(n, d)
-  divides_in_turn(factor, gcd_of(n, d), n)
 }
 
 proof fn fraction_is_canceled(n: Int, d: Int, factor: Int, top: Int, bottom: Int) {

@@ -58,7 +58,6 @@ fn word_gcd(a: u64, b: u64) -> u64 {
   claim terminates
   claim never panics
 
-  proof gcd_survives(a, b, 0, 1, 1, 0)
   if a == 0 { return b }
   if b == 0 { return a }
 

@@ -123,8 +123,6 @@ pub proof fn sine_grows(from: Int, to: Int, unit: Int, far: Far) {
     ratio(step, unit).times(ratio(2, 3)),
   )
 
-  unfold Series.sine(a).sum(1) 2
-  unfold Series.sine(b).sum(1) 2
   prove range(3 * step, 3 * step, 3 * unit).has(sum_gap(a, b, true, 1))
   prove range(0, 2 * step, 3 * unit).has(term_gap(a, b, 3))
   has_sum(

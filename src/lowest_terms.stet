@@ -146,7 +146,6 @@ pub proof fn smaller_denominator_serves(numbers: [Int], d: Int, smaller: Int) {
 
   (found, common) = (shared_factor(numbers, smaller), shared_factor(numbers, d))
   shared_factor_divides(numbers, d)
-  shared_factor_divides(numbers, smaller)
   divides_scaled_factor(found, 1, numbers, d)
   divides_scaled_factor(common, 1, numbers, smaller)
 }

@@ -18,8 +18,7 @@ import ./gcd { gcd }
 import ./integers { is_one, one }
 import ./lowest_terms {
   are_multiples, common_factor, common_factor_divides, divides_all, divides_common_factor,
-  is_shared_factor, one_divides_all, shared_factor, shared_factor_divides,
-  smaller_denominator_serves,
+  is_shared_factor, shared_factor, shared_factor_divides, smaller_denominator_serves,
 }
 import ./words {
   bias_is_half, bias_of, bits_fit, congruent_numbers_agree, fits_in, flipped, is_mask, most_bits,
@@ -238,7 +237,6 @@ fn Pairs.common_factor(self, multiple: Integer, count: Size) -> Integer {
 
   var common = multiple
   proof shared_factor_divides(numbers, multiple.value())
-  proof one_divides_all(numbers)
   for index in 0..count {
     invariant common.value() > 0
       and divides(common.value(), multiple.value())

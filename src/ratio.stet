@@ -43,8 +43,6 @@ pub proof fn has_sum(r: Range, a: Ratio, s: Range, b: Ratio) {
   require r.has(a), s.has(b), r.unit == s.unit
   claim range(r.low + s.low, r.high + s.high, r.unit).has(a.plus(b))
   claim range(r.low - s.high, r.high - s.low, r.unit).has(a.minus(b))
-
-  prove s.low * b.bottom * a.bottom <= b.top * r.unit * a.bottom <= s.high * b.bottom * a.bottom
 }
 
 pub proof fn has_in_wider(r: Range, wider: Range, a: Ratio) {

@@ -186,10 +186,8 @@ pub proof fn sine_and_cosine_sizes(x: Ratio, far: Far) {
   claim sines.has(far.sin(x)) and cosines.has(far.cos(x))
   claim far.sin(x).top >= 0 and far.cos(x).top > 0
 
-  unfold Series.sine(x).sum(1) 2
   prove Series.cosine(x).sum(2)
     == ratio(2 * x.bottom * x.bottom - x.top * x.top, 2 * x.bottom * x.bottom)
-  prove x.top * x.top * x.bottom <= x.top * x.bottom * x.bottom
   later_sums_stay(Series.sine(x), sines, 0, far.terms)
   later_sums_stay(Series.cosine(x), cosines, 1, far.terms)
 }

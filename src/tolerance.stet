@@ -81,7 +81,6 @@ proof fn only_two_arcs_are_near(low: Ratio, high: Ratio, count: Int, pi: Ratio) 
   }
 
   order_is_transitive(ratio(-2, 1), high.times(ratio(2, 1)), target.plus(ratio(1, 2)))
-  prove -3 * pi.bottom <= count * pi.top <= 7 * pi.bottom
 }
 
 proof fn tangent_is_positive(x: Ratio, far: Far) {
@@ -91,7 +90,6 @@ proof fn tangent_is_positive(x: Ratio, far: Far) {
   zero = ratio(0, x.bottom)
   sine_and_cosine_sizes(zero, far)
   sine_grows(0, x.top, x.bottom, far)
-  prove far.sin(x).minus(far.sin(zero)).top > 0
   prove far.sin(x).top > 0
 }
 

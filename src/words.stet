@@ -129,7 +129,6 @@ pub proof fn value_of_flipped(words: [u64], mask: u64) {
 
   if words.size > 0 {
     value_of_flipped(words[1..], mask)
-    prove flipped(words, mask)[1..] == flipped(words[1..], mask)
     prove flipped(words, mask)[0] == if mask == 0 { words[0] } else { u64.max_value() - words[0] }
   }
 }

@@ -195,16 +195,12 @@ proof fn rest_is_small(
   ranges_meet(angle.at(bits + extra), range(-limit, limit, 1), ratio(n, d))
   prove limit * divisor >= 2 * limit * unit
   prove (whole - limit - 2) * divisor < 0 and (whole + limit + 2) * divisor > 0
-  prove -limit - 1 <= whole <= limit + 1
 
   prove long.width() == angle.width() + right_angle.width() * max(whole, -whole)
 
   prove 0 <= long.width() <= 2 * scale
   if bits >= 8 {
     big.power_of_two_is_monotonic(8, bits)
-    prove unit >= 256 * scale
-    prove long.low.value() + long.high.value()
-      == angle.low.value() + angle.high.value() - whole * divisor
     prove -unit <= long.low.value() and long.high.value() <= unit
   }
 }

@@ -131,10 +131,6 @@ proof fn nothing_is_past(angle: Angle, whole: Int, pi: Ratio) {
   require angle.right_angles() == whole
   claim angle.past_right_angles(whole, pi).top == 0
 
-  if angle is :degrees(n) {
-    prove n.numerator.value() == 90 * n.denominator.value() * whole
-  }
-
   if angle is :turns(n) {
     prove 4 * n.numerator.value() == n.denominator.value() * whole
   }

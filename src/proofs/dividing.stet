@@ -50,7 +50,6 @@ proof fn low_column_steps(
   later_words_are_ignored(divisor, before, after, column + 1, column)
   unfold from_column(divisor, after, column + 1, column + 1)
   shift_once_more(divisor, 0)
-  prove after[..column] == before[..column]
   big.prefix_value_step(after, column)
   big.prefix_value_step(target, column)
   next_place(column)
@@ -125,7 +124,6 @@ proof fn dividing_ends(divisor: [u64], quotient: [u64], number: [u64], half: [u6
   big.place_value_of_sum(2 * number.size, 2 * half.size)
   prove 0 <= limbs_value(divisor) * limbs_value(quotient) < place(size)
   left = carry + from_column(divisor, quotient, size, quotient.size)
-  prove -place(size) < place(size) * left < place(size)
   prove left == 0
   bias_becomes_half(divisor, quotient, number, half)
 }

@@ -33,7 +33,6 @@ proof fn serve_one_more(points: [Point], done: Int, before: Int, missing: Int) {
   claim is_least_to_serve(before * missing, points[..done + 1])
 
   (own, after) = (points[done].denominator.value(), before * missing)
-  unfold is_least_to_serve(before, points[..done])
   gcd_divides(before, own)
   is_multiple(own, cofactor(before, gcd_of(before, own)), after)
   prove every i in 0..done { divides(points[i].denominator.value(), after) } by {

@@ -99,15 +99,8 @@ proof fn arctangent_steps(
   unfold is_arctangent_after(n, bits, count, part, sum)
   arctangent_term(n, bits, count, part, sum, term)
   has_next_sum(series, count, range(sum - count, sum + count, unit), range(term, term + 1, unit))
-  low = if count % 2 == 0 { total - count } else { total - count - 1 }
-  has_in_wider(
-    range(low, low + 2 * count + 1, unit),
-    range(total - count - 1, total + count + 1, unit),
-    series.sum(count + 1),
-  )
 
   floors_combine(unit, power(n, 2 * count + 1), part, n * n, next)
-  prove 0 <= 4 * next <= part
 }
 
 proof fn arctangent_ends(n: Int, bits: Int, count: Int, sum: Int, far: Far) {

@@ -96,7 +96,6 @@ proof fn flipped_product(magnitude: [u64], number: [u64], mask: u64) {
 
   value_of_flipped(number, mask)
   bias_is_half(number.size)
-  cases mask == 0
 }
 
 proof fn sum_ends(
@@ -165,7 +164,6 @@ proof fn low_words_are_congruent(n: Int, above: Int, width: Int, words: [u64]) {
   claim divides(place(width), limbs_value(words) - n)
 
   next_place(width)
-  is_multiple(place(width), -above, limbs_value(words) - n)
 }
 
 proof fn padding_keeps_value(n: Int, limbs: Int, width: Int) {
@@ -173,7 +171,6 @@ proof fn padding_keeps_value(n: Int, limbs: Int, width: Int) {
   claim n % pow256(8 * width) == n
 
   next_place(limbs)
-  big.power_of_two_is_monotonic(64 * limbs, 64 * width)
 }
 
 proof fn one_more_pair(before: [u64], after: [u64], width: Int, at: Int) {

@@ -30,7 +30,6 @@ proof fn value_with_top_flipped(words: [u64]) {
 
   (last, top) = (words.size - 1, words[words.size - 1])
   prove Int(top ^ top_bit) == if is_set { Int(top) - (1 << 63) } else { Int(top) + (1 << 63) }
-  big.value_upper_bound(words[..last])
 }
 
 proof fn narrowing_keeps_number(number: [u64], kept: Int) {

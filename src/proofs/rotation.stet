@@ -45,7 +45,6 @@ proof fn factor_of_triple(p: Int, q: Int) {
   divides_sum(common, 1, (v * v - u * u) * x + (v * v + u * u) * d, 2 * u * v, y)
   divisor_is_smaller(common, 2)
 
-  square_modulo_four(p)
   if p % 2 != 0 and q % 2 != 0 { divides_common_factor(2, x, y, d) } else { prove d % 2 != 0 }
 }
 

@@ -63,11 +63,6 @@ proof fn taylor_sums_step(x: Ratio, k: Int, term: Int, sin: Int, cos: Int) {
   terms = range(term, term + 2 * k - error, unit)
   if k % 2 == 0 {
     has_next_rounded_sum(Series.cosine(x), k / 2, cos, error, terms)
-    has_in_wider(
-      range(sin - error, sin + error, unit),
-      range(sin - 2 * k, sin + 2 * k, unit),
-      Series.sine(x).sum(k / 2),
-    )
   } else {
     has_next_rounded_sum(Series.sine(x), k / 2, sin, error, terms)
     has_in_wider(
