@@ -40,6 +40,12 @@ test "a tolerance that can't be met is refused, in any unit" {
   }
 }
 
+test "a right angle on the very edge of the tolerance is chosen" {
+  expect approximate(:degrees(Fraction(89)), :degrees(Fraction(1))) == triple(0, 1, 1)
+  expect approximate(:turns(Fraction(1, 8)), :degrees(Fraction(45))) == triple(1, 0, 1)
+  expect approximate(:radians(Fraction(-1, 10)), :radians(Fraction(1, 10))) == triple(1, 0, 1)
+}
+
 test "each bit of a small budget is kept to, and used" {
   rotation = approximate(:degrees(Fraction(30)), :degrees(Fraction(1, 1000)))
   denominators = [1, 2, 3, 4, 5, 6, 7, 8].map(bits => shorten(rotation, bits).rotation.denominator)
