@@ -98,6 +98,34 @@ test "no rotation within the tolerance has a smaller denominator" {
   }
 }
 
+fn Unit.radians_each(self) -> F64 {
+  match self {
+    :degrees => 1.0.to_radians()
+    :turns => 360.0.to_radians()
+    :radians => 1.0
+  }
+}
+
+// Round numbers often put a rotation exactly on the edge of the tolerance, and that's within it.
+// The slack only covers the floats' own errors, as no rotation in the list misses by so little.
+test "the least denominator is found for round numbers, in any two units" {
+  rotations = all_rotations(500)
+  angles = rotations.map(rotation => rotation.to_radians())
+  steps = [(Unit.degrees, 1), (Unit.turns, 360), (Unit.radians, 50)]
+  ((unit, parts), (tolerance_unit, tolerance_parts)) = (steps[each(0..3)], steps[each(0..3)])
+  for size in [2, 5, 15, 45] {
+    allowed = F64(size) / F64(tolerance_parts) * tolerance_unit.radians_each() + 1e-12
+    for n in -200..=200 {
+      target = F64(n) / F64(parts) * unit.radians_each()
+      first =
+        angles.find_where(a => apart(a, target) <= allowed) else panic("the list is too short")
+      found =
+        approximate(unit.of(Fraction(n, parts)), tolerance_unit.of(Fraction(size, tolerance_parts)))
+      expect found.denominator == rotations[first].denominator
+    }
+  }
+}
+
 test "the opposite angle gives the inverse" (n: i32, parts: u8, unit: Unit, fineness: u16) {
   tolerance = degrees(50, Int(fineness) + 1)
   forward = approximate(unit.of(Fraction(n, Int(parts) + 1)), tolerance)
@@ -105,7 +133,7 @@ test "the opposite angle gives the inverse" (n: i32, parts: u8, unit: Unit, fine
 }
 
 test "one direction gives one rotation, even where two are equally good" {
-  (n, tolerance) = (each(30, 45, 135, -45), degrees(each(1, 9, 50)))
+  (n, tolerance) = (each(30, 45, 135, -45), degrees(each(1, 9, 45, 50)))
   rotation = approximate(degrees(n), tolerance)
   expect approximate(degrees(n + 360), tolerance) == rotation
   expect approximate(:turns(Fraction(n - 720, 360)), tolerance) == rotation
