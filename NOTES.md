@@ -21,8 +21,7 @@
 7. A tolerance that can be met, or a budget of at least one bit, always gets an answer.
 
 ## Other rules
-- "The least denominator" may overlook a rotation in the last billionth of the tolerance, even one
-  that's exactly on its edge. Rounding only ever narrows the range.
+- A rotation that's exactly on the edge of the tolerance is within it, so 89° to within 1° gives 90°.
 - A multiple of 90° always gives that exact rotation, however wide the tolerance is.
 - At one tolerance, the opposite angle gives the inverse rotation, and angles in degrees or turns
   that differ by whole turns give the same rotation.

@@ -31,7 +31,7 @@ demo/main.stet is a longer example, which keeps a chain of a thousand turns with
 
 | Name | What it does |
 |-|-|
-| `approximate(angle, tolerance)` | Returns the rotation with the least denominator within the tolerance. It fails if the tolerance is negative, or is zero for an angle that isn't a multiple of 90°. |
+| `approximate(angle, tolerance)` | Returns the rotation with the least denominator within the tolerance, though it may overlook one that's less than a billionth of the tolerance inside the edge. It fails if the tolerance is negative, or is zero for an angle that isn't a multiple of 90°. |
 | `shorten(rotation, max_bits)` | Returns the nearest rotation that fits, and a bound on the change in radians. Add up the bounds if you shorten a chain more than once. |
 | `Angle` | `:degrees(f)`, `:turns(f)` or `:radians(f)`, for a Fraction of any size. |
 | `Fraction` | `Fraction(45, 2)`, `power_of_ten(-30)`, `from_float` or `from_integers`. It has `add`, `compare`, `sign` and `to_float`. |

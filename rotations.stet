@@ -22,7 +22,8 @@ pub type Budget = shortening.Budget
 pub type Shortened = shortening.Shortened
 
 // Returns a rotation whose angle is within `tolerance` of `angle`, give or take whole turns. No
-// rotation with a smaller denominator is, except perhaps in the last billionth of the tolerance.
+// rotation with a smaller denominator is, except perhaps one that's inside the edge by less than a
+// billionth of the tolerance. One that's exactly on the edge is always found.
 //
 // Any positive tolerance can be met. One of zero can only be met by a multiple of 90°.
 pub fn approximate(angle: Angle, tolerance: Angle) -> Rotation fails ToleranceError {

@@ -6,7 +6,9 @@ import big { Integer, power }
 import ./fixed_point { Bounds, pi, quotient_is_narrow, shift_encloses }
 import ./fraction { Fraction }
 import ./integers { bit_lengths_bound_ratio, divide, sign_follows_value }
-import ./ratio { Ratio, has_multiple, has_sum, range, ranges_meet, ratio }
+import ./ratio {
+  Ratio, has_multiple, has_sum, order_is_transitive, range, ranges_meet, ratio, scaling_keeps_order,
+}
 import ./series { Far, pi_is_about_right }
 
 // An exact angle of any size. A positive one is counterclockwise if the y axis points up.
@@ -87,6 +89,49 @@ internal fn Angle.exact_quarter_turns(self) -> Int? {
     whole.value(),
   )
   if rest.numerator.is_zero() { modulo_four(whole) } else { none }
+}
+
+// Whether `count` right angles are within `tolerance` of this angle.
+internal spec fn Angle.reaches(self, count: Count, tolerance: Angle) -> Bool {
+  opaque
+  every far: Far {
+    @past_right_angles(count.value, far.pi()).is_no_larger_than(tolerance.in_radians(far.pi()))
+  }
+}
+
+// Returns a number of right angles, from 0 to 3, that's within `tolerance` of this angle. It only
+// finds one if π cancels out of the comparison, as it does for any that's exactly on the edge.
+internal fn Angle.exactly_within(self, tolerance: Angle) -> Int? {
+  claim if result is some(found) {
+    any count: Count {
+      (count.value - found) % 4 == 0 and @reaches(count, tolerance)
+    }
+  }
+
+  if self is :radians(size) and tolerance is :radians(most) {
+    if not is_no_larger(size.numerator, size.denominator, most.numerator, most.denominator) {
+      return none
+    }
+
+    proof radians_reach_zero(size, most)
+    return 0
+  }
+
+  (quarters, allowed) = (try @quarters(), try tolerance.quarters())
+  (whole, rest) = quarters.round()
+  if not is_no_larger(rest.numerator, rest.denominator, allowed.numerator, allowed.denominator) {
+    return none
+  }
+
+  proof quarters_reach(self, quarters, whole.value(), rest, tolerance, allowed)
+  modulo_four(whole)
+}
+
+// Whether the magnitude of a/b is at most c/d, where b and d are positive.
+fn is_no_larger(a: Integer, b: Integer, c: Integer, d: Integer) -> Bool {
+  claim result == (max(a.value(), -a.value()) * d.value() <= c.value() * b.value())
+
+  a.abs().mul(d).compare(c.mul(b)) <= 0
 }
 
 // Returns bounds on the angle in radians, at most four units apart.

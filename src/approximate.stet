@@ -6,7 +6,7 @@ import big { Integer, power }
 import ./angle { Angle, Count, Split }
 import ./fixed_point { Bounds, tangents_between }
 import ./fraction { Fraction }
-import ./integers { bit_lengths_bound_ratio, one, sign_follows_value }
+import ./integers { bit_lengths_bound_ratio, is_one, one, sign_follows_value }
 import ./ratio { Range, Ratio, has_multiple, has_sum, range, ranges_meet, ratio, sign_of_factor }
 import ./rotation { Rotation, quarter_turned }
 import ./search { Slope, simplest_between }
@@ -51,6 +51,15 @@ pub fn approximate(angle: Angle, tolerance: Angle) -> Rotation fails ToleranceEr
   (split, allowed) = (angle.split(bits), tolerance.radian_bounds(bits))
   proof tolerance_is_many_units(tolerance, allowed, bits)
   part = rotation_near(split.rest, allowed.low, bits)
+
+  // Rounding narrows the range, which loses a right angle that's on its edge, as in 89° ± 1°. No
+  // other rotation can be exactly there.
+  if not is_one(part.denominator) and angle.exactly_within(tolerance) is some(count) {
+    edge = Rotation.quarter_turns(count)
+    proof reached_angle_is_within(edge, count, angle, tolerance)
+    return edge
+  }
+
   rotation = part.turned(split.quarter_turns)
   proof whole_is_within(rotation, part, angle, tolerance, split, allowed, bits)
   rotation

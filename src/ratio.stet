@@ -29,6 +29,11 @@ pub spec fn Ratio.is_at_most(self, other: Ratio) -> Bool {
   @top * other.bottom <= other.top * @bottom
 }
 
+// The same for this number's magnitude.
+pub spec fn Ratio.is_no_larger_than(self, other: Ratio) -> Bool {
+  @is_at_most(other) and @neg().is_at_most(other)
+}
+
 // The numbers from low / unit to high / unit.
 pub spec data Range { low: Int, high: Int, unit: Int }
 

@@ -69,6 +69,90 @@ proof fn rest_of_quarters(angle: Angle, all: Quarters, whole: Int, rest: Quarter
   cases angle
 }
 
+proof fn radians_reach_zero(size: Fraction, most: Fraction) {
+  spec n = size.numerator.value()
+
+  require max(n, -n) * most.denominator.value() <= most.numerator.value() * size.denominator.value()
+
+  claim Angle.radians(size).reaches(Count { value: 0 }, :radians(most))
+
+  (angle, tolerance) = (Angle.radians(size), Angle.radians(most))
+  prove every far: Far {
+    angle.past_right_angles(0, far.pi()).is_no_larger_than(tolerance.in_radians(far.pi()))
+  } by {
+    unfold angle.past_right_angles(0, far.pi())
+    equals_are_no_larger(
+      angle.in_radians(far.pi()),
+      angle.past_right_angles(0, far.pi()),
+      tolerance.in_radians(far.pi()),
+      tolerance.in_radians(far.pi()),
+    )
+  }
+}
+
+proof fn equals_are_no_larger(a: Ratio, same_a: Ratio, b: Ratio, same_b: Ratio) {
+  require a.is_no_larger_than(b), a.equals(same_a), b.equals(same_b)
+  claim same_a.is_no_larger_than(same_b)
+
+  order_is_transitive(a, b, same_b)
+  order_is_transitive(a.neg(), b, same_b)
+  order_is_transitive(same_a, a, same_b)
+  order_is_transitive(same_a.neg(), a.neg(), same_b)
+}
+
+proof fn quarters_keep_order(rest: Quarters, allowed: Quarters, pi: Ratio) {
+  spec n = rest.numerator.value()
+
+  require pi.top >= 0,
+    max(n, -n) * allowed.denominator.value() <= allowed.numerator.value() * rest.denominator.value()
+
+  claim rest.in_radians(pi).is_no_larger_than(allowed.in_radians(pi))
+
+  most = ratio(allowed.numerator.value(), 2 * allowed.denominator.value())
+  scaling_keeps_order(pi, ratio(n, 2 * rest.denominator.value()), most)
+  scaling_keeps_order(pi, ratio(-n, 2 * rest.denominator.value()), most)
+}
+
+proof fn quarters_are_equal(angle: Angle, all: Quarters, pi: Ratio) {
+  require angle.quarters() == all
+  claim all.in_radians(pi).equals(angle.in_radians(pi))
+
+  cases angle
+}
+
+proof fn quarters_reach(
+  angle: Angle,
+  all: Quarters,
+  whole: Int,
+  rest: Quarters,
+  tolerance: Angle,
+  allowed: Quarters,
+) {
+  spec n = rest.numerator.value()
+  spec d = rest.denominator.value()
+
+  require angle.quarters() == all, tolerance.quarters() == allowed
+  require rest.denominator == all.denominator, n == all.numerator.value() - whole * d
+  require max(n, -n) * allowed.denominator.value() <= allowed.numerator.value() * d
+
+  claim angle.reaches(Count { value: whole }, tolerance)
+
+  prove every far: Far {
+    angle.past_right_angles(whole, far.pi()).is_no_larger_than(tolerance.in_radians(far.pi()))
+  } by {
+    pi_is_about_right(far)
+    quarters_keep_order(rest, allowed, far.pi())
+    rest_of_quarters(angle, all, whole, rest, far.pi())
+    quarters_are_equal(tolerance, allowed, far.pi())
+    equals_are_no_larger(
+      rest.in_radians(far.pi()),
+      angle.past_right_angles(whole, far.pi()),
+      allowed.in_radians(far.pi()),
+      tolerance.in_radians(far.pi()),
+    )
+  }
+}
+
 proof fn quarters_are_split(
   angle: Angle,
   all: Quarters,

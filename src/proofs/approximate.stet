@@ -127,6 +127,40 @@ proof fn right_angle_is_within(rotation: Rotation, count: Int, angle: Angle, tol
   }
 }
 
+proof fn reached_angle_is_within(rotation: Rotation, found: Int, angle: Angle, tolerance: Angle) {
+  require any count: Count {
+    (count.value - found) % 4 == 0 and angle.reaches(count, tolerance)
+  }
+
+  require rotation.denominator.value() == 1,
+    (rotation.x.value(), rotation.y.value()) == quarter_turned(1, 0, found)
+  claim is_within(rotation, angle, tolerance)
+
+  prove every count: Count {
+    if (count.value - found) % 4 == 0 and angle.reaches(count, tolerance) {
+      is_within(rotation, angle, tolerance)
+    }
+  } by {
+    arc = arc_of(count.value, 0, 0, 0)
+    right_angle_has_arc(rotation, count.value, 0)
+    unfold angle.reaches(count, tolerance)
+    prove every far: Far {
+      is_inside(
+        arc.low,
+        arc.high,
+        angle.past_right_angles(count.value, far.pi()),
+        tolerance.in_radians(far.pi()),
+      )
+    } by {
+      zero_is_inside(
+        arc.low,
+        angle.past_right_angles(count.value, far.pi()),
+        tolerance.in_radians(far.pi()),
+      )
+    }
+  }
+}
+
 proof fn nothing_is_past(angle: Angle, whole: Int, pi: Ratio) {
   require angle.right_angles() == whole
   claim angle.past_right_angles(whole, pi).top == 0
@@ -137,7 +171,7 @@ proof fn nothing_is_past(angle: Angle, whole: Int, pi: Ratio) {
 }
 
 proof fn zero_is_inside(zero: Ratio, target: Ratio, allowed: Ratio) {
-  require zero.top == 0, target.top == 0, allowed.top >= 0
+  require zero.top == 0, target.is_no_larger_than(allowed)
   claim is_inside(zero, zero, target, allowed)
 }
 
