@@ -7,7 +7,7 @@
 
 part proofs/search
 
-import big { Integer }
+import big { Integer, bit_size, power }
 import ./divisors { divisor_is_smaller, is_multiple }
 import ./fraction { Fraction }
 import ./integers { divide, one, square_root, sum_of_squares, zero }
@@ -166,7 +166,16 @@ internal fn neighbors(target: Slope, limit: Integer) -> (Slope, Slope) {
 
 fn Slope.norm(self) -> Integer { sum_of_squares(@rise, @run) }
 
-fn Slope.fits(self, limit: Integer) -> Bool { @norm().compare(limit) <= 0 }
+// Squaring long numbers takes far more time than a step of a search does, and until the last few
+// steps their lengths settle it.
+fn Slope.fits(self, limit: Integer) -> Bool {
+  proved require limit.value() > 0
+  claim result == (@norm_value() <= limit.value())
+
+  length = max(@rise.magnitude.bit_length(), @run.magnitude.bit_length())
+  proof short_slope_fits(@rise.magnitude.value(), @run.magnitude.value(), length, limit.value())
+  2 * length + 1 < limit.magnitude.bit_length() or @norm().compare(limit) <= 0
+}
 
 // Takes as many steps toward `other` as the limit allows. After k steps the norm is a k² + 2 b k +
 // c, so the quadratic formula says how many.

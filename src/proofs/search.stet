@@ -35,6 +35,34 @@ proof fn range_is_inside(below: Slope, low: Slope, high: Slope, above: Slope) {
     == gap(high, above) * low.run.value() + gap(low, high) * above.run.value()
 }
 
+proof fn square_is_short(n: Int, length: Int) {
+  require n >= 0, bit_size(n) <= length
+  claim n * n <= power(2, 2 * length)
+
+  big.power_of_two_is_monotonic(bit_size(n), length)
+  big.bit_size_upper_bound(n)
+  squares_keep_order(n, power(2, length))
+  big.exponents_add(2, length, length)
+}
+
+proof fn squares_keep_order(a: Int, b: Int) {
+  require 0 <= a <= b
+  claim a * a <= b * b
+}
+
+proof fn short_slope_fits(rise: Int, run: Int, length: Int, limit: Int) {
+  require limit > 0, rise >= 0, run >= 0, length == max(bit_size(rise), bit_size(run))
+  claim if 2 * length + 1 < bit_size(limit) { rise * rise + run * run <= limit }
+
+  if 2 * length + 1 < bit_size(limit) {
+    square_is_short(rise, length)
+    square_is_short(run, length)
+    big.bit_size_lower_bound(limit)
+    big.power_of_two_is_monotonic(2 * length + 1, bit_size(limit) - 1)
+    prove power(2, 2 * length + 1) == 2 * power(2, 2 * length)
+  }
+}
+
 proof fn steps_fit(a: Int, b: Int, room: Int, root: Int, steps: Int) {
   require a > 0, b >= 0, room >= 0, root >= 0
   require root * root <= b * b + a * room < (root + 1) * (root + 1)
