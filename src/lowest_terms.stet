@@ -1,6 +1,8 @@
 // What proofs need to know about lowest terms. Nothing here is compiled.
 
-import ./divisors { divides, divides_gcd, divides_in_turn, gcd_divides, gcd_of, gcd_scales }
+import ./divisors {
+  divide_each_other, divides, divides_gcd, divides_in_turn, gcd_divides, gcd_of, gcd_scales,
+}
 
 // The greatest factor that would cancel from (x / denominator, y / denominator). That's in lowest
 // terms if this is 1.
@@ -21,6 +23,20 @@ pub proof fn divides_common_factor(divisor: Int, x: Int, y: Int, d: Int) {
   claim divides(divisor, common_factor(x, y, d))
 
   divides_gcd(divisor, d, x)
+}
+
+// A divisor of the denominator can stand in for it, if it still has the whole common factor.
+pub proof fn divisor_serves(x: Int, y: Int, d: Int, divisor: Int) {
+  require divides(divisor, d), divides(common_factor(x, y, d), divisor)
+  claim common_factor(x, y, divisor) == common_factor(x, y, d)
+
+  (found, common) = (common_factor(x, y, divisor), common_factor(x, y, d))
+  common_factor_divides(x, y, divisor)
+  common_factor_divides(x, y, d)
+  divides_in_turn(found, divisor, d)
+  divides_common_factor(found, x, y, d)
+  divides_common_factor(common, x, y, divisor)
+  divide_each_other(found, common)
 }
 
 pub proof fn common_factor_scales(factor: Int, x: Int, y: Int, d: Int) {

@@ -7,7 +7,7 @@ import ./integers { divide_exactly, is_one, one, sum_of_squares }
 import ./lowest_terms {
   canceling_is_complete, common_factor, common_factor_divides, common_factor_of_one,
 }
-import ./rotation { Rotation }
+import ./rotation { Rotation, factor_of_rotated }
 
 // The point (x / denominator, y / denominator). It's kept in lowest terms, so `==` compares values.
 pub type Point {
@@ -46,6 +46,16 @@ pub fn Point.from_integers(take x: Integer, take y: Integer, take denominator: I
   claim never panics except ["deep recursion"]
 
   common = gcd(gcd(denominator, x), y)
+  cancel(x, y, denominator, common)
+}
+
+// Builds a point from three integers whose greatest common divisor is `common`.
+fn cancel(take x: Integer, take y: Integer, take denominator: Integer, common: Integer) -> Point {
+  proved require denominator.value() > 0
+  proved require common.value() == common_factor(x.value(), y.value(), denominator.value())
+  claim result.is_ratio(x.value(), y.value(), denominator.value())
+  claim never panics except ["deep recursion"]
+
   proof common_factor_divides(x.value(), y.value(), denominator.value())
   if is_one(common) { return Point { x, y, denominator } }
   (u, v) = (divide_exactly(x, common), divide_exactly(y, common))
@@ -87,11 +97,22 @@ pub fn Point.rotated(self, rotation: Rotation) -> Point {
   claim terminates
   claim never panics except ["deep recursion"]
 
-  Point.from_integers(
-    rotation.x.mul(@x).sub(rotation.y.mul(@y)),
-    rotation.y.mul(@x).add(rotation.x.mul(@y)),
-    rotation.denominator.mul(@denominator),
+  x = rotation.x.mul(@x).sub(rotation.y.mul(@y))
+  y = rotation.y.mul(@x).add(rotation.x.mul(@y))
+
+  // Whatever cancels divides this, as in a Drawing. Starting from it keeps the gcds short when a
+  // point that has been turned many times gets one more small rotation.
+  limit = rotation.denominator.mul(gcd(rotation.denominator, @denominator))
+  proof factor_of_rotated(
+    rotation.x.value(),
+    rotation.y.value(),
+    rotation.denominator.value(),
+    @x.value(),
+    @y.value(),
+    @denominator.value(),
   )
+  common = gcd(gcd(limit, x), y)
+  cancel(x, y, rotation.denominator.mul(@denominator), common)
 }
 
 pub fn Point.squared_distance(self, other: Point) -> Fraction {

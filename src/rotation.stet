@@ -4,15 +4,15 @@ part proofs/rotation
 
 import big { Integer }
 import ./divisors {
-  bezout, cofactor, divide_each_other, divides, divides_in_turn, divides_sum, divisor_is_smaller,
-  gcd_divides, gcd_of, is_multiple,
+  bezout, cofactor, divide_each_other, divides, divides_gcd, divides_sum, divisor_is_smaller,
+  gcd_divides, gcd_of, gcd_scales, is_multiple,
 }
 import ./fraction { Fraction }
 import ./gcd { gcd }
 import ./integers { divide_exactly, is_one, one, sum_of_squares, zero }
 import ./lowest_terms {
   canceling_is_complete, common_factor, common_factor_divides, divides_common_factor,
-  divides_multiplier, mirroring_keeps_lowest_terms,
+  divides_multiplier, divisor_serves, mirroring_keeps_lowest_terms,
 }
 
 // A rotation whose cosine is `x / denominator` and whose sine is `y / denominator`, so that's where

@@ -71,6 +71,23 @@ proof fn factor_divides_square(common: Int, a: Int, b: Int, d: Int, x: Int, y: I
   divides_multiplier(common, d * d, x, y, e)
 }
 
+// Whatever cancels from a rotated point divides d² and d e, and so their gcd.
+pub proof fn factor_of_rotated(a: Int, b: Int, d: Int, p: Int, q: Int, e: Int) {
+  require d > 0, is_on_circle(a, b, d), e > 0, common_factor(p, q, e) == 1
+  claim common_factor(a * p - b * q, b * p + a * q, d * gcd_of(d, e))
+    == common_factor(a * p - b * q, b * p + a * q, d * e)
+
+  (x, y, limit) = (a * p - b * q, b * p + a * q, d * gcd_of(d, e))
+  common = common_factor(x, y, d * e)
+  common_factor_divides(x, y, d * e)
+  factor_divides_square(common, a, b, d, p, q, e)
+  divides_gcd(common, d * d, d * e)
+  gcd_scales(d, d, e)
+  gcd_divides(d, e)
+  is_multiple(limit, cofactor(e, gcd_of(d, e)), d * e)
+  divisor_serves(x, y, d * e, limit)
+}
+
 proof fn factor_of_product(a: Int, b: Int, d: Int, p: Int, q: Int, e: Int) {
   require d > 0, is_on_circle(a, b, d), common_factor(a, b, d) == 1
   require e > 0, is_on_circle(p, q, e), common_factor(p, q, e) == 1
@@ -78,12 +95,10 @@ proof fn factor_of_product(a: Int, b: Int, d: Int, p: Int, q: Int, e: Int) {
     == common_factor(a * p - b * q, a * q + b * p, d * e)
 
   (x, y, overlap) = (a * p - b * q, a * q + b * p, gcd_of(d, e))
-  (found, common) = (common_factor(x, y, overlap * overlap), common_factor(x, y, d * e))
-  common_factor_divides(x, y, overlap * overlap)
+  common = common_factor(x, y, d * e)
+  common_factor_divides(x, y, d * e)
   gcd_divides(d, e)
   is_multiple(overlap * overlap, cofactor(d, overlap) * cofactor(e, overlap), d * e)
-  divides_in_turn(found, overlap * overlap, d * e)
-  divides_common_factor(found, x, y, d * e)
 
   // The overlap is ud + ve, and the common factor divides each term of its square.
   (u, v) = bezout(d, e)
@@ -91,8 +106,7 @@ proof fn factor_of_product(a: Int, b: Int, d: Int, p: Int, q: Int, e: Int) {
   factor_divides_square(common, p, q, e, a, b, d)
   divides_sum(common, u * u, d * d, v * v, e * e)
   divides_sum(common, 1, u * u * (d * d) + v * v * (e * e), 2 * u * v, d * e)
-  divides_common_factor(common, x, y, overlap * overlap)
-  divide_each_other(found, common)
+  divisor_serves(x, y, d * e, overlap * overlap)
 }
 
 pub proof fn denominator_is_odd(x: Int, y: Int, d: Int) {
