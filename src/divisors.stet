@@ -96,6 +96,25 @@ pub proof fn gcd_scales(factor: Int, a: Int, b: Int) {
   divide_each_other(large, factor * small)
 }
 
+// These two are about the square of what d and e have in common.
+pub proof fn overlap_divides_product(d: Int, e: Int) {
+  claim divides(gcd_of(d, e) * gcd_of(d, e), d * e)
+
+  overlap = gcd_of(d, e)
+  gcd_divides(d, e)
+  is_multiple(overlap * overlap, cofactor(d, overlap) * cofactor(e, overlap), d * e)
+}
+
+pub proof fn divides_overlap(divisor: Int, d: Int, e: Int) {
+  require divides(divisor, d * d), divides(divisor, e * e), divides(divisor, d * e)
+  claim divides(divisor, gcd_of(d, e) * gcd_of(d, e))
+
+  // The overlap is ud + ve, and the divisor divides each term of its square.
+  (u, v) = bezout(d, e)
+  divides_sum(divisor, u * u, d * d, v * v, e * e)
+  divides_sum(divisor, 1, u * u * (d * d) + v * v * (e * e), 2 * u * v, d * e)
+}
+
 // Two pairs that are each a combination of the other have the same divisors.
 pub proof fn gcd_survives(x: Int, y: Int, a: Int, b: Int, c: Int, d: Int) {
   require a * d - b * c == 1 or a * d - b * c == -1

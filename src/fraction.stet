@@ -1,7 +1,10 @@
 // Exact fractions, for angles, tolerances, coordinates and distances.
 
 import big { Integer }
-import ./divisors { divides, gcd_divides, gcd_ignores_signs, gcd_of, gcd_scales }
+import ./divisors {
+  divide_each_other, divides, divides_gcd, divides_in_turn, divides_overlap, divides_sum,
+  gcd_divides, gcd_ignores_signs, gcd_of, gcd_scales, overlap_divides_product,
+}
 import ./gcd { gcd }
 import ./integers { divide_exactly, one }
 
@@ -35,7 +38,16 @@ pub fn Fraction.from_integers(numerator: Integer, denominator: Integer) -> Fract
   claim result.is_ratio(numerator.value(), denominator.value())
   claim never panics except ["deep recursion"]
 
-  common = gcd(numerator, denominator)
+  cancel(numerator, denominator, gcd(numerator, denominator))
+}
+
+// Builds a fraction from two integers whose greatest common divisor is `common`.
+fn cancel(numerator: Integer, denominator: Integer, common: Integer) -> Fraction {
+  proved require denominator.value() != 0
+  proved require common.value() == gcd_of(numerator.value(), denominator.value())
+  claim result.is_ratio(numerator.value(), denominator.value())
+  claim never panics except ["deep recursion"]
+
   factor = if denominator.negative { common.neg() } else { common }
   proof signed_gcd_divides(numerator.value(), denominator.value(), factor.value())
   (top, bottom) = (divide_exactly(numerator, factor), divide_exactly(denominator, factor))
@@ -105,8 +117,46 @@ pub fn Fraction.add(self, other: Fraction) -> Fraction {
     @denominator.value() * other.denominator.value(),
   )
 
-  Fraction.from_integers(
-    @numerator.mul(other.denominator).add(other.numerator.mul(@denominator)),
-    @denominator.mul(other.denominator),
+  numerator = @numerator.mul(other.denominator).add(other.numerator.mul(@denominator))
+
+  // Whatever cancels divides the square of what the denominators have in common. Starting from that
+  // keeps the gcds short when a long sum gets one more small term.
+  overlap = gcd(@denominator, other.denominator)
+  proof factor_of_sum(
+    @numerator.value(),
+    @denominator.value(),
+    other.numerator.value(),
+    other.denominator.value(),
   )
+  cancel(numerator, @denominator.mul(other.denominator), gcd(numerator, overlap.mul(overlap)))
+}
+
+proof fn factor_of_sum(a: Int, d: Int, b: Int, e: Int) {
+  require d > 0, e > 0, gcd_of(a, d) == 1, gcd_of(b, e) == 1
+  claim gcd_of(a * e + b * d, gcd_of(d, e) * gcd_of(d, e)) == gcd_of(a * e + b * d, d * e)
+
+  (sum, square) = (a * e + b * d, gcd_of(d, e) * gcd_of(d, e))
+  (found, common) = (gcd_of(sum, square), gcd_of(sum, d * e))
+  gcd_divides(sum, square)
+  gcd_divides(sum, d * e)
+  overlap_divides_product(d, e)
+  divides_in_turn(found, square, d * e)
+  divides_gcd(found, sum, d * e)
+
+  factor_divides_square(common, a, d, b, e)
+  factor_divides_square(common, b, e, a, d)
+  divides_overlap(common, d, e)
+  divides_gcd(common, sum, square)
+  divide_each_other(found, common)
+}
+
+// It divides b d² and e d², and b and e have nothing in common.
+proof fn factor_divides_square(common: Int, a: Int, d: Int, b: Int, e: Int) {
+  require gcd_of(b, e) == 1, divides(common, a * e + b * d), divides(common, d * e)
+  claim divides(common, d * d)
+
+  divides_sum(common, d, a * e + b * d, -a, d * e)
+  divides_sum(common, d, d * e, 0, d * e)
+  divides_gcd(common, d * d * b, d * d * e)
+  gcd_scales(d * d, b, e)
 }

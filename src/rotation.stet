@@ -4,8 +4,8 @@ part proofs/rotation
 
 import big { Integer }
 import ./divisors {
-  bezout, cofactor, divide_each_other, divides, divides_gcd, divides_sum, divisor_is_smaller,
-  gcd_divides, gcd_of, gcd_scales, is_multiple,
+  bezout, cofactor, divide_each_other, divides, divides_gcd, divides_overlap, divides_sum,
+  divisor_is_smaller, gcd_divides, gcd_of, gcd_scales, is_multiple, overlap_divides_product,
 }
 import ./fraction { Fraction }
 import ./gcd { gcd }

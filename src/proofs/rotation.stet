@@ -97,15 +97,10 @@ proof fn factor_of_product(a: Int, b: Int, d: Int, p: Int, q: Int, e: Int) {
   (x, y, overlap) = (a * p - b * q, a * q + b * p, gcd_of(d, e))
   common = common_factor(x, y, d * e)
   common_factor_divides(x, y, d * e)
-  gcd_divides(d, e)
-  is_multiple(overlap * overlap, cofactor(d, overlap) * cofactor(e, overlap), d * e)
-
-  // The overlap is ud + ve, and the common factor divides each term of its square.
-  (u, v) = bezout(d, e)
   factor_divides_square(common, a, b, d, p, q, e)
   factor_divides_square(common, p, q, e, a, b, d)
-  divides_sum(common, u * u, d * d, v * v, e * e)
-  divides_sum(common, 1, u * u * (d * d) + v * v * (e * e), 2 * u * v, d * e)
+  divides_overlap(common, d, e)
+  overlap_divides_product(d, e)
   divisor_serves(x, y, d * e, overlap * overlap)
 }
 
