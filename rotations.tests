@@ -21,9 +21,7 @@ test "the angle is within the tolerance, in any two units" (n: i32, parts: u8, f
   protractor = Protractor(200)
   for angle in in_every_unit(Fraction(n, Int(parts) + 1)) {
     for tolerance in in_every_unit(Fraction(1, Int(fineness) + 1)) {
-      chosen = protractor.of_rotation(approximate(angle, tolerance))
-      error = protractor.between(chosen, protractor.of_angle(angle))
-      expect error.compare(protractor.of_angle(tolerance)) <= 0
+      expect protractor.is_within(approximate(angle, tolerance), angle, tolerance)
     }
   }
 }

@@ -17,9 +17,7 @@ fn degrees(numerator: Int, denominator: Int = 1) -> Angle {
 }
 
 fn is_met(angle: Angle, tolerance: Angle, protractor: Protractor) -> Bool {
-  chosen = protractor.of_rotation(approximate(angle, tolerance))
-  protractor.between(chosen, protractor.of_angle(angle)).compare(protractor.of_angle(tolerance))
-    <= 0
+  protractor.is_within(approximate(angle, tolerance), angle, tolerance)
 }
 
 test "familiar angles get familiar triples" {
@@ -48,6 +46,18 @@ test "the angle is within the tolerance" (
   angle = unit.of(Fraction(n, Int(parts) + 1))
   tolerance = Fraction.from_integers(Integer.from_int(Int(size) + 1), one().shl(shift))
   expect is_met(angle, tolerance_unit.of(tolerance), Protractor(512))
+}
+
+test "a right angle is within a tolerance that just reaches it, and not one a hair less" {
+  protractor = Protractor(512)
+  (unit, amount, gap) = each(
+    (Unit.turns, Fraction(65_535, 35), Fraction(1, 14)),
+    (Unit.degrees, Fraction(-5_659_089_817, 8), Fraction(23, 8)),
+  )
+  (angle, less) = (unit.of(amount), unit.of(gap.add(Fraction(-1, 1 << 62))))
+  chosen = approximate(angle, unit.of(gap))
+  expect chosen.bits() == 1 and protractor.is_within(chosen, angle, unit.of(gap))
+  expect not protractor.is_within(chosen, angle, less) and is_met(angle, less, protractor)
 }
 
 test "huge angles and tiny tolerances are met too" {

@@ -49,3 +49,17 @@ pub fn Protractor.between(self, a: Integer, b: Integer) -> Integer {
   turns = a.sub(b).div_rounded(turn, :half_even) else panic("a turn isn't 0")
   a.sub(b).sub(turn.mul(turns)).abs()
 }
+
+// A right angle can be exactly on the edge of a tolerance in degrees or turns, where rounding could
+// put it on either side. So that's measured in a unit that makes all three angles whole numbers.
+pub fn Protractor.is_within(self, rotation: Rotation, angle: Angle, tolerance: Angle) -> Bool {
+  if rotation.bits() > 1 or angle is :radians(_) or tolerance is :radians(_) {
+    error = @between(@of_rotation(rotation), @of_angle(angle))
+    return error.compare(@of_angle(tolerance)) <= 0
+  }
+
+  right_angle = angle.amount().denominator.mul(tolerance.amount().denominator).mul_int(90)
+  exact = Protractor { ..self, pi: right_angle.mul_int(2) }
+  chosen = right_angle.mul_int(if rotation.x.negative { 2 } else { rotation.y.sign() })
+  exact.between(chosen, exact.of_angle(angle)).compare(exact.of_angle(tolerance)) <= 0
+}
