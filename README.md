@@ -35,7 +35,7 @@ demo/main.stet is a longer example, which keeps a chain of a thousand turns with
 | `shorten(rotation, max_bits)` | Returns the nearest rotation that fits, and a bound on the change in radians. Add up the bounds if you shorten a chain more than once. |
 | `Angle` | `:degrees(f)`, `:turns(f)` or `:radians(f)`, for a Fraction of any size. |
 | `Fraction` | `Fraction(45, 2)`, `power_of_ten(-30)`, `from_float` or `from_integers`. It has `add`, `compare`, `sign` and `to_float`. |
-| `Rotation` | Has `then`, `inverse`, `cos`, `sin`, `bits` and `to_radians`. Exact ones come from `identity`, `quarter_turns` and `from_half_tangent`. To save one, keep its `x`, `y` and `denominator` for `from_integers`. |
+| `Rotation` | Has `then`, `inverse`, `cos`, `sin`, `bits` and `to_radians`. Exact ones come from `identity`, `quarter_turns` and `from_half_tangent`. |
 | `Point` | `Point(3, 4)`, `from_fractions` or `from_integers`. It has `rotated`, `squared_distance`, `coordinates` and `to_floats`. |
 | `Drawing` | Many points over one `denominator`: `Drawing(points)`, or `from_ints(pairs, denominator)`. It has `rotated`, `size`, `get`, `points`, `numerators` and `to_floats`. |
 
@@ -43,6 +43,10 @@ Rotations are about the origin, and a positive angle is counterclockwise if the 
 Each rotation makes a drawing's numbers longer, so for a long chain, compose the rotations and apply
 the total to the original drawing. Nothing limits the size of an angle or the fineness of a
 tolerance, so limit those that come from strangers.
+
+To save a Rotation, keep its `x`, `y` and `denominator` for `from_integers`. Save each with
+`signed_bytes`, and read it with `big.Integer.from_signed_bytes`. JSON will write a number of any
+length, but won't read one of over 5,000 digits, which a chain of a few hundred turns can reach.
 
 ## What's proved
 The claims on `approximate` and `shorten` are in rotations.stet, and the laws are in proved.stet.

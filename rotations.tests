@@ -61,3 +61,14 @@ test "a chain is shortened to its budget, by no more than is reported" (turns: L
     expect change.compare(protractor.of_angle(:radians(short.max_change_radians))) <= 0
   }
 }
+
+// JSON and `parse_decimal` refuse to read back more than 5,000 digits, so README.md advises bytes.
+test "a long chain can be saved as bytes" {
+  var rotation = triple(-3, -4, 5)
+  for _ in 0..13 { rotation = rotation.then(rotation) }
+  expect "{rotation.denominator}".size > 5000
+
+  saved = [rotation.x, rotation.y, rotation.denominator].map(n => n.signed_bytes())
+  loaded = saved.map(bytes => Integer.from_signed_bytes(bytes))
+  expect Rotation.from_integers(loaded[0], loaded[1], loaded[2]) == rotation
+}
