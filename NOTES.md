@@ -9,6 +9,14 @@
   denominator.
 - **Does shortening apply to points too?** No. Rounding points would change their distances, so only
   a rotation is shortened, and the caller applies it to the original points.
+- **Must the rotation have the very least denominator?** The spec only asks for a simple one. A
+  simpler one that's inside the edge by under a billionth of the tolerance may be overlooked. Finding
+  it would mean working again with more bits, with no limit known in advance.
+- **Should Angles in different units be `==`?** They aren't, as an Angle keeps the unit that it was
+  given. Degrees and turns could be made to compare equal, if Angle stopped being a plain variant.
+- **Should the package refuse work that's too large?** It doesn't, and leaves limits to the caller.
+  A tolerance of 10⁻⁴⁰⁰⁰⁰ takes 11 s, and a Drawing of points with unrelated denominators takes
+  memory that grows as the square of their number.
 
 ## Rules that must always hold
 1. A rotation never stretches my drawing: squared distances are exactly the same afterwards.
@@ -17,7 +25,7 @@
 4. Composing two rotations moves points exactly as applying one and then the other does. Nothing is
    rounded unless I ask to shorten.
 5. A shortened rotation fits my budget, and its angle has changed by no more than is reported.
-6. Two equal values are always `==`, however I arrived at them.
+6. Two equal Fractions, Rotations, Points or Drawings are always `==`, however I arrived at them.
 7. A tolerance that can be met, or a budget of at least one bit, always gets an answer.
 
 ## Other rules

@@ -41,8 +41,12 @@ demo/main.stet is a longer example, which keeps a chain of a thousand turns with
 
 Rotations are about the origin, and a positive angle is counterclockwise if the y axis points up.
 Each rotation makes a drawing's numbers longer, so for a long chain, compose the rotations and apply
-the total to the original drawing. Nothing limits the size of an angle or the fineness of a
-tolerance, so limit those that come from strangers.
+the total to the original drawing. The total's angle can be off by the sum of their tolerances.
+
+Nothing limits how many digits an angle or a tolerance has, and a huge one is slow just as a fine one
+is, so limit those that come from strangers. A Drawing's denominator has to serve all of its points,
+so use a `List<Point>` if theirs mostly differ: a Drawing of 10,000 points that were each turned by a
+different angle takes about 1 GB to make.
 
 To save a Rotation, keep its `x`, `y` and `denominator` for `from_integers`. Save each with
 `signed_bytes`, and read it with `big.Integer.from_signed_bytes`. JSON will write a number of any
@@ -59,6 +63,7 @@ The claims on `approximate` and `shorten` are in rotations.stet, and the laws ar
   its two parts do in turn. The results are `==`.
 - **A Drawing has the points that it was made from,** in order, and each moves as a Point would.
 - **`==` compares values** for Fractions, Rotations, Points and Drawings, as all are in lowest terms.
+  It doesn't convert an Angle's unit, so 180° isn't `==` to half a turn.
 - **`shorten` keeps to its budget,** and leaves a rotation alone if it fits. Its bound is at least
   2 tan(a/2), where a is the angle changed.
 - **These always end and never panic:** `approximate`, `shorten` with a budget of one bit or more,
@@ -81,10 +86,12 @@ The claims on `approximate` and `shorten` are in rotations.stet, and the laws ar
 
 ## What's only tested
 - That the rotation is the simplest, or for `shorten` the nearest, by comparing with all the small ones.
+  That includes finding a right angle that's exactly on the edge of the tolerance.
 - That the bound from `shorten` is at most 6% over the true change.
 - That a multiple of 90° gives that exact rotation at a wide tolerance too, and that opposite angles
   and whole turns give matching rotations.
-- Conversions to and from floats, and printing.
+- Conversions to and from floats, printing and saving.
+- That work on a long chain takes at most 15 times as long as composing it, in test/long_chains.stet.
 - The example above, which test/readme.sh runs from a project of its own.
 
 The tests also measure chosen angles with a different series, and compare π and a tangent with
@@ -101,4 +108,4 @@ These are rough times on one core, from bench/main.stet. To build it, run
 | Undo that | 40 ms, 200 ms, 500 ms |
 | Convert a million points to the nearest floats | 300 ms |
 | Compose 10,000 rotations, into 200,000 bits | 0.5 s |
-| Shorten that chain to 64 bits | 1 ms |
+| Shorten that chain to 64, 4096 or 200,000 bits | 1 ms, 40 ms, 1.5 s |

@@ -41,7 +41,7 @@ fn time_chain() {
     total
   })
 
-  for budget in [64, 4096] {
+  for budget in [64, 4096, 200_000] {
     short = timed("shorten {chain.bits()} bits to {budget}", 1, () => shorten(chain, budget))
     if short.rotation.bits() > budget { panic("the budget wasn't met") }
   }
