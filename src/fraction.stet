@@ -138,7 +138,6 @@ proof fn factor_of_sum(a: Int, d: Int, b: Int, e: Int) {
   (sum, square) = (a * e + b * d, gcd_of(d, e) * gcd_of(d, e))
   (found, common) = (gcd_of(sum, square), gcd_of(sum, d * e))
   gcd_divides(sum, square)
-  gcd_divides(sum, d * e)
   overlap_divides_product(d, e)
   divides_in_turn(found, square, d * e)
   divides_gcd(found, sum, d * e)
@@ -147,7 +146,7 @@ proof fn factor_of_sum(a: Int, d: Int, b: Int, e: Int) {
   factor_divides_square(common, b, e, a, d)
   divides_overlap(common, d, e)
   divides_gcd(common, sum, square)
-  divide_each_other(found, common)
+  divide_each_other(found, common)  // Each divides the other, so they're equal.
 }
 
 // It divides b d² and e d², and b and e have nothing in common.

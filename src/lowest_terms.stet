@@ -32,11 +32,10 @@ pub proof fn divisor_serves(x: Int, y: Int, d: Int, divisor: Int) {
 
   (found, common) = (common_factor(x, y, divisor), common_factor(x, y, d))
   common_factor_divides(x, y, divisor)
-  common_factor_divides(x, y, d)
   divides_in_turn(found, divisor, d)
   divides_common_factor(found, x, y, d)
   divides_common_factor(common, x, y, divisor)
-  divide_each_other(found, common)
+  divide_each_other(found, common)  // Each divides the other, so they're equal.
 }
 
 pub proof fn common_factor_scales(factor: Int, x: Int, y: Int, d: Int) {

@@ -95,9 +95,6 @@ proof fn equals_are_no_larger(a: Ratio, same_a: Ratio, b: Ratio, same_b: Ratio) 
   claim same_a.is_no_larger_than(same_b)
 
   order_is_transitive(a, b, same_b)
-  order_is_transitive(a.neg(), b, same_b)
-  order_is_transitive(same_a, a, same_b)
-  order_is_transitive(same_a.neg(), a.neg(), same_b)
 }
 
 proof fn quarters_keep_order(rest: Quarters, allowed: Quarters, pi: Ratio) {
@@ -116,8 +113,6 @@ proof fn quarters_keep_order(rest: Quarters, allowed: Quarters, pi: Ratio) {
 proof fn quarters_are_equal(angle: Angle, all: Quarters, pi: Ratio) {
   require angle.quarters() == all
   claim all.in_radians(pi).equals(angle.in_radians(pi))
-
-  cases angle
 }
 
 proof fn quarters_reach(

@@ -151,12 +151,6 @@ proof fn reached_angle_is_within(rotation: Rotation, found: Int, angle: Angle, t
         angle.past_right_angles(count.value, far.pi()),
         tolerance.in_radians(far.pi()),
       )
-    } by {
-      zero_is_inside(
-        arc.low,
-        angle.past_right_angles(count.value, far.pi()),
-        tolerance.in_radians(far.pi()),
-      )
     }
   }
 }
@@ -164,10 +158,6 @@ proof fn reached_angle_is_within(rotation: Rotation, found: Int, angle: Angle, t
 proof fn nothing_is_past(angle: Angle, whole: Int, pi: Ratio) {
   require angle.right_angles() == whole
   claim angle.past_right_angles(whole, pi).top == 0
-
-  if angle is :turns(n) {
-    prove 4 * n.numerator.value() == n.denominator.value() * whole
-  }
 }
 
 proof fn zero_is_inside(zero: Ratio, target: Ratio, allowed: Ratio) {

@@ -41,13 +41,7 @@ proof fn square_is_short(n: Int, length: Int) {
 
   big.power_of_two_is_monotonic(bit_size(n), length)
   big.bit_size_upper_bound(n)
-  squares_keep_order(n, power(2, length))
   big.exponents_add(2, length, length)
-}
-
-proof fn squares_keep_order(a: Int, b: Int) {
-  require 0 <= a <= b
-  claim a * a <= b * b
 }
 
 proof fn short_slope_fits(rise: Int, run: Int, length: Int, limit: Int) {
@@ -58,8 +52,6 @@ proof fn short_slope_fits(rise: Int, run: Int, length: Int, limit: Int) {
     square_is_short(rise, length)
     square_is_short(run, length)
     big.bit_size_lower_bound(limit)
-    big.power_of_two_is_monotonic(2 * length + 1, bit_size(limit) - 1)
-    prove power(2, 2 * length + 1) == 2 * power(2, 2 * length)
   }
 }
 
