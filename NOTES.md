@@ -1,22 +1,7 @@
 # Notes
 
 ## Open questions about the spec
-- **Which unit is an angle in?** The spec doesn't say. The caller chooses degrees, turns or radians,
-  for the angle and for the tolerance separately, and gives each as an exact fraction.
-- **What does a tolerance of zero mean?** Only whole quarter turns can meet it, so they succeed and
-  any other angle is refused.
-- **What is the size budget measured in?** In bits of a rotation's largest integer, which is its
-  denominator.
-- **Does shortening apply to points too?** No. Rounding points would change their distances, so only
-  a rotation is shortened, and the caller applies it to the original points.
-- **Must the rotation have the very least denominator?** The spec only asks for a simple one. A
-  simpler one that's inside the edge by under a billionth of the tolerance may be overlooked. Finding
-  it would mean working again with more bits, with no limit known in advance.
-- **Should Angles in different units be `==`?** They aren't, as an Angle keeps the unit that it was
-  given. Degrees and turns could be made to compare equal, if Angle stopped being a plain variant.
-- **Should the package refuse work that's too large?** It doesn't, and leaves limits to the caller.
-  A tolerance of 10⁻⁴⁰⁰⁰⁰ takes 11 s, and a Drawing of points with unrelated denominators takes
-  memory that grows as the square of their number.
+None. The owner has decided the earlier ones, which are the first of the other rules below.
 
 ## Rules that must always hold
 1. A rotation never stretches my drawing: squared distances are exactly the same afterwards.
@@ -25,10 +10,41 @@
 4. Composing two rotations moves points exactly as applying one and then the other does. Nothing is
    rounded unless I ask to shorten.
 5. A shortened rotation fits my budget, and its angle has changed by no more than is reported.
-6. Two equal Fractions, Rotations, Points or Drawings are always `==`, however I arrived at them.
+6. Two equal Fractions, Rotations, Points or Drawings are always `==`, however I arrived at them. So
+   are two Motions that take every point to the same place.
 7. A tolerance that can be met, or a budget of at least one bit, always gets an answer.
+8. A motion keeps every squared distance exactly, and its inverse puts every point back.
+9. A composed motion puts every point exactly where its two parts do in turn.
+10. A shortened motion fits my budget, and puts no point of my drawing farther from where it would
+    have gone than is reported.
 
 ## Other rules
+Decided by the owner:
+- The caller chooses degrees, turns or radians, for the angle and for the tolerance separately, and
+  gives each as an exact fraction.
+- Only whole quarter turns can meet a tolerance of zero, so they succeed and any other angle is
+  refused.
+- A size budget is in bits of a denominator: a rotation's own, or the least that serves a motion's
+  cosine, sine and move together.
+- Points are never shortened, as rounding them would change their distances. The caller applies a
+  shortened rotation or motion to the original points.
+- A simpler rotation that's inside the edge by under a billionth of the tolerance may be overlooked.
+- Angles in different units aren't `==`.
+- The package refuses no work for being too large. Limits are the caller's.
+
+Motions:
+- Every motion is three steps in this order: mirror in the x axis or not, turn about the origin, and
+  move. Any three such parts make a motion.
+- Two equal points give no line to mirror in, and are refused without a panic.
+- A moved drawing keeps its order, and has the least shared denominator.
+- Moving a large drawing, or composing a long chain, takes at most a few times as long as with
+  rotations of that size.
+- A motion that fits its budget comes back as it is, with both bounds zero. Any other keeps its
+  mirror, and gets the rotation and the angle bound that shortening its rotation alone gives.
+- The distance bound is at most the angle bound × (width + height) / 2, plus 2 / 2^budget, for the
+  least upright box around the drawing as given. An empty drawing counts as the one point (0, 0).
+
+The rest:
 - A rotation that's exactly on the edge of the tolerance is within it, so 89° to within 1° gives 90°.
 - A multiple of 90° always gives that exact rotation, however wide the tolerance is.
 - At one tolerance, the opposite angle gives the inverse rotation, and angles in degrees or turns
