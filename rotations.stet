@@ -7,6 +7,7 @@ import ./src/angle
 import ./src/approximate as approximation
 import ./src/drawing
 import ./src/fraction
+import ./src/motion
 import ./src/point
 import ./src/rotation
 import ./src/shorten as shortening
@@ -14,10 +15,12 @@ import ./src/tolerance { is_within }
 
 pub type Fraction = fraction.Fraction
 pub type Rotation = rotation.Rotation
+pub type Motion = motion.Motion
 pub type Point = point.Point
 pub type Drawing = drawing.Drawing
 pub type Angle = angle.Angle
 pub type ToleranceError = approximation.ToleranceError
+pub type MirrorError = motion.MirrorError
 pub type Budget = shortening.Budget
 pub type Shortened = shortening.Shortened
 

@@ -7,6 +7,7 @@ import ./integers { divide_exactly, is_one, one, sum_of_squares }
 import ./lowest_terms {
   canceling_is_complete, common_factor, common_factor_divides, common_factor_of_one,
 }
+import ./motion { Motion }
 import ./rotation { Rotation, factor_of_rotated }
 
 // The point (x / denominator, y / denominator). It's kept in lowest terms, so `==` compares values.
@@ -113,6 +114,17 @@ pub fn Point.rotated(self, rotation: Rotation) -> Point {
   )
   common = gcd(gcd(limit, x), y)
   cancel(x, y, rotation.denominator.mul(@denominator), common)
+}
+
+// Returns where the motion puts the point.
+pub fn Point.moved(self, motion: Motion) -> Point {
+  claim motion.takes(self, result)
+  claim terminates
+  claim never panics except ["deep recursion"]
+
+  (x, y) = motion.map.apply(@x, @y, @denominator)
+  common = gcd(gcd(motion.limit_on_canceling(@denominator), x), y)
+  cancel(x, y, motion.denominator.mul(@denominator), common)
 }
 
 pub fn Point.squared_distance(self, other: Point) -> Fraction {

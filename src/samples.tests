@@ -2,6 +2,7 @@
 
 import big { Integer }
 import ./fraction { Fraction }
+import ./motion { Motion }
 import ./point { Point }
 import ./rotation { Rotation }
 
@@ -29,6 +30,29 @@ pub data Spot { x: Int, y: Int, extra_parts: u8 }
 pub fn Spot.point(self) -> Point {
   parts = Integer.from_int(Int(@extra_parts) + 1)
   Point.from_integers(Integer.from_int(@x), Integer.from_int(@y), parts)
+}
+
+// Small numbers make motions and points whose denominators often share factors.
+pub data Near { x: i8, y: i8, extra_parts: u8 }
+
+pub fn Near.point(self) -> Point {
+  Spot { x: @x, y: @y, extra_parts: @extra_parts % 30 }.point()
+}
+
+pub type Action = turn(Near, Turn) | slide(Near, Spot) | nudge(Near) | mirror(Near, Near)
+
+pub fn Action.motion(self) -> Motion {
+  match self {
+    :turn(center, turn) => Motion.turn_about(center.point(), turn.rotation())
+    :slide(from, to) => Motion.move_between(from.point(), to.point())
+    :nudge(amount) => {
+      (x, y) = amount.point().coordinates()
+      Motion.move_by(x, y)
+    }
+    :mirror(p, q) => Motion.mirror_through(p.point(), q.point()) catch :no_line {
+      Motion.identity()
+    }
+  }
 }
 
 // Every rotation with a denominator up to `limit`, found by trial, with the least denominators

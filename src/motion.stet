@@ -1,0 +1,178 @@
+// Any mix of turning, moving and mirroring, held as five integers.
+
+import big { Integer }
+import ./affine { Affine }
+import ./complex { Complex, is_same, of_point, of_rotation }
+import ./divisors { divides }
+import ./fraction { Fraction }
+import ./gcd { gcd }
+import ./integers { divide_exactly, is_one, sum_of_squares }
+import ./matrix { Matrix }
+import ./point { Point }
+import ./rotation { Rotation, is_on_circle }
+
+// Mirrors in the x axis or not, then turns about the origin, and then moves. It's kept in lowest
+// terms, so `==` compares what motions do.
+//
+// The turn and the move share one denominator, so that what cancels when two motions are composed
+// can be found from their denominators alone.
+pub type Motion { internal readonly map: Affine, internal readonly denominator: Integer }
+  claim @denominator.value() > 0
+  claim is_on_circle(@map.a.value(), @map.b.value(), @denominator.value())
+  claim @map.over(@denominator.value()).common_factor() == 1
+
+pub Motion is Equal
+
+pub Motion is Shown {
+  fn text(self) -> Text {
+    mirror = if @mirrors() { "mirror, " } else { "" }
+    "{mirror}{@rotation()}, move {@shift()}"
+  }
+}
+
+pub type MirrorError = no_line
+
+pub MirrorError is Shown {
+  fn text(self) -> Text { "two equal points give no line to mirror in" }
+}
+
+pub spec fn of_motion(motion: Motion) -> Matrix { motion.map.over(motion.denominator.value()) }
+
+pub spec fn Motion.takes(self, from: Point, to: Point) -> Bool {
+  of_motion(self).takes(of_point(from), of_point(to))
+}
+
+pub spec fn Motion.turns_by(self, rotation: Rotation) -> Bool {
+  is_same(of_motion(self).turn(), of_rotation(rotation))
+}
+
+pub spec fn Motion.moves_by(self, shift: Point) -> Bool {
+  is_same(of_motion(self).shift(), of_point(shift))
+}
+
+// Whether all that it does is move.
+pub spec fn Motion.only_moves(self) -> Bool {
+  not @mirrors() and is_same(of_motion(self).turn(), Complex { x: 1, y: 0, w: 1 })
+}
+
+pub fn Motion.identity() -> Motion {
+  claim result.only_moves() and of_motion(result).x == 0 and of_motion(result).y == 0
+
+  Motion.from_parts(false, Rotation.identity(), Point(0, 0))
+}
+
+// Returns the motion that mirrors in the x axis or not, then turns about the origin, and then moves
+// by `shift`, as when reading one that was saved.
+pub fn Motion.from_parts(mirrors: Bool, rotation: Rotation, shift: Point) -> Motion {
+  claim result.mirrors() == mirrors and result.turns_by(rotation) and result.moves_by(shift)
+
+  Motion.taking(Point(0, 0), shift, rotation, mirrors)
+}
+
+pub fn Motion.turn_about(center: Point, rotation: Rotation) -> Motion {
+  claim not result.mirrors() and result.turns_by(rotation) and result.takes(center, center)
+
+  Motion.taking(center, center, rotation, false)
+}
+
+pub fn Motion.move_by(x: Fraction, y: Fraction) -> Motion {
+  spec matrix = of_motion(result)
+  claim result.only_moves() and x.is_ratio(matrix.x, matrix.w) and y.is_ratio(matrix.y, matrix.w)
+
+  Motion.from_parts(false, Rotation.identity(), Point.from_fractions(x, y))
+}
+
+pub fn Motion.move_between(from: Point, to: Point) -> Motion {
+  claim result.only_moves() and result.takes(from, to)
+
+  Motion.taking(from, to, Rotation.identity(), false)
+}
+
+// Returns the mirror in the line through two points, which have to differ.
+pub fn Motion.mirror_through(p: Point, q: Point) -> Motion fails MirrorError {
+  claim fails == (p == q)
+  claim if succeeds {
+    result.mirrors() and result.takes(p, p) and result.takes(q, q)
+  }
+
+  if p == q { fail :no_line }
+  run = q.x.mul(p.denominator).sub(p.x.mul(q.denominator))
+  rise = q.y.mul(p.denominator).sub(p.y.mul(q.denominator))
+
+  // After mirroring in the x axis, turn by twice the line's angle.
+  (cos, sin) = (run.mul(run).sub(rise.mul(rise)), run.mul(rise).mul_int(2))
+  rotation =
+    Rotation.from_integers(cos, sin, sum_of_squares(run, rise)) else panic("the points differ")
+  Motion.taking(p, p, rotation, true)
+}
+
+// Returns the motion with this mirror and rotation that takes one point to another.
+internal fn Motion.taking(from: Point, to: Point, rotation: Rotation, mirrors: Bool) -> Motion {
+  claim result.mirrors() == mirrors and result.turns_by(rotation) and result.takes(from, to)
+
+  (x, y) = Affine.of_rotation(rotation, mirrors).turn(from.x, from.y)
+  turned_denominator = rotation.denominator.mul(from.denominator)
+  scale = from.denominator.mul(to.denominator)
+  map = Affine {
+    mirrors,
+    a: rotation.x.mul(scale),
+    b: rotation.y.mul(scale),
+    x: to.x.mul(turned_denominator).sub(x.mul(to.denominator)),
+    y: to.y.mul(turned_denominator).sub(y.mul(to.denominator)),
+  }
+
+  denominator = rotation.denominator.mul(scale)
+  cancel(map, denominator, denominator)
+}
+
+// The first of the three parts: whether it mirrors in the x axis.
+pub fn Motion.mirrors(self) -> Bool { @map.mirrors }
+
+// The second part, which is about the origin.
+pub fn Motion.rotation(self) -> Rotation {
+  claim @turns_by(result)
+
+  Rotation.from_integers(@map.a, @map.b, @denominator) else panic("a motion is rigid")
+}
+
+// The last part: how far it moves, which is where it takes the origin.
+pub fn Motion.shift(self) -> Point {
+  claim @moves_by(result)
+
+  Point.from_integers(@map.x, @map.y, @denominator)
+}
+
+// Returns the size of the least denominator that serves the cosine, the sine and the move together.
+pub fn Motion.bits(self) -> Int {
+  claim big.power(2, result - 1) <= of_motion(self).w < big.power(2, result)
+  claim result == big.bit_size(of_motion(self).w) and result <= 1 << 54
+
+  @denominator.magnitude.bit_length()
+}
+
+// Returns a multiple of whatever cancels when this moves points that are in lowest terms over
+// `denominator`. Starting from it keeps the gcds short when long points get one more small motion.
+internal fn Motion.limit_on_canceling(self, denominator: Integer) -> Integer {
+  @denominator.mul(gcd(@denominator.mul(@denominator), denominator))
+}
+
+// Builds a motion from integers whose greatest common divisor divides `limit`.
+fn cancel(take map: Affine, take denominator: Integer, limit: Integer) -> Motion {
+  spec matrix = (old map).over((old denominator).value())
+  proved require matrix.w > 0, is_on_circle(matrix.a, matrix.b, matrix.w)
+  proved require divides(matrix.common_factor(), limit.value())
+  claim of_motion(result).is_same_as(matrix) and of_motion(result).w <= matrix.w
+
+  common = gcd(gcd(gcd(gcd(gcd(limit, map.a), map.b), map.x), map.y), denominator)
+  if is_one(common) { return Motion { map, denominator } }
+  Motion {
+    map: Affine {
+      mirrors: map.mirrors,
+      a: divide_exactly(map.a, common),
+      b: divide_exactly(map.b, common),
+      x: divide_exactly(map.x, common),
+      y: divide_exactly(map.y, common),
+    },
+    denominator: divide_exactly(denominator, common),
+  }
+}
