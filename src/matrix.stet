@@ -19,6 +19,24 @@ pub spec fn Matrix.image(self, p: Complex) -> Complex {
 
 pub spec fn Matrix.takes(self, from: Complex, to: Complex) -> Bool { is_same(to, @image(from)) }
 
+pub spec fn Matrix.then(self, next: Matrix) -> Matrix {
+  (turn, shift) = (next.image(Complex { x: @a, y: @b, w: 0 }), next.image(@shift()))
+  Matrix {
+    mirrors: @mirrors != next.mirrors,
+    a: turn.x,
+    b: turn.y,
+    x: shift.x,
+    y: shift.y,
+    w: shift.w,
+  }
+}
+
+// This is only the inverse if the turn is a rotation.
+pub spec fn Matrix.inverse(self) -> Matrix {
+  back = Matrix { ..self, b: if @mirrors { @b } else { -@b }, x: 0, y: 0 }
+  Matrix { mirrors: false, a: @w, b: 0, x: -@x, y: -@y, w: @w }.then(back)
+}
+
 pub spec fn Matrix.is_same_as(self, other: Matrix) -> Bool {
   @mirrors == other.mirrors and is_same(@turn(), other.turn()) and is_same(@shift(), other.shift())
 }

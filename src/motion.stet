@@ -150,6 +150,44 @@ pub fn Motion.bits(self) -> Int {
   @denominator.magnitude.bit_length()
 }
 
+// Returns the motion that puts every point back. Its size can be twice this one's.
+pub fn Motion.inverse(self) -> Motion {
+  claim of_motion(result).is_same_as(of_motion(self).inverse())
+  claim terminates
+  claim never panics except ["deep recursion"]
+
+  // Turning the other way undoes a turn, and a mirror followed by a turn undoes itself.
+  back = Affine { ..@map, b: if @mirrors() { @map.b } else { @map.b.neg() } }
+  (x, y) = back.turn(@map.x.neg(), @map.y.neg())
+  map = Affine {
+    mirrors: @mirrors(),
+    a: back.a.mul(@denominator),
+    b: back.b.mul(@denominator),
+    x,
+    y,
+  }
+
+  denominator = @denominator.mul(@denominator)
+  cancel(map, denominator, denominator)
+}
+
+// Returns the motion that does this one and then `next`. Nothing is rounded, so its size can be the
+// sum of their sizes.
+pub fn Motion.then(self, next: Motion) -> Motion {
+  claim of_motion(result).is_same_as(of_motion(self).then(of_motion(next)))
+  claim terminates
+  claim never panics except ["deep recursion"]
+
+  (a, b) = next.map.turn(@map.a, @map.b)
+  (x, y) = next.map.apply(@map.x, @map.y, @denominator)
+  map = Affine { mirrors: @mirrors() != next.mirrors(), a, b, x, y }
+
+  // Whatever cancels divides the cube of what the denominators have in common. Starting from that
+  // keeps the gcds short when a long chain gets one more small motion, at either end.
+  overlap = gcd(@denominator, next.denominator)
+  cancel(map, @denominator.mul(next.denominator), overlap.mul(overlap).mul(overlap))
+}
+
 // Returns a multiple of whatever cancels when this moves points that are in lowest terms over
 // `denominator`. Starting from it keeps the gcds short when long points get one more small motion.
 internal fn Motion.limit_on_canceling(self, denominator: Integer) -> Integer {

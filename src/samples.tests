@@ -55,6 +55,12 @@ pub fn Action.motion(self) -> Motion {
   }
 }
 
+pub fn sequence(actions: [Action]) -> Motion {
+  var total = Motion.identity()
+  for action in actions { total = total.then(action.motion()) }
+  total
+}
+
 // Every rotation with a denominator up to `limit`, found by trial, with the least denominators
 // first.
 pub fn all_rotations(limit: Int) -> List<Rotation> {
