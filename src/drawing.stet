@@ -3,6 +3,7 @@
 part proofs/drawing
 
 import big { Integer }
+import ./affine { Affine }
 import ./divisors {
   bezout, cofactor, divides, divides_gcd, divides_in_turn, divides_sum, gcd_divides, gcd_of,
   gcd_scales, gcd_survives, is_multiple,
@@ -13,6 +14,7 @@ import ./lowest_terms {
   are_multiples, common_factor, divides_multiplier, divides_scaled_factor, shared_factor,
   shared_factor_divides, shared_factors_scale, smaller_denominator_serves,
 }
+import ./matrix { Matrix }
 import ./packed { Pairs, are_products, equal_pairs }
 import ./point { Point }
 import ./rotation { Rotation, denominator_is_odd, divisor_of_rotated, is_on_circle }
@@ -188,7 +190,7 @@ pub fn Drawing.rotated(self, rotation: Rotation) -> Drawing {
   spec a = rotation.x.value()
   spec b = rotation.y.value()
   spec d = rotation.denominator.value()
-  var pairs = @pairs.times(rotation.x, rotation.y)
+  var pairs = @pairs.times(Affine.of_rotation(rotation))
   spec products = pairs.numbers()
 
   // With d as the rotation's denominator, rotating back multiplies the old numerators by d², and

@@ -9,10 +9,12 @@ part proofs/packing, proofs/multiplying, proofs/dividing
 
 import big { Integer, Nat, bit_size, limbs_value, power }
 import big/limbs
+import ./affine { Affine }
 import ./columns {
   column_ends, column_starts, columns_make_product, digit, from_column, in_column,
   later_words_are_ignored, next_column, shift_once_more, shifted,
 }
+import ./complex { Complex }
 import ./divisors { cofactor, divides, divides_in_turn, is_multiple }
 import ./gcd { gcd }
 import ./integers { is_one, one }
@@ -20,6 +22,7 @@ import ./lowest_terms {
   are_multiples, common_factor, common_factor_divides, divides_all, divides_common_factor,
   is_shared_factor, shared_factor, shared_factor_divides, smaller_denominator_serves,
 }
+import ./matrix { Matrix }
 import ./words {
   bias_is_half, bias_of, bits_fit, congruent_numbers_agree, fits_in, flipped, is_mask, most_bits,
   next_place, number_at, one_more_number, packing_is_unique, place, signed_bits, unbiased,
@@ -176,22 +179,30 @@ internal fn Pairs.at(self, index: Int) -> (Integer, Integer) {
   )
 }
 
-// Whether each pair in `products` is the one in `numbers` times a + bi.
-internal spec fn are_products(products: [Int], numbers: [Int], a: Int, b: Int) -> Bool {
+// The numerators of where the map takes the whole point (x, y).
+internal spec fn product_of(map: Matrix, x: Int, y: Int) -> Complex {
+  map.image(Complex { x, y, w: 1 })
+}
+
+// Whether each pair in `products` is where the map takes the one in `numbers`.
+internal spec fn are_products(products: [Int], numbers: [Int], map: Matrix) -> Bool {
   products.size <= numbers.size and every i in 0..products.size / 2 {
-    products[2 * i] == a * numbers[2 * i] - b * numbers[2 * i + 1]
-      and products[2 * i + 1] == b * numbers[2 * i] + a * numbers[2 * i + 1]
+    products[2 * i] == product_of(map, numbers[2 * i], numbers[2 * i + 1]).x
+      and products[2 * i + 1] == product_of(map, numbers[2 * i], numbers[2 * i + 1]).y
   }
 }
 
-// Multiplies each pair, as a complex number, by a + bi. So (x, y) becomes (ax - by, bx + ay).
-internal fn Pairs.times(self, a: Integer, b: Integer) -> Pairs {
+// Applies the map to each pair, in one pass.
+internal fn Pairs.times(self, map: Affine) -> Pairs {
   claim result.numbers().size == @numbers().size
-  claim are_products(result.numbers(), @numbers(), a.value(), b.value())
+  claim are_products(result.numbers(), @numbers(), map.over(1))
 
   width = width_for(@bits)
-  out_width = width_for(@bits + a.magnitude.add(b.magnitude).bit_length())
-  multiplier = Multiplier(a, b, width, out_width)
+  turned_bits = @bits + map.a.magnitude.add(map.b.magnitude).bit_length()
+  added_bits = max(map.x.magnitude.bit_length(), map.y.magnitude.bit_length())
+  out_width =
+    width_for(if added_bits == 0 { turned_bits } else { max(turned_bits, added_bits) + 1 })
+  multiplier = Multiplier(map, width, out_width)
   var out = List<u64>.filled(2 * out_width * @size(), 0)
 
   // Each of the commonest sizes gets its own copy of the loop, which the compiler unrolls.
@@ -279,54 +290,69 @@ fn Pairs.try_divide(edit self, divisor: Integer) -> Bool {
   is_exact
 }
 
-// A complex factor, ready for the inner loop. `a` and `b` are magnitudes of the same width. To
-// multiply by a negative one, the loop flips the other number's bits, with a mask of all ones. The
-// biases and the flips make each result wrong by a constant, which its offset cancels.
+// A map, ready for the inner loop. `a` and `b` are magnitudes of the same width. To multiply by a
+// negative one, the loop flips the other number's bits, with a mask of all ones, and each of the
+// four products has its own mask. The biases and the flips make each result wrong by a constant.
+// Its offset cancels that, and adds what the map adds.
 type Multiplier {
+  map: ProofOnly<Matrix>,
   a: List<u64>,
   b: List<u64>,
-  a_flip: u64,
-  b_flip: u64,
+  ax_flip: u64,
+  bx_flip: u64,
+  ay_flip: u64,
+  by_flip: u64,
   x_offset: List<u64>,
   y_offset: List<u64>,
 }
 
-spec fn Multiplier.real(self) -> Int { signed(@a, @a_flip) }
-
-spec fn Multiplier.imaginary(self) -> Int { signed(@b, @b_flip) }
-
 spec fn Multiplier.is_for(self, width: Int, factor_width: Int, out_width: Int) -> Bool {
-  shared = excess_of(@a, @a_flip, width)
+  x_excess = excess_of(@a, @ax_flip, width) + excess_of(@b, @by_flip, width)
+  y_excess = excess_of(@b, @bx_flip, width) + excess_of(@a, @ay_flip, width)
   width > 0
     and out_width > 0
     and @a.size == factor_width
     and @b.size == factor_width
-    and is_mask(@a_flip)
-    and is_mask(@b_flip)
-    and is_offset(@x_offset, shared + excess_of(@b, ~@b_flip, width), out_width)
-    and is_offset(@y_offset, shared + excess_of(@b, @b_flip, width), out_width)
+    and is_factor(@a, @ax_flip, @map.a)
+    and is_factor(@b, @bx_flip, @map.b)
+    and is_factor(@a, @ay_flip, if @map.mirrors { -@map.a } else { @map.a })
+    and is_factor(@b, @by_flip, if @map.mirrors { @map.b } else { -@map.b })
+    and is_offset(@x_offset, x_excess - @map.x, out_width)
+    and is_offset(@y_offset, y_excess - @map.y, out_width)
 }
 
 // Whether `out_width` words hold the products of any numbers of that many bits.
-spec fn Multiplier.has_room(self, bits: Int, out_width: Int) -> Bool {
-  bits + bit_size(limbs_value(@a) + limbs_value(@b)) < 64 * out_width
+spec fn has_room(map: Matrix, bits: Int, out_width: Int) -> Bool {
+  turned_bits = bits + bit_size(max(map.a, -map.a) + max(map.b, -map.b))
+  added_bits = max(bit_size(max(map.x, -map.x)), bit_size(max(map.y, -map.y)))
+  max(turned_bits, added_bits) + min(added_bits, 1) < 64 * out_width
 }
 
-fn Multiplier.new(a: Integer, b: Integer, width: Size, out_width: Size) -> Multiplier {
+fn Multiplier.new(map: Affine, width: Size, out_width: Size) -> Multiplier {
   proved require width > 0, out_width > 0
-  claim result.real() == a.value() and result.imaginary() == b.value()
-  claim result.is_for(width, result.a.size, out_width)
+  claim result.map == map.over(1) and result.is_for(width, result.a.size, out_width)
 
+  (a, b) = (map.a, map.b)
+  (flips_ay, flips_by) = (a.negative != map.mirrors, b.negative == map.mirrors)
+  x_excess = excess(a, a.negative, width).add(excess(b, flips_by, width))
+  y_excess = excess(b, b.negative, width).add(excess(a, flips_ay, width))
   factor_width = max(a.magnitude.limbs.size, b.magnitude.limbs.size)
-  shared_offset = bias(out_width).sub(excess(a, a.negative, width))
+  out_bias = bias(out_width)
   Multiplier {
+    map: proof_only(map.over(1)),
     a: padded(a.magnitude, factor_width),
     b: padded(b.magnitude, factor_width),
-    a_flip: if a.negative { u64.max_value() } else { 0 },
-    b_flip: if b.negative { u64.max_value() } else { 0 },
-    x_offset: low_words(shared_offset.sub(excess(b, not b.negative, width)), out_width),
-    y_offset: low_words(shared_offset.sub(excess(b, b.negative, width)), out_width),
+    ax_flip: mask_for(a.negative),
+    bx_flip: mask_for(b.negative),
+    ay_flip: mask_for(flips_ay),
+    by_flip: mask_for(flips_by),
+    x_offset: low_words(out_bias.add(map.x).sub(x_excess), out_width),
+    y_offset: low_words(out_bias.add(map.y).sub(y_excess), out_width),
   }
+}
+
+fn mask_for(is_flipped: Bool) -> u64 {
+  if is_flipped { u64.max_value() } else { 0 }
 }
 
 // How much too large the product of a factor's magnitude and a stored number is.
@@ -345,23 +371,23 @@ inline fn Multiplier.apply(
   out_width: Size,
 ) {
   spec numbers = unpacked(words, width)
-  proved require @is_for(width, factor_width, out_width), @has_room(most_bits(numbers), out_width)
+  proved require @is_for(width, factor_width, out_width),
+    has_room(@map, most_bits(numbers), out_width)
   proved require is_packed(words, width), out.size == out_width * numbers.size
   claim unpacked(out, out_width).size == numbers.size
-  claim are_products(unpacked(out, out_width), numbers, @real(), @imaginary())
+  claim are_products(unpacked(out, out_width), numbers, @map)
 
   proof division_is_unique(words.size, 2 * width, numbers.size / 2, 0)
   for index in 0..words.size / (2 * width) {
     spec done = unpacked(out[..2 * out_width * index], out_width)
 
-    invariant done.size == 2 * index and are_products(done, numbers, @real(), @imaginary())
+    invariant done.size == 2 * index and are_products(done, numbers, @map)
 
     spec before = out
     pair = words[2 * width * index..][..2 * width]
     proof pair_at(words, width, index, pair)
     proof product_fits(
-      @real(),
-      @imaginary(),
+      @map,
       numbers[2 * index],
       numbers[2 * index + 1],
       most_bits(numbers),
@@ -387,8 +413,8 @@ inline fn Multiplier.multiply(
   factor_width: Size,
   out_width: Size,
 ) {
-  spec new_x = @real() * unbiased(pair[..width]) - @imaginary() * unbiased(pair[width..])
-  spec new_y = @imaginary() * unbiased(pair[..width]) + @real() * unbiased(pair[width..])
+  spec new_x = product_of(@map, unbiased(pair[..width]), unbiased(pair[width..])).x
+  spec new_y = product_of(@map, unbiased(pair[..width]), unbiased(pair[width..])).y
   proved require @is_for(width, factor_width, out_width),
     pair.size == 2 * width,
     product.size == 2 * out_width
@@ -426,18 +452,20 @@ inline fn Multiplier.multiply(
   proof sum_ends(
     xs,
     pair[..width],
-    @a_flip,
+    @ax_flip,
     pair[width..],
-    ~@b_flip,
+    @by_flip,
+    @map.x,
     product[..out_width],
     x_sum.value(),
   )
   proof sum_ends(
     ys,
     pair[..width],
-    @b_flip,
+    @bx_flip,
     pair[width..],
-    @a_flip,
+    @ay_flip,
+    @map.y,
     product[out_width..],
     y_sum.value(),
   )
@@ -468,10 +496,10 @@ inline fn Multiplier.add_column(
     (x, y) = (pair[i], pair[width + i])
     proof sum_column_grows(xs, column, i)
     proof sum_column_grows(ys, column, i)
-    x_sum.add_product(a[column - i], x ^ @a_flip)
-    x_sum.add_product(b[column - i], y ^ ~@b_flip)
-    y_sum.add_product(b[column - i], x ^ @b_flip)
-    y_sum.add_product(a[column - i], y ^ @a_flip)
+    x_sum.add_product(a[column - i], x ^ @ax_flip)
+    x_sum.add_product(b[column - i], y ^ @by_flip)
+    y_sum.add_product(b[column - i], x ^ @bx_flip)
+    y_sum.add_product(a[column - i], y ^ @ay_flip)
   }
 }
 

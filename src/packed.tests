@@ -7,10 +7,18 @@ fn integers(pairs: [(Wide, Wide)]) -> List<(Integer, Integer)> {
 
 fn Pairs.list(self) -> List<(Integer, Integer)> { List.filled_by(@size(), i => @at(i)) }
 
-fn multiplies_plainly(pairs: [(Integer, Integer)], a: Integer, b: Integer) -> Bool {
-  plain = pairs.map(((x, y)) => (a.mul(x).sub(b.mul(y)), b.mul(x).add(a.mul(y))))
-  product = Pairs(pairs).times(a, b)
+fn maps_plainly(pairs: [(Integer, Integer)], map: Affine) -> Bool {
+  plain = pairs.map(((x, given_y)) => {
+    y = if map.mirrors { given_y.neg() } else { given_y }
+    (map.a.mul(x).sub(map.b.mul(y)).add(map.x), map.b.mul(x).add(map.a.mul(y)).add(map.y))
+  })
+
+  product = Pairs(pairs).times(map)
   product.list() == plain and product == Pairs(plain)
+}
+
+fn multiplies_plainly(pairs: [(Integer, Integer)], a: Integer, b: Integer) -> Bool {
+  [false, true].all(mirrors => maps_plainly(pairs, Affine { mirrors, a, b, x: zero(), y: zero() }))
 }
 
 // The numbers on each side of 2^bits and of -2^bits.
@@ -43,6 +51,31 @@ test "the largest products of each width don't overflow" {
   for x in edges(bits) {
     for a in edges(factor_bits) {
       for b in edges(factor_bits) { expect multiplies_plainly([(x, x), (x, x.bit_not())], a, b) }
+    }
+  }
+}
+
+test "mirroring and adding agree with big integers" (
+  pairs: List<(Wide, Wide)>,
+  mirrors: Bool,
+  a: Wide,
+  b: Wide,
+  x: Wide,
+  y: Wide,
+) {
+  map = Affine { mirrors, a: a.integer(), b: b.integer(), x: x.integer(), y: y.integer() }
+  expect maps_plainly(integers(pairs), map)
+}
+
+test "the largest sums of each width don't overflow" {
+  (bits, added_bits) = (each(0, 61, 62, 63, 125, 126), each(0, 62, 63, 64, 126, 127, 128, 191))
+  for n in edges(bits) {
+    for added in edges(added_bits) {
+      for a in edges(0) {
+        map = Affine { mirrors: false, a, b: zero(), x: added, y: one() }
+        expect maps_plainly([(n, n)], map)
+        expect maps_plainly([(n, n)], Affine { ..map, mirrors: true, x: zero(), y: added })
+      }
     }
   }
 }

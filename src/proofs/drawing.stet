@@ -176,7 +176,7 @@ proof fn factor_after_rotating(products: [Int], numbers: [Int], e: Int, a: Int, 
   require d > 0, e > 0, is_on_circle(a, b, d), shared_factor(numbers, e) == 1
   require numbers.size % 2 == 0,
     products.size == numbers.size,
-    are_products(products, numbers, a, b)
+    are_products(products, numbers, Matrix { mirrors: false, a, b, x: 0, y: 0, w: 1 })
 
   claim limit > 0 and shared_factor(products, limit) == shared_factor(products, e * d)
 

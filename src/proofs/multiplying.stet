@@ -27,12 +27,12 @@ spec fn Sum.begins_with(self, words: [u64], carry: Int) -> Bool {
 
 spec fn Multiplier.x_sum(self, pair: [u64]) -> Sum {
   (x, y) = (pair[..pair.size / 2], pair[pair.size / 2..])
-  Sum { offset: @x_offset, a: @a, u: flipped(x, @a_flip), b: @b, v: flipped(y, ~@b_flip) }
+  Sum { offset: @x_offset, a: @a, u: flipped(x, @ax_flip), b: @b, v: flipped(y, @by_flip) }
 }
 
 spec fn Multiplier.y_sum(self, pair: [u64]) -> Sum {
   (x, y) = (pair[..pair.size / 2], pair[pair.size / 2..])
-  Sum { offset: @y_offset, a: @b, u: flipped(x, @b_flip), b: @a, v: flipped(y, @a_flip) }
+  Sum { offset: @y_offset, a: @b, u: flipped(x, @bx_flip), b: @a, v: flipped(y, @ay_flip) }
 }
 
 proof fn sum_starts(sum: Sum) {
@@ -80,6 +80,10 @@ spec fn signed(magnitude: [u64], mask: u64) -> Int {
   if mask == 0 { limbs_value(magnitude) } else { -limbs_value(magnitude) }
 }
 
+spec fn is_factor(magnitude: [u64], mask: u64, factor: Int) -> Bool {
+  is_mask(mask) and signed(magnitude, mask) == factor
+}
+
 spec fn excess_of(magnitude: [u64], mask: u64, width: Int) -> Int {
   limbs_value(magnitude) * (bias_of(width) - Int(mask != 0))
 }
@@ -104,11 +108,12 @@ proof fn sum_ends(
   x_mask: u64,
   y: [u64],
   y_mask: u64,
+  added: Int,
   words: [u64],
   carry: Int,
 ) {
-  spec exact = signed(sum.a, x_mask) * unbiased(x) + signed(sum.b, y_mask) * unbiased(y)
-  spec excess = excess_of(sum.a, x_mask, x.size) + excess_of(sum.b, y_mask, x.size)
+  spec exact = signed(sum.a, x_mask) * unbiased(x) + signed(sum.b, y_mask) * unbiased(y) + added
+  spec excess = excess_of(sum.a, x_mask, x.size) + excess_of(sum.b, y_mask, x.size) - added
 
   require is_mask(x_mask), is_mask(y_mask), x.size > 0, y.size == x.size, words.size > 0
   require sum.u == flipped(x, x_mask), sum.v == flipped(y, y_mask), sum.begins_with(words, carry)
@@ -128,14 +133,12 @@ proof fn sum_ends(
   )
 }
 
-proof fn product_fits(a: Int, b: Int, x: Int, y: Int, bits: Int, width: Int) {
-  spec size = max(a, -a) + max(b, -b)
+proof fn product_fits(map: Matrix, x: Int, y: Int, bits: Int, width: Int) {
+  require signed_bits(x) <= bits, signed_bits(y) <= bits, has_room(map, bits, width)
+  claim fits_in(product_of(map, x, y).x, width) and fits_in(product_of(map, x, y).y, width)
 
-  require signed_bits(x) <= bits, signed_bits(y) <= bits, bits + bit_size(size) < 64 * width
-
-  claim fits_in(a * x - b * y, width) and fits_in(b * x + a * y, width)
-
-  limit = power(2, bits)
+  (a, b, limit) = (map.a, map.b, power(2, bits))
+  size = max(a, -a) + max(b, -b)
   big.bit_size_upper_bound(max(x, -x - 1))
   big.bit_size_upper_bound(max(y, -y - 1))
   big.bit_size_upper_bound(size)
@@ -143,6 +146,7 @@ proof fn product_fits(a: Int, b: Int, x: Int, y: Int, bits: Int, width: Int) {
   big.power_of_two_is_monotonic(signed_bits(y), bits)
   product_size(a, x, limit)
   product_size(a, y, limit)
+  product_size(b, x, limit)
   product_size(b, y, limit)
   big.exponents_add(2, bit_size(size), bits)
   big.power_of_two_is_monotonic(bit_size(size) + bits, 64 * width - 1)
