@@ -17,7 +17,7 @@ import ./lowest_terms {
 import ./matrix { Matrix }
 import ./packed { Pairs, are_products, equal_pairs }
 import ./point { Point }
-import ./rotation { Rotation, denominator_is_odd, divisor_of_rotated, is_on_circle }
+import ./rotation { Rotation, divisor_of_rotated, is_on_circle }
 
 // A list of points that rotates much faster than a List<Point>. Its denominator is the least that
 // serves them all, so `==` compares the points.
@@ -195,9 +195,8 @@ pub fn Drawing.rotated(self, rotation: Rotation) -> Drawing {
 
   // With d as the rotation's denominator, rotating back multiplies the old numerators by d², and
   // those have nothing in common with the old denominator. So whatever cancels divides
-  // d gcd(d, denominator), and that's odd, as d is in any rotation that's in lowest terms.
+  // d gcd(d, denominator).
   proof factor_after_rotating(products, @pairs.numbers(), @denominator.value(), a, b, d)
-  proof limit_is_odd(a, b, d, @denominator.value())
   common = pairs.cancel(rotation.denominator.mul(gcd(rotation.denominator, @denominator)))
   proof shared_factor_divides(products, @denominator.value() * d)
   denominator = divide_exactly(@denominator.mul(rotation.denominator), common)

@@ -164,10 +164,3 @@ pub proof fn smaller_denominator_serves(numbers: [Int], d: Int, smaller: Int) {
   divides_scaled_factor(found, 1, numbers, d)
   divides_scaled_factor(common, 1, numbers, smaller)
 }
-
-pub proof fn is_shared_factor(common: Int, numbers: [Int], d: Int) {
-  require d > 0, common > 0, divides(common, d), divides(shared_factor(numbers, d), common)
-  claim if divides_all(common, numbers) { common == shared_factor(numbers, d) }
-
-  if divides_all(common, numbers) { divides_scaled_factor(common, 1, numbers, d) }
-}

@@ -20,7 +20,7 @@ import ./gcd { gcd }
 import ./integers { is_one, one }
 import ./lowest_terms {
   are_multiples, common_factor, common_factor_divides, divides_all, divides_common_factor,
-  is_shared_factor, shared_factor, shared_factor_divides, smaller_denominator_serves,
+  shared_factor, shared_factor_divides, smaller_denominator_serves,
 }
 import ./matrix { Matrix }
 import ./words {
@@ -217,40 +217,51 @@ internal fn Pairs.times(self, map: Affine) -> Pairs {
 }
 
 // Divides all the integers by the greatest factor that they share with `multiple`, and returns it.
-internal fn Pairs.cancel(edit self, multiple: Integer) -> Integer {
-  proved require multiple.value() % 2 == 1
+internal fn Pairs.cancel(edit self, take multiple: Integer) -> Integer {
+  proved require multiple.value() > 0
   spec numbers = (old self).numbers()
-  claim result.value() == shared_factor(numbers, multiple.value())
+  claim result.value() == shared_factor(numbers, (old multiple).value())
   claim are_multiples(numbers, result.value(), @numbers())
 
-  // The first few pairs nearly always settle it, and dividing shows whether they did.
-  guess = @common_factor(multiple, min(@size(), 16))
+  // The first few pairs nearly always settle it, and dividing shows whether they did. If they
+  // didn't, it shows where to look next. Looking twice as far each time keeps the tries few.
+  var common = one(), sample_size = 16
+  var guess = @common_factor(multiple, 0, sample_size)
+  while not is_one(guess) {
+    decreases guess.value()
 
-  // The guess has the whole shared factor in it, so if it divides them all, it's that factor.
-  proof is_shared_factor(guess.value(), numbers, multiple.value())
-  if @try_divide(guess) { return guess }
-  common = @common_factor(guess, @size())
-  proof smaller_denominator_serves(numbers, multiple.value(), guess.value())
-  proof is_shared_factor(common.value(), numbers, guess.value())
-  _ = @try_divide(common)  // It divides them all, so this can't be refused.
+    // Twos are shifted out first, less than a word at a time.
+    twos = min(guess.magnitude.limbs[0].trailing_zeros(), 63)
+    refusal = if twos > 0 { @try_shift(twos) } else { @try_divide(guess) }
+    if refusal is some(index) {
+      sample_size = min(2 * sample_size, @size())
+      guess = @common_factor(guess, index, sample_size)
+    } else if twos > 0 {
+      (common, guess) = (common.shl(twos), guess.shr(twos))
+    } else {
+      return common.mul(guess)
+    }
+  }
+
   common
 }
 
-// Returns the greatest factor that the first `count` pairs share with `multiple`.
-fn Pairs.common_factor(self, multiple: Integer, count: Size) -> Integer {
+// Returns the greatest factor that `multiple` shares with up to `count` pairs, from `start` on.
+fn Pairs.common_factor(self, take multiple: Integer, start: Size, count: Size) -> Integer {
   spec numbers = @numbers()
-  spec shared = shared_factor(numbers, multiple.value())
-  proved require multiple.value() > 0, 2 * count <= numbers.size
+  spec shared = shared_factor(numbers, (old multiple).value())
+  proved require multiple.value() > 0
   claim result.value() > 0
-    and divides(result.value(), multiple.value())
+    and divides(result.value(), (old multiple).value())
     and divides(shared, result.value())
-  claim if 2 * count == numbers.size { divides_all(result.value(), numbers) }
+  claim if count > 0 and 2 * start < numbers.size { divides_pair(result.value(), numbers, start) }
 
+  spec whole = multiple.value()
+  proof shared_factor_divides(numbers, whole)
   var common = multiple
-  proof shared_factor_divides(numbers, multiple.value())
-  for index in 0..count {
+  for index in start..min(start + count, @size()) {
     invariant common.value() > 0
-      and divides(common.value(), multiple.value())
+      and divides(common.value(), whole)
       and divides(shared, common.value())
 
     if is_one(common) { break }
@@ -260,34 +271,73 @@ fn Pairs.common_factor(self, multiple: Integer, count: Size) -> Integer {
 
     proof common_factor_divides(x.value(), y.value(), before)
     proof divides_common_factor(shared, x.value(), y.value(), before)
-    prove every i in 0..2 * index { divides(common.value(), numbers[i]) } by {
-      divides_in_turn(common.value(), before, numbers[i])
-    }
   }
 
   common
 }
 
-// Divides every integer by an odd divisor, or returns false and changes nothing if one of them
-// isn't a multiple of it.
-fn Pairs.try_divide(edit self, divisor: Integer) -> Bool {
-  spec numbers = (old self).numbers()
-  proved require divisor.value() > 0
-  claim result == divides_all(divisor.value(), numbers)
-  claim if result { are_multiples(numbers, divisor.value(), @numbers()) } else { self == old self }
+spec fn divides_pair(divisor: Int, numbers: [Int], index: Int) -> Bool {
+  0 <= 2 * index < numbers.size - 1
+    and divides(divisor, numbers[2 * index])
+    and divides(divisor, numbers[2 * index + 1])
+}
 
-  if is_one(divisor) { return true }
+// Whether `after` is `before` divided by the divisor, or else is unchanged because of that pair.
+spec fn is_divided(after: Pairs, before: Pairs, divisor: Int, refusal: Size?) -> Bool {
+  index = refusal else return are_multiples(before.numbers(), divisor, after.numbers())
+  after == before
+    and 2 * index < before.numbers().size
+    and not divides_pair(divisor, before.numbers(), index)
+}
+
+// Divides every integer by an odd divisor. If one of them isn't a multiple of it, this changes
+// nothing, and returns the index of the first pair that has one.
+fn Pairs.try_divide(edit self, divisor: Integer) -> Size? {
+  proved require divisor.value() > 0
+  claim is_divided(self, old self, divisor.value(), result)
 
   (width, odd) = (width_for(@bits), OddDivisor(divisor.magnitude))
   var out = List<u64>.filled(@words.size, 0)
-  is_exact = match (width, odd.words.size) {
+  stray = match (width, odd.words.size) {
     (2, 1) => odd.apply(@words, edit out, 2, 1)
     (3, 2) => odd.apply(@words, edit out, 3, 2)
     else => odd.apply(@words, edit out, width, odd.words.size)
   }
 
-  if is_exact { self = trimmed(out, width) }
-  is_exact
+  if stray is some(index) { return index / 2 }
+  self = trimmed(out, width)
+  none
+}
+
+// The same for the divisor 2^twos.
+fn Pairs.try_shift(edit self, twos: Int) -> Size? {
+  proved require 0 < twos < 64
+  claim is_divided(self, old self, power(2, twos), result)
+
+  width = width_for(@bits)
+  var out = List<u64>.filled(@words.size, 0)
+  for index in 0..@words.size / width {
+    number = @words[width * index..][..width]
+    if number[0].trailing_zeros() < twos { return index / 2 }
+    shift_down(number, edit out[width * index..][..width], twos)
+  }
+
+  self = trimmed(out, width)
+  none
+}
+
+inline fn shift_down(number: [u64], edit quotient: [u64], twos: Int) {
+  proved require 0 < twos < 64, number.size > 0, quotient.size == number.size
+  proved require number[0].trailing_zeros() >= twos
+  claim unbiased(quotient) * power(2, twos) == unbiased(number)
+
+  last = number.size - 1
+  for i in 0..last {
+    quotient[i] = (number[i] >> twos) | (number[i + 1] <<% (64 - twos))
+  }
+
+  // The bias has been shifted too, so this makes it whole again.
+  quotient[last] = (number[last] >> twos) + (top_bit - (top_bit >> twos))
 }
 
 // A map, ready for the inner loop. `a` and `b` are magnitudes of the same width. To multiply by a
@@ -334,10 +384,10 @@ fn Multiplier.new(map: Affine, width: Size, out_width: Size) -> Multiplier {
 
   (a, b) = (map.a, map.b)
   (flips_ay, flips_by) = (a.negative != map.mirrors, b.negative == map.mirrors)
-  x_excess = excess(a, a.negative, width).add(excess(b, flips_by, width))
-  y_excess = excess(b, b.negative, width).add(excess(a, flips_ay, width))
+  unflipped = bias(out_width).sub(a.magnitude.add(b.magnitude).to_integer().mul(bias(width)))
+  x_offset = after_flip(after_flip(unflipped.add(map.x), a, a.negative), b, flips_by)
+  y_offset = after_flip(after_flip(unflipped.add(map.y), b, b.negative), a, flips_ay)
   factor_width = max(a.magnitude.limbs.size, b.magnitude.limbs.size)
-  out_bias = bias(out_width)
   Multiplier {
     map: proof_only(map.over(1)),
     a: padded(a.magnitude, factor_width),
@@ -346,8 +396,8 @@ fn Multiplier.new(map: Affine, width: Size, out_width: Size) -> Multiplier {
     bx_flip: mask_for(b.negative),
     ay_flip: mask_for(flips_ay),
     by_flip: mask_for(flips_by),
-    x_offset: low_words(out_bias.add(map.x).sub(x_excess), out_width),
-    y_offset: low_words(out_bias.add(map.y).sub(y_excess), out_width),
+    x_offset: low_words(x_offset, out_width),
+    y_offset: low_words(y_offset, out_width),
   }
 }
 
@@ -355,11 +405,17 @@ fn mask_for(is_flipped: Bool) -> u64 {
   if is_flipped { u64.max_value() } else { 0 }
 }
 
-// How much too large the product of a factor's magnitude and a stored number is.
-fn excess(factor: Integer, is_flipped: Bool, width: Size) -> Integer {
-  claim result.value() == factor.magnitude.value() * (bias_of(width) - Int(is_flipped))
+// Flipping n gives -n - 1 and not -n, so the offset makes up for one of the factor.
+fn after_flip(take offset: Integer, factor: Integer, is_flipped: Bool) -> Integer {
+  claim result.value() == (old offset).value() + factor.magnitude.value() * Int(is_flipped)
 
-  factor.abs().mul(bias(width).sub_int(Int(is_flipped)))
+  if not is_flipped {
+    offset
+  } else if factor.negative {
+    offset.sub(factor)
+  } else {
+    offset.add(factor)
+  }
 }
 
 inline fn Multiplier.apply(
@@ -524,19 +580,19 @@ fn OddDivisor.new(divisor: Nat) -> OddDivisor {
   }
 }
 
-// Returns whether every number was a multiple of the divisor.
+// Returns the index of the first number that isn't a multiple of the divisor, if there is one.
 inline fn OddDivisor.apply(
   self,
   words: [u64],
   edit out: [u64],
   width: Size,
   divisor_width: Size,
-) -> Bool {
+) -> Size? {
   spec numbers = unpacked(words, width)
   spec divisor = limbs_value(@words)
   proved require is_packed(words, width), out.size == words.size, divisor_width == @words.size
-  claim result == divides_all(divisor, numbers)
-  claim if result { are_multiples(numbers, divisor, unpacked(out, width)) }
+  claim if result is some(at) { at < numbers.size and not divides(divisor, numbers[at]) }
+  claim if result is none { are_multiples(numbers, divisor, unpacked(out, width)) }
 
   proof division_is_unique(words.size, width, numbers.size, 0)
   for index in 0..words.size / width {
@@ -550,14 +606,14 @@ inline fn OddDivisor.apply(
     number = words[width * index..][..width]
     proof number_at(words, width, numbers.size, index)
     if not @divide(number, edit out[width * index..][..width], width, divisor_width) {
-      return false
+      return index
     }
 
     proof one_more_number(out, width, width * index)
     proof is_multiple(divisor, unbiased(out[width * index..][..width]), numbers[index])
   }
 
-  true
+  none
 }
 
 // Divides from the lowest word up, with no division instruction, and returns whether it was exact.

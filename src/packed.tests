@@ -80,8 +80,9 @@ test "the largest sums of each width don't overflow" {
   }
 }
 
+// The divisor is odd, or is a power of two that fits in a word.
 fn divides_plainly(pairs: [(Integer, Integer)], divisor: Integer) -> Bool {
-  plain = pairs.filter_map(((x, y)) => {
+  plain = pairs.map(((x, y)) => {
     (p, q) = (try x.div_rem_floor(divisor), try y.div_rem_floor(divisor))
     if p.remainder.is_zero() and q.remainder.is_zero() {
       some((p.quotient, q.quotient))
@@ -91,9 +92,10 @@ fn divides_plainly(pairs: [(Integer, Integer)], divisor: Integer) -> Bool {
   })
 
   var packed = Pairs(pairs)
-  is_exact = plain.size == pairs.size
-  packed.try_divide(divisor) == is_exact
-    and packed == if is_exact { Pairs(plain) } else { Pairs(pairs) }
+  twos = divisor.magnitude.trailing_zeros() else panic("the divisor isn't zero")
+  refusal = if twos == 0 { packed.try_divide(divisor) } else { packed.try_shift(twos) }
+  refusal == plain.find_where(pair => pair is none)
+    and packed == if refusal is none { Pairs(plain.filter_map(pair => pair)) } else { Pairs(pairs) }
 }
 
 test "dividing agrees with big integers" (pairs: List<(Wide, Wide)>, n: Wide, stray: Wide) {
@@ -120,4 +122,40 @@ test "a number that's only a multiple after wrapping isn't divided" {
       }
     }
   }
+}
+
+test "shifting agrees with big integers" (pairs: List<(Wide, Wide)>, n: u8, stray: Wide) {
+  divisor = one().shl(1 + n % 63)
+  multiples = integers(pairs).map(((x, y)) => (x.mul(divisor), y.mul(divisor)))
+  expect divides_plainly(multiples, divisor)
+  expect divides_plainly(multiples + [(zero(), stray.integer())], divisor)
+}
+
+test "shifting is exact at the edge of each width" {
+  divisor = one().shl(each(1, 2, 62, 63))
+  for bits in 0..200 {
+    for n in edges(bits) { expect divides_plainly([(n, zero())], divisor) }
+  }
+}
+
+fn cancels_plainly(pairs: [(Integer, Integer)], multiple: Integer) -> Bool {
+  var common = multiple, packed = Pairs(pairs)
+  for (x, y) in pairs {
+    common = common.magnitude.gcd(x.magnitude).gcd(y.magnitude).to_integer()
+  }
+
+  packed.cancel(multiple) == common
+    and packed.list().map(((x, y)) => (x.mul(common), y.mul(common))) == pairs
+}
+
+test "canceling finds any factor, odd or even" (pairs: List<(Wide, Wide)>, n: Wide, twos: u8) {
+  factor = n.integer().abs().add_int(1).shl(twos)
+  multiples = integers(pairs).map(((x, y)) => (x.mul(factor), y.mul(factor)))
+  expect cancels_plainly(multiples, factor.mul_int(each(1, 360)))
+}
+
+test "canceling corrects its guess as often as later pairs spoil it" {
+  (base, run) = (Integer.from_int(each(2, 3, 10)), each(1, 17, 100))
+  pairs = List.filled_by(6 * run, i => (zero(), base.pow(30 * (6 - i / run))))
+  expect cancels_plainly(pairs, base.pow(200))
 }

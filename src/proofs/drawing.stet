@@ -195,11 +195,3 @@ proof fn factor_after_rotating(products: [Int], numbers: [Int], e: Int, a: Int, 
   is_multiple(limit, cofactor(e, gcd_of(d, e)), e * d)
   smaller_denominator_serves(products, e * d, limit)
 }
-
-proof fn limit_is_odd(a: Int, b: Int, d: Int, e: Int) {
-  require d > 0, is_on_circle(a, b, d), common_factor(a, b, d) == 1
-  claim d * gcd_of(d, e) % 2 == 1
-
-  denominator_is_odd(a, b, d)
-  gcd_divides(d, e)
-}

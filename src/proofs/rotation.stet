@@ -48,10 +48,6 @@ proof fn factor_of_triple(p: Int, q: Int) {
   if p % 2 != 0 and q % 2 != 0 { divides_common_factor(2, x, y, d) } else { prove d % 2 != 0 }
 }
 
-proof fn square_modulo_four(n: Int) {
-  claim n * n % 4 == if n % 2 == 0 { 0 } else { 1 }
-}
-
 // Rotating back multiplies (x, y) by d², so a divisor of the rotated pair divides that.
 pub proof fn divisor_of_rotated(divisor: Int, a: Int, b: Int, d: Int, x: Int, y: Int) {
   require is_on_circle(a, b, d), divides(divisor, a * x - b * y), divides(divisor, b * x + a * y)
@@ -102,13 +98,4 @@ proof fn factor_of_product(a: Int, b: Int, d: Int, p: Int, q: Int, e: Int) {
   divides_overlap(common, d, e)
   overlap_divides_product(d, e)
   divisor_serves(x, y, d * e, overlap * overlap)
-}
-
-pub proof fn denominator_is_odd(x: Int, y: Int, d: Int) {
-  require d > 0, is_on_circle(x, y, d), common_factor(x, y, d) == 1
-  claim d % 2 == 1
-
-  square_modulo_four(x)
-  square_modulo_four(y)
-  if d % 2 == 0 { divides_common_factor(2, x, y, d) }
 }
