@@ -4,6 +4,7 @@ part proofs/drawing
 
 import big { Integer }
 import ./affine { Affine }
+import ./complex { in_drawing }
 import ./divisors {
   bezout, cofactor, divides, divides_gcd, divides_in_turn, divides_sum, gcd_divides, gcd_of,
   gcd_scales, gcd_survives, is_multiple,
@@ -15,6 +16,7 @@ import ./lowest_terms {
   shared_factor_divides, shared_factors_scale, smaller_denominator_serves,
 }
 import ./matrix { Matrix }
+import ./motion { Motion, of_motion }
 import ./packed { Pairs, are_products, equal_pairs }
 import ./point { Point }
 import ./rotation { Rotation, divisor_of_rotated, is_on_circle }
@@ -217,4 +219,33 @@ pub fn Drawing.rotated(self, rotation: Rotation) -> Drawing {
   }
 
   turned
+}
+
+pub spec fn Drawing.is_motion_of(self, start: Drawing, motion: Motion) -> Bool {
+  opaque
+  every i in 0..start.count() {
+    of_motion(motion).takes(in_drawing(start, i), in_drawing(self, i))
+  }
+}
+
+// Returns where the motion puts every point, in the same order.
+pub fn Drawing.moved(self, motion: Motion) -> Drawing {
+  claim result.count() == @count() and result.is_motion_of(self, motion)
+  claim terminates
+
+  // This factor would cancel from every point, as when a drawing in millimeters moves by whole
+  // millimeters. Leaving it out from the start saves a pass to divide by it.
+  map = motion.map
+  spare = gcd(gcd(@denominator, map.a), map.b)
+  scale = divide_exactly(@denominator, spare)
+  var pairs = @pairs.times(Affine {
+    mirrors: map.mirrors,
+    a: divide_exactly(map.a, spare),
+    b: divide_exactly(map.b, spare),
+    x: map.x.mul(scale),
+    y: map.y.mul(scale),
+  })
+
+  common = pairs.cancel(motion.limit_on_canceling(scale))
+  Drawing { pairs, denominator: divide_exactly(motion.denominator.mul(scale), common) }
 }

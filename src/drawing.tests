@@ -1,4 +1,5 @@
-import ./samples { Spot, Turn, chain, triple }
+import ./fraction { Fraction }
+import ./samples { Action, Near, Spot, Turn, chain, sequence, triple }
 
 test "a drawing's points share one denominator" {
   drawing = Drawing.from_ints([(0, 0), (10, 0), (4, 6)], 4).rotated(triple(3, 4, 5))
@@ -59,4 +60,55 @@ test "a factor is only canceled if the very last point has it too" {
   rotation = triple(-7, 24, 25)
   expect drawing.rotated(rotation)
     == Drawing(drawing.points().map(point => point.rotated(rotation)))
+}
+
+fn about_half() -> Motion {
+  Motion.turn_about(Point.from_fractions(Fraction(1, 2), Fraction(0)), triple(3, 4, 5))
+}
+
+test "a moved drawing keeps its order, and has the least denominator" {
+  drawing = Drawing.from_ints([(1, 0), (11, 0), (0, 0)], 2)
+  moved = drawing.moved(about_half())
+  expect moved.points().map(point => "{point}") == ["(1/2, 0)", "(7/2, 4)", "(1/5, -2/5)"]
+  expect moved.denominator == Integer.from_int(10)
+
+  back = moved.moved(about_half().inverse())
+  expect back == drawing and back.denominator == Integer.from_int(2)
+}
+
+test "an empty drawing stays empty, however it's moved" (actions: List<Action>) {
+  for motion in [about_half(), sequence(actions.first_items(8))] {
+    expect Drawing([]).moved(motion) == Drawing([])
+  }
+}
+
+test "a drawing follows a motion as its points do, and undoing restores it" (
+  near: List<Near>,
+  far: Spot?,
+  steps: List<List<Action>>,
+) {
+  var points = near.first_items(20).map(spot => spot.point())
+  if far is some(spot) { points.push(spot.point()) }
+  var drawing = Drawing(points)
+  for actions in steps.first_items(5) {
+    motion = sequence(actions.first_items(4))
+    next = drawing.moved(motion)
+    points = points.map(point => point.moved(motion))
+    expect next.points() == points and next == Drawing(points)
+    expect next.moved(motion.inverse()) == drawing
+    drawing = next
+  }
+}
+
+test "a move cancels as much as the very last point allows" {
+  (parts, last) = (each(8, 27, 1000), each(0, 1, 2, 3, 4, 9, 10, 250))
+  drawing = Drawing.from_ints(List.filled(100, (1, -1)) + [(1 + last, -1)], parts)
+  expect drawing.moved(Motion.move_by(Fraction(-1, parts), Fraction(1, parts)))
+    == Drawing.from_ints(List.filled(100, (0, 0)) + [(last, 0)], parts)
+}
+
+test "a move by the least float is undone" {
+  least = Fraction.from_float(F64.from_bits(1)) else panic("it's finite")
+  (drawing, nudge) = (Drawing.from_ints([(3, -4), (-5, 0)], 6), Motion.move_by(least, least))
+  expect drawing.moved(nudge).moved(nudge.inverse()) == drawing
 }
