@@ -7,22 +7,24 @@ import ./src/angle
 import ./src/approximate as approximation
 import ./src/drawing
 import ./src/fraction
-import ./src/motion
+import ./src/motion as motions
 import ./src/point
 import ./src/rotation
 import ./src/shorten as shortening
+import ./src/shorten_motion as motion_shortening { is_accurate, lands_within }
 import ./src/tolerance { is_within }
 
 pub type Fraction = fraction.Fraction
 pub type Rotation = rotation.Rotation
-pub type Motion = motion.Motion
+pub type Motion = motions.Motion
 pub type Point = point.Point
 pub type Drawing = drawing.Drawing
 pub type Angle = angle.Angle
 pub type ToleranceError = approximation.ToleranceError
-pub type MirrorError = motion.MirrorError
+pub type MirrorError = motions.MirrorError
 pub type Budget = shortening.Budget
 pub type Shortened = shortening.Shortened
+pub type ShortenedMotion = motion_shortening.ShortenedMotion
 
 // Returns a rotation whose angle is within `tolerance` of `angle`, give or take whole turns. No
 // rotation with a smaller denominator is, except perhaps one that's inside the edge by less than a
@@ -54,4 +56,28 @@ pub fn shorten(rotation: Rotation, max_bits: Budget) -> Shortened {
   claim never panics except ["deep recursion"]
 
   shortening.shorten(rotation, max_bits)
+}
+
+// Returns a motion whose `bits()` is at most `max_bits`, with bounds on how much the angle changed,
+// and on how far any point of the drawing lands from where it would have gone. Give it the original
+// drawing, before the motion. A motion that already fits comes back as it is, with bounds of zero.
+//
+// The distance bound is at most the angle bound × (width + height) / 2 + 2 / 2^max_bits, wherever
+// the drawing is. An empty drawing counts as the one point (0, 0).
+pub fn shorten_motion(motion: Motion, max_bits: Budget, drawing: Drawing) -> ShortenedMotion {
+  claim result.motion.bits() <= max_bits and result.motion.mirrors() == motion.mirrors()
+  claim if motion.bits() <= max_bits {
+    result.motion == motion
+      and result.max_change_radians.is_ratio(0, 1)
+      and result.max_distance.is_ratio(0, 1)
+  } else {
+    result.motion.turns_by(shorten(motion.rotation(), max_bits).rotation)
+      and result.max_change_radians == shorten(motion.rotation(), max_bits).max_change_radians
+  }
+
+  claim lands_within(motion, result.motion, drawing, result.max_distance)
+  claim is_accurate(result, max_bits, drawing)
+  claim terminates
+
+  motion_shortening.shorten_motion(motion, max_bits, drawing)
 }

@@ -72,3 +72,22 @@ test "a long chain can be saved as bytes" {
   loaded = saved.map(bytes => Integer.from_signed_bytes(bytes))
   expect Rotation.from_integers(loaded[0], loaded[1], loaded[2]) == rotation
 }
+
+test "a long motion can be saved by its parts, and shortened" {
+  hinge = Motion.turn_about(Point.from_fractions(Fraction(1, 2), Fraction(7)), triple(3, 4, 5))
+  var motion = hinge.then(Motion.move_by(Fraction(1, 3), Fraction(0)))
+  for _ in 0..8 { motion = motion.then(motion) }
+  motion = motion.then(Motion.mirror_through(Point(0, 1), Point(2, 2)))
+
+  (turn, shift) = (motion.rotation(), motion.shift())
+  saved = [turn.x, turn.y, turn.denominator, shift.x, shift.y, shift.denominator].map(
+    n => n.signed_bytes()
+  )
+  n = saved.map(bytes => Integer.from_signed_bytes(bytes))
+  rotation = Rotation.from_integers(n[0], n[1], n[2]) else panic("it was a rotation")
+  expect Motion.from_parts(motion.mirrors(), rotation, Point.from_integers(n[3], n[4], n[5]))
+    == motion
+
+  short = shorten_motion(motion, 20, Drawing([Point(0, 0), Point(4, 3)]))
+  expect short.motion.bits() == 20 and short.max_distance.compare(Fraction(1, 10_000)) < 0
+}

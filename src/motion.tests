@@ -1,4 +1,4 @@
-import ./samples { Action, Near, Spot, Turn, sequence, triple }
+import ./samples { Action, Near, Spot, Turn, sequence, times, triple }
 
 fn at(x: Fraction, y: Fraction) -> Point { Point.from_fractions(x, y) }
 
@@ -71,9 +71,6 @@ test "the inverse takes a motion back out of a chain" (first: List<Action>, seco
 }
 
 // The rest is a plain model, which works in fractions from what each action means.
-fn times(p: Fraction, q: Fraction) -> Fraction {
-  Fraction.from_integers(p.numerator.mul(q.numerator), p.denominator.mul(q.denominator))
-}
 
 fn sum(p: Point, q: Point, scale: Fraction = Fraction(1)) -> Point {
   ((x, y), (u, v)) = (p.coordinates(), q.coordinates())

@@ -25,6 +25,10 @@ pub fn triple(x: Int, y: Int, denominator: Int) -> Rotation {
     else panic("the sample isn't a rotation")
 }
 
+pub fn times(p: Fraction, q: Fraction) -> Fraction {
+  Fraction.from_integers(p.numerator.mul(q.numerator), p.denominator.mul(q.denominator))
+}
+
 pub data Spot { x: Int, y: Int, extra_parts: u8 }
 
 pub fn Spot.point(self) -> Point {

@@ -1,0 +1,103 @@
+// Replaces a motion that has grown too large with a smaller one that does nearly the same to one
+// drawing.
+
+import big { Integer, power }
+import ./complex { in_drawing, is_no_longer_than, minus }
+import ./drawing { Drawing }
+import ./extent { Extent, Frame }
+import ./fraction { Fraction }
+import ./integers { divide, one }
+import ./motion { Motion, of_motion }
+import ./point { Point }
+import ./rotation { Rotation }
+import ./shorten { Budget, shorten }
+
+// The new angle differs from the old one by at most `max_change_radians`, and each point of the
+// drawing lands at most `max_distance` from where it would have gone.
+pub data ShortenedMotion { motion: Motion, max_change_radians: Fraction, max_distance: Fraction }
+
+// Whether the two motions put each point of the drawing at most `distance` apart. An empty drawing
+// counts as the one point (0, 0).
+pub spec fn lands_within(a: Motion, b: Motion, drawing: Drawing, distance: Fraction) -> Bool {
+  every i in 0..max(drawing.count(), 1) {
+    is_no_longer_than(
+      minus(of_motion(a).image(in_drawing(drawing, i)), of_motion(b).image(in_drawing(drawing, i))),
+      distance.numerator.value(),
+      distance.denominator.value(),
+    )
+  }
+}
+
+// Whether the distance bound is at most the angle bound × (width + height) / 2 + 2 / 2^max_bits,
+// for every upright box around the drawing, and so for the least.
+pub spec fn is_accurate(short: ShortenedMotion, max_bits: Int, drawing: Drawing) -> Bool {
+  (angle, steps) = (short.max_change_radians, power(2, max_bits))
+  parts = 2 * angle.denominator.value() * drawing.denominator.value()
+  every frame: Frame {
+    if frame.is_around(drawing) {
+      short.max_distance.numerator.value() * (parts * steps)
+        <= (angle.numerator.value() * frame.width_plus_height() * steps + 2 * parts)
+          * short.max_distance.denominator.value()
+    }
+  }
+}
+
+pub fn shorten_motion(motion: Motion, max_bits: Budget, drawing: Drawing) -> ShortenedMotion {
+  claim result.motion.bits() <= max_bits and result.motion.mirrors() == motion.mirrors()
+  claim if motion.bits() <= max_bits {
+    result.motion == motion
+      and result.max_change_radians.is_ratio(0, 1)
+      and result.max_distance.is_ratio(0, 1)
+  } else {
+    result.motion.turns_by(shorten(motion.rotation(), max_bits).rotation)
+      and result.max_change_radians == shorten(motion.rotation(), max_bits).max_change_radians
+  }
+
+  claim lands_within(motion, result.motion, drawing, result.max_distance)
+  claim is_accurate(result, max_bits, drawing)
+  claim terminates
+
+  if motion.bits() <= max_bits {
+    return ShortenedMotion { motion, max_change_radians: Fraction(0), max_distance: Fraction(0) }
+  }
+
+  // The new move sends the middle of the drawing where the old motion did. So the change of angle
+  // only swings each point about the middle, however far that is from the origin.
+  short = shorten(motion.rotation(), max_bits)
+  extent = Extent.of(drawing)
+  halves = drawing.denominator.mul_int(2)
+  middle = Point.from_integers(extent.left.add(extent.right), extent.bottom.add(extent.top), halves)
+  pinned = Motion.taking(middle, middle.moved(motion), short.rotation, motion.mirrors())
+
+  // No point is farther from the middle than half of the width plus half of the height.
+  angle = short.max_change_radians
+  reach = extent.right.sub(extent.left).add(extent.top.sub(extent.bottom))
+  swing = Fraction.from_integers(angle.numerator.mul(reach), angle.denominator.mul(halves))
+  rounding = Fraction.from_integers(Integer.from_int(2), one().shl(max_bits))
+  ShortenedMotion {
+    motion: with_rounded_move(pinned, short.rotation, max_bits),
+    max_change_radians: angle,
+    max_distance: swing.add(rounding),
+  }
+}
+
+// Changes the move by at most 2 / 2^max_bits, so that the motion fits, as its rotation already
+// does.
+fn with_rounded_move(motion: Motion, rotation: Rotation, max_bits: Budget) -> Motion {
+  proved require motion.turns_by(rotation), rotation.bits() <= max_bits
+  claim result.bits() <= max_bits
+    and result.mirrors() == motion.mirrors()
+    and result.turns_by(rotation)
+  claim is_no_longer_than(
+    minus(of_motion(motion).shift(), of_motion(result).shift()),
+    2,
+    power(2, max_bits),
+  )
+
+  // The largest multiple of the rotation's denominator that fits is at least half of 2^max_bits.
+  count = divide(one().shl(max_bits).sub_int(1), rotation.denominator, :floor)
+  parts = rotation.denominator.mul(count)
+  x = divide(motion.map.x.mul(parts), motion.denominator, :half_even)
+  y = divide(motion.map.y.mul(parts), motion.denominator, :half_even)
+  Motion.from_parts(motion.mirrors(), rotation, Point.from_integers(x, y, parts))
+}

@@ -1,0 +1,133 @@
+import ./samples { Action, Near, Spot, sequence, times, triple }
+
+// The greatest gap between any two of the numbers.
+fn spread(numbers: [Fraction]) -> Fraction {
+  var widest = Fraction(0)
+  for a in numbers {
+    for b in numbers {
+      gap = a.add(times(b, Fraction(-1)))
+      if gap.compare(widest) > 0 { widest = gap }
+    }
+  }
+
+  widest
+}
+
+// Shortens the motion, and checks all that the ticket asks of the answer.
+fn checked(motion: Motion, max_bits: Budget, drawing: Drawing) -> ShortenedMotion {
+  short = shorten_motion(motion, max_bits, drawing)
+  alone = shorten(motion.rotation(), max_bits)
+  expect short.motion.bits() <= max_bits and short.motion.mirrors() == motion.mirrors()
+  expect short.motion.rotation() == alone.rotation
+  expect short.max_change_radians == alone.max_change_radians
+  if motion.bits() <= max_bits {
+    expect short.motion == motion and short.max_distance == Fraction(0)
+  }
+
+  points = if drawing.size() == 0 { [Point(0, 0)] } else { drawing.points() }
+  expect short.max_distance.sign() >= 0
+  for point in points {
+    error = point.moved(motion).squared_distance(point.moved(short.motion))
+    expect error.compare(times(short.max_distance, short.max_distance)) <= 0
+  }
+
+  sides = spread(points.map(p => p.coordinates().0)).add(spread(points.map(p => p.coordinates().1)))
+  allowed = times(times(short.max_change_radians, sides), Fraction(1, 2))
+    .add(Fraction.from_integers(Integer.from_int(2), one().shl(max_bits)))
+  expect short.max_distance.compare(allowed) <= 0
+  short
+}
+
+fn is_near(fraction: Fraction, expected: F64, tolerance: F64) -> Bool {
+  fraction.to_float() is some(x) and (x - expected).abs() < tolerance
+}
+
+test "a motion that fits is left alone" {
+  motion = Motion.turn_about(Point.from_fractions(Fraction(1, 2), Fraction(0)), triple(3, 4, 5))
+  expect shorten_motion(
+    motion,
+    each(3, Int.max_value()),
+    Drawing.from_ints([(1, 0), (11, 0), (0, 0)], 2),
+  ) == ShortenedMotion { motion, max_change_radians: Fraction(0), max_distance: Fraction(0) }
+}
+
+test "a site far from the origin loses no accuracy" {
+  motion = Motion.turn_about(Point(500_000, 4_000_000), triple(2911, 1680, 3361))
+  site = Drawing.from_ints([(500_000, 4_000_000), (500_004, 4_000_000), (500_004, 4_000_003)])
+  short = checked(motion, 8, site)
+  expect motion.bits() == 12 and short.motion.bits() == 8
+  expect short.motion.rotation() == triple(209, 120, 241)
+  expect is_near(short.max_change_radians, 0.0022222, 0.00000005)
+  expect short.max_distance.compare(Fraction(156, 10_000)) < 0
+}
+
+test "one bit leaves a mirror and a whole move, even for no drawing" {
+  motion = Motion.mirror_through(Point(0, 0), Point(1, 0))
+    .then(Motion.move_by(Fraction.power_of_ten(30).add(Fraction(1, 3)), Fraction(0)))
+  short = checked(motion, 1, Drawing([]))
+  expect "{short.motion}" == "mirror, cos 1, sin 0, move (1000000000000000000000000000000, 0)"
+  expect short.max_change_radians == Fraction(0)
+  expect short.max_distance.compare(Fraction(1, 3)) >= 0
+    and short.max_distance.compare(Fraction(1)) <= 0
+}
+
+test "a chain of 2000 hinges is shortened, and stays rigid" {
+  var motion = Motion.identity()
+  for i in 1..=2000 {
+    motion =
+      motion.then(Motion.turn_about(Point(i, -i), Rotation.from_half_tangent(Fraction(i, 30_011))))
+  }
+
+  (x, y) = Point(0, 0).moved(motion).coordinates()
+  expect motion.bits() == 42_879
+    and is_near(x, 1783.4956, 0.00005)
+    and is_near(y, -1951.1295, 0.00005)
+
+  square = Drawing.from_ints([(0, 0), (1000, 0), (1000, 1000), (0, 1000)])
+  short = checked(motion, 64, square)
+  expect short.max_distance.compare(Fraction.power_of_ten(-16)) < 0
+
+  corners = square.moved(short.motion).points()
+  for i in 0..4 {
+    expect corners[i].squared_distance(corners[(i + 1) % 4]) == Fraction(1_000_000)
+  }
+}
+
+test "any motion is shortened to any budget, for a drawing anywhere" (
+  actions: List<Action>,
+  spots: List<Near>,
+  site: Spot,
+  extra_bits: u8,
+) {
+  motion = sequence(actions.first_items(6))
+  drawing = Drawing(spots.first_items(5).map(spot => spot.point()))
+    .moved(Motion.move_between(Point(0, 0), site.point()))
+  for max_bits in [
+    1,
+    2 + extra_bits % 8,
+    1 + Int(extra_bits),
+    max(motion.bits() - 1, 1),
+    motion.bits(),
+  ] {
+    _ = checked(motion, max_bits, drawing)
+  }
+}
+
+test "the bounds add up when a chain is shortened after each link" (
+  actions: List<Action>,
+  spots: List<Near>,
+  extra_bits: u8,
+) {
+  (links, drawing) =
+    (actions.first_items(10), Drawing(spots.first_items(5).map(spot => spot.point())))
+  var total = Motion.identity(), drift = Fraction(0)
+  for link in links {
+    short = shorten_motion(total.then(link.motion()), 1 + extra_bits % 40, drawing)
+    (total, drift) = (short.motion, drift.add(short.max_distance))
+  }
+
+  exact = sequence(links)
+  for point in drawing.points() {
+    expect point.moved(exact).squared_distance(point.moved(total)).compare(times(drift, drift)) <= 0
+  }
+}
