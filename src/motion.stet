@@ -201,7 +201,8 @@ fn cancel(take map: Affine, take denominator: Integer, limit: Integer) -> Motion
   proved require divides(matrix.common_factor(), limit.value())
   claim of_motion(result).is_same_as(matrix) and of_motion(result).w <= matrix.w
 
-  common = gcd(gcd(gcd(gcd(gcd(limit, map.a), map.b), map.x), map.y), denominator)
+  // On a circle, whatever a and b have in common divides the denominator too.
+  common = gcd(gcd(gcd(gcd(limit, map.a), map.b), map.x), map.y)
   if is_one(common) { return Motion { map, denominator } }
   Motion {
     map: Affine {
