@@ -5,7 +5,7 @@
 // half of what those words can hold. So the stored numbers are unsigned, flipping all of the bits
 // of n gives -n - 1, and the inner loop needs no branch on any sign.
 
-part proofs/packing, proofs/multiplying, proofs/dividing
+part proofs/packing, proofs/multiplying, proofs/dividing, proofs/canceling
 
 import big { Integer, Nat, bit_size, limbs_value, power }
 import big/limbs
@@ -15,12 +15,13 @@ import ./columns {
   later_words_are_ignored, next_column, shift_once_more, shifted,
 }
 import ./complex { Complex }
-import ./divisors { cofactor, divides, divides_in_turn, is_multiple }
+import ./divisors { cofactor, divides, divides_in_turn, divisor_is_smaller, is_multiple }
 import ./gcd { gcd }
 import ./integers { is_one, one }
 import ./lowest_terms {
   are_multiples, common_factor, common_factor_divides, divides_all, divides_common_factor,
-  shared_factor, shared_factor_divides, smaller_denominator_serves,
+  one_divides_all, shared_factor, shared_factor_divides, shared_factors_scale,
+  smaller_denominator_serves,
 }
 import ./matrix { Matrix }
 import ./words {
@@ -227,22 +228,44 @@ internal fn Pairs.cancel(edit self, take multiple: Integer) -> Integer {
   // didn't, it shows where to look next. Looking twice as far each time keeps the tries few.
   var common = one(), sample_size = 16
   var guess = @common_factor(multiple, 0, sample_size)
+  proof smaller_denominator_serves(numbers, (old multiple).value(), guess.value())
+  spec whole = shared_factor(numbers, (old multiple).value())
   while not is_one(guess) {
+    invariant guess.value() > 0 and sample_size >= 0 and (sample_size > 0 or @numbers().size == 0)
+    invariant common.value() > 0 and are_multiples(numbers, common.value(), @numbers())
+    invariant whole == common.value() * shared_factor(@numbers(), guess.value())
     decreases guess.value()
+
+    spec before = @numbers()
+    spec guessed = guess.value()
 
     // Twos are shifted out first, less than a word at a time.
     twos = min(guess.magnitude.limbs[0].trailing_zeros(), 63)
+    proof twos_divide(guess.magnitude.limbs, twos)
     refusal = if twos > 0 { @try_shift(twos) } else { @try_divide(guess) }
     if refusal is some(index) {
       sample_size = min(2 * sample_size, @size())
       guess = @common_factor(guess, index, sample_size)
+      proof guess_improves(
+        before,
+        index,
+        if twos > 0 { power(2, twos) } else { guessed },
+        guessed,
+        guess.value(),
+      )
     } else if twos > 0 {
+      proof divided_again(numbers, common.value(), before, power(2, twos), @numbers())
       (common, guess) = (common.shl(twos), guess.shr(twos))
+      proof factor_comes_out(before, guessed, power(2, twos), @numbers(), guess.value())
     } else {
+      proof divided_again(numbers, common.value(), before, guessed, @numbers())
+      proof factor_comes_out(before, guessed, guessed, @numbers(), 1)
+      proof one_shares_nothing(@numbers())
       return common.mul(guess)
     }
   }
 
+  proof one_shares_nothing(@numbers())
   common
 }
 
@@ -263,7 +286,9 @@ fn Pairs.common_factor(self, take multiple: Integer, start: Size, count: Size) -
     invariant common.value() > 0
       and divides(common.value(), whole)
       and divides(shared, common.value())
+    invariant index <= start or divides_pair(common.value(), numbers, start)
 
+    proof one_divides_all(numbers)
     if is_one(common) { break }
     (x, y) = @at(index)
     spec before = common.value()
@@ -271,6 +296,7 @@ fn Pairs.common_factor(self, take multiple: Integer, start: Size, count: Size) -
 
     proof common_factor_divides(x.value(), y.value(), before)
     proof divides_common_factor(shared, x.value(), y.value(), before)
+    proof if index > start { pair_divides_in_turn(common.value(), before, numbers, start) }
   }
 
   common
@@ -316,10 +342,20 @@ fn Pairs.try_shift(edit self, twos: Int) -> Size? {
 
   width = width_for(@bits)
   var out = List<u64>.filled(@words.size, 0)
+  spec numbers = @numbers()
+  proof division_is_unique(@words.size, width, numbers.size, 0)
   for index in 0..@words.size / width {
+    spec done = unpacked(out[..width * index], width)
+
+    invariant 0 <= width * index <= out.size and done.size == index
+    invariant every i in 0..index { done[i] * power(2, twos) == numbers[i] }
+
     number = @words[width * index..][..width]
+    proof number_at(@words, width, numbers.size, index)
+    proof lowest_word_decides(number, twos)
     if number[0].trailing_zeros() < twos { return index / 2 }
     shift_down(number, edit out[width * index..][..width], twos)
+    proof one_more_number(out, width, width * index)
   }
 
   self = trimmed(out, width)
@@ -332,12 +368,23 @@ inline fn shift_down(number: [u64], edit quotient: [u64], twos: Int) {
   claim unbiased(quotient) * power(2, twos) == unbiased(number)
 
   last = number.size - 1
+  proof low_bits_of_word(number[0], twos)
+  proof big.power_of_two_is_shift(twos)
   for i in 0..last {
+    invariant is_shifted(quotient[..i], number, twos)
+
+    spec before = quotient[..i]
     quotient[i] = (number[i] >> twos) | (number[i + 1] <<% (64 - twos))
+    proof shifting_steps(before, number, twos, quotient[i])
+    prove quotient[..i + 1] == before + [quotient[i]]
   }
+
+  spec lower = quotient[..last]
 
   // The bias has been shifted too, so this makes it whole again.
   quotient[last] = (number[last] >> twos) + (top_bit - (top_bit >> twos))
+  proof shifting_ends(lower, number, twos, quotient[last])
+  prove quotient == lower + [quotient[last]]
 }
 
 // A map, ready for the inner loop. `a` and `b` are magnitudes of the same width. To multiply by a

@@ -151,6 +151,24 @@ proof fn product_fits(map: Matrix, x: Int, y: Int, bits: Int, width: Int) {
   big.exponents_add(2, bit_size(size), bits)
   big.power_of_two_is_monotonic(bit_size(size) + bits, 64 * width - 1)
   bias_is_half(width)
+
+  up = if map.mirrors { -y } else { y }
+  product_size(a, up, limit)
+  product_size(b, up, limit)
+  turned = power(2, bit_size(size) + bits)
+  prove size * limit < turned
+  prove -turned < a * x - b * up < turned and -turned < b * x + a * up < turned
+
+  // If anything is added, both terms are under half of what fits.
+  (added_x, added_y) = (max(map.x, -map.x), max(map.y, -map.y))
+  big.bit_size_upper_bound(added_x)
+  big.bit_size_upper_bound(added_y)
+  if map.x != 0 or map.y != 0 {
+    big.power_of_two_is_monotonic(bit_size(size) + bits, 64 * width - 2)
+    big.power_of_two_is_monotonic(bit_size(added_x), 64 * width - 2)
+    big.power_of_two_is_monotonic(bit_size(added_y), 64 * width - 2)
+    prove power(2, 64 * width - 1) == 2 * power(2, 64 * width - 2)
+  }
 }
 
 proof fn product_size(a: Int, x: Int, limit: Int) {
