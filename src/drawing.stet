@@ -4,7 +4,7 @@ part proofs/drawing
 
 import big { Integer }
 import ./affine { Affine }
-import ./complex { in_drawing }
+import ./complex { Complex, in_drawing }
 import ./divisors {
   bezout, cofactor, divides, divides_gcd, divides_in_turn, divides_sum, gcd_divides, gcd_of,
   gcd_scales, gcd_survives, is_multiple,
@@ -12,12 +12,12 @@ import ./divisors {
 import ./gcd { gcd, small_gcd }
 import ./integers { divide_exactly, one }
 import ./lowest_terms {
-  are_multiples, common_factor, divides_multiplier, divides_scaled_factor, shared_factor,
-  shared_factor_divides, shared_factors_scale, smaller_denominator_serves,
+  are_multiples, common_factor, common_factor_divides, divides_multiplier, divides_scaled_factor,
+  shared_factor, shared_factor_divides, shared_factors_scale, smaller_denominator_serves,
 }
-import ./matrix { Matrix }
-import ./motion { Motion, of_motion }
-import ./packed { Pairs, are_products, equal_pairs }
+import ./matrix { Matrix, divisor_of_image }
+import ./motion { Motion, cancel_limit, divides_cancel_limit, of_motion }
+import ./packed { Pairs, are_products, product_of, equal_pairs }
 import ./point { Point }
 import ./rotation { Rotation, divisor_of_rotated, is_on_circle }
 
@@ -237,15 +237,50 @@ pub fn Drawing.moved(self, motion: Motion) -> Drawing {
   // millimeters. Leaving it out from the start saves a pass to divide by it.
   map = motion.map
   spare = gcd(gcd(@denominator, map.a), map.b)
+  proof common_factor_divides(map.a.value(), map.b.value(), @denominator.value())
   scale = divide_exactly(@denominator, spare)
-  var pairs = @pairs.times(Affine {
+  scaled = Affine {
     mirrors: map.mirrors,
     a: divide_exactly(map.a, spare),
     b: divide_exactly(map.b, spare),
     x: map.x.mul(scale),
     y: map.y.mul(scale),
-  })
+  }
 
+  var pairs = @pairs.times(scaled)
+  spec products = pairs.numbers()
+  spec whole = motion.denominator.value() * scale.value()
+  spec parts = Scaling { map: scaled.over(1), spare: spare.value(), scale: scale.value() }
+  prove parts.is_for(of_motion(motion), @denominator.value())
+
+  proof factor_after_moving(
+    products,
+    @pairs.numbers(),
+    @denominator.value(),
+    of_motion(motion),
+    parts,
+  )
   common = pairs.cancel(motion.limit_on_canceling(scale))
-  Drawing { pairs, denominator: divide_exactly(motion.denominator.mul(scale), common) }
+  proof shared_factor_divides(products, whole)
+  denominator = divide_exactly(motion.denominator.mul(scale), common)
+
+  proof canceled_drawing_is_lowest(products, whole, pairs.numbers(), denominator.value())
+  moved = Drawing { pairs, denominator }
+  prove every i in 0..@count() {
+    of_motion(motion).takes(in_drawing(self, i), in_drawing(moved, i))
+  } by {
+    prove moved.x(i) * common.value() == products[2 * i]
+      and moved.y(i) * common.value() == products[2 * i + 1]
+    prove products[2 * i] == product_of(parts.map, @x(i), @y(i)).x
+      and products[2 * i + 1] == product_of(parts.map, @x(i), @y(i)).y
+    canceled_point_lands(
+      of_motion(motion),
+      parts,
+      in_drawing(self, i),
+      in_drawing(moved, i),
+      common.value(),
+    )
+  }
+
+  moved
 }

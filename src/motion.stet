@@ -1,15 +1,26 @@
 // Any mix of turning, moving and mirroring, held as five integers.
 
+part proofs/motion
+
 import big { Integer }
 import ./affine { Affine }
-import ./complex { Complex, is_same, of_point, of_rotation }
-import ./divisors { divides }
+import ./complex { Complex, is_same, minus, of_point, of_rotation, same_is_transitive }
+import ./divisors {
+  bezout, cofactor, divide_each_other, divides, divides_gcd, divides_in_turn, divides_sum,
+  gcd_divides, gcd_of, gcd_scales, is_multiple,
+}
 import ./fraction { Fraction }
 import ./gcd { gcd }
 import ./integers { divide_exactly, is_one, sum_of_squares }
-import ./matrix { Matrix }
+import ./lowest_terms {
+  common_factor, common_factor_divides, divides_multiplier, divisor_serves, lowest_terms_are_unique,
+}
+import ./matrix {
+  Matrix, divisor_of_image, factor_divides_scale, factor_is_common, has_common_factor,
+  same_matrix_takes, scaling_scales_factor,
+}
 import ./point { Point }
-import ./rotation { Rotation, is_on_circle }
+import ./rotation { Rotation, divisor_of_rotated, factor_on_circle, is_on_circle }
 
 // Mirrors in the x axis or not, then turns about the origin, and then moves. It's kept in lowest
 // terms, so `==` compares what motions do.
@@ -95,15 +106,27 @@ pub fn Motion.mirror_through(p: Point, q: Point) -> Motion fails MirrorError {
     result.mirrors() and result.takes(p, p) and result.takes(q, q)
   }
 
+  claim never panics except ["deep recursion"]
+
   if p == q { fail :no_line }
   run = q.x.mul(p.denominator).sub(p.x.mul(q.denominator))
   rise = q.y.mul(p.denominator).sub(p.y.mul(q.denominator))
+  proof line_has_direction(p, q, run.value(), rise.value())
 
   // After mirroring in the x axis, turn by twice the line's angle.
   (cos, sin) = (run.mul(run).sub(rise.mul(rise)), run.mul(rise).mul_int(2))
   rotation =
     Rotation.from_integers(cos, sin, sum_of_squares(run, rise)) else panic("the points differ")
-  Motion.taking(p, p, rotation, true)
+  mirror = Motion.taking(p, p, rotation, true)
+  proof mirror_keeps_its_line(
+    of_motion(mirror),
+    of_rotation(rotation),
+    of_point(p),
+    of_point(q),
+    run.value(),
+    rise.value(),
+  )
+  mirror
 }
 
 // Returns the motion with this mirror and rotation that takes one point to another.
@@ -122,7 +145,14 @@ internal fn Motion.taking(from: Point, to: Point, rotation: Rotation, mirrors: B
   }
 
   denominator = rotation.denominator.mul(scale)
-  cancel(map, denominator, denominator)
+
+  spec exact = map.over(denominator.value())
+  proof has_common_factor(exact)
+  proof move_makes_up_the_rest(exact, of_rotation(rotation), of_point(from), of_point(to))
+  motion = cancel(map, denominator, denominator)
+  proof same_matrix_takes(of_motion(motion), exact, of_point(from), of_point(to))
+  proof same_is_transitive(of_motion(motion).turn(), exact.turn(), of_rotation(rotation))
+  motion
 }
 
 // The first of the three parts: whether it mirrors in the x axis.
@@ -168,6 +198,8 @@ pub fn Motion.inverse(self) -> Motion {
   }
 
   denominator = @denominator.mul(@denominator)
+  prove map.over(denominator.value()) == of_motion(self).inverse()
+  proof has_common_factor(map.over(denominator.value()))
   cancel(map, denominator, denominator)
 }
 
@@ -185,12 +217,19 @@ pub fn Motion.then(self, next: Motion) -> Motion {
   // Whatever cancels divides the cube of what the denominators have in common. Starting from that
   // keeps the gcds short when a long chain gets one more small motion, at either end.
   overlap = gcd(@denominator, next.denominator)
+  prove map.over(@denominator.value() * next.denominator.value())
+    == of_motion(self).then(of_motion(next))
+  proof factor_of_composed(of_motion(self), of_motion(next))
   cancel(map, @denominator.mul(next.denominator), overlap.mul(overlap).mul(overlap))
 }
+
+pub spec fn cancel_limit(w: Int, e: Int) -> Int { w * gcd_of(w * w, e) }
 
 // Returns a multiple of whatever cancels when this moves points that are in lowest terms over
 // `denominator`. Starting from it keeps the gcds short when long points get one more small motion.
 internal fn Motion.limit_on_canceling(self, denominator: Integer) -> Integer {
+  claim result.value() == cancel_limit(@denominator.value(), denominator.value())
+
   @denominator.mul(gcd(@denominator.mul(@denominator), denominator))
 }
 
@@ -203,15 +242,19 @@ fn cancel(take map: Affine, take denominator: Integer, limit: Integer) -> Motion
 
   // On a circle, whatever a and b have in common divides the denominator too.
   common = gcd(gcd(gcd(gcd(limit, map.a), map.b), map.x), map.y)
+  proof limit_finds_factor(matrix, limit.value())
+  proof has_common_factor(matrix)
   if is_one(common) { return Motion { map, denominator } }
-  Motion {
-    map: Affine {
-      mirrors: map.mirrors,
-      a: divide_exactly(map.a, common),
-      b: divide_exactly(map.b, common),
-      x: divide_exactly(map.x, common),
-      y: divide_exactly(map.y, common),
-    },
-    denominator: divide_exactly(denominator, common),
+
+  lowest = Affine {
+    mirrors: map.mirrors,
+    a: divide_exactly(map.a, common),
+    b: divide_exactly(map.b, common),
+    x: divide_exactly(map.x, common),
+    y: divide_exactly(map.y, common),
   }
+
+  parts = divide_exactly(denominator, common)
+  proof canceled_matrix_is_lowest(matrix, lowest.over(parts.value()))
+  Motion { map: lowest, denominator: parts }
 }

@@ -1,13 +1,14 @@
 // Single points, with the arithmetic written plainly so that it can be proved.
 
 import big { Integer }
+import ./complex { of_point }
 import ./fraction { Fraction }
 import ./gcd { gcd }
 import ./integers { divide_exactly, is_one, one, sum_of_squares }
 import ./lowest_terms {
   canceling_is_complete, common_factor, common_factor_divides, common_factor_of_one,
 }
-import ./motion { Motion }
+import ./motion { Motion, factor_of_moved, of_motion }
 import ./rotation { Rotation, factor_of_rotated }
 
 // The point (x / denominator, y / denominator). It's kept in lowest terms, so `==` compares values.
@@ -123,6 +124,7 @@ pub fn Point.moved(self, motion: Motion) -> Point {
   claim never panics except ["deep recursion"]
 
   (x, y) = motion.map.apply(@x, @y, @denominator)
+  proof factor_of_moved(of_motion(motion), of_point(self))
   common = gcd(gcd(motion.limit_on_canceling(@denominator), x), y)
   cancel(x, y, motion.denominator.mul(@denominator), common)
 }

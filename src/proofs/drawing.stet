@@ -195,3 +195,86 @@ proof fn factor_after_rotating(products: [Int], numbers: [Int], e: Int, a: Int, 
   is_multiple(limit, cofactor(e, gcd_of(d, e)), e * d)
   smaller_denominator_serves(products, e * d, limit)
 }
+
+// The map that `moved` applies to the numerators, after it has split the drawing's denominator into
+// `spare` times `scale`.
+spec data Scaling { map: Matrix, spare: Int, scale: Int }
+
+spec fn Scaling.is_for(self, m: Matrix, e: Int) -> Bool {
+  @spare > 0
+    and @scale > 0
+    and @scale * @spare == e
+    and @map.mirrors == m.mirrors
+    and @map.a * @spare == m.a
+    and @map.b * @spare == m.b
+    and @map.x == m.x * @scale
+    and @map.y == m.y * @scale
+}
+
+proof fn image_is_spare_times_product(m: Matrix, parts: Scaling, p: Complex) {
+  spec product = product_of(parts.map, p.x, p.y)
+
+  require parts.is_for(m, p.w)
+
+  claim m.image(p) == Complex {
+    x: parts.spare * product.x,
+    y: parts.spare * product.y,
+    w: parts.spare * (m.w * parts.scale),
+  } by {
+    cases m.mirrors
+  }
+}
+
+proof fn canceled_point_lands(m: Matrix, parts: Scaling, p: Complex, q: Complex, common: Int) {
+  spec product = product_of(parts.map, p.x, p.y)
+
+  require parts.is_for(m, p.w), q.x * common == product.x, q.y * common == product.y
+  require q.w * common == m.w * parts.scale
+
+  claim m.takes(p, q)
+
+  image_is_spare_times_product(m, parts, p)
+  k = parts.spare * common
+  prove m.image(p) == Complex { x: k * q.x, y: k * q.y, w: k * q.w }
+}
+
+proof fn divisor_of_product(common: Int, m: Matrix, parts: Scaling, p: Complex) {
+  spec product = product_of(parts.map, p.x, p.y)
+  spec cube = m.w * m.w * m.w
+
+  require m.is_rigid(), parts.is_for(m, p.w), divides(common, m.w * parts.scale)
+  require divides(common, product.x), divides(common, product.y)
+
+  claim divides(common, cube * p.x) and divides(common, cube * p.y)
+
+  image_is_spare_times_product(m, parts, p)
+  divides_sum(common, parts.spare, product.x, 0, product.x)
+  divides_sum(common, parts.spare, product.y, 0, product.y)
+  divides_sum(common, parts.spare, m.w * parts.scale, 0, product.y)
+  divisor_of_image(common, m, p)
+}
+
+proof fn factor_after_moving(products: [Int], numbers: [Int], e: Int, m: Matrix, parts: Scaling) {
+  spec limit = cancel_limit(m.w, parts.scale)
+  spec whole = m.w * parts.scale
+
+  require m.is_rigid(), parts.is_for(m, e), shared_factor(numbers, e) == 1
+  require numbers.size % 2 == 0,
+    products.size == numbers.size,
+    are_products(products, numbers, parts.map)
+
+  claim limit > 0 and shared_factor(products, limit) == shared_factor(products, whole)
+
+  (common, cube) = (shared_factor(products, whole), m.w * m.w * m.w)
+  shared_factor_divides(products, whole)
+  prove every i in 0..numbers.size { divides(common, cube * numbers[i]) } by {
+    at = 2 * (i / 2)
+    divisor_of_product(common, m, parts, Complex { x: numbers[at], y: numbers[at + 1], w: e })
+  }
+
+  divides_sum(common, m.w * m.w * parts.spare, whole, 0, whole)
+  prove m.w * m.w * parts.spare * whole == cube * e
+  divides_scaled_factor(common, cube, numbers, e)
+  divides_cancel_limit(common, m.w, parts.scale)
+  smaller_denominator_serves(products, whole, limit)
+}

@@ -3,7 +3,7 @@
 part of rotation
 
 // On a circle, whatever x and y have in common divides the radius too.
-proof fn factor_on_circle(x: Int, y: Int, d: Int) {
+pub proof fn factor_on_circle(x: Int, y: Int, d: Int) {
   require d > 0, is_on_circle(x, y, d)
   claim gcd_of(x, y) == common_factor(x, y, d)
 
