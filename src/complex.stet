@@ -39,11 +39,6 @@ pub spec fn has_squared_length(a: Complex, n: Int, d: Int) -> Bool {
   n * (a.w * a.w) == norm(a) * d
 }
 
-// Whether a's length is at most n / d.
-pub spec fn is_no_longer_than(a: Complex, n: Int, d: Int) -> Bool {
-  a.w > 0 and n >= 0 and d > 0 and norm(a) * (d * d) <= n * n * (a.w * a.w)
-}
-
 pub proof fn ratios_agree(a: Int, b: Int, c: Int, d: Int, n: Int, m: Int) {
   require m != 0, a * m == n * b, c * m == n * d
   claim a * d == c * b

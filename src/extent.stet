@@ -38,6 +38,11 @@ internal fn Extent.of(drawing: Drawing) -> Extent {
   (first_x, first_y) = drawing.numerators(0) else (zero(), zero())
   var extent = Extent { left: first_x, right: first_x, bottom: first_y, top: first_y }
   for index in 1..drawing.size() {
+    invariant every i in 0..max(index, 1) { extent.frame().has(drawing.x(i), drawing.y(i)) }
+    invariant every other: Frame {
+      if other.is_around(drawing) { extent.frame().is_inside(other) }
+    }
+
     (x, y) = drawing.numerators(index) else panic("the index is in range")
     if x.compare(extent.left) < 0 {
       extent.left = x

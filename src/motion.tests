@@ -1,4 +1,4 @@
-import ./samples { Action, Near, Spot, Turn, sequence, times, triple }
+import ./samples { Action, Near, Spot, Turn, product, sequence, triple }
 
 fn at(x: Fraction, y: Fraction) -> Point { Point.from_fractions(x, y) }
 
@@ -74,21 +74,21 @@ test "the inverse takes a motion back out of a chain" (first: List<Action>, seco
 
 fn sum(p: Point, q: Point, scale: Fraction = Fraction(1)) -> Point {
   ((x, y), (u, v)) = (p.coordinates(), q.coordinates())
-  at(x.add(times(u, scale)), y.add(times(v, scale)))
+  at(x.add(product(u, scale)), y.add(product(v, scale)))
 }
 
 fn difference(p: Point, q: Point) -> Point { sum(p, q, Fraction(-1)) }
 
 fn dot(p: Point, q: Point) -> Fraction {
   ((x, y), (u, v)) = (p.coordinates(), q.coordinates())
-  times(x, u).add(times(y, v))
+  product(x, u).add(product(y, v))
 }
 
 // Goes to the nearest point of the line, and as far again.
 fn reflected(point: Point, p: Point, q: Point) -> Point {
   along = difference(q, p)
   square = dot(along, along)
-  share = times(
+  share = product(
     dot(difference(point, p), along),
     Fraction.from_integers(square.denominator, square.numerator),
   )

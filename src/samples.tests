@@ -25,7 +25,7 @@ pub fn triple(x: Int, y: Int, denominator: Int) -> Rotation {
     else panic("the sample isn't a rotation")
 }
 
-pub fn times(p: Fraction, q: Fraction) -> Fraction {
+pub fn product(p: Fraction, q: Fraction) -> Fraction {
   Fraction.from_integers(p.numerator.mul(q.numerator), p.denominator.mul(q.denominator))
 }
 

@@ -1,16 +1,26 @@
 // Replaces a motion that has grown too large with a smaller one that does nearly the same to one
 // drawing.
 
+part proofs/shorten_motion
+
 import big { Integer, power }
-import ./complex { in_drawing, is_no_longer_than, minus }
+import ./complex {
+  Complex, difference_of_same, in_drawing, is_same, minus, norm, of_point, of_rotation,
+  ratios_agree, same_is_transitive, times,
+}
+import ./divisors { divisor_is_smaller, is_multiple }
 import ./drawing { Drawing }
 import ./extent { Extent, Frame }
 import ./fraction { Fraction }
 import ./integers { divide, one }
-import ./motion { Motion, of_motion }
+import ./lengths {
+  distances_add, is_no_longer_than, lengths_multiply, products_keep_order, same_bound, same_length,
+}
+import ./matrix { Matrix, same_points_agree }
+import ./motion { Motion, denominator_is_least, of_motion }
 import ./point { Point }
 import ./rotation { Rotation }
-import ./shorten { Budget, shorten }
+import ./shorten { Budget, Shortened, is_change_bounded, shorten }
 
 // The new angle differs from the old one by at most `max_change_radians`, and each point of the
 // drawing lands at most `max_distance` from where it would have gone.
@@ -19,6 +29,7 @@ pub data ShortenedMotion { motion: Motion, max_change_radians: Fraction, max_dis
 // Whether the two motions put each point of the drawing at most `distance` apart. An empty drawing
 // counts as the one point (0, 0).
 pub spec fn lands_within(a: Motion, b: Motion, drawing: Drawing, distance: Fraction) -> Bool {
+  opaque
   every i in 0..max(drawing.count(), 1) {
     is_no_longer_than(
       minus(of_motion(a).image(in_drawing(drawing, i)), of_motion(b).image(in_drawing(drawing, i))),
@@ -31,6 +42,7 @@ pub spec fn lands_within(a: Motion, b: Motion, drawing: Drawing, distance: Fract
 // Whether the distance bound is at most the angle bound × (width + height) / 2 + 2 / 2^max_bits,
 // for every upright box around the drawing, and so for the least.
 pub spec fn is_accurate(short: ShortenedMotion, max_bits: Int, drawing: Drawing) -> Bool {
+  opaque
   (angle, steps) = (short.max_change_radians, power(2, max_bits))
   parts = 2 * angle.denominator.value() * drawing.denominator.value()
   every frame: Frame {
@@ -58,27 +70,57 @@ pub fn shorten_motion(motion: Motion, max_bits: Budget, drawing: Drawing) -> Sho
   claim terminates
 
   if motion.bits() <= max_bits {
-    return ShortenedMotion { motion, max_change_radians: Fraction(0), max_distance: Fraction(0) }
+    same = ShortenedMotion { motion, max_change_radians: Fraction(0), max_distance: Fraction(0) }
+    proof no_change_is_accurate(same, max_bits, drawing)
+    return same
   }
 
   // The new move sends the middle of the drawing where the old motion did. So the change of angle
   // only swings each point about the middle, however far that is from the origin.
-  short = shorten(motion.rotation(), max_bits)
+  rotation = motion.rotation()
+  short = shorten(rotation, max_bits)
   extent = Extent.of(drawing)
   halves = drawing.denominator.mul_int(2)
   middle = Point.from_integers(extent.left.add(extent.right), extent.bottom.add(extent.top), halves)
-  pinned = Motion.taking(middle, middle.moved(motion), short.rotation, motion.mirrors())
+  target = middle.moved(motion)
+  pinned = Motion.taking(middle, target, short.rotation, motion.mirrors())
+  rounded = with_rounded_move(pinned, short.rotation, max_bits)
 
   // No point is farther from the middle than half of the width plus half of the height.
   angle = short.max_change_radians
   reach = extent.right.sub(extent.left).add(extent.top.sub(extent.bottom))
   swing = Fraction.from_integers(angle.numerator.mul(reach), angle.denominator.mul(halves))
   rounding = Fraction.from_integers(Integer.from_int(2), one().shl(max_bits))
-  ShortenedMotion {
-    motion: with_rounded_move(pinned, short.rotation, max_bits),
+  shortened = ShortenedMotion {
+    motion: rounded,
     max_change_radians: angle,
     max_distance: swing.add(rounding),
   }
+
+  spec frame = extent.frame()
+  spec steps = power(2, max_bits)
+  proof middle_is_pinned(
+    motion,
+    pinned,
+    rotation,
+    short,
+    middle_of(frame, drawing.denominator.value()),
+    middle,
+    target,
+  )
+  proof parts_add_up(
+    shortened.max_distance,
+    swing,
+    rounding,
+    angle.numerator.value() * reach.value(),
+    angle.denominator.value() * halves.value(),
+    2,
+    steps,
+  )
+  prove is_total(shortened.max_distance, angle, frame, drawing.denominator.value(), steps)
+  proof drawing_lands_near(motion, pinned, shortened, frame, drawing, steps)
+  proof least_frame_is_accurate(shortened, max_bits, drawing, frame)
+  shortened
 }
 
 // Changes the move by at most 2 / 2^max_bits, so that the motion fits, as its rotation already
@@ -88,16 +130,25 @@ fn with_rounded_move(motion: Motion, rotation: Rotation, max_bits: Budget) -> Mo
   claim result.bits() <= max_bits
     and result.mirrors() == motion.mirrors()
     and result.turns_by(rotation)
-  claim is_no_longer_than(
-    minus(of_motion(motion).shift(), of_motion(result).shift()),
-    2,
-    power(2, max_bits),
-  )
+  claim is_rounded(of_motion(motion), of_motion(result), power(2, max_bits))
 
   // The largest multiple of the rotation's denominator that fits is at least half of 2^max_bits.
   count = divide(one().shl(max_bits).sub_int(1), rotation.denominator, :floor)
   parts = rotation.denominator.mul(count)
   x = divide(motion.map.x.mul(parts), motion.denominator, :half_even)
   y = divide(motion.map.y.mul(parts), motion.denominator, :half_even)
-  Motion.from_parts(motion.mirrors(), rotation, Point.from_integers(x, y, parts))
+
+  spec nearest = Complex { x: x.value(), y: y.value(), w: parts.value() }
+  shift = Point.from_integers(x, y, parts)
+  rounded = Motion.from_parts(motion.mirrors(), rotation, shift)
+  proof same_is_transitive(of_motion(rounded).shift(), of_point(shift), nearest)
+  proof big.power_of_two_is_monotonic(rotation.bits(), max_bits)
+  proof largest_multiple_is_over_half(
+    count.value(),
+    rotation.denominator.value(),
+    power(2, max_bits),
+  )
+  proof rounding_is_small(of_motion(motion).shift(), nearest, power(2, max_bits))
+  proof rounded_motion_fits(motion, rounded, rotation, count.value(), nearest, max_bits)
+  rounded
 }

@@ -1,11 +1,11 @@
-import ./samples { Action, Near, Spot, sequence, times, triple }
+import ./samples { Action, Near, Spot, product, sequence, triple }
 
 // The greatest gap between any two of the numbers.
 fn spread(numbers: [Fraction]) -> Fraction {
   var widest = Fraction(0)
   for a in numbers {
     for b in numbers {
-      gap = a.add(times(b, Fraction(-1)))
+      gap = a.add(product(b, Fraction(-1)))
       if gap.compare(widest) > 0 { widest = gap }
     }
   }
@@ -28,11 +28,11 @@ fn checked(motion: Motion, max_bits: Budget, drawing: Drawing) -> ShortenedMotio
   expect short.max_distance.sign() >= 0
   for point in points {
     error = point.moved(motion).squared_distance(point.moved(short.motion))
-    expect error.compare(times(short.max_distance, short.max_distance)) <= 0
+    expect error.compare(product(short.max_distance, short.max_distance)) <= 0
   }
 
   sides = spread(points.map(p => p.coordinates().0)).add(spread(points.map(p => p.coordinates().1)))
-  allowed = times(times(short.max_change_radians, sides), Fraction(1, 2))
+  allowed = product(product(short.max_change_radians, sides), Fraction(1, 2))
     .add(Fraction.from_integers(Integer.from_int(2), one().shl(max_bits)))
   expect short.max_distance.compare(allowed) <= 0
   short
@@ -128,6 +128,7 @@ test "the bounds add up when a chain is shortened after each link" (
 
   exact = sequence(links)
   for point in drawing.points() {
-    expect point.moved(exact).squared_distance(point.moved(total)).compare(times(drift, drift)) <= 0
+    expect point.moved(exact).squared_distance(point.moved(total)).compare(product(drift, drift))
+      <= 0
   }
 }
