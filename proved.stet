@@ -8,6 +8,10 @@ import ./src/divisors { gcd_scales }
 import ./src/drawing { Drawing, equal_drawings }
 import ./src/fraction { Fraction }
 import ./src/lowest_terms { lowest_terms_are_unique }
+import ./src/matrix {
+  composed_agrees, corners_settle_it, inverse_restores, rigid_keeps_distance, takes_same_points,
+}
+import ./src/motion { Motion, equal_motions, of_motion }
 import ./src/point { Point }
 import ./src/rotation { Rotation }
 
@@ -174,6 +178,189 @@ pub fn drawing_at_once_and_in_steps(
   (at_once, in_steps)
 }
 
+// The same laws for motions. Two points are exactly as far apart after one as before it.
+pub fn moved_distances(a: Point, b: Point, motion: Motion) -> (Fraction, Fraction) {
+  claim result.0 == result.1
+
+  (moved_a, moved_b) = (a.moved(motion), b.moved(motion))
+  (before, after) = (a.squared_distance(b), moved_a.squared_distance(moved_b))
+  proof moved_distances_agree(motion, a, b, moved_a, moved_b, before, after)
+  (before, after)
+}
+
+pub fn moved_there_and_back(point: Point, motion: Motion) -> Point {
+  claim result == point
+
+  inverse = motion.inverse()
+  there = point.moved(motion)
+  back = there.moved(inverse)
+  proof inverse_restores(
+    of_motion(motion),
+    of_motion(inverse),
+    of_point(point),
+    of_point(there),
+    of_point(back),
+  )
+  proof equal_points(back, point)
+  back
+}
+
+pub fn moved_at_once_and_in_steps(point: Point, first: Motion, second: Motion) -> (Point, Point) {
+  claim result.0 == result.1
+
+  both = first.then(second)
+  at_once = point.moved(both)
+  halfway = point.moved(first)
+  in_steps = halfway.moved(second)
+  proof composed_agrees(
+    of_motion(both),
+    of_motion(first),
+    of_motion(second),
+    of_point(point),
+    of_point(halfway),
+    of_point(in_steps),
+    of_point(at_once),
+  )
+  proof equal_points(at_once, in_steps)
+  (at_once, in_steps)
+}
+
+pub fn moved_together_and_alone(drawing: Drawing, motion: Motion, index: Int) -> (Point, Point)? {
+  claim (result is not none) == (0 <= index < drawing.count())
+  claim if result is some((together, alone)) { together == alone }
+
+  moved = drawing.moved(motion)
+  (start, together) = (try drawing.get(index), try moved.get(index))
+  alone = start.moved(motion)
+  proof follows_drawing(drawing, moved, motion, index, start, together)
+  proof same_is_transitive(
+    of_point(together),
+    of_motion(motion).image(of_point(start)),
+    of_point(alone),
+  )
+  proof equal_points(together, alone)
+  (together, alone)
+}
+
+pub fn distances_in_moved_drawing(
+  drawing: Drawing,
+  motion: Motion,
+  i: Int,
+  j: Int,
+) -> (Fraction, Fraction)? {
+  claim (result is not none) == (0 <= i < drawing.count() and 0 <= j < drawing.count())
+  claim if result is some((before, after)) { before == after }
+
+  moved = drawing.moved(motion)
+  (a, b) = (try drawing.get(i), try drawing.get(j))
+  (moved_a, moved_b) = (try moved.get(i), try moved.get(j))
+  (before, after) = (a.squared_distance(b), moved_a.squared_distance(moved_b))
+  proof follows_drawing(drawing, moved, motion, i, a, moved_a)
+  proof follows_drawing(drawing, moved, motion, j, b, moved_b)
+  proof moved_distances_agree(motion, a, b, moved_a, moved_b, before, after)
+  (before, after)
+}
+
+pub fn drawing_moved_there_and_back(drawing: Drawing, motion: Motion) -> Drawing {
+  claim result == drawing
+
+  inverse = motion.inverse()
+  there = drawing.moved(motion)
+  back = there.moved(inverse)
+  prove every i in 0..drawing.count() {
+    back.has_ratio(i, drawing.x(i), drawing.y(i), drawing.denominator.value())
+  } by {
+    has_moved(drawing, there, motion, i)
+    has_moved(there, back, inverse, i)
+    inverse_restores(
+      of_motion(motion),
+      of_motion(inverse),
+      in_drawing(drawing, i),
+      in_drawing(there, i),
+      in_drawing(back, i),
+    )
+  }
+
+  proof equal_drawings(back, drawing)
+  back
+}
+
+pub fn drawing_moved_at_once_and_in_steps(
+  drawing: Drawing,
+  first: Motion,
+  second: Motion,
+) -> (Drawing, Drawing) {
+  claim result.0 == result.1
+
+  both = first.then(second)
+  at_once = drawing.moved(both)
+  halfway = drawing.moved(first)
+  in_steps = halfway.moved(second)
+  prove every i in 0..drawing.count() {
+    at_once.has_ratio(i, in_steps.x(i), in_steps.y(i), in_steps.denominator.value())
+  } by {
+    has_moved(drawing, at_once, both, i)
+    has_moved(drawing, halfway, first, i)
+    has_moved(halfway, in_steps, second, i)
+    composed_agrees(
+      of_motion(both),
+      of_motion(first),
+      of_motion(second),
+      in_drawing(drawing, i),
+      in_drawing(halfway, i),
+      in_drawing(in_steps, i),
+      in_drawing(at_once, i),
+    )
+  }
+
+  proof equal_drawings(at_once, in_steps)
+  (at_once, in_steps)
+}
+
+// A motion is the one that's made from its own three parts.
+pub fn taken_apart_and_rebuilt(motion: Motion) -> Motion {
+  claim result == motion
+
+  (rotation, shift) = (motion.rotation(), motion.shift())
+  rebuilt = Motion.from_parts(motion.mirrors(), rotation, shift)
+  proof same_is_transitive(
+    of_motion(rebuilt).turn(),
+    of_rotation(rotation),
+    of_motion(motion).turn(),
+  )
+  proof same_is_transitive(of_motion(rebuilt).shift(), of_point(shift), of_motion(motion).shift())
+  proof equal_motions(rebuilt, motion)
+  rebuilt
+}
+
+// Motions are `==` if they take every point to the same place. Three points are enough.
+pub fn agree_on_corners(m: Motion, n: Motion) -> Bool {
+  claim if result { m == n }
+
+  if not agree_at(m, n, 0, 0) or not agree_at(m, n, 1, 0) or not agree_at(m, n, 0, 1) {
+    return false
+  }
+
+  proof corners_settle_it(of_motion(m), of_motion(n))
+  proof equal_motions(m, n)
+  true
+}
+
+fn agree_at(m: Motion, n: Motion, x: Int, y: Int) -> Bool {
+  spec corner = Complex { x, y, w: 1 }
+  claim if result {
+    is_same(of_motion(m).image(corner), of_motion(n).image(corner))
+  }
+
+  point = Point(x, y)
+  image = point.moved(m)
+  if image != point.moved(n) { return false }
+  proof takes_same_points(of_motion(m), of_point(point), of_point(image), corner, of_point(image))
+  proof takes_same_points(of_motion(n), of_point(point), of_point(image), corner, of_point(image))
+  proof same_is_transitive(of_motion(m).image(corner), of_point(image), of_motion(n).image(corner))
+  true
+}
+
 // `==` compares values, as each is kept in lowest terms.
 pub proof fn equal_fractions(a: Fraction, b: Fraction) {
   claim (a == b) == a.is_ratio(b.numerator.value(), b.denominator.value())
@@ -308,4 +495,59 @@ proof fn moves_with_drawing(
 proof fn has_turned(drawing: Drawing, turned: Drawing, rotation: Rotation, index: Int) {
   require 0 <= index < drawing.count(), turned.is_rotation_of(drawing, rotation)
   claim is_same(in_drawing(turned, index), times(of_rotation(rotation), in_drawing(drawing, index)))
+}
+
+proof fn moved_distances_agree(
+  motion: Motion,
+  a: Point,
+  b: Point,
+  moved_a: Point,
+  moved_b: Point,
+  before: Fraction,
+  after: Fraction,
+) {
+  require motion.takes(a, moved_a), motion.takes(b, moved_b)
+  require is_squared_distance(before, a, b), is_squared_distance(after, moved_a, moved_b)
+  claim before == after
+
+  (n, d) = (before.numerator.value(), before.denominator.value())
+  gap = minus(of_point(moved_a), of_point(moved_b))
+  rigid_keeps_distance(
+    n,
+    d,
+    of_motion(motion),
+    of_point(a),
+    of_point(b),
+    of_point(moved_a),
+    of_point(moved_b),
+  )
+  ratios_agree(n, d, after.numerator.value(), after.denominator.value(), norm(gap), gap.w * gap.w)
+  equal_fractions(before, after)
+}
+
+proof fn follows_drawing(
+  drawing: Drawing,
+  moved: Drawing,
+  motion: Motion,
+  index: Int,
+  start: Point,
+  end: Point,
+) {
+  require 0 <= index < drawing.count(), moved.is_motion_of(drawing, motion)
+  require drawing.has_point(index, start), moved.has_point(index, end)
+  claim motion.takes(start, end)
+
+  has_moved(drawing, moved, motion, index)
+  takes_same_points(
+    of_motion(motion),
+    in_drawing(drawing, index),
+    in_drawing(moved, index),
+    of_point(start),
+    of_point(end),
+  )
+}
+
+proof fn has_moved(drawing: Drawing, moved: Drawing, motion: Motion, index: Int) {
+  require 0 <= index < drawing.count(), moved.is_motion_of(drawing, motion)
+  claim of_motion(motion).takes(in_drawing(drawing, index), in_drawing(moved, index))
 }

@@ -78,6 +78,7 @@ pub fn shorten_motion(motion: Motion, max_bits: Budget, drawing: Drawing) -> Sho
   claim lands_within(motion, result.motion, drawing, result.max_distance)
   claim is_accurate(result, max_bits, drawing)
   claim terminates
+  claim never panics except ["deep recursion"]
 
   motion_shortening.shorten_motion(motion, max_bits, drawing)
 }

@@ -1,6 +1,9 @@
 // What a motion does to a point, for claims. Nothing here is compiled.
 
-import ./complex { Complex, is_same, same_is_transitive }
+import ./complex {
+  Complex, difference_of_same, has_squared_length, is_same, lengths_agree, minus, norm,
+  same_is_transitive,
+}
 import ./divisors { cofactor, divides, divides_in_turn, divides_sum, is_multiple }
 import ./lowest_terms {
   common_factor, common_factor_divides, common_factor_scales, divides_common_factor,
@@ -129,4 +132,118 @@ pub proof fn same_matrix_takes(m: Matrix, n: Matrix, from: Complex, to: Complex)
 
   same_matrices_agree(m, n, from)
   same_is_transitive(to, n.image(from), m.image(from))
+}
+
+pub proof fn takes_same_points(
+  m: Matrix,
+  from: Complex,
+  to: Complex,
+  start: Complex,
+  end: Complex,
+) {
+  require m.w > 0, from.w > 0, to.w > 0, m.takes(from, to), is_same(from, start), is_same(end, to)
+  claim m.takes(start, end)
+
+  same_points_agree(m, from, start)
+  same_is_transitive(to, m.image(from), m.image(start))
+  same_is_transitive(end, to, m.image(start))
+}
+
+pub proof fn takes_in_turn(m: Matrix, next: Matrix, start: Complex, middle: Complex, end: Complex) {
+  require next.w > 0, middle.w > 0, m.takes(start, middle), next.takes(middle, end)
+  claim m.then(next).takes(start, end)
+
+  prove m.then(next).image(start) == next.image(m.image(start)) by {
+    cases (m.mirrors, next.mirrors)
+  }
+
+  same_points_agree(next, middle, m.image(start))
+  same_is_transitive(end, next.image(middle), next.image(m.image(start)))
+}
+
+// The composed motion and its two parts in turn take a point to the same place.
+pub proof fn composed_agrees(
+  both: Matrix,
+  m: Matrix,
+  next: Matrix,
+  start: Complex,
+  middle: Complex,
+  in_steps: Complex,
+  at_once: Complex,
+) {
+  require both.w > 0, m.w > 0, next.w > 0, start.w > 0, middle.w > 0, both.is_same_as(m.then(next))
+  require m.takes(start, middle), next.takes(middle, in_steps), both.takes(start, at_once)
+  claim is_same(at_once, in_steps)
+
+  takes_in_turn(m, next, start, middle, in_steps)
+  same_matrix_takes(both, m.then(next), start, in_steps)
+  same_is_transitive(at_once, both.image(start), in_steps)
+}
+
+pub proof fn inverse_restores(
+  m: Matrix,
+  back: Matrix,
+  start: Complex,
+  middle: Complex,
+  end: Complex,
+) {
+  require m.is_rigid(), back.w > 0, start.w > 0, middle.w > 0, back.is_same_as(m.inverse())
+  require m.takes(start, middle), back.takes(middle, end)
+  claim is_same(end, start)
+
+  same_matrix_takes(m.inverse(), back, middle, end)
+  takes_in_turn(m, m.inverse(), start, middle, end)
+  cube = m.w * m.w * m.w
+  prove m.then(m.inverse()) == Matrix { mirrors: false, a: cube, b: 0, x: 0, y: 0, w: cube } by {
+    cases m.mirrors
+  }
+
+  same_is_transitive(end, m.then(m.inverse()).image(start), start)
+}
+
+pub proof fn rigid_keeps_distance(
+  n: Int,
+  d: Int,
+  m: Matrix,
+  p: Complex,
+  q: Complex,
+  moved_p: Complex,
+  moved_q: Complex,
+) {
+  require m.is_rigid(), p.w > 0, q.w > 0, moved_q.w > 0, m.takes(p, moved_p), m.takes(q, moved_q)
+  require has_squared_length(minus(p, q), n, d)
+  claim has_squared_length(minus(moved_p, moved_q), n, d)
+
+  // The move drops out of the difference, and turning that keeps its length.
+  turned = Matrix { ..m, x: 0, y: 0 }.image(minus(p, q))
+  prove norm(turned) == (m.a * m.a + m.b * m.b) * norm(minus(p, q)) by { cases m.mirrors }
+  prove is_same(turned, minus(m.image(p), m.image(q))) by { cases m.mirrors }
+  lengths_agree(n, d, turned, minus(m.image(p), m.image(q)))
+
+  difference_of_same(m.image(q), moved_q, m.image(p))
+  lengths_agree(n, d, minus(m.image(p), m.image(q)), minus(m.image(p), moved_q))
+  difference_of_same(m.image(p), moved_p, moved_q)
+  lengths_agree(n, d, minus(m.image(p), moved_q), minus(moved_p, moved_q))
+}
+
+// Three corners of a square settle where every other point goes.
+pub proof fn corners_settle_it(m: Matrix, n: Matrix) {
+  require m.is_rigid(), n.w > 0
+  require is_same(m.image(Complex { x: 0, y: 0, w: 1 }), n.image(Complex { x: 0, y: 0, w: 1 }))
+  require is_same(m.image(Complex { x: 1, y: 0, w: 1 }), n.image(Complex { x: 1, y: 0, w: 1 }))
+  require is_same(m.image(Complex { x: 0, y: 1, w: 1 }), n.image(Complex { x: 0, y: 1, w: 1 }))
+  claim m.is_same_as(n)
+
+  prove is_same(m.turn(), n.turn())
+  prove m.a != 0 or m.b != 0
+}
+
+// A motion has only one form in lowest terms.
+pub proof fn lowest_matrix_is_unique(m: Matrix, n: Matrix) {
+  require m.w > 0, n.w > 0, m.common_factor() == 1, n.common_factor() == 1, m.is_same_as(n)
+  claim m == n
+
+  scaling_scales_factor(m, n.w)
+  scaling_scales_factor(n, m.w)
+  prove m.scaled(n.w) == n.scaled(m.w)
 }

@@ -17,7 +17,7 @@ import ./lowest_terms {
 }
 import ./matrix {
   Matrix, divisor_of_image, factor_divides_scale, factor_is_common, has_common_factor,
-  same_matrix_takes, scaling_scales_factor,
+  lowest_matrix_is_unique, same_matrix_takes, scaling_scales_factor,
 }
 import ./point { Point }
 import ./rotation { Rotation, divisor_of_rotated, factor_on_circle, is_on_circle }
@@ -64,6 +64,18 @@ pub spec fn Motion.moves_by(self, shift: Point) -> Bool {
 // Whether all that it does is move.
 pub spec fn Motion.only_moves(self) -> Bool {
   not @mirrors() and is_same(of_motion(self).turn(), Complex { x: 1, y: 0, w: 1 })
+}
+
+// Motions that do the same are `==`.
+pub proof fn equal_motions(m: Motion, n: Motion) {
+  claim (m == n) == of_motion(m).is_same_as(of_motion(n))
+
+  if of_motion(m).is_same_as(of_motion(n)) { lowest_matrix_is_unique(of_motion(m), of_motion(n)) }
+  m.map.a.equals_by_value(n.map.a)
+  m.map.b.equals_by_value(n.map.b)
+  m.map.x.equals_by_value(n.map.x)
+  m.map.y.equals_by_value(n.map.y)
+  m.denominator.equals_by_value(n.denominator)
 }
 
 pub fn Motion.identity() -> Motion {

@@ -68,6 +68,7 @@ pub fn shorten_motion(motion: Motion, max_bits: Budget, drawing: Drawing) -> Sho
   claim lands_within(motion, result.motion, drawing, result.max_distance)
   claim is_accurate(result, max_bits, drawing)
   claim terminates
+  claim never panics except ["deep recursion"]
 
   if motion.bits() <= max_bits {
     same = ShortenedMotion { motion, max_change_radians: Fraction(0), max_distance: Fraction(0) }
@@ -134,6 +135,12 @@ fn with_rounded_move(motion: Motion, rotation: Rotation, max_bits: Budget) -> Mo
 
   // The largest multiple of the rotation's denominator that fits is at least half of 2^max_bits.
   count = divide(one().shl(max_bits).sub_int(1), rotation.denominator, :floor)
+  proof big.power_of_two_is_monotonic(rotation.bits(), max_bits)
+  proof largest_multiple_is_over_half(
+    count.value(),
+    rotation.denominator.value(),
+    power(2, max_bits),
+  )
   parts = rotation.denominator.mul(count)
   x = divide(motion.map.x.mul(parts), motion.denominator, :half_even)
   y = divide(motion.map.y.mul(parts), motion.denominator, :half_even)
@@ -142,12 +149,6 @@ fn with_rounded_move(motion: Motion, rotation: Rotation, max_bits: Budget) -> Mo
   shift = Point.from_integers(x, y, parts)
   rounded = Motion.from_parts(motion.mirrors(), rotation, shift)
   proof same_is_transitive(of_motion(rounded).shift(), of_point(shift), nearest)
-  proof big.power_of_two_is_monotonic(rotation.bits(), max_bits)
-  proof largest_multiple_is_over_half(
-    count.value(),
-    rotation.denominator.value(),
-    power(2, max_bits),
-  )
   proof rounding_is_small(of_motion(motion).shift(), nearest, power(2, max_bits))
   proof rounded_motion_fits(motion, rounded, rotation, count.value(), nearest, max_bits)
   rounded
