@@ -1,7 +1,8 @@
 # rotations
 Rounded sines and cosines don't quite describe a rotation, so they slowly distort a drawing. This
 package replaces an angle with a nearby one whose sine and cosine are fractions. That rotation keeps
-every length exactly, and its inverse puts every point back.
+every length exactly, and its inverse puts every point back. A *motion* does the same for any mix of
+turning about a point, moving and mirroring.
 
 Add it to a Stet program with `stet add DIR you/rotations`, where DIR is this folder.
 
@@ -36,8 +37,8 @@ demo/main.stet is a longer example, which keeps a chain of a thousand turns with
 | `Angle` | `:degrees(f)`, `:turns(f)` or `:radians(f)`, for a Fraction of any size. |
 | `Fraction` | `Fraction(45, 2)`, `power_of_ten(-30)`, `from_float` or `from_integers`. It has `add`, `compare`, `sign` and `to_float`. |
 | `Rotation` | Has `then`, `inverse`, `cos`, `sin`, `bits` and `to_radians`. Exact ones come from `identity`, `quarter_turns` and `from_half_tangent`. |
-| `Point` | `Point(3, 4)`, `from_fractions` or `from_integers`. It has `rotated`, `squared_distance`, `coordinates` and `to_floats`. |
-| `Drawing` | Many points over one `denominator`: `Drawing(points)`, or `from_ints(pairs, denominator)`. It has `rotated`, `size`, `get`, `points`, `numerators` and `to_floats`. |
+| `Point` | `Point(3, 4)`, `from_fractions` or `from_integers`. It has `rotated`, `moved`, `squared_distance`, `coordinates` and `to_floats`. |
+| `Drawing` | Many points over one `denominator`: `Drawing(points)`, or `from_ints(pairs, denominator)`. It has `rotated`, `moved`, `size`, `get`, `points`, `numerators` and `to_floats`. |
 
 Rotations are about the origin, and a positive angle is counterclockwise if the y axis points up.
 Each rotation makes a drawing's numbers longer, so for a long chain, compose the rotations and apply
@@ -52,8 +53,69 @@ To save a Rotation, keep its `x`, `y` and `denominator` for `from_integers`. Sav
 `signed_bytes`, and read it with `big.Integer.from_signed_bytes`. JSON will write a number of any
 length, but won't read one of over 5,000 digits, which a chain of a few hundred turns can reach.
 
+## Motions
+```stet
+import you/rotations { Drawing, Fraction, Motion, Point, Rotation, shorten_motion }
+
+fn main() {
+  // Open a door about its hinge.
+  door = Drawing([Point(2, 1), Point(5, 1)])
+  open = Motion.turn_about(Point(2, 1), Rotation.quarter_turns(1))
+  Console.print("{open}")  // cos 0, sin 1, move (3, -1)
+  Console.print("{door.moved(open).points()}")  // [(2, 1), (2, 4)]
+
+  // Mirror it in a wall, for the opposite room. This fails if the two points are equal.
+  wall = Motion.mirror_through(Point(0, 1), Point(2, 2))
+  Console.print("{wall}")  // mirror, cos 3/5, sin 4/5, move (-4/5, 8/5)
+  Console.print("{Point(5, 1).moved(open.then(wall))}")  // (18/5, 4/5)
+
+  // Keep a long chain within 64 bits. Always pass the original drawing, and add up the bounds.
+  var total = Motion.identity(), drift = Fraction(0)
+  for i in 1..=100 {
+    link = Motion.turn_about(Point(i, -i), Rotation.from_half_tangent(Fraction(i, 30_011)))
+    short = shorten_motion(total.then(link), 64, door)
+    total = short.motion
+    drift = drift.add(short.max_distance)
+  }
+
+  ends = door.moved(total).points()
+  Console.print("{total.bits()} bits")  // 64 bits
+  Console.print("{ends[0].squared_distance(ends[1])}")  // 9
+  Console.print("{drift.compare(Fraction.power_of_ten(-15)) < 0}")  // true
+}
+```
+
+| Name | What it does |
+|-|-|
+| `Motion.identity()` | Does nothing. |
+| `Motion.turn_about(center, rotation)` | Turns about any point. |
+| `Motion.move_by(x, y)`, `Motion.move_between(from, to)` | Moves by two Fractions, or from one point to another. |
+| `Motion.mirror_through(p, q)` | Mirrors in the line through two points. It fails with `:no_line` if they're equal. |
+| `Motion.from_parts(mirrors, rotation, shift)` | Mirrors in the x axis or not, then turns about the origin, and then moves by the Point `shift`. Every motion amounts to these steps, which `mirrors()`, `rotation()` and `shift()` return. |
+| `first.then(second)`, `inverse()` | Compose and undo, with nothing rounded. An inverse can have twice as many bits. |
+| `bits()` | The size of the least denominator that serves the cosine, the sine and the move together. |
+| `shorten_motion(motion, max_bits, drawing)` | Returns a `motion` that fits, `max_change_radians` and `max_distance`. |
+
+To save a Motion, keep its three parts. A Point is saved as a Rotation is, for `Point.from_integers`.
+
+### Shortening a motion
+A motion that fits comes back as it is, with both bounds zero. Any other keeps its mirror, gets the
+rotation and the angle bound that `shorten` gives, and gets a new move that suits the drawing. No
+point of the drawing lands more than `max_distance` from where it would have gone. That bound is at
+most the angle bound × (width + height) / 2 + 2 / 2^max_bits, however far the drawing is from the
+origin. Width and height are those of the least upright box around the drawing, and an empty drawing
+counts as the point (0, 0). Points outside that box can land much farther off. Only the box matters,
+so if you often shorten for a large drawing, it's faster to pass just two opposite corners.
+
+**If you shorten a chain more than once, the bounds add up.** The sum of the `max_change_radians`
+bounds the angle, and the sum of the `max_distance` bounds the distance from where the exact chain
+puts each point. Later links are rigid, so they carry an earlier error along without enlarging it.
+For the distances, add each link at the end, and pass the same original drawing every time. A link
+that's put in front changes which points the shortened part is given, so its bound no longer holds.
+
 ## What's proved
-The claims on `approximate` and `shorten` are in rotations.stet, and the laws are in proved.stet.
+The claims on `approximate`, `shorten` and `shorten_motion` are in rotations.stet, and the laws are in
+proved.stet.
 - **The chosen angle is within the tolerance,** in any two units, give or take whole turns.
   `approximate` fails only for a negative tolerance, or for a zero one with an angle that isn't a
   multiple of 90°, and it always fails for those.
@@ -66,8 +128,20 @@ The claims on `approximate` and `shorten` are in rotations.stet, and the laws ar
   It doesn't convert an Angle's unit, so 180° isn't `==` to half a turn.
 - **`shorten` keeps to its budget,** and leaves a rotation alone if it fits. Its bound is at least
   2 tan(a/2), where a is the angle changed.
-- **These always end and never panic:** `approximate`, `shorten` with a budget of one bit or more,
-  `then`, and a Point's `rotated` and `squared_distance`.
+- **Motions obey the same laws,** for a Point or a whole Drawing: squared distances are kept, the
+  inverse restores, a composed motion does what its two parts do in turn, and each point of a Drawing
+  moves as it would alone. A moved Drawing has the least denominator.
+- **Each kind of motion is what it says.** A turn has the given rotation and keeps its center, a move
+  has no turn and goes by the given amount, and a mirror mirrors and keeps both of its points. A
+  mirror is refused just when they're equal.
+- **Motions that take every point to the same place are `==`,** and a motion is `==` to the one that's
+  made from its three parts.
+- **`shorten_motion` keeps to its budget, and no point of the drawing lands beyond its bound.** That
+  bound is within the formula above. It leaves a motion alone if it fits, and otherwise keeps its
+  mirror, and has the rotation and the angle bound from `shorten`.
+- **These always end and never panic:** `approximate`, `shorten` and `shorten_motion` with a budget of
+  one bit or more, either `then`, a Motion's `inverse` and `mirror_through`, and a Point's `rotated`,
+  `moved` and `squared_distance`.
 - Fractions add and compare exactly, and `power_of_ten`, `from_fractions`, `coordinates`, `cos` and
   `sin` give exact values.
 
@@ -79,8 +153,8 @@ The claims on `approximate` and `shorten` are in rotations.stet, and the laws ar
   is sin / (1 + cos), and 2 tan(a/2) is at least a.
 - "Never panic" leaves out running out of memory, or of stack in `big`'s recursions. It doesn't say
   how long a call takes.
-- The other claims cover the calls that return. Rotating a Drawing is proved to end, but its indexes,
-  its sizes and that its divisor is odd are checked at run time.
+- The other claims cover the calls that return. Rotating or moving a Drawing is proved to end, but
+  its indexes, its sizes and that the divisor in its inner loop is odd are checked at run time.
 - The arithmetic of Stet's `big` package is taken as its own claims describe it. Its gcd and its
   square root have no proofs, so this package has its own gcd, and corrects the root.
 
@@ -92,7 +166,10 @@ The claims on `approximate` and `shorten` are in rotations.stet, and the laws ar
   and whole turns give matching rotations.
 - Conversions to and from floats, printing and saving.
 - That work on a long chain takes at most 15 times as long as composing it, in test/long_chains.stet.
-- The example above, which test/readme.sh runs from a project of its own.
+- That the distance bounds add up over a chain that's shortened more than once.
+- That composing motions, or moving a large drawing, takes at most 8 times as long as with rotations
+  of that size, in test/motion_speed.stet. It's usually 1 to 3 times, and the slowest job there takes 4.
+- The examples above, which test/readme.sh runs from a project of its own.
 
 The tests also measure chosen angles with a different series, and compare π and a tangent with
 mpmath's digits, so they would notice a slip in the definitions that the proofs use.
@@ -109,3 +186,6 @@ These are rough times on one core, from bench/main.stet. To build it, run
 | Convert a million points to the nearest floats | 300 ms |
 | Compose 10,000 rotations, into 200,000 bits | 0.5 s |
 | Shorten that chain to 64, 4096 or 200,000 bits | 1 ms, 40 ms, 1.5 s |
+| Compose 10,000 hinges, into 190,000 bits | 0.6 s |
+| Invert that motion, or shorten it to 64 bits for a million points | 60 ms, 90 ms |
+| Move a million points by the shortened motion, or undo that | 10 ms, 40 ms |

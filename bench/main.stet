@@ -1,7 +1,9 @@
 // Times the package at real sizes, and checks that each large result is still exact.
 
 import random
-import rotations { Angle, Drawing, Fraction, Rotation, approximate, shorten }
+import rotations {
+  Angle, Drawing, Fraction, Motion, Point, Rotation, approximate, shorten, shorten_motion,
+}
 
 const point_count = 1_000_000
 
@@ -76,8 +78,36 @@ fn time_drawing(precision: i32) {
   }
 }
 
+fn time_motions() {
+  links = List.filled_by(10_000, i => {
+    Motion.turn_about(Point(i, -i), Rotation.from_half_tangent(Fraction(i, 30_011)))
+  })
+
+  chain = timed("add a hinge to a chain of 10,000", links.size, () => {
+    var total = Motion.identity()
+    for link in links { total = total.then(link) }
+    total
+  })
+
+  inverse = timed("invert that motion of {chain.bits()} bits", 1, () => chain.inverse())
+  undone = timed("compose it with its inverse", 1, () => chain.then(inverse))
+  if undone != Motion.identity() { panic("the chain wasn't undone") }
+
+  var rng = random.new(1)
+  corners = List.filled_by(point_count, _ => (rng.below(1 << 30), rng.below(1 << 30)))
+  drawing = Drawing.from_ints(corners, 1000)
+  short =
+    timed("shorten it to 64 bits for a million points", 1, () => shorten_motion(chain, 64, drawing))
+
+  name = "a point of a million, with a motion of {short.motion.bits()} bits"
+  moved = timed("{name}: move", point_count, () => drawing.moved(short.motion))
+  back = timed("{name}: undo", point_count, () => moved.moved(short.motion.inverse()))
+  if back != drawing { panic("the drawing wasn't restored") }
+}
+
 fn main() {
   time_angles()
   time_chain()
   for precision in [9, 15, 30, 75] { time_drawing(i32(precision)) }
+  time_motions()
 }

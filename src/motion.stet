@@ -118,6 +118,7 @@ pub fn Motion.mirror_through(p: Point, q: Point) -> Motion fails MirrorError {
     result.mirrors() and result.takes(p, p) and result.takes(q, q)
   }
 
+  claim terminates
   claim never panics except ["deep recursion"]
 
   if p == q { fail :no_line }

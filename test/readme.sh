@@ -1,5 +1,5 @@
 #!/bin/sh
-# Runs the example in README.md from a project of its own, as a user would. Each line that prints
+# Runs each example in README.md from a project of its own, as a user would. Each line that prints
 # ends in a comment with what it should print.
 set -eu
 
@@ -10,10 +10,15 @@ cd "$work"
 
 mkdir src
 cp "$package/package.stet" .
-sed -n '/^```stet$/,/^```$/{/^```/!p;}' "$package/README.md" > src/main.stet
-sed -n 's|^ *Console\.print(.*)  // ||p' src/main.stet > expected
-test -s expected
-
+awk '/^```stet$/ { file = "example" ++count; next } /^```$/ { file = "" } file { print > file }' \
+  "$package/README.md"
+cp example1 src/main.stet
 stet add "$package" you/rotations
-stet run src/main.stet > printed
-diff expected printed
+
+for example in example*; do
+  cp "$example" src/main.stet
+  sed -n 's|^ *Console\.print(.*)  // ||p' src/main.stet > expected
+  test -s expected
+  stet run src/main.stet > printed
+  diff expected printed
+done
