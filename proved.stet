@@ -333,9 +333,9 @@ pub fn taken_apart_and_rebuilt(motion: Motion) -> Motion {
   rebuilt
 }
 
-// Motions are `==` if they take every point to the same place. Three points are enough.
+// Motions are `==` just if they take every point to the same place. Three points are enough.
 pub fn agree_on_corners(m: Motion, n: Motion) -> Bool {
-  claim if result { m == n }
+  claim result == (m == n)
 
   if not agree_at(m, n, 0, 0) or not agree_at(m, n, 1, 0) or not agree_at(m, n, 0, 1) {
     return false
