@@ -270,8 +270,6 @@ pub fn drawing_moved_there_and_back(drawing: Drawing, motion: Motion) -> Drawing
   prove every i in 0..drawing.count() {
     back.has_ratio(i, drawing.x(i), drawing.y(i), drawing.denominator.value())
   } by {
-    has_moved(drawing, there, motion, i)
-    has_moved(there, back, inverse, i)
     inverse_restores(
       of_motion(motion),
       of_motion(inverse),
@@ -300,8 +298,6 @@ pub fn drawing_moved_at_once_and_in_steps(
     at_once.has_ratio(i, in_steps.x(i), in_steps.y(i), in_steps.denominator.value())
   } by {
     has_moved(drawing, at_once, both, i)
-    has_moved(drawing, halfway, first, i)
-    has_moved(halfway, in_steps, second, i)
     composed_agrees(
       of_motion(both),
       of_motion(first),
@@ -537,7 +533,6 @@ proof fn follows_drawing(
   require drawing.has_point(index, start), moved.has_point(index, end)
   claim motion.takes(start, end)
 
-  has_moved(drawing, moved, motion, index)
   takes_same_points(
     of_motion(motion),
     in_drawing(drawing, index),

@@ -12,8 +12,8 @@ import ./divisors {
 import ./gcd { gcd, small_gcd }
 import ./integers { divide_exactly, one }
 import ./lowest_terms {
-  are_multiples, common_factor, common_factor_divides, divides_multiplier, divides_scaled_factor,
-  shared_factor, shared_factor_divides, shared_factors_scale, smaller_denominator_serves,
+  are_multiples, common_factor_divides, divides_multiplier, divides_scaled_factor, shared_factor,
+  shared_factor_divides, shared_factors_scale, smaller_denominator_serves,
 }
 import ./matrix { Matrix, divisor_of_image }
 import ./motion { Motion, cancel_limit, divides_cancel_limit, of_motion }
@@ -251,7 +251,6 @@ pub fn Drawing.moved(self, motion: Motion) -> Drawing {
   spec products = pairs.numbers()
   spec whole = motion.denominator.value() * scale.value()
   spec parts = Scaling { map: scaled.over(1), spare: spare.value(), scale: scale.value() }
-  prove parts.is_for(of_motion(motion), @denominator.value())
 
   proof factor_after_moving(
     products,
@@ -269,10 +268,6 @@ pub fn Drawing.moved(self, motion: Motion) -> Drawing {
   prove every i in 0..@count() {
     of_motion(motion).takes(in_drawing(self, i), in_drawing(moved, i))
   } by {
-    prove moved.x(i) * common.value() == products[2 * i]
-      and moved.y(i) * common.value() == products[2 * i + 1]
-    prove products[2 * i] == product_of(parts.map, @x(i), @y(i)).x
-      and products[2 * i + 1] == product_of(parts.map, @x(i), @y(i)).y
     canceled_point_lands(
       of_motion(motion),
       parts,

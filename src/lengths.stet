@@ -18,16 +18,11 @@ pub proof fn products_keep_order(a: Int, b: Int, c: Int, d: Int) {
 proof fn equal_ratio_is_bounded(p: Int, q: Int, u: Int, v: Int, r: Int, s: Int) {
   require q > 0, v > 0, p * v == u * q, p * s <= r * q
   claim u * s <= r * v
-
-  prove p * s * v <= r * q * v
-  prove (r * v - u * s) * q >= 0
 }
 
 pub proof fn same_length(a: Complex, b: Complex, n: Int, d: Int) {
   require is_no_longer_than(a, n, d), is_same(a, b), b.w > 0
   claim is_no_longer_than(b, n, d)
-
-  prove norm(a) * (b.w * b.w) == norm(b) * (a.w * a.w)
 
   equal_ratio_is_bounded(norm(a), a.w * a.w, norm(b), b.w * b.w, n * n, d * d)
 }
@@ -38,15 +33,11 @@ pub proof fn same_bound(a: Complex, n: Int, d: Int, m: Int, e: Int) {
 
   prove m >= 0
   prove -(n * n) * (e * e) == -(m * m) * (d * d)
-
-  equal_ratio_is_bounded(-(n * n), d * d, -(m * m), e * e, -norm(a), a.w * a.w)
 }
 
 pub proof fn lengths_multiply(a: Complex, n: Int, d: Int, b: Complex, m: Int, e: Int) {
   require is_no_longer_than(a, n, d), is_no_longer_than(b, m, e)
   claim is_no_longer_than(times(a, b), n * m, d * e)
-
-  prove norm(times(a, b)) == norm(a) * norm(b)
 
   products_keep_order(
     norm(a) * (d * d),
@@ -62,6 +53,8 @@ proof fn whole_lengths_add(x: Int, y: Int, r: Int, u: Int, v: Int, s: Int) {
 
   (dot, cross) = (x * u + y * v, x * v - y * u)
   products_keep_order(x * x + y * y, r * r, u * u + v * v, s * s)
+
+  // So the dot product is at most the product of the lengths.
   prove dot * dot + cross * cross == (x * x + y * y) * (u * u + v * v)
   square_root_keeps_order(dot, r * s)
 }
@@ -76,8 +69,6 @@ proof fn scaled_length(a: Complex, n: Int, d: Int, k: Int) {
   claim n * a.w * k >= 0
   claim (a.x * d * k) * (a.x * d * k) + (a.y * d * k) * (a.y * d * k)
     <= (n * a.w * k) * (n * a.w * k)
-
-  products_keep_order(norm(a) * (d * d), n * n * (a.w * a.w), k * k, k * k)
 }
 
 proof fn unscaled_length(a: Complex, n: Int, d: Int, x: Int, y: Int, r: Int) {
@@ -105,8 +96,6 @@ pub proof fn distances_add(a: Complex, b: Complex, c: Complex, n: Int, d: Int, m
     is_no_longer_than(minus(a, b), n, d),
     is_no_longer_than(minus(b, c), m, e)
   claim is_no_longer_than(minus(a, c), n * e + m * d, d * e)
-
-  prove norm(minus(c, b)) == norm(minus(b, c))
 
   difference_is_bounded(minus(a, b), n, d, minus(c, b), m, e)
   same_length(minus(minus(a, b), minus(c, b)), minus(a, c), n * e + m * d, d * e)

@@ -1,10 +1,10 @@
 // What a motion does to a point, for claims. Nothing here is compiled.
 
 import ./complex {
-  Complex, difference_of_same, has_squared_length, is_same, lengths_agree, minus, norm,
+  Complex, difference_of_same, has_squared_length, is_same, lengths_agree, minus,
   same_is_transitive,
 }
-import ./divisors { cofactor, divides, divides_in_turn, divides_sum, is_multiple }
+import ./divisors { divides, divides_in_turn, divides_sum }
 import ./lowest_terms {
   common_factor, common_factor_divides, common_factor_scales, divides_common_factor,
 }
@@ -66,10 +66,7 @@ pub proof fn has_common_factor(m: Matrix) {
 
   inner = common_factor(m.a, m.b, m.w)
   common_factor_divides(m.a, m.b, m.w)
-  common_factor_divides(m.x, m.y, inner)
   divides_in_turn(m.common_factor(), inner, m.a)
-  divides_in_turn(m.common_factor(), inner, m.b)
-  divides_in_turn(m.common_factor(), inner, m.w)
 }
 
 pub proof fn factor_is_common(m: Matrix, k: Int) {
@@ -77,7 +74,6 @@ pub proof fn factor_is_common(m: Matrix, k: Int) {
   claim divides(k, m.common_factor())
 
   divides_common_factor(k, m.a, m.b, m.w)
-  divides_common_factor(k, m.x, m.y, common_factor(m.a, m.b, m.w))
 }
 
 pub proof fn scaling_scales_factor(m: Matrix, k: Int) {
@@ -118,12 +114,12 @@ pub proof fn divisor_of_image(divisor: Int, m: Matrix, p: Complex) {
 
 pub proof fn same_matrices_agree(m: Matrix, n: Matrix, p: Complex) {
   require m.is_same_as(n)
-  claim is_same(m.image(p), n.image(p)) by { cases m.mirrors }
+  claim is_same(m.image(p), n.image(p))
 }
 
 pub proof fn same_points_agree(m: Matrix, p: Complex, q: Complex) {
   require is_same(p, q)
-  claim is_same(m.image(p), m.image(q)) by { cases m.mirrors }
+  claim is_same(m.image(p), m.image(q))
 }
 
 pub proof fn same_matrix_takes(m: Matrix, n: Matrix, from: Complex, to: Complex) {
@@ -131,7 +127,6 @@ pub proof fn same_matrix_takes(m: Matrix, n: Matrix, from: Complex, to: Complex)
   claim m.takes(from, to)
 
   same_matrices_agree(m, n, from)
-  same_is_transitive(to, n.image(from), m.image(from))
 }
 
 pub proof fn takes_same_points(
@@ -144,21 +139,16 @@ pub proof fn takes_same_points(
   require m.w > 0, from.w > 0, to.w > 0, m.takes(from, to), is_same(from, start), is_same(end, to)
   claim m.takes(start, end)
 
-  same_points_agree(m, from, start)
   same_is_transitive(to, m.image(from), m.image(start))
-  same_is_transitive(end, to, m.image(start))
 }
 
 pub proof fn takes_in_turn(m: Matrix, next: Matrix, start: Complex, middle: Complex, end: Complex) {
   require next.w > 0, middle.w > 0, m.takes(start, middle), next.takes(middle, end)
   claim m.then(next).takes(start, end)
 
-  prove m.then(next).image(start) == next.image(m.image(start)) by {
-    cases (m.mirrors, next.mirrors)
-  }
+  prove m.then(next).image(start) == next.image(m.image(start))
 
   same_points_agree(next, middle, m.image(start))
-  same_is_transitive(end, next.image(middle), next.image(m.image(start)))
 }
 
 // The composed motion and its two parts in turn take a point to the same place.
@@ -194,9 +184,7 @@ pub proof fn inverse_restores(
   same_matrix_takes(m.inverse(), back, middle, end)
   takes_in_turn(m, m.inverse(), start, middle, end)
   cube = m.w * m.w * m.w
-  prove m.then(m.inverse()) == Matrix { mirrors: false, a: cube, b: 0, x: 0, y: 0, w: cube } by {
-    cases m.mirrors
-  }
+  prove m.then(m.inverse()) == Matrix { mirrors: false, a: cube, b: 0, x: 0, y: 0, w: cube }
 
   same_is_transitive(end, m.then(m.inverse()).image(start), start)
 }
@@ -216,14 +204,10 @@ pub proof fn rigid_keeps_distance(
 
   // The move drops out of the difference, and turning that keeps its length.
   turned = Matrix { ..m, x: 0, y: 0 }.image(minus(p, q))
-  prove norm(turned) == (m.a * m.a + m.b * m.b) * norm(minus(p, q)) by { cases m.mirrors }
-  prove is_same(turned, minus(m.image(p), m.image(q))) by { cases m.mirrors }
   lengths_agree(n, d, turned, minus(m.image(p), m.image(q)))
 
   difference_of_same(m.image(q), moved_q, m.image(p))
-  lengths_agree(n, d, minus(m.image(p), m.image(q)), minus(m.image(p), moved_q))
   difference_of_same(m.image(p), moved_p, moved_q)
-  lengths_agree(n, d, minus(m.image(p), moved_q), minus(moved_p, moved_q))
 }
 
 // Three corners of a square settle where every other point goes.

@@ -211,7 +211,6 @@ pub fn Motion.inverse(self) -> Motion {
   }
 
   denominator = @denominator.mul(@denominator)
-  prove map.over(denominator.value()) == of_motion(self).inverse()
   proof has_common_factor(map.over(denominator.value()))
   cancel(map, denominator, denominator)
 }

@@ -15,13 +15,12 @@ import ./columns {
   later_words_are_ignored, next_column, shift_once_more, shifted,
 }
 import ./complex { Complex }
-import ./divisors { cofactor, divides, divides_in_turn, divisor_is_smaller, is_multiple }
+import ./divisors { cofactor, divides, divides_in_turn, is_multiple }
 import ./gcd { gcd }
 import ./integers { is_one, one }
 import ./lowest_terms {
-  are_multiples, common_factor, common_factor_divides, divides_all, divides_common_factor,
-  one_divides_all, shared_factor, shared_factor_divides, shared_factors_scale,
-  smaller_denominator_serves,
+  are_multiples, common_factor, common_factor_divides, divides_common_factor, one_divides_all,
+  shared_factor, shared_factor_divides, shared_factors_scale, smaller_denominator_serves,
 }
 import ./matrix { Matrix }
 import ./words {
@@ -254,11 +253,9 @@ internal fn Pairs.cancel(edit self, take multiple: Integer) -> Integer {
         guess.value(),
       )
     } else if twos > 0 {
-      proof divided_again(numbers, common.value(), before, power(2, twos), @numbers())
       (common, guess) = (common.shl(twos), guess.shr(twos))
       proof factor_comes_out(before, guessed, power(2, twos), @numbers(), guess.value())
     } else {
-      proof divided_again(numbers, common.value(), before, guessed, @numbers())
       proof factor_comes_out(before, guessed, guessed, @numbers(), 1)
       proof one_shares_nothing(@numbers())
       return common.mul(guess)
@@ -369,14 +366,13 @@ inline fn shift_down(number: [u64], edit quotient: [u64], twos: Int) {
 
   last = number.size - 1
   proof low_bits_of_word(number[0], twos)
-  proof big.power_of_two_is_shift(twos)
   for i in 0..last {
+    // The words so far are right, and the next one's low bits have been used.
     invariant is_shifted(quotient[..i], number, twos)
 
     spec before = quotient[..i]
     quotient[i] = (number[i] >> twos) | (number[i + 1] <<% (64 - twos))
     proof shifting_steps(before, number, twos, quotient[i])
-    prove quotient[..i + 1] == before + [quotient[i]]
   }
 
   spec lower = quotient[..last]
@@ -384,7 +380,6 @@ inline fn shift_down(number: [u64], edit quotient: [u64], twos: Int) {
   // The bias has been shifted too, so this makes it whole again.
   quotient[last] = (number[last] >> twos) + (top_bit - (top_bit >> twos))
   proof shifting_ends(lower, number, twos, quotient[last])
-  prove quotient == lower + [quotient[last]]
 }
 
 // A map, ready for the inner loop. `a` and `b` are magnitudes of the same width. To multiply by a

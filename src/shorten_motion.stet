@@ -8,7 +8,7 @@ import ./complex {
   Complex, difference_of_same, in_drawing, is_same, minus, norm, of_point, of_rotation,
   ratios_agree, same_is_transitive, times,
 }
-import ./divisors { divisor_is_smaller, is_multiple }
+import ./divisors { is_multiple }
 import ./drawing { Drawing }
 import ./extent { Extent, Frame }
 import ./fraction { Fraction }
@@ -71,9 +71,7 @@ pub fn shorten_motion(motion: Motion, max_bits: Budget, drawing: Drawing) -> Sho
   claim never panics except ["deep recursion"]
 
   if motion.bits() <= max_bits {
-    same = ShortenedMotion { motion, max_change_radians: Fraction(0), max_distance: Fraction(0) }
-    proof no_change_is_accurate(same, max_bits, drawing)
-    return same
+    return ShortenedMotion { motion, max_change_radians: Fraction(0), max_distance: Fraction(0) }
   }
 
   // The new move sends the middle of the drawing where the old motion did. So the change of angle
@@ -118,7 +116,6 @@ pub fn shorten_motion(motion: Motion, max_bits: Budget, drawing: Drawing) -> Sho
     2,
     steps,
   )
-  prove is_total(shortened.max_distance, angle, frame, drawing.denominator.value(), steps)
   proof drawing_lands_near(motion, pinned, shortened, frame, drawing, steps)
   proof least_frame_is_accurate(shortened, max_bits, drawing, frame)
   shortened

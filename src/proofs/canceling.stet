@@ -7,7 +7,7 @@ proof fn low_bits_of_word(word: u64, twos: Int) {
   claim (word.trailing_zeros() >= twos) == (word % power(2, twos) == 0)
 
   big.power_of_two_is_shift(twos)
-  prove (word.trailing_zeros() >= twos) == (word % (1 << twos) == 0) by { cases twos }
+  prove (word.trailing_zeros() >= twos) == (word % (1 << twos) == 0)
 }
 
 // Every word but the lowest weighs a multiple of 2^twos, and so does the bias.
@@ -18,14 +18,11 @@ proof fn twos_in_number(words: [u64], twos: Int, halves: Int) {
 
   (factor, n) = (power(2, twos), limbs_value(words) - (1 << 63) * halves)
   big.exponents_add(2, twos, 63 - twos)
-  big.power_of_two_is_shift(63)
   above = power(2, 63 - twos) * (2 * limbs_value(words[1..]) - halves)
-  prove n == words[0] + factor * above
   low_bits_of_word(words[0], twos)
   if words[0] % factor == 0 {
     is_multiple(factor, words[0] / factor + above, n)
   } else if divides(factor, n) {
-    prove cofactor(n, factor) * factor == n
     division_is_unique(words[0], factor, cofactor(n, factor) - above, 0)
   }
 }
@@ -54,9 +51,7 @@ spec fn is_shifted(words: [u64], number: [u64], twos: Int) -> Bool {
 
 proof fn shifted_word(low: u64, high: u64, twos: Int, word: u64) {
   require 0 < twos < 64, word == (low >> twos) | (high <<% (64 - twos))
-  claim Int(word) * (1 << twos) + low % (1 << twos) == low + (1 << 64) * (high % (1 << twos)) by {
-    cases twos
-  }
+  claim Int(word) * (1 << twos) + low % (1 << twos) == low + (1 << 64) * (high % (1 << twos))
 }
 
 proof fn shifting_steps(words: [u64], number: [u64], twos: Int, word: u64) {
@@ -84,9 +79,7 @@ proof fn shifting_ends(words: [u64], number: [u64], twos: Int, word: u64) {
 
   big.power_of_two_is_shift(twos)
   prove (Int(word) - (1 << 63)) * (1 << twos) + number[at] % (1 << twos)
-      == Int(number[at]) - (1 << 63) by {
-    cases twos
-  }
+    == Int(number[at]) - (1 << 63)
 
   big.value_after_push(words, word)
   big.prefix_value_step(number, at)
@@ -97,7 +90,6 @@ proof fn pair_divides_in_turn(a: Int, b: Int, numbers: [Int], index: Int) {
   claim divides_pair(a, numbers, index)
 
   divides_in_turn(a, b, numbers[2 * index])
-  divides_in_turn(a, b, numbers[2 * index + 1])
 }
 
 // The new guess divides a pair that the last one didn't, so it's smaller.
@@ -109,13 +101,7 @@ proof fn guess_improves(numbers: [Int], index: Int, tried: Int, last: Int, next:
   claim next < last and shared_factor(numbers, next) == shared_factor(numbers, last)
 
   smaller_denominator_serves(numbers, last, next)
-  divisor_is_smaller(next, last)
   if next == last { pair_divides_in_turn(tried, next, numbers, index) }
-}
-
-proof fn divided_again(numbers: [Int], first: Int, parts: [Int], second: Int, rest: [Int]) {
-  require are_multiples(numbers, first, parts), are_multiples(parts, second, rest)
-  claim are_multiples(numbers, first * second, rest)
 }
 
 proof fn factor_comes_out(numbers: [Int], d: Int, factor: Int, parts: [Int], e: Int) {
@@ -123,15 +109,7 @@ proof fn factor_comes_out(numbers: [Int], d: Int, factor: Int, parts: [Int], e: 
   require are_multiples(numbers, factor, parts)
   claim e > 0 and e * factor == d and shared_factor(numbers, d) == factor * shared_factor(parts, e)
 
-  prove cofactor(d, factor) * factor == d
-  prove e == cofactor(d, factor)
-
   shared_factors_scale(1, numbers, d, factor, parts, e)
 }
 
-proof fn one_shares_nothing(numbers: [Int]) {
-  claim shared_factor(numbers, 1) == 1
-
-  shared_factor_divides(numbers, 1)
-  divisor_is_smaller(shared_factor(numbers, 1), 1)
-}
+proof fn one_shares_nothing(numbers: [Int]) { claim shared_factor(numbers, 1) == 1 }

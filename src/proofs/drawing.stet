@@ -211,20 +211,6 @@ spec fn Scaling.is_for(self, m: Matrix, e: Int) -> Bool {
     and @map.y == m.y * @scale
 }
 
-proof fn image_is_spare_times_product(m: Matrix, parts: Scaling, p: Complex) {
-  spec product = product_of(parts.map, p.x, p.y)
-
-  require parts.is_for(m, p.w)
-
-  claim m.image(p) == Complex {
-    x: parts.spare * product.x,
-    y: parts.spare * product.y,
-    w: parts.spare * (m.w * parts.scale),
-  } by {
-    cases m.mirrors
-  }
-}
-
 proof fn canceled_point_lands(m: Matrix, parts: Scaling, p: Complex, q: Complex, common: Int) {
   spec product = product_of(parts.map, p.x, p.y)
 
@@ -232,10 +218,6 @@ proof fn canceled_point_lands(m: Matrix, parts: Scaling, p: Complex, q: Complex,
   require q.w * common == m.w * parts.scale
 
   claim m.takes(p, q)
-
-  image_is_spare_times_product(m, parts, p)
-  k = parts.spare * common
-  prove m.image(p) == Complex { x: k * q.x, y: k * q.y, w: k * q.w }
 }
 
 proof fn divisor_of_product(common: Int, m: Matrix, parts: Scaling, p: Complex) {
@@ -247,7 +229,6 @@ proof fn divisor_of_product(common: Int, m: Matrix, parts: Scaling, p: Complex) 
 
   claim divides(common, cube * p.x) and divides(common, cube * p.y)
 
-  image_is_spare_times_product(m, parts, p)
   divides_sum(common, parts.spare, product.x, 0, product.x)
   divides_sum(common, parts.spare, product.y, 0, product.y)
   divides_sum(common, parts.spare, m.w * parts.scale, 0, product.y)
@@ -273,7 +254,6 @@ proof fn factor_after_moving(products: [Int], numbers: [Int], e: Int, m: Matrix,
   }
 
   divides_sum(common, m.w * m.w * parts.spare, whole, 0, whole)
-  prove m.w * m.w * parts.spare * whole == cube * e
   divides_scaled_factor(common, cube, numbers, e)
   divides_cancel_limit(common, m.w, parts.scale)
   smaller_denominator_serves(products, whole, limit)

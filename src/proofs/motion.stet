@@ -64,7 +64,6 @@ proof fn factor_divides_second_cube(common: Int, m: Matrix, next: Matrix) {
   require next.is_rigid(), m.common_factor() == 1, m.then(next).has_factor(common)
   claim divides(common, next.w * next.w * next.w)
 
-  is_multiple(common, 0, 0)
   divisor_of_image(common, next, Complex { x: m.a, y: m.b, w: 0 })
   divisor_of_image(common, next, m.shift())
   factor_divides_scale(m, next.w * next.w * next.w, common)
@@ -100,7 +99,6 @@ proof fn divides_cubed_overlap(common: Int, d: Int, e: Int) {
   ends = u * u * u * (d * d * d) + v * v * v * (e * e * e)
   divides_sum(common, u * u * u, d * d * d, v * v * v, e * e * e)
   divides_sum(common, 1, ends, 3 * u * v * (u * d + v * e), d * e)
-  prove gcd_of(d, e) * gcd_of(d, e) * gcd_of(d, e) == ends + 3 * u * v * (u * d + v * e) * (d * e)
 }
 
 proof fn factor_of_composed(m: Matrix, next: Matrix) {
@@ -108,7 +106,7 @@ proof fn factor_of_composed(m: Matrix, next: Matrix) {
 
   require m.is_rigid(), m.common_factor() == 1, next.is_rigid(), next.common_factor() == 1
 
-  claim m.then(next).is_rigid() by { cases next.mirrors }
+  claim m.then(next).is_rigid()
   claim divides(m.then(next).common_factor(), overlap * overlap * overlap)
 
   common = m.then(next).common_factor()
@@ -125,12 +123,10 @@ pub proof fn denominator_is_least(m: Matrix, turn: Complex, shift: Complex, n: I
   claim divides(m.w, n)
 
   (u, v) = (cofactor(n, turn.w), cofactor(n, shift.w))
-  prove u * turn.w == n and v * shift.w == n
   is_multiple(m.w, u * turn.x, n * m.a)
   is_multiple(m.w, u * turn.y, n * m.b)
   is_multiple(m.w, v * shift.x, n * m.x)
   is_multiple(m.w, v * shift.y, n * m.y)
-  is_multiple(m.w, n, n * m.w)
   factor_divides_scale(m, n, m.w)
 }
 
@@ -142,9 +138,6 @@ proof fn move_makes_up_the_rest(m: Matrix, r: Complex, from: Complex, to: Comple
   require m.x == to.x * turned.w - turned.x * to.w, m.y == to.y * turned.w - turned.y * to.w
 
   claim m.takes(from, to)
-
-  k = r.w * from.w * from.w
-  prove m.image(from) == Complex { x: k * to.x, y: k * to.y, w: k * to.w } by { cases m.mirrors }
 }
 
 proof fn line_has_direction(p: Point, q: Point, run: Int, rise: Int) {

@@ -141,9 +141,7 @@ proof fn product_fits(map: Matrix, x: Int, y: Int, bits: Int, width: Int) {
   size = max(a, -a) + max(b, -b)
   big.bit_size_upper_bound(max(x, -x - 1))
   big.bit_size_upper_bound(max(y, -y - 1))
-  big.bit_size_upper_bound(size)
   big.power_of_two_is_monotonic(signed_bits(x), bits)
-  big.power_of_two_is_monotonic(signed_bits(y), bits)
   product_size(a, x, limit)
   product_size(a, y, limit)
   product_size(b, x, limit)
@@ -152,12 +150,8 @@ proof fn product_fits(map: Matrix, x: Int, y: Int, bits: Int, width: Int) {
   big.power_of_two_is_monotonic(bit_size(size) + bits, 64 * width - 1)
   bias_is_half(width)
 
-  up = if map.mirrors { -y } else { y }
-  product_size(a, up, limit)
-  product_size(b, up, limit)
   turned = power(2, bit_size(size) + bits)
   prove size * limit < turned
-  prove -turned < a * x - b * up < turned and -turned < b * x + a * up < turned
 
   // If anything is added, both terms are under half of what fits.
   (added_x, added_y) = (max(map.x, -map.x), max(map.y, -map.y))
@@ -167,7 +161,6 @@ proof fn product_fits(map: Matrix, x: Int, y: Int, bits: Int, width: Int) {
     big.power_of_two_is_monotonic(bit_size(size) + bits, 64 * width - 2)
     big.power_of_two_is_monotonic(bit_size(added_x), 64 * width - 2)
     big.power_of_two_is_monotonic(bit_size(added_y), 64 * width - 2)
-    prove power(2, 64 * width - 1) == 2 * power(2, 64 * width - 2)
   }
 }
 

@@ -13,11 +13,8 @@ proof fn chord_is_bounded(from: Rotation, to: Rotation, bound: Fraction) {
 
   (r, s) = (of_rotation(from), of_rotation(to))
   (unit, cos, sin) = (r.w * s.w, r.x * s.x + r.y * s.y, r.x * s.y - r.y * s.x)
-  prove cos * cos + sin * sin == norm(r) * norm(s)
-  products_keep_order(norm(r), r.w * r.w, norm(s), s.w * s.w)
   products_keep_order(r.w * r.w, norm(r), s.w * s.w, norm(s))
   prove cos * cos + sin * sin == unit * unit
-  prove norm(minus(r, s)) == 2 * unit * (unit - cos)
   chord_of_angle(cos, max(sin, -sin), unit, n, d)
 }
 
@@ -26,14 +23,9 @@ proof fn chord_of_angle(cos: Int, sin: Int, unit: Int, n: Int, d: Int) {
   require unit + cos > 0, n * (unit + cos) >= 2 * sin * d
   claim n >= 0 and 2 * unit * (unit - cos) * (d * d) <= n * n * (unit * unit)
 
-  prove cos <= unit
-
   products_keep_order(2 * sin * d, n * (unit + cos), 2 * sin * d, n * (unit + cos))
   prove (n * n * (unit + cos) - 4 * (unit - cos) * (d * d)) * (unit + cos) >= 0
   prove n * n * (unit + cos) >= 4 * (unit - cos) * (d * d)
-  products_keep_order(n * n, n * n, unit + cos, 2 * unit)
-  prove 2 * (unit - cos) * (d * d) <= n * n * unit
-  products_keep_order(2 * (unit - cos) * (d * d), n * n * unit, unit, unit)
 }
 
 spec fn middle_of(frame: Frame, w: Int) -> Complex {
@@ -54,9 +46,6 @@ proof fn point_is_near_middle(frame: Frame, p: Complex, mirrors: Bool) {
 
   (width, height) = (frame.right - frame.left, frame.top - frame.bottom)
   (x, y) = (2 * p.x - frame.left - frame.right, 2 * p.y - frame.bottom - frame.top)
-  products_keep_order(max(x, -x), width, max(x, -x), width)
-  products_keep_order(max(y, -y), height, max(y, -y), height)
-  prove x * x + y * y <= (width + height) * (width + height)
   products_keep_order(
     x * x + y * y,
     (width + height) * (width + height),
@@ -64,7 +53,6 @@ proof fn point_is_near_middle(frame: Frame, p: Complex, mirrors: Bool) {
     4 * p.w * p.w,
   )
   offset = mirrored(Complex { x, y, w: 2 * p.w }, mirrors)
-  prove norm(offset) == x * x + y * y
   same_length(offset, mirrored(minus(p, middle_of(frame, p.w)), mirrors), width + height, 2 * p.w)
 }
 
@@ -78,9 +66,8 @@ proof fn swings_about(m: Matrix, n: Matrix, c: Complex, p: Complex) {
 
   (turn, shift) = (minus(m.turn(), n.turn()), minus(m.shift(), n.shift()))
   gap = Matrix { mirrors: m.mirrors, a: turn.x, b: turn.y, x: shift.x, y: shift.y, w: turn.w }
-  prove minus(m.image(c), n.image(c)) == scaled(gap.image(c), c.w) by { cases m.mirrors }
-  prove minus(m.image(p), n.image(p)) == scaled(gap.image(p), p.w) by { cases m.mirrors }
-  prove gap.image(c).x == 0 and gap.image(c).y == 0
+  prove minus(m.image(c), n.image(c)) == scaled(gap.image(c), c.w)
+  prove minus(m.image(p), n.image(p)) == scaled(gap.image(p), p.w)
   turns_about_its_zero(gap, c, p)
   multiples_are_same(gap.image(p), c.w, p.w)
 }
@@ -93,14 +80,12 @@ proof fn multiples_are_same(p: Complex, j: Int, k: Int) {
 
 proof fn turns_about_its_zero(m: Matrix, c: Complex, p: Complex) {
   require m.image(c).x == 0, m.image(c).y == 0
-  claim times(m.turn(), mirrored(minus(p, c), m.mirrors)) == scaled(m.image(p), c.w) by {
-    cases m.mirrors
-  }
+  claim times(m.turn(), mirrored(minus(p, c), m.mirrors)) == scaled(m.image(p), c.w)
 }
 
 proof fn only_moves_differ(m: Matrix, n: Matrix, p: Complex) {
   require m.mirrors == n.mirrors, is_same(m.turn(), n.turn())
-  claim is_same(minus(m.shift(), n.shift()), minus(m.image(p), n.image(p))) by { cases m.mirrors }
+  claim is_same(minus(m.shift(), n.shift()), minus(m.image(p), n.image(p)))
 }
 
 // The same bound holds between any two numbers that have the same values.
@@ -113,10 +98,8 @@ proof fn same_distance(a: Complex, b: Complex, c: Complex, e: Complex, n: Int, d
     is_no_longer_than(minus(a, b), n, d)
   claim is_no_longer_than(minus(c, e), n, d)
 
-  difference_of_same(a, c, b)
   same_length(minus(a, b), minus(c, b), n, d)
   difference_of_same(b, e, c)
-  same_length(minus(c, b), minus(c, e), n, d)
 }
 
 // `pinned` turns by nearly the same angle as `exact`, and agrees with it at the frame's middle.
@@ -291,18 +274,11 @@ proof fn least_frame_is_accurate(
   claim is_accurate(short, max_bits, drawing)
 
   scale = angle.numerator.value() * steps * short.max_distance.denominator.value()
-  prove scale >= 0
   prove every other: Frame {
     if other.is_around(drawing) {
       scale * least.width_plus_height() <= scale * other.width_plus_height()
     }
   }
-}
-
-proof fn no_change_is_accurate(short: ShortenedMotion, max_bits: Int, drawing: Drawing) {
-  require short.max_change_radians.numerator.value() == 0, short.max_distance.numerator.value() == 0
-  claim is_accurate(short, max_bits, drawing)
-  claim lands_within(short.motion, short.motion, drawing, short.max_distance)
 }
 
 // Rounding each coordinate to a multiple of 1 / parts changes it by at most 1 / steps.
@@ -318,15 +294,11 @@ proof fn rounding_is_small(exact: Complex, rounded: Complex, steps: Int) {
   products_keep_order(2 * x, exact.w, 2 * x, exact.w)
   products_keep_order(2 * y, exact.w, 2 * y, exact.w)
   products_keep_order(steps, 2 * rounded.w, steps, 2 * rounded.w)
-  prove norm(error) <= exact.w * exact.w
-  products_keep_order(norm(error), exact.w * exact.w, steps * steps, 4 * (rounded.w * rounded.w))
 }
 
 proof fn largest_multiple_is_over_half(count: Int, d: Int, steps: Int) {
   require 0 < d < steps, count * d < steps <= (count + 1) * d
   claim steps <= 2 * (count * d)
-
-  prove count >= 1
 }
 
 proof fn rounded_motion_fits(
@@ -353,8 +325,6 @@ proof fn rounded_motion_fits(
   same_is_transitive(exact.turn(), of_rotation(rotation), found.turn())
   same_distance(exact.shift(), nearest, exact.shift(), found.shift(), 2, steps)
   is_multiple(rotation.denominator.value(), count, nearest.w)
-  is_multiple(nearest.w, 1, nearest.w)
   denominator_is_least(found, of_rotation(rotation), nearest, nearest.w)
-  divisor_is_smaller(found.w, nearest.w)
   big.bit_size_at_most(found.w, max_bits)
 }
