@@ -1,7 +1,13 @@
 # Notes
 
 ## Open questions about the spec
-None. The owner has decided the earlier ones, which are the first of the other rules below.
+**What should give way when an exact pin doesn't fit the budget?** The rotation and the pin leave
+only one possible move, and it can need too many bits if the pin, or the place that it goes to, isn't
+whole. A turn by cos 2911/3361, sin 1680/3361 about (1/3, 0), shortened to 8 bits with that hinge
+pinned, needs the denominator 723, which has 10. The ticket doesn't mention this, and rules 7 and 10
+below require an answer that fits. So for now the move is rounded on just those inputs, and the pin
+can miss by up to 2 / 2^budget. The alternatives are to go over the budget, to refuse, or to use a
+coarser rotation, which would keep a hinge such as that one but can't keep every pin.
 
 ## Rules that must always hold
 1. A rotation never stretches my drawing: squared distances are exactly the same afterwards.
@@ -16,7 +22,8 @@ None. The owner has decided the earlier ones, which are the first of the other r
 8. A motion keeps every squared distance exactly, and its inverse puts every point back.
 9. A composed motion puts every point exactly where its two parts do in turn.
 10. A shortened motion fits my budget, and puts no point of my drawing farther from where it would
-    have gone than is reported.
+    have gone than is reported. That's so with a pin too.
+11. Shortening without a pin gives exactly what it gave before there were pins.
 
 ## Other rules
 Decided by the owner:
@@ -41,8 +48,18 @@ Motions:
   rotations of that size.
 - A motion that fits its budget comes back as it is, with both bounds zero. Any other keeps its
   mirror, and gets the rotation and the angle bound that shortening its rotation alone gives.
-- The distance bound is at most the angle bound × (width + height) / 2, plus 2 / 2^budget, for the
-  least upright box around the drawing as given. An empty drawing counts as the one point (0, 0).
+- Without a pin, the distance bound is at most the angle bound × (width + height) / 2, plus
+  2 / 2^budget, for the least upright box around the drawing as given. An empty drawing counts as the
+  one point (0, 0), with or without a pin.
+
+Pins:
+- A pin is optional. It's any one point, given where it lies before the motion, and it changes only
+  the shortened motion's move and the distance bound.
+- The shortened motion puts the pin exactly where the old one did, whenever the move that does so
+  fits the budget. The distance bound is then at most the angle bound × (width + height), for the
+  least upright box around the drawing and the pin together.
+- Otherwise that move is rounded to fit. The pin lands within 2 / 2^budget of its place, and the
+  distance bound grows by that much.
 
 The rest:
 - A rotation that's exactly on the edge of the tolerance is within it, so 89° to within 1° gives 90°.
