@@ -13,6 +13,18 @@ fn spread(numbers: [Fraction]) -> Fraction {
   widest
 }
 
+fn points_or_origin(drawing: Drawing) -> List<Point> {
+  if drawing.size() == 0 { [Point(0, 0)] } else { drawing.points() }
+}
+
+fn columns(points: [Point]) -> (List<Fraction>, List<Fraction>) {
+  (points.map(p => p.coordinates().0), points.map(p => p.coordinates().1))
+}
+
+fn rounding_at(max_bits: Budget) -> Fraction {
+  Fraction.from_integers(Integer.from_int(2), one().shl(max_bits))
+}
+
 // Shortens the motion, and checks all that the ticket asks of the answer.
 fn checked(motion: Motion, max_bits: Budget, drawing: Drawing) -> ShortenedMotion {
   short = shorten_motion(motion, max_bits, drawing)
@@ -24,17 +36,18 @@ fn checked(motion: Motion, max_bits: Budget, drawing: Drawing) -> ShortenedMotio
     expect short.motion == motion and short.max_distance == Fraction(0)
   }
 
-  points = if drawing.size() == 0 { [Point(0, 0)] } else { drawing.points() }
+  points = points_or_origin(drawing)
   expect short.max_distance.sign() >= 0
   for point in points {
     error = point.moved(motion).squared_distance(point.moved(short.motion))
     expect error.compare(product(short.max_distance, short.max_distance)) <= 0
   }
 
-  sides = spread(points.map(p => p.coordinates().0)).add(spread(points.map(p => p.coordinates().1)))
-  allowed = product(product(short.max_change_radians, sides), Fraction(1, 2))
-    .add(Fraction.from_integers(Integer.from_int(2), one().shl(max_bits)))
+  (xs, ys) = columns(points)
+  allowed = product(product(short.max_change_radians, spread(xs).add(spread(ys))), Fraction(1, 2))
+    .add(rounding_at(max_bits))
   expect short.max_distance.compare(allowed) <= 0
+  expect short == unpinned_model(motion, max_bits, drawing)
   short
 }
 
@@ -131,4 +144,46 @@ test "the bounds add up when a chain is shortened after each link" (
     expect point.moved(exact).squared_distance(point.moved(total)).compare(product(drift, drift))
       <= 0
   }
+}
+
+// What shortening gave before there were pins, worked out in plain fractions.
+fn unpinned_model(motion: Motion, max_bits: Budget, drawing: Drawing) -> ShortenedMotion {
+  if motion.bits() <= max_bits {
+    return ShortenedMotion { motion, max_change_radians: Fraction(0), max_distance: Fraction(0) }
+  }
+
+  short = shorten(motion.rotation(), max_bits)
+  (xs, ys) = columns(points_or_origin(drawing))
+  middle = Point.from_fractions(midway(xs), midway(ys))
+  turned = middle.moved(Motion.from_parts(motion.mirrors(), short.rotation, Point(0, 0)))
+  move = Motion.move_between(turned, middle.moved(motion)).shift()
+
+  // The move is rounded to the largest multiple of the rotation's denominator that fits.
+  count = divide(one().shl(max_bits).sub_int(1), short.rotation.denominator, :floor)
+  parts = short.rotation.denominator.mul(count)
+  nearest = [move.x, move.y].map(n => divide(n.mul(parts), move.denominator, :half_even))
+  shift = Point.from_integers(nearest[0], nearest[1], parts)
+  swing = product(short.max_change_radians, product(spread(xs).add(spread(ys)), Fraction(1, 2)))
+  ShortenedMotion {
+    motion: Motion.from_parts(motion.mirrors(), short.rotation, shift),
+    max_change_radians: short.max_change_radians,
+    max_distance: swing.add(rounding_at(max_bits)),
+  }
+}
+
+fn midway(numbers: [Fraction]) -> Fraction {
+  var least = numbers[0]
+  for number in numbers {
+    if number.compare(least) < 0 { least = number }
+  }
+
+  least.add(product(spread(numbers), Fraction(1, 2)))
+}
+
+test "without a pin, a door is shortened as it always was" {
+  motion = Motion.turn_about(Point(2, 1), triple(2911, 1680, 3361))
+  short = checked(motion, 8, Drawing.from_ints([(2, 1), (902, 1), (902, 41), (2, 41)]))
+  expect "{short.motion}" == "cos 209/241, sin 120/241, move (54/241, -4/241)"
+  expect short.max_change_radians == Fraction(2_443_359_173, 1 << 40)
+  expect short.max_distance == Fraction(578_484_372_951, 1 << 39)
 }
