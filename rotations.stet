@@ -62,9 +62,20 @@ pub fn shorten(rotation: Rotation, max_bits: Budget) -> Shortened {
 // and on how far any point of the drawing lands from where it would have gone. Give it the original
 // drawing, before the motion. A motion that already fits comes back as it is, with bounds of zero.
 //
-// The distance bound is at most the angle bound × (width + height) / 2 + 2 / 2^max_bits, wherever
-// the drawing is. An empty drawing counts as the one point (0, 0).
-pub fn shorten_motion(motion: Motion, max_bits: Budget, drawing: Drawing) -> ShortenedMotion {
+// Without a pin, the distance bound is at most the angle bound × (width + height) / 2 +
+// 2 / 2^max_bits, wherever the drawing is. An empty drawing counts as the one point (0, 0).
+//
+// A `pin`, also given before the motion, lands exactly where it would have gone, if the move that
+// does so fits. It always fits if the pin and that place have whole coordinates. The distance bound
+// is then at most the angle bound × (width + height), for the drawing and the pin together.
+// Otherwise the move is rounded, so the pin misses by up to 2 / 2^max_bits, and the bound grows by
+// that much.
+pub fn shorten_motion(
+  motion: Motion,
+  max_bits: Budget,
+  drawing: Drawing,
+  pin: Point? = none,
+) -> ShortenedMotion {
   claim result.motion.bits() <= max_bits and result.motion.mirrors() == motion.mirrors()
   claim if motion.bits() <= max_bits {
     result.motion == motion
@@ -76,9 +87,9 @@ pub fn shorten_motion(motion: Motion, max_bits: Budget, drawing: Drawing) -> Sho
   }
 
   claim lands_within(motion, result.motion, drawing, result.max_distance)
-  claim is_accurate(result, max_bits, drawing)
+  claim if pin is none { is_accurate(result, max_bits, drawing) }
   claim terminates
   claim never panics except ["deep recursion"]
 
-  motion_shortening.shorten_motion(motion, max_bits, drawing)
+  motion_shortening.shorten_motion(motion, max_bits, drawing, pin)
 }

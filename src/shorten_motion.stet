@@ -18,6 +18,7 @@ import ./lengths {
 }
 import ./matrix { Matrix, same_points_agree }
 import ./motion { Motion, denominator_is_least, of_motion }
+import ./pivot { Pivot }
 import ./point { Point }
 import ./rotation { Rotation }
 import ./shorten { Budget, Shortened, is_change_bounded, shorten }
@@ -54,7 +55,12 @@ pub spec fn is_accurate(short: ShortenedMotion, max_bits: Int, drawing: Drawing)
   }
 }
 
-pub fn shorten_motion(motion: Motion, max_bits: Budget, drawing: Drawing) -> ShortenedMotion {
+pub fn shorten_motion(
+  motion: Motion,
+  max_bits: Budget,
+  drawing: Drawing,
+  pin: Point? = none,
+) -> ShortenedMotion {
   claim result.motion.bits() <= max_bits and result.motion.mirrors() == motion.mirrors()
   claim if motion.bits() <= max_bits {
     result.motion == motion
@@ -66,7 +72,7 @@ pub fn shorten_motion(motion: Motion, max_bits: Budget, drawing: Drawing) -> Sho
   }
 
   claim lands_within(motion, result.motion, drawing, result.max_distance)
-  claim is_accurate(result, max_bits, drawing)
+  claim if pin is none { is_accurate(result, max_bits, drawing) }
   claim terminates
   claim never panics except ["deep recursion"]
 
@@ -74,21 +80,27 @@ pub fn shorten_motion(motion: Motion, max_bits: Budget, drawing: Drawing) -> Sho
     return ShortenedMotion { motion, max_change_radians: Fraction(0), max_distance: Fraction(0) }
   }
 
-  // The new move sends the middle of the drawing where the old motion did. So the change of angle
-  // only swings each point about the middle, however far that is from the origin.
+  // The new move sends the pivot where the old motion did. So the change of angle only swings each
+  // point about the pivot, however far that is from the origin.
   rotation = motion.rotation()
   short = shorten(rotation, max_bits)
   extent = Extent.of(drawing)
-  halves = drawing.denominator.mul_int(2)
-  middle = Point.from_integers(extent.left.add(extent.right), extent.bottom.add(extent.top), halves)
-  target = middle.moved(motion)
-  pinned = Motion.taking(middle, target, short.rotation, motion.mirrors())
-  rounded = with_rounded_move(pinned, short.rotation, max_bits)
+  pivot = match pin {
+    some(point) => Pivot.at(point, extent, drawing.denominator)
+    none => Pivot.in_middle(extent, drawing.denominator)
+  }
 
-  // No point is farther from the middle than half of the width plus half of the height.
+  target = pivot.point.moved(motion)
+  pinned = Motion.taking(pivot.point, target, short.rotation, motion.mirrors())
   angle = short.max_change_radians
-  reach = extent.right.sub(extent.left).add(extent.top.sub(extent.bottom))
-  swing = Fraction.from_integers(angle.numerator.mul(reach), angle.denominator.mul(halves))
+  swing =
+    Fraction.from_integers(angle.numerator.mul(pivot.reach), angle.denominator.mul(pivot.parts))
+  if pin is not none and pinned.bits() <= max_bits {
+    return ShortenedMotion { motion: pinned, max_change_radians: angle, max_distance: swing }
+  }
+
+  // No other move puts a pin exactly in its place, so if this one doesn't fit, the pin has to miss.
+  rounded = with_rounded_move(pinned, short.rotation, max_bits)
   rounding = Fraction.from_integers(Integer.from_int(2), one().shl(max_bits))
   shortened = ShortenedMotion {
     motion: rounded,
@@ -104,15 +116,15 @@ pub fn shorten_motion(motion: Motion, max_bits: Budget, drawing: Drawing) -> Sho
     rotation,
     short,
     middle_of(frame, drawing.denominator.value()),
-    middle,
+    pivot.point,
     target,
   )
   proof parts_add_up(
     shortened.max_distance,
     swing,
     rounding,
-    angle.numerator.value() * reach.value(),
-    angle.denominator.value() * halves.value(),
+    angle.numerator.value() * pivot.reach.value(),
+    angle.denominator.value() * pivot.parts.value(),
     2,
     steps,
   )

@@ -25,9 +25,9 @@ fn rounding_at(max_bits: Budget) -> Fraction {
   Fraction.from_integers(Integer.from_int(2), one().shl(max_bits))
 }
 
-// Shortens the motion, and checks all that the ticket asks of the answer.
-fn checked(motion: Motion, max_bits: Budget, drawing: Drawing) -> ShortenedMotion {
-  short = shorten_motion(motion, max_bits, drawing)
+// Shortens the motion, and checks what has to hold with or without a pin.
+fn bounded(motion: Motion, max_bits: Budget, drawing: Drawing, pin: Point?) -> ShortenedMotion {
+  short = shorten_motion(motion, max_bits, drawing, pin)
   alone = shorten(motion.rotation(), max_bits)
   expect short.motion.bits() <= max_bits and short.motion.mirrors() == motion.mirrors()
   expect short.motion.rotation() == alone.rotation
@@ -36,19 +36,50 @@ fn checked(motion: Motion, max_bits: Budget, drawing: Drawing) -> ShortenedMotio
     expect short.motion == motion and short.max_distance == Fraction(0)
   }
 
-  points = points_or_origin(drawing)
   expect short.max_distance.sign() >= 0
-  for point in points {
-    error = point.moved(motion).squared_distance(point.moved(short.motion))
-    expect error.compare(product(short.max_distance, short.max_distance)) <= 0
+  for point in points_or_origin(drawing) {
+    expect misses_by_at_most(point, motion, short.motion, short.max_distance)
   }
 
-  (xs, ys) = columns(points)
+  short
+}
+
+fn misses_by_at_most(point: Point, exact: Motion, short: Motion, distance: Fraction) -> Bool {
+  point.moved(exact).squared_distance(point.moved(short)).compare(product(distance, distance)) <= 0
+}
+
+// Shortens the motion without a pin, and checks all that's asked of the answer.
+fn checked(motion: Motion, max_bits: Budget, drawing: Drawing) -> ShortenedMotion {
+  short = bounded(motion, max_bits, drawing, none)
+  (xs, ys) = columns(points_or_origin(drawing))
   allowed = product(product(short.max_change_radians, spread(xs).add(spread(ys))), Fraction(1, 2))
     .add(rounding_at(max_bits))
   expect short.max_distance.compare(allowed) <= 0
   expect short == unpinned_model(motion, max_bits, drawing)
   short
+}
+
+// The same with a pin.
+fn checked_with_pin(
+  motion: Motion,
+  max_bits: Budget,
+  drawing: Drawing,
+  pin: Point,
+) -> ShortenedMotion {
+  short = bounded(motion, max_bits, drawing, pin)
+  turn = Motion.from_parts(motion.mirrors(), short.motion.rotation(), Point(0, 0))
+  exact = turn.then(Motion.move_between(pin.moved(turn), pin.moved(motion)))
+  slack = if exact.bits() <= max_bits { Fraction(0) } else { rounding_at(max_bits) }
+  expect misses_by_at_most(pin, motion, short.motion, slack)
+
+  (xs, ys) = columns(points_or_origin(drawing) + [pin])
+  allowed = product(short.max_change_radians, spread(xs).add(spread(ys))).add(slack)
+  expect short.max_distance.compare(allowed) <= 0
+  short
+}
+
+fn is_between(fraction: Fraction, low: F64, high: F64) -> Bool {
+  fraction.to_float() is some(x) and low < x < high
 }
 
 fn is_near(fraction: Fraction, expected: F64, tolerance: F64) -> Bool {
@@ -129,13 +160,15 @@ test "any motion is shortened to any budget, for a drawing anywhere" (
 test "the bounds add up when a chain is shortened after each link" (
   actions: List<Action>,
   spots: List<Near>,
+  hinge: Near,
   extra_bits: u8,
 ) {
   (links, drawing) =
     (actions.first_items(10), Drawing(spots.first_items(5).map(spot => spot.point())))
+  pin: Point? = if each(false, true) { hinge.point() } else { none }
   var total = Motion.identity(), drift = Fraction(0)
   for link in links {
-    short = shorten_motion(total.then(link.motion()), 1 + extra_bits % 40, drawing)
+    short = shorten_motion(total.then(link.motion()), 1 + extra_bits % 40, drawing, pin)
     (total, drift) = (short.motion, drift.add(short.max_distance))
   }
 
@@ -180,10 +213,126 @@ fn midway(numbers: [Fraction]) -> Fraction {
   least.add(product(spread(numbers), Fraction(1, 2)))
 }
 
+fn door() -> Drawing { Drawing.from_ints([(2, 1), (902, 1), (902, 41), (2, 41)]) }
+
+fn swing_about(hinge: Point) -> Motion { Motion.turn_about(hinge, triple(2911, 1680, 3361)) }
+
 test "without a pin, a door is shortened as it always was" {
-  motion = Motion.turn_about(Point(2, 1), triple(2911, 1680, 3361))
-  short = checked(motion, 8, Drawing.from_ints([(2, 1), (902, 1), (902, 41), (2, 41)]))
+  short = checked(swing_about(Point(2, 1)), 8, door())
   expect "{short.motion}" == "cos 209/241, sin 120/241, move (54/241, -4/241)"
   expect short.max_change_radians == Fraction(2_443_359_173, 1 << 40)
   expect short.max_distance == Fraction(578_484_372_951, 1 << 39)
+}
+
+test "a pinned hinge stays put" {
+  short = checked_with_pin(swing_about(Point(2, 1)), 8, door(), Point(2, 1))
+  expect "{short.motion}" == "cos 209/241, sin 120/241, move (184/241, -208/241)"
+  expect short.motion == Motion.turn_about(Point(2, 1), triple(209, 120, 241))
+  expect is_near(short.max_change_radians, 0.0022222, 0.00000005)
+  expect is_between(short.max_distance, 2.001, 2.089)
+}
+
+test "a pin that's carried somewhere still arrives there" {
+  motion = swing_about(Point(2, 1)).then(Motion.move_by(Fraction(10), Fraction(-3)))
+  short = checked_with_pin(motion, 8, door(), Point(2, 1))
+  expect "{short.motion}" == "cos 209/241, sin 120/241, move (2594/241, -931/241)"
+  expect Point(2, 1).moved(short.motion) == Point(12, -2)
+  expect is_near(short.max_change_radians, 0.0022222, 0.00000005)
+  expect is_between(short.max_distance, 2.001, 2.089)
+}
+
+test "a pin can be outside the drawing, and far from the origin" {
+  hinge = Point(500_000, 4_000_000)
+  site = Drawing.from_ints([(500_010, 4_000_000), (500_014, 4_000_003)])
+  short = checked_with_pin(swing_about(hinge), 8, site, hinge)
+  expect "{short.motion}" == "cos 209/241, sin 120/241, move (496000000/241, 68000000/241)"
+  expect is_between(short.max_distance, 0.0318, 0.0378)
+}
+
+test "a mirror keeps a pin on its line" {
+  mirror = Motion.mirror_through(Point(0, 1), Point(8, 4))
+  short = checked_with_pin(mirror, 5, Drawing.from_ints([(0, 1), (4, 1), (4, 4)]), Point(0, 1))
+  expect "{short.motion}" == "mirror, cos 21/29, sin 20/29, move (-20/29, 50/29)"
+  expect short.motion == Motion.mirror_through(Point(0, 1), Point(5, 3))
+  expect is_between(short.max_distance, 0.217, 0.305)
+}
+
+test "a drawing of just the pin has no error, and an empty one counts as the origin" {
+  hinge = Point(3, 4)
+  alone = checked_with_pin(swing_about(hinge), 8, Drawing([hinge]), hinge)
+  empty = checked_with_pin(swing_about(hinge), 8, Drawing([]), hinge)
+  expect alone.max_distance == Fraction(0) and empty.motion == alone.motion
+  expect is_between(empty.max_distance, 0.0111, 0.0156)
+}
+
+test "a motion that fits is left alone, wherever the pin is" {
+  motion = swing_about(Point(2, 1))
+  pin = each(Point(70, -9), Point.from_fractions(Fraction(1, 3), Fraction.power_of_ten(-40)))
+  expect checked_with_pin(motion, 12, door(), pin)
+    == ShortenedMotion { motion, max_change_radians: Fraction(0), max_distance: Fraction(0) }
+}
+
+test "a door stays on its hinge through a thousand shortened turns" {
+  hinge = Point(2, 1)
+  var total = Motion.identity(), drift = Fraction(0)
+  for i in 1..=1000 {
+    link = Motion.turn_about(hinge, Rotation.from_half_tangent(Fraction(i, 30_011)))
+    short = checked_with_pin(total.then(link), 64, door(), hinge)
+    (total, drift) = (short.motion, drift.add(short.max_distance))
+    expect hinge.moved(total) == hinge
+  }
+
+  corners = door().moved(total).points()
+  (x, y) = corners[1].coordinates()
+  expect is_near(x, -316.3421, 0.00005) and is_near(y, 842.8185, 0.00005)
+  expect corners[0].squared_distance(corners[1]) == Fraction(900 * 900)
+  expect drift.compare(Fraction.power_of_ten(-12)) < 0
+}
+
+test "a pin that isn't whole is exact if its move fits, and is rounded if it doesn't" {
+  // With the shortened rotation, these hinges need the denominators 241 and 723.
+  half = Point.from_fractions(Fraction(1, 2), Fraction(0))
+  third = Point.from_fractions(Fraction(1, 3), Fraction(0))
+  expect checked_with_pin(swing_about(half), 8, door(), half).motion
+    == Motion.turn_about(half, triple(209, 120, 241))
+
+  short = checked_with_pin(swing_about(third), 8, door(), third)
+  expect "{short.motion}" == "cos 209/241, sin 120/241, move (11/241, -40/241)"
+  expect third.moved(short.motion) == Point.from_fractions(Fraction(242, 723), Fraction(0))
+}
+
+test "a whole pin is rounded too if the place that it goes to doesn't fit" {
+  motion = Motion.move_by(Fraction(1, 1000), Fraction(0))
+  short = checked_with_pin(motion, 8, Drawing([Point(2, 1)]), Point(2, 1))
+  expect short.motion == Motion.identity() and short.max_distance == Fraction(1, 128)
+}
+
+test "any motion is shortened to any budget, with a pin anywhere" (
+  actions: List<Action>,
+  spots: List<Near>,
+  near: Near,
+  far: Spot,
+  extra_bits: u8,
+) {
+  motion = sequence(actions.first_items(6))
+  drawing = Drawing(spots.first_items(5).map(spot => spot.point()))
+  for pin in [near.point(), far.point(), near.point().moved(motion.inverse())] {
+    for max_bits in [1, 2 + extra_bits % 8, 1 + Int(extra_bits), max(motion.bits() - 1, 1)] {
+      _ = checked_with_pin(motion, max_bits, drawing, pin)
+    }
+  }
+}
+
+test "a whole pin that goes to a whole point is exact at any budget" (
+  actions: List<Action>,
+  spots: List<Near>,
+  from: (Int, Int),
+  to: (Int, Int),
+  extra_bits: u8,
+) {
+  (pin, target) = (Point(from.0, from.1), Point(to.0, to.1))
+  start = sequence(actions.first_items(6))
+  motion = start.then(Motion.move_between(pin.moved(start), target))
+  drawing = Drawing(spots.first_items(5).map(spot => spot.point()))
+  expect pin.moved(checked_with_pin(motion, 1 + extra_bits % 40, drawing, pin).motion) == target
 }
