@@ -1,6 +1,7 @@
 // The least upright box around a drawing.
 
 import big { Integer }
+import ./complex { Complex }
 import ./drawing { Drawing }
 import ./integers { zero }
 
@@ -27,6 +28,16 @@ pub spec fn Frame.is_around(self, drawing: Drawing) -> Bool {
 
 pub spec fn Frame.is_inside(self, other: Frame) -> Bool {
   other.has(@left, @bottom) and other.has(@right, @top)
+}
+
+// The least box around this one, whose edges are over w, and the point p. Its own are over w × p.w.
+pub spec fn Frame.stretched_to(self, p: Complex, w: Int) -> Frame {
+  Frame {
+    left: min(@left * p.w, p.x * w),
+    right: max(@right * p.w, p.x * w),
+    bottom: min(@bottom * p.w, p.y * w),
+    top: max(@top * p.w, p.y * w),
+  }
 }
 
 internal fn Extent.of(drawing: Drawing) -> Extent {

@@ -10,7 +10,7 @@ import ./complex {
 }
 import ./divisors { is_multiple }
 import ./drawing { Drawing }
-import ./extent { Extent, Frame }
+import ./extent { Frame }
 import ./fraction { Fraction }
 import ./integers { divide, one }
 import ./lengths {
@@ -84,18 +84,15 @@ pub fn shorten_motion(
   // point about the pivot, however far that is from the origin.
   rotation = motion.rotation()
   short = shorten(rotation, max_bits)
-  extent = Extent.of(drawing)
-  pivot = match pin {
-    some(point) => Pivot.at(point, extent, drawing.denominator)
-    none => Pivot.in_middle(extent, drawing.denominator)
-  }
-
+  pivot = if pin is some(point) { Pivot.at(point, drawing) } else { Pivot.in_middle(drawing) }
   target = pivot.point.moved(motion)
   pinned = Motion.taking(pivot.point, target, short.rotation, motion.mirrors())
   angle = short.max_change_radians
   swing =
     Fraction.from_integers(angle.numerator.mul(pivot.reach), angle.denominator.mul(pivot.parts))
+  proof pivot_is_pinned(motion, pinned, rotation, short, pivot.point, target)
   if pin is not none and pinned.bits() <= max_bits {
+    proof drawing_swings_near(motion, pinned, pivot, drawing, angle, swing)
     return ShortenedMotion { motion: pinned, max_change_radians: angle, max_distance: swing }
   }
 
@@ -108,17 +105,7 @@ pub fn shorten_motion(
     max_distance: swing.add(rounding),
   }
 
-  spec frame = extent.frame()
   spec steps = power(2, max_bits)
-  proof middle_is_pinned(
-    motion,
-    pinned,
-    rotation,
-    short,
-    middle_of(frame, drawing.denominator.value()),
-    pivot.point,
-    target,
-  )
   proof parts_add_up(
     shortened.max_distance,
     swing,
@@ -128,8 +115,8 @@ pub fn shorten_motion(
     2,
     steps,
   )
-  proof drawing_lands_near(motion, pinned, shortened, frame, drawing, steps)
-  proof least_frame_is_accurate(shortened, max_bits, drawing, frame)
+  proof drawing_lands_near(motion, pinned, shortened, pivot, drawing, steps)
+  proof if pin is none { middle_is_accurate(shortened, max_bits, drawing, pivot) }
   shortened
 }
 

@@ -28,32 +28,13 @@ proof fn chord_of_angle(cos: Int, sin: Int, unit: Int, n: Int, d: Int) {
   prove n * n * (unit + cos) >= 4 * (unit - cos) * (d * d)
 }
 
-spec fn middle_of(frame: Frame, w: Int) -> Complex {
-  Complex { x: frame.left + frame.right, y: frame.bottom + frame.top, w: 2 * w }
-}
-
 spec fn mirrored(p: Complex, mirrors: Bool) -> Complex {
   Complex { ..p, y: if mirrors { -p.y } else { p.y } }
 }
 
-proof fn point_is_near_middle(frame: Frame, p: Complex, mirrors: Bool) {
-  require p.w > 0, frame.has(p.x, p.y)
-  claim is_no_longer_than(
-    mirrored(minus(p, middle_of(frame, p.w)), mirrors),
-    frame.width_plus_height(),
-    2 * p.w,
-  )
-
-  (width, height) = (frame.right - frame.left, frame.top - frame.bottom)
-  (x, y) = (2 * p.x - frame.left - frame.right, 2 * p.y - frame.bottom - frame.top)
-  products_keep_order(
-    x * x + y * y,
-    (width + height) * (width + height),
-    4 * p.w * p.w,
-    4 * p.w * p.w,
-  )
-  offset = mirrored(Complex { x, y, w: 2 * p.w }, mirrors)
-  same_length(offset, mirrored(minus(p, middle_of(frame, p.w)), mirrors), width + height, 2 * p.w)
+proof fn mirroring_keeps_length(p: Complex, mirrors: Bool, n: Int, d: Int) {
+  require is_no_longer_than(p, n, d)
+  claim is_no_longer_than(mirrored(p, mirrors), n, d)
 }
 
 // If two motions agree at c, they differ elsewhere only by how their turns swing a point about it.
@@ -102,12 +83,12 @@ proof fn same_distance(a: Complex, b: Complex, c: Complex, e: Complex, n: Int, d
   difference_of_same(b, e, c)
 }
 
-// `pinned` turns by nearly the same angle as `exact`, and agrees with it at the frame's middle.
-spec fn is_pinned(exact: Matrix, pinned: Matrix, middle: Complex, angle: Fraction) -> Bool {
+// `pinned` turns by nearly the same angle as `exact`, and agrees with it at the pivot.
+spec fn is_pinned(exact: Matrix, pinned: Matrix, pivot: Complex, angle: Fraction) -> Bool {
   exact.w > 0
     and pinned.w > 0
     and exact.mirrors == pinned.mirrors
-    and is_same(exact.image(middle), pinned.image(middle))
+    and is_same(exact.image(pivot), pinned.image(pivot))
     and is_no_longer_than(
       minus(exact.turn(), pinned.turn()),
       angle.numerator.value(),
@@ -123,11 +104,17 @@ spec fn is_rounded(pinned: Matrix, rounded: Matrix, steps: Int) -> Bool {
     and is_no_longer_than(minus(pinned.shift(), rounded.shift()), 2, steps)
 }
 
-// Whether the distance is angle × (width + height) / 2 + 2 / steps.
-spec fn is_total(distance: Fraction, angle: Fraction, frame: Frame, w: Int, steps: Int) -> Bool {
-  parts = angle.denominator.value() * (2 * w)
+// Whether the distance is angle × reach + slack / steps.
+spec fn is_total(
+  distance: Fraction,
+  angle: Fraction,
+  pivot: Pivot,
+  slack: Int,
+  steps: Int,
+) -> Bool {
+  parts = angle.denominator.value() * pivot.parts.value()
   distance.is_ratio(
-    angle.numerator.value() * frame.width_plus_height() * steps + 2 * parts,
+    angle.numerator.value() * pivot.reach.value() * steps + slack * parts,
     parts * steps,
   )
 }
@@ -151,41 +138,111 @@ proof fn parts_add_up(total: Fraction, a: Fraction, b: Fraction, n: Int, d: Int,
   )
 }
 
+proof fn point_swings_near(
+  exact: Matrix,
+  pinned: Matrix,
+  pivot: Pivot,
+  p: Complex,
+  angle: Fraction,
+) {
+  spec c = of_point(pivot.point)
+  spec reach = pivot.reach.value()
+  spec parts = pivot.parts.value()
+  spec n = angle.numerator.value()
+  spec d = angle.denominator.value()
+
+  require p.w > 0, is_no_longer_than(minus(p, c), reach, parts), is_pinned(exact, pinned, c, angle)
+
+  claim is_no_longer_than(minus(exact.image(p), pinned.image(p)), n * reach, d * parts)
+
+  (chord, arm) = (minus(exact.turn(), pinned.turn()), mirrored(minus(p, c), exact.mirrors))
+  mirroring_keeps_length(minus(p, c), exact.mirrors, reach, parts)
+  lengths_multiply(chord, n, d, arm, reach, parts)
+  swings_about(exact, pinned, c, p)
+  same_length(times(chord, arm), minus(exact.image(p), pinned.image(p)), n * reach, d * parts)
+}
+
+proof fn drawing_swings_near(
+  exact: Motion,
+  pinned: Motion,
+  pivot: Pivot,
+  drawing: Drawing,
+  angle: Fraction,
+  swing: Fraction,
+) {
+  spec top = angle.numerator.value() * pivot.reach.value()
+  spec bottom = angle.denominator.value() * pivot.parts.value()
+
+  require pivot.reaches(drawing), swing.is_ratio(top, bottom)
+  require is_pinned(of_motion(exact), of_motion(pinned), of_point(pivot.point), angle)
+
+  claim lands_within(exact, pinned, drawing, swing)
+
+  (m, n) = (of_motion(exact), of_motion(pinned))
+  prove every i in 0..max(drawing.count(), 1) {
+    is_no_longer_than(
+      minus(m.image(in_drawing(drawing, i)), n.image(in_drawing(drawing, i))),
+      swing.numerator.value(),
+      swing.denominator.value(),
+    )
+  } by {
+    point_swings_near(m, n, pivot, in_drawing(drawing, i), angle)
+    same_bound(
+      minus(m.image(in_drawing(drawing, i)), n.image(in_drawing(drawing, i))),
+      top,
+      bottom,
+      swing.numerator.value(),
+      swing.denominator.value(),
+    )
+  }
+}
+
+proof fn rounding_moves_point(pinned: Matrix, rounded: Matrix, p: Complex, steps: Int) {
+  require p.w > 0, pinned.w > 0, is_rounded(pinned, rounded, steps)
+  claim is_no_longer_than(minus(pinned.image(p), rounded.image(p)), 2, steps)
+
+  only_moves_differ(pinned, rounded, p)
+  same_length(
+    minus(pinned.shift(), rounded.shift()),
+    minus(pinned.image(p), rounded.image(p)),
+    2,
+    steps,
+  )
+}
+
 proof fn point_lands_near(
   exact: Matrix,
   pinned: Matrix,
   rounded: Matrix,
-  frame: Frame,
+  pivot: Pivot,
   p: Complex,
   angle: Fraction,
   steps: Int,
   distance: Fraction,
 ) {
-  require p.w > 0, frame.has(p.x, p.y), is_pinned(exact, pinned, middle_of(frame, p.w), angle)
-  require is_rounded(pinned, rounded, steps), is_total(distance, angle, frame, p.w, steps)
+  require p.w > 0, is_pinned(exact, pinned, of_point(pivot.point), angle)
+  require is_no_longer_than(
+    minus(p, of_point(pivot.point)),
+    pivot.reach.value(),
+    pivot.parts.value(),
+  )
+  require is_rounded(pinned, rounded, steps), is_total(distance, angle, pivot, 2, steps)
   claim is_no_longer_than(
     minus(exact.image(p), rounded.image(p)),
     distance.numerator.value(),
     distance.denominator.value(),
   )
 
-  (n, d, reach) = (angle.numerator.value(), angle.denominator.value(), frame.width_plus_height())
-  (chord, arm) =
-    (minus(exact.turn(), pinned.turn()), mirrored(minus(p, middle_of(frame, p.w)), exact.mirrors))
+  top = angle.numerator.value() * pivot.reach.value()
+  bottom = angle.denominator.value() * pivot.parts.value()
   (a, b, c) = (exact.image(p), pinned.image(p), rounded.image(p))
-  point_is_near_middle(frame, p, exact.mirrors)
-  lengths_multiply(chord, n, d, arm, reach, 2 * p.w)
-  swings_about(exact, pinned, middle_of(frame, p.w), p)
-  same_length(times(chord, arm), minus(a, b), n * reach, d * (2 * p.w))
-
-  only_moves_differ(pinned, rounded, p)
-  same_length(minus(pinned.shift(), rounded.shift()), minus(b, c), 2, steps)
-
-  distances_add(a, b, c, n * reach, d * (2 * p.w), 2, steps)
+  point_swings_near(exact, pinned, pivot, p, angle)
+  rounding_moves_point(pinned, rounded, p, steps)
+  distances_add(a, b, c, top, bottom, 2, steps)
   same_bound(
     minus(a, c),
-    n * reach * steps + 2 * (d * (2 * p.w)),
-    d * (2 * p.w) * steps,
+    top * steps + 2 * bottom,
+    bottom * steps,
     distance.numerator.value(),
     distance.denominator.value(),
   )
@@ -195,20 +252,19 @@ proof fn drawing_lands_near(
   exact: Motion,
   pinned: Motion,
   short: ShortenedMotion,
-  frame: Frame,
+  pivot: Pivot,
   drawing: Drawing,
   steps: Int,
 ) {
-  spec w = drawing.denominator.value()
   spec angle = short.max_change_radians
   spec distance = short.max_distance
 
-  require frame.is_around(drawing),
-    is_pinned(of_motion(exact), of_motion(pinned), middle_of(frame, w), angle)
+  require pivot.reaches(drawing),
+    is_pinned(of_motion(exact), of_motion(pinned), of_point(pivot.point), angle)
   require is_rounded(of_motion(pinned), of_motion(short.motion), steps),
-    is_total(distance, angle, frame, w, steps)
+    is_total(distance, angle, pivot, 2, steps)
 
-  claim lands_within(exact, short.motion, drawing, distance) and angle.numerator.value() >= 0
+  claim lands_within(exact, short.motion, drawing, distance)
 
   (m, n) = (of_motion(exact), of_motion(short.motion))
   prove every i in 0..max(drawing.count(), 1) {
@@ -218,28 +274,28 @@ proof fn drawing_lands_near(
       distance.denominator.value(),
     )
   } by {
-    point_lands_near(m, of_motion(pinned), n, frame, in_drawing(drawing, i), angle, steps, distance)
+    point_lands_near(m, of_motion(pinned), n, pivot, in_drawing(drawing, i), angle, steps, distance)
   }
 }
 
-proof fn middle_is_pinned(
+proof fn pivot_is_pinned(
   exact: Motion,
   pinned: Motion,
   from: Rotation,
   short: Shortened,
-  c: Complex,
-  middle: Point,
+  pivot: Point,
   target: Point,
 ) {
-  require exact.turns_by(from), pinned.turns_by(short.rotation), exact.mirrors() == pinned.mirrors()
-  require is_change_bounded(from, short.rotation, short.max_change_radians)
-  require c.w > 0,
-    is_same(of_point(middle), c),
-    exact.takes(middle, target),
-    pinned.takes(middle, target)
-  claim is_pinned(of_motion(exact), of_motion(pinned), c, short.max_change_radians)
+  spec angle = short.max_change_radians
 
-  (m, n, angle) = (of_motion(exact), of_motion(pinned), short.max_change_radians)
+  require exact.turns_by(from), pinned.turns_by(short.rotation), exact.mirrors() == pinned.mirrors()
+  require is_change_bounded(from, short.rotation, angle)
+  require exact.takes(pivot, target), pinned.takes(pivot, target)
+
+  claim is_pinned(of_motion(exact), of_motion(pinned), of_point(pivot), angle)
+  claim angle.numerator.value() >= 0
+
+  (m, n) = (of_motion(exact), of_motion(pinned))
   chord_is_bounded(from, short.rotation, angle)
   same_distance(
     of_rotation(from),
@@ -249,34 +305,30 @@ proof fn middle_is_pinned(
     angle.numerator.value(),
     angle.denominator.value(),
   )
-  same_points_agree(m, of_point(middle), c)
-  same_points_agree(n, of_point(middle), c)
-  same_is_transitive(of_point(target), m.image(of_point(middle)), m.image(c))
-  same_is_transitive(of_point(target), n.image(of_point(middle)), n.image(c))
-  same_is_transitive(m.image(c), of_point(target), n.image(c))
+  same_is_transitive(m.image(of_point(pivot)), of_point(target), n.image(of_point(pivot)))
 }
 
-proof fn least_frame_is_accurate(
+proof fn middle_is_accurate(
   short: ShortenedMotion,
   max_bits: Int,
   drawing: Drawing,
-  least: Frame,
+  middle: Pivot,
 ) {
   spec angle = short.max_change_radians
   spec steps = power(2, max_bits)
 
-  require angle.numerator.value() >= 0
-  require is_total(short.max_distance, angle, least, drawing.denominator.value(), steps)
-  require every other: Frame {
-    if other.is_around(drawing) { least.is_inside(other) }
+  require angle.numerator.value() >= 0, is_total(short.max_distance, angle, middle, 2, steps)
+  require middle.parts.value() == 2 * drawing.denominator.value()
+  require every frame: Frame {
+    if frame.is_around(drawing) { middle.reach.value() <= frame.width_plus_height() }
   }
 
   claim is_accurate(short, max_bits, drawing)
 
   scale = angle.numerator.value() * steps * short.max_distance.denominator.value()
-  prove every other: Frame {
-    if other.is_around(drawing) {
-      scale * least.width_plus_height() <= scale * other.width_plus_height()
+  prove every frame: Frame {
+    if frame.is_around(drawing) {
+      scale * middle.reach.value() <= scale * frame.width_plus_height()
     }
   }
 }
