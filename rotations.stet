@@ -11,7 +11,9 @@ import ./src/motion as motions
 import ./src/point
 import ./src/rotation
 import ./src/shorten as shortening
-import ./src/shorten_motion as motion_shortening { is_accurate, lands_within }
+import ./src/shorten_motion as motion_shortening {
+  agree_at, is_accurate, is_accurate_with_pin, keeps_pin, lands_within, stays_whole,
+}
 import ./src/tolerance { is_within }
 
 pub type Fraction = fraction.Fraction
@@ -87,7 +89,17 @@ pub fn shorten_motion(
   }
 
   claim lands_within(motion, result.motion, drawing, result.max_distance)
-  claim if pin is none { is_accurate(result, max_bits, drawing) }
+  claim if pin is some(point) {
+    keeps_pin(motion, result.motion, max_bits, point)
+      and is_accurate_with_pin(motion, result, max_bits, drawing, point)
+  } else {
+    is_accurate(result, max_bits, drawing)
+  }
+
+  claim if pin is some(point) and stays_whole(point, motion) {
+    agree_at(motion, result.motion, point)
+  }
+
   claim terminates
   claim never panics except ["deep recursion"]
 

@@ -1,14 +1,14 @@
 // Replaces a motion that has grown too large with a smaller one that does nearly the same to one
 // drawing.
 
-part proofs/shorten_motion
+part proofs/pin, proofs/shorten_motion
 
 import big { Integer, power }
 import ./complex {
   Complex, difference_of_same, in_drawing, is_same, minus, norm, of_point, of_rotation,
   ratios_agree, same_is_transitive, times,
 }
-import ./divisors { is_multiple }
+import ./divisors { cofactor, divides, is_multiple }
 import ./drawing { Drawing }
 import ./extent { Frame }
 import ./fraction { Fraction }
@@ -17,7 +17,7 @@ import ./lengths {
   distances_add, is_no_longer_than, lengths_multiply, products_keep_order, same_bound, same_length,
 }
 import ./matrix { Matrix, same_points_agree }
-import ./motion { Motion, denominator_is_least, of_motion }
+import ./motion { Motion, denominator_is_least, equal_motions, of_motion }
 import ./pivot { Pivot }
 import ./point { Point }
 import ./rotation { Rotation }
@@ -55,6 +55,59 @@ pub spec fn is_accurate(short: ShortenedMotion, max_bits: Int, drawing: Drawing)
   }
 }
 
+// Whether the two motions put the point in exactly the same place.
+pub spec fn agree_at(a: Motion, b: Motion, point: Point) -> Bool {
+  is_same(of_motion(a).image(of_point(point)), of_motion(b).image(of_point(point)))
+}
+
+pub spec fn turn_alike(a: Motion, b: Motion) -> Bool {
+  a.mirrors() == b.mirrors() and is_same(of_motion(a).turn(), of_motion(b).turn())
+}
+
+// Whether `short` puts the pin within 2 / 2^max_bits of where `exact` does, and exactly there if
+// any motion that fits and has the same mirror and rotation would.
+pub spec fn keeps_pin(exact: Motion, short: Motion, max_bits: Int, pin: Point) -> Bool {
+  opaque
+  miss = minus(of_motion(exact).image(of_point(pin)), of_motion(short).image(of_point(pin)))
+  is_no_longer_than(miss, 2, power(2, max_bits)) and every other: Motion {
+    if big.bit_size(of_motion(other).w) <= max_bits
+        and turn_alike(other, short)
+        and agree_at(exact, other, pin) {
+      agree_at(exact, short, pin)
+    }
+  }
+}
+
+// Whether the distance bound is at most the angle bound × (width + height), for every upright box
+// around the drawing once it's stretched to the pin. A pin that misses adds 2 / 2^max_bits.
+pub spec fn is_accurate_with_pin(
+  exact: Motion,
+  short: ShortenedMotion,
+  max_bits: Int,
+  drawing: Drawing,
+  pin: Point,
+) -> Bool {
+  opaque
+  (angle, steps, w) = (short.max_change_radians, power(2, max_bits), drawing.denominator.value())
+  parts = angle.denominator.value() * (w * pin.denominator.value())
+  slack = if agree_at(exact, short.motion, pin) { 0 } else { 2 }
+  every frame: Frame {
+    if frame.is_around(drawing) {
+      short.max_distance.numerator.value() * (parts * steps)
+        <= (
+          angle.numerator.value() * frame.stretched_to(of_point(pin), w).width_plus_height() * steps
+            + slack * parts
+        ) * short.max_distance.denominator.value()
+    }
+  }
+}
+
+// Whether the point has whole coordinates, both before and after the motion.
+pub spec fn stays_whole(point: Point, motion: Motion) -> Bool {
+  image = of_motion(motion).image(of_point(point))
+  point.denominator.value() == 1 and divides(image.w, image.x) and divides(image.w, image.y)
+}
+
 pub fn shorten_motion(
   motion: Motion,
   max_bits: Budget,
@@ -72,12 +125,29 @@ pub fn shorten_motion(
   }
 
   claim lands_within(motion, result.motion, drawing, result.max_distance)
-  claim if pin is none { is_accurate(result, max_bits, drawing) }
+  claim if pin is some(point) {
+    keeps_pin(motion, result.motion, max_bits, point)
+      and is_accurate_with_pin(motion, result, max_bits, drawing, point)
+  } else {
+    is_accurate(result, max_bits, drawing)
+  }
+
+  claim if pin is some(point) and stays_whole(point, motion) {
+    agree_at(motion, result.motion, point)
+  }
+
   claim terminates
   claim never panics except ["deep recursion"]
 
   if motion.bits() <= max_bits {
-    return ShortenedMotion { motion, max_change_radians: Fraction(0), max_distance: Fraction(0) }
+    unchanged = ShortenedMotion {
+      motion,
+      max_change_radians: Fraction(0),
+      max_distance: Fraction(0),
+    }
+
+    proof if pin is some(point) { unchanged_keeps_pin(unchanged, max_bits, drawing, point) }
+    return unchanged
   }
 
   // The new move sends the pivot where the old motion did. So the change of angle only swings each
@@ -92,8 +162,11 @@ pub fn shorten_motion(
     Fraction.from_integers(angle.numerator.mul(pivot.reach), angle.denominator.mul(pivot.parts))
   proof pivot_is_pinned(motion, pinned, rotation, short, pivot.point, target)
   if pin is not none and pinned.bits() <= max_bits {
-    proof drawing_swings_near(motion, pinned, pivot, drawing, angle, swing)
-    return ShortenedMotion { motion: pinned, max_change_radians: angle, max_distance: swing }
+    exact = ShortenedMotion { motion: pinned, max_change_radians: angle, max_distance: swing }
+    proof drawing_swings_near(motion, exact.motion, pivot, drawing, angle, exact.max_distance)
+    proof exact_pin_is_kept(motion, exact.motion, max_bits, pivot.point)
+    proof pin_is_accurate(motion, exact, max_bits, drawing, pivot)
+    return exact
   }
 
   // No other move puts a pin exactly in its place, so if this one doesn't fit, the pin has to miss.
@@ -116,7 +189,14 @@ pub fn shorten_motion(
     steps,
   )
   proof drawing_lands_near(motion, pinned, shortened, pivot, drawing, steps)
-  proof if pin is none { middle_is_accurate(shortened, max_bits, drawing, pivot) }
+  proof if pin is none {
+    middle_is_accurate(shortened, max_bits, drawing, pivot)
+  } else {
+    whole_pin_fits(motion, pinned, short.rotation, max_bits, pivot.point)
+    pin_has_to_miss(motion, pinned, shortened.motion, max_bits, pivot.point)
+    pin_is_accurate(motion, shortened, max_bits, drawing, pivot)
+  }
+
   shortened
 }
 
