@@ -95,23 +95,64 @@ fn main() {
 | `first.then(second)`, `inverse()` | Compose and undo, with nothing rounded. An inverse can have twice as many bits. |
 | `bits()` | The size of the least denominator that serves the cosine, the sine and the move together. |
 | `shorten_motion(motion, max_bits, drawing)` | Returns a `motion` that fits, `max_change_radians` and `max_distance`. |
+| `shorten_motion(motion, max_bits, drawing, pin: point)` | The same, with a new move that keeps one point in its place. See "Pinning a hinge". |
 
 To save a Motion, keep its three parts. A Point is saved as a Rotation is, for `Point.from_integers`.
 
 ### Shortening a motion
 A motion that fits comes back as it is, with both bounds zero. Any other keeps its mirror, gets the
 rotation and the angle bound that `shorten` gives, and gets a new move that suits the drawing. No
-point of the drawing lands more than `max_distance` from where it would have gone. That bound is at
-most the angle bound × (width + height) / 2 + 2 / 2^max_bits, however far the drawing is from the
-origin. Width and height are those of the least upright box around the drawing, and an empty drawing
-counts as the point (0, 0). Points outside that box can land much farther off. Only the box matters,
-so if you often shorten for a large drawing, it's faster to pass just two opposite corners.
+point of the drawing lands more than `max_distance` from where it would have gone. Without a pin, that
+bound is at most the angle bound × (width + height) / 2 + 2 / 2^max_bits, however far the drawing is
+from the origin. Width and height are those of the least upright box around the drawing, and an empty
+drawing counts as the point (0, 0). Points outside that box can land much farther off. Only the box
+matters, so if you often shorten for a large drawing, it's faster to pass just two opposite corners.
 
 **If you shorten a chain more than once, the bounds add up.** The sum of the `max_change_radians`
 bounds the angle, and the sum of the `max_distance` bounds the distance from where the exact chain
 puts each point. Later links are rigid, so they carry an earlier error along without enlarging it.
 For the distances, add each link at the end, and pass the same original drawing every time. A link
 that's put in front changes which points the shortened part is given, so its bound no longer holds.
+
+### Pinning a hinge
+```stet
+import you/rotations { Drawing, Fraction, Motion, Point, approximate, shorten_motion }
+
+fn main() {
+  hinge = Point(2, 1)
+  door = Drawing([hinge, Point(902, 1), Point(902, 41), Point(2, 41)])
+  turn = approximate(:degrees(Fraction(30)), :degrees(Fraction(1, 100)))
+  open = Motion.turn_about(hinge, turn)
+
+  // Without a pin, the door comes off its hinge.
+  loose = shorten_motion(open, 8, door)
+  Console.print("{hinge.moved(loose.motion)}")  // (352/241, 445/241)
+
+  short = shorten_motion(open, 8, door, pin: hinge)
+  Console.print("{short.motion}")  // cos 209/241, sin 120/241, move (184/241, -208/241)
+  Console.print("{hinge.moved(short.motion)}")  // (2, 1)
+  Console.print("{short.max_distance.compare(Fraction(21, 10)) < 0}")  // true
+
+  // The budget comes first, so check a pin if it, or the place that it goes to, isn't whole.
+  third = Point.from_fractions(Fraction(1, 3), Fraction(0))
+  swing = Motion.turn_about(third, turn)
+  rounded = shorten_motion(swing, 8, door, pin: third)
+  Console.print("{third.moved(rounded.motion) == third.moved(swing)}")  // false
+}
+```
+
+Give the pin where it lies before the motion, as you do the drawing. It can be any point, in the
+drawing's box or not. The rotation, the angle bound and the mirror are as they are without a pin.
+
+**The pin lands exactly where the old motion put it, if the move that does so fits the budget.** It
+always fits if the pin and that place both have whole coordinates. `max_distance` is then at most the
+angle bound × (width + height), for the least upright box around the drawing and the pin together.
+
+**If that move doesn't fit, it's rounded.** The pin then misses by up to 2 / 2^max_bits, and
+`max_distance` grows by that much. That's likely if the pin or its place isn't whole, even with a
+large budget, since the rotation takes nearly all of the bits. To keep such a hinge exact, draw in
+units that make it whole. Or `shorten` the rotation alone and pass it to `Motion.turn_about`, which
+can add as many bits as the hinge's denominator has.
 
 ## What's proved
 The claims on `approximate`, `shorten` and `shorten_motion` are in rotations.stet, and the laws are in
@@ -136,9 +177,12 @@ proved.stet.
   mirror is refused just when they're equal.
 - **Motions that take every point to the same place are `==`,** and a motion is `==` to the one that's
   made from its three parts.
-- **`shorten_motion` keeps to its budget, and no point of the drawing lands beyond its bound.** That
-  bound is within the formula above. It leaves a motion alone if it fits, and otherwise keeps its
-  mirror, and has the rotation and the angle bound from `shorten`.
+- **`shorten_motion` keeps to its budget, and no point of the drawing lands beyond its bound,** with
+  or without a pin. That bound is within the formulas above. It leaves a motion alone if it fits, and
+  otherwise keeps its mirror, and has the rotation and the angle bound from `shorten`.
+- **A pin lands exactly in its place** if any motion with that mirror and rotation could put it there
+  within the budget, and always if the pin and its place are whole. It never misses by more than
+  2 / 2^max_bits.
 - **These always end and never panic:** `approximate`, `shorten` and `shorten_motion` with a budget of
   one bit or more, either `then`, a Motion's `inverse` and `mirror_through`, and a Point's `rotated`,
   `moved` and `squared_distance`.
@@ -167,6 +211,8 @@ proved.stet.
 - Conversions to and from floats, printing and saving.
 - That work on a long chain takes at most 15 times as long as composing it, in test/long_chains.stet.
 - That the distance bounds add up over a chain that's shortened more than once.
+- That shortening without a pin gives exactly what it did before there were pins, by comparing with a
+  plain model of that.
 - That composing motions, or moving a large drawing, takes at most 8 times as long as with rotations
   of that size, in test/motion_speed.stet. It's usually 1 to 3 times, and the slowest job there takes 4.
 - The examples above, which test/readme.sh runs from a project of its own.

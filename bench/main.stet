@@ -98,6 +98,8 @@ fn time_motions() {
   drawing = Drawing.from_ints(corners, 1000)
   short =
     timed("shorten it to 64 bits for a million points", 1, () => shorten_motion(chain, 64, drawing))
+  pin = Point(2, 1)
+  _ = timed("the same with a pin", 1, () => shorten_motion(chain, 64, drawing, pin))
 
   name = "a point of a million, with a motion of {short.motion.bits()} bits"
   moved = timed("{name}: move", point_count, () => drawing.moved(short.motion))
