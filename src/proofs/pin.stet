@@ -29,8 +29,6 @@ proof fn unchanged_keeps_pin(short: ShortenedMotion, max_bits: Int, drawing: Dra
   require short.max_change_radians.is_ratio(0, 1), short.max_distance.is_ratio(0, 1)
   claim keeps_pin(short.motion, short.motion, max_bits, pin)
   claim is_accurate_with_pin(short.motion, short, max_bits, drawing, pin)
-
-  exact_pin_is_kept(short.motion, short.motion, max_bits, pin)
 }
 
 proof fn pin_has_to_miss(
@@ -50,6 +48,8 @@ proof fn pin_has_to_miss(
   (m, n, r, p) = (of_motion(exact), of_motion(pinned), of_motion(rounded), of_point(pin))
   rounding_moves_point(n, r, p, steps)
   same_distance(n.image(p), r.image(p), m.image(p), r.image(p), 2, steps)
+
+  // Only `pinned` keeps the pin, and it doesn't fit. So `rounded`, which does, can't keep it.
   pin_settles_move(exact, pinned, rounded, pin)
   prove every other: Motion {
     if turn_alike(other, rounded) and agree_at(exact, other, pin) { other == pinned }
@@ -80,7 +80,6 @@ proof fn whole_pin_fits(
     is_multiple(r.w, 1, r.w)
     denominator_is_least(m, r, whole_move(m.mirrors, r, p, target), r.w)
     prove m.w <= r.w
-    big.power_of_two_is_monotonic(rotation.bits(), max_bits)
     big.bit_size_at_most(m.w, max_bits)
   }
 }

@@ -8,7 +8,6 @@ proof fn length_is_within_sides(a: Complex, across: Int, up: Int) {
 
   (x, y) = (max(a.x, -a.x), max(a.y, -a.y))
   products_keep_order(x + y, across + up, x + y, across + up)
-  products_keep_order(x * x + y * y, (across + up) * (across + up), a.w * a.w, a.w * a.w)
 }
 
 spec fn middle_of(frame: Frame, w: Int) -> Complex {
@@ -24,7 +23,6 @@ proof fn point_is_near_middle(frame: Frame, p: Complex, middle: Complex) {
   length_is_within_sides(offset, frame.right - frame.left, frame.top - frame.bottom)
   same_length(offset, minus(p, c), frame.width_plus_height(), c.w)
   difference_of_same(c, middle, p)
-  same_length(minus(p, c), minus(p, middle), frame.width_plus_height(), c.w)
 }
 
 proof fn middle_reaches(pivot: Pivot, frame: Frame, drawing: Drawing) {

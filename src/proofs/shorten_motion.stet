@@ -32,11 +32,6 @@ spec fn mirrored(p: Complex, mirrors: Bool) -> Complex {
   Complex { ..p, y: if mirrors { -p.y } else { p.y } }
 }
 
-proof fn mirroring_keeps_length(p: Complex, mirrors: Bool, n: Int, d: Int) {
-  require is_no_longer_than(p, n, d)
-  claim is_no_longer_than(mirrored(p, mirrors), n, d)
-}
-
 // If two motions agree at c, they differ elsewhere only by how their turns swing a point about it.
 proof fn swings_about(m: Matrix, n: Matrix, c: Complex, p: Complex) {
   require m.mirrors == n.mirrors, c.w > 0, is_same(m.image(c), n.image(c))
@@ -156,7 +151,6 @@ proof fn point_swings_near(
   claim is_no_longer_than(minus(exact.image(p), pinned.image(p)), n * reach, d * parts)
 
   (chord, arm) = (minus(exact.turn(), pinned.turn()), mirrored(minus(p, c), exact.mirrors))
-  mirroring_keeps_length(minus(p, c), exact.mirrors, reach, parts)
   lengths_multiply(chord, n, d, arm, reach, parts)
   swings_about(exact, pinned, c, p)
   same_length(times(chord, arm), minus(exact.image(p), pinned.image(p)), n * reach, d * parts)
@@ -324,13 +318,6 @@ proof fn middle_is_accurate(
   }
 
   claim is_accurate(short, max_bits, drawing)
-
-  scale = angle.numerator.value() * steps * short.max_distance.denominator.value()
-  prove every frame: Frame {
-    if frame.is_around(drawing) {
-      scale * middle.reach.value() <= scale * frame.width_plus_height()
-    }
-  }
 }
 
 // Rounding each coordinate to a multiple of 1 / parts changes it by at most 1 / steps.
