@@ -167,22 +167,24 @@ proved.stet.
 - **A Drawing has the points that it was made from,** in order, and each moves as a Point would.
 - **`==` compares values** for Fractions, Rotations, Points and Drawings, as all are in lowest terms.
   It doesn't convert an Angle's unit, so 180° isn't `==` to half a turn.
-- **`shorten` keeps to its budget,** and leaves a rotation alone if it fits. Its bound is at least
-  2 tan(a/2), where a is the angle changed.
-- **Motions obey the same laws,** for a Point or a whole Drawing: squared distances are kept, the
-  inverse restores, a composed motion does what its two parts do in turn, and each point of a Drawing
-  moves as it would alone. A moved Drawing has the least denominator.
+- **`shorten` keeps to its budget,** and leaves a rotation alone if it fits. The angle changes by no
+  more than the bound that it reports.
+- **Motions are exact too,** for a Point or a whole Drawing: squared distances are kept, the inverse
+  restores, a composed motion does what its two parts do in turn, and each point of a Drawing moves
+  as it would alone. A moved Drawing has the least denominator.
 - **Each kind of motion is what it says.** A turn has the given rotation and keeps its center, a move
-  has no turn and goes by the given amount, and a mirror mirrors and keeps both of its points. A
-  mirror is refused just when they're equal.
+  has no turn and goes by the given amount, and a mirror flips the drawing and keeps the two points
+  that give its line. A mirror is refused just when those are equal.
 - **Motions that take every point to the same place are `==`,** and a motion is `==` to the one that's
   made from its three parts.
-- **`shorten_motion` keeps to its budget, and no point of the drawing lands beyond its bound,** with
-  or without a pin. That bound is within the formulas above. It leaves a motion alone if it fits, and
-  otherwise keeps its mirror, and has the rotation and the angle bound from `shorten`.
-- **A pin lands exactly in its place** if any motion with that mirror and rotation could put it there
-  within the budget, and always if the pin and its place are whole. It never misses by more than
-  2 / 2^max_bits.
+- **`shorten_motion` keeps to its budget,** and leaves a motion alone if it fits. Otherwise it keeps
+  the mirror, and has the rotation and the angle bound that `shorten` gives.
+- **No point that you pass to `shorten_motion` lands more than `max_distance` from where it would have
+  gone,** with or without a pin. `max_distance` is within the limits in "Shortening a motion" and
+  "Pinning a hinge".
+- **A pin with whole coordinates lands exactly in its place, if that place is whole too.** Any other
+  pin does if the move that it needs fits the budget. If not, it misses by at most 2 / 2^max_bits in
+  that call, and such misses can add up over a chain.
 - **These always end and never panic:** `approximate`, `shorten` and `shorten_motion` with a budget of
   one bit or more, either `then`, a Motion's `inverse` and `mirror_through`, and a Point's `rotated`,
   `moved` and `squared_distance`.
@@ -190,11 +192,16 @@ proved.stet.
   `sin` give exact values.
 
 ### Where the proofs stop
+- Shortening is proved to report at least the true change, but not to keep that change small. That
+  it picks the nearest rotation, and that its angle bound is close, are only tested. The limits on
+  `max_distance` grow with the angle bound, so they rely on those tests too.
+- The distance bound is proved for one call, and for the points that you pass. Adding up bounds over
+  a chain, and passing two corners in place of a whole drawing, aren't proved.
 - The prover has no real numbers. So src/series.stet defines π by Machin's formula, and sines and
   cosines by their Taylor series, and src/tolerance.stet says what "within" means for all of their
   long partial sums. The last step is ordinary mathematics, which isn't proved here: those sums
   tend to the real values, the tangent rises from -1 to 1 radians, a rotation's half-angle tangent
-  is sin / (1 + cos), and 2 tan(a/2) is at least a.
+  is sin / (1 + cos), and a change of angle a is at most 2 tan(a/2), which is what `shorten` bounds.
 - "Never panic" leaves out running out of memory, or of stack in `big`'s recursions. It doesn't say
   how long a call takes.
 - The other claims cover the calls that return. Rotating or moving a Drawing is proved to end, but
