@@ -67,3 +67,48 @@ numbers had up to several hundred bits, and many were at the edges of a word.
 - Floats both ways, with ties, subnormals, overflow and NaN. Saving integers as bytes and as JSON,
   which refuses to read over 5,000 digits, as README says.
 - Times for each job on chains of 1000 and 10,000 links, and for very fine and very large angles.
+
+## 2027-01-09, a second review, at 167f790
+No new bug was found. The code hasn't changed since the review above, so its bug is still there.
+
+### For the owner to decide
+1. **A chain whose hinges are taken from where the drawing now lies takes minutes.** This rolls the
+   box (0, 0), (900, 0), (900, 40), (0, 40) about each of its corners in turn:
+
+   ```stet
+   turn = Rotation.from_half_tangent(Fraction(i, 30_011))
+   total = total.then(Motion.turn_about(corners[i % 4].moved(total), turn))
+   ```
+
+   It takes 2 s for 1000 links, 31 s for 3000 and 112 s for 5000. Putting each link in front, as
+   `Motion.turn_about(corners[i % 4], turn).then(total)`, gives an equal Motion in 0.17 s for 5000.
+   It isn't counted as a bug, since each link is as long as the chain, and composing it takes 1 to 3
+   times as long as with rotations of that size. Shortening to 64 bits at each step also cures it. But
+   README times 10,000 hinges at 0.6 s, and gives no warning of this.
+2. **A whole pin that the motion carries somewhere often misses too.** This is the open question in
+   NOTES.md again, whose examples are all hinges that aren't whole. The ticket says that such a pin
+   "still arrives there". Turn its door by the swing, and shorten to 8 bits with the corner (902, 1)
+   pinned: that lands 0.0022 from its place. At 64 bits it missed for all of 600 angles. With the
+   hinge (2, 1) pinned, and a move by (1/10, 0) after the turn, the hinge missed for 413 of them.
+3. **The summed distance bounds can be far too small if links are put in front,** as README warns,
+   and no call can tell. For 100 turns about (1,000,000 + i, -i), each put in front and shortened to
+   64 bits for the door, a corner was off by 279 times the sum. That matters to anyone who takes the
+   fast way in 1 and also shortens.
+
+### What was tried
+The first review's numbers had up to several hundred bits, so this one used longer ones. It called the
+package from a separate project, in four tasks at once, and compared with Python and mpmath.
+- About 21,000 cases with numbers of up to 150,000 bits and more, many of them runs of ones or zeros:
+  adding and printing fractions, floats at ties, saved bytes, composing, moving and restoring
+  drawings, and shortening with and without a pin. Each rotation that was nudged and then shortened
+  to its own size came back.
+- `approximate` on 1500 angles built from a known answer, just inside or outside the tolerance, on
+  both sides of the 2048 stored bits of π, and with up to 2^3000 whole turns added.
+- JavaScript and Wasm, by `stet test --js` and `--wasm`. The package's tests pass in both, and 2200 of
+  the cases above gave the native answers.
+- `stet release` of the package, and `stet prove deps` in a project that added it. Both pass.
+- Moving against rotating, for six drawings of 100,000 points and nine motions, there and back. Most
+  took under 3 times as long. The worst took about 10 times, but only 11 ms or less: a move by 10^300,
+  and undoing a move on a drawing whose points get steadily finer.
+- Chains of mirrors, chains unwound from either end, 100,000 shortenings in a row, and drawings whose
+  points all have different denominators. None was slower than README leads one to expect.
