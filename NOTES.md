@@ -9,6 +9,12 @@ below require an answer that fits. So for now the move is rounded on just those 
 can miss by up to 2 / 2^budget. The alternatives are to go over the budget, to refuse, or to use a
 coarser rotation, which would keep a hinge such as that one but can't keep every pin.
 
+**Does the limit on the time to undo a chain cover points whose denominators mostly differ?** For now
+it doesn't. Their shared denominator makes each of a Drawing's numbers far longer than any one Point's,
+so all work on it is slower. Undoing 100 links on 1000 points that were each turned by a different angle
+takes 150 ms, against 9 ms point by point. README.md advises a `List<Point>` for those. Meeting the limit
+there would mean giving up the shared denominator.
+
 ## Rules that must always hold
 1. A rotation never stretches my drawing: squared distances are exactly the same afterwards.
 2. The inverse puts every point back exactly where it was.
@@ -24,6 +30,7 @@ coarser rotation, which would keep a hinge such as that one but can't keep every
 10. A shortened motion fits my budget, and puts no point of my drawing farther from where it would
     have gone than is reported. That's so with a pin too.
 11. Shortening without a pin gives exactly what it gave before there were pins.
+12. A long chain that I can undo point by point in seconds, I can undo on the whole drawing in seconds.
 
 ## Other rules
 Decided by the owner:
@@ -46,6 +53,8 @@ Motions:
 - A moved drawing keeps its order, and has the least shared denominator.
 - Moving a large drawing, or composing a long chain, takes at most a few times as long as with
   rotations of that size.
+- Undoing a chain of turns or motions on a large drawing, wholly or in part, takes at most about twice
+  as long as undoing it point by point and gathering the points.
 - A motion that fits its budget comes back as it is, with both bounds zero. Any other keeps its
   mirror, and gets the rotation and the angle bound that shortening its rotation alone gives.
 - Without a pin, the distance bound is at most the angle bound × (width + height) / 2, plus

@@ -47,7 +47,8 @@ the total to the original drawing. The total's angle can be off by the sum of th
 Nothing limits how many digits an angle or a tolerance has, and a huge one is slow just as a fine one
 is, so limit those that come from strangers. A Drawing's denominator has to serve all of its points,
 so use a `List<Point>` if theirs mostly differ: a Drawing of 10,000 points that were each turned by a
-different angle takes about 1 GB to make.
+different angle takes about 1 GB to make, and turning such a Drawing, or undoing that, can take many
+times as long as it does point by point.
 
 To save a Rotation, keep its `x`, `y` and `denominator` for `from_integers`. Save each with
 `signed_bytes`, and read it with `big.Integer.from_signed_bytes`. JSON will write a number of any
@@ -217,6 +218,9 @@ proved.stet.
   and whole turns give matching rotations.
 - Conversions to and from floats, printing and saving.
 - That work on a long chain takes at most 15 times as long as composing it, in test/long_chains.stet.
+- That undoing a chain on a Drawing, wholly or in part, takes at most twice as long as undoing it point
+  by point and gathering the points, in test/undo_speed.stet. It usually takes less time than that does.
+  The test leaves out points whose denominators mostly differ.
 - That the distance bounds add up over a chain that's shortened more than once.
 - That shortening without a pin gives exactly what it did before there were pins, by comparing with a
   plain model of that.
@@ -239,6 +243,7 @@ These are rough times on one core, from bench/main.stet. To build it, run
 | Convert a million points to the nearest floats | 300 ms |
 | Compose 10,000 rotations, into 200,000 bits | 0.5 s |
 | Shorten that chain to 64, 4096 or 200,000 bits | 1 ms, 40 ms, 1.5 s |
+| Turn 3000 points by that chain, or undo that | 0.1 s, 4 s |
 | Compose 10,000 hinges, into 190,000 bits | 0.6 s |
 | Invert that motion, or shorten it to 64 bits for a million points | 60 ms, 90 ms |
 | Move a million points by the shortened motion, or undo that | 10 ms, 40 ms |

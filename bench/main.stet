@@ -50,6 +50,11 @@ fn time_chain() {
 
   undone = timed("compose that chain with its inverse", 1, () => chain.then(chain.inverse()))
   if undone != Rotation.identity() { panic("the chain wasn't undone") }
+
+  row = Drawing.from_ints(List.filled_by(3000, i => (i, 1)))
+  turned = timed("turn 3000 points by that chain", 1, () => row.rotated(chain))
+  back = timed("undo that", 1, () => turned.rotated(chain.inverse()))
+  if back != row { panic("the drawing wasn't restored") }
 }
 
 fn time_drawing(precision: i32) {

@@ -1,6 +1,6 @@
 // The few things that this package needs of big integers, beyond what `big` has.
 
-import big { Integer }
+import big { Division, Integer }
 import ./divisors { divides }
 
 internal fn zero() -> Integer { Integer.from_int(0) }
@@ -37,6 +37,16 @@ internal fn divide_exactly(n: Integer, factor: Integer) -> Integer {
   if is_one(factor) { return n }
   division = n.div_rem_floor(factor) else panic("a common factor is never zero")
   division.quotient
+}
+
+// Divides `n`, or returns none if that leaves a remainder.
+internal fn exact_quotient(n: Integer, divisor: Integer) -> Integer? {
+  proved require divisor.value() > 0
+  claim (result is not none) == divides(divisor.value(), n.value())
+  claim if result is some(quotient) { quotient.value() * divisor.value() == n.value() }
+
+  Division { quotient, remainder } = n.div_rem_floor(divisor) else panic("the divisor is positive")
+  if remainder.is_zero() { quotient } else { none }
 }
 
 // Returns the square root, rounded down. `big` doesn't prove its own, so that's only a first guess.

@@ -4,6 +4,9 @@
 // Every integer has the same number of words, the lowest first, and is stored with a *bias* added:
 // half of what those words can hold. So the stored numbers are unsigned, flipping all of the bits
 // of n gives -n - 1, and the inner loop needs no branch on any sign.
+//
+// The inner loops take time in proportion to the product of two numbers' sizes. So if both are
+// long, each pair is unpacked for `big`, whose methods are then much faster.
 
 part proofs/packing, proofs/multiplying, proofs/dividing, proofs/canceling
 
@@ -17,7 +20,7 @@ import ./columns {
 import ./complex { Complex }
 import ./divisors { cofactor, divides, divides_in_turn, is_multiple }
 import ./gcd { gcd }
-import ./integers { is_one, one }
+import ./integers { exact_quotient, is_one, one }
 import ./lowest_terms {
   are_multiples, common_factor, common_factor_divides, divides_common_factor, one_divides_all,
   shared_factor, shared_factor_divides, shared_factors_scale, smaller_denominator_serves,
@@ -30,6 +33,10 @@ import ./words {
 }
 
 const top_bit: u64 = 1 << 63
+
+// From about this many words on, `big` saves more time than unpacking costs.
+const long_factor = 32
+const long_divisor = 16
 
 // `bits` is the least b for which every integer is from -2^b to 2^b - 1, and it sets the width. So
 // the same pairs always have the same words.
@@ -198,6 +205,9 @@ internal fn Pairs.times(self, map: Affine) -> Pairs {
   claim are_products(result.numbers(), @numbers(), map.over(1))
 
   width = width_for(@bits)
+  factor_width = max(map.a.magnitude.limbs.size, map.b.magnitude.limbs.size)
+  if min(width, factor_width) >= long_factor { return @times_unpacked(map) }
+
   turned_bits = @bits + map.a.magnitude.add(map.b.magnitude).bit_length()
   added_bits = max(map.x.magnitude.bit_length(), map.y.magnitude.bit_length())
   out_width =
@@ -214,6 +224,17 @@ internal fn Pairs.times(self, map: Affine) -> Pairs {
   }
 
   trimmed(out, out_width)
+}
+
+// The same, by `big`'s arithmetic.
+fn Pairs.times_unpacked(self, map: Affine) -> Pairs {
+  claim result.numbers().size == @numbers().size
+  claim are_products(result.numbers(), @numbers(), map.over(1))
+
+  Pairs(List.filled_by(@size(), index => {
+    (x, y) = @at(index)
+    map.apply(x, y, one())
+  }))
 }
 
 // Divides all the integers by the greatest factor that they share with `multiple`, and returns it.
@@ -238,10 +259,18 @@ internal fn Pairs.cancel(edit self, take multiple: Integer) -> Integer {
     spec before = @numbers()
     spec guessed = guess.value()
 
-    // Twos are shifted out first, less than a word at a time.
-    twos = min(guess.magnitude.limbs[0].trailing_zeros(), 63)
+    // Unless the guess is long, its twos are shifted out first, less than a word at a time.
+    is_long = @is_long_divisor(guess)
+    twos = if is_long { 0 } else { min(guess.magnitude.limbs[0].trailing_zeros(), 63) }
     proof twos_divide(guess.magnitude.limbs, twos)
-    refusal = if twos > 0 { @try_shift(twos) } else { @try_divide(guess) }
+    refusal = if is_long {
+      @try_divide_unpacked(guess)
+    } else if twos > 0 {
+      @try_shift(twos)
+    } else {
+      @try_divide(guess)
+    }
+
     if refusal is some(index) {
       sample_size = min(2 * sample_size, @size())
       guess = @common_factor(guess, index, sample_size)
@@ -264,6 +293,13 @@ internal fn Pairs.cancel(edit self, take multiple: Integer) -> Integer {
 
   proof one_shares_nothing(@numbers())
   common
+}
+
+// The inner loop works out as many words of a quotient as the number has, so what `big` saves on it
+// is about the square of the divisor's size. What unpacking costs grows with the number's size.
+fn Pairs.is_long_divisor(self, divisor: Integer) -> Bool {
+  size = divisor.magnitude.limbs.size
+  size >= long_divisor and size >= long_divisor * width_for(@bits) / size
 }
 
 // Returns the greatest factor that `multiple` shares with up to `count` pairs, from `start` on.
@@ -329,6 +365,23 @@ fn Pairs.try_divide(edit self, divisor: Integer) -> Size? {
 
   if stray is some(index) { return index / 2 }
   self = trimmed(out, width)
+  none
+}
+
+// The same for any divisor, odd or even.
+fn Pairs.try_divide_unpacked(edit self, divisor: Integer) -> Size? {
+  proved require divisor.value() > 0
+  claim is_divided(self, old self, divisor.value(), result)
+
+  var quotients = List<(Integer, Integer)>()
+  for index in 0..@size() {
+    (x, y) = @at(index)
+    u = exact_quotient(x, divisor) else return index
+    v = exact_quotient(y, divisor) else return index
+    quotients.push((u, v))
+  }
+
+  self = Pairs(quotients)
   none
 }
 

@@ -14,7 +14,9 @@ fn maps_plainly(pairs: [(Integer, Integer)], map: Affine) -> Bool {
   })
 
   product = Pairs(pairs).times(map)
-  product.list() == plain and product == Pairs(plain)
+  product.list() == plain
+    and product == Pairs(plain)
+    and Pairs(pairs).times_unpacked(map) == product
 }
 
 fn multiplies_plainly(pairs: [(Integer, Integer)], a: Integer, b: Integer) -> Bool {
@@ -80,6 +82,15 @@ test "the largest sums of each width don't overflow" {
   }
 }
 
+test "multiplying is the same on each side of where numbers count as long" {
+  (words, factor_words) = (long_factor + each(-1, 0, 40), long_factor + each(-1, 0, 40))
+  numbers = edges(64 * words - 1)
+  for a in edges(64 * factor_words) {
+    map = Affine { mirrors: a.negative, a, b: a.shr(1).bit_not(), x: a.mul(a), y: one().neg() }
+    expect maps_plainly(numbers.map(n => (n, n.shr(70))) + [(zero(), one())], map)
+  }
+}
+
 // The divisor is odd, or is a power of two that fits in a word.
 fn divides_plainly(pairs: [(Integer, Integer)], divisor: Integer) -> Bool {
   plain = pairs.map(((x, y)) => {
@@ -91,10 +102,12 @@ fn divides_plainly(pairs: [(Integer, Integer)], divisor: Integer) -> Bool {
     }
   })
 
-  var packed = Pairs(pairs)
+  var packed = Pairs(pairs), unpacked = Pairs(pairs)
   twos = divisor.magnitude.trailing_zeros() else panic("the divisor isn't zero")
   refusal = if twos == 0 { packed.try_divide(divisor) } else { packed.try_shift(twos) }
   refusal == plain.find_where(pair => pair is none)
+    and unpacked.try_divide_unpacked(divisor) == refusal
+    and unpacked == packed
     and packed == if refusal is none { Pairs(plain.filter_map(pair => pair)) } else { Pairs(pairs) }
 }
 
@@ -158,4 +171,18 @@ test "canceling corrects its guess as often as later pairs spoil it" {
   (base, run) = (Integer.from_int(each(2, 3, 10)), each(1, 17, 100))
   pairs = List.filled_by(6 * run, i => (zero(), base.pow(30 * (6 - i / run))))
   expect cancels_plainly(pairs, base.pow(200))
+}
+
+test "canceling finds a long factor, odd or even, whatever the last pair leaves of it" (
+  pairs: List<(Wide, Wide)>,
+  stray: Wide,
+  threes: u8,
+  twos: u8,
+) {
+  factor = Integer.from_int(3).pow(8 * Int(threes)).shl(8 * Int(twos))
+  multiples = integers(pairs).map(((x, y)) => (x.mul(factor), y.mul(factor)))
+  misleading = List.filled(20, (factor.neg(), zero())) + multiples
+  for last in [zero(), factor.shr(1), stray.integer()] {
+    expect cancels_plainly(misleading + [(factor, last)], factor.mul_int(360))
+  }
 }
