@@ -8,6 +8,9 @@ import rotations { Drawing, Fraction, Motion, Point, Rotation }
 // How many times as long as its points a drawing may take.
 const allowance = 2.0
 
+// Short numbers are what a Drawing is built for, and it takes under a tenth as long with those.
+const short_allowance = 0.35
+
 fn timed(job: fn() -> Drawing) -> (Drawing, F64) {
   start = Clock.monotonic()
   drawing = job()
@@ -20,10 +23,11 @@ fn keeps_pace(
   expected: Drawing,
   whole: fn() -> Drawing,
   apart: fn() -> Drawing,
+  limit: F64 = allowance,
 ) -> Bool {
   var taken = F64.infinity(), usual = F64.infinity()
   for tries in 0..10 {
-    if tries >= 2 and taken <= usual * allowance { break }
+    if tries >= 2 and taken <= usual * limit { break }
     ((undone, whole_time), (gathered, apart_time)) = (timed(() => whole()), timed(() => apart()))
     if undone != expected or gathered != expected { panic("wrong drawing: {name}") }
     (taken, usual) = (min(taken, whole_time), min(usual, apart_time))
@@ -31,8 +35,8 @@ fn keeps_pace(
 
   report =
     "{name}: {(taken * 1000.0).to_fixed(1)} ms, or {(taken / usual).to_fixed(2)} times as long"
-  if taken > usual * allowance { Log.line("too slow: {report}") } else { Console.print(report) }
-  taken <= usual * allowance
+  if taken > usual * limit { Log.line("too slow: {report}") } else { Console.print(report) }
+  taken <= usual * limit
 }
 
 fn turn_of(links: [Rotation]) -> Rotation {
@@ -83,6 +87,20 @@ fn row_keeps_pace() -> Bool {
     undoes_turns("a row, by turns", row, turns, kept: 1),
   ]
   not results.has(false)
+}
+
+fn short_turn_stays_fast() -> Bool {
+  turn = Rotation.from_half_tangent(Fraction(10_000, 30_011))
+  (row, back) = (Drawing.from_ints(List.filled_by(1_000_000, i => (i, 1))), turn.inverse())
+  turned = row.rotated(turn)
+  turned_points = turned.points()
+  keeps_pace(
+    "a million points, undoing a short turn",
+    row,
+    () => turned.rotated(back),
+    () => Drawing(turned_points.map(point => point.rotated(back))),
+    short_allowance,
+  )
 }
 
 // What the points are like. Each of the last three misleads a guess from the first few points about
@@ -154,6 +172,6 @@ fn drawn_jobs_keep_pace() -> Bool {
 }
 
 fn main() -> u8 {
-  results = [row_keeps_pace(), drawn_jobs_keep_pace()]
+  results = [row_keeps_pace(), short_turn_stays_fast(), drawn_jobs_keep_pace()]
   if results.has(false) { 1 } else { 0 }
 }
