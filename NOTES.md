@@ -1,13 +1,11 @@
 # Notes
 
 ## Open questions about the spec
-**What should give way when an exact pin doesn't fit the budget?** The rotation and the pin leave
-only one possible move, and it can need too many bits if the pin, or the place that it goes to, isn't
-whole. A turn by cos 2911/3361, sin 1680/3361 about (1/3, 0), shortened to 8 bits with that hinge
-pinned, needs the denominator 723, which has 10. The ticket doesn't mention this, and rules 7 and 10
-below require an answer that fits. So for now the move is rounded on just those inputs, and the pin
-can miss by up to 2 / 2^budget. The alternatives are to go over the budget, to refuse, or to use a
-coarser rotation, which would keep a hinge such as that one but can't keep every pin.
+**Is it all right that a pattern which lists a whole ShortenedMotion needs `..` now?** Programs that read
+its results are meant to need no edit, and those that read its fields, or build one, don't. But Stet
+refuses a pattern that leaves out a field, even a private one, so `ShortenedMotion { motion,
+max_change_radians, max_distance } = short` has to end in `..`. A printed one shows `pin_missed` too. The
+three old fields can't tell of a miss, as a call with no pin can give the very same values.
 
 **Does the limit on the time to undo a chain cover points whose denominators mostly differ?** For now
 it doesn't. Their shared denominator makes each of a Drawing's numbers far longer than any one Point's,
@@ -31,6 +29,7 @@ there would mean giving up the shared denominator.
     have gone than is reported. That's so with a pin too.
 11. Shortening without a pin gives exactly what it gave before there were pins.
 12. A long chain that I can undo point by point in seconds, I can undo on the whole drawing in seconds.
+13. A shortened motion reports a missed pin when the pin has missed, and never otherwise.
 
 ## Other rules
 Decided by the owner:
@@ -63,12 +62,14 @@ Motions:
 
 Pins:
 - A pin is optional. It's any one point, given where it lies before the motion, and it changes only
-  the shortened motion's move and the distance bound.
+  the shortened motion's move, the distance bound and whether a miss is reported.
 - The shortened motion puts the pin exactly where the old one did, whenever the move that does so
   fits the budget. The distance bound is then at most the angle bound × (width + height), for the
   least upright box around the drawing and the pin together.
-- Otherwise that move is rounded to fit. The pin lands within 2 / 2^budget of its place, and the
-  distance bound grows by that much.
+- Otherwise the budget comes first, and that move is rounded to fit. The pin lands within
+  2 / 2^budget of its place, and the distance bound grows by that much.
+- The result reports a miss exactly when the shortened motion puts the pin anywhere but where the old
+  one did. A call with no pin reports none.
 
 The rest:
 - A rotation that's exactly on the edge of the tolerance is within it, so 89° to within 1° gives 90°.
