@@ -95,8 +95,8 @@ fn main() {
 | `Motion.from_parts(mirrors, rotation, shift)` | Mirrors in the x axis or not, then turns about the origin, and then moves by the Point `shift`. Every motion amounts to these steps, which `mirrors()`, `rotation()` and `shift()` return. |
 | `first.then(second)`, `inverse()` | Compose and undo, with nothing rounded. An inverse can have twice as many bits. |
 | `bits()` | The size of the least denominator that serves the cosine, the sine and the move together. |
-| `shorten_motion(motion, max_bits, drawing)` | Returns a `motion` that fits, `max_change_radians` and `max_distance`. |
-| `shorten_motion(motion, max_bits, drawing, pin: point)` | The same, with a new move that keeps one point in its place. See "Pinning a hinge". |
+| `shorten_motion(motion, max_bits, drawing)` | Returns a `motion` that fits, `max_change_radians`, `max_distance` and `pin_missed`. |
+| `shorten_motion(motion, max_bits, drawing, pin: point)` | The same, with a new move that keeps one point in its place, or else sets `pin_missed`. See "Pinning a hinge". |
 
 To save a Motion, keep its three parts. A Point is saved as a Rotation is, for `Point.from_integers`.
 
@@ -132,13 +132,15 @@ fn main() {
   short = shorten_motion(open, 8, door, pin: hinge)
   Console.print("{short.motion}")  // cos 209/241, sin 120/241, move (184/241, -208/241)
   Console.print("{hinge.moved(short.motion)}")  // (2, 1)
+  Console.print("{short.pin_missed}")  // false
   Console.print("{short.max_distance.compare(Fraction(21, 10)) < 0}")  // true
 
-  // The budget comes first, so check a pin if it, or the place that it goes to, isn't whole.
-  third = Point.from_fractions(Fraction(1, 3), Fraction(0))
-  swing = Motion.turn_about(third, turn)
-  rounded = shorten_motion(swing, 8, door, pin: third)
-  Console.print("{third.moved(rounded.motion) == third.moved(swing)}")  // false
+  // The budget comes first, so a pin can miss if it, or the place that it goes to, isn't whole.
+  offset = Point.from_fractions(Fraction(21, 10), Fraction(1))
+  rounded = shorten_motion(Motion.turn_about(offset, turn), 8, door, pin: offset)
+  if rounded.pin_missed {
+    Console.print("came off, to {offset.moved(rounded.motion)}")  // came off, to (5059/2410, 1)
+  }
 }
 ```
 
@@ -154,6 +156,10 @@ angle bound × (width + height), for the least upright box around the drawing an
 large budget, since the rotation takes nearly all of the bits. To keep such a hinge exact, draw in
 units that make it whole. Or `shorten` the rotation alone and pass it to `Motion.turn_about`, which
 can add as many bits as the hinge's denominator has.
+
+**`pin_missed` says which happened.** It's true exactly when the shortened motion puts the pin anywhere
+but where the old one did, and is false if there's no pin. It's about that one call, so check it each
+time that you shorten a chain.
 
 ## What's proved
 The claims on `approximate`, `shorten` and `shorten_motion` are in rotations.stet, and the laws are in
@@ -186,6 +192,7 @@ proved.stet.
 - **A pin with whole coordinates lands exactly in its place, if that place is whole too.** Any other
   pin does if the move that it needs fits the budget. If not, it misses by at most 2 / 2^max_bits in
   that call, and such misses can add up over a chain.
+- **`pin_missed` is true just when the pin has missed** in that call, and never without a pin.
 - **These always end and never panic:** `approximate`, `shorten` and `shorten_motion` with a budget of
   one bit or more, either `then`, a Motion's `inverse` and `mirror_through`, and a Point's `rotated`,
   `moved` and `squared_distance`.

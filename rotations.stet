@@ -71,7 +71,7 @@ pub fn shorten(rotation: Rotation, max_bits: Budget) -> Shortened {
 // does so fits. It always fits if the pin and that place have whole coordinates. The distance bound
 // is then at most the angle bound × (width + height), for the drawing and the pin together.
 // Otherwise the move is rounded, so the pin misses by up to 2 / 2^max_bits, and the bound grows by
-// that much.
+// that much. The result's `pin_missed` says which happened.
 pub fn shorten_motion(
   motion: Motion,
   max_bits: Budget,
@@ -96,6 +96,7 @@ pub fn shorten_motion(
     is_accurate(result, max_bits, drawing)
   }
 
+  claim result.pin_missed == (pin is some(point) and not agree_at(motion, result.motion, point))
   claim if pin is some(point) and stays_whole(point, motion) {
     agree_at(motion, result.motion, point)
   }

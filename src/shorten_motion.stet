@@ -24,8 +24,14 @@ import ./rotation { Rotation }
 import ./shorten { Budget, Shortened, is_change_bounded, shorten }
 
 // The new angle differs from the old one by at most `max_change_radians`, and each point of the
-// drawing lands at most `max_distance` from where it would have gone.
-pub data ShortenedMotion { motion: Motion, max_change_radians: Fraction, max_distance: Fraction }
+// drawing lands at most `max_distance` from where it would have gone. `pin_missed` is true if
+// there was a pin, and the new motion puts it anywhere but where the old one did.
+pub data ShortenedMotion {
+  motion: Motion,
+  max_change_radians: Fraction,
+  max_distance: Fraction,
+  pin_missed: Bool = false,
+}
 
 // Whether the two motions put each point of the drawing at most `distance` apart. An empty drawing
 // counts as the one point (0, 0).
@@ -132,6 +138,7 @@ pub fn shorten_motion(
     is_accurate(result, max_bits, drawing)
   }
 
+  claim result.pin_missed == (pin is some(point) and not agree_at(motion, result.motion, point))
   claim if pin is some(point) and stays_whole(point, motion) {
     agree_at(motion, result.motion, point)
   }
@@ -176,6 +183,7 @@ pub fn shorten_motion(
     motion: rounded,
     max_change_radians: angle,
     max_distance: swing.add(rounding),
+    pin_missed: pin is not none,
   }
 
   spec steps = power(2, max_bits)

@@ -36,6 +36,8 @@ fn bounded(motion: Motion, max_bits: Budget, drawing: Drawing, pin: Point?) -> S
     expect short.motion == motion and short.max_distance == Fraction(0)
   }
 
+  expect short.pin_missed
+    == (pin is some(point) and point.moved(short.motion) != point.moved(motion))
   expect short.max_distance.sign() >= 0
   for point in points_or_origin(drawing) {
     expect misses_by_at_most(point, motion, short.motion, short.max_distance)
@@ -305,6 +307,36 @@ test "a whole pin is rounded too if the place that it goes to doesn't fit" {
   motion = Motion.move_by(Fraction(1, 1000), Fraction(0))
   short = checked_with_pin(motion, 8, Drawing([Point(2, 1)]), Point(2, 1))
   expect short.motion == Motion.identity() and short.max_distance == Fraction(1, 128)
+}
+
+test "a hinge that comes off is reported" {
+  hinge = Point.from_fractions(Fraction(21, 10), Fraction(1))
+  short = checked_with_pin(swing_about(hinge), 8, door(), hinge)
+  expect "{short.motion}" == "cos 209/241, sin 120/241, move (187/241, -220/241)"
+  expect "{hinge.moved(short.motion)}" == "(5059/2410, 1)" and short.pin_missed
+}
+
+test "a hinge that stays put isn't reported, though it isn't whole" {
+  hinge = Point.from_fractions(Fraction(5, 2), Fraction(1))
+  short = checked_with_pin(swing_about(hinge), 8, door(), hinge)
+  expect "{short.motion}" == "cos 209/241, sin 120/241, move (200/241, -268/241)"
+  expect hinge.moved(short.motion) == hinge and not short.pin_missed
+}
+
+test "a whole corner that's carried round can miss, and a call with no pin never does" {
+  motion = swing_about(Point(2, 1))
+  short = checked_with_pin(motion, 8, door(), Point(902, 1))
+  expect "{short.motion}" == "cos 209/241, sin 120/241, move (-56/241, 210/241)"
+  expect short.pin_missed
+  expect not checked_with_pin(motion, 8, door(), Point(2, 1)).pin_missed
+  expect not checked(motion, 8, door()).pin_missed
+}
+
+test "a motion that fits reports no miss" {
+  motion = swing_about(Point(2, 1))
+  short = checked_with_pin(motion, 12, door(), Point.from_fractions(Fraction(1, 3), Fraction(0)))
+  expect short.motion == motion and not short.pin_missed
+  expect short.max_change_radians == Fraction(0) and short.max_distance == Fraction(0)
 }
 
 test "any motion is shortened to any budget, with a pin anywhere" (
