@@ -14,6 +14,8 @@ import ./src/matrix {
 import ./src/motion { Motion, equal_motions, of_motion }
 import ./src/point { Point }
 import ./src/rotation { Rotation }
+import ./src/shorten { Budget }
+import ./src/shorten_motion { shorten_motion }
 
 // Two points are exactly as far apart after a rotation as before it.
 pub fn distances(a: Point, b: Point, rotation: Rotation) -> (Fraction, Fraction) {
@@ -329,6 +331,27 @@ pub fn taken_apart_and_rebuilt(motion: Motion) -> Motion {
   rebuilt
 }
 
+// Corners never come apart unannounced: the report is what a caller would find by moving the pin.
+pub fn reported_and_found(
+  motion: Motion,
+  max_bits: Budget,
+  drawing: Drawing,
+  pin: Point,
+) -> (Bool, Bool) {
+  claim result.0 == result.1
+
+  short = shorten_motion(motion, max_bits, drawing, pin)
+  (place, landed) = (pin.moved(motion), pin.moved(short.motion))
+  proof same_places(
+    of_point(place),
+    of_motion(motion).image(of_point(pin)),
+    of_point(landed),
+    of_motion(short.motion).image(of_point(pin)),
+  )
+  proof equal_points(place, landed)
+  (short.pin_missed, landed != place)
+}
+
 // Motions are `==` just if they take every point to the same place. Three points are enough.
 pub fn agree_on_corners(m: Motion, n: Motion) -> Bool {
   claim result == (m == n)
@@ -545,4 +568,19 @@ proof fn follows_drawing(
 proof fn has_moved(drawing: Drawing, moved: Drawing, motion: Motion, index: Int) {
   require 0 <= index < drawing.count(), moved.is_motion_of(drawing, motion)
   claim of_motion(motion).takes(in_drawing(drawing, index), in_drawing(moved, index))
+}
+
+proof fn same_places(a: Complex, b: Complex, c: Complex, d: Complex) {
+  require a.w > 0, b.w > 0, c.w > 0, d.w > 0, is_same(a, b), is_same(c, d)
+  claim is_same(a, c) == is_same(b, d)
+
+  if is_same(a, c) {
+    same_is_transitive(b, a, c)
+    same_is_transitive(b, c, d)
+  }
+
+  if is_same(b, d) {
+    same_is_transitive(a, b, d)
+    same_is_transitive(a, d, c)
+  }
 }
