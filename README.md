@@ -44,6 +44,10 @@ Rotations are about the origin, and a positive angle is counterclockwise if the 
 Each rotation makes a drawing's numbers longer, so for a long chain, compose the rotations and apply
 the total to the original drawing. The total's angle can be off by the sum of their tolerances.
 
+**To display a drawing after a long chain, read it with `to_floats`.** `points` and `get` put each exact
+point in lowest terms, which is slow for long numbers. For 3000 points that were turned by a chain of
+10,000 rotations, `points` takes about 50 s, and `to_floats` takes 40 ms.
+
 Nothing limits how many digits an angle or a tolerance has, and a huge one is slow just as a fine one
 is, so limit those that come from strangers. A Drawing's denominator has to serve all of its points,
 so use a `List<Point>` if theirs mostly differ: a Drawing of 10,000 points that were each turned by a
@@ -114,6 +118,7 @@ bounds the angle, and the sum of the `max_distance` bounds the distance from whe
 puts each point. Later links are rigid, so they carry an earlier error along without enlarging it.
 For the distances, add each link at the end, and pass the same original drawing every time. A link
 that's put in front changes which points the shortened part is given, so its bound no longer holds.
+Nor does it if a link is worked out from the shortened total, as in "Rolling a box".
 
 ### Pinning a hinge
 ```stet
@@ -160,6 +165,36 @@ can add as many bits as the hinge's denominator has.
 **`pin_missed` says which happened.** It's true exactly when the shortened motion puts the pin anywhere
 but where the old one did, and is false if there's no pin. It's about that one call, so check it each
 time that you shorten a chain.
+
+### Rolling a box
+**It's slow to take each new hinge from where a corner now lies.** That corner's numbers are as long as
+the whole chain's, so 5000 links take about 90 s. Put each link in front instead, about the corner's
+original place. That gives an equal motion in 0.2 s.
+
+```stet
+import you/rotations { Drawing, Fraction, Motion, Point, Rotation, shorten_motion }
+
+fn main() {
+  corners = [Point(0, 0), Point(900, 0), Point(900, 40), Point(0, 40)]
+  var slow = Motion.identity(), fast = Motion.identity()
+  for i in 1..=400 {
+    (corner, turn) = (corners[i % 4], Rotation.from_half_tangent(Fraction(i, 301)))
+    slow = slow.then(Motion.turn_about(corner.moved(slow), turn))  // Avoid this.
+    fast = Motion.turn_about(corner, turn).then(fast)
+  }
+
+  Console.print("{fast == slow}")  // true
+
+  // Shorten once, at the end, so that the bound covers the exact roll.
+  short = shorten_motion(fast, 64, Drawing(corners))
+  Console.print("{short.max_distance.compare(Fraction.power_of_ten(-15)) < 0}")  // true
+}
+```
+
+Shortening at each step is fast too, but **the summed distance bounds then don't cover the exact roll,
+whichever end the links go on.** Either way, each turn is about where the shortened chain has put the
+corner, and not where the exact one does. Shortening the roll above to 64 bits at each step puts a
+corner off by up to 4.8 times the sum so far.
 
 ## What's proved
 The claims on `approximate`, `shorten` and `shorten_motion` are in rotations.stet, and the laws are in
@@ -228,7 +263,8 @@ proved.stet.
 - That undoing a chain on a Drawing, wholly or in part, takes at most twice as long as undoing it point
   by point and gathering the points, in test/undo_speed.stet. It usually takes less time than that does.
   The test leaves out points whose denominators mostly differ.
-- That the distance bounds add up over a chain that's shortened more than once.
+- That the distance bounds add up over a chain that's shortened more than once, if its links are fixed
+  beforehand and go on the end.
 - That shortening without a pin gives exactly what it did before there were pins, by comparing with a
   plain model of that.
 - That composing motions, or moving a large drawing, takes at most 8 times as long as with rotations
