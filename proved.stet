@@ -573,14 +573,4 @@ proof fn has_moved(drawing: Drawing, moved: Drawing, motion: Motion, index: Int)
 proof fn same_places(a: Complex, b: Complex, c: Complex, d: Complex) {
   require a.w > 0, b.w > 0, c.w > 0, d.w > 0, is_same(a, b), is_same(c, d)
   claim is_same(a, c) == is_same(b, d)
-
-  if is_same(a, c) {
-    same_is_transitive(b, a, c)
-    same_is_transitive(b, c, d)
-  }
-
-  if is_same(b, d) {
-    same_is_transitive(a, b, d)
-    same_is_transitive(a, d, c)
-  }
 }
