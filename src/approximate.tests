@@ -150,6 +150,13 @@ test "one direction gives one rotation, even where two are equally good" {
   expect approximate(degrees(-n), tolerance) == rotation.inverse()
 }
 
+test "halfway between two right angles, a wide tolerance gives 0° or 180°" {
+  expect "{approximate(degrees(each(135, 225)), degrees(45))}" == "cos -1, sin 0"
+  expect "{approximate(degrees(315), degrees(45))}" == "cos 1, sin 0"
+  expect "{approximate(degrees(135), degrees(2))}" == "cos -21/29, sin 20/29"
+  expect "{approximate(degrees(225), degrees(2))}" == "cos -21/29, sin -20/29"
+}
+
 test "a refusal says what's wrong" {
   expect "{ToleranceError.negative_tolerance}" == "a tolerance can't be negative"
   expect "{ToleranceError.no_exact_rotation}"

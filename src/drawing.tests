@@ -10,6 +10,22 @@ test "a drawing's points share one denominator" {
   expect drawing.get(each(-1, 3)) is none
 }
 
+test "points with different denominators share the least one, there and back" {
+  drawing = Drawing([
+    Point.from_fractions(Fraction(1, 2), Fraction(0)),
+    Point.from_fractions(Fraction(0), Fraction(1, 3)),
+    Point.from_fractions(Fraction(1, 5), Fraction(1, 7)),
+  ])
+  expect drawing.denominator == Integer.from_int(210)
+
+  turned = drawing.rotated(triple(3, 4, 5))
+  expect "{turned.points()}" == "[(3/10, 2/5), (-4/15, 1/5), (1/175, 43/175)]"
+  expect turned.denominator == Integer.from_int(1050)
+
+  back = turned.rotated(triple(3, 4, 5).inverse())
+  expect back == drawing and back.denominator == Integer.from_int(210)
+}
+
 test "a drawing with no points, or only the origin, stays as it is" {
   drawing = Drawing.from_ints(List.filled(each(0, 3), (0, 0)), 7)
   expect drawing.denominator == one()

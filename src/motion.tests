@@ -21,6 +21,8 @@ test "a mirror depends only on its line" {
 
 test "two equal points give no mirror" {
   expect Motion.mirror_through(Point(1, 1), at(Fraction(2, 2), Fraction(1))) fails :no_line
+  expect Motion.mirror_through(Point(1, 1), Point(1, 1)) fails :no_line
+  expect "{MirrorError.no_line}" == "two equal points give no line to mirror in"
 }
 
 test "every way to do nothing is the same" (spot: Spot) {

@@ -14,6 +14,10 @@ test "a point can be made from fractions" {
   expect point.squared_distance(Point(1, 0)) == Fraction(181, 144)
 }
 
+test "a point that no float can hold gives no floats" {
+  expect Point.from_integers(one(), one().shl(1024), one()).to_floats() is none
+}
+
 // These are the laws in proved.stet, on the code as it runs.
 test "distances, undoing and composing are exact" (
   a: Spot,

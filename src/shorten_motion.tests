@@ -368,3 +368,37 @@ test "a whole pin that goes to a whole point is exact at any budget" (
   drawing = Drawing(spots.first_items(5).map(spot => spot.point()))
   expect pin.moved(checked_with_pin(motion, 1 + extra_bits % 40, drawing, pin).motion) == target
 }
+
+test "without a pin, a move is rounded even if it would fit, and with one it's kept" {
+  motion = Motion.turn_about(Point(0, 0), Rotation.from_half_tangent(Fraction(1, 100)))
+    .then(Motion.move_by(Fraction(1, 3), Fraction(0)))
+  origin = Drawing([Point(0, 0)])
+  loose = checked(motion, 3, origin)
+  expect "{loose.motion}" == "cos 1, sin 0, move (2/7, 0)" and loose.max_distance == Fraction(1, 4)
+
+  pinned = checked_with_pin(motion, 3, origin, Point(0, 0))
+  expect "{pinned.motion}" == "cos 1, sin 0, move (1/3, 0)"
+  expect pinned.max_distance == Fraction(0) and not pinned.pin_missed
+}
+
+test "a move that's halfway between two that fit is rounded to the even one" {
+  ((x, y), (even_x, even_y)) = each(((1, 3), (0, 2)), ((-5, -7), (-2, -4)))
+  short = checked(Motion.move_by(Fraction(x, 2), Fraction(y, 2)), 1, Drawing([Point(0, 0)]))
+  expect short.motion == Motion.move_by(Fraction(even_x), Fraction(even_y))
+  expect short.max_change_radians == Fraction(0) and short.max_distance == Fraction(1)
+}
+
+test "two opposite corners give the same result as the whole drawing" {
+  (motion, corners) = (swing_about(Point(2, 1)), Drawing([Point(2, 41), Point(902, 1)]))
+  pin: Point? = each(none, some(Point(2, 1)), some(Point(902, 1)))
+  expect shorten_motion(motion, 8, corners, pin) == shorten_motion(motion, 8, door(), pin)
+}
+
+test "a pin that's off a mirror's line can miss" {
+  (mirror, pin) = (Motion.mirror_through(Point(0, 1), Point(8, 4)), Point(4, 1))
+  short = checked_with_pin(mirror, 5, Drawing.from_ints([(0, 1), (4, 1), (4, 4)]), pin)
+  expect "{short.motion}" == "mirror, cos 21/29, sin 20/29, move (-17/29, 46/29)"
+  expect short.pin_missed
+  expect "{pin.moved(short.motion)}" == "(3, 105/29)"
+    and "{pin.moved(mirror)}" == "(220/73, 265/73)"
+}
