@@ -192,7 +192,7 @@ pub fn Drawing.rotated(self, rotation: Rotation) -> Drawing {
   spec a = rotation.x.value()
   spec b = rotation.y.value()
   spec d = rotation.denominator.value()
-  var pairs = @pairs.times(Affine.of_rotation(rotation))
+  var pairs = @pairs.transformed(Affine.of_rotation(rotation))
   spec products = pairs.numbers()
 
   // With d as the rotation's denominator, rotating back multiplies the old numerators by d², and
@@ -247,7 +247,7 @@ pub fn Drawing.moved(self, motion: Motion) -> Drawing {
     y: map.y.mul(scale),
   }
 
-  var pairs = @pairs.times(scaled)
+  var pairs = @pairs.transformed(scaled)
   spec products = pairs.numbers()
   spec whole = motion.denominator.value() * scale.value()
   spec parts = Scaling { map: scaled.over(1), spare: spare.value(), scale: scale.value() }

@@ -13,10 +13,10 @@ fn maps_plainly(pairs: [(Integer, Integer)], map: Affine) -> Bool {
     (map.a.mul(x).sub(map.b.mul(y)).add(map.x), map.b.mul(x).add(map.a.mul(y)).add(map.y))
   })
 
-  product = Pairs(pairs).times(map)
+  product = Pairs(pairs).transformed(map)
   product.list() == plain
     and product == Pairs(plain)
-    and Pairs(pairs).times_unpacked(map) == product
+    and Pairs(pairs).transformed_unpacked(map) == product
 }
 
 fn multiplies_plainly(pairs: [(Integer, Integer)], a: Integer, b: Integer) -> Bool {
@@ -104,7 +104,7 @@ fn divides_plainly(pairs: [(Integer, Integer)], divisor: Integer) -> Bool {
 
   var packed = Pairs(pairs), unpacked = Pairs(pairs)
   twos = divisor.magnitude.trailing_zeros() else panic("the divisor isn't zero")
-  refusal = if twos == 0 { packed.try_divide(divisor) } else { packed.try_shift(twos) }
+  refusal = if twos == 0 { packed.try_divide_odd(divisor) } else { packed.try_shift(twos) }
   refusal == plain.find_where(pair => pair is none)
     and unpacked.try_divide_unpacked(divisor) == refusal
     and unpacked == packed

@@ -12,7 +12,7 @@ internal fn Pairs.cancel(edit self, take multiple: Integer) -> Integer {
   // The first few pairs nearly always settle it, and dividing shows whether they did. If they
   // didn't, it shows where to look next. Looking twice as far each time keeps the tries few.
   var common = one(), sample_size = 16
-  var guess = @common_factor(multiple, 0, sample_size)
+  var guess = @factor_of_sample(multiple, 0, sample_size)
   proof smaller_denominator_serves(numbers, (old multiple).value(), guess.value())
   spec whole = shared_factor(numbers, (old multiple).value())
   while not is_one(guess) {
@@ -24,29 +24,12 @@ internal fn Pairs.cancel(edit self, take multiple: Integer) -> Integer {
     spec before = @numbers()
     spec guessed = guess.value()
 
-    // Unless the guess is long, its twos are shifted out first, less than a word at a time.
-    is_long = @is_long_divisor(guess)
-    twos = if is_long { 0 } else { min(guess.magnitude.limbs[0].trailing_zeros(), 63) }
-    proof twos_divide(guess.magnitude.limbs, twos)
-    refusal = if is_long {
-      @try_divide_unpacked(guess)
-    } else if twos > 0 {
-      @try_shift(twos)
-    } else {
-      @try_divide(guess)
-    }
-
-    if refusal is some(index) {
+    way = @way_to_divide(guess)
+    if @try_divide(guess, way) is some(index) {
       sample_size = min(2 * sample_size, @size())
-      guess = @common_factor(guess, index, sample_size)
-      proof guess_improves(
-        before,
-        index,
-        if twos > 0 { power(2, twos) } else { guessed },
-        guessed,
-        guess.value(),
-      )
-    } else if twos > 0 {
+      guess = @factor_of_sample(guess, index, sample_size)
+      proof guess_improves(before, index, way.divisor(guessed), guessed, guess.value())
+    } else if way is :shift(twos) {
       (common, guess) = (common.shl(twos), guess.shr(twos))
       proof factor_comes_out(before, guessed, power(2, twos), @numbers(), guess.value())
     } else {
@@ -61,7 +44,7 @@ internal fn Pairs.cancel(edit self, take multiple: Integer) -> Integer {
 }
 
 // Returns the greatest factor that `multiple` shares with up to `count` pairs, from `start` on.
-fn Pairs.common_factor(self, take multiple: Integer, start: Size, count: Size) -> Integer {
+fn Pairs.factor_of_sample(self, take multiple: Integer, start: Size, count: Size) -> Integer {
   spec numbers = @numbers()
   spec shared = shared_factor(numbers, (old multiple).value())
   proved require multiple.value() > 0

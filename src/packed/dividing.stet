@@ -5,6 +5,30 @@ part of packed
 // From about this many words in a divisor, `big` can save more time than unpacking costs.
 const long_divisor = 16
 
+// How far one pass can shift.
+type Twos = Int where 0 < it < 64
+
+// How to divide by a factor. `unpacked` and `odd` take out all of it. `shift` takes out only that
+// many of its twos, and leaves the rest for another pass.
+type Way = unpacked | odd | shift(Twos)
+
+// How much of the factor this way divides by.
+spec fn Way.divisor(self, factor: Int) -> Int {
+  if self is :shift(twos) { power(2, twos) } else { factor }
+}
+
+// The packed loops can only divide by an odd number, or shift by less than a word. So unless the
+// factor is long enough to go to `big`, its twos come out first.
+fn Pairs.way_to_divide(self, factor: Integer) -> Way {
+  proved require factor.value() > 0
+  claim if result is :shift(twos) { divides(power(2, twos), factor.value()) }
+
+  if @is_long_divisor(factor) { return :unpacked }
+  twos = min(factor.magnitude.limbs[0].trailing_zeros(), 63)
+  proof twos_divide(factor.magnitude.limbs, twos)
+  if twos > 0 { :shift(twos) } else { :odd }
+}
+
 // The inner loop works out as many words of a quotient as the number has, so what `big` saves on it
 // is about the square of the divisor's size. What unpacking costs grows with the number's size.
 fn Pairs.is_long_divisor(self, divisor: Integer) -> Bool {
@@ -26,14 +50,30 @@ spec fn is_divided(after: Pairs, before: Pairs, divisor: Int, refusal: Size?) ->
     and not divides_pair(divisor, before.numbers(), index)
 }
 
-// Divides every integer by an odd divisor. If one of them isn't a multiple of it, this changes
-// nothing, and returns the index of the first pair that has one.
-fn Pairs.try_divide(edit self, divisor: Integer) -> Size? {
+// Divides every integer by as much of the factor as that way takes out. If one of them isn't a
+// multiple of that, this changes nothing, and returns the index of the first pair that has one.
+fn Pairs.try_divide(edit self, factor: Integer, way: Way) -> Size? {
+  proved require factor.value() > 0
+  claim is_divided(self, old self, way.divisor(factor.value()), result)
+
+  match way {
+    :unpacked => @try_divide_unpacked(factor)
+    :odd => @try_divide_odd(factor)
+    :shift(twos) => @try_shift(twos)
+  }
+}
+
+// Divides the packed words by an odd divisor, or returns the first pair that isn't a multiple.
+fn Pairs.try_divide_odd(edit self, divisor: Integer) -> Size? {
   proved require divisor.value() > 0
   claim is_divided(self, old self, divisor.value(), result)
 
   (width, odd) = (width_for(@bits), OddDivisor(divisor.magnitude))
   var out = List<u64>.filled(@words.size, 0)
+
+  // Undoing a rotation divides by the square of its denominator. On points of one word, these are
+  // the sizes when that square has one word or two. Each gets its own copy of the loop, which the
+  // compiler unrolls.
   stray = match (width, odd.words.size) {
     (2, 1) => odd.apply(@words, edit out, 2, 1)
     (3, 2) => odd.apply(@words, edit out, 3, 2)
@@ -45,7 +85,7 @@ fn Pairs.try_divide(edit self, divisor: Integer) -> Size? {
   none
 }
 
-// The same for any divisor, odd or even.
+// Divides by any divisor with `big`, or returns the first pair that isn't a multiple.
 fn Pairs.try_divide_unpacked(edit self, divisor: Integer) -> Size? {
   proved require divisor.value() > 0
   claim is_divided(self, old self, divisor.value(), result)
@@ -62,7 +102,7 @@ fn Pairs.try_divide_unpacked(edit self, divisor: Integer) -> Size? {
   none
 }
 
-// The same for the divisor 2^twos.
+// Divides the packed words by 2^twos, or returns the first pair that isn't a multiple.
 fn Pairs.try_shift(edit self, twos: Int) -> Size? {
   proved require 0 < twos < 64
   claim is_divided(self, old self, power(2, twos), result)

@@ -18,14 +18,14 @@ internal spec fn are_products(products: [Int], numbers: [Int], map: Matrix) -> B
   }
 }
 
-// Applies the map to each pair, in one pass.
-internal fn Pairs.times(self, map: Affine) -> Pairs {
+// Mirrors, multiplies and adds to each pair as the map says, in one pass.
+internal fn Pairs.transformed(self, map: Affine) -> Pairs {
   claim result.numbers().size == @numbers().size
   claim are_products(result.numbers(), @numbers(), map.over(1))
 
   width = width_for(@bits)
   factor_width = max(map.a.magnitude.limbs.size, map.b.magnitude.limbs.size)
-  if min(width, factor_width) >= long_factor { return @times_unpacked(map) }
+  if min(width, factor_width) >= long_factor { return @transformed_unpacked(map) }
 
   turned_bits = @bits + map.a.magnitude.add(map.b.magnitude).bit_length()
   added_bits = max(map.x.magnitude.bit_length(), map.y.magnitude.bit_length())
@@ -45,8 +45,8 @@ internal fn Pairs.times(self, map: Affine) -> Pairs {
   trimmed(out, out_width)
 }
 
-// The same, by `big`'s arithmetic.
-fn Pairs.times_unpacked(self, map: Affine) -> Pairs {
+// Applies the map to each pair with `big`'s arithmetic, which is faster for long numbers.
+fn Pairs.transformed_unpacked(self, map: Affine) -> Pairs {
   claim result.numbers().size == @numbers().size
   claim are_products(result.numbers(), @numbers(), map.over(1))
 
@@ -285,7 +285,7 @@ fn low_words(n: Integer, width: Size) -> List<u64> {
   words
 }
 
-// Returns the same number, with zeros on top.
+// Returns n's words, with zeros on top.
 fn padded(n: Nat, width: Size) -> List<u64> {
   proved require n.limbs.size <= width
   claim result.size == width and limbs_value(result) == n.value()
