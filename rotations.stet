@@ -64,8 +64,9 @@ pub fn shorten(rotation: Rotation, max_bits: Budget) -> Shortened {
 // and on how far any point of the drawing lands from where it would have gone. Give it the original
 // drawing, before the motion. A motion that already fits comes back as it is, with bounds of zero.
 //
-// Without a pin, the distance bound is at most the angle bound × (width + height) / 2 +
-// 2 / 2^max_bits, wherever the drawing is. An empty drawing counts as the one point (0, 0).
+// Without a pin, the new move is always rounded, even if it would fit as it is. The distance bound
+// is at most the angle bound × (width + height) / 2 + 2 / 2^max_bits, wherever the drawing is. An
+// empty drawing counts as the one point (0, 0).
 //
 // A `pin`, also given before the motion, lands exactly where it would have gone, if the move that
 // does so fits. It always fits if the pin and that place have whole coordinates. The distance bound

@@ -1,5 +1,12 @@
 // Replaces a motion that has grown too large with a smaller one that does nearly the same to one
 // drawing.
+//
+// The rotation is shortened, and then given the move that *aligns* it with the old motion: both
+// send one point, the pivot, to the same place. So the change of angle only swings each point about
+// the pivot, however far that is from the origin. The pivot is the pin if there is one, and
+// otherwise the middle of the drawing.
+//
+// In claims and proofs, `exact` is always the old motion.
 
 part proofs/pin, proofs/shorten_motion
 
@@ -153,59 +160,103 @@ pub fn shorten_motion(
       max_distance: Fraction(0),
     }
 
-    proof if pin is some(point) { unchanged_keeps_pin(unchanged, max_bits, drawing, point) }
+    proof unchanged_keeps_pin(unchanged, max_bits, drawing, pin)
     return unchanged
   }
 
-  // The new move sends the pivot where the old motion did. So the change of angle only swings each
-  // point about the pivot, however far that is from the origin.
   rotation = motion.rotation()
   short = shorten(rotation, max_bits)
-  pivot = if pin is some(point) { Pivot.at(point, drawing) } else { Pivot.in_middle(drawing) }
+  proof shortened_turn_is_near(motion, rotation, short)
+  match pin {
+    some(point) => shorten_with_pin(motion, short, max_bits, drawing, point)
+    none => shorten_without_pin(motion, short, max_bits, drawing)
+  }
+}
+
+// The move is always rounded, even if it would fit as it is, and the bound always allows for that.
+// So within 3 bits, a move by 1/3 can become one by 2/7.
+fn shorten_without_pin(
+  motion: Motion,
+  short: Shortened,
+  max_bits: Budget,
+  drawing: Drawing,
+) -> ShortenedMotion {
+  proved require turns_near(motion, short), short.rotation.bits() <= max_bits
+  claim result.motion.bits() <= max_bits and result.turns_as(motion, short)
+  claim lands_within(motion, result.motion, drawing, result.max_distance)
+  claim is_accurate(result, max_bits, drawing) and not result.pin_missed
+
+  middle = Pivot.in_middle(drawing)
+  aligned = align(motion, short, middle)
+  rounded = round_to_fit(aligned, short.rotation, max_bits)
+  proof rounded_lands_near(motion, aligned, rounded, middle, drawing, power(2, max_bits))
+  proof middle_is_accurate(rounded, max_bits, drawing, middle)
+  rounded
+}
+
+// The move is only rounded if it doesn't fit. No other move puts the pin exactly in its place, so
+// the pin then has to miss.
+fn shorten_with_pin(
+  motion: Motion,
+  short: Shortened,
+  max_bits: Budget,
+  drawing: Drawing,
+  pin: Point,
+) -> ShortenedMotion {
+  proved require turns_near(motion, short), short.rotation.bits() <= max_bits
+  claim result.motion.bits() <= max_bits and result.turns_as(motion, short)
+  claim lands_within(motion, result.motion, drawing, result.max_distance)
+  claim keeps_pin(motion, result.motion, max_bits, pin)
+  claim is_accurate_with_pin(motion, result, max_bits, drawing, pin)
+  claim result.pin_missed == not agree_at(motion, result.motion, pin)
+  claim if stays_whole(pin, motion) { agree_at(motion, result.motion, pin) }
+
+  pivot = Pivot.at(pin, drawing)
+  aligned = align(motion, short, pivot)
+  if aligned.motion.bits() <= max_bits {
+    proof aligned_lands_near(motion, aligned, pivot, drawing)
+    proof aligned_pin_is_kept(motion, aligned.motion, max_bits, pin)
+    proof pin_is_accurate(motion, aligned, max_bits, drawing, pivot)
+    return aligned
+  }
+
+  var rounded = round_to_fit(aligned, short.rotation, max_bits)
+  rounded.pin_missed = true
+  proof rounded_lands_near(motion, aligned, rounded, pivot, drawing, power(2, max_bits))
+  proof whole_pin_fits(motion, aligned.motion, short.rotation, max_bits, pin)
+  proof pin_has_to_miss(motion, aligned.motion, rounded.motion, max_bits, pin)
+  proof pin_is_accurate(motion, rounded, max_bits, drawing, pivot)
+  rounded
+}
+
+// Gives the short rotation the move that sends the pivot where `motion` does. That move may not
+// fit.
+fn align(motion: Motion, short: Shortened, pivot: Pivot) -> ShortenedMotion {
+  proved require turns_near(motion, short), pivot.parts.value() > 0
+  claim result.turns_as(motion, short) and result.swings_about(motion, pivot)
+  claim not result.pin_missed
+
   target = pivot.point.moved(motion)
-  pinned = Motion.taking(pivot.point, target, short.rotation, motion.mirrors())
+  aligned = Motion.taking(pivot.point, target, short.rotation, motion.mirrors())
+  proof pivot_is_aligned(motion, aligned, short, pivot.point, target)
   angle = short.max_change_radians
   swing =
     Fraction.from_integers(angle.numerator.mul(pivot.reach), angle.denominator.mul(pivot.parts))
-  proof pivot_is_pinned(motion, pinned, rotation, short, pivot.point, target)
-  if pin is not none and pinned.bits() <= max_bits {
-    exact = ShortenedMotion { motion: pinned, max_change_radians: angle, max_distance: swing }
-    proof drawing_swings_near(motion, exact.motion, pivot, drawing, angle, exact.max_distance)
-    proof exact_pin_is_kept(motion, exact.motion, max_bits, pivot.point)
-    proof pin_is_accurate(motion, exact, max_bits, drawing, pivot)
-    return exact
-  }
+  ShortenedMotion { motion: aligned, max_change_radians: angle, max_distance: swing }
+}
 
-  // No other move puts a pin exactly in its place, so if this one doesn't fit, the pin has to miss.
-  rounded = with_rounded_move(pinned, short.rotation, max_bits)
+// Rounds the move so that the motion fits, and adds 2 / 2^max_bits to the distance bound for that.
+fn round_to_fit(aligned: ShortenedMotion, rotation: Rotation, max_bits: Budget) -> ShortenedMotion {
+  proved require aligned.motion.turns_by(rotation), rotation.bits() <= max_bits
+  claim result.motion.bits() <= max_bits and result.motion.turns_by(rotation)
+  claim result.is_rounding_of(aligned, power(2, max_bits)) and not result.pin_missed
+
   rounding = Fraction.from_integers(Integer.from_int(2), one().shl(max_bits))
-  shortened = ShortenedMotion {
-    motion: rounded,
-    max_change_radians: angle,
-    max_distance: swing.add(rounding),
-    pin_missed: pin is not none,
+  ShortenedMotion {
+    motion: with_rounded_move(aligned.motion, rotation, max_bits),
+    max_change_radians: aligned.max_change_radians,
+    max_distance: aligned.max_distance.add(rounding),
   }
-
-  spec steps = power(2, max_bits)
-  proof parts_add_up(
-    shortened.max_distance,
-    swing,
-    rounding,
-    angle.numerator.value() * pivot.reach.value(),
-    angle.denominator.value() * pivot.parts.value(),
-    2,
-    steps,
-  )
-  proof drawing_lands_near(motion, pinned, shortened, pivot, drawing, steps)
-  proof if pin is none {
-    middle_is_accurate(shortened, max_bits, drawing, pivot)
-  } else {
-    whole_pin_fits(motion, pinned, short.rotation, max_bits, pivot.point)
-    pin_has_to_miss(motion, pinned, shortened.motion, max_bits, pivot.point)
-    pin_is_accurate(motion, shortened, max_bits, drawing, pivot)
-  }
-
-  shortened
 }
 
 // Changes the move by at most 2 / 2^max_bits, so that the motion fits, as its rotation already

@@ -20,59 +20,61 @@ proof fn zero_is_only_zero(a: Complex, zero: Complex) {
   claim a.x == 0 and a.y == 0
 }
 
-proof fn exact_pin_is_kept(exact: Motion, short: Motion, max_bits: Int, pin: Point) {
+proof fn aligned_pin_is_kept(exact: Motion, short: Motion, max_bits: Int, pin: Point) {
   require agree_at(exact, short, pin)
   claim keeps_pin(exact, short, max_bits, pin)
 }
 
-proof fn unchanged_keeps_pin(short: ShortenedMotion, max_bits: Int, drawing: Drawing, pin: Point) {
+proof fn unchanged_keeps_pin(short: ShortenedMotion, max_bits: Int, drawing: Drawing, pin: Point?) {
   require short.max_change_radians.is_ratio(0, 1), short.max_distance.is_ratio(0, 1)
-  claim keeps_pin(short.motion, short.motion, max_bits, pin)
-  claim is_accurate_with_pin(short.motion, short, max_bits, drawing, pin)
+  claim if pin is some(point) {
+    keeps_pin(short.motion, short.motion, max_bits, point)
+      and is_accurate_with_pin(short.motion, short, max_bits, drawing, point)
+  }
 }
 
 proof fn pin_has_to_miss(
   exact: Motion,
-  pinned: Motion,
+  aligned: Motion,
   rounded: Motion,
   max_bits: Int,
   pin: Point,
 ) {
   spec steps = power(2, max_bits)
 
-  require agree_at(exact, pinned, pin), is_rounded(of_motion(pinned), of_motion(rounded), steps)
-  require big.bit_size(of_motion(rounded).w) <= max_bits < big.bit_size(of_motion(pinned).w)
+  require agree_at(exact, aligned, pin), is_rounded(of_motion(aligned), of_motion(rounded), steps)
+  require big.bit_size(of_motion(rounded).w) <= max_bits < big.bit_size(of_motion(aligned).w)
 
   claim keeps_pin(exact, rounded, max_bits, pin) and not agree_at(exact, rounded, pin)
 
-  (m, n, r, p) = (of_motion(exact), of_motion(pinned), of_motion(rounded), of_point(pin))
+  (m, n, r, p) = (of_motion(exact), of_motion(aligned), of_motion(rounded), of_point(pin))
   rounding_moves_point(n, r, p, steps)
   same_distance(n.image(p), r.image(p), m.image(p), r.image(p), 2, steps)
 
-  // Only `pinned` keeps the pin, and it doesn't fit. So `rounded`, which does, can't keep it.
-  pin_settles_move(exact, pinned, rounded, pin)
+  // Only `aligned` keeps the pin, and it doesn't fit. So `rounded`, which does, can't keep it.
+  pin_settles_move(exact, aligned, rounded, pin)
   prove every other: Motion {
-    if turn_alike(other, rounded) and agree_at(exact, other, pin) { other == pinned }
+    if turn_alike(other, rounded) and agree_at(exact, other, pin) { other == aligned }
   } by {
     same_is_transitive(of_motion(other).turn(), r.turn(), n.turn())
-    pin_settles_move(exact, other, pinned, pin)
+    pin_settles_move(exact, other, aligned, pin)
   }
 }
 
 // Between whole points, the rotation's denominator serves the move too.
 proof fn whole_pin_fits(
   exact: Motion,
-  pinned: Motion,
+  aligned: Motion,
   rotation: Rotation,
   max_bits: Int,
   pin: Point,
 ) {
-  require agree_at(exact, pinned, pin), pinned.turns_by(rotation)
+  require agree_at(exact, aligned, pin), aligned.turns_by(rotation)
   require rotation.bits() <= max_bits
-  claim if stays_whole(pin, exact) { big.bit_size(of_motion(pinned).w) <= max_bits }
+  claim if stays_whole(pin, exact) { big.bit_size(of_motion(aligned).w) <= max_bits }
 
   if stays_whole(pin, exact) {
-    (m, r, p) = (of_motion(pinned), of_rotation(rotation), of_point(pin))
+    (m, r, p) = (of_motion(aligned), of_rotation(rotation), of_point(pin))
     image = of_motion(exact).image(p)
     target = Complex { x: cofactor(image.x, image.w), y: cofactor(image.y, image.w), w: 1 }
     same_is_transitive(target, image, m.image(p))

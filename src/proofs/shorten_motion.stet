@@ -78,25 +78,59 @@ proof fn same_distance(a: Complex, b: Complex, c: Complex, e: Complex, n: Int, d
   difference_of_same(b, e, c)
 }
 
-// `pinned` turns by nearly the same angle as `exact`, and agrees with it at the pivot.
-spec fn is_pinned(exact: Matrix, pinned: Matrix, pivot: Complex, angle: Fraction) -> Bool {
+// Whether the chord from the motion's turn to the short rotation is within the angle bound.
+spec fn turns_near(exact: Motion, short: Shortened) -> Bool {
+  is_no_longer_than(
+    minus(of_motion(exact).turn(), of_rotation(short.rotation)),
+    short.max_change_radians.numerator.value(),
+    short.max_change_radians.denominator.value(),
+  )
+}
+
+// Whether this keeps the old motion's mirror, and has the rotation and the bound of `short`.
+spec fn ShortenedMotion.turns_as(self, exact: Motion, short: Shortened) -> Bool {
+  @motion.mirrors() == exact.mirrors()
+    and @motion.turns_by(short.rotation)
+    and @max_change_radians == short.max_change_radians
+}
+
+// `aligned` turns by nearly the same angle as `exact`, and agrees with it at the pivot.
+spec fn is_aligned(exact: Matrix, aligned: Matrix, pivot: Complex, angle: Fraction) -> Bool {
   exact.w > 0
-    and pinned.w > 0
-    and exact.mirrors == pinned.mirrors
-    and is_same(exact.image(pivot), pinned.image(pivot))
+    and aligned.w > 0
+    and exact.mirrors == aligned.mirrors
+    and is_same(exact.image(pivot), aligned.image(pivot))
     and is_no_longer_than(
-      minus(exact.turn(), pinned.turn()),
+      minus(exact.turn(), aligned.turn()),
       angle.numerator.value(),
       angle.denominator.value(),
     )
 }
 
-// `rounded` differs from `pinned` only in its move, by at most 2 / steps.
-spec fn is_rounded(pinned: Matrix, rounded: Matrix, steps: Int) -> Bool {
+// `rounded` differs from `aligned` only in its move, by at most 2 / steps.
+spec fn is_rounded(aligned: Matrix, rounded: Matrix, steps: Int) -> Bool {
   rounded.w > 0
-    and pinned.mirrors == rounded.mirrors
-    and is_same(pinned.turn(), rounded.turn())
-    and is_no_longer_than(minus(pinned.shift(), rounded.shift()), 2, steps)
+    and aligned.mirrors == rounded.mirrors
+    and is_same(aligned.turn(), rounded.turn())
+    and is_no_longer_than(minus(aligned.shift(), rounded.shift()), 2, steps)
+}
+
+// Whether this is aligned with `exact` at the pivot, and its distance bound is angle × reach.
+spec fn ShortenedMotion.swings_about(self, exact: Motion, pivot: Pivot) -> Bool {
+  angle = @max_change_radians
+  is_aligned(of_motion(exact), of_motion(@motion), of_point(pivot.point), angle)
+    and @max_distance.is_ratio(
+      angle.numerator.value() * pivot.reach.value(),
+      angle.denominator.value() * pivot.parts.value(),
+    )
+}
+
+// Whether this is `aligned` with its move rounded, and with 2 / steps more in its distance bound.
+spec fn ShortenedMotion.is_rounding_of(self, aligned: ShortenedMotion, steps: Int) -> Bool {
+  (n, d) = (aligned.max_distance.numerator.value(), aligned.max_distance.denominator.value())
+  is_rounded(of_motion(aligned.motion), of_motion(@motion), steps)
+    and @max_change_radians == aligned.max_change_radians
+    and @max_distance.is_ratio(n * steps + 2 * d, d * steps)
 }
 
 // Whether the distance is angle × reach + slack / steps.
@@ -114,28 +148,28 @@ spec fn is_total(
   )
 }
 
-proof fn parts_add_up(total: Fraction, a: Fraction, b: Fraction, n: Int, d: Int, m: Int, e: Int) {
-  spec p = a.denominator.value()
-  spec q = b.denominator.value()
+// Adding 2 / steps to a fraction gives the same sum whether or not it's in lowest terms.
+proof fn parts_add_up(total: Fraction, swing: Fraction, n: Int, d: Int, steps: Int) {
+  spec p = swing.numerator.value()
+  spec q = swing.denominator.value()
 
-  require a.is_ratio(n, d), b.is_ratio(m, e)
-  require total.is_ratio(a.numerator.value() * q + b.numerator.value() * p, p * q)
+  require steps > 0, swing.is_ratio(n, d), total.is_ratio(p * steps + 2 * q, q * steps)
 
-  claim total.is_ratio(n * e + m * d, d * e)
+  claim total.is_ratio(n * steps + 2 * d, d * steps)
 
   ratios_agree(
     total.numerator.value(),
     total.denominator.value(),
-    n * e + m * d,
-    d * e,
-    a.numerator.value() * q + b.numerator.value() * p,
-    p * q,
+    n * steps + 2 * d,
+    d * steps,
+    p * steps + 2 * q,
+    q * steps,
   )
 }
 
 proof fn point_swings_near(
   exact: Matrix,
-  pinned: Matrix,
+  aligned: Matrix,
   pivot: Pivot,
   p: Complex,
   angle: Fraction,
@@ -146,33 +180,34 @@ proof fn point_swings_near(
   spec n = angle.numerator.value()
   spec d = angle.denominator.value()
 
-  require p.w > 0, is_no_longer_than(minus(p, c), reach, parts), is_pinned(exact, pinned, c, angle)
+  require p.w > 0,
+    is_no_longer_than(minus(p, c), reach, parts),
+    is_aligned(exact, aligned, c, angle)
 
-  claim is_no_longer_than(minus(exact.image(p), pinned.image(p)), n * reach, d * parts)
+  claim is_no_longer_than(minus(exact.image(p), aligned.image(p)), n * reach, d * parts)
 
-  (chord, arm) = (minus(exact.turn(), pinned.turn()), mirrored(minus(p, c), exact.mirrors))
+  (chord, arm) = (minus(exact.turn(), aligned.turn()), mirrored(minus(p, c), exact.mirrors))
   lengths_multiply(chord, n, d, arm, reach, parts)
-  swings_about(exact, pinned, c, p)
-  same_length(times(chord, arm), minus(exact.image(p), pinned.image(p)), n * reach, d * parts)
+  swings_about(exact, aligned, c, p)
+  same_length(times(chord, arm), minus(exact.image(p), aligned.image(p)), n * reach, d * parts)
 }
 
-proof fn drawing_swings_near(
+proof fn aligned_lands_near(
   exact: Motion,
-  pinned: Motion,
+  aligned: ShortenedMotion,
   pivot: Pivot,
   drawing: Drawing,
-  angle: Fraction,
-  swing: Fraction,
 ) {
-  spec top = angle.numerator.value() * pivot.reach.value()
-  spec bottom = angle.denominator.value() * pivot.parts.value()
+  spec angle = aligned.max_change_radians
+  spec swing = aligned.max_distance
 
-  require pivot.reaches(drawing), swing.is_ratio(top, bottom)
-  require is_pinned(of_motion(exact), of_motion(pinned), of_point(pivot.point), angle)
+  require pivot.reaches(drawing), aligned.swings_about(exact, pivot)
 
-  claim lands_within(exact, pinned, drawing, swing)
+  claim lands_within(exact, aligned.motion, drawing, swing)
 
-  (m, n) = (of_motion(exact), of_motion(pinned))
+  (m, n) = (of_motion(exact), of_motion(aligned.motion))
+  top = angle.numerator.value() * pivot.reach.value()
+  bottom = angle.denominator.value() * pivot.parts.value()
   prove every i in 0..max(drawing.count(), 1) {
     is_no_longer_than(
       minus(m.image(in_drawing(drawing, i)), n.image(in_drawing(drawing, i))),
@@ -191,14 +226,14 @@ proof fn drawing_swings_near(
   }
 }
 
-proof fn rounding_moves_point(pinned: Matrix, rounded: Matrix, p: Complex, steps: Int) {
-  require p.w > 0, pinned.w > 0, is_rounded(pinned, rounded, steps)
-  claim is_no_longer_than(minus(pinned.image(p), rounded.image(p)), 2, steps)
+proof fn rounding_moves_point(aligned: Matrix, rounded: Matrix, p: Complex, steps: Int) {
+  require p.w > 0, aligned.w > 0, is_rounded(aligned, rounded, steps)
+  claim is_no_longer_than(minus(aligned.image(p), rounded.image(p)), 2, steps)
 
-  only_moves_differ(pinned, rounded, p)
+  only_moves_differ(aligned, rounded, p)
   same_length(
-    minus(pinned.shift(), rounded.shift()),
-    minus(pinned.image(p), rounded.image(p)),
+    minus(aligned.shift(), rounded.shift()),
+    minus(aligned.image(p), rounded.image(p)),
     2,
     steps,
   )
@@ -206,7 +241,7 @@ proof fn rounding_moves_point(pinned: Matrix, rounded: Matrix, p: Complex, steps
 
 proof fn point_lands_near(
   exact: Matrix,
-  pinned: Matrix,
+  aligned: Matrix,
   rounded: Matrix,
   pivot: Pivot,
   p: Complex,
@@ -214,13 +249,13 @@ proof fn point_lands_near(
   steps: Int,
   distance: Fraction,
 ) {
-  require p.w > 0, is_pinned(exact, pinned, of_point(pivot.point), angle)
+  require p.w > 0, is_aligned(exact, aligned, of_point(pivot.point), angle)
   require is_no_longer_than(
     minus(p, of_point(pivot.point)),
     pivot.reach.value(),
     pivot.parts.value(),
   )
-  require is_rounded(pinned, rounded, steps), is_total(distance, angle, pivot, 2, steps)
+  require is_rounded(aligned, rounded, steps), is_total(distance, angle, pivot, 2, steps)
   claim is_no_longer_than(
     minus(exact.image(p), rounded.image(p)),
     distance.numerator.value(),
@@ -229,9 +264,9 @@ proof fn point_lands_near(
 
   top = angle.numerator.value() * pivot.reach.value()
   bottom = angle.denominator.value() * pivot.parts.value()
-  (a, b, c) = (exact.image(p), pinned.image(p), rounded.image(p))
-  point_swings_near(exact, pinned, pivot, p, angle)
-  rounding_moves_point(pinned, rounded, p, steps)
+  (a, b, c) = (exact.image(p), aligned.image(p), rounded.image(p))
+  point_swings_near(exact, aligned, pivot, p, angle)
+  rounding_moves_point(aligned, rounded, p, steps)
   distances_add(a, b, c, top, bottom, 2, steps)
   same_bound(
     minus(a, c),
@@ -242,25 +277,31 @@ proof fn point_lands_near(
   )
 }
 
-proof fn drawing_lands_near(
+proof fn rounded_lands_near(
   exact: Motion,
-  pinned: Motion,
-  short: ShortenedMotion,
+  aligned: ShortenedMotion,
+  rounded: ShortenedMotion,
   pivot: Pivot,
   drawing: Drawing,
   steps: Int,
 ) {
-  spec angle = short.max_change_radians
-  spec distance = short.max_distance
+  spec angle = rounded.max_change_radians
+  spec distance = rounded.max_distance
 
-  require pivot.reaches(drawing),
-    is_pinned(of_motion(exact), of_motion(pinned), of_point(pivot.point), angle)
-  require is_rounded(of_motion(pinned), of_motion(short.motion), steps),
-    is_total(distance, angle, pivot, 2, steps)
+  require pivot.reaches(drawing), aligned.swings_about(exact, pivot)
+  require rounded.is_rounding_of(aligned, steps)
 
-  claim lands_within(exact, short.motion, drawing, distance)
+  claim is_total(distance, angle, pivot, 2, steps)
+  claim lands_within(exact, rounded.motion, drawing, distance)
 
-  (m, n) = (of_motion(exact), of_motion(short.motion))
+  parts_add_up(
+    distance,
+    aligned.max_distance,
+    angle.numerator.value() * pivot.reach.value(),
+    angle.denominator.value() * pivot.parts.value(),
+    steps,
+  )
+  (m, n) = (of_motion(exact), of_motion(rounded.motion))
   prove every i in 0..max(drawing.count(), 1) {
     is_no_longer_than(
       minus(m.image(in_drawing(drawing, i)), n.image(in_drawing(drawing, i))),
@@ -268,31 +309,49 @@ proof fn drawing_lands_near(
       distance.denominator.value(),
     )
   } by {
-    point_lands_near(m, of_motion(pinned), n, pivot, in_drawing(drawing, i), angle, steps, distance)
+    point_lands_near(
+      m,
+      of_motion(aligned.motion),
+      n,
+      pivot,
+      in_drawing(drawing, i),
+      angle,
+      steps,
+      distance,
+    )
   }
 }
 
-proof fn pivot_is_pinned(
+proof fn shortened_turn_is_near(exact: Motion, from: Rotation, short: Shortened) {
+  spec angle = short.max_change_radians
+
+  require exact.turns_by(from), is_change_bounded(from, short.rotation, angle)
+
+  claim turns_near(exact, short)
+
+  (to, n, d) = (of_rotation(short.rotation), angle.numerator.value(), angle.denominator.value())
+  chord_is_bounded(from, short.rotation, angle)
+  same_distance(of_rotation(from), to, of_motion(exact).turn(), to, n, d)
+}
+
+proof fn pivot_is_aligned(
   exact: Motion,
-  pinned: Motion,
-  from: Rotation,
+  aligned: Motion,
   short: Shortened,
   pivot: Point,
   target: Point,
 ) {
   spec angle = short.max_change_radians
 
-  require exact.turns_by(from), pinned.turns_by(short.rotation), exact.mirrors() == pinned.mirrors()
-  require is_change_bounded(from, short.rotation, angle)
-  require exact.takes(pivot, target), pinned.takes(pivot, target)
+  require turns_near(exact, short), aligned.turns_by(short.rotation)
+  require exact.mirrors() == aligned.mirrors()
+  require exact.takes(pivot, target), aligned.takes(pivot, target)
 
-  claim is_pinned(of_motion(exact), of_motion(pinned), of_point(pivot), angle)
-  claim angle.numerator.value() >= 0
+  claim is_aligned(of_motion(exact), of_motion(aligned), of_point(pivot), angle)
 
-  (m, n) = (of_motion(exact), of_motion(pinned))
-  chord_is_bounded(from, short.rotation, angle)
+  (m, n) = (of_motion(exact), of_motion(aligned))
   same_distance(
-    of_rotation(from),
+    m.turn(),
     of_rotation(short.rotation),
     m.turn(),
     n.turn(),
