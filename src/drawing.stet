@@ -16,10 +16,12 @@ import ./lowest_terms {
   shared_factor_divides, shared_factors_scale, smaller_denominator_serves,
 }
 import ./matrix { Matrix, divisor_of_image }
-import ./motion { Motion, cancel_limit, divides_cancel_limit, of_motion }
+import ./motion { Motion, motion_limit, divides_motion_limit, of_motion }
 import ./packed { Pairs, are_products, product_of, equal_pairs }
 import ./point { Point }
-import ./rotation { Rotation, divisor_of_rotated, is_on_circle }
+import ./rotation {
+  Rotation, divides_rotation_limit, divisor_of_rotated, is_on_circle, rotation_limit,
+}
 
 // A list of points that rotates much faster than a List<Point>. Its denominator is the least that
 // serves them all, so `==` compares the points.
@@ -192,29 +194,17 @@ pub fn Drawing.rotated(self, rotation: Rotation) -> Drawing {
   spec a = rotation.x.value()
   spec b = rotation.y.value()
   spec d = rotation.denominator.value()
-  var pairs = @pairs.transformed(Affine.of_rotation(rotation))
+  pairs = @pairs.transformed(Affine.of_rotation(rotation))
   spec products = pairs.numbers()
 
-  // With d as the rotation's denominator, rotating back multiplies the old numerators by d², and
-  // those have nothing in common with the old denominator. So whatever cancels divides
-  // d gcd(d, denominator).
   proof factor_after_rotating(products, @pairs.numbers(), @denominator.value(), a, b, d)
-  common = pairs.cancel(rotation.denominator.mul(gcd(rotation.denominator, @denominator)))
-  proof shared_factor_divides(products, @denominator.value() * d)
-  denominator = divide_exactly(@denominator.mul(rotation.denominator), common)
-
-  proof canceled_drawing_is_lowest(
-    products,
-    @denominator.value() * d,
-    pairs.numbers(),
-    denominator.value(),
-  )
-  turned = Drawing { pairs, denominator }
+  turned =
+    cancel(pairs, @denominator.mul(rotation.denominator), rotation.limit_on_canceling(@denominator))
+  spec common = shared_factor(products, @denominator.value() * d)
   prove every i in 0..@count() {
     turned.has_ratio(i, a * @x(i) - b * @y(i), b * @x(i) + a * @y(i), d * @denominator.value())
   } by {
-    prove turned.x(i) * common.value() == products[2 * i]
-      and turned.y(i) * common.value() == products[2 * i + 1]
+    prove turned.x(i) * common == products[2 * i] and turned.y(i) * common == products[2 * i + 1]
     prove products[2 * i] == a * @x(i) - b * @y(i) and products[2 * i + 1] == b * @x(i) + a * @y(i)
   }
 
@@ -247,7 +237,7 @@ pub fn Drawing.moved(self, motion: Motion) -> Drawing {
     y: map.y.mul(scale),
   }
 
-  var pairs = @pairs.transformed(scaled)
+  pairs = @pairs.transformed(scaled)
   spec products = pairs.numbers()
   spec whole = motion.denominator.value() * scale.value()
   spec parts = Scaling { map: scaled.over(1), spare: spare.value(), scale: scale.value() }
@@ -259,12 +249,7 @@ pub fn Drawing.moved(self, motion: Motion) -> Drawing {
     of_motion(motion),
     parts,
   )
-  common = pairs.cancel(motion.limit_on_canceling(scale))
-  proof shared_factor_divides(products, whole)
-  denominator = divide_exactly(motion.denominator.mul(scale), common)
-
-  proof canceled_drawing_is_lowest(products, whole, pairs.numbers(), denominator.value())
-  moved = Drawing { pairs, denominator }
+  moved = cancel(pairs, motion.denominator.mul(scale), motion.limit_on_canceling(scale))
   prove every i in 0..@count() {
     of_motion(motion).takes(in_drawing(self, i), in_drawing(moved, i))
   } by {
@@ -273,9 +258,27 @@ pub fn Drawing.moved(self, motion: Motion) -> Drawing {
       parts,
       in_drawing(self, i),
       in_drawing(moved, i),
-      common.value(),
+      shared_factor(products, whole),
     )
   }
 
   moved
+}
+
+// Builds a drawing in lowest terms. `limit` has the same factor in common with the numerators as
+// `denominator` has, and is often much shorter.
+fn cancel(take pairs: Pairs, denominator: Integer, take limit: Integer) -> Drawing {
+  spec numbers = (old pairs).numbers()
+  spec shared = shared_factor(numbers, denominator.value())
+  proved require denominator.value() > 0, limit.value() > 0
+  proved require shared_factor(pairs.numbers(), limit.value())
+    == shared_factor(pairs.numbers(), denominator.value())
+  claim are_multiples(numbers, shared, result.pairs.numbers())
+  claim result.denominator.value() * shared == denominator.value()
+
+  common = pairs.cancel(limit)
+  proof shared_factor_divides(numbers, denominator.value())
+  parts = divide_exactly(denominator, common)
+  proof canceled_drawing_is_lowest(numbers, denominator.value(), pairs.numbers(), parts.value())
+  Drawing { pairs, denominator: parts }
 }

@@ -235,12 +235,12 @@ pub fn Motion.then(self, next: Motion) -> Motion {
   cancel(map, @denominator.mul(next.denominator), overlap.mul(overlap).mul(overlap))
 }
 
-pub spec fn cancel_limit(w: Int, e: Int) -> Int { w * gcd_of(w * w, e) }
+pub spec fn motion_limit(w: Int, e: Int) -> Int { w * gcd_of(w * w, e) }
 
 // Returns a multiple of whatever cancels when this moves points that are in lowest terms over
 // `denominator`. Starting from it keeps the gcds short when long points get one more small motion.
 internal fn Motion.limit_on_canceling(self, denominator: Integer) -> Integer {
-  claim result.value() == cancel_limit(@denominator.value(), denominator.value())
+  claim result.value() == motion_limit(@denominator.value(), denominator.value())
 
   @denominator.mul(gcd(@denominator.mul(@denominator), denominator))
 }

@@ -101,10 +101,6 @@ pub fn Point.rotated(self, rotation: Rotation) -> Point {
 
   x = rotation.x.mul(@x).sub(rotation.y.mul(@y))
   y = rotation.y.mul(@x).add(rotation.x.mul(@y))
-
-  // Whatever cancels divides this, as in a Drawing. Starting from it keeps the gcds short when a
-  // point that has been turned many times gets one more small rotation.
-  limit = rotation.denominator.mul(gcd(rotation.denominator, @denominator))
   proof factor_of_rotated(
     rotation.x.value(),
     rotation.y.value(),
@@ -113,7 +109,7 @@ pub fn Point.rotated(self, rotation: Rotation) -> Point {
     @y.value(),
     @denominator.value(),
   )
-  common = gcd(gcd(limit, x), y)
+  common = gcd(gcd(rotation.limit_on_canceling(@denominator), x), y)
   cancel(x, y, rotation.denominator.mul(@denominator), common)
 }
 

@@ -207,6 +207,18 @@ internal fn Rotation.turned(self, count: Int) -> Rotation {
   }
 }
 
+// With d as a rotation's denominator, rotating back multiplies the old numerators by d², and those
+// have nothing in common with their denominator e. So whatever cancels divides this.
+pub spec fn rotation_limit(d: Int, e: Int) -> Int { d * gcd_of(d, e) }
+
+// Returns a multiple of whatever cancels when this turns points that are in lowest terms over
+// `denominator`. Starting from it keeps the gcds short when long points get one more small turn.
+internal fn Rotation.limit_on_canceling(self, denominator: Integer) -> Integer {
+  claim result.value() == rotation_limit(@denominator.value(), denominator.value())
+
+  @denominator.mul(gcd(@denominator, denominator))
+}
+
 // Builds a rotation from three integers whose greatest common divisor is `common`.
 fn cancel(
   take x: Integer,

@@ -171,7 +171,7 @@ proof fn ints_are_canceled(points: [(Int, Int)], d: Int, parts: [Int]) {
 
 // Whatever cancels after a rotation divides d gcd(d, e).
 proof fn factor_after_rotating(products: [Int], numbers: [Int], e: Int, a: Int, b: Int, d: Int) {
-  spec limit = d * gcd_of(d, e)
+  spec limit = rotation_limit(d, e)
 
   require d > 0, e > 0, is_on_circle(a, b, d), shared_factor(numbers, e) == 1
   require numbers.size % 2 == 0,
@@ -189,10 +189,7 @@ proof fn factor_after_rotating(products: [Int], numbers: [Int], e: Int, a: Int, 
 
   divides_sum(common, d, e * d, 0, e * d)
   divides_scaled_factor(common, d * d, numbers, e)
-  divides_gcd(common, d * d, d * e)
-  gcd_scales(d, d, e)
-  gcd_divides(d, e)
-  is_multiple(limit, cofactor(e, gcd_of(d, e)), e * d)
+  divides_rotation_limit(common, d, e)
   smaller_denominator_serves(products, e * d, limit)
 }
 
@@ -236,7 +233,7 @@ proof fn divisor_of_product(common: Int, m: Matrix, parts: Scaling, p: Complex) 
 }
 
 proof fn factor_after_moving(products: [Int], numbers: [Int], e: Int, m: Matrix, parts: Scaling) {
-  spec limit = cancel_limit(m.w, parts.scale)
+  spec limit = motion_limit(m.w, parts.scale)
   spec whole = m.w * parts.scale
 
   require m.is_rigid(), parts.is_for(m, e), shared_factor(numbers, e) == 1
@@ -255,6 +252,6 @@ proof fn factor_after_moving(products: [Int], numbers: [Int], e: Int, m: Matrix,
 
   divides_sum(common, m.w * m.w * parts.spare, whole, 0, whole)
   divides_scaled_factor(common, cube, numbers, e)
-  divides_cancel_limit(common, m.w, parts.scale)
+  divides_motion_limit(common, m.w, parts.scale)
   smaller_denominator_serves(products, whole, limit)
 }

@@ -32,16 +32,16 @@ proof fn canceled_matrix_is_lowest(m: Matrix, lowest: Matrix) {
   prove (lowest.a * lowest.a + lowest.b * lowest.b - lowest.w * lowest.w) * (k * k) == 0
 }
 
-pub proof fn divides_cancel_limit(common: Int, w: Int, e: Int) {
+pub proof fn divides_motion_limit(common: Int, w: Int, e: Int) {
   require w > 0, e > 0, divides(common, w * w * w), divides(common, w * e)
-  claim cancel_limit(w, e) > 0
-    and divides(common, cancel_limit(w, e))
-    and divides(cancel_limit(w, e), w * e)
+  claim motion_limit(w, e) > 0
+    and divides(common, motion_limit(w, e))
+    and divides(motion_limit(w, e), w * e)
 
   divides_gcd(common, w * (w * w), w * e)
   gcd_scales(w, w * w, e)
   gcd_divides(w * w, e)
-  is_multiple(cancel_limit(w, e), cofactor(e, gcd_of(w * w, e)), w * e)
+  is_multiple(motion_limit(w, e), cofactor(e, gcd_of(w * w, e)), w * e)
 }
 
 // Whatever cancels from a moved point divides w³ and the new denominator, and so their gcd.
@@ -50,14 +50,14 @@ pub proof fn factor_of_moved(m: Matrix, p: Complex) {
 
   require m.is_rigid(), p.w > 0, common_factor(p.x, p.y, p.w) == 1
 
-  claim common_factor(q.x, q.y, cancel_limit(m.w, p.w)) == common_factor(q.x, q.y, q.w)
+  claim common_factor(q.x, q.y, motion_limit(m.w, p.w)) == common_factor(q.x, q.y, q.w)
 
   common = common_factor(q.x, q.y, q.w)
   common_factor_divides(q.x, q.y, q.w)
   divisor_of_image(common, m, p)
   divides_multiplier(common, m.w * m.w * m.w, p.x, p.y, p.w)
-  divides_cancel_limit(common, m.w, p.w)
-  divisor_serves(q.x, q.y, q.w, cancel_limit(m.w, p.w))
+  divides_motion_limit(common, m.w, p.w)
+  divisor_serves(q.x, q.y, q.w, motion_limit(m.w, p.w))
 }
 
 proof fn factor_divides_second_cube(common: Int, m: Matrix, next: Matrix) {

@@ -67,20 +67,29 @@ proof fn factor_divides_square(common: Int, a: Int, b: Int, d: Int, x: Int, y: I
   divides_multiplier(common, d * d, x, y, e)
 }
 
-// Whatever cancels from a rotated point divides d² and d e, and so their gcd.
-pub proof fn factor_of_rotated(a: Int, b: Int, d: Int, p: Int, q: Int, e: Int) {
-  require d > 0, is_on_circle(a, b, d), e > 0, common_factor(p, q, e) == 1
-  claim common_factor(a * p - b * q, b * p + a * q, d * gcd_of(d, e))
-    == common_factor(a * p - b * q, b * p + a * q, d * e)
+pub proof fn divides_rotation_limit(common: Int, d: Int, e: Int) {
+  require d > 0, e > 0, divides(common, d * d), divides(common, d * e)
+  claim rotation_limit(d, e) > 0
+    and divides(common, rotation_limit(d, e))
+    and divides(rotation_limit(d, e), d * e)
 
-  (x, y, limit) = (a * p - b * q, b * p + a * q, d * gcd_of(d, e))
-  common = common_factor(x, y, d * e)
-  common_factor_divides(x, y, d * e)
-  factor_divides_square(common, a, b, d, p, q, e)
   divides_gcd(common, d * d, d * e)
   gcd_scales(d, d, e)
   gcd_divides(d, e)
-  is_multiple(limit, cofactor(e, gcd_of(d, e)), d * e)
+  is_multiple(rotation_limit(d, e), cofactor(e, gcd_of(d, e)), d * e)
+}
+
+// Whatever cancels from a rotated point divides d² and d e, and so their gcd.
+pub proof fn factor_of_rotated(a: Int, b: Int, d: Int, p: Int, q: Int, e: Int) {
+  require d > 0, is_on_circle(a, b, d), e > 0, common_factor(p, q, e) == 1
+  claim common_factor(a * p - b * q, b * p + a * q, rotation_limit(d, e))
+    == common_factor(a * p - b * q, b * p + a * q, d * e)
+
+  (x, y, limit) = (a * p - b * q, b * p + a * q, rotation_limit(d, e))
+  common = common_factor(x, y, d * e)
+  common_factor_divides(x, y, d * e)
+  factor_divides_square(common, a, b, d, p, q, e)
+  divides_rotation_limit(common, d, e)
   divisor_serves(x, y, d * e, limit)
 }
 
