@@ -4,15 +4,13 @@ import ./src/complex {
   Complex, difference_of_same, has_squared_length, in_drawing, is_same, lengths_agree, minus, norm,
   of_point, of_rotation, ratios_agree, same_is_transitive, times,
 }
-import ./src/divisors { gcd_scales }
 import ./src/drawing { Drawing, equal_drawings }
-import ./src/fraction { Fraction }
-import ./src/lowest_terms { lowest_terms_are_unique }
+import ./src/fraction { Fraction, equal_fractions }
 import ./src/matrix {
   composed_agrees, corners_settle_it, inverse_restores, rigid_keeps_distance, takes_same_points,
 }
 import ./src/motion { Motion, equal_motions, of_motion }
-import ./src/point { Point }
+import ./src/point { Point, equal_points }
 import ./src/rotation { Rotation }
 import ./src/shorten { Budget }
 import ./src/shorten_motion { shorten_motion }
@@ -378,40 +376,6 @@ fn agree_at(m: Motion, n: Motion, x: Int, y: Int) -> Bool {
   proof takes_same_points(of_motion(n), of_point(point), of_point(image), corner, of_point(image))
   proof same_is_transitive(of_motion(m).image(corner), of_point(image), of_motion(n).image(corner))
   true
-}
-
-// `==` compares values, as each is kept in lowest terms.
-pub proof fn equal_fractions(a: Fraction, b: Fraction) {
-  claim (a == b) == a.is_ratio(b.numerator.value(), b.denominator.value())
-
-  (p, q, r, s) =
-    (a.numerator.value(), a.denominator.value(), b.numerator.value(), b.denominator.value())
-  if p * s == r * q {
-    gcd_scales(s, p, q)
-    gcd_scales(q, r, s)
-    a.numerator.equals_by_value(b.numerator)
-    a.denominator.equals_by_value(b.denominator)
-  }
-}
-
-pub proof fn equal_points(a: Point, b: Point) {
-  claim (a == b) == is_same(of_point(a), of_point(b))
-
-  (p, q) = (of_point(a), of_point(b))
-  if is_same(p, q) { lowest_terms_are_unique(p.x, p.y, p.w, q.x, q.y, q.w) }
-  a.x.equals_by_value(b.x)
-  a.y.equals_by_value(b.y)
-  a.denominator.equals_by_value(b.denominator)
-}
-
-pub proof fn equal_rotations(a: Rotation, b: Rotation) {
-  claim (a == b) == is_same(of_rotation(a), of_rotation(b))
-
-  (p, q) = (of_rotation(a), of_rotation(b))
-  if is_same(p, q) { lowest_terms_are_unique(p.x, p.y, p.w, q.x, q.y, q.w) }
-  a.x.equals_by_value(b.x)
-  a.y.equals_by_value(b.y)
-  a.denominator.equals_by_value(b.denominator)
 }
 
 proof fn conjugate_cancels(r: Complex, back: Complex, p: Complex) {

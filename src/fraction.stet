@@ -26,6 +26,20 @@ pub spec fn Fraction.is_ratio(self, numerator: Int, denominator: Int) -> Bool {
   @numerator.value() * denominator == numerator * @denominator.value()
 }
 
+// Fractions of the same value are `==`.
+pub proof fn equal_fractions(a: Fraction, b: Fraction) {
+  claim (a == b) == a.is_ratio(b.numerator.value(), b.denominator.value())
+
+  (p, q, r, s) =
+    (a.numerator.value(), a.denominator.value(), b.numerator.value(), b.denominator.value())
+  if p * s == r * q {
+    gcd_scales(s, p, q)
+    gcd_scales(q, r, s)
+    a.numerator.equals_by_value(b.numerator)
+    a.denominator.equals_by_value(b.denominator)
+  }
+}
+
 pub fn Fraction.new(numerator: Int, denominator: Int = 1) -> Fraction {
   require denominator != 0
   claim result.is_ratio(numerator, denominator)

@@ -12,14 +12,12 @@ import ./divisors {
 import ./fraction { Fraction }
 import ./gcd { gcd }
 import ./integers { divide_exactly, is_one, sum_of_squares }
-import ./lowest_terms {
-  common_factor, common_factor_divides, divides_multiplier, divisor_serves, lowest_terms_are_unique,
-}
+import ./lowest_terms { common_factor, common_factor_divides, divides_multiplier, divisor_serves }
 import ./matrix {
   Matrix, divisor_of_image, factor_divides_scale, factor_is_common, has_common_factor,
   lowest_matrix_is_unique, same_matrix_takes, scaling_scales_factor,
 }
-import ./point { Point }
+import ./point { Point, equal_points }
 import ./rotation { Rotation, divisor_of_rotated, factor_on_circle, is_on_circle }
 
 // Mirrors in the x axis or not, then turns about the origin, and then moves. It's kept in lowest

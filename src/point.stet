@@ -1,12 +1,13 @@
 // Single points, with the arithmetic written plainly so that it can be proved.
 
 import big { Integer }
-import ./complex { of_point }
+import ./complex { is_same, of_point }
 import ./fraction { Fraction }
 import ./gcd { gcd }
 import ./integers { divide_exactly, is_one, one, sum_of_squares }
 import ./lowest_terms {
   canceling_is_complete, common_factor, common_factor_divides, common_factor_of_one,
+  lowest_terms_are_unique,
 }
 import ./motion { Motion, factor_of_moved, of_motion }
 import ./rotation { Rotation, factor_of_rotated }
@@ -33,6 +34,17 @@ pub Point is Shown {
 pub spec fn Point.is_ratio(self, x: Int, y: Int, denominator: Int) -> Bool {
   @x.value() * denominator == x * @denominator.value()
     and @y.value() * denominator == y * @denominator.value()
+}
+
+// Points in the same place are `==`.
+pub proof fn equal_points(a: Point, b: Point) {
+  claim (a == b) == is_same(of_point(a), of_point(b))
+
+  (p, q) = (of_point(a), of_point(b))
+  if is_same(p, q) { lowest_terms_are_unique(p.x, p.y, p.w, q.x, q.y, q.w) }
+  a.x.equals_by_value(b.x)
+  a.y.equals_by_value(b.y)
+  a.denominator.equals_by_value(b.denominator)
 }
 
 pub fn Point.new(x: Int, y: Int) -> Point {

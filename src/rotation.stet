@@ -3,6 +3,7 @@
 part proofs/rotation
 
 import big { Integer }
+import ./complex { is_same, of_rotation }
 import ./divisors {
   bezout, cofactor, divide_each_other, divides, divides_gcd, divides_overlap, divides_sum,
   divisor_is_smaller, gcd_divides, gcd_of, gcd_scales, is_multiple, overlap_divides_product,
@@ -12,7 +13,7 @@ import ./gcd { gcd }
 import ./integers { divide_exactly, is_one, one, sum_of_squares, zero }
 import ./lowest_terms {
   canceling_is_complete, common_factor, common_factor_divides, divides_common_factor,
-  divides_multiplier, divisor_serves, mirroring_keeps_lowest_terms,
+  divides_multiplier, divisor_serves, lowest_terms_are_unique, mirroring_keeps_lowest_terms,
 }
 
 // A rotation whose cosine is `x / denominator` and whose sine is `y / denominator`, so that's where
@@ -55,6 +56,17 @@ pub spec fn quarter_turned(x: Int, y: Int, count: Int) -> (Int, Int) {
     2 => (-x, -y)
     else => (y, -x)
   }
+}
+
+// Rotations with the same cosine and sine are `==`.
+pub proof fn equal_rotations(a: Rotation, b: Rotation) {
+  claim (a == b) == is_same(of_rotation(a), of_rotation(b))
+
+  (p, q) = (of_rotation(a), of_rotation(b))
+  if is_same(p, q) { lowest_terms_are_unique(p.x, p.y, p.w, q.x, q.y, q.w) }
+  a.x.equals_by_value(b.x)
+  a.y.equals_by_value(b.y)
+  a.denominator.equals_by_value(b.denominator)
 }
 
 pub fn Rotation.identity() -> Rotation {

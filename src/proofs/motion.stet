@@ -147,11 +147,7 @@ proof fn line_has_direction(p: Point, q: Point, run: Int, rise: Int) {
   claim run * run + rise * rise > 0
   claim is_on_circle(run * run - rise * rise, 2 * run * rise, run * run + rise * rise)
 
-  (u, v) = (of_point(p), of_point(q))
-  if is_same(u, v) { lowest_terms_are_unique(u.x, u.y, u.w, v.x, v.y, v.w) }
-  p.x.equals_by_value(q.x)
-  p.y.equals_by_value(q.y)
-  p.denominator.equals_by_value(q.denominator)
+  equal_points(p, q)
 }
 
 proof fn mirror_keeps_its_line(m: Matrix, r: Complex, p: Complex, q: Complex, run: Int, rise: Int) {
