@@ -1,13 +1,14 @@
 // Laws about several calls. This file is only here for its proofs, so users can't import it.
 
 import ./src/complex {
-  Complex, difference_of_same, has_squared_length, in_drawing, is_same, lengths_agree, minus, norm,
-  of_point, of_rotation, ratios_agree, same_is_transitive, times,
+  Complex, has_squared_length, in_drawing, is_same, minus, norm, of_point, of_rotation,
+  ratios_agree, same_is_transitive,
 }
 import ./src/drawing { Drawing, equal_drawings }
 import ./src/fraction { Fraction, equal_fractions }
 import ./src/matrix {
-  composed_agrees, corners_settle_it, inverse_restores, rigid_keeps_distance, takes_same_points,
+  Matrix, composed_agrees, corners_settle_it, inverse_restores, rigid_keeps_distance,
+  takes_same_points,
 }
 import ./src/motion { Motion, equal_motions, of_motion }
 import ./src/point { Point, equal_points }
@@ -21,7 +22,7 @@ pub fn distances(a: Point, b: Point, rotation: Rotation) -> (Fraction, Fraction)
 
   (moved_a, moved_b) = (a.rotated(rotation), b.rotated(rotation))
   (before, after) = (a.squared_distance(b), moved_a.squared_distance(moved_b))
-  proof distances_agree(rotation, a, b, moved_a, moved_b, before, after)
+  proof distances_agree(matrix_of(rotation), a, b, moved_a, moved_b, before, after)
   (before, after)
 }
 
@@ -30,19 +31,16 @@ pub fn there_and_back(point: Point, rotation: Rotation) -> Point {
   claim result == point
 
   inverse = rotation.inverse()
+  proof conjugate_is_inverse(matrix_of(rotation), matrix_of(inverse))
   there = point.rotated(rotation)
   back = there.rotated(inverse)
-
-  spec exact = times(of_rotation(inverse), times(of_rotation(rotation), of_point(point)))
-  proof two_steps(
+  proof inverse_restores(
+    matrix_of(rotation),
+    matrix_of(inverse),
     of_point(point),
-    of_rotation(rotation),
     of_point(there),
-    of_rotation(inverse),
     of_point(back),
   )
-  proof conjugate_cancels(of_rotation(rotation), of_rotation(inverse), of_point(point))
-  proof same_is_transitive(of_point(back), exact, of_point(point))
   proof equal_points(back, point)
   back
 }
@@ -53,25 +51,18 @@ pub fn at_once_and_in_steps(point: Point, first: Rotation, second: Rotation) -> 
 
   both = first.then(second)
   at_once = point.rotated(both)
+  prove matrix_of(both).takes(of_point(point), of_point(at_once))
   halfway = point.rotated(first)
   in_steps = halfway.rotated(second)
-
-  spec exact = times(of_rotation(second), times(of_rotation(first), of_point(point)))
-  proof one_step(
+  proof composed_agrees(
+    matrix_of(both),
+    matrix_of(first),
+    matrix_of(second),
     of_point(point),
-    of_rotation(first),
-    of_rotation(second),
-    of_rotation(both),
+    of_point(halfway),
+    of_point(in_steps),
     of_point(at_once),
   )
-  proof two_steps(
-    of_point(point),
-    of_rotation(first),
-    of_point(halfway),
-    of_rotation(second),
-    of_point(in_steps),
-  )
-  proof same_is_transitive(of_point(at_once), exact, of_point(in_steps))
   proof equal_points(at_once, in_steps)
   (at_once, in_steps)
 }
@@ -97,10 +88,11 @@ pub fn together_and_alone(drawing: Drawing, rotation: Rotation, index: Int) -> (
   turned = drawing.rotated(rotation)
   (start, together) = (try drawing.get(index), try turned.get(index))
   alone = start.rotated(rotation)
-  proof moves_with_drawing(drawing, turned, rotation, index, start, together)
+  proof has_turned(drawing, turned, rotation, index)
+  proof follows_drawing(drawing, turned, matrix_of(rotation), index, start, together)
   proof same_is_transitive(
     of_point(alone),
-    times(of_rotation(rotation), of_point(start)),
+    matrix_of(rotation).image(of_point(start)),
     of_point(together),
   )
   proof equal_points(together, alone)
@@ -121,9 +113,11 @@ pub fn distances_in_drawing(
   (a, b) = (try drawing.get(i), try drawing.get(j))
   (moved_a, moved_b) = (try turned.get(i), try turned.get(j))
   (before, after) = (a.squared_distance(b), moved_a.squared_distance(moved_b))
-  proof moves_with_drawing(drawing, turned, rotation, i, a, moved_a)
-  proof moves_with_drawing(drawing, turned, rotation, j, b, moved_b)
-  proof distances_agree(rotation, a, b, moved_a, moved_b, before, after)
+  proof has_turned(drawing, turned, rotation, i)
+  proof follows_drawing(drawing, turned, matrix_of(rotation), i, a, moved_a)
+  proof has_turned(drawing, turned, rotation, j)
+  proof follows_drawing(drawing, turned, matrix_of(rotation), j, b, moved_b)
+  proof distances_agree(matrix_of(rotation), a, b, moved_a, moved_b, before, after)
   (before, after)
 }
 
@@ -132,17 +126,21 @@ pub fn drawing_there_and_back(drawing: Drawing, rotation: Rotation) -> Drawing {
   claim result == drawing
 
   inverse = rotation.inverse()
+  proof conjugate_is_inverse(matrix_of(rotation), matrix_of(inverse))
   there = drawing.rotated(rotation)
   back = there.rotated(inverse)
   prove every i in 0..drawing.count() {
     back.has_ratio(i, drawing.x(i), drawing.y(i), drawing.denominator.value())
   } by {
-    (start, r, s) = (in_drawing(drawing, i), of_rotation(rotation), of_rotation(inverse))
     has_turned(drawing, there, rotation, i)
     has_turned(there, back, inverse, i)
-    two_steps(start, r, in_drawing(there, i), s, in_drawing(back, i))
-    conjugate_cancels(r, s, start)
-    same_is_transitive(in_drawing(back, i), times(s, times(r, start)), start)
+    inverse_restores(
+      matrix_of(rotation),
+      matrix_of(inverse),
+      in_drawing(drawing, i),
+      in_drawing(there, i),
+      in_drawing(back, i),
+    )
   }
 
   proof equal_drawings(back, drawing)
@@ -158,33 +156,38 @@ pub fn drawing_at_once_and_in_steps(
   claim result.0 == result.1
 
   both = first.then(second)
-  prove is_same(of_rotation(both), times(of_rotation(first), of_rotation(second)))
+  prove matrix_of(both).is_same_as(matrix_of(first).then(matrix_of(second)))
   at_once = drawing.rotated(both)
   halfway = drawing.rotated(first)
   in_steps = halfway.rotated(second)
   prove every i in 0..drawing.count() {
     at_once.has_ratio(i, in_steps.x(i), in_steps.y(i), in_steps.denominator.value())
   } by {
-    (start, r, s) = (in_drawing(drawing, i), of_rotation(first), of_rotation(second))
     has_turned(drawing, at_once, both, i)
     has_turned(drawing, halfway, first, i)
     has_turned(halfway, in_steps, second, i)
-    one_step(start, r, s, of_rotation(both), in_drawing(at_once, i))
-    two_steps(start, r, in_drawing(halfway, i), s, in_drawing(in_steps, i))
-    same_is_transitive(in_drawing(at_once, i), times(s, times(r, start)), in_drawing(in_steps, i))
+    composed_agrees(
+      matrix_of(both),
+      matrix_of(first),
+      matrix_of(second),
+      in_drawing(drawing, i),
+      in_drawing(halfway, i),
+      in_drawing(in_steps, i),
+      in_drawing(at_once, i),
+    )
   }
 
   proof equal_drawings(at_once, in_steps)
   (at_once, in_steps)
 }
 
-// The same laws for motions. Two points are exactly as far apart after one as before it.
+// Motions keep each law that rotations do. First, two points stay exactly as far apart.
 pub fn moved_distances(a: Point, b: Point, motion: Motion) -> (Fraction, Fraction) {
   claim result.0 == result.1
 
   (moved_a, moved_b) = (a.moved(motion), b.moved(motion))
   (before, after) = (a.squared_distance(b), moved_a.squared_distance(moved_b))
-  proof moved_distances_agree(motion, a, b, moved_a, moved_b, before, after)
+  proof distances_agree(of_motion(motion), a, b, moved_a, moved_b, before, after)
   (before, after)
 }
 
@@ -232,7 +235,8 @@ pub fn moved_together_and_alone(drawing: Drawing, motion: Motion, index: Int) ->
   moved = drawing.moved(motion)
   (start, together) = (try drawing.get(index), try moved.get(index))
   alone = start.moved(motion)
-  proof follows_drawing(drawing, moved, motion, index, start, together)
+  proof has_moved(drawing, moved, motion, index)
+  proof follows_drawing(drawing, moved, of_motion(motion), index, start, together)
   proof same_is_transitive(
     of_point(together),
     of_motion(motion).image(of_point(start)),
@@ -255,9 +259,11 @@ pub fn distances_in_moved_drawing(
   (a, b) = (try drawing.get(i), try drawing.get(j))
   (moved_a, moved_b) = (try moved.get(i), try moved.get(j))
   (before, after) = (a.squared_distance(b), moved_a.squared_distance(moved_b))
-  proof follows_drawing(drawing, moved, motion, i, a, moved_a)
-  proof follows_drawing(drawing, moved, motion, j, b, moved_b)
-  proof moved_distances_agree(motion, a, b, moved_a, moved_b, before, after)
+  proof has_moved(drawing, moved, motion, i)
+  proof follows_drawing(drawing, moved, of_motion(motion), i, a, moved_a)
+  proof has_moved(drawing, moved, motion, j)
+  proof follows_drawing(drawing, moved, of_motion(motion), j, b, moved_b)
+  proof distances_agree(of_motion(motion), a, b, moved_a, moved_b, before, after)
   (before, after)
 }
 
@@ -354,7 +360,7 @@ pub fn reported_and_found(
 pub fn agree_on_corners(m: Motion, n: Motion) -> Bool {
   claim result == (m == n)
 
-  if not agree_at(m, n, 0, 0) or not agree_at(m, n, 1, 0) or not agree_at(m, n, 0, 1) {
+  if not move_alike(m, n, 0, 0) or not move_alike(m, n, 1, 0) or not move_alike(m, n, 0, 1) {
     return false
   }
 
@@ -363,7 +369,8 @@ pub fn agree_on_corners(m: Motion, n: Motion) -> Bool {
   true
 }
 
-fn agree_at(m: Motion, n: Motion, x: Int, y: Int) -> Bool {
+// Whether both motions put the whole point (x, y) in the same place.
+fn move_alike(m: Motion, n: Motion, x: Int, y: Int) -> Bool {
   spec corner = Complex { x, y, w: 1 }
   claim if result {
     is_same(of_motion(m).image(corner), of_motion(n).image(corner))
@@ -378,41 +385,15 @@ fn agree_at(m: Motion, n: Motion, x: Int, y: Int) -> Bool {
   true
 }
 
-proof fn conjugate_cancels(r: Complex, back: Complex, p: Complex) {
-  require norm(r) == r.w * r.w, back == Complex { ..r, y: -r.y }
-  claim is_same(times(back, times(r, p)), p)
+// A rotation is a motion with no mirror and no move, so the lemmas about a Matrix serve both.
+spec fn matrix_of(rotation: Rotation) -> Matrix {
+  r = of_rotation(rotation)
+  Matrix { mirrors: false, a: r.x, b: r.y, x: 0, y: 0, w: r.w }
 }
 
-proof fn distance_is_kept(
-  n: Int,
-  d: Int,
-  r: Complex,
-  p: Complex,
-  q: Complex,
-  moved_p: Complex,
-  moved_q: Complex,
-) {
-  require r.w > 0, p.w > 0, q.w > 0, moved_q.w > 0, norm(r) == r.w * r.w
-  require is_same(moved_p, times(r, p)), is_same(moved_q, times(r, q))
-  require has_squared_length(minus(p, q), n, d)
-  claim has_squared_length(minus(moved_p, moved_q), n, d)
-
-  // Rotating the difference keeps its length, and gives the difference of the rotated points.
-  lengths_agree(n, d, times(r, minus(p, q)), minus(times(r, p), times(r, q)))
-
-  // Putting each of those in lowest terms doesn't change their difference.
-  difference_of_same(times(r, q), moved_q, times(r, p))
-  difference_of_same(times(r, p), moved_p, moved_q)
-}
-
-proof fn one_step(start: Complex, a: Complex, b: Complex, both: Complex, end: Complex) {
-  require start.w > 0, both.w > 0, is_same(both, times(a, b)), is_same(end, times(both, start))
-  claim is_same(end, times(b, times(a, start)))
-}
-
-proof fn two_steps(start: Complex, a: Complex, middle: Complex, b: Complex, end: Complex) {
-  require b.w > 0, middle.w > 0, is_same(middle, times(a, start)), is_same(end, times(b, middle))
-  claim is_same(end, times(b, times(a, start)))
+proof fn conjugate_is_inverse(m: Matrix, back: Matrix) {
+  require not m.mirrors, m.x == 0, m.y == 0, back == Matrix { ..m, b: -m.b }
+  claim back.is_same_as(m.inverse())
 }
 
 spec fn is_squared_distance(distance: Fraction, a: Point, b: Point) -> Bool {
@@ -423,30 +404,6 @@ spec fn is_squared_distance(distance: Fraction, a: Point, b: Point) -> Bool {
   )
 }
 
-proof fn distances_agree(
-  rotation: Rotation,
-  a: Point,
-  b: Point,
-  moved_a: Point,
-  moved_b: Point,
-  before: Fraction,
-  after: Fraction,
-) {
-  spec r = of_rotation(rotation)
-
-  require is_same(of_point(moved_a), times(r, of_point(a))),
-    is_same(of_point(moved_b), times(r, of_point(b)))
-  require is_squared_distance(before, a, b), is_squared_distance(after, moved_a, moved_b)
-
-  claim before == after
-
-  (n, d) = (before.numerator.value(), before.denominator.value())
-  gap = minus(of_point(moved_a), of_point(moved_b))
-  distance_is_kept(n, d, r, of_point(a), of_point(b), of_point(moved_a), of_point(moved_b))
-  ratios_agree(n, d, after.numerator.value(), after.denominator.value(), norm(gap), gap.w * gap.w)
-  equal_fractions(before, after)
-}
-
 proof fn has_one_point(drawing: Drawing, index: Int, a: Point, b: Point) {
   require drawing.has_point(index, a), drawing.has_point(index, b)
   claim a == b
@@ -455,33 +412,13 @@ proof fn has_one_point(drawing: Drawing, index: Int, a: Point, b: Point) {
   equal_points(a, b)
 }
 
-proof fn moves_with_drawing(
-  drawing: Drawing,
-  turned: Drawing,
-  rotation: Rotation,
-  index: Int,
-  start: Point,
-  end: Point,
-) {
-  spec r = of_rotation(rotation)
-
-  require 0 <= index < drawing.count(), turned.is_rotation_of(drawing, rotation)
-  require drawing.has_point(index, start), turned.has_point(index, end)
-
-  claim is_same(of_point(end), times(r, of_point(start)))
-
-  has_turned(drawing, turned, rotation, index)
-  same_is_transitive(of_point(end), in_drawing(turned, index), times(r, in_drawing(drawing, index)))
-  same_is_transitive(of_point(end), times(r, in_drawing(drawing, index)), times(r, of_point(start)))
-}
-
 proof fn has_turned(drawing: Drawing, turned: Drawing, rotation: Rotation, index: Int) {
   require 0 <= index < drawing.count(), turned.is_rotation_of(drawing, rotation)
-  claim is_same(in_drawing(turned, index), times(of_rotation(rotation), in_drawing(drawing, index)))
+  claim matrix_of(rotation).takes(in_drawing(drawing, index), in_drawing(turned, index))
 }
 
-proof fn moved_distances_agree(
-  motion: Motion,
+proof fn distances_agree(
+  m: Matrix,
   a: Point,
   b: Point,
   moved_a: Point,
@@ -489,21 +426,15 @@ proof fn moved_distances_agree(
   before: Fraction,
   after: Fraction,
 ) {
-  require motion.takes(a, moved_a), motion.takes(b, moved_b)
+  require m.is_rigid(),
+    m.takes(of_point(a), of_point(moved_a)),
+    m.takes(of_point(b), of_point(moved_b))
   require is_squared_distance(before, a, b), is_squared_distance(after, moved_a, moved_b)
   claim before == after
 
   (n, d) = (before.numerator.value(), before.denominator.value())
   gap = minus(of_point(moved_a), of_point(moved_b))
-  rigid_keeps_distance(
-    n,
-    d,
-    of_motion(motion),
-    of_point(a),
-    of_point(b),
-    of_point(moved_a),
-    of_point(moved_b),
-  )
+  rigid_keeps_distance(n, d, m, of_point(a), of_point(b), of_point(moved_a), of_point(moved_b))
   ratios_agree(n, d, after.numerator.value(), after.denominator.value(), norm(gap), gap.w * gap.w)
   equal_fractions(before, after)
 }
@@ -511,17 +442,17 @@ proof fn moved_distances_agree(
 proof fn follows_drawing(
   drawing: Drawing,
   moved: Drawing,
-  motion: Motion,
+  m: Matrix,
   index: Int,
   start: Point,
   end: Point,
 ) {
-  require 0 <= index < drawing.count(), moved.is_motion_of(drawing, motion)
+  require m.w > 0, m.takes(in_drawing(drawing, index), in_drawing(moved, index))
   require drawing.has_point(index, start), moved.has_point(index, end)
-  claim motion.takes(start, end)
+  claim m.takes(of_point(start), of_point(end))
 
   takes_same_points(
-    of_motion(motion),
+    m,
     in_drawing(drawing, index),
     in_drawing(moved, index),
     of_point(start),
