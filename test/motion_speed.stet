@@ -1,41 +1,15 @@
-// Checks that motions take at most a few times as long as rotations of the same size do. Each job
-// is timed against its counterpart, so it doesn't matter how fast the machine is.
+// Checks that motions take at most a few times as long as rotations of the same size do.
 
 import big
 import random
 import rotations { Drawing, Fraction, Motion, Point, Rotation, approximate, shorten_motion }
+import ./harness { after_each, keeps_pace, timed }
 
 const link_count = 4000
 const point_count = 200_000
 
 // How many times as long a motion may take. The slowest job takes about 4.
-const allowance = 8
-
-fn time_of<T: Owned>(job: fn() -> T) -> Duration {
-  start = Clock.monotonic()
-  _ = job()
-  Clock.monotonic() - start
-}
-
-// A busy machine can slow down any one run, so each job is judged by its best.
-fn keeps_pace<R: Owned, M: Owned>(name: Str, rotating: fn() -> R, moving: fn() -> M) -> Bool {
-  var usual = time_of(() => rotating()), taken = time_of(() => moving())
-  for tries in 1..10 {
-    if tries >= 3 and taken <= usual * allowance { break }
-    usual = min(usual, time_of(() => rotating()))
-    taken = min(taken, time_of(() => moving()))
-  }
-
-  Console.print("{name}: {taken.micros()} µs, and rotations took {usual.micros()} µs")
-  if taken > usual * allowance { Log.line("too slow: {name}") }
-  taken <= usual * allowance
-}
-
-fn after_each<T: Owned, L>(take start: T, links: [L], step: fn(T, L) -> T) -> T {
-  var total = start
-  for link in links { total = step(total, link) }
-  total
-}
+const allowance = 8.0
 
 fn hinges(count: Int, parts: Int = 1) -> List<Motion> {
   List.filled_by(count, i => {
@@ -57,38 +31,45 @@ fn chains_keep_pace() -> Bool {
   results = [
     keeps_pace(
       "add links at the end",
-      () => after_each(Rotation.identity(), turns, (total, turn) => total.then(turn)),
-      () => after_each(Motion.identity(), links, (total, link) => total.then(link)),
+      allowance,
+      () => after_each(Rotation.identity(), turns, Rotation.then),
+      () => after_each(Motion.identity(), links, Motion.then),
     ),
     keeps_pace(
       "add mirrored links at the start",
+      allowance,
       () => after_each(Rotation.identity(), turns, (total, turn) => turn.then(total)),
       () => after_each(Motion.identity(), mirrors, (total, link) => link.then(total)),
     ),
     keeps_pace(
       "add links whose hinges have one denominator",
-      () => after_each(Rotation.identity(), turns, (total, turn) => total.then(turn)),
-      () => after_each(Motion.identity(), decimal, (total, link) => total.then(link)),
+      allowance,
+      () => after_each(Rotation.identity(), turns, Rotation.then),
+      () => after_each(Motion.identity(), decimal, Motion.then),
     ),
     keeps_pace(
       "add links whose hinges are floats",
-      () => after_each(Rotation.identity(), turns, (total, turn) => total.then(turn)),
-      () => after_each(Motion.identity(), binary, (total, link) => total.then(link)),
+      allowance,
+      () => after_each(Rotation.identity(), turns, Rotation.then),
+      () => after_each(Motion.identity(), binary, Motion.then),
     ),
     keeps_pace(
       "repeat one link",
+      allowance,
       () => after_each(Rotation.identity(), turns, (total, _) => total.then(turns[1])),
       () => after_each(Motion.identity(), links, (total, _) => total.then(links[1])),
     ),
     keeps_pace(
       "move a point by each link",
-      () => after_each(point, turns, (last, turn) => last.rotated(turn)),
-      () => after_each(point, links, (last, link) => last.moved(link)),
+      allowance,
+      () => after_each(point, turns, Point.rotated),
+      () => after_each(point, links, Point.moved),
     ),
     keeps_pace(
       "move a drawing by each link",
-      () => after_each(drawing, turns, (last, turn) => last.rotated(turn)),
-      () => after_each(drawing, links, (last, link) => last.moved(link)),
+      allowance,
+      () => after_each(drawing, turns, Drawing.rotated),
+      () => after_each(drawing, links, Drawing.moved),
     ),
   ]
   not results.has(false)
@@ -117,10 +98,16 @@ fn drawing_keeps_pace(name: Str, drawing: Drawing, motion: Motion) -> Bool {
   (turn_back, move_back) = (rotation.inverse(), motion.inverse())
   there = keeps_pace(
     "{name}, with {motion.bits()} bits against {rotation.bits()}",
+    allowance,
     () => drawing.rotated(rotation),
     () => drawing.moved(motion),
   )
-  back = keeps_pace("undo that", () => turned.rotated(turn_back), () => moved.moved(move_back))
+  back = keeps_pace(
+    "undo that",
+    allowance,
+    () => turned.rotated(turn_back),
+    () => moved.moved(move_back),
+  )
   there and back and moved.moved(move_back) == drawing
 }
 
@@ -130,7 +117,7 @@ fn drawings_keep_pace() -> Bool {
     Motion.turn_about(Point.from_fractions(Fraction(4_000_000_001, 1000), Fraction(1, 16)), turn)
   mirror = Motion.mirror_through(Point(0, 1), Point(2000, 1237))
   float = Fraction.from_float(0.1) else panic("it's finite")
-  chain = after_each(Motion.identity(), hinges(10), (total, link) => total.then(link))
+  chain = after_each(Motion.identity(), hinges(10), Motion.then)
   results = [
     drawing_keeps_pace("turn a plan about a far hinge", plan(0), hinge),
     drawing_keeps_pace("the same with round numbers first", plan(100), hinge),
@@ -147,11 +134,12 @@ fn drawings_keep_pace() -> Bool {
   not results.has(false)
 }
 
-// The ticket allows 10 seconds for this.
+// A chain of 2000 hinges has to be composed, shortened and applied within 10 seconds. That's
+// hundreds of times what it takes, so this job needs no baseline.
 fn long_chain_is_shortened_in_time() -> Bool {
   square = Drawing.from_ints([(0, 0), (1000, 0), (1000, 1000), (0, 1000)])
-  taken = time_of(() => {
-    chain = after_each(Motion.identity(), hinges(2000), (total, link) => total.then(link))
+  (_, taken) = timed(() => {
+    chain = after_each(Motion.identity(), hinges(2000), Motion.then)
     (Point(0, 0).moved(chain), square.moved(shorten_motion(chain, 64, square).motion))
   })
 

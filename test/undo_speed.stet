@@ -1,9 +1,10 @@
 // Checks that undoing a chain on a Drawing takes at most twice as long as undoing it on each Point
-// and gathering those. Both ways are timed, so it doesn't matter how fast the machine is.
+// and gathering those.
 
 import big { Integer }
 import random
 import rotations { Drawing, Fraction, Motion, Point, Rotation }
+import ./harness { after_each, keeps_pace }
 
 // How many times as long as its points a drawing may take.
 const allowance = 2.0
@@ -11,52 +12,32 @@ const allowance = 2.0
 // Short numbers are what a Drawing is built for, and it takes under a tenth as long with those.
 const short_allowance = 0.35
 
-fn timed(job: fn() -> Drawing) -> (Drawing, F64) {
-  start = Clock.monotonic()
-  drawing = job()
-  (drawing, (Clock.monotonic() - start).float_seconds())
-}
-
-// A busy machine can slow down any one run, so each way is judged by its best.
-fn keeps_pace(
+// Times one way against the other, and checks that both give the expected drawing.
+fn undoes_in_time(
   name: Str,
   expected: Drawing,
   whole: fn() -> Drawing,
   apart: fn() -> Drawing,
   limit: F64 = allowance,
 ) -> Bool {
-  var taken = F64.infinity(), usual = F64.infinity()
-  for tries in 0..10 {
-    if tries >= 2 and taken <= usual * limit { break }
-    ((undone, whole_time), (gathered, apart_time)) = (timed(() => whole()), timed(() => apart()))
-    if undone != expected or gathered != expected { panic("wrong drawing: {name}") }
-    (taken, usual) = (min(taken, whole_time), min(usual, apart_time))
-  }
-
-  report =
-    "{name}: {(taken * 1000.0).to_fixed(1)} ms, or {(taken / usual).to_fixed(2)} times as long"
-  if taken > usual * limit { Log.line("too slow: {report}") } else { Console.print(report) }
-  taken <= usual * limit
-}
-
-fn turn_of(links: [Rotation]) -> Rotation {
-  var total = Rotation.identity()
-  for link in links { total = total.then(link) }
-  total
-}
-
-fn motion_of(links: [Motion]) -> Motion {
-  var total = Motion.identity()
-  for link in links { total = total.then(link) }
-  total
+  keeps_pace(
+    name,
+    limit,
+    () => apart(),
+    () => whole(),
+    (gathered, undone) => {
+      if gathered != expected or undone != expected { panic("wrong drawing: {name}") }
+    },
+  )
 }
 
 // Turns the points by all of the links, and times undoing all but the first `kept`.
 fn undoes_turns(name: Str, points: [Point], links: [Rotation], kept: Int) -> Bool {
-  (first, rest) = (turn_of(links[..kept]), turn_of(links[kept..]))
+  first = after_each(Rotation.identity(), links[..kept], Rotation.then)
+  rest = after_each(Rotation.identity(), links[kept..], Rotation.then)
   (chain, back, drawing) = (first.then(rest), rest.inverse(), Drawing(points))
   (turned, turned_points) = (drawing.rotated(chain), points.map(point => point.rotated(chain)))
-  keeps_pace(
+  undoes_in_time(
     "{name}, undoing {links.size - kept} of {links.size}",
     drawing.rotated(first),
     () => turned.rotated(back),
@@ -64,12 +45,13 @@ fn undoes_turns(name: Str, points: [Point], links: [Rotation], kept: Int) -> Boo
   )
 }
 
-// The same for motions.
+// Moves the points by all of the links, and times undoing all but the first `kept`.
 fn undoes_motions(name: Str, points: [Point], links: [Motion], kept: Int) -> Bool {
-  (first, rest) = (motion_of(links[..kept]), motion_of(links[kept..]))
+  first = after_each(Motion.identity(), links[..kept], Motion.then)
+  rest = after_each(Motion.identity(), links[kept..], Motion.then)
   (chain, back, drawing) = (first.then(rest), rest.inverse(), Drawing(points))
   (moved, moved_points) = (drawing.moved(chain), points.map(point => point.moved(chain)))
-  keeps_pace(
+  undoes_in_time(
     "{name}, undoing {links.size - kept} of {links.size}",
     drawing.moved(first),
     () => moved.moved(back),
@@ -94,7 +76,7 @@ fn short_turn_stays_fast() -> Bool {
   (row, back) = (Drawing.from_ints(List.filled_by(1_000_000, i => (i, 1))), turn.inverse())
   turned = row.rotated(turn)
   turned_points = turned.points()
-  keeps_pace(
+  undoes_in_time(
     "a million points, undoing a short turn",
     row,
     () => turned.rotated(back),
