@@ -1,5 +1,5 @@
 import ./fraction { Fraction }
-import ./samples { Action, Near, Spot, Turn, chain, sequence, triple }
+import ./samples { Action, AnySpot, SmallSpot, Turn, chain, sequence, triple }
 
 test "a drawing's points share one denominator" {
   drawing = Drawing.from_ints([(0, 0), (10, 0), (4, 6)], 4).rotated(triple(3, 4, 5))
@@ -49,7 +49,7 @@ type Step = turn(Turn) | turn_by_chain(List<Turn>) | undo
 
 // Point.rotated is the plain version, and it's proved to be rigid.
 test "a drawing moves as its points do, and undoing restores it" (
-  spots: List<Spot>,
+  spots: List<AnySpot>,
   steps: List<Step>,
 ) {
   var points = spots.first_items(12).map(spot => spot.point())
@@ -99,12 +99,12 @@ test "an empty drawing stays empty, however it's moved" (actions: List<Action>) 
 }
 
 test "a drawing follows a motion as its points do, and undoing restores it" (
-  near: List<Near>,
-  far: Spot?,
+  small: List<SmallSpot>,
+  large: AnySpot?,
   steps: List<List<Action>>,
 ) {
-  var points = near.first_items(20).map(spot => spot.point())
-  if far is some(spot) { points.push(spot.point()) }
+  var points = small.first_items(20).map(spot => spot.point())
+  if large is some(spot) { points.push(spot.point()) }
   var drawing = Drawing(points)
   for actions in steps.first_items(5) {
     motion = sequence(actions.first_items(4))

@@ -1,4 +1,4 @@
-import ./samples { Action, Near, Spot, Turn, product, sequence, triple }
+import ./samples { Action, AnySpot, SmallSpot, Turn, product, sequence, triple }
 
 fn at(x: Fraction, y: Fraction) -> Point { Point.from_fractions(x, y) }
 
@@ -25,7 +25,7 @@ test "two equal points give no mirror" {
   expect "{MirrorError.no_line}" == "two equal points give no line to mirror in"
 }
 
-test "every way to do nothing is the same" (spot: Spot) {
+test "every way to do nothing is the same" (spot: AnySpot) {
   expect "{Motion.identity()}" == "cos 1, sin 0, move (0, 0)" and Motion.identity().bits() == 1
   expect Motion.turn_about(spot.point(), Rotation.identity()) == Motion.identity()
   expect Motion.move_between(spot.point(), spot.point()) == Motion.identity()
@@ -109,13 +109,18 @@ fn plainly_moved(point: Point, action: Action) -> Point {
   }
 }
 
-test "each kind of motion does what it says" (action: Action, spot: Spot, near: Near) {
-  for point in [spot.point(), near.point()] {
+test "each kind of motion does what it says" (action: Action, spot: AnySpot, small: SmallSpot) {
+  for point in [spot.point(), small.point()] {
     expect point.moved(action.motion()) == plainly_moved(point, action)
   }
 }
 
-test "a motion is its three parts in order" (mirrors: Bool, turn: Turn, shift: Spot, spot: Spot) {
+test "a motion is its three parts in order" (
+  mirrors: Bool,
+  turn: Turn,
+  shift: AnySpot,
+  spot: AnySpot,
+) {
   motion = Motion.from_parts(mirrors, turn.rotation(), shift.point())
   expect motion.mirrors() == mirrors and motion.rotation() == turn.rotation()
   expect motion.shift() == shift.point()
@@ -129,8 +134,8 @@ test "a motion is its three parts in order" (mirrors: Bool, turn: Turn, shift: S
 
 test "a chain is rigid, moves points as its links do, and is undone" (
   actions: List<Action>,
-  a: Spot,
-  b: Near,
+  a: AnySpot,
+  b: SmallSpot,
 ) {
   links = actions.first_items(12)
   (p, q, motion) = (a.point(), b.point(), sequence(links))

@@ -1,4 +1,4 @@
-import ./samples { Spot, Turn, chain, triple }
+import ./samples { AnySpot, Turn, chain, triple }
 
 test "a rotation turns points counterclockwise" {
   expect Point(2, 1).rotated(Rotation.quarter_turns(1)) == Point(-1, 2)
@@ -20,8 +20,8 @@ test "a point that no float can hold gives no floats" {
 
 // These are the laws in proved.stet, on the code as it runs.
 test "distances, undoing and composing are exact" (
-  a: Spot,
-  b: Spot,
+  a: AnySpot,
+  b: AnySpot,
   turns: List<Turn>,
   last: Turn,
 ) {

@@ -29,21 +29,26 @@ pub fn product(p: Fraction, q: Fraction) -> Fraction {
   Fraction.from_integers(p.numerator.mul(q.numerator), p.denominator.mul(q.denominator))
 }
 
-pub data Spot { x: Int, y: Int, extra_parts: u8 }
+// A point whose numerators are any Ints, so it can be very far from the origin.
+pub data AnySpot { x: Int, y: Int, extra_parts: u8 }
 
-pub fn Spot.point(self) -> Point {
+pub fn AnySpot.point(self) -> Point {
   parts = Integer.from_int(Int(@extra_parts) + 1)
   Point.from_integers(Integer.from_int(@x), Integer.from_int(@y), parts)
 }
 
-// Small numbers make motions and points whose denominators often share factors.
-pub data Near { x: i8, y: i8, extra_parts: u8 }
+// A point with small numbers, which make motions and points whose denominators often share factors.
+pub data SmallSpot { x: i8, y: i8, extra_parts: u8 }
 
-pub fn Near.point(self) -> Point {
-  Spot { x: @x, y: @y, extra_parts: @extra_parts % 30 }.point()
+pub fn SmallSpot.point(self) -> Point {
+  AnySpot { x: @x, y: @y, extra_parts: @extra_parts % 30 }.point()
 }
 
-pub type Action = turn(Near, Turn) | slide(Near, Spot) | nudge(Near) | mirror(Near, Near)
+pub type Action =
+  | turn(SmallSpot, Turn)
+  | slide(SmallSpot, AnySpot)
+  | nudge(SmallSpot)
+  | mirror(SmallSpot, SmallSpot)
 
 pub fn Action.motion(self) -> Motion {
   match self {

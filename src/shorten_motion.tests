@@ -1,4 +1,4 @@
-import ./samples { Action, Near, Spot, product, sequence, triple }
+import ./samples { Action, AnySpot, SmallSpot, product, sequence, triple }
 
 // The greatest gap between any two of the numbers.
 fn spread(numbers: [Fraction]) -> Fraction {
@@ -141,8 +141,8 @@ test "a chain of 2000 hinges is shortened, and stays rigid" {
 
 test "any motion is shortened to any budget, for a drawing anywhere" (
   actions: List<Action>,
-  spots: List<Near>,
-  site: Spot,
+  spots: List<SmallSpot>,
+  site: AnySpot,
   extra_bits: u8,
 ) {
   motion = sequence(actions.first_items(6))
@@ -161,8 +161,8 @@ test "any motion is shortened to any budget, for a drawing anywhere" (
 
 test "the bounds add up when a chain is shortened after each link" (
   actions: List<Action>,
-  spots: List<Near>,
-  hinge: Near,
+  spots: List<SmallSpot>,
+  hinge: SmallSpot,
   extra_bits: u8,
 ) {
   (links, drawing) =
@@ -341,14 +341,14 @@ test "a motion that fits reports no miss" {
 
 test "any motion is shortened to any budget, with a pin anywhere" (
   actions: List<Action>,
-  spots: List<Near>,
-  near: Near,
-  far: Spot,
+  spots: List<SmallSpot>,
+  small: SmallSpot,
+  large: AnySpot,
   extra_bits: u8,
 ) {
   motion = sequence(actions.first_items(6))
   drawing = Drawing(spots.first_items(5).map(spot => spot.point()))
-  for pin in [near.point(), far.point(), near.point().moved(motion.inverse())] {
+  for pin in [small.point(), large.point(), small.point().moved(motion.inverse())] {
     for max_bits in [1, 2 + extra_bits % 8, 1 + Int(extra_bits), max(motion.bits() - 1, 1)] {
       _ = checked_with_pin(motion, max_bits, drawing, pin)
     }
@@ -357,7 +357,7 @@ test "any motion is shortened to any budget, with a pin anywhere" (
 
 test "a whole pin that goes to a whole point is exact at any budget" (
   actions: List<Action>,
-  spots: List<Near>,
+  spots: List<SmallSpot>,
   from: (Int, Int),
   to: (Int, Int),
   extra_bits: u8,
