@@ -240,8 +240,8 @@ proved.stet.
   `max_distance` grow with the angle bound, so they rely on those tests too.
 - The distance bound is proved for one call, and for the points that you pass. Adding up bounds over
   a chain, and passing two corners in place of a whole drawing, aren't proved.
-- The prover has no real numbers. So src/series.stet defines π by Machin's formula, and sines and
-  cosines by their Taylor series, and src/tolerance.stet says what "within" means for all of their
+- The prover has no real numbers. So src/proofs/series.stet defines π by Machin's formula, and sines and
+  cosines by their Taylor series, and src/proofs/tolerance.stet says what "within" means for all of their
   long partial sums. The last step is ordinary mathematics, which isn't proved here: those sums
   tend to the real values, the tangent rises from -1 to 1 radians, a rotation's half-angle tangent
   is sin / (1 + cos), and a change of angle a is at most 2 tan(a/2), which is what `shorten` bounds.

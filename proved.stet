@@ -1,20 +1,20 @@
 // Laws about several calls. This file is only here for its proofs, so users can't import it.
 
-import ./src/complex {
-  Complex, has_squared_length, in_drawing, is_same, minus, norm, of_point, of_rotation,
-  ratios_agree, same_is_transitive,
-}
 import ./src/drawing { Drawing, equal_drawings }
 import ./src/fraction { Fraction, equal_fractions }
-import ./src/matrix {
-  Matrix, composed_agrees, corners_settle_it, inverse_restores, rigid_keeps_distance,
-  takes_same_points,
-}
 import ./src/motion { Motion, equal_motions, of_motion }
 import ./src/point { Point, equal_points }
 import ./src/rotation { Rotation }
 import ./src/shorten { Budget }
 import ./src/shorten_motion { shorten_motion }
+import ./src/proofs/complex {
+  Complex, has_squared_length, in_drawing, is_same, minus, norm, of_point, of_rotation,
+  ratios_agree, same_is_transitive,
+}
+import ./src/proofs/matrix {
+  Matrix, composed_agrees, corners_settle_it, inverse_restores, rigid_keeps_distance,
+  takes_same_points,
+}
 
 // Two points are exactly as far apart after a rotation as before it.
 pub fn distances(a: Point, b: Point, rotation: Rotation) -> (Fraction, Fraction) {

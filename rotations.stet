@@ -14,7 +14,7 @@ import ./src/shorten as shortening
 import ./src/shorten_motion as motion_shortening {
   agree_at, is_accurate, is_accurate_with_pin, keeps_pin, lands_within, stays_whole,
 }
-import ./src/tolerance { is_within }
+import ./src/proofs/tolerance { is_within }
 
 pub type Fraction = fraction.Fraction
 pub type Rotation = rotation.Rotation

@@ -1,10 +1,10 @@
 // A motion's integers without their denominator, which is all that's needed to work out numerators.
 
 import big { Integer }
-import ./complex { Complex }
 import ./integers { zero }
-import ./matrix { Matrix }
 import ./rotation { Rotation }
+import ./proofs/complex { Complex }
+import ./proofs/matrix { Matrix }
 
 // Mirrors in the x axis or not, multiplies by a + ib, and adds x + iy.
 internal data Affine { mirrors: Bool, a: Integer, b: Integer, x: Integer, y: Integer }

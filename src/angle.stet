@@ -6,10 +6,10 @@ import big { Integer, power }
 import ./fixed_point { Bounds, pi, quotient_is_narrow, shift_encloses }
 import ./fraction { Fraction }
 import ./integers { bit_lengths_bound_ratio, divide, sign_follows_value }
-import ./ratio {
+import ./proofs/ratio {
   Ratio, has_multiple, has_sum, order_is_transitive, range, ranges_meet, ratio, scaling_keeps_order,
 }
-import ./series { Far, pi_is_about_right }
+import ./proofs/series { Far, pi_is_about_right }
 
 // An exact angle of any size. A positive one is counterclockwise if the y axis points up.
 pub type Angle = degrees(Fraction) | turns(Fraction) | radians(Fraction)

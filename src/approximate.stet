@@ -7,11 +7,15 @@ import ./angle { Angle, Count, Split }
 import ./fixed_point { Bounds, tangents_between }
 import ./fraction { Fraction }
 import ./integers { bit_lengths_bound_ratio, is_one, one, sign_follows_value }
-import ./ratio { Range, Ratio, has_multiple, has_sum, range, ranges_meet, ratio, sign_of_factor }
 import ./rotation { Rotation, quarter_turned }
 import ./search { Slope, simplest_between }
-import ./series { Far, pi_is_about_right, slopes_are_ordered, tangent_mirrors, tangent_of_zero }
-import ./tolerance { Arc, is_inside, is_within }
+import ./proofs/ratio {
+  Range, Ratio, has_multiple, has_sum, range, ranges_meet, ratio, sign_of_factor,
+}
+import ./proofs/series {
+  Far, pi_is_about_right, slopes_are_ordered, tangent_mirrors, tangent_of_zero,
+}
+import ./proofs/tolerance { Arc, is_inside, is_within }
 
 pub type ToleranceError = negative_tolerance | no_exact_rotation
 

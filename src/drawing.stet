@@ -4,24 +4,24 @@ part proofs/drawing
 
 import big { Integer }
 import ./affine { Affine }
-import ./complex { Complex, in_drawing }
-import ./divisors {
-  bezout, cofactor, divides, divides_gcd, divides_in_turn, divides_sum, gcd_divides, gcd_of,
-  gcd_scales, gcd_survives, is_multiple,
-}
 import ./gcd { gcd, small_gcd }
 import ./integers { divide_exactly, one }
-import ./lowest_terms {
-  are_multiples, common_factor_divides, divides_multiplier, divides_scaled_factor, shared_factor,
-  shared_factor_divides, shared_factors_scale, smaller_denominator_serves,
-}
-import ./matrix { Matrix, divisor_of_image }
-import ./motion { Motion, motion_limit, divides_motion_limit, of_motion }
-import ./packed { Pairs, are_products, product_of, equal_pairs }
+import ./motion { Motion, divides_motion_limit, motion_limit, of_motion }
+import ./packed { Pairs, are_products, equal_pairs, product_of }
 import ./point { Point }
 import ./rotation {
   Rotation, divides_rotation_limit, divisor_of_rotated, is_on_circle, rotation_limit,
 }
+import ./proofs/complex { Complex, in_drawing }
+import ./proofs/divisors {
+  bezout, cofactor, divides, divides_in_turn, divides_sum, gcd_divides, gcd_of, gcd_survives,
+  is_multiple,
+}
+import ./proofs/lowest_terms {
+  are_multiples, common_factor_divides, divides_multiplier, divides_scaled_factor, shared_factor,
+  shared_factor_divides, shared_factors_scale, smaller_denominator_serves,
+}
+import ./proofs/matrix { Matrix, divisor_of_image }
 
 // A list of points that rotates much faster than a List<Point>. Its denominator is the least that
 // serves them all, so `==` compares the points.

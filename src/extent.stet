@@ -1,9 +1,9 @@
 // The least upright box around a drawing.
 
 import big { Integer }
-import ./complex { Complex }
 import ./drawing { Drawing }
 import ./integers { zero }
+import ./proofs/complex { Complex }
 
 // The edges are numerators over the drawing's denominator.
 internal data Extent { left: Integer, right: Integer, bottom: Integer, top: Integer }

@@ -6,13 +6,13 @@
 part proofs/fixed_point, proofs/tangent
 
 import big { Integer, power }
-import ./growth { sine_grows }
 import ./integers { divide, one, sign_follows_value, zero }
-import ./ratio {
+import ./proofs/growth { sine_grows }
+import ./proofs/ratio {
   Range, Ratio, has_in_wider, has_multiple, has_sum, order_is_transitive, range, ranges_meet, ratio,
   scaling_keeps_order, sign_of_factor,
 }
-import ./series {
+import ./proofs/series {
   Far, Series, has_far_sum, has_next_sum, machin_encloses, sine_and_cosine_sizes, taylor_term,
 }
 

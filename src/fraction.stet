@@ -1,12 +1,12 @@
 // Exact fractions, for angles, tolerances, coordinates and distances.
 
 import big { Integer }
-import ./divisors {
+import ./gcd { gcd }
+import ./integers { divide_exactly, one }
+import ./proofs/divisors {
   divide_each_other, divides, divides_gcd, divides_in_turn, divides_overlap, divides_sum,
   gcd_divides, gcd_ignores_signs, gcd_of, gcd_scales, overlap_divides_product,
 }
-import ./gcd { gcd }
-import ./integers { divide_exactly, one }
 
 // A fraction is kept in lowest terms, so `==` compares values.
 pub type Fraction { pub readonly numerator: Integer, pub readonly denominator: Integer }

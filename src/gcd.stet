@@ -2,10 +2,10 @@
 // claim that a value is in lowest terms rests on this.
 
 import big { Integer, power }
-import ./divisors {
+import ./integers { is_one }
+import ./proofs/divisors {
   divisor_is_smaller, gcd_divides, gcd_ignores_signs, gcd_of, gcd_survives, twos_come_out,
 }
-import ./integers { is_one }
 
 internal fn gcd(a: Integer, b: Integer) -> Integer {
   claim result.value() == gcd_of(a.value(), b.value())

@@ -1,7 +1,7 @@
 // The few things that this package needs of big integers, beyond what `big` has.
 
 import big { Division, Integer }
-import ./divisors { divides }
+import ./proofs/divisors { divides }
 
 internal fn zero() -> Integer { Integer.from_int(0) }
 

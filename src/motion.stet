@@ -4,21 +4,23 @@ part proofs/motion
 
 import big { Integer }
 import ./affine { Affine }
-import ./complex { Complex, is_same, minus, of_point, of_rotation, same_is_transitive }
-import ./divisors {
-  bezout, cofactor, divide_each_other, divides, divides_gcd, divides_in_turn, divides_sum,
-  gcd_divides, gcd_of, gcd_scales, is_multiple,
-}
 import ./fraction { Fraction }
 import ./gcd { gcd }
 import ./integers { divide_exactly, is_one, sum_of_squares }
-import ./lowest_terms { common_factor, common_factor_divides, divides_multiplier, divisor_serves }
-import ./matrix {
+import ./point { Point, equal_points }
+import ./rotation { Rotation, divisor_of_rotated, factor_on_circle, is_on_circle }
+import ./proofs/complex { Complex, is_same, minus, of_point, of_rotation, same_is_transitive }
+import ./proofs/divisors {
+  bezout, cofactor, divide_each_other, divides, divides_gcd, divides_in_turn, divides_sum,
+  gcd_divides, gcd_of, gcd_scales, is_multiple,
+}
+import ./proofs/lowest_terms {
+  common_factor, common_factor_divides, divides_multiplier, divisor_serves,
+}
+import ./proofs/matrix {
   Matrix, divisor_of_image, factor_divides_scale, factor_is_common, has_common_factor,
   lowest_matrix_is_unique, same_matrix_takes, scaling_scales_factor,
 }
-import ./point { Point, equal_points }
-import ./rotation { Rotation, divisor_of_rotated, factor_on_circle, is_on_circle }
 
 // Mirrors in the x axis or not, then turns about the origin, and then moves. It's kept in lowest
 // terms, so `==` compares what motions do.

@@ -17,20 +17,20 @@ part proofs/packing, proofs/multiplying, proofs/canceling, proofs/shifting, proo
 import big { Integer, Nat, bit_size, limbs_value, power }
 import big/limbs
 import ./affine { Affine }
-import ./columns {
+import ./gcd { gcd }
+import ./integers { exact_quotient, is_one, one }
+import ./proofs/columns {
   column_ends, column_starts, columns_make_product, digit, from_column, in_column,
   later_words_are_ignored, next_column, shift_once_more, shifted,
 }
-import ./complex { Complex }
-import ./divisors { cofactor, divides, divides_in_turn, is_multiple }
-import ./gcd { gcd }
-import ./integers { exact_quotient, is_one, one }
-import ./lowest_terms {
-  are_multiples, common_factor, common_factor_divides, divides_common_factor, one_divides_all,
-  shared_factor, shared_factor_divides, shared_factors_scale, smaller_denominator_serves,
+import ./proofs/complex { Complex }
+import ./proofs/divisors { cofactor, divides, divides_in_turn, is_multiple }
+import ./proofs/lowest_terms {
+  are_multiples, common_factor_divides, divides_common_factor, one_divides_all, shared_factor,
+  shared_factor_divides, shared_factors_scale, smaller_denominator_serves,
 }
-import ./matrix { Matrix }
-import ./words {
+import ./proofs/matrix { Matrix }
+import ./proofs/words {
   bias_is_half, bias_of, bits_fit, congruent_numbers_agree, fits_in, flipped, is_mask, most_bits,
   next_place, number_at, one_more_number, packing_is_unique, place, signed_bits, unbiased,
   unbiased_fits, unpacked, value_of_flipped,

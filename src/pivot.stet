@@ -3,11 +3,11 @@
 part proofs/pivot
 
 import big { Integer }
-import ./complex { Complex, difference_of_same, in_drawing, is_same, minus, of_point }
 import ./drawing { Drawing }
 import ./extent { Extent, Frame }
-import ./lengths { is_no_longer_than, products_keep_order, same_length }
 import ./point { Point }
+import ./proofs/complex { Complex, difference_of_same, in_drawing, is_same, minus, of_point }
+import ./proofs/lengths { is_no_longer_than, products_keep_order, same_length }
 
 // No point of the drawing is farther from `point` than reach / parts.
 internal data Pivot { point: Point, reach: Integer, parts: Integer }

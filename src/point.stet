@@ -1,16 +1,16 @@
 // Single points, with the arithmetic written plainly so that it can be proved.
 
 import big { Integer }
-import ./complex { is_same, of_point }
 import ./fraction { Fraction }
 import ./gcd { gcd }
 import ./integers { divide_exactly, is_one, one, sum_of_squares }
-import ./lowest_terms {
+import ./motion { Motion, factor_of_moved, of_motion }
+import ./rotation { Rotation, factor_of_rotated }
+import ./proofs/complex { is_same, of_point }
+import ./proofs/lowest_terms {
   canceling_is_complete, common_factor, common_factor_divides, common_factor_of_one,
   lowest_terms_are_unique,
 }
-import ./motion { Motion, factor_of_moved, of_motion }
-import ./rotation { Rotation, factor_of_rotated }
 
 // The point (x / denominator, y / denominator). It's kept in lowest terms, so `==` compares values.
 pub type Point {

@@ -3,15 +3,15 @@
 part proofs/rotation
 
 import big { Integer }
-import ./complex { is_same, of_rotation }
-import ./divisors {
-  bezout, cofactor, divide_each_other, divides, divides_gcd, divides_overlap, divides_sum,
-  divisor_is_smaller, gcd_divides, gcd_of, gcd_scales, is_multiple, overlap_divides_product,
-}
 import ./fraction { Fraction }
 import ./gcd { gcd }
 import ./integers { divide_exactly, is_one, one, sum_of_squares, zero }
-import ./lowest_terms {
+import ./proofs/complex { is_same, of_rotation }
+import ./proofs/divisors {
+  bezout, cofactor, divide_each_other, divides, divides_gcd, divides_overlap, divides_sum,
+  divisor_is_smaller, gcd_divides, gcd_of, gcd_scales, is_multiple, overlap_divides_product,
+}
+import ./proofs/lowest_terms {
   canceling_is_complete, common_factor, common_factor_divides, divides_common_factor,
   divides_multiplier, divisor_serves, lowest_terms_are_unique, mirroring_keeps_lowest_terms,
 }

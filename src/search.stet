@@ -8,11 +8,11 @@
 part proofs/search
 
 import big { Integer, bit_size, power }
-import ./divisors { divisor_is_smaller, is_multiple }
 import ./fraction { Fraction }
 import ./integers { divide, one, square_root, sum_of_squares, zero }
-import ./lowest_terms { divides_multiplier }
 import ./rotation { Rotation }
+import ./proofs/divisors { divisor_is_smaller, is_multiple }
+import ./proofs/lowest_terms { divides_multiplier }
 
 // The fraction rise / run. Unlike a Fraction, it's never reduced, and it may be 1/0.
 internal data Slope { rise: Integer, run: Integer }

@@ -5,9 +5,9 @@ part proofs/shorten
 import big { Integer }
 import ./fraction { Fraction }
 import ./integers { divide, one }
-import ./lowest_terms { divides_common_factor }
 import ./rotation { Rotation, is_on_circle }
 import ./search { Slope, denominator_is_within_norm, gap, neighbors }
+import ./proofs/lowest_terms { divides_common_factor }
 
 // A limit on `Rotation.bits`. The smallest rotations, which are the right angles, take one bit.
 pub type Budget = Int where it >= 1

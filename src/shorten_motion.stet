@@ -11,24 +11,24 @@
 part proofs/pin, proofs/shorten_motion
 
 import big { Integer, power }
-import ./complex {
-  Complex, difference_of_same, in_drawing, is_same, minus, norm, of_point, of_rotation,
-  ratios_agree, same_is_transitive, times,
-}
-import ./divisors { cofactor, divides, is_multiple }
 import ./drawing { Drawing }
 import ./extent { Frame }
 import ./fraction { Fraction }
 import ./integers { divide, one }
-import ./lengths {
-  distances_add, is_no_longer_than, lengths_multiply, products_keep_order, same_bound, same_length,
-}
-import ./matrix { Matrix, same_points_agree }
 import ./motion { Motion, denominator_is_least, equal_motions, of_motion }
 import ./pivot { Pivot }
 import ./point { Point }
 import ./rotation { Rotation }
 import ./shorten { Budget, Shortened, is_change_bounded, shorten }
+import ./proofs/complex {
+  Complex, difference_of_same, in_drawing, is_same, minus, norm, of_point, of_rotation,
+  ratios_agree, same_is_transitive, times,
+}
+import ./proofs/divisors { cofactor, divides, is_multiple }
+import ./proofs/lengths {
+  distances_add, is_no_longer_than, lengths_multiply, products_keep_order, same_bound, same_length,
+}
+import ./proofs/matrix { Matrix }
 
 // The new angle differs from the old one by at most `max_change_radians`, and each point of the
 // drawing lands at most `max_distance` from where it would have gone. `pin_missed` is true if

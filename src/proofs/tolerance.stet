@@ -1,10 +1,10 @@
 // What it means for a rotation to be within a tolerance of an angle. Nothing here is compiled.
 
-import ./angle { Angle }
-import ./fraction { Fraction }
+import ../angle { Angle }
+import ../fraction { Fraction }
 import ./growth { sine_grows }
 import ./ratio { Ratio, has_multiple, order_is_transitive, range, ratio }
-import ./rotation { Rotation, quarter_turned }
+import ../rotation { Rotation, quarter_turned }
 import ./series { Far, pi_is_about_right, sine_and_cosine_sizes, tangent_mirrors }
 
 // The angles, in radians, from `right_angles` π/2 + 2 `low` to `right_angles` π/2 + 2 `high`.

@@ -8,7 +8,7 @@ import ./divisors { divides, divides_in_turn, divides_sum }
 import ./lowest_terms {
   common_factor, common_factor_divides, common_factor_scales, divides_common_factor,
 }
-import ./rotation { divisor_of_rotated, is_on_circle }
+import ../rotation { divisor_of_rotated, is_on_circle }
 
 // Mirrors in the x axis or not, multiplies by (a + ib) / w, and adds (x + iy) / w. It needn't be in
 // lowest terms.

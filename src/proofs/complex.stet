@@ -1,8 +1,8 @@
 // Points and rotations as complex numbers, for claims. Nothing here is compiled.
 
-import ./drawing { Drawing }
-import ./point { Point }
-import ./rotation { Rotation }
+import ../drawing { Drawing }
+import ../point { Point }
+import ../rotation { Rotation }
 
 // The complex number (x + iy) / w, which needn't be in lowest terms. Points and rotations are both
 // such numbers, and rotating is multiplying.
