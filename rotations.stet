@@ -1,5 +1,14 @@
-// Rotations whose sine and cosine are fractions, so that rotated drawings keep their lengths
-// exactly.
+// Rotations whose sine and cosine are fractions, and motions that also move and mirror, so that
+// drawings keep their lengths exactly.
+//
+// This file is all that users import. To read the code behind it, go through src/ in this order:
+// - fraction, rotation, point and motion are the values, and the plain arithmetic on them.
+// - drawing does the same for many points at once, on the flat words of packed.
+// - approximate chooses a rotation for an angle, with angle, fixed_point and search.
+// - shorten fits a rotation to a budget, and shorten_motion fits a motion, with pivot and extent.
+//
+// affine, gcd and integers are helpers. Nothing in src/proofs/ runs: it has each module's lemmas,
+// and the definitions that claims share. The laws about several calls are in proved.stet.
 
 pub module
 

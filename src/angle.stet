@@ -141,16 +141,10 @@ internal fn Angle.radian_bounds(self, bits: Size) -> Bounds {
   claim 0 <= result.width() <= 4
   claim never panics except ["deep recursion"]
 
-  if @quarters() is some(quarters) {
-    bounds = quarters.radian_bounds(bits)
-
-    return bounds
-  }
+  if @quarters() is some(quarters) { return quarters.radian_bounds(bits) }
 
   scaled = @amount().numerator.shl(bits)
-  exact = Bounds { low: scaled, high: scaled }
-  bounds = exact.div(@amount().denominator)
-  bounds
+  Bounds { low: scaled, high: scaled }.div(@amount().denominator)
 }
 
 // Takes out the nearest whole number of right angles. The rest's bounds are at most four units

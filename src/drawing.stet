@@ -23,8 +23,12 @@ import ./proofs/lowest_terms {
 }
 import ./proofs/matrix { Matrix, divisor_of_image }
 
-// A list of points that rotates much faster than a List<Point>. Its denominator is the least that
-// serves them all, so `==` compares the points.
+// A list of points that rotate or move together. Its denominator is the least that serves them all,
+// so `==` compares the points.
+//
+// It's much faster than a List<Point> while its numbers are short, but undoing a long chain can
+// take about as long. If the points' own denominators mostly differ, the shared one is far longer
+// than any of them, and a list is faster.
 pub type Drawing { pairs: Pairs, pub readonly denominator: Integer }
   claim @denominator.value() > 0
   claim shared_factor(@pairs.numbers(), @denominator.value()) == 1

@@ -9,7 +9,8 @@ import ./rotation { Rotation, is_on_circle }
 import ./search { Slope, denominator_is_within_norm, gap, neighbors }
 import ./proofs/lowest_terms { divides_common_factor }
 
-// A limit on `Rotation.bits`. The smallest rotations, which are the right angles, take one bit.
+// A limit on `Rotation.bits` or `Motion.bits`. The least is one bit, which allows right angles and
+// whole moves.
 pub type Budget = Int where it >= 1
 
 // The new angle differs from the old one by at most `max_change_radians`.

@@ -85,7 +85,7 @@ pub proof fn mirroring_keeps_lowest_terms(x: Int, y: Int, d: Int, u: Int, v: Int
   divides_common_factor(common, x, y, d)
 }
 
-// The same for many numbers over one denominator.
+// The greatest factor that would cancel from many numbers over one denominator.
 pub spec fn shared_factor(numbers: [Int], denominator: Int) -> Int {
   opaque
 
