@@ -188,8 +188,9 @@ fn shorten_without_pin(
 
   middle = Pivot.in_middle(drawing)
   aligned = align(motion, short, middle)
+  spec unrounded = aligned
   rounded = round_to_fit(aligned, short.rotation, max_bits)
-  proof rounded_lands_near(motion, aligned, rounded, middle, drawing, power(2, max_bits))
+  proof rounded_lands_near(motion, unrounded, rounded, middle, drawing, power(2, max_bits))
   proof middle_is_accurate(rounded, max_bits, drawing, middle)
   rounded
 }
@@ -220,17 +221,17 @@ fn shorten_with_pin(
     return aligned
   }
 
+  spec unrounded = aligned
   var rounded = round_to_fit(aligned, short.rotation, max_bits)
   rounded.pin_missed = true
-  proof rounded_lands_near(motion, aligned, rounded, pivot, drawing, power(2, max_bits))
-  proof whole_pin_fits(motion, aligned.motion, short.rotation, max_bits, pin)
-  proof pin_has_to_miss(motion, aligned.motion, rounded.motion, max_bits, pin)
+  proof rounded_lands_near(motion, unrounded, rounded, pivot, drawing, power(2, max_bits))
+  proof whole_pin_fits(motion, unrounded.motion, short.rotation, max_bits, pin)
+  proof pin_has_to_miss(motion, unrounded.motion, rounded.motion, max_bits, pin)
   proof pin_is_accurate(motion, rounded, max_bits, drawing, pivot)
   rounded
 }
 
-// Gives the short rotation the move that sends the pivot where `motion` does. That move may not
-// fit.
+// Gives the short rotation the move that sends the pivot where `motion` does. It may not fit.
 fn align(motion: Motion, short: Shortened, pivot: Pivot) -> ShortenedMotion {
   proved require turns_near(motion, short), pivot.parts.value() > 0
   claim result.turns_as(motion, short) and result.swings_about(motion, pivot)
@@ -246,10 +247,14 @@ fn align(motion: Motion, short: Shortened, pivot: Pivot) -> ShortenedMotion {
 }
 
 // Rounds the move so that the motion fits, and adds 2 / 2^max_bits to the distance bound for that.
-fn round_to_fit(aligned: ShortenedMotion, rotation: Rotation, max_bits: Budget) -> ShortenedMotion {
+fn round_to_fit(
+  take aligned: ShortenedMotion,
+  rotation: Rotation,
+  max_bits: Budget,
+) -> ShortenedMotion {
   proved require aligned.motion.turns_by(rotation), rotation.bits() <= max_bits
   claim result.motion.bits() <= max_bits and result.motion.turns_by(rotation)
-  claim result.is_rounding_of(aligned, power(2, max_bits)) and not result.pin_missed
+  claim result.is_rounding_of(old aligned, power(2, max_bits)) and not result.pin_missed
 
   rounding = Fraction.from_integers(Integer.from_int(2), one().shl(max_bits))
   ShortenedMotion {
