@@ -115,7 +115,6 @@ pub fn distances_in_drawing(
   (before, after) = (a.squared_distance(b), moved_a.squared_distance(moved_b))
   proof has_turned(drawing, turned, rotation, i)
   proof follows_drawing(drawing, turned, matrix_of(rotation), i, a, moved_a)
-  proof has_turned(drawing, turned, rotation, j)
   proof follows_drawing(drawing, turned, matrix_of(rotation), j, b, moved_b)
   proof distances_agree(matrix_of(rotation), a, b, moved_a, moved_b, before, after)
   (before, after)
@@ -133,7 +132,6 @@ pub fn drawing_there_and_back(drawing: Drawing, rotation: Rotation) -> Drawing {
     back.has_ratio(i, drawing.x(i), drawing.y(i), drawing.denominator.value())
   } by {
     has_turned(drawing, there, rotation, i)
-    has_turned(there, back, inverse, i)
     inverse_restores(
       matrix_of(rotation),
       matrix_of(inverse),
@@ -164,8 +162,6 @@ pub fn drawing_at_once_and_in_steps(
     at_once.has_ratio(i, in_steps.x(i), in_steps.y(i), in_steps.denominator.value())
   } by {
     has_turned(drawing, at_once, both, i)
-    has_turned(drawing, halfway, first, i)
-    has_turned(halfway, in_steps, second, i)
     composed_agrees(
       matrix_of(both),
       matrix_of(first),
@@ -235,7 +231,6 @@ pub fn moved_together_and_alone(drawing: Drawing, motion: Motion, index: Int) ->
   moved = drawing.moved(motion)
   (start, together) = (try drawing.get(index), try moved.get(index))
   alone = start.moved(motion)
-  proof has_moved(drawing, moved, motion, index)
   proof follows_drawing(drawing, moved, of_motion(motion), index, start, together)
   proof same_is_transitive(
     of_point(together),
@@ -259,9 +254,7 @@ pub fn distances_in_moved_drawing(
   (a, b) = (try drawing.get(i), try drawing.get(j))
   (moved_a, moved_b) = (try moved.get(i), try moved.get(j))
   (before, after) = (a.squared_distance(b), moved_a.squared_distance(moved_b))
-  proof has_moved(drawing, moved, motion, i)
   proof follows_drawing(drawing, moved, of_motion(motion), i, a, moved_a)
-  proof has_moved(drawing, moved, motion, j)
   proof follows_drawing(drawing, moved, of_motion(motion), j, b, moved_b)
   proof distances_agree(of_motion(motion), a, b, moved_a, moved_b, before, after)
   (before, after)
@@ -303,7 +296,6 @@ pub fn drawing_moved_at_once_and_in_steps(
   prove every i in 0..drawing.count() {
     at_once.has_ratio(i, in_steps.x(i), in_steps.y(i), in_steps.denominator.value())
   } by {
-    has_moved(drawing, at_once, both, i)
     composed_agrees(
       of_motion(both),
       of_motion(first),
@@ -412,6 +404,7 @@ proof fn has_one_point(drawing: Drawing, index: Int, a: Point, b: Point) {
   equal_points(a, b)
 }
 
+// Restates what `Drawing.rotated` claims, in the terms that the lemmas about a Matrix use.
 proof fn has_turned(drawing: Drawing, turned: Drawing, rotation: Rotation, index: Int) {
   require 0 <= index < drawing.count(), turned.is_rotation_of(drawing, rotation)
   claim matrix_of(rotation).takes(in_drawing(drawing, index), in_drawing(turned, index))
@@ -458,11 +451,6 @@ proof fn follows_drawing(
     of_point(start),
     of_point(end),
   )
-}
-
-proof fn has_moved(drawing: Drawing, moved: Drawing, motion: Motion, index: Int) {
-  require 0 <= index < drawing.count(), moved.is_motion_of(drawing, motion)
-  claim of_motion(motion).takes(in_drawing(drawing, index), in_drawing(moved, index))
 }
 
 proof fn same_places(a: Complex, b: Complex, c: Complex, d: Complex) {

@@ -22,7 +22,7 @@ import ./rotation { Rotation }
 import ./shorten { Budget, Shortened, is_change_bounded, shorten }
 import ./proofs/complex {
   Complex, difference_of_same, in_drawing, is_same, minus, norm, of_point, of_rotation,
-  ratios_agree, same_is_transitive, times,
+  same_is_transitive, times,
 }
 import ./proofs/divisors { cofactor, divides, is_multiple }
 import ./proofs/lengths {

@@ -34,7 +34,6 @@ internal fn Pairs.cancel(edit self, take multiple: Integer) -> Integer {
       proof factor_comes_out(before, guessed, power(2, twos), @numbers(), guess.value())
     } else {
       proof factor_comes_out(before, guessed, guessed, @numbers(), 1)
-      proof one_shares_nothing(@numbers())
       return common.mul(guess)
     }
   }

@@ -200,7 +200,6 @@ inline fn Multiplier.multiply(
   (x_offset, y_offset) = (@x_offset[..out_width], @y_offset[..out_width])
   var x_sum = Column {}, y_sum = Column {}
   for column in 0..out_width {
-    invariant x_sum.high == 0 and y_sum.high == 0
     invariant xs.begins_with(product[..column], x_sum.value())
 
     spec before = product

@@ -143,7 +143,6 @@ proof fn reached_angle_is_within(rotation: Rotation, found: Int, angle: Angle, t
   } by {
     arc = arc_of(count.value, 0, 0, 0)
     right_angle_has_arc(rotation, count.value, 0)
-    unfold angle.reaches(count, tolerance)
     prove every far: Far {
       is_inside(
         arc.low,

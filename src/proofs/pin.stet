@@ -79,7 +79,6 @@ proof fn whole_pin_fits(
     target = Complex { x: cofactor(image.x, image.w), y: cofactor(image.y, image.w), w: 1 }
     same_is_transitive(target, image, m.image(p))
     move_between_whole_points(m, r, p, target)
-    is_multiple(r.w, 1, r.w)
     denominator_is_least(m, r, whole_move(m.mirrors, r, p, target), r.w)
     prove m.w <= r.w
     big.bit_size_at_most(m.w, max_bits)

@@ -156,15 +156,6 @@ proof fn parts_add_up(total: Fraction, swing: Fraction, n: Int, d: Int, steps: I
   require steps > 0, swing.is_ratio(n, d), total.is_ratio(p * steps + 2 * q, q * steps)
 
   claim total.is_ratio(n * steps + 2 * d, d * steps)
-
-  ratios_agree(
-    total.numerator.value(),
-    total.denominator.value(),
-    n * steps + 2 * d,
-    d * steps,
-    p * steps + 2 * q,
-    q * steps,
-  )
 }
 
 proof fn point_swings_near(
